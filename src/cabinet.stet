@@ -1,0 +1,94 @@
+// What's known of a cabinet, and how each snapshot moves that on. The state changes only by an
+// Update, so replaying the saved updates restores it.
+import ./compartment { Gap }
+import ./events { Event, Span, openings }
+import ./snapshot { Reading, Snapshot, Stamp, counter_values }
+
+// The latest snapshot that was used.
+pub data Mark { stamp: Stamp, written_at: Moment }
+
+// What's remembered about one compartment.
+pub data Track { reading: Reading }
+
+pub data Change { track: Track, events: List<Event> }
+
+// All that one snapshot adds to the history. It leaves out the compartments that didn't change.
+pub data Update { mark: Mark, changes: Map<Text, Change> = Map() }
+
+pub type Cabinet { pub readonly mark: Mark? = none, pub readonly tracks: Map<Text, Track> = Map() }
+
+// One good read of the status file.
+pub data Look { snapshot: Snapshot, written_at: Moment, read_at: Moment }
+
+// Why a whole snapshot can't follow the latest one.
+pub type Refusal = stale(latest: Stamp) | conflicting(Stamp)
+
+Refusal is Shown {
+  fn text(self) -> Text {
+    match self {
+      :stale(latest) => "it's older than {latest}, which was already read"
+      :conflicting(stamp) => "it says something else than {stamp} said before"
+    }
+  }
+}
+
+pub fn Cabinet.new() -> Cabinet { Cabinet {} }
+
+pub fn Cabinet.apply(edit self, update: Update) {
+  @mark = update.mark
+  for name, change in update.changes { @tracks[name] = change.track }
+}
+
+// Moves on to a snapshot, and returns what the history has to record.
+pub fn Cabinet.advance(edit self, look: Look) -> Update {
+  claim if fails { identical(self, old self) }
+
+  if @refusal(look.snapshot) is some(refusal) { fail refusal }
+  update = @update_for(look)
+  @apply(update)
+  update
+}
+
+// An old copy of the file would make the counters seem to go almost all the way round.
+fn Cabinet.refusal(self, snapshot: Snapshot) -> Refusal? {
+  latest = (try @mark).stamp
+  if snapshot.stamp.version < latest.version { return :stale(latest) }
+  if snapshot.stamp == latest and not @agrees_with(snapshot) { return :conflicting(latest) }
+  none
+}
+
+fn Cabinet.agrees_with(self, snapshot: Snapshot) -> Bool {
+  @tracks.size == snapshot.readings.size
+    and @tracks.all((name, track) => snapshot.readings.get(name) == track.reading)
+}
+
+fn Cabinet.update_for(self, look: Look) -> Update {
+  // A version is as old as when it was first read, however long the file then keeps it. So if the
+  // controller hangs, the next range covers all of that time.
+  fresh = Mark { stamp: look.snapshot.stamp, written_at: look.written_at }
+  previous = @mark else fresh
+  var update = Update { mark: if previous.stamp == fresh.stamp { previous } else { fresh } }
+
+  gap = gap_between(previous.stamp, fresh.stamp)
+  span = Span.between(previous.written_at, look.read_at)
+  for name, reading in look.snapshot.readings {
+    change = follow(@tracks.get(name), reading, gap, span)
+    if not change.events.is_empty() { update.changes[name] = change }
+  }
+
+  update
+}
+
+fn gap_between(earlier: Stamp, later: Stamp) -> Gap {
+  if later.version - earlier.version == 1 { :no_version } else { :missed_versions }
+}
+
+fn follow(known: Track?, reading: Reading, gap: Gap, span: Span) -> Change {
+  events: List<Event> = if known is some(track) {
+    compartment.events_between(track.reading, reading, gap, span)
+  } else {
+    [Event { what: :listed(reading), evidence: :seen, span }]
+  }
+
+  Change { track: Track { reading }, events }
+}

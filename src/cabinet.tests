@@ -1,0 +1,83 @@
+import ./events { Evidence, Happening, Stretch }
+import ./snapshot
+
+fn at(second: Int) -> Moment { Moment.from_seconds(second) }
+
+// Shows the cabinet a file that was written at the given second, and is read a second later.
+fn Cabinet.see(edit self, second: Int, stamp: Str, lines: Str) -> Update {
+  file = "begin {stamp}\n{lines}\nend {stamp}\n"
+  @advance(Look { snapshot: snapshot.parse(file), written_at: at(second), read_at: at(second + 1) })
+}
+
+fn started_with(lines: Str) -> Cabinet {
+  var cabinet = Cabinet.new()
+  _ = cabinet.see(0, "10 boot a", lines)
+  cabinet
+}
+
+fn Update.events_of(self, name: Str) -> List<Event> { @changes.get(name)?.events else [] }
+
+fn events(evidence: Evidence, from: Int, to: Int, happenings: [Happening]) -> List<Event> {
+  happenings.map(what => Event { what, evidence, span: Span.between(at(from), at(to)) })
+}
+
+test "the first snapshot only sets the starting point" {
+  var cabinet = Cabinet.new()
+  expect cabinet.see(5, "10 boot a", "A closed occupied 40").events_of("A")
+    == events(:seen, 5, 6, [:listed(Reading { door: :closed, contents: :occupied, counter: 40 })])
+}
+
+test "a step between consecutive versions is seen" {
+  var cabinet = started_with("A closed empty 4\nB closed empty 9")
+  update = cabinet.see(5, "11 boot a", "A open empty 5\nB closed empty 9")
+  expect update.changes.keys() == ["A"]
+  expect update.events_of("A") == events(:seen, 0, 6, [:step(:opened)])
+}
+
+test "the same step is inferred if a version was missed" {
+  var cabinet = started_with("A closed empty 4")
+  expect cabinet.see(5, "12 boot a", "A open empty 5").events_of("A")
+    == events(:inferred, 0, 6, [:step(:opened)])
+}
+
+test "several steps are inferred, even in consecutive versions" {
+  var cabinet = started_with("A closed empty 65535")
+  expect cabinet.see(5, each("11 boot a", "13 boot a"), "A closed occupied 0").events_of("A")
+    == events(:inferred, 0, 6, [:step(:opened), :step(:deposit), :step(:closed)])
+}
+
+test "an ambiguous stretch is followed by what all of its explanations share" {
+  var cabinet = started_with("A closed occupied 4")
+  stretch = Stretch { openings: 3, hidden_parcels: 1 }
+  expect cabinet.see(5, "19 boot a", "A closed empty 7").events_of("A")
+    == events(:inferred, 0, 6, [:ambiguous(stretch), :step(:pickup)])
+}
+
+test "an impossible reading is logged as that, and is the new starting point" {
+  var cabinet = started_with("A closed occupied 4")
+  reading = Reading { door: :closed, contents: :empty, counter: 4 }
+  expect cabinet.see(5, "11 boot a", "A closed empty 4").events_of("A")
+    == events(:inferred, 0, 6, [:impossible(reading)])
+  expect cabinet.see(6, "12 boot a", "A closed empty 4").changes.is_empty()
+}
+
+test "a newer version narrows the next range, and reading the same one again doesn't" {
+  var cabinet = started_with("A open empty 4")
+  _ = cabinet.see(10, "11 boot a", "A open empty 4")
+  _ = cabinet.see(20, "11 boot a", "A open empty 4")
+  expect cabinet.see(30, "12 boot a", "A closed empty 4").events_of("A")
+    == events(:seen, 10, 31, [:step(:closed)])
+}
+
+test "a range stays in order when the clock is set back" {
+  var cabinet = started_with("A open empty 4")
+  expect cabinet.see(-60, "11 boot a", "A closed empty 4").events_of("A")
+    == events(:seen, -59, 0, [:step(:closed)])
+}
+
+test "an older version is refused, and so is a second form of the same one" {
+  var cabinet = started_with("A closed empty 4")
+  expect cabinet.see(5, "9 boot a", "A closed empty 3") fails Refusal.stale(_)
+  lines = each("A open empty 5", "B closed empty 4", "A closed empty 4\nB closed empty 4")
+  expect cabinet.see(5, "10 boot a", lines) fails Refusal.conflicting(_)
+}

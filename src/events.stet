@@ -1,0 +1,35 @@
+// What the history says about a compartment.
+import ./inference { Step }
+import ./snapshot { Counter, Reading }
+
+pub type Evidence = seen | inferred
+
+// The time range in which something happened.
+pub type Span { pub readonly from: Moment, pub readonly to: Moment } where from <= to
+
+// The two times are out of order if the clock was set back between them.
+pub fn Span.between(one: Moment, other: Moment) -> Span {
+  Span { from: min(one, other), to: max(one, other) }
+}
+
+// A stretch with several explanations. Besides the deposit or pickup that may be logged after it,
+// up to `hidden_parcels` parcels went in, and as many came out.
+pub data Stretch { openings: Counter, hidden_parcels: Counter }
+
+pub type Happening =
+  | listed(Reading)      // It's in the file for the first time, or is back in it.
+  | step(Step)
+  | ambiguous(Stretch)
+  | impossible(Reading)  // No legal order of steps leads to this reading.
+
+pub data Event { what: Happening, evidence: Evidence, span: Span }
+
+pub spec fn Event.openings(self) -> Int {
+  match @what {
+    :step(:opened) => 1
+    :ambiguous(stretch) => stretch.openings
+    else => 0
+  }
+}
+
+pub spec fn openings(events: [Event]) -> Int { events.sum(event => event.openings()) }
