@@ -13,7 +13,7 @@ pub data Track { reading: Reading }
 pub data Change { track: Track, events: List<Event> }
 
 // All that one snapshot adds to the history. It leaves out the compartments that didn't change.
-pub data Update { mark: Mark, changes: Map<Text, Change> = Map() }
+pub data Update { mark: Mark, reset: Span? = none, changes: Map<Text, Change> = Map() }
 
 pub type Cabinet { pub readonly mark: Mark? = none, pub readonly tracks: Map<Text, Track> = Map() }
 
@@ -52,6 +52,7 @@ pub fn Cabinet.advance(edit self, look: Look) -> Update {
 // An old copy of the file would make the counters seem to go almost all the way round.
 fn Cabinet.refusal(self, snapshot: Snapshot) -> Refusal? {
   latest = (try @mark).stamp
+  if snapshot.stamp.boot != latest.boot { return none }
   if snapshot.stamp.version < latest.version { return :stale(latest) }
   if snapshot.stamp == latest and not @agrees_with(snapshot) { return :conflicting(latest) }
   none
@@ -71,15 +72,18 @@ fn Cabinet.update_for(self, look: Look) -> Update {
 
   gap = gap_between(previous.stamp, fresh.stamp)
   span = Span.between(previous.written_at, look.read_at)
+  if gap is :reset { update.reset = span }
   for name, reading in look.snapshot.readings {
-    change = follow(@tracks.get(name), reading, gap, span)
-    if not change.events.is_empty() { update.changes[name] = change }
+    known = @tracks.get(name)
+    change = follow(known, reading, gap, span)
+    if known != change.track or not change.events.is_empty() { update.changes[name] = change }
   }
 
   update
 }
 
 fn gap_between(earlier: Stamp, later: Stamp) -> Gap {
+  if later.boot != earlier.boot { return :reset }
   if later.version - earlier.version == 1 { :no_version } else { :missed_versions }
 }
 

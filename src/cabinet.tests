@@ -81,3 +81,26 @@ test "an older version is refused, and so is a second form of the same one" {
   lines = each("A open empty 5", "B closed empty 4", "A closed empty 4\nB closed empty 4")
   expect cabinet.see(5, "10 boot a", lines) fails Refusal.conflicting(_)
 }
+
+test "a new boot id is a reset, whatever the version number" {
+  var cabinet = started_with("A closed occupied 65000\nB closed empty 9")
+  update = cabinet.see(5, "{each(1, 10, 11)} boot b", "A closed empty 2\nB closed empty 0")
+  reading = Reading { door: :closed, contents: :empty, counter: 2 }
+  expect update.reset == Span.between(at(0), at(6))
+  expect update.events_of("A") == events(:inferred, 0, 6, [:across_reset(reading), :step(:pickup)])
+  expect update.events_of("B").is_empty()
+}
+
+test "counting starts again after a reset" {
+  var cabinet = started_with("A closed empty 9")
+  _ = cabinet.see(5, "1 boot b", "A closed empty 0")
+  update = cabinet.see(7, "2 boot b", "A open empty 1")
+  expect update.reset is none and update.events_of("A") == events(:seen, 5, 8, [:step(:opened)])
+}
+
+test "openings since a reset are logged even if the counter is back where it was" {
+  var cabinet = started_with("A closed empty 2")
+  reading = Reading { door: :closed, contents: :empty, counter: 2 }
+  expect cabinet.see(5, "7 boot b", "A closed empty 2").events_of("A")
+    == events(:inferred, 0, 6, [:across_reset(reading)])
+}

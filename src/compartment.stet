@@ -4,29 +4,46 @@ import ./inference
 import ./snapshot { Reading, counter_values }
 
 // What lies between two readings.
-pub type Gap = no_version | missed_versions
+pub type Gap = no_version | missed_versions | reset
+
+// Says that so many openings take the counter from one reading to the other. A reset zeroes it.
+pub spec fn counts_up(before: Reading, count: Int, after: Reading, is_reset: Bool) -> Bool {
+  0 <= count < counter_values
+    and (if is_reset { count } else { (before.counter + count) % counter_values }) == after.counter
+}
 
 pub fn events_between(before: Reading, after: Reading, gap: Gap, span: Span) -> List<Event> {
-  claim 0 <= openings(result) < counter_values
-  claim (before.counter + openings(result)) % counter_values == after.counter
+  claim counts_up(before, openings(result), after, is_reset: gap is :reset)
   claim every event in result { event.span == span }
   claim every event in result {
     if event.evidence is :seen { gap is :no_version and result.size == 1 }
   }
 
-  var found = List<Happening>(), evidence = Evidence.inferred
-  match inference.explain(before, after) {
-    :only(steps) => {
-      // Of several steps, only the outcome was seen, even if no version was missed.
-      if gap is :no_version and steps.size == 1 { evidence = :seen }
-      for step in steps { found.push(:step(step)) }
-    }
-    :several(count, hidden_parcels, net_change) => {
-      found.push(:ambiguous(Stretch { openings: count, hidden_parcels }))
-      if net_change is some(step) { found.push(:step(step)) }
-    }
-    :impossible => found.push(:impossible(after))
+  if gap is :reset {
+    return across_reset(before, after).map(what => Event { what, evidence: :inferred, span })
+  }
+
+  explanation = inference.explain(before, after)
+
+  // Of several steps, only the outcome was seen, even if no version was missed.
+  is_seen = gap is :no_version and explanation is :only([_])
+  evidence: Evidence = if is_seen { :seen } else { :inferred }
+  found: List<Happening> = match explanation {
+    :only(steps) => steps.map(step => Happening.step(step))
+    :several(count, hidden_parcels, net_change) =>
+      with_net_change(:ambiguous(Stretch { openings: count, hidden_parcels }), net_change)
+    :impossible => [:impossible(after)]
   }
 
   found.map(what => Event { what, evidence, span })
+}
+
+// The cabinet's own reset event speaks for the compartments that show no sign of use.
+fn across_reset(before: Reading, after: Reading) -> List<Happening> {
+  if after == Reading { ..before, counter: 0 } { return [] }
+  with_net_change(:across_reset(after), inference.net_change(before.contents, after.contents))
+}
+
+fn with_net_change(stretch: Happening, net_change: inference.Step?) -> List<Happening> {
+  if net_change is some(step) { [stretch, :step(step)] } else { [stretch] }
 }

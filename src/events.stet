@@ -20,6 +20,7 @@ pub type Happening =
   | listed(Reading)      // It's in the file for the first time, or is back in it.
   | step(Step)
   | ambiguous(Stretch)
+  | across_reset(Reading)  // Its counter gives the openings since. Those just before are lost.
   | impossible(Reading)  // No legal order of steps leads to this reading.
 
 pub data Event { what: Happening, evidence: Evidence, span: Span }
@@ -28,6 +29,7 @@ pub spec fn Event.openings(self) -> Int {
   match @what {
     :step(:opened) => 1
     :ambiguous(stretch) => stretch.openings
+    :across_reset(reading) => reading.counter
     else => 0
   }
 }
