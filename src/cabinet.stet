@@ -8,7 +8,11 @@ import ./snapshot { Reading, Snapshot, Stamp, counter_values }
 pub data Mark { stamp: Stamp, written_at: Moment }
 
 // What's remembered about one compartment.
-pub data Track { reading: Reading }
+pub data Track { reading: Reading, absence: Absence? = none }
+
+// The file has stopped listing a compartment. Its last reading is kept, so that its openings can be
+// counted when it's back.
+pub data Absence { since: Moment, spans_reset: Bool }
 
 pub data Change { track: Track, events: List<Event> }
 
@@ -59,8 +63,10 @@ fn Cabinet.refusal(self, snapshot: Snapshot) -> Refusal? {
 }
 
 fn Cabinet.agrees_with(self, snapshot: Snapshot) -> Bool {
-  @tracks.size == snapshot.readings.size
-    and @tracks.all((name, track) => snapshot.readings.get(name) == track.reading)
+  @tracks.count((_, track) => track.absence is none) == snapshot.readings.size
+    and @tracks.all(
+      (name, track) => track.absence is not none or snapshot.readings.get(name) == track.reading
+    )
 }
 
 fn Cabinet.update_for(self, look: Look) -> Update {
@@ -79,6 +85,12 @@ fn Cabinet.update_for(self, look: Look) -> Update {
     if known != change.track or not change.events.is_empty() { update.changes[name] = change }
   }
 
+  for name, track in @tracks {
+    if look.snapshot.readings.has(name) { continue }
+    change = follow_absent(track, gap, span, previous.written_at)
+    if change.track != track { update.changes[name] = change }
+  }
+
   update
 }
 
@@ -88,11 +100,27 @@ fn gap_between(earlier: Stamp, later: Stamp) -> Gap {
 }
 
 fn follow(known: Track?, reading: Reading, gap: Gap, span: Span) -> Change {
-  events: List<Event> = if known is some(track) {
-    compartment.events_between(track.reading, reading, gap, span)
+  listed = Event { what: :listed(reading), evidence: :seen, span }
+  track = known else return Change { track: Track { reading }, events: [listed] }
+
+  events = if track.absence is some(absence) {
+    whole_gap: Gap = if absence.spans_reset or gap is :reset { :reset } else { :missed_versions }
+    whole_span = Span.between(absence.since, span.to)
+    compartment.events_between(track.reading, reading, whole_gap, whole_span) + [listed]
   } else {
-    [Event { what: :listed(reading), evidence: :seen, span }]
+    compartment.events_between(track.reading, reading, gap, span)
   }
 
   Change { track: Track { reading }, events }
+}
+
+fn follow_absent(track: Track, gap: Gap, span: Span, last_listed_at: Moment) -> Change {
+  var absence = track.absence else Absence { since: last_listed_at, spans_reset: false }
+  if gap is :reset { absence.spans_reset = true }
+
+  unlisted = Event { what: :unlisted, evidence: :seen, span }
+  Change {
+    track: Track { ..track, absence },
+    events: if track.absence is none { [unlisted] } else { [] },
+  }
 }

@@ -104,3 +104,25 @@ test "openings since a reset are logged even if the counter is back where it was
   expect cabinet.see(5, "7 boot b", "A closed empty 2").events_of("A")
     == events(:inferred, 0, 6, [:across_reset(reading)])
 }
+
+test "a compartment that drops out of the file is counted from where it left off" {
+  var cabinet = started_with("A closed empty 4\nB closed empty 0")
+  expect cabinet.see(5, "11 boot a", "B closed empty 0").events_of("A")
+    == events(:seen, 0, 6, [:unlisted])
+  expect cabinet.see(7, each("11 boot a", "12 boot a"), "B closed empty 0").changes.is_empty()
+
+  back = Reading { door: :open, contents: :empty, counter: 5 }
+  found = cabinet.see(9, "13 boot a", "A open empty 5\nB closed empty 0").events_of("A")
+  expect found.map(event => event.what) == [:step(:opened), :listed(back)]
+  expect found[..1] == events(:inferred, 0, 10, [:step(:opened)])
+}
+
+test "a reset while a compartment is unlisted isn't taken for a wraparound" {
+  var cabinet = started_with("A closed empty 40\nB closed empty 0")
+  _ = cabinet.see(3, each("11 boot a", "1 boot b"), "B closed empty 0")
+  _ = cabinet.see(5, "2 boot b", "B closed empty 0")
+
+  back = Reading { door: :closed, contents: :empty, counter: 1 }
+  expect cabinet.see(7, "3 boot b", "A closed empty 1\nB closed empty 0").events_of("A")
+    == events(:inferred, 0, 8, [:across_reset(back)]) + events(:seen, 5, 8, [:listed(back)])
+}

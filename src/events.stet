@@ -18,6 +18,7 @@ pub data Stretch { openings: Counter, hidden_parcels: Counter }
 
 pub type Happening =
   | listed(Reading)      // It's in the file for the first time, or is back in it.
+  | unlisted             // The file has stopped listing it.
   | step(Step)
   | ambiguous(Stretch)
   | across_reset(Reading)  // Its counter gives the openings since. Those just before are lost.
