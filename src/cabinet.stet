@@ -8,7 +8,12 @@ import ./snapshot { Reading, Snapshot, Stamp, counter_values }
 pub data Mark { stamp: Stamp, written_at: Moment }
 
 // What's remembered about one compartment.
-pub data Track { reading: Reading, absence: Absence? = none }
+pub data Track {
+  reading: Reading,
+  // It's none if the door is closed, or has been reported as left open.
+  open_since: Moment? = none,
+  absence: Absence? = none,
+}
 
 // The file has stopped listing a compartment. Its last reading is kept, so that its openings can be
 // counted when it's back.
@@ -21,8 +26,8 @@ pub data Update { mark: Mark, reset: Span? = none, changes: Map<Text, Change> = 
 
 pub type Cabinet { pub readonly mark: Mark? = none, pub readonly tracks: Map<Text, Track> = Map() }
 
-// One good read of the status file.
-pub data Look { snapshot: Snapshot, written_at: Moment, read_at: Moment }
+// One good read of the status file. `read` runs from just before it to just after.
+pub data Look { snapshot: Snapshot, written_at: Moment, read: Span }
 
 // Why a whole snapshot can't follow the latest one.
 pub type Refusal = stale(latest: Stamp) | conflicting(Stamp)
@@ -44,11 +49,11 @@ pub fn Cabinet.apply(edit self, update: Update) {
 }
 
 // Moves on to a snapshot, and returns what the history has to record.
-pub fn Cabinet.advance(edit self, look: Look) -> Update {
+pub fn Cabinet.advance(edit self, look: Look, max_open: Duration) -> Update {
   claim if fails { identical(self, old self) }
 
   if @refusal(look.snapshot) is some(refusal) { fail refusal }
-  update = @update_for(look)
+  update = @update_for(look, max_open)
   @apply(update)
   update
 }
@@ -69,7 +74,7 @@ fn Cabinet.agrees_with(self, snapshot: Snapshot) -> Bool {
     )
 }
 
-fn Cabinet.update_for(self, look: Look) -> Update {
+fn Cabinet.update_for(self, look: Look, max_open: Duration) -> Update {
   // A version is as old as when it was first read, however long the file then keeps it. So if the
   // controller hangs, the next range covers all of that time.
   fresh = Mark { stamp: look.snapshot.stamp, written_at: look.written_at }
@@ -77,11 +82,12 @@ fn Cabinet.update_for(self, look: Look) -> Update {
   var update = Update { mark: if previous.stamp == fresh.stamp { previous } else { fresh } }
 
   gap = gap_between(previous.stamp, fresh.stamp)
-  span = Span.between(previous.written_at, look.read_at)
+  span = Span.between(previous.written_at, look.read.to)
   if gap is :reset { update.reset = span }
   for name, reading in look.snapshot.readings {
     known = @tracks.get(name)
-    change = follow(known, reading, gap, span)
+    var change = follow(known, reading, gap, span)
+    change.time_door(look.read, max_open)
     if known != change.track or not change.events.is_empty() { update.changes[name] = change }
   }
 
@@ -100,18 +106,40 @@ fn gap_between(earlier: Stamp, later: Stamp) -> Gap {
 }
 
 fn follow(known: Track?, reading: Reading, gap: Gap, span: Span) -> Change {
+  // A door that's newly open is timed from the end of the range, the latest that it can have
+  // opened.
+  fresh = Track { reading, open_since: if reading.door is :open { span.to } else { none } }
   listed = Event { what: :listed(reading), evidence: :seen, span }
-  track = known else return Change { track: Track { reading }, events: [listed] }
+  track = known else return Change { track: fresh, events: [listed] }
 
-  events = if track.absence is some(absence) {
-    whole_gap: Gap = if absence.spans_reset or gap is :reset { :reset } else { :missed_versions }
-    whole_span = Span.between(absence.since, span.to)
-    compartment.events_between(track.reading, reading, whole_gap, whole_span) + [listed]
-  } else {
-    compartment.events_between(track.reading, reading, gap, span)
+  (own_gap, own_span) = match track.absence {
+    none => (gap, span)
+    some(absence) => (absence.gap(gap), Span.between(absence.since, span.to))
   }
 
-  Change { track: Track { reading }, events }
+  var events = compartment.events_between(track.reading, reading, own_gap, own_span)
+  if track.absence is not none { events.push(listed) }
+
+  stayed_open = own_gap is not :reset and compartment.is_same_opening(track.reading, reading)
+  Change {
+    track: if stayed_open { Track { reading, open_since: track.open_since } } else { fresh },
+    events,
+  }
+}
+
+fn Absence.gap(self, latest: Gap) -> Gap {
+  if @spans_reset or latest is :reset { :reset } else { :missed_versions }
+}
+
+// Reports a door that's been open for too long, and then stops timing it.
+fn Change.time_door(edit self, read: Span, max_open: Duration) {
+  since = @track.open_since else return
+  if read.from - since >= max_open {
+    @events.push(Event { what: :left_open, evidence: :seen, span: Span.between(since, read.from) })
+    @track.open_since = none
+  } else if since > read.to {
+    @track.open_since = read.to  // The clock was set back, which mustn't put off the report.
+  }
 }
 
 fn follow_absent(track: Track, gap: Gap, span: Span, last_listed_at: Moment) -> Change {

@@ -6,7 +6,8 @@ fn at(second: Int) -> Moment { Moment.from_seconds(second) }
 // Shows the cabinet a file that was written at the given second, and is read a second later.
 fn Cabinet.see(edit self, second: Int, stamp: Str, lines: Str) -> Update {
   file = "begin {stamp}\n{lines}\nend {stamp}\n"
-  @advance(Look { snapshot: snapshot.parse(file), written_at: at(second), read_at: at(second + 1) })
+  read = Span.between(at(second + 1), at(second + 1))
+  @advance(Look { snapshot: snapshot.parse(file), written_at: at(second), read }, max_open: 120s)
 }
 
 fn started_with(lines: Str) -> Cabinet {
@@ -125,4 +126,33 @@ test "a reset while a compartment is unlisted isn't taken for a wraparound" {
   back = Reading { door: :closed, contents: :empty, counter: 1 }
   expect cabinet.see(7, "3 boot b", "A closed empty 1\nB closed empty 0").events_of("A")
     == events(:inferred, 0, 8, [:across_reset(back)]) + events(:seen, 5, 8, [:listed(back)])
+}
+
+test "a door that's left open is reported once, even if the file stays the same" {
+  var cabinet = started_with("A open empty 4")
+  expect cabinet.see(119, "10 boot a", "A open empty 4").changes.is_empty()
+  expect cabinet.see(120, each("10 boot a", "50 boot a"), "A open empty 4").events_of("A")
+    == events(:seen, 1, 121, [:left_open])
+  expect cabinet.see(900, "60 boot a", "A open empty 4").changes.is_empty()
+}
+
+test "a parcel that goes in doesn't restart the door's time" {
+  var cabinet = started_with("A open empty 4")
+  _ = cabinet.see(100, "11 boot a", "A open occupied 4")
+  expect cabinet.see(120, "12 boot a", "A open occupied 4").events_of("A")
+    == events(:seen, 1, 121, [:left_open])
+}
+
+test "a door that may have closed between two reads is timed afresh" {
+  (stamp, line) = each(("20 boot a", "A open empty 5"), ("1 boot b", "A open empty 4"))
+  var cabinet = started_with("A open empty 4")
+  expect cabinet.see(500, stamp, line).events_of("A").all(event => event.what is not :left_open)
+  expect cabinet.see(620, stamp, line).events_of("A") == events(:seen, 501, 621, [:left_open])
+}
+
+test "setting the clock back doesn't put off the report" {
+  var cabinet = started_with("A open empty 4")
+  _ = cabinet.see(-3600, "10 boot a", "A open empty 4")
+  expect cabinet.see(-3480, "10 boot a", "A open empty 4").events_of("A")
+    == events(:seen, -3599, -3479, [:left_open])
 }

@@ -38,6 +38,11 @@ pub fn events_between(before: Reading, after: Reading, gap: Gap, span: Span) -> 
   found.map(what => Event { what, evidence, span })
 }
 
+// With no reset between the readings, a door that had closed and opened again would have counted.
+pub fn is_same_opening(before: Reading, after: Reading) -> Bool {
+  before.door is :open and after.door is :open and before.counter == after.counter
+}
+
 // The cabinet's own reset event speaks for the compartments that show no sign of use.
 fn across_reset(before: Reading, after: Reading) -> List<Happening> {
   if after == Reading { ..before, counter: 0 } { return [] }
