@@ -2,7 +2,7 @@
 // Update, so replaying the saved updates restores it.
 import ./compartment { Gap }
 import ./events { Event, Span, openings }
-import ./snapshot { Reading, Snapshot, Stamp, counter_values }
+import ./snapshot { Reading, Snapshot, Stamp }
 
 // The latest snapshot that was used.
 pub data Mark { stamp: Stamp, written_at: Moment }
@@ -41,16 +41,82 @@ Refusal is Shown {
   }
 }
 
+spec fn Cabinet.accounts_for(self, name: Str, snapshot: Snapshot, update: Update) -> Bool {
+  is_counted(
+    @tracks.get(name),
+    snapshot.readings.get(name),
+    is_reset: @mark is some(latest) and latest.stamp.boot != snapshot.stamp.boot,
+    logged: openings(update.events_of(name)),
+    now: update.track_after(name, @tracks.get(name)),
+  )
+}
+
+// Says that the logged openings are the counter's increase since it was last read, and that the
+// next snapshot will be counted from the right place.
+spec fn is_counted(
+  was: Track?,
+  reading: Reading?,
+  is_reset: Bool,
+  logged: Int,
+  now: Track?,
+) -> Bool {
+  match (was, reading) {
+    (none, none) => logged == 0 and now is none
+    (none, some(first)) => logged == 0 and counts_from(now, first, is_reset: false)
+    (some(track), none) =>
+      logged == 0 and counts_from(now, track.reading, is_reset or track.missed_reset())
+    (some(track), some(next)) => compartment.counts_up(
+      track.reading,
+      logged,
+      next,
+      is_reset or track.missed_reset(),
+    ) and counts_from(now, next, is_reset: false)
+  }
+}
+
+spec fn counts_from(known: Track?, reading: Reading, is_reset: Bool) -> Bool {
+  known is some(track) and track.reading == reading and track.missed_reset() == is_reset
+}
+
+spec fn Track.missed_reset(self) -> Bool { @absence is some(absence) and absence.spans_reset }
+
+spec fn Update.track_after(self, name: Str, was: Track?) -> Track? {
+  if @changes.get(name) is some(change) { change.track } else { was }
+}
+
+pub fn Update.events_of(self, name: Str) -> [Event] {
+  if @changes.get(name) is some(change) { change.events } else { [] }
+}
+
 pub fn Cabinet.new() -> Cabinet { Cabinet {} }
 
 pub fn Cabinet.apply(edit self, update: Update) {
+  claim @mark == update.mark
+  claim every name: Text {
+    @tracks.get(name) == update.track_after(name, (old @tracks).get(name))
+  }
+
   @mark = update.mark
   for name, change in update.changes { @tracks[name] = change.track }
 }
 
 // Moves on to a snapshot, and returns what the history has to record.
 pub fn Cabinet.advance(edit self, look: Look, max_open: Duration) -> Update {
-  claim if fails { identical(self, old self) }
+  // Only a version that's no newer than the latest is refused, and it changes nothing.
+  claim if fails {
+    identical(self, old self)
+      and @mark is some(latest)
+      and look.snapshot.stamp.boot == latest.stamp.boot
+      and look.snapshot.stamp.version <= latest.stamp.version
+  }
+
+  claim if succeeds { @mark?.stamp == look.snapshot.stamp }
+  claim if succeeds {
+    every name: Text {
+      (old self).accounts_for(name, look.snapshot, result)
+        and @tracks.get(name) == result.track_after(name, (old @tracks).get(name))
+    }
+  }
 
   if @refusal(look.snapshot) is some(refusal) { fail refusal }
   update = @update_for(look, max_open)
@@ -75,6 +141,9 @@ fn Cabinet.agrees_with(self, snapshot: Snapshot) -> Bool {
 }
 
 fn Cabinet.update_for(self, look: Look, max_open: Duration) -> Update {
+  claim result.mark.stamp == look.snapshot.stamp
+  claim every name: Text { @accounts_for(name, look.snapshot, result) }
+
   // A version is as old as when it was first read, however long the file then keeps it. So if the
   // controller hangs, the next range covers all of that time.
   fresh = Mark { stamp: look.snapshot.stamp, written_at: look.written_at }
@@ -85,6 +154,14 @@ fn Cabinet.update_for(self, look: Look, max_open: Duration) -> Update {
   span = Span.between(previous.written_at, look.read.to)
   if gap is :reset { update.reset = span }
   for name, reading in look.snapshot.readings {
+    invariant every other: Text {
+      if look.snapshot.readings.has(other) and not _rest.has(other) {
+        @accounts_for(other, look.snapshot, update)
+      } else {
+        not update.changes.has(other)
+      }
+    }
+
     known = @tracks.get(name)
     var change = follow(known, reading, gap, span)
     change.time_door(look.read, max_open)
@@ -92,6 +169,14 @@ fn Cabinet.update_for(self, look: Look, max_open: Duration) -> Update {
   }
 
   for name, track in @tracks {
+    invariant every other: Text {
+      if look.snapshot.readings.has(other) or not _rest.has(other) {
+        @accounts_for(other, look.snapshot, update)
+      } else {
+        not update.changes.has(other)
+      }
+    }
+
     if look.snapshot.readings.has(name) { continue }
     change = follow_absent(track, gap, span, previous.written_at)
     if change.track != track { update.changes[name] = change }
@@ -106,6 +191,8 @@ fn gap_between(earlier: Stamp, later: Stamp) -> Gap {
 }
 
 fn follow(known: Track?, reading: Reading, gap: Gap, span: Span) -> Change {
+  claim is_counted(known, reading, gap is :reset, openings(result.events), result.track)
+
   // A door that's newly open is timed from the end of the range, the latest that it can have
   // opened.
   fresh = Track { reading, open_since: if reading.door is :open { span.to } else { none } }
@@ -133,6 +220,9 @@ fn Absence.gap(self, latest: Gap) -> Gap {
 
 // Reports a door that's been open for too long, and then stops timing it.
 fn Change.time_door(edit self, read: Span, max_open: Duration) {
+  claim openings(@events) == openings(old @events)
+  claim @track == Track { ..old @track, open_since: @track.open_since }
+
   since = @track.open_since else return
   if read.from - since >= max_open {
     @events.push(Event { what: :left_open, evidence: :seen, span: Span.between(since, read.from) })
@@ -143,6 +233,8 @@ fn Change.time_door(edit self, read: Span, max_open: Duration) {
 }
 
 fn follow_absent(track: Track, gap: Gap, span: Span, last_listed_at: Moment) -> Change {
+  claim is_counted(track, none, gap is :reset, openings(result.events), result.track)
+
   var absence = track.absence else Absence { since: last_listed_at, spans_reset: false }
   if gap is :reset { absence.spans_reset = true }
 

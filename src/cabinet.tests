@@ -16,8 +16,6 @@ fn started_with(lines: Str) -> Cabinet {
   cabinet
 }
 
-fn Update.events_of(self, name: Str) -> List<Event> { @changes.get(name)?.events else [] }
-
 fn events(evidence: Evidence, from: Int, to: Int, happenings: [Happening]) -> List<Event> {
   happenings.map(what => Event { what, evidence, span: Span.between(at(from), at(to)) })
 }
