@@ -1,4 +1,5 @@
 // What the history says about a compartment.
+import json { Json }
 import ./inference { Step }
 import ./snapshot { Counter, Reading }
 
@@ -6,6 +7,8 @@ pub type Evidence = seen | inferred
 
 // The time range in which something happened.
 pub type Span { pub readonly from: Moment, pub readonly to: Moment } where from <= to
+
+pub Span is Json
 
 // The two times are out of order if the clock was set back between them.
 pub fn Span.between(one: Moment, other: Moment) -> Span {

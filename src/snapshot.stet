@@ -4,6 +4,7 @@
 //     A1 closed empty 17
 //     A2 open occupied 65535
 //     end 1042 boot 7f3a
+import json { Json }
 
 // A counter of openings has 16 bits, so 65535 is followed by 0.
 pub const counter_values = 65_536
@@ -44,6 +45,8 @@ Defect is Shown {
     }
   }
 }
+
+pub Stamp is Json
 
 pub Stamp is Shown {
   fn text(self) -> Text { "version {@version} of boot {@boot}" }

@@ -1,0 +1,98 @@
+// The history file. It's the only saved state: each line holds both what happened and the readings
+// that the next snapshot is compared with, so a crash can't keep one without the other.
+//
+// It's in JSON Lines. After the header, each line is {"crc":"…","entry":…}.
+import crc
+import io
+import json { Json }
+import ./cabinet { Update }
+
+const header = `{"format":"door-history","version":1}` + "\n"
+
+pub type Entry = update(Update)
+
+pub Entry is Json { is_saved = true }
+
+pub type Unreadable = not_a_history | damaged(line_number: Int) | unknown_entry(line_number: Int)
+
+Unreadable is Shown {
+  fn text(self) -> Text {
+    match self {
+      :not_a_history => "it isn't a door history"
+      :damaged(line_number) => "line {line_number} is damaged"
+      :unknown_entry(line_number) => "line {line_number} is from another version of this program"
+    }
+  }
+}
+
+fn line_start(checksum: u32) -> Text { `{"crc":"` + Int(checksum).hex(8) + `","entry":` }
+
+fn encode(entry: Entry) -> Text {
+  body = json.encode(entry)
+  line_start(crc.crc32(0, body)) + body + "}\n"
+}
+
+// Returns the entry's JSON, unless the line is damaged.
+fn checked_body(line: [u8]) -> [u8]? {
+  body = try (try line.strip_suffix("}")).slice(line_start(0).size, line.size - 1)
+  if line.starts_with(line_start(crc.crc32(0, body))) { body } else { none }
+}
+
+// Passes on each entry, and returns where the last one ends. Each line is synced before the next is
+// written, so a crash can spoil only the last. That one is left out, and other damage is refused.
+fn read_entries<E>(file: io.File, visit: fn(Entry) fails E | io.Error) -> Size {
+  size = file.size()
+  start = file.read_exact(0, min(size, header.size)) else fail file.error(:changed)
+  if start != header.bytes {
+    is_torn_header = size <= header.size and header.bytes.starts_with(start.trim_chars("\0"))
+    return if is_torn_header { 0 } else { fail Unreadable.not_a_history }
+  }
+
+  var reader = file.reader(at: header.size, max_bytes: size - header.size)
+  var end: Size = header.size, line_number = 1
+  while reader.read_until('\n') is some(line) {
+    line_number += 1
+    next = end + line.size + 1
+    if next > size { break }  // It has no newline.
+    body = checked_body(line) else {
+      if next == size { break }
+      fail Unreadable.damaged(line_number)
+    }
+
+    entry = json.decode_saved<Entry>(body) catch _ { fail Unreadable.unknown_entry(line_number) }
+    visit(entry)
+    end = next
+  }
+
+  end
+}
+
+// This takes no lock, so it works while a watcher is running.
+pub fn read<E>(path: Path, visit: fn(Entry) fails E | io.Error) {
+  _ = read_entries(io.open(path), visit)
+}
+
+// The one writer of a history. It holds the file's lock until it's dropped.
+pub type Writer { log: io.Appender }
+
+// Creates the history if it's missing, and passes on the entries that it has. Fails with `busy` if
+// it already has a writer.
+pub fn Writer.open(path: Path, visit: fn(Entry)) -> Writer {
+  var log = io.open_appender(path, wait: 0s)
+  end = read_entries(log.file, visit)
+  if end < log.size {
+    Log.line("dropping {log.size - end} bytes of an unfinished line at the end of the history")
+    log.cut_to(end)
+  }
+
+  if end == 0 { log.add(header) }
+  log.sync()
+  Writer { log }
+}
+
+pub fn Writer.add(edit self, entry: Entry) {
+  claim if succeeds { io.Appender.sync returned _ }
+
+  @log.add(encode(entry))
+  @log.sync()
+}

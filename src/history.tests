@@ -1,0 +1,77 @@
+import system { FakeDisk, FakeLog }
+import ./cabinet { Mark }
+import ./snapshot { Stamp }
+
+with Fs, Disk, FileInfo, FileControl = FakeDisk.new(), Log = FakeLog.new()
+
+fn entry(version: u8) -> Entry {
+  :update(Update { mark: Mark { stamp: Stamp { version, boot: "a" }, written_at: Moment.epoch() } })
+}
+
+fn append(entries: [Entry]) {
+  var writer = Writer.open("history", _ => {})
+  for each_entry in entries { writer.add(each_entry) }
+}
+
+fn saved() -> List<Entry> {
+  var entries = List<Entry>()
+  read("history", found => entries.push(found))
+  entries
+}
+
+test "entries are read back in order, across runs" {
+  append([entry(1), entry(2)])
+  append([entry(3)])
+  expect saved() == [entry(1), entry(2), entry(3)]
+}
+
+test "any entry is read back" (any_entry: Entry) {
+  append([any_entry])
+  expect saved() == [any_entry]
+}
+
+test "a history that's cut off anywhere keeps its whole lines, and can go on" {
+  append([entry(1), entry(2)])
+  size = each(0..Fs.files["history"].size)
+  Fs.files["history"].truncate(size)
+  kept: List<Entry> = if size >= header.size + encode(entry(1)).size { [entry(1)] } else { [] }
+  expect saved() == kept
+  append([entry(3)])
+  expect saved() == kept + [entry(3)]
+}
+
+test "a hole in the last line is taken for a power cut" {
+  append([entry(1), entry(2)])
+  Fs.files["history"][header.size + encode(entry(1)).size + 40] = 0
+  append([entry(3)])
+  expect saved() == [entry(1), entry(3)] and Log.lines.size == 1
+}
+
+test "damage to an earlier line is refused, and nothing is cut off" {
+  append([entry(1), entry(2), entry(3)])
+  position = header.size + each(0..encode(entry(1)).size)
+  Fs.files["history"][position] ^= 1
+  damaged = copy Fs.files["history"]
+  expect append([entry(4)]) fails Unreadable.damaged(2)
+  expect Fs.files["history"] == damaged
+}
+
+test "some other file is left alone" {
+  other = each("notes", "begin 1 boot a\nA1 closed empty 17\nend 1 boot a\n")
+  Fs.files["history"] = copy other.bytes
+  expect append([entry(1)]) fails Unreadable.not_a_history
+  expect Fs.files["history"] == other
+}
+
+test "a whole entry of an unknown kind isn't taken for a torn one" {
+  body = `{"alarm":1}`
+  Fs.files["history"] = concat([header, line_start(crc.crc32(0, body)), body, "}\n"])
+  expect append([]) fails Unreadable.unknown_entry(2)
+}
+
+test "there's one writer at a time, and readers needn't wait" {
+  var writer = Writer.open("history", _ => {})
+  expect append([entry(1)]) fails io.Error { reason: :busy, .. }
+  writer.add(entry(2))
+  expect saved() == [entry(2)]
+}
