@@ -20,13 +20,13 @@ pub fn Span.between(one: Moment, other: Moment) -> Span {
 pub data Stretch { openings: Counter, hidden_parcels: Counter }
 
 pub type Happening =
-  | listed(Reading)      // It's in the file for the first time, or is back in it.
-  | unlisted             // The file has stopped listing it.
+  | listed(Reading)  // It's in the file for the first time, or is back in it.
+  | unlisted         // The file has stopped listing it.
   | step(Step)
-  | left_open            // The door was open for all of the span.
+  | left_open  // The door was open for all of the span.
   | ambiguous(Stretch)
   | across_reset(Reading)  // Its counter gives the openings since. Those just before are lost.
-  | impossible(Reading)  // No legal order of steps leads to this reading.
+  | impossible(Reading)    // No legal order of steps leads to this reading.
 
 pub data Event { what: Happening, evidence: Evidence, span: Span }
 

@@ -1,0 +1,91 @@
+// Words the history for support staff.
+import zone { Zone }
+import ./events { Evidence, Happening, Span }
+import ./history { Entry }
+import ./inference { Step }
+import ./snapshot { Reading }
+
+// One line of a report. `compartment` is none if it's about the whole cabinet.
+pub data Row { span: Span, compartment: Text?, evidence: Evidence, text: Text }
+
+pub data Filter { compartment: Text? = none, since: Moment? = none, until: Moment? = none }
+
+// A row is kept if it may have happened in the period. One about the whole cabinet also concerns
+// each compartment.
+pub fn Filter.keeps(self, row: Row) -> Bool {
+  if @compartment is not none and row.compartment is not none and @compartment != row.compartment {
+    return false
+  }
+
+  if @since is some(since) and row.span.to < since { return false }
+  not (@until is some(until) and row.span.from > until)
+}
+
+pub fn rows(entry: Entry) -> List<Row> {
+  var found = List<Row>()
+  match entry {
+    :update(update) => {
+      if update.reset is some(span) {
+        text = "controller reset: openings just before it may be missing"
+        found.push(Row { span, compartment: none, evidence: :inferred, text })
+      }
+
+      for name, change in update.changes {
+        for event in change.events {
+          text = describe(event.what)
+          found.push(Row { span: event.span, compartment: name, evidence: event.evidence, text })
+        }
+      }
+    }
+  }
+
+  found
+}
+
+table describe_step(step: Step) -> Str {
+  :opened  => "door opened"
+  :closed  => "door closed"
+  :deposit => "deposit"
+  :pickup  => "pickup"
+}
+
+fn describe_state(reading: Reading) -> Text { "{reading.door.name} and {reading.contents.name}" }
+
+fn count_openings(count: Int) -> Text { count.with_noun("opening", "openings") }
+
+fn describe(what: Happening) -> Text {
+  match what {
+    :listed(reading) => "listed as {describe_state(reading)}, with its counter at {reading.counter}"
+    :unlisted => "no longer listed"
+    :step(step) => describe_step(step)
+    :left_open => "door left open"
+    :ambiguous(stretch) => {
+      parcels = stretch.hidden_parcels.with_noun("parcel", "parcels")
+      doubt = if stretch.hidden_parcels == 0 {
+        "the contents changed once, but it's unknown when"
+      } else {
+        "up to {parcels} may have gone in and out unseen"
+      }
+
+      "several explanations: {count_openings(stretch.openings)}; {doubt}"
+    }
+    :across_reset(reading) =>
+      "several explanations: {count_openings(reading.counter)} since a reset, and any number "
+        + "before it; now {describe_state(reading)}"
+    :impossible(reading) =>
+      "no legal explanation: now {describe_state(reading)}, but no opening was counted"
+  }
+}
+
+// The end is rounded up to a whole second, so that the range that's shown covers the true one.
+fn describe_span(span: Span, local: Zone) -> Text {
+  end = span.to.round_up(1s)
+  is_same_day = local.format("%F %z", span.from) == local.format("%F %z", end)
+  end_pattern = if is_same_day { "%T" } else { "%F %T %Z" }
+  "{local.format("%F %T %Z", span.from)} .. {local.format(end_pattern, end)}"
+}
+
+pub fn Row.line(self, local: Zone) -> Text {
+  name = (@compartment else "*").pad_end(4)
+  "{describe_span(@span, local)}  {name}  {@evidence.name.pad_end(8)}  {@text}"
+}

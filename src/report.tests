@@ -1,0 +1,53 @@
+import time
+import ./events { Stretch }
+
+fn at(text: Str) -> Moment {
+  time.parse("2027-{text}Z") else panic("a bad time in a test")
+}
+
+fn row(from: Str, to: Str, compartment: Text? = "A1") -> Row {
+  Row { span: Span.between(at(from), at(to)), compartment, evidence: :inferred, text: "pickup" }
+}
+
+fn warsaw() -> Zone {
+  zone.parse_posix("CET-1CEST,M3.5.0,M10.5.0/3") else panic("a bad rule")
+}
+
+test "a range is shown in local time, and is rounded outward" {
+  expect row("01-07T08:00:00.900", "01-07T08:00:02.000001").line(warsaw())
+    == "2027-01-07 09:00:00 CET .. 09:00:03  A1    inferred  pickup"
+}
+
+test "a range's end is given in full after midnight or a change of the clocks" {
+  expect row("01-07T22:59:00", "01-07T23:01:00").line(warsaw())
+    == "2027-01-07 23:59:00 CET .. 2027-01-08 00:01:00 CET  A1    inferred  pickup"
+  expect row("10-31T00:50:00", "10-31T01:10:00").line(warsaw())
+    == "2027-10-31 02:50:00 CEST .. 2027-10-31 02:10:00 CET  A1    inferred  pickup"
+}
+
+test "a period keeps each row that may have happened in it" {
+  filter = Filter { since: at("01-07T10:00:00"), until: at("01-07T11:00:00") }
+  expect filter.keeps(row("01-07T09:00:00", "01-07T10:00:00"))
+  expect filter.keeps(row("01-07T09:00:00", "01-07T12:00:00"))
+  expect filter.keeps(row("01-07T11:00:00", "01-07T12:00:00"))
+  expect not filter.keeps(row("01-07T09:00:00", "01-07T09:59:59"))
+  expect not filter.keeps(row("01-07T11:00:01", "01-07T12:00:00"))
+}
+
+test "a compartment's report includes what concerns the whole cabinet" {
+  name = each<Text?>("A1", "A10", none)
+  found = row("01-07T09:00:00", "01-07T09:00:00", name)
+  expect Filter { compartment: "A1" }.keeps(found) == (name != "A10")
+}
+
+test "a doubtful stretch says what is and isn't known" {
+  reading = Reading { door: :closed, contents: :empty, counter: 1 }
+  expect describe(:ambiguous(Stretch { openings: 4, hidden_parcels: 2 }))
+    == "several explanations: 4 openings; up to 2 parcels may have gone in and out unseen"
+  expect describe(:ambiguous(Stretch { openings: 1, hidden_parcels: 0 }))
+    == "several explanations: 1 opening; the contents changed once, but it's unknown when"
+  expect describe(:across_reset(reading))
+    == "several explanations: 1 opening since a reset, and any number before it; now closed and empty"
+  expect describe(:impossible(reading))
+    == "no legal explanation: now closed and empty, but no opening was counted"
+}
