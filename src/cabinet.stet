@@ -88,6 +88,9 @@ pub fn Update.events_of(self, name: Str) -> [Event] {
   if @changes.get(name) is some(change) { change.events } else { [] }
 }
 
+// Is false for a version that only shows that time has passed.
+pub fn Update.is_news(self) -> Bool { @reset is not none or not @changes.is_empty() }
+
 pub fn Cabinet.new() -> Cabinet { Cabinet {} }
 
 pub fn Cabinet.apply(edit self, update: Update) {

@@ -1,14 +1,25 @@
+// door-history watch STATUS HISTORY
 // door-history show HISTORY
 import cli
 import io
+import sockets
 import system
 import zone { Zone }
 import ./history
 import ./report { Filter }
+import ./watcher
 
 // Keeps a history of a parcel locker cabinet, from the status file that it keeps overwriting.
 type Command =
-  | show(history: cli.File, ShowOptions)  // print a history
+  | watch(status: cli.File, history: cli.File, WatchOptions)  // add to a history until stopped
+  | show(history: cli.File, ShowOptions)                      // print a history
+
+data WatchOptions {
+  left_open: Interval = 2m,  // report a door that's been open for this long
+  poll: Interval = 1s,       // read the file at least this often
+}
+
+type Interval = Duration where it > 0s, "must be longer than 0s"
 
 data ShowOptions {
   compartment: Text?,  // leave out the other compartments
@@ -18,40 +29,64 @@ data ShowOptions {
 
 Command is cli.Cli
 
+WatchOptions is cli.Cli {
+  left_open as "--left-open DURATION", poll as "--poll DURATION"
+}
+
 ShowOptions is cli.Cli {
   compartment as "-c --compartment NAME"
   since as "--since TIME"
   until as "--until TIME"
 }
 
-fn show(path: Path, filter: Filter, local: Zone) {
+fn complain(exit_code: u8, message: Str) -> u8 {
+  io.report(exit_code, "door-history: {system.unquoted_line(message)}")
+}
+
+fn watch(status: Path, history_path: Path, options: watcher.Options) -> u8 {
+  {
+    if io.is_same_file(status, history_path) {
+      return complain(2, "the status file can't also be the history")
+    }
+
+    sockets.receive_signals([:int, :term, :hup], signals => {
+      watcher.run(status, history_path, options, signals)
+    })
+  } catch e {
+    return match e {
+      io.Error { reason: :busy, .. } =>
+        complain(1, "{history_path.display()}: another watcher is writing to it")
+      io.Error(problem) => complain(1, "{problem.unquoted()}")
+      history.Unreadable(problem) => complain(1, "{history_path.display()}: {problem}")
+    }
+  }
+
+  0
+}
+
+fn show(path: Path, filter: Filter, local: Zone) -> u8 {
   history.read(
     path,
     entry => for row in report.rows(entry) {
       if filter.keeps(row) { Console.print(row.line(local)) }
     },
-  )
-}
+  ) catch e {
+    return match e {
+      io.Error(problem) => complain(1, "{problem.unquoted()}")
+      history.Unreadable(problem) => complain(1, "{path.display()}: {problem}")
+    }
+  }
 
-fn complain(exit_code: u8, message: Str) -> u8 {
-  io.report(exit_code, "door-history: {system.unquoted_line(message)}")
+  0
 }
 
 fn main() -> u8 {
   command = cli.read<Command>("door-history") catch e { return cli.report(e) }
   local = zone.local(system.time_zone()) catch e { return complain(2, "{e}") }
   match command {
-    :show(file, ShowOptions { compartment, since, until }) => show(
-      file.path(),
-      Filter { compartment, since, until },
-      local,
-    ) catch e {
-      return match e {
-        io.Error(problem) => complain(1, "{problem.unquoted()}")
-        history.Unreadable(problem) => complain(1, "{file}: {problem}")
-      }
-    }
+    :watch(status, file, WatchOptions { left_open, poll }) =>
+      watch(status.path(), file.path(), watcher.Options { max_open: left_open, poll, local })
+    :show(file, ShowOptions { compartment, since, until }) =>
+      show(file.path(), Filter { compartment, since, until }, local)
   }
-
-  0
 }

@@ -1,8 +1,125 @@
 // These tests run the real main on a simulated machine.
-import server/scenarios { CommandResult, run_command }
+import server/scenarios {
+  CommandResult, HostProcess, read_file, run_command, start_command, wait, write_file,
+}
 
 fn on_machine(scene: fn()) {
   scenarios.run(main, autostart: false, files: [("notes", "a\nb\n"), ("new", "")], scene)
+}
+
+// Writes a version, and gives a watcher the time to read it.
+fn publish(version: Int, lines: Str, boot: Str = "a") {
+  write_file("status", "begin {version} boot {boot}\n{lines}\nend {version} boot {boot}\n")
+  wait(2s)
+}
+
+fn start_watcher(options: Str = "") -> HostProcess {
+  watcher = start_command("watch status history {options}")
+  wait(100ms)
+  watcher
+}
+
+fn stop(watcher: HostProcess) {
+  watcher.signal(:term)
+  expect watcher.wait_for_exit(1s) == 0
+}
+
+// The lines of the history about one compartment, or "*" for the cabinet, without their times.
+fn shown(name: Str) -> List<Text> {
+  result = run_command("show history")
+  expect result.exit_code == 0
+  result.stdout.lines().filter_map(line => {
+    rest = try line.cut_text("  {name} ").1
+    rest.words().list().join(" ")
+  })
+}
+
+const listed = "seen listed as closed and empty, with its counter at 65534"
+
+test "what was seen is kept apart from what must have happened" with scenarios {
+  on_machine(() => {
+    watcher = start_watcher()
+    publish(1, "A closed empty 65534")
+    publish(2, "A open empty 65535")
+    publish(3, "A open occupied 65535")
+    publish(4, "A closed occupied 65535")
+    publish(7, "A closed empty 0")
+    publish(13, "A closed empty 2")
+    publish(1, "A closed empty 0", boot: "b")
+    stop(watcher)
+
+    expect shown("A") == [
+      listed,
+      "seen door opened",
+      "seen deposit",
+      "seen door closed",
+      "inferred door opened",
+      "inferred pickup",
+      "inferred door closed",
+      "inferred several explanations: 2 openings; up to 1 parcel may have gone in and out unseen",
+    ]
+    expect shown("*").has("inferred controller reset: openings just before it may be missing")
+    expect watcher.stdout() == run_command("show history").stdout
+  })
+}
+
+test "a torn file and an old copy add no events" with scenarios {
+  on_machine(() => {
+    watcher = start_watcher()
+    publish(5, "A closed empty 65534")
+    write_file("status", "begin 6 boot a\nA open occupied 9\nend 5 boot a\n")
+    wait(2s)
+    publish(4, "A closed empty 65533")
+    publish(6, "A open empty 65535")
+    stop(watcher)
+    expect shown("A") == [listed, "seen door opened"]
+  })
+}
+
+test "a new run catches up from where the last one ended" with scenarios {
+  on_machine(() => {
+    first = start_watcher()
+    publish(1, "A closed empty 65534")
+    first.signal(each(:term, :kill))
+    expect first.wait_for_exit(1s) is not none
+    publish(4, "A closed occupied 65535")
+    stop(start_watcher())
+    stop(start_watcher())
+    expect shown("A")
+      == [listed, "inferred door opened", "inferred deposit", "inferred door closed"]
+  })
+}
+
+test "a door that's left open is reported once, across restarts" with scenarios {
+  on_machine(() => {
+    publish(1, "A open empty 3")
+    for reports in [0, 1, 1] {
+      watcher = start_watcher("--left-open 30s")
+      wait(20s)
+      stop(watcher)
+      expect shown("A").count(line => line == "seen door left open") == reports
+    }
+  })
+}
+
+test "a second watcher of one history is turned away" with scenarios {
+  on_machine(() => {
+    watchers = [start_command("watch status history"), start_command("watch status history")]
+    publish(1, "A closed empty 65534")
+    expect watchers.filter_map(watcher => watcher.exit_code()) == [1]
+    expect watchers.any(watcher => watcher.stderr().contains("another watcher is writing to it"))
+    expect shown("A") == [listed]
+  })
+}
+
+test "watch refuses to write over something else" with scenarios {
+  on_machine(() => {
+    expect run_command("watch status notes")
+      == CommandResult { exit_code: 1, stderr: "door-history: notes: it isn't a door history\n" }
+    expect run_command("watch new ./new").exit_code == 2
+    expect run_command("watch status history --poll 0s").exit_code == 2
+    expect read_file("notes") == "a\nb\n" and read_file("new") == ""
+  })
 }
 
 test "show says what's wrong with its file or its options" with scenarios {

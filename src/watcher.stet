@@ -1,0 +1,44 @@
+// The event loop: it reads the status file, saves what's new, and waits.
+import sockets
+import zone { Zone }
+import ./cabinet { Cabinet, Update }
+import ./history { Entry }
+import ./report
+import ./status_file
+
+pub data Options { max_open: Duration, poll: Duration, local: Zone }
+
+type Watcher { options: Options, cabinet: Cabinet, writer: history.Writer }
+
+// Runs until a signal arrives. It fails if the history can't be written, since the cabinet's state
+// is then ahead of what's saved. The next run starts from what is saved, and so misses no opening.
+pub fn run(status: Path, history_path: Path, options: Options, signals: sockets.SignalQueue) {
+  var cabinet = Cabinet.new()
+  writer = history.Writer.open(history_path, entry => match entry {
+    :update(update) => cabinet.apply(update)
+  })
+
+  var watcher = Watcher { options, cabinet, writer }
+  loop {
+    watcher.check(status)
+    if signals.next(wait: options.poll) is not none { break }
+  }
+
+  watcher.check(status)
+
+  // Versions that changed nothing weren't saved. The last of them narrows the next run's ranges.
+  if watcher.cabinet.mark is some(mark) { watcher.record(:update(Update { mark })) }
+}
+
+fn Watcher.check(edit self, status: Path) {
+  update = @cabinet.advance(status_file.look(status), @options.max_open) catch _ { return }
+  if update.is_news() { @record(:update(update)) }
+}
+
+fn Watcher.record(edit self, entry: Entry) {
+  // Nothing is shown that a power cut could take back.
+  claim before Console.print(_) { history.Writer.add returned _ }
+
+  @writer.add(entry)
+  for row in report.rows(entry) { Console.print(row.line(@options.local)) }
+}
