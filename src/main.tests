@@ -63,6 +63,17 @@ test "what was seen is kept apart from what must have happened" with scenarios {
   })
 }
 
+test "a write is noticed at once, without waiting for the next poll" with scenarios {
+  on_machine(() => {
+    publish(1, "A closed empty 65534")
+    watcher = start_watcher("--poll 1h")
+    publish(2, "A open empty 65535")
+    publish(3, "A closed empty 65535")
+    expect shown("A") == [listed, "seen door opened", "seen door closed"]
+    stop(watcher)
+  })
+}
+
 test "a torn file and an old copy add no events" with scenarios {
   on_machine(() => {
     watcher = start_watcher()

@@ -1,10 +1,12 @@
 // The event loop: it reads the status file, saves what's new, and waits.
 import sockets
+import tasks
 import zone { Zone }
 import ./cabinet { Cabinet, Update }
 import ./history { Entry }
 import ./report
 import ./status_file
+import ./wakeups { Wakeups }
 
 pub data Options { max_open: Duration, poll: Duration, local: Zone }
 
@@ -19,9 +21,12 @@ pub fn run(status: Path, history_path: Path, options: Options, signals: sockets.
   })
 
   var watcher = Watcher { options, cabinet, writer }
+  var wakeups = Wakeups.new()
   loop {
+    wakeups.follow(status)
     watcher.check(status)
-    if signals.next(wait: options.poll) is not none { break }
+    (_, signal) = tasks.race(() => wakeups.wait(), () => signals.next(wait: options.poll))
+    if signal is not none { break }
   }
 
   watcher.check(status)

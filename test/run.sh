@@ -1,7 +1,43 @@
 #!/bin/sh
-# Tests the built program, $PROGRAM, with real files. It runs in an empty folder.
+# Tests the built program, $PROGRAM, with real files, inotify and signals. It runs in an empty folder.
 set -eu
 
-"$PROGRAM" --help | grep -q usage
-if "$PROGRAM" show missing 2> errors; then exit 1; fi
-grep -q 'no such file or folder' errors
+# snapshot VERSION LINE
+snapshot() { printf 'begin %s boot a\n%s\nend %s boot a\n' "$1" "$2" "$1"; }
+
+# wait_for COUNT TEXT: waits up to ten seconds for the watcher to have printed TEXT so many times.
+wait_for() {
+  for _ in $(seq 200); do
+    if [ "$(grep -c -- "$2" printed)" = "$1" ]; then return; fi
+    sleep 0.05
+  done
+  echo "expected $1 of '$2' in: $(cat printed)"
+  exit 1
+}
+
+# It polls too seldom to pass this test, so each version has to wake it.
+snapshot 1 'A1 closed empty 65535' > status
+: > printed
+"$PROGRAM" watch status history --poll 1h > printed &
+watcher=$!
+trap 'kill $watcher 2> /dev/null || true' EXIT
+wait_for 1 'listed as closed and empty'
+
+# A controller may truncate the file, overwrite it in place, or rename another over it.
+snapshot 2 'A1 open empty 0' > status
+wait_for 1 'seen  *door opened'
+snapshot 3 'A1 open occupied 0' 1<> status
+wait_for 1 'seen  *deposit'
+snapshot 4 'A1 closed occupied 0' > next && mv next status
+wait_for 1 'seen  *door closed'
+snapshot 7 'A1 closed empty 1' > next && mv next status
+wait_for 1 'inferred  *pickup'
+snapshot 8 'A1 open empty 2' 1<> status
+wait_for 2 'seen  *door opened'
+
+if "$PROGRAM" watch status history 2> errors; then echo "a second watcher ran"; exit 1; fi
+grep -q 'another watcher' errors
+
+kill -TERM $watcher
+wait $watcher
+"$PROGRAM" show history | diff printed -
