@@ -9,7 +9,10 @@ import ./cabinet { Update }
 
 const header = `{"format":"door-history","version":1}` + "\n"
 
-pub type Entry = update(Update)
+// Says when the watcher could and couldn't see the cabinet.
+pub type Notice = started | stopped | unusable(reason: Text) | usable
+
+pub type Entry = update(Update) | notice(at: Moment, Notice)
 
 pub Entry is Json { is_saved = true }
 

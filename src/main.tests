@@ -84,6 +84,47 @@ test "a torn file and an old copy add no events" with scenarios {
     publish(6, "A open empty 65535")
     stop(watcher)
     expect shown("A") == [listed, "seen door opened"]
+    expect shown("*") == ["seen watcher started", "seen watcher stopped"]
+  })
+}
+
+test "a file that stays unusable is reported once, with the reason" with scenarios {
+  (contents, reason) = each(
+    (
+      "begin 6 boot a\nend 5 boot a\n",
+      "it begins as version 6 of boot a and ends as version 5 of boot a",
+    ),
+    ("begin 6 boot a\nA ajar\nend 6 boot a\n", "line 2 is malformed"),
+    (
+      "begin 4 boot a\nend 4 boot a\n",
+      "it's older than version 5 of boot a, which was already read",
+    ),
+    ("", "it has no complete end line"),
+  )
+  on_machine(() => {
+    watcher = start_watcher()
+    publish(5, "A closed empty 65534")
+    write_file("status", contents)
+    wait(20s)
+    publish(7, "A closed empty 65534")
+    stop(watcher)
+    expect shown("*") == [
+      "seen watcher started",
+      "seen status file unusable: {reason}",
+      "seen status file usable again",
+      "seen watcher stopped",
+    ]
+  })
+}
+
+test "the watcher waits for a file that's missing" with scenarios {
+  on_machine(() => {
+    watcher = start_watcher()
+    wait(10s)
+    publish(1, "A closed empty 65534")
+    stop(watcher)
+    expect shown("*").has("seen status file unusable: no such file or folder")
+    expect shown("A") == [listed]
   })
 }
 

@@ -1,7 +1,7 @@
 // Words the history for support staff.
 import zone { Zone }
 import ./events { Evidence, Happening, Span }
-import ./history { Entry }
+import ./history { Entry, Notice }
 import ./inference { Step }
 import ./snapshot { Reading }
 
@@ -24,6 +24,10 @@ pub fn Filter.keeps(self, row: Row) -> Bool {
 pub fn rows(entry: Entry) -> List<Row> {
   var found = List<Row>()
   match entry {
+    :notice(at, notice) => {
+      text = describe_notice(notice)
+      found.push(Row { span: Span.between(at, at), compartment: none, evidence: :seen, text })
+    }
     :update(update) => {
       if update.reset is some(span) {
         text = "controller reset: openings just before it may be missing"
@@ -40,6 +44,15 @@ pub fn rows(entry: Entry) -> List<Row> {
   }
 
   found
+}
+
+fn describe_notice(notice: Notice) -> Text {
+  match notice {
+    :started => "watcher started"
+    :stopped => "watcher stopped"
+    :unusable(reason) => "status file unusable: {reason}"
+    :usable => "status file usable again"
+  }
 }
 
 table describe_step(step: Step) -> Str {

@@ -1,16 +1,24 @@
 // The event loop: it reads the status file, saves what's new, and waits.
+import io
 import sockets
 import tasks
 import zone { Zone }
-import ./cabinet { Cabinet, Update }
-import ./history { Entry }
+import ./cabinet { Cabinet, Refusal, Update }
+import ./history { Entry, Notice }
+import ./outage { Outage }
 import ./report
+import ./snapshot
 import ./status_file
 import ./wakeups { Wakeups }
 
 pub data Options { max_open: Duration, poll: Duration, local: Zone }
 
-type Watcher { options: Options, cabinet: Cabinet, writer: history.Writer }
+type Watcher {
+  options: Options,
+  cabinet: Cabinet,
+  writer: history.Writer,
+  outage: Outage = :no_outage,
+}
 
 // Runs until a signal arrives. It fails if the history can't be written, since the cabinet's state
 // is then ahead of what's saved. The next run starts from what is saved, and so misses no opening.
@@ -18,9 +26,12 @@ pub fn run(status: Path, history_path: Path, options: Options, signals: sockets.
   var cabinet = Cabinet.new()
   writer = history.Writer.open(history_path, entry => match entry {
     :update(update) => cabinet.apply(update)
+    :notice(_, _) => {}
   })
 
   var watcher = Watcher { options, cabinet, writer }
+  watcher.announce(:started)
+
   var wakeups = Wakeups.new()
   loop {
     wakeups.follow(status)
@@ -33,12 +44,27 @@ pub fn run(status: Path, history_path: Path, options: Options, signals: sockets.
 
   // Versions that changed nothing weren't saved. The last of them narrows the next run's ranges.
   if watcher.cabinet.mark is some(mark) { watcher.record(:update(Update { mark })) }
+  watcher.announce(:stopped)
 }
 
 fn Watcher.check(edit self, status: Path) {
-  update = @cabinet.advance(status_file.look(status), @options.max_open) catch _ { return }
+  update = @cabinet.advance(status_file.look(status), @options.max_open) catch e {
+    reason = match e {
+      io.Error(problem) => "{problem.reason}"
+      status_file.Unsteady(problem) => "{problem}"
+      snapshot.Defect(problem) => "{problem}"
+      Refusal(problem) => "{problem}"
+    }
+
+    if @outage.note_bad_read(Clock.monotonic()) { @announce(:unusable(reason)) }
+    return
+  }
+
+  if @outage.note_good_read() { @announce(:usable) }
   if update.is_news() { @record(:update(update)) }
 }
+
+fn Watcher.announce(edit self, notice: Notice) { @record(:notice(Clock.now(), notice)) }
 
 fn Watcher.record(edit self, entry: Entry) {
   // Nothing is shown that a power cut could take back.
