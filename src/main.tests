@@ -1,6 +1,7 @@
 // These tests run the real main on a simulated machine.
 import server/scenarios {
-  CommandResult, HostProcess, read_file, run_command, start_command, wait, write_file,
+  CommandResult, HostProcess, power_loss, read_file, set_disk_fault, run_command, start_command,
+  wait, write_file,
 }
 
 fn on_machine(scene: fn()) {
@@ -139,6 +140,68 @@ test "a new run catches up from where the last one ended" with scenarios {
     stop(start_watcher())
     expect shown("A")
       == [listed, "inferred door opened", "inferred deposit", "inferred door closed"]
+  })
+}
+
+// Adds up the openings as support staff would, from the report.
+fn shown_openings(name: Str) -> Int {
+  shown(name).sum(line => {
+    if line.ends_with("door opened") { return 1 }
+    stretch = line.strip_prefix("inferred several explanations: ") else return 0
+    stretch.cut(' ').0.to_int() else panic("a stretch begins with its openings")
+  })
+}
+
+test "whatever fails, no opening is lost or logged twice" with scenarios {
+  on_machine(() => {
+    publish(1, "A closed empty 65534")
+    first = start_watcher()
+    stop(first)
+
+    var printed = ""
+    simulate(() => {
+      watcher = start_watcher()
+      publish(2, "A open empty 65535")
+      publish(9, "A closed occupied 1")
+      watcher.signal(:term)
+      expect watcher.wait_for_exit(1h) is not none
+      printed = watcher.stdout()
+    })
+
+    publish(12, "A closed empty 2")
+    stop(start_watcher())
+    power_loss()
+    expect shown_openings("A") == 4
+    expect run_command("show history").stdout.contains(printed)
+  })
+}
+
+test "whatever fails as a history is created, the next run can use it" with scenarios {
+  on_machine(() => {
+    publish(1, "A closed empty 65534")
+    simulate(() => {
+      watcher = start_watcher()
+      watcher.signal(:term)
+      expect watcher.wait_for_exit(1h) is not none
+    })
+
+    publish(1, "A closed empty 65534")
+    stop(start_watcher())
+    expect shown("A") == [listed]
+  })
+}
+
+test "a full disk stops the watcher, and the next run catches up" with scenarios {
+  on_machine(() => {
+    watcher = start_watcher("--left-open 5s")
+    publish(1, "A open empty 3")
+    set_disk_fault(:full)
+    expect watcher.wait_for_exit(10s) == 1 and watcher.stderr().starts_with("door-history: history")
+    expect not watcher.stdout().contains("left open")
+
+    set_disk_fault(:ok)
+    stop(start_watcher("--left-open 5s"))
+    expect shown("A").last() == "seen door left open"
   })
 }
 
