@@ -1,7 +1,7 @@
 // What's known of a cabinet, and how each snapshot moves that on. The state changes only by an
 // Update, so replaying the saved updates restores it.
 import ./compartment { Gap }
-import ./events { Event, Span, openings }
+import ./events { Event, Evidence, Span, openings }
 import ./snapshot { Reading, Snapshot, Stamp }
 
 // The latest snapshot that was used.
@@ -11,9 +11,13 @@ pub data Mark { stamp: Stamp, written_at: Moment }
 pub data Track {
   reading: Reading,
   // It's none if the door is closed, or has been reported as left open.
-  open_since: Moment? = none,
+  timer: DoorTimer? = none,
   absence: Absence? = none,
 }
+
+// How long a door has been open. Once a version is missed, only the counter shows that it stayed
+// so.
+pub data DoorTimer { since: Moment, evidence: Evidence }
 
 // The file has stopped listing a compartment. Its last reading is kept, so that its openings can be
 // counted when it's back.
@@ -190,7 +194,7 @@ fn Cabinet.update_for(self, look: Look, max_open: Duration) -> Update {
 
 fn gap_between(earlier: Stamp, later: Stamp) -> Gap {
   if later.boot != earlier.boot { return :reset }
-  if later.version - earlier.version == 1 { :no_version } else { :missed_versions }
+  if later.version - earlier.version <= 1 { :no_version } else { :missed_versions }
 }
 
 fn follow(known: Track?, reading: Reading, gap: Gap, span: Span) -> Change {
@@ -198,7 +202,8 @@ fn follow(known: Track?, reading: Reading, gap: Gap, span: Span) -> Change {
 
   // A door that's newly open is timed from the end of the range, the latest that it can have
   // opened.
-  fresh = Track { reading, open_since: if reading.door is :open { span.to } else { none } }
+  started = DoorTimer { since: span.to, evidence: :seen }
+  fresh = Track { reading, timer: if reading.door is :open { started } else { none } }
   listed = Event { what: :listed(reading), evidence: :seen, span }
   track = known else return Change { track: fresh, events: [listed] }
 
@@ -210,11 +215,13 @@ fn follow(known: Track?, reading: Reading, gap: Gap, span: Span) -> Change {
   var events = compartment.events_between(track.reading, reading, own_gap, own_span)
   if track.absence is not none { events.push(listed) }
 
-  stayed_open = own_gap is not :reset and compartment.is_same_opening(track.reading, reading)
-  Change {
-    track: if stayed_open { Track { reading, open_since: track.open_since } } else { fresh },
-    events,
+  if own_gap is :reset or not compartment.is_same_opening(track.reading, reading) {
+    return Change { track: fresh, events }
   }
+
+  var timer = track.timer
+  if own_gap is :missed_versions and edit timer is some(running) { running.evidence = :inferred }
+  Change { track: Track { reading, timer }, events }
 }
 
 fn Absence.gap(self, latest: Gap) -> Gap {
@@ -224,14 +231,15 @@ fn Absence.gap(self, latest: Gap) -> Gap {
 // Reports a door that's been open for too long, and then stops timing it.
 fn Change.time_door(edit self, read: Span, max_open: Duration) {
   claim openings(@events) == openings(old @events)
-  claim @track == Track { ..old @track, open_since: @track.open_since }
+  claim @track == Track { ..old @track, timer: @track.timer }
 
-  since = @track.open_since else return
+  DoorTimer { since, evidence } = @track.timer else return
   if read.from - since >= max_open {
-    @events.push(Event { what: :left_open, evidence: :seen, span: Span.between(since, read.from) })
-    @track.open_since = none
+    @events.push(Event { what: :left_open, evidence, span: Span.between(since, read.from) })
+    @track.timer = none
   } else if since > read.to {
-    @track.open_since = read.to  // The clock was set back, which mustn't put off the report.
+    // The clock was set back, which mustn't put off the report.
+    @track.timer = DoorTimer { since: read.to, evidence }
   }
 }
 

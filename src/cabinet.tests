@@ -130,9 +130,16 @@ test "a reset while a compartment is unlisted isn't taken for a wraparound" {
 test "a door that's left open is reported once, even if the file stays the same" {
   var cabinet = started_with("A open empty 4")
   expect cabinet.see(119, "10 boot a", "A open empty 4").changes.is_empty()
-  expect cabinet.see(120, each("10 boot a", "50 boot a"), "A open empty 4").events_of("A")
+  expect cabinet.see(120, each("10 boot a", "11 boot a"), "A open empty 4").events_of("A")
     == events(:seen, 1, 121, [:left_open])
   expect cabinet.see(900, "60 boot a", "A open empty 4").changes.is_empty()
+}
+
+test "that a door stayed open is inferred if a version was missed meanwhile" {
+  var cabinet = started_with("A open empty 4")
+  _ = cabinet.see(60, each("11 boot a", "49 boot a"), "A open empty 4")
+  expect cabinet.see(120, "50 boot a", "A open empty 4").events_of("A")
+    == events(:inferred, 1, 121, [:left_open])
 }
 
 test "a parcel that goes in doesn't restart the door's time" {
