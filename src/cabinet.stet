@@ -4,8 +4,8 @@ import ./compartment { Gap }
 import ./events { Event, Evidence, Span, openings }
 import ./snapshot { Reading, Snapshot, Stamp }
 
-// The latest snapshot that was used.
-pub data Mark { stamp: Stamp, written_at: Moment }
+// The latest snapshot that was used, and the boot id from before the latest reset.
+pub data Mark { stamp: Stamp, written_at: Moment, previous_boot: Text? = none }
 
 // What's remembered about one compartment.
 pub data Track {
@@ -113,8 +113,11 @@ pub fn Cabinet.advance(edit self, look: Look, max_open: Duration) -> Update {
   claim if fails {
     identical(self, old self)
       and @mark is some(latest)
-      and look.snapshot.stamp.boot == latest.stamp.boot
-      and look.snapshot.stamp.version <= latest.stamp.version
+      and if look.snapshot.stamp.boot == latest.stamp.boot {
+        look.snapshot.stamp.version <= latest.stamp.version
+      } else {
+        latest.previous_boot == look.snapshot.stamp.boot
+      }
   }
 
   claim if succeeds { @mark?.stamp == look.snapshot.stamp }
@@ -131,10 +134,15 @@ pub fn Cabinet.advance(edit self, look: Look, max_open: Duration) -> Update {
   update
 }
 
-// An old copy of the file would make the counters seem to go almost all the way round.
+// An old copy of the file would make the counters seem to go almost all the way round. One from
+// before a reset would look like another reset, followed by all of its counters' openings.
 fn Cabinet.refusal(self, snapshot: Snapshot) -> Refusal? {
-  latest = (try @mark).stamp
-  if snapshot.stamp.boot != latest.boot { return none }
+  mark = try @mark
+  latest = mark.stamp
+  if snapshot.stamp.boot != latest.boot {
+    return if mark.previous_boot == snapshot.stamp.boot { :stale(latest) } else { none }
+  }
+
   if snapshot.stamp.version < latest.version { return :stale(latest) }
   if snapshot.stamp == latest and not @agrees_with(snapshot) { return :conflicting(latest) }
   none
@@ -151,13 +159,9 @@ fn Cabinet.update_for(self, look: Look, max_open: Duration) -> Update {
   claim result.mark.stamp == look.snapshot.stamp
   claim every name: Text { @accounts_for(name, look.snapshot, result) }
 
-  // A version is as old as when it was first read, however long the file then keeps it. So if the
-  // controller hangs, the next range covers all of that time.
-  fresh = Mark { stamp: look.snapshot.stamp, written_at: look.written_at }
-  previous = @mark else fresh
-  var update = Update { mark: if previous.stamp == fresh.stamp { previous } else { fresh } }
-
-  gap = gap_between(previous.stamp, fresh.stamp)
+  previous = @mark else Mark { stamp: look.snapshot.stamp, written_at: look.written_at }
+  var update = Update { mark: previous.next(look) }
+  gap = gap_between(previous.stamp, look.snapshot.stamp)
   span = Span.between(previous.written_at, look.read.to)
   if gap is :reset { update.reset = span }
   for name, reading in look.snapshot.readings {
@@ -190,6 +194,16 @@ fn Cabinet.update_for(self, look: Look, max_open: Duration) -> Update {
   }
 
   update
+}
+
+fn Mark.next(self, look: Look) -> Mark {
+  // A version is as old as when it was first read, however long the file then keeps it. So if the
+  // controller hangs, the next range covers all of that time.
+  stamp = look.snapshot.stamp
+  if stamp == @stamp { return self }
+
+  previous_boot = if stamp.boot == @stamp.boot { @previous_boot } else { some(@stamp.boot) }
+  Mark { stamp, written_at: look.written_at, previous_boot }
 }
 
 fn gap_between(earlier: Stamp, later: Stamp) -> Gap {

@@ -98,6 +98,13 @@ test "counting starts again after a reset" {
   expect update.reset is none and update.events_of("A") == events(:seen, 5, 8, [:step(:opened)])
 }
 
+test "a copy from before the reset isn't taken for another reset" {
+  var cabinet = started_with("A closed empty 9000")
+  for version in 1..=each(1, 2) { _ = cabinet.see(5, "{version} boot b", "A closed empty 0") }
+  expect cabinet.see(7, "10 boot a", "A closed empty 9000") fails Refusal.stale(_)
+  expect cabinet.see(9, "1 boot c", "A closed empty 0").reset is not none
+}
+
 test "openings since a reset are logged even if the counter is back where it was" {
   var cabinet = started_with("A closed empty 2")
   reading = Reading { door: :closed, contents: :empty, counter: 2 }
