@@ -237,6 +237,19 @@ test "watch refuses to write over something else" with scenarios {
   })
 }
 
+test "show picks by compartment and by time" with scenarios {
+  on_machine(() => {
+    publish(1, "A closed empty 0\nB closed empty 0")
+    stop(start_watcher())
+    only_b = run_command("show history -c B").stdout
+    expect only_b.contains("  B ") and only_b.contains("  * ") and not only_b.contains("  A ")
+    expect run_command("show history --since 9000-01-01T00:00:00Z") == CommandResult {}
+    expect run_command("show history --until 1960-01-01T00:00:00Z") == CommandResult {}
+    expect run_command("show history --since 1960-01-01T00:00:00Z --until 9000-01-01T00:00:00Z")
+      == run_command("show history")
+  })
+}
+
 test "show says what's wrong with its file or its options" with scenarios {
   on_machine(() => {
     expect run_command("show new") == CommandResult {}
