@@ -95,6 +95,7 @@ pub fn Writer.open(path: Path, visit: fn(Entry)) -> Writer {
 
 pub fn Writer.add(edit self, entry: Entry) {
   claim if succeeds { io.Appender.sync returned _ }
+  claim before io.Appender.sync(_) { io.Appender.add returned _ }
 
   @log.add(encode(entry))
   @log.sync()
