@@ -5,12 +5,15 @@ SPEC.md doesn't give the status file's format, so README.md defines one. These g
 against a real controller.
 
 - **How does a controller show a reset?** Counters alone can't tell one from a wraparound. So the file
-  carries a boot id beside each version number, and a new id means a reset.
+  carries a boot id beside each version number, and a new id means a reset. A controller that used
+  the same id twice in a row, or went back to the one before, would have its files refused as old.
 - **How wide is a counter, and what does a reset do to it?** It has 16 bits, and a reset sets it to 0.
   If counters in fact survive a reset, each reset would log false openings.
 - **What is the legal order of operations?** A door opens, which adds one to its counter, a parcel may
   go in or come out, and the door closes. Between two reads, each spell of an open door is taken to
   change the contents at most once. A parcel that's swapped for another in one opening leaves no trace.
+- **Does the file keep up with the doors?** Time ranges assume that each version reaches it promptly,
+  and that its modification time comes from a clock that agrees with the watcher's.
 - **When is a door "left open"?** After two minutes, unless `--left-open` says otherwise.
 
 ## Rules that must always hold
@@ -23,3 +26,26 @@ against a real controller.
    explanations says so.
 5. Stopping or killing the watcher, or cutting its power, loses no opening and logs none twice.
 6. A door that's left open is reported, once for each opening.
+
+## Other rules
+- A time range starts when the previous version was written, and ends when the new one was read. It's
+  wide after a controller hangs or a watcher is killed. If the clock was set back, its ends are swapped.
+- A compartment's first reading is only a starting point, and its earlier openings aren't logged.
+- A door is timed from the first read that shows it open, by the watcher's clock, and afresh after a
+  reset. That it was left open is `seen` if no version was missed in that time.
+- A change behind a door that wasn't opened is logged as "no legal explanation", and not as a deposit
+  or a pickup. Counting goes on from the new reading.
+- A counter that drops without a reset has wrapped, however many openings that makes.
+- A reset is logged for the cabinet, and for each compartment that has changed or been opened since.
+- A compartment that the file stops listing is logged as that, and is counted from its last reading
+  when it's back.
+- A snapshot is refused whole if it has a malformed line, repeats a compartment, is older than the
+  latest, or has the latest's version number and other readings. Text after its end line is ignored.
+- Refused reads are logged only if they go on for 5 seconds. Then the reason is logged once, and so
+  is the recovery. The watcher waits for a status file that's missing.
+- A history has one watcher at a time. It stops if the history can't be written, or has been moved.
+- A damaged last line of the history is taken for a crash: `show` skips it, and `watch` removes it and
+  says so. Earlier damage stops both, and the file is left as it is.
+- `watch` waits while nobody reads its output, so redirect that if it isn't wanted.
+- `--since` and `--until` keep each event whose range touches the period. `--compartment` also keeps
+  the lines about the whole cabinet.
