@@ -1,5 +1,6 @@
+import ./audit { Audit }
 import ./events { Evidence, Happening, Stretch }
-import ./inference { Step }
+import ./model { Action, Model, Name, Version }
 import ./snapshot
 
 fn at(second: Int) -> Moment { Moment.from_seconds(second) }
@@ -170,93 +171,32 @@ test "setting the clock back doesn't put off the report" {
     == events(:seen, -3599, -3479, [:left_open])
 }
 
-// A model of a real cabinet. It writes a version each second, and knows what truly happened.
-type Name = left | right
-type Action = move_door(Name) | move_parcel(Name) | idle | reset
-data Locker { is_open: Bool = false, is_occupied: Bool = false, counter: Int = 65534 }
-data Deed { name: Name, step: Step, second: Int }
-
-type Model {
-  lockers: [Locker; 2] = [Locker {}, Locker {}],
-  second: Int = 0,
-  version: Int = 0,
-  boot: Int = 0,
-  deeds: List<Deed> = [],
+// The model writes a version each second.
+fn Model.act_all(edit self, burst: [Action]) {
+  for action in burst { @act(action, @latest().written_at + 1s) }
 }
 
-fn Model.act(edit self, action: Action) {
-  @second += 1
-  @version += 1
-  match action {
-    :move_door(name) => {
-      edit locker = @lockers[Int(name)]
-      locker.is_open = not locker.is_open
-      if locker.is_open { locker.counter = (locker.counter + 1) % 65536 }
-      @deeds.push(Deed {
-        name,
-        step: if locker.is_open { :opened } else { :closed },
-        second: @second,
-      })
-    }
-    :move_parcel(name) => {
-      edit locker = @lockers[Int(name)]
-      if not locker.is_open { return }
-      locker.is_occupied = not locker.is_occupied
-      step: Step = if locker.is_occupied { :deposit } else { :pickup }
-      @deeds.push(Deed { name, step, second: @second })
-    }
-    :idle => {}
-    :reset => {
-      (@version, @boot) = (0, @boot + 1)
-      for edit locker in @lockers { locker.counter = 0 }
-    }
-  }
-}
-
-fn Model.show_to(self, edit cabinet: Cabinet) -> Update {
-  lines = Name.all.map(name => {
-    locker = @lockers[Int(name)]
-    door = if locker.is_open { "open" } else { "closed" }
-    "{name.name} {door} {if locker.is_occupied { "occupied" } else { "empty" }} {locker.counter}"
-  })
-
-  cabinet.see(@second, "{@version} boot {@boot}", lines.join("\n"))
+fn Version.read_at(self, now: Moment) -> Look {
+  Look { snapshot: snapshot.parse(@file()), written_at: @written_at, read: Span.between(now, now) }
 }
 
 // Each burst is what the cabinet does between two reads.
 test "all that's logged really happened, within its time range" (bursts: List<List<Action>>) {
-  var model = Model {}, cabinet = Cabinet.new(), restored = Cabinet.new()
-  restored.apply(model.show_to(edit cabinet))
-  for burst in bursts {
-    model.deeds.clear()
-    for action in burst { model.act(action) }
-    update = model.show_to(edit cabinet)
+  var model = Model.new(at(0)), cabinet = Cabinet.new(), restored = Cabinet.new()
+  var audits = Name.all.map(name => Audit.new(name))
+  for burst in [List<Action>()] + bursts {
+    model.act_all(burst)
+    look = model.latest().read_at(model.latest().written_at + 1s)
+    update = cabinet.advance(look, max_open: 120s)
     expect (update.reset is not none) == burst.has(:reset)
 
     // Only news is saved, and that's enough for the next run.
     if update.is_news() { restored.apply(update) }
-    expect restored.tracks == cabinet.tracks and restored.mark?.stamp.boot == "{model.boot}"
+    expect restored.tracks == cabinet.tracks
+    expect restored.mark?.stamp.boot == "{model.latest().boot}"
 
     for name in Name.all {
-      deeds = model.deeds.filter(deed => deed.name == name)
-      var logged_openings = 0
-      for event in update.events_of(name.name) {
-        if event.what is :left_open { continue }
-        expect deeds.all(deed => event.span.from <= at(deed.second) <= event.span.to)
-        expect (event.evidence is :seen) == (burst.size == 1 and deeds.size == 1)
-        match event.what {
-          :step(step) => {
-            expect deeds.any(deed => deed.step == step)
-            if step is :opened { logged_openings += 1 }
-          }
-          :ambiguous(stretch) => logged_openings += stretch.openings
-          else => expect event.what is :across_reset(_) and burst.has(:reset)
-        }
-      }
-
-      if not burst.has(:reset) {
-        expect logged_openings == deeds.count(deed => deed.step is :opened)
-      }
+      audits[Int(name)].check(model, update.events_of(name.name), look.read)
     }
   }
 }

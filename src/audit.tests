@@ -1,0 +1,88 @@
+// Sets what's logged about a compartment beside what truly happened in the model cabinet.
+import ./events { Event, Span }
+import ./inference { Step }
+import ./model { Model, Name, Version }
+
+pub type Audit {
+  name: Name,
+  last_read: Int? = none,  // the position of the latest version that was read and listed it
+  was_listed: Bool = false,
+}
+
+pub fn Audit.new(name: Name) -> Audit { Audit { name } }
+
+// Checks the events that came of reading the model's latest version, at some time within `read`.
+pub fn Audit.check(edit self, model: Model, events: [Event], read: Span) {
+  is_listed = model.latest().locker(@name).is_listed
+  expect events.count(event => event.what is :listed(_)) == one_if(is_listed and not @was_listed)
+  expect events.count(event => event.what is :unlisted) == one_if(@was_listed and not is_listed)
+  @was_listed = is_listed
+
+  activity = events.filter(event => event.what is not (:listed(_) | :unlisted | :left_open))
+  if is_listed and @last_read is some(position) {
+    truth = Truth {
+      name: @name,
+      known: model.versions[position],
+      since: model.versions[position + 1..],
+    }
+
+    truth.check_steps(activity)
+    for event in activity { truth.check_label_and_range(event, read) }
+  } else {
+    expect activity.is_empty()
+  }
+
+  if is_listed { @last_read = model.versions.size - 1 }
+}
+
+fn one_if(condition: Bool) -> Int {
+  if condition { 1 } else { 0 }
+}
+
+// The last version that was read of a compartment, and all that the cabinet has written since.
+type Truth { name: Name, known: Version, since: [Version] }
+
+fn Truth.latest(self) -> Version { @since.last() else @known }
+
+fn Truth.spans_reset(self) -> Bool { @latest().boot != @known.boot }
+
+fn Truth.steps(self) -> List<Step> { @since.filter_map(version => version.step_of(@name)) }
+
+fn Truth.times(self, step: Step) -> Int { @steps().count(each => each == step) }
+
+fn times_logged(events: [Event], step: Step) -> Int {
+  events.count(event => event.what == :step(step))
+}
+
+fn Truth.check_steps(self, events: [Event]) {
+  var openings = 0
+  for event in events {
+    match event.what {
+      :step(step) => if step is :opened { openings += 1 }
+      :ambiguous(stretch) => openings += stretch.openings
+      :across_reset(reading) => {
+        expect @spans_reset()
+        openings += reading.counter
+      }
+      else => expect false
+    }
+  }
+
+  // A reset wipes out the count of the openings before it.
+  expect openings
+    == @since.count(version => version.step_of(@name) == :opened and version.boot == @latest().boot)
+
+  for step in Step.all { expect times_logged(events, step) <= @times(step) }
+  expect times_logged(events, :deposit) - times_logged(events, :pickup)
+    == @times(:deposit) - @times(:pickup)
+}
+
+fn Truth.check_label_and_range(self, event: Event, read: Span) {
+  for version in @since {
+    if version.step_of(@name) is none { continue }
+    expect event.span.from <= version.written_at <= event.span.to
+  }
+
+  expect event.span.from == @known.written_at and read.from <= event.span.to <= read.to
+  expect (event.evidence is :seen) == (@since.size == 1 and @steps().size == 1)
+}
