@@ -6,7 +6,10 @@ against a real controller.
 
 - **How does a controller show a reset?** Counters alone can't tell one from a wraparound. So the file
   carries a boot id beside each version number, and a new id means a reset. A controller that used
-  the same id twice in a row, or went back to the one before, would have its files refused as old.
+  an id again would have its files refused as old.
+- **Can a file turn up from a boot that the watcher never read?** Boot ids have no order, so it
+  can't be told from a reset. Its counters would be logged as openings, and the real file refused
+  until the next reset. Ids that count up would settle this.
 - **How wide is a counter, and what does a reset do to it?** It has 16 bits, and a reset sets it to 0.
   If counters in fact survive a reset, each reset would log false openings.
 - **What is the legal order of operations?** A door opens, which adds one to its counter, a parcel may
@@ -40,7 +43,8 @@ against a real controller.
 - A compartment that the file stops listing is logged as that, and is counted from its last reading
   when it's back.
 - A snapshot is refused whole if it has a malformed line, repeats a compartment, is older than the
-  latest, or has the latest's version number and other readings. Text after its end line is ignored.
+  latest, is from any earlier boot in the history, or has the latest's version number and other
+  readings. Text after its end line is ignored.
 - Refused reads are logged only if they go on for 5 seconds. Then the reason is logged once, and so
   is the recovery. The watcher waits for a status file that's missing.
 - A history has one watcher at a time. It stops if the history can't be written, or has been moved.

@@ -28,7 +28,13 @@ pub data Change { track: Track, events: List<Event> }
 // All that one snapshot adds to the history. It leaves out the compartments that didn't change.
 pub data Update { mark: Mark, reset: Span? = none, changes: Map<Text, Change> = Map() }
 
-pub type Cabinet { pub readonly mark: Mark? = none, pub readonly tracks: Map<Text, Track> = Map() }
+pub type Cabinet {
+  pub readonly mark: Mark? = none,
+  pub readonly tracks: Map<Text, Track> = Map(),
+  // Each boot id that a reset has ended. They're gathered from the marks, which hold one each.
+  past_boots: Set<Text> = Set(),
+}
+  claim if @mark is some(latest) and latest.previous_boot is some(boot) { @past_boots.has(boot) }
 
 // One good read of the status file. `read` runs from just before it to just after.
 pub data Look { snapshot: Snapshot, written_at: Moment, read: Span }
@@ -42,6 +48,16 @@ Refusal is Shown {
       :stale(latest) => "it's older than {latest}, which was already read"
       :conflicting(stamp) => "it says something else than {stamp} said before"
     }
+  }
+}
+
+// Says that a snapshot with this stamp would be an old copy.
+spec fn Cabinet.has_passed(self, stamp: Stamp) -> Bool {
+  latest = @mark else return false
+  if stamp.boot == latest.stamp.boot {
+    stamp.version < latest.stamp.version
+  } else {
+    @past_boots.has(stamp.boot)
   }
 }
 
@@ -103,7 +119,12 @@ pub fn Cabinet.apply(edit self, update: Update) {
     @tracks.get(name) == update.track_after(name, (old @tracks).get(name))
   }
 
+  claim every boot: Text {
+    @past_boots.has(boot) == ((old @past_boots).has(boot) or update.mark.previous_boot == boot)
+  }
+
   @mark = update.mark
+  if update.mark.previous_boot is some(boot) { @past_boots.add(boot) }
   for name, change in update.changes { @tracks[name] = change.track }
 }
 
@@ -112,12 +133,21 @@ pub fn Cabinet.advance(edit self, look: Look, max_open: Duration) -> Update {
   // Only a version that's no newer than the latest is refused, and it changes nothing.
   claim if fails {
     identical(self, old self)
-      and @mark is some(latest)
-      and if look.snapshot.stamp.boot == latest.stamp.boot {
-        look.snapshot.stamp.version <= latest.stamp.version
-      } else {
-        latest.previous_boot == look.snapshot.stamp.boot
-      }
+      and (@has_passed(look.snapshot.stamp) or @mark?.stamp == look.snapshot.stamp)
+  }
+
+  // An old copy is refused. A version is old from when another one follows it, and stays so.
+  claim if (old self).has_passed(look.snapshot.stamp) { fails }
+  claim if old @mark is some(latest) { @has_passed(latest.stamp) or @mark?.stamp == latest.stamp }
+  claim every stamp: Stamp {
+    if (old self).has_passed(stamp) { @has_passed(stamp) }
+  }
+
+  // A boot is past only once another has followed it.
+  claim every boot: Text {
+    @past_boots.has(boot)
+      == ((old @past_boots).has(boot)
+        or (succeeds and (old @mark)?.stamp.boot == boot and boot != look.snapshot.stamp.boot))
   }
 
   claim if succeeds { @mark?.stamp == look.snapshot.stamp }
@@ -135,12 +165,11 @@ pub fn Cabinet.advance(edit self, look: Look, max_open: Duration) -> Update {
 }
 
 // An old copy of the file would make the counters seem to go almost all the way round. One from
-// before a reset would look like another reset, followed by all of its counters' openings.
+// before any reset would look like another reset, followed by all of its counters' openings.
 fn Cabinet.refusal(self, snapshot: Snapshot) -> Refusal? {
-  mark = try @mark
-  latest = mark.stamp
+  latest = try @mark?.stamp
   if snapshot.stamp.boot != latest.boot {
-    return if mark.previous_boot == snapshot.stamp.boot { :stale(latest) } else { none }
+    return if @past_boots.has(snapshot.stamp.boot) { :stale(latest) } else { none }
   }
 
   if snapshot.stamp.version < latest.version { return :stale(latest) }
@@ -156,10 +185,10 @@ fn Cabinet.agrees_with(self, snapshot: Snapshot) -> Bool {
 }
 
 fn Cabinet.update_for(self, look: Look, max_open: Duration) -> Update {
-  claim result.mark.stamp == look.snapshot.stamp
+  claim result.mark == @latest_or_first(look).next(look)
   claim every name: Text { @accounts_for(name, look.snapshot, result) }
 
-  previous = @mark else Mark { stamp: look.snapshot.stamp, written_at: look.written_at }
+  previous = @latest_or_first(look)
   var update = Update { mark: previous.next(look) }
   gap = gap_between(previous.stamp, look.snapshot.stamp)
   span = Span.between(previous.written_at, look.read.to)
@@ -194,6 +223,10 @@ fn Cabinet.update_for(self, look: Look, max_open: Duration) -> Update {
   }
 
   update
+}
+
+fn Cabinet.latest_or_first(self, look: Look) -> Mark {
+  @mark else Mark { stamp: look.snapshot.stamp, written_at: look.written_at }
 }
 
 fn Mark.next(self, look: Look) -> Mark {

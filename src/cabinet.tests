@@ -106,6 +106,14 @@ test "a copy from before the reset isn't taken for another reset" {
   expect cabinet.see(9, "1 boot c", "A closed empty 0").reset is not none
 }
 
+test "nor is a copy from before several resets" {
+  var cabinet = started_with("A closed empty 9000")
+  for boot in ["b", "c", "d"] { _ = cabinet.see(5, "1 boot {boot}", "A closed empty 0") }
+  expect cabinet.see(7, "10 boot {each("a", "b", "c")}", "A closed empty 9000") fails Refusal.stale(
+    _
+  )
+}
+
 test "openings since a reset are logged even if the counter is back where it was" {
   var cabinet = started_with("A closed empty 2")
   reading = Reading { door: :closed, contents: :empty, counter: 2 }
@@ -197,6 +205,41 @@ test "all that's logged really happened, within its time range" (bursts: List<Li
 
     for name in Name.all {
       audits[Int(name)].check(model, update.events_of(name.name), look.read)
+    }
+  }
+}
+
+// A copy from a boot that was never read can't be told from a reset (NOTES.md), so it isn't tried.
+test "no earlier version adds a false opening, from whichever boot" (bursts: List<List<Action>>) {
+  var model = Model.new(at(0)), cabinet = Cabinet.new(), restored = Cabinet.new()
+  var boots_read = Set<Int>(), saved_count = 0
+  for burst in [List<Action>()] + bursts.first_items(6) {
+    model.act_all(burst.first_items(6))
+    now = model.latest().written_at + 1s
+    update = cabinet.advance(model.latest().read_at(now), max_open: 120s)
+    boots_read.add(model.latest().boot)
+    if update.is_news() {
+      restored.apply(update)
+      saved_count = model.versions.size
+    }
+
+    for position, version in model.versions[..model.versions.size - 1] {
+      if not boots_read.has(version.boot) { continue }
+      replayed = Version { ..version, written_at: now }.read_at(now)
+      expect cabinet.advance(replayed, max_open: 120s) fails Refusal.stale(_)
+
+      // A watcher that was killed has forgotten the versions that changed nothing.
+      var restarted = copy restored
+      if position + 1 < saved_count {
+        expect restarted.advance(replayed, max_open: 120s) fails Refusal.stale(_)
+      } else {
+        // One of those may list a compartment that no read did, and so show its true openings.
+        _ = restarted.advance(replayed, max_open: 120s)
+        for name, track in restored.tracks {
+          if track.absence is not none { continue }
+          expect restarted.tracks[name].reading.counter == track.reading.counter
+        }
+      }
     }
   }
 }

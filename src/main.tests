@@ -89,6 +89,22 @@ test "a torn file and an old copy add no events" with scenarios {
   })
 }
 
+test "a new run refuses a copy from two resets ago" with scenarios {
+  on_machine(() => {
+    first = start_watcher()
+    publish(5, "A closed empty 65534")
+    for boot in ["b", "c"] { publish(1, "A closed empty 0", boot) }
+    first.signal(each(:term, :kill))
+    expect first.wait_for_exit(1s) is not none
+
+    second = start_watcher()
+    publish(5, "A closed empty 65534")
+    publish(2, "A open empty 1", boot: "c")
+    stop(second)
+    expect shown("A") == [listed, "seen door opened"]
+  })
+}
+
 test "a file that stays unusable is reported once, with the reason" with scenarios {
   (contents, reason) = each(
     (
