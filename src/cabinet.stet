@@ -37,6 +37,7 @@ pub type Cabinet {
   past_boots: Set<Text> = Set(),
 }
   claim if @mark is some(latest) and latest.previous_boot is some(boot) { @past_boots.has(boot) }
+  claim @mark is not none or @tracks.is_empty()
 
 // One good read of the status file. `read` runs from just before it to just after.
 pub data Look { snapshot: Snapshot, written_at: Moment, read: Span }
@@ -99,10 +100,30 @@ pub fn Cabinet.advance(edit self, look: Look, max_open: Duration) -> Update {
         or (succeeds and (old @mark)?.stamp.boot == boot and boot != look.snapshot.stamp.boot))
   }
 
-  claim if succeeds { @mark?.stamp == look.snapshot.stamp }
+  claim if succeeds {
+    @mark == result.mark and result.mark.stamp == look.snapshot.stamp
+  }
+
+  // A version keeps the date that it had when it was first read.
+  claim if succeeds {
+    result.mark.written_at == match old @mark {
+      some(latest) if latest.stamp == look.snapshot.stamp => latest.written_at
+      else => look.written_at
+    }
+  }
+
+  // Each reset is logged, with a range from the last version before it.
+  claim if succeeds {
+    match old @mark {
+      some(latest) if latest.stamp.boot != look.snapshot.stamp.boot =>
+        result.reset is some(span) and span.joins(latest.written_at, look.read.to)
+      else => result.reset is none
+    }
+  }
+
   claim if succeeds {
     every name: Text {
-      (old self).accounts_for(name, look.snapshot, result)
+      (old self).keeps_rules(name, look, result)
         and @tracks.get(name) == result.track_after(name, (old @tracks).get(name))
     }
   }
@@ -134,8 +155,16 @@ fn Cabinet.agrees_with(self, snapshot: Snapshot) -> Bool {
 }
 
 fn Cabinet.update_for(self, look: Look, max_open: Duration) -> Update {
+  proved require @refusal(look.snapshot) is none
+
   claim result.mark == @latest_or_first(look).next(look)
-  claim every name: Text { @accounts_for(name, look.snapshot, result) }
+  claim if @latest_or_first(look).stamp.boot == look.snapshot.stamp.boot {
+    result.reset is none
+  } else {
+    result.reset is some(span) and span.joins(@latest_or_first(look).written_at, look.read.to)
+  }
+
+  claim every name: Text { @keeps_rules(name, look, result) }
 
   previous = @latest_or_first(look)
   var update = Update { mark: previous.next(look) }
@@ -145,14 +174,14 @@ fn Cabinet.update_for(self, look: Look, max_open: Duration) -> Update {
   for name, reading in look.snapshot.readings {
     invariant every other: Text {
       if look.snapshot.readings.has(other) and not _rest.has(other) {
-        @accounts_for(other, look.snapshot, update)
+        @keeps_rules(other, look, update)
       } else {
         not update.changes.has(other)
       }
     }
 
     known = @tracks.get(name)
-    var change = follow(known, reading, gap, span)
+    var change = follow(known, reading, gap, span, read_at: look.read.to)
     change.time_door(look.read, max_open)
     if known != change.track or not change.events.is_empty() { update.changes[name] = change }
   }
@@ -160,7 +189,7 @@ fn Cabinet.update_for(self, look: Look, max_open: Duration) -> Update {
   for name, track in @tracks {
     invariant every other: Text {
       if look.snapshot.readings.has(other) or not _rest.has(other) {
-        @accounts_for(other, look.snapshot, update)
+        @keeps_rules(other, look, update)
       } else {
         not update.changes.has(other)
       }
@@ -193,19 +222,18 @@ fn gap_between(earlier: Stamp, later: Stamp) -> Gap {
   if later.version - earlier.version <= 1 { :no_version } else { :missed_versions }
 }
 
-fn follow(known: Track?, reading: Reading, gap: Gap, span: Span) -> Change {
+fn follow(known: Track?, reading: Reading, gap: Gap, span: Span, read_at: Moment) -> Change {
   claim is_counted(known, reading, gap is :reset, openings(result.events), result.track)
 
-  // A door that's newly open is timed from the end of the range, the latest that it can have
-  // opened.
-  started = DoorTimer { since: span.to, evidence: :seen }
+  // A door that's newly open is timed from the end of the read, the latest that it can have opened.
+  started = DoorTimer { since: read_at, evidence: :seen }
   fresh = Track { reading, timer: if reading.door is :open { started } else { none } }
   listed = Event { what: :listed(reading), evidence: :seen, span }
   track = known else return Change { track: fresh, events: [listed] }
 
   (own_gap, own_span) = match track.absence {
     none => (gap, span)
-    some(absence) => (absence.gap(gap), Span.between(absence.since, span.to))
+    some(absence) => (absence.gap(gap), Span.between(absence.since, read_at))
   }
 
   var events = compartment.events_between(track.reading, reading, own_gap, own_span)

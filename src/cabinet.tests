@@ -133,6 +133,13 @@ test "a compartment that drops out of the file is counted from where it left off
   expect found[..1] == events(:inferred, 0, 10, [:step(:opened)])
 }
 
+test "a compartment that's back after the clock was set back is dated by that read" {
+  var cabinet = started_with("A closed empty 4\nB closed empty 0")
+  _ = cabinet.see(50, "11 boot a", "B closed empty 0")
+  found = cabinet.see(20, "12 boot a", "A open empty 5\nB closed empty 0").events_of("A")
+  expect found[..1] == events(:inferred, 0, 21, [:step(:opened)])
+}
+
 test "a reset while a compartment is unlisted isn't taken for a wraparound" {
   var cabinet = started_with("A closed empty 40\nB closed empty 0")
   _ = cabinet.see(3, each("11 boot a", "1 boot b"), "B closed empty 0")

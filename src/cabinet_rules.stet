@@ -11,6 +11,56 @@ spec fn Cabinet.has_passed(self, stamp: Stamp) -> Bool {
   }
 }
 
+// Says that the next version is this one, so that none was missed.
+spec fn Cabinet.is_followed_by(self, stamp: Stamp) -> Bool {
+  @mark is some(latest)
+    and stamp.boot == latest.stamp.boot
+    and stamp.version == latest.stamp.version + 1
+}
+
+// When the latest version that was read with this compartment in it was written.
+spec fn Cabinet.last_listed_at(self, name: Str) -> Moment? {
+  track = try @tracks.get(name)
+  if track.absence is some(absence) { absence.since } else { @mark?.written_at }
+}
+
+// Says that a step is seen just if it's the compartment's only one between two consecutive
+// versions, and that all else that it did is inferred.
+spec fn Cabinet.labels(self, name: Str, stamp: Stamp, events: [Event]) -> Bool {
+  was_listed = @tracks.get(name) is some(track) and track.absence is none
+  is_lone_change =
+    was_listed and @is_followed_by(stamp) and events.count(event => event.is_activity()) == 1
+  every event in events {
+    if event.is_activity() {
+      (event.evidence is :seen) == (is_lone_change and event.what is :step(_))
+    }
+  }
+}
+
+// Says that what a compartment did is dated from when it was last listed to the end of this read,
+// and that the former is remembered while it's unlisted.
+spec fn Cabinet.dates(self, name: Str, look: Look, events: [Event], now: Track?) -> Bool {
+  is_remembered = if look.snapshot.readings.has(name) {
+    now?.absence is none
+  } else {
+    now?.absence?.since == @last_listed_at(name)
+  }
+
+  is_remembered and every event in events {
+    if event.is_activity() {
+      @last_listed_at(name) is some(start) and event.span.joins(start, look.read.to)
+    }
+  }
+}
+
+spec fn Cabinet.keeps_rules(self, name: Str, look: Look, update: Update) -> Bool {
+  events = update.events_of(name)
+  now = update.track_after(name, @tracks.get(name))
+  @accounts_for(name, look.snapshot, update)
+    and @labels(name, look.snapshot.stamp, events)
+    and @dates(name, look, events, now)
+}
+
 spec fn Cabinet.accounts_for(self, name: Str, snapshot: Snapshot, update: Update) -> Bool {
   is_counted(
     @tracks.get(name),

@@ -14,9 +14,18 @@ pub spec fn counts_up(before: Reading, count: Int, after: Reading, is_reset: Boo
 
 pub fn events_between(before: Reading, after: Reading, gap: Gap, span: Span) -> List<Event> {
   claim counts_up(before, openings(result), after, is_reset: gap is :reset)
-  claim every event in result { event.span == span }
+  claim every event in result { event.is_activity() and event.span == span }
+  claim if before == after and gap is not :reset { result.is_empty() }
   claim every event in result {
-    if event.evidence is :seen { gap is :no_version and result.size == 1 }
+    (event.evidence is :seen)
+      == (gap is :no_version and result.size == 1 and event.what is :step(_))
+  }
+
+  // A step that's seen is by itself all the difference between the two readings.
+  claim every event in result {
+    if event.evidence is :seen {
+      event.what is :step(step) and inference.after_step(before, step) == after
+    }
   }
 
   if gap is :reset {

@@ -30,6 +30,16 @@ pub type Happening =
 
 pub data Event { what: Happening, evidence: Evidence, span: Span }
 
+// Says that the range runs from one of these times to the other.
+pub spec fn Span.joins(self, one: Moment, other: Moment) -> Bool {
+  (@from == one and @to == other) or (@from == other and @to == one)
+}
+
+// Says that it tells of the steps between two readings.
+pub spec fn Event.is_activity(self) -> Bool {
+  @what is :step(_) | :ambiguous(_) | :across_reset(_) | :impossible(_)
+}
+
 pub spec fn Event.openings(self) -> Int {
   match @what {
     :step(:opened) => 1

@@ -11,7 +11,7 @@ pub type Explanation =
   | impossible
 
 // The legal order of operations. Returns none if the step can't be taken from this state.
-spec fn after_step(state: Reading, step: Step) -> Reading? {
+pub spec fn after_step(state: Reading, step: Step) -> Reading? {
   match (step, state.door, state.contents) {
     (:opened, :closed, _) => Reading {
       ..state,
