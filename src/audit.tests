@@ -55,11 +55,14 @@ fn times_logged(events: [Event], step: Step) -> Int {
 }
 
 fn Truth.check_steps(self, events: [Event]) {
-  var openings = 0
+  var openings = 0, hidden_parcels = 0
   for event in events {
     match event.what {
       :step(step) => if step is :opened { openings += 1 }
-      :ambiguous(stretch) => openings += stretch.openings
+      :ambiguous(stretch) => {
+        openings += stretch.openings
+        hidden_parcels += stretch.hidden_parcels
+      }
       :across_reset(reading) => {
         expect @spans_reset()
         openings += reading.counter
@@ -75,6 +78,14 @@ fn Truth.check_steps(self, events: [Event]) {
   for step in Step.all { expect times_logged(events, step) <= @times(step) }
   expect times_logged(events, :deposit) - times_logged(events, :pickup)
     == @times(:deposit) - @times(:pickup)
+  if not @spans_reset() and @has_one_parcel_a_spell() {
+    expect @times(:deposit) <= times_logged(events, :deposit) + hidden_parcels
+  }
+}
+
+fn Truth.has_one_parcel_a_spell(self) -> Bool {
+  runs = @steps().split_where(step => step is :opened | :closed)
+  runs.all(run => run.size <= 1)
 }
 
 fn Truth.check_label_and_range(self, event: Event, read: Span) {

@@ -1,4 +1,6 @@
 // Works out what happened to one compartment between two readings with no reset between them.
+part inference_proofs
+
 import ./snapshot { Contents, Counter, Reading, counter_values }
 
 pub type Step = opened | closed | deposit | pickup
@@ -41,12 +43,27 @@ pub spec fn Explanation.openings(self) -> Int {
 }
 
 // How many times the explanation says that a step certainly happened.
-spec fn Explanation.asserts(self, step: Step) -> Int {
+pub spec fn Explanation.asserts(self, step: Step) -> Int {
   match self {
     :only(steps) => times(steps, step)
     :several(_, _, net_change) => if net_change == step { 1 } else { 0 }
     :impossible => 0
   }
+}
+
+pub spec fn Explanation.hidden_parcels(self) -> Int {
+  if self is :several(_, hidden_parcels, _) { hidden_parcels } else { 0 }
+}
+
+spec fn Step.moves_parcel(self) -> Bool { self is :deposit | :pickup }
+
+spec fn ends_with_parcel(steps: [Step]) -> Bool { steps.last() is some(:deposit | :pickup) }
+
+// Says that the contents change at most once in each spell of an open door, as NOTES.md assumes.
+spec fn one_parcel_a_spell(steps: [Step]) -> Bool {
+  last = steps.last() else return true
+  earlier = steps[..steps.size - 1]
+  one_parcel_a_spell(earlier) and not (last.moves_parcel() and ends_with_parcel(earlier))
 }
 
 // The deposit or pickup without which the contents couldn't have changed in this way.
@@ -94,19 +111,34 @@ pub proof fn nothing_is_made_up(before: Reading, truth: [Step], after: Reading, 
   steps_add_up(before, truth)
 }
 
-spec fn one_if(condition: Bool) -> Int {
-  if condition { 1 } else { 0 }
+// "Up to N parcels" is never too few: no more went in, or came out, than the explanation allows.
+// So one that gives a single order of steps leaves out no parcel.
+pub proof fn no_parcel_is_overlooked(before: Reading, truth: [Step], after: Reading, step: Step) {
+  require after_steps(before, truth) == after and times(truth, :opened) < counter_values
+  require one_parcel_a_spell(truth) and step.moves_parcel()
+
+  claim times(truth, step)
+    <= explain(before, after).asserts(step) + explain(before, after).hidden_parcels()
+
+  steps_add_up(before, truth)
+  parcels_need_spells(before, truth)
 }
 
-proof fn steps_add_up(before: Reading, steps: [Step]) {
-  claim if after_steps(before, steps) is some(after) {
-    after.counter == (before.counter + times(steps, :opened)) % counter_values
-      and times(steps, :opened) - times(steps, :closed)
-        == one_if(after.door is :open) - one_if(before.door is :open)
-      and times(steps, :deposit) - times(steps, :pickup)
-        == one_if(after.contents is :occupied) - one_if(before.contents is :occupied)
-      and (before.door is :open or times(steps, :opened) > 0 or after == before)
-  }
+// Nor is it too many: there's a legal order of steps that does hide that many.
+pub proof fn the_parcels_could_be_hidden(before: Reading, after: Reading) {
+  require explain(before, after) is :several(_, _, _)
 
-  if steps.size > 0 { steps_add_up(before, steps[..steps.size - 1]) }
+  spec explanation = explain(before, after)
+  spec spells = explanation.openings() + one_if(before.door is :open)
+  spec parcels = 2 * explanation.hidden_parcels() + one_if(before.contents != after.contents)
+  spec busy = busy_spells(before, spells, parcels)
+  spec example = if after.door is :open { busy } else { busy + [Step.closed] }
+
+  claim after_steps(before, example) == after and one_parcel_a_spell(example)
+  claim times(example, :opened) == explanation.openings()
+  claim times(example, :deposit) == explanation.asserts(:deposit) + explanation.hidden_parcels()
+
+  busy_spells_are_legal(before, spells, parcels)
+  one_more_step(before, busy, :closed)
+  steps_add_up(before, example)
 }
