@@ -3,7 +3,7 @@
 part cabinet_rules
 
 import ./compartment { Gap }
-import ./events { Event, Evidence, Span, openings }
+import ./events { Event, Evidence, Span, activity, openings }
 import ./snapshot { Reading, Snapshot, Stamp }
 
 // The latest snapshot that was used, and the boot id from before the latest reset.
@@ -123,7 +123,7 @@ pub fn Cabinet.advance(edit self, look: Look, max_open: Duration) -> Update {
 
   claim if succeeds {
     every name: Text {
-      (old self).keeps_rules(name, look, result)
+      (old self).accounts_for(name, look, result)
         and @tracks.get(name) == result.track_after(name, (old @tracks).get(name))
     }
   }
@@ -164,7 +164,7 @@ fn Cabinet.update_for(self, look: Look, max_open: Duration) -> Update {
     result.reset is some(span) and span.joins(@latest_or_first(look).written_at, look.read.to)
   }
 
-  claim every name: Text { @keeps_rules(name, look, result) }
+  claim every name: Text { @accounts_for(name, look, result) }
 
   previous = @latest_or_first(look)
   var update = Update { mark: previous.next(look) }
@@ -174,7 +174,7 @@ fn Cabinet.update_for(self, look: Look, max_open: Duration) -> Update {
   for name, reading in look.snapshot.readings {
     invariant every other: Text {
       if look.snapshot.readings.has(other) and not _rest.has(other) {
-        @keeps_rules(other, look, update)
+        @accounts_for(other, look, update)
       } else {
         not update.changes.has(other)
       }
@@ -182,14 +182,16 @@ fn Cabinet.update_for(self, look: Look, max_open: Duration) -> Update {
 
     known = @tracks.get(name)
     var change = follow(known, reading, gap, span, read_at: look.read.to)
+    prove @keeps_rules(name, look, change.events, change.track)
     change.time_door(look.read, max_open)
+    prove @keeps_rules(name, look, change.events, change.track)
     if known != change.track or not change.events.is_empty() { update.changes[name] = change }
   }
 
   for name, track in @tracks {
     invariant every other: Text {
       if look.snapshot.readings.has(other) or not _rest.has(other) {
-        @keeps_rules(other, look, update)
+        @accounts_for(other, look, update)
       } else {
         not update.changes.has(other)
       }
@@ -254,7 +256,7 @@ fn Absence.gap(self, latest: Gap) -> Gap {
 
 // Reports a door that's been open for too long, and then stops timing it.
 fn Change.time_door(edit self, read: Span, max_open: Duration) {
-  claim openings(@events) == openings(old @events)
+  claim openings(@events) == openings(old @events) and activity(@events) == activity(old @events)
   claim @track == Track { ..old @track, timer: @track.timer }
 
   DoorTimer { since, evidence } = @track.timer else return

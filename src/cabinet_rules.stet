@@ -28,12 +28,9 @@ spec fn Cabinet.last_listed_at(self, name: Str) -> Moment? {
 // versions, and that all else that it did is inferred.
 spec fn Cabinet.labels(self, name: Str, stamp: Stamp, events: [Event]) -> Bool {
   was_listed = @tracks.get(name) is some(track) and track.absence is none
-  is_lone_change =
-    was_listed and @is_followed_by(stamp) and events.count(event => event.is_activity()) == 1
+  is_lone_change = was_listed and @is_followed_by(stamp) and events.size == 1
   every event in events {
-    if event.is_activity() {
-      (event.evidence is :seen) == (is_lone_change and event.what is :step(_))
-    }
+    (event.evidence is :seen) == (is_lone_change and event.what is :step(_))
   }
 }
 
@@ -47,28 +44,36 @@ spec fn Cabinet.dates(self, name: Str, look: Look, events: [Event], now: Track?)
   }
 
   is_remembered and every event in events {
-    if event.is_activity() {
-      @last_listed_at(name) is some(start) and event.span.joins(start, look.read.to)
-    }
+    @last_listed_at(name) is some(start) and event.span.joins(start, look.read.to)
   }
 }
 
-spec fn Cabinet.keeps_rules(self, name: Str, look: Look, update: Update) -> Bool {
-  events = update.events_of(name)
-  now = update.track_after(name, @tracks.get(name))
-  @accounts_for(name, look.snapshot, update)
-    and @labels(name, look.snapshot.stamp, events)
-    and @dates(name, look, events, now)
+// Says that a compartment's steps are those that explain its last two readings, if it has two.
+spec fn Cabinet.explains(self, name: Str, snapshot: Snapshot, events: [Event]) -> Bool {
+  if @tracks.get(name) is some(track) and snapshot.readings.get(name) is some(reading) {
+    is_reset = @is_reset_by(snapshot.stamp) or track.missed_reset()
+    compartment.explains(events, track.reading, reading, is_reset)
+  } else {
+    events.is_empty()
+  }
 }
 
-spec fn Cabinet.accounts_for(self, name: Str, snapshot: Snapshot, update: Update) -> Bool {
-  is_counted(
-    @tracks.get(name),
-    snapshot.readings.get(name),
-    is_reset: @mark is some(latest) and latest.stamp.boot != snapshot.stamp.boot,
-    logged: openings(update.events_of(name)),
-    now: update.track_after(name, @tracks.get(name)),
-  )
+spec fn Cabinet.is_reset_by(self, stamp: Stamp) -> Bool {
+  @mark is some(latest) and latest.stamp.boot != stamp.boot
+}
+
+// Says that these are the right events for a compartment, and that `now` is what to remember of it.
+spec fn Cabinet.keeps_rules(self, name: Str, look: Look, events: [Event], now: Track?) -> Bool {
+  snapshot = look.snapshot
+  is_reset = @is_reset_by(snapshot.stamp)
+  is_counted(@tracks.get(name), snapshot.readings.get(name), is_reset, openings(events), now)
+    and @explains(name, snapshot, activity(events))
+    and @labels(name, snapshot.stamp, activity(events))
+    and @dates(name, look, activity(events), now)
+}
+
+spec fn Cabinet.accounts_for(self, name: Str, look: Look, update: Update) -> Bool {
+  @keeps_rules(name, look, update.events_of(name), update.track_after(name, @tracks.get(name)))
 }
 
 // Says that the logged openings are the counter's increase since it was last read, and that the

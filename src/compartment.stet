@@ -1,5 +1,7 @@
 // Turns one compartment's readings into events.
-import ./events { Event, Evidence, Happening, Span, Stretch, openings }
+import ./events {
+  Event, Evidence, Happening, Span, Stretch, activity, hidden_parcels, openings, times_logged,
+}
 import ./inference
 import ./snapshot { Reading, counter_values }
 
@@ -12,9 +14,39 @@ pub spec fn counts_up(before: Reading, count: Int, after: Reading, is_reset: Boo
     and (if is_reset { count } else { (before.counter + count) % counter_values }) == after.counter
 }
 
+// Says that the events assert the steps that the explanation does, and own up to all of its doubt.
+pub spec fn tells(events: [Event], explanation: inference.Explanation) -> Bool {
+  hidden_parcels(events) == explanation.hidden_parcels()
+    and events.any(event => event.what is :ambiguous(_)) == (explanation is :several(_, _, _))
+    and events.any(event => event.what is :impossible(_)) == (explanation is :impossible)
+    and every step: inference.Step { times_logged(events, step) == explanation.asserts(step) }
+}
+
+// Says that the only step is one without which the contents couldn't have changed, and that there's
+// none without a stretch that owns up to the reset.
+pub spec fn tells_of_reset(events: [Event], before: Reading, after: Reading) -> Bool {
+  is_filled = before.contents is :empty and after.contents is :occupied
+  is_emptied = before.contents is :occupied and after.contents is :empty
+  shows_use = after.counter > 0 or after.door != before.door or is_filled or is_emptied
+  events.any(event => event.what is :across_reset(_)) == shows_use
+    and times_logged(events, :deposit) == (if is_filled { 1 } else { 0 })
+    and times_logged(events, :pickup) == (if is_emptied { 1 } else { 0 })
+    and times_logged(events, :opened) + times_logged(events, :closed) == 0
+}
+
+pub spec fn explains(events: [Event], before: Reading, after: Reading, is_reset: Bool) -> Bool {
+  if is_reset {
+    tells_of_reset(events, before, after)
+  } else {
+    tells(events, inference.explain(before, after))
+  }
+}
+
 pub fn events_between(before: Reading, after: Reading, gap: Gap, span: Span) -> List<Event> {
   claim counts_up(before, openings(result), after, is_reset: gap is :reset)
-  claim every event in result { event.is_activity() and event.span == span }
+  claim explains(result, before, after, is_reset: gap is :reset)
+  claim activity(result) == result
+  claim every event in result { event.span == span }
   claim if before == after and gap is not :reset { result.is_empty() }
   claim every event in result {
     (event.evidence is :seen)

@@ -40,6 +40,8 @@ pub spec fn Event.is_activity(self) -> Bool {
   @what is :step(_) | :ambiguous(_) | :across_reset(_) | :impossible(_)
 }
 
+pub spec fn activity(events: [Event]) -> [Event] { events.filter(event => event.is_activity()) }
+
 pub spec fn Event.openings(self) -> Int {
   match @what {
     :step(:opened) => 1
@@ -50,3 +52,11 @@ pub spec fn Event.openings(self) -> Int {
 }
 
 pub spec fn openings(events: [Event]) -> Int { events.sum(event => event.openings()) }
+
+pub spec fn times_logged(events: [Event], step: Step) -> Int {
+  events.count(event => event.what == :step(step))
+}
+
+pub spec fn hidden_parcels(events: [Event]) -> Int {
+  events.sum(event => if event.what is :ambiguous(stretch) { stretch.hidden_parcels } else { 0 })
+}
