@@ -7,9 +7,14 @@ pub type Audit {
   name: Name,
   last_read: Int? = none,  // the position of the latest version that was read and listed it
   was_listed: Bool = false,
+  max_open: Duration,
+  opening: Opening? = none,
 }
 
-pub fn Audit.new(name: Name) -> Audit { Audit { name } }
+// One spell of an open door. A reset begins a new one.
+data Opening { first_read: Span, has_missed_version: Bool = false, is_reported: Bool = false }
+
+pub fn Audit.new(name: Name, max_open: Duration) -> Audit { Audit { name, max_open } }
 
 // Checks the events that came of reading the model's latest version, at some time within `read`.
 pub fn Audit.check(edit self, model: Model, events: [Event], read: Span) {
@@ -28,11 +33,35 @@ pub fn Audit.check(edit self, model: Model, events: [Event], read: Span) {
 
     truth.check_steps(activity)
     for event in activity { truth.check_label_and_range(event, read) }
+    if truth.spans_reset() or truth.times(:closed) > 0 { @opening = none }
+    if truth.since.size > 1 and edit @opening is some(opening) { opening.has_missed_version = true }
   } else {
     expect activity.is_empty()
   }
 
   if is_listed { @last_read = model.versions.size - 1 }
+
+  reports = events.filter(event => event.what is :left_open)
+  if is_listed and model.latest().locker(@name).is_open {
+    @check_open_door(reports, read)
+  } else {
+    expect reports.is_empty()
+  }
+}
+
+fn Audit.check_open_door(edit self, reports: [Event], read: Span) {
+  var opening = @opening else Opening { first_read: read }
+  for report in reports {
+    expect not opening.is_reported
+    opening.is_reported = true
+    expect opening.first_read.from <= report.span.from <= opening.first_read.to
+    expect read.from <= report.span.to <= read.to
+    expect report.span.to - report.span.from >= @max_open
+    expect (report.evidence is :inferred) == opening.has_missed_version
+  }
+
+  expect opening.is_reported or read.to - opening.first_read.to < @max_open
+  @opening = opening
 }
 
 fn one_if(condition: Bool) -> Int {

@@ -3,7 +3,7 @@
 part cabinet_rules
 
 import ./compartment { Gap }
-import ./events { Event, Evidence, Span, activity, openings }
+import ./events { Event, Evidence, Span, activity, left_open_reports, openings }
 import ./snapshot { Reading, Snapshot, Stamp }
 
 // The latest snapshot that was used, and the boot id from before the latest reset.
@@ -80,6 +80,8 @@ pub fn Cabinet.apply(edit self, update: Update) {
 
 // Moves on to a snapshot, and returns what the history has to record.
 pub fn Cabinet.advance(edit self, look: Look, max_open: Duration) -> Update {
+  require max_open > 0s
+
   // Only a version that's no newer than the latest is refused, and it changes nothing.
   claim if fails {
     identical(self, old self)
@@ -123,8 +125,19 @@ pub fn Cabinet.advance(edit self, look: Look, max_open: Duration) -> Update {
 
   claim if succeeds {
     every name: Text {
-      (old self).accounts_for(name, look, result)
+      (old self).accounts_for(name, look, max_open, result)
         and @tracks.get(name) == result.track_after(name, (old @tracks).get(name))
+    }
+  }
+
+  // Nobody is sent to a door that's closed, that was only just opened, or that's been reported.
+  claim if succeeds {
+    every name: Text {
+      every report in left_open_reports(result.events_of(name)) {
+        (old self).finds_still_open(name, look.snapshot)
+          and (old @tracks).get(name)?.timer is not none
+          and report.span.to - report.span.from >= max_open
+      }
     }
   }
 
@@ -155,7 +168,7 @@ fn Cabinet.agrees_with(self, snapshot: Snapshot) -> Bool {
 }
 
 fn Cabinet.update_for(self, look: Look, max_open: Duration) -> Update {
-  proved require @refusal(look.snapshot) is none
+  proved require @refusal(look.snapshot) is none and max_open > 0s
 
   claim result.mark == @latest_or_first(look).next(look)
   claim if @latest_or_first(look).stamp.boot == look.snapshot.stamp.boot {
@@ -164,7 +177,7 @@ fn Cabinet.update_for(self, look: Look, max_open: Duration) -> Update {
     result.reset is some(span) and span.joins(@latest_or_first(look).written_at, look.read.to)
   }
 
-  claim every name: Text { @accounts_for(name, look, result) }
+  claim every name: Text { @accounts_for(name, look, max_open, result) }
 
   previous = @latest_or_first(look)
   var update = Update { mark: previous.next(look) }
@@ -174,7 +187,7 @@ fn Cabinet.update_for(self, look: Look, max_open: Duration) -> Update {
   for name, reading in look.snapshot.readings {
     invariant every other: Text {
       if look.snapshot.readings.has(other) and not _rest.has(other) {
-        @accounts_for(other, look, update)
+        @accounts_for(other, look, max_open, update)
       } else {
         not update.changes.has(other)
       }
@@ -183,7 +196,9 @@ fn Cabinet.update_for(self, look: Look, max_open: Duration) -> Update {
     known = @tracks.get(name)
     var change = follow(known, reading, gap, span, read_at: look.read.to)
     prove @keeps_rules(name, look, change.events, change.track)
+    prove left_open_reports(change.events).is_empty()
     change.time_door(look.read, max_open)
+    prove @times_door(name, look, max_open, left_open_reports(change.events), change.track.timer)
     prove @keeps_rules(name, look, change.events, change.track)
     if known != change.track or not change.events.is_empty() { update.changes[name] = change }
   }
@@ -191,7 +206,7 @@ fn Cabinet.update_for(self, look: Look, max_open: Duration) -> Update {
   for name, track in @tracks {
     invariant every other: Text {
       if look.snapshot.readings.has(other) or not _rest.has(other) {
-        @accounts_for(other, look, update)
+        @accounts_for(other, look, max_open, update)
       } else {
         not update.changes.has(other)
       }

@@ -197,12 +197,13 @@ fn Version.read_at(self, now: Moment) -> Look {
 
 // Each burst is what the cabinet does between two reads.
 test "all that's logged really happened, within its time range" (bursts: List<List<Action>>) {
+  max_open = each(1s, 3s, 10s)
   var model = Model.new(at(0)), cabinet = Cabinet.new(), restored = Cabinet.new()
-  var audits = Name.all.map(name => Audit.new(name))
+  var audits = Name.all.map(name => Audit.new(name, max_open))
   for burst in [List<Action>()] + bursts {
     model.act_all(burst)
     look = model.latest().read_at(model.latest().written_at + 1s)
-    update = cabinet.advance(look, max_open: 120s)
+    update = cabinet.advance(look, max_open)
     expect (update.reset is not none) == burst.has(:reset)
 
     // Only news is saved, and that's enough for the next run.

@@ -62,6 +62,50 @@ spec fn Cabinet.is_reset_by(self, stamp: Stamp) -> Bool {
   @mark is some(latest) and latest.stamp.boot != stamp.boot
 }
 
+// Says that the door is still in the opening that it was last read in.
+spec fn Cabinet.finds_still_open(self, name: Str, snapshot: Snapshot) -> Bool {
+  track = @tracks.get(name) else return false
+  reading = snapshot.readings.get(name) else return false
+  track.reading.door is :open
+    and reading.door is :open
+    and track.reading.counter == reading.counter
+    and not @is_reset_by(snapshot.stamp)
+    and not track.missed_reset()
+}
+
+// Says that each opening gets one timer, at its first read. The first read that finds it `max_open`
+// old reports it and ends the timer, and nothing else makes a report.
+spec fn Cabinet.times_door(
+  self,
+  name: Str,
+  look: Look,
+  max_open: Duration,
+  reports: [Event],
+  timer: DoorTimer?,
+) -> Bool {
+  was = @tracks.get(name)
+  reading = look.snapshot.readings.get(name) else return reports.is_empty() and timer == was?.timer
+  if reading.door is :closed { return reports.is_empty() and timer is none }
+  if not @finds_still_open(name, look.snapshot) {
+    return reports.is_empty() and timer == DoorTimer { since: look.read.to, evidence: :seen }
+  }
+
+  running = was?.timer else return reports.is_empty() and timer is none
+  is_unbroken = was?.absence is none
+    and (@mark?.stamp == look.snapshot.stamp or @is_followed_by(look.snapshot.stamp))
+  evidence: Evidence = if is_unbroken { running.evidence } else { :inferred }
+  if look.read.from - running.since < max_open {
+    return reports.is_empty()
+      and timer == DoorTimer { since: min(running.since, look.read.to), evidence }
+  }
+
+  timer is none
+    and reports is [report]
+    and report.evidence == evidence
+    and report.span.from == running.since
+    and report.span.to == look.read.from
+}
+
 // Says that these are the right events for a compartment, and that `now` is what to remember of it.
 spec fn Cabinet.keeps_rules(self, name: Str, look: Look, events: [Event], now: Track?) -> Bool {
   snapshot = look.snapshot
@@ -72,8 +116,17 @@ spec fn Cabinet.keeps_rules(self, name: Str, look: Look, events: [Event], now: T
     and @dates(name, look, activity(events), now)
 }
 
-spec fn Cabinet.accounts_for(self, name: Str, look: Look, update: Update) -> Bool {
-  @keeps_rules(name, look, update.events_of(name), update.track_after(name, @tracks.get(name)))
+spec fn Cabinet.accounts_for(
+  self,
+  name: Str,
+  look: Look,
+  max_open: Duration,
+  update: Update,
+) -> Bool {
+  events = update.events_of(name)
+  now = update.track_after(name, @tracks.get(name))
+  @keeps_rules(name, look, events, now)
+    and @times_door(name, look, max_open, left_open_reports(events), now?.timer)
 }
 
 // Says that the logged openings are the counter's increase since it was last read, and that the

@@ -42,6 +42,10 @@ pub spec fn Event.is_activity(self) -> Bool {
 
 pub spec fn activity(events: [Event]) -> [Event] { events.filter(event => event.is_activity()) }
 
+pub spec fn left_open_reports(events: [Event]) -> [Event] {
+  events.filter(event => event.what is :left_open)
+}
+
 pub spec fn Event.openings(self) -> Int {
   match @what {
     :step(:opened) => 1
