@@ -9,12 +9,25 @@ pub type Audit {
   was_listed: Bool = false,
   max_open: Duration,
   opening: Opening? = none,
+  // A watcher that's killed forgets the versions that changed nothing. It may then give a wider
+  // range, or infer what it could have seen.
+  may_have_forgotten: Bool = false,
 }
 
 // One spell of an open door. A reset begins a new one.
-data Opening { first_read: Span, has_missed_version: Bool = false, is_reported: Bool = false }
+data Opening {
+  first_read: Span,
+  has_missed_version: Bool = false,
+  spans_kill: Bool = false,
+  is_reported: Bool = false,
+}
 
 pub fn Audit.new(name: Name, max_open: Duration) -> Audit { Audit { name, max_open } }
+
+pub fn Audit.note_kill(edit self) {
+  @may_have_forgotten = true
+  if edit @opening is some(opening) { opening.spans_kill = true }
+}
 
 // Checks the events that came of reading the model's latest version, at some time within `read`.
 pub fn Audit.check(edit self, model: Model, events: [Event], read: Span) {
@@ -32,14 +45,19 @@ pub fn Audit.check(edit self, model: Model, events: [Event], read: Span) {
     }
 
     truth.check_steps(activity)
-    for event in activity { truth.check_label_and_range(event, read) }
+    for event in activity {
+      truth.check_label_and_range(event, read, @may_have_forgotten)
+    }
+
     if truth.spans_reset() or truth.times(:closed) > 0 { @opening = none }
     if truth.since.size > 1 and edit @opening is some(opening) { opening.has_missed_version = true }
   } else {
     expect activity.is_empty()
   }
 
-  if is_listed { @last_read = model.versions.size - 1 }
+  if is_listed {
+    (@last_read, @may_have_forgotten) = (model.versions.size - 1, false)
+  }
 
   reports = events.filter(event => event.what is :left_open)
   if is_listed and model.latest().locker(@name).is_open {
@@ -57,7 +75,11 @@ fn Audit.check_open_door(edit self, reports: [Event], read: Span) {
     expect opening.first_read.from <= report.span.from <= opening.first_read.to
     expect read.from <= report.span.to <= read.to
     expect report.span.to - report.span.from >= @max_open
-    expect (report.evidence is :inferred) == opening.has_missed_version
+    if opening.has_missed_version {
+      expect report.evidence is :inferred
+    } else if not opening.spans_kill {
+      expect report.evidence is :seen
+    }
   }
 
   expect opening.is_reported or read.to - opening.first_read.to < @max_open
@@ -117,12 +139,17 @@ fn Truth.has_one_parcel_a_spell(self) -> Bool {
   runs.all(run => run.size <= 1)
 }
 
-fn Truth.check_label_and_range(self, event: Event, read: Span) {
+fn Truth.check_label_and_range(self, event: Event, read: Span, may_have_forgotten: Bool) {
   for version in @since {
     if version.step_of(@name) is none { continue }
     expect event.span.from <= version.written_at <= event.span.to
   }
 
-  expect event.span.from == @known.written_at and read.from <= event.span.to <= read.to
-  expect (event.evidence is :seen) == (@since.size == 1 and @steps().size == 1)
+  expect read.from <= event.span.to <= read.to
+  could_be_seen = @since.size == 1 and @steps().size == 1
+  if may_have_forgotten {
+    expect could_be_seen or event.evidence is :inferred
+  } else {
+    expect event.span.from == @known.file_date and (event.evidence is :seen) == could_be_seen
+  }
 }

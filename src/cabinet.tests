@@ -192,7 +192,7 @@ fn Model.act_all(edit self, burst: [Action]) {
 }
 
 fn Version.read_at(self, now: Moment) -> Look {
-  Look { snapshot: snapshot.parse(@file()), written_at: @written_at, read: Span.between(now, now) }
+  Look { snapshot: snapshot.parse(@file()), written_at: @file_date, read: Span.between(now, now) }
 }
 
 // Each burst is what the cabinet does between two reads.
@@ -233,7 +233,7 @@ test "no earlier version adds a false opening, from whichever boot" (bursts: Lis
 
     for position, version in model.versions[..model.versions.size - 1] {
       if not boots_read.has(version.boot) { continue }
-      replayed = Version { ..version, written_at: now }.read_at(now)
+      replayed = Version { ..version, file_date: now }.read_at(now)
       expect cabinet.advance(replayed, max_open: 120s) fails Refusal.stale(_)
 
       // A watcher that was killed has forgotten the versions that changed nothing.

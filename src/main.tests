@@ -1,8 +1,12 @@
 // These tests run the real main on a simulated machine.
 import server/scenarios {
   CommandResult, HostProcess, power_loss, read_file, set_disk_fault, run_command, start_command,
-  wait, write_file,
+  wait, write_file, main_host, remove_file,
 }
+import ./audit { Audit }
+import ./cabinet { Update }
+import ./events { Span }
+import ./model { Action, Model, Name }
 
 fn on_machine(scene: fn()) {
   scenarios.run(main, autostart: false, files: [("notes", "a\nb\n"), ("new", "")], scene)
@@ -276,5 +280,152 @@ test "show says what's wrong with its file or its options" with scenarios {
 
     backward = run_command("show new --since 2027-01-02T00:00:00Z --until 2027-01-01T00:00:00Z")
     expect backward.exit_code == 2 and backward.stderr.contains("--since is after --until")
+  })
+}
+
+// A drawn day in the life of a cabinet and its watchers. Time passes in ticks, and after each one
+// the history's new entries are audited against the model.
+const tick = 2s
+
+type Ticks = Int where 1 <= it <= 8
+type Ending = terminate | kill | cut_power
+type Spoiler = torn | missing | old_copy(u8)
+
+type Move =
+  | act(Action)
+  | use_door(Name, Ticks)  // Opens or closes it, and leaves it so.
+  | pause(Ticks)
+  | stop_or_start(Ending)
+  | spoil_or_mend(Spoiler)  // No version reaches a spoiled file.
+
+type Moves = List<Move> where it.size <= 24
+
+type Day {
+  options: Text,
+  model: Model,
+  audits: List<Audit>,
+  watcher: HostProcess? = none,
+  is_spoiled: Bool = false,
+  updates: List<Update> = [],  // those that have been audited
+}
+
+fn machine_time() -> Moment { main_host().run_function(() => Clock.now()) }
+
+fn saved_updates() -> List<Update> {
+  main_host().run_function(() => {
+    var updates = List<Update>()
+    history.read("history", entry => if entry is :update(update) { updates.push(update) })
+    updates
+  })
+}
+
+fn Day.begin(poll: Duration, left_open: Duration) -> Day {
+  var day = Day {
+    options: "--poll {poll.ms()}ms --left-open {left_open.ms()}ms",
+    model: Model.new(machine_time()),
+    audits: Name.all.map(name => Audit.new(name, left_open)),
+  }
+
+  day.publish()
+  day.make(:stop_or_start(:terminate))
+  day
+}
+
+fn Day.make(edit self, move: Move) {
+  match move {
+    :act(action) => @act(action)
+    :use_door(name, _) => @act(:move_door(name))
+    :pause(_) => {}
+    :stop_or_start(ending) => match @watcher.take() {
+      some(watcher) => @end(watcher, ending)
+      none => @watcher = start_command("watch status history {@options}")
+    }
+    :spoil_or_mend(spoiler) => {
+      @is_spoiled = not @is_spoiled
+      if @is_spoiled { @spoil(spoiler) } else { @act(:idle) }
+    }
+  }
+
+  ticks = if move is :use_door(_, count) | :pause(count) { count } else { 1 }
+  for _ in 0..ticks { @pass_tick() }
+}
+
+fn Day.act(edit self, action: Action) {
+  @model.act(action, machine_time())
+  if not @is_spoiled { @publish() }
+}
+
+fn Day.publish(edit self) {
+  write_file("status", @model.latest().file())
+  stat = main_host().run_function(() => io.stat("status")) else panic("it was just written")
+  @model.set_file_date(stat.modified.moment())
+}
+
+fn Day.end(edit self, watcher: HostProcess, ending: Ending) {
+  match ending {
+    :terminate => return stop(watcher)
+    :kill => watcher.signal(:kill)
+    :cut_power => {
+      // The status file is the controller's to keep.
+      main_host().run_function(() => if io.exists("status") { io.sync_all(["status", "."]) })
+      power_loss()
+    }
+  }
+
+  expect watcher.wait_for_exit(1s) is not none
+  for edit audit in @audits { audit.note_kill() }
+}
+
+fn Day.spoil(self, spoiler: Spoiler) {
+  match spoiler {
+    :torn => write_file("status", "begin 8 boot 0\nleft open occupied 9\nend 7 boot 0\n")
+    :missing => remove_file("status")
+    :old_copy(pick) => {
+      copies = @old_copies()
+      write_file("status", if copies.is_empty() { "" } else { copies[pick % copies.size] })
+    }
+  }
+}
+
+// The files that the history shows to be old: it has a later version, or their boot and a later
+// one.
+fn Day.old_copies(self) -> List<Text> {
+  stamps = @updates.map(update => update.mark.stamp)
+  latest = stamps[stamps.size - 1]
+  @model.versions.filter_map(version => {
+    boot = "{version.boot}"
+    is_old = if boot == latest.boot {
+      version.number < latest.version
+    } else {
+      stamps.any(stamp => stamp.boot == boot)
+    }
+
+    if is_old { version.file() } else { none }
+  })
+}
+
+fn Day.pass_tick(edit self) {
+  began_at = machine_time()
+  wait(tick)
+  updates = saved_updates()
+  expect updates.starts_with(@updates)
+  news = updates[@updates.size..]
+  if @watcher is none or @is_spoiled {
+    expect not news.any(update => update.is_news())
+  } else {
+    for name in Name.all {
+      events = news.flat_map(update => copy update.events_of(name.name))
+      @audits[Int(name)].check(@model, events, Span.between(began_at, machine_time()))
+    }
+  }
+
+  @updates = updates
+}
+
+test "the history is true to the cabinet, through restarts and unusable spells" (moves: Moves)
+    with scenarios {
+  on_machine(() => {
+    var day = Day.begin(poll: 1s, left_open: 1h)
+    for move in moves { day.make(move) }
   })
 }

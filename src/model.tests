@@ -15,6 +15,7 @@ pub data Deed { name: Name, step: Step }
 
 pub data Version {
   written_at: Moment,
+  file_date: Moment,  // A kernel's dates are coarse, so this may be a little earlier.
   number: Int = 0,
   boot: Int = 0,
   lockers: [Locker; 2] = [Locker {}, Locker {}],
@@ -23,13 +24,26 @@ pub data Version {
 
 pub type Model { pub readonly versions: List<Version> }
 
-pub fn Model.new(now: Moment) -> Model { Model { versions: [Version { written_at: now }] } }
+pub fn Model.new(now: Moment) -> Model {
+  Model { versions: [Version { written_at: now, file_date: now }] }
+}
 
 pub fn Model.latest(self) -> Version { @versions[@versions.size - 1] }
 
+pub fn Model.set_file_date(edit self, date: Moment) {
+  @versions[@versions.size - 1].file_date = date
+}
+
 pub fn Model.act(edit self, action: Action, now: Moment) {
   latest = @latest()
-  var next = Version { ..latest, written_at: now, number: latest.number + 1, deed: none }
+  var next = Version {
+    ..latest,
+    written_at: now,
+    file_date: now,
+    number: latest.number + 1,
+    deed: none,
+  }
+
   match action {
     :move_door(name) => {
       edit locker = next.lockers[Int(name)]
