@@ -32,7 +32,8 @@ against a real controller.
 
 ## Other rules
 - A time range starts when the previous version was written, and ends when the new one was read. It's
-  wide after a controller hangs or a watcher is killed. If the clock was set back, its ends are swapped.
+  wider after a controller hangs, a watcher is killed, or a version is written just as a read begins.
+  If the clock was set back, its ends are swapped.
 - A compartment's first reading is only a starting point, and its earlier openings aren't logged.
 - A door is timed from the first read that shows it open, by the watcher's clock, and afresh after a
   reset. That it was left open is `seen` if no version was missed in that time.
@@ -46,7 +47,8 @@ against a real controller.
   latest, is from any earlier boot in the history, or has the latest's version number and other
   readings. Text after its end line is ignored.
 - Refused reads are logged only if they go on for 5 seconds. Then the reason is logged once, and so
-  is the recovery. The watcher waits for a status file that's missing.
+  is the recovery. The watcher waits for a status file that's missing. While the file is unusable, or
+  inotify can't watch it, it's read at least once a second, however long `--poll` is.
 - A history has one watcher at a time. It stops if the history can't be written, or has been moved.
 - A damaged last line of the history is taken for a crash: `show` skips it, and `watch` removes it and
   says so. Earlier damage stops both, and the file is left as it is.

@@ -10,7 +10,8 @@ It runs on Linux. `stet release -o out/door-history` builds it. Run one watcher 
     door-history watch STATUS HISTORY [--left-open 2m] [--poll 1s]
     door-history show HISTORY [--compartment NAME] [--since TIME] [--until TIME]
 
-`watch` reads STATUS whenever inotify reports a write, and at least every `--poll`. It saves each
+`watch` reads STATUS whenever inotify reports a write, when a door has been open for `--left-open`,
+and at least every `--poll`. It saves each
 event in HISTORY and then prints it, until SIGTERM, SIGINT or SIGHUP. Started again, it infers what
 it missed. `show` prints a history in local time, even while it's being written. A TIME looks like
 `2027-01-07T09:00:00+01:00`. Both exit with 1 if the history can't be used, and with 2 for a wrong

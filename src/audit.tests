@@ -8,6 +8,8 @@ pub type Audit {
   last_read: Int? = none,  // the position of the latest version that was read and listed it
   was_listed: Bool = false,
   max_open: Duration,
+  // If they do, a version that's written just as one begins gets the date of the version before.
+  reads_take_time: Bool,
   opening: Opening? = none,
   // A watcher that's killed forgets the versions that changed nothing. It may then give a wider
   // range, or infer what it could have seen.
@@ -22,7 +24,9 @@ data Opening {
   is_reported: Bool = false,
 }
 
-pub fn Audit.new(name: Name, max_open: Duration) -> Audit { Audit { name, max_open } }
+pub fn Audit.new(name: Name, max_open: Duration, reads_take_time: Bool = false) -> Audit {
+  Audit { name, max_open, reads_take_time }
+}
 
 pub fn Audit.note_kill(edit self) {
   @may_have_forgotten = true
@@ -46,7 +50,8 @@ pub fn Audit.check(edit self, model: Model, events: [Event], read: Span) {
 
     truth.check_steps(activity)
     for event in activity {
-      truth.check_label_and_range(event, read, @may_have_forgotten)
+      truth.check_label(event, @may_have_forgotten)
+      truth.check_range(event.span, read, may_be_wider: @may_have_forgotten or @reads_take_time)
     }
 
     if truth.spans_reset() or truth.times(:closed) > 0 { @opening = none }
@@ -139,17 +144,19 @@ fn Truth.has_one_parcel_a_spell(self) -> Bool {
   runs.all(run => run.size <= 1)
 }
 
-fn Truth.check_label_and_range(self, event: Event, read: Span, may_have_forgotten: Bool) {
+fn Truth.check_label(self, event: Event, may_have_forgotten: Bool) {
+  if @since.size != 1 or @steps().size != 1 {
+    expect event.evidence is :inferred
+  } else if not may_have_forgotten {
+    expect event.evidence is :seen
+  }
+}
+
+fn Truth.check_range(self, span: Span, read: Span, may_be_wider: Bool) {
   for version in @since {
-    if version.step_of(@name) is none { continue }
-    expect event.span.from <= version.written_at <= event.span.to
+    if version.step_of(@name) is not none { expect span.from <= version.written_at <= span.to }
   }
 
-  expect read.from <= event.span.to <= read.to
-  could_be_seen = @since.size == 1 and @steps().size == 1
-  if may_have_forgotten {
-    expect could_be_seen or event.evidence is :inferred
-  } else {
-    expect event.span.from == @known.file_date and (event.evidence is :seen) == could_be_seen
-  }
+  expect read.from <= span.to <= read.to
+  expect span.from == @known.file_date or (may_be_wider and span.from < @known.file_date)
 }

@@ -147,6 +147,39 @@ pub fn Cabinet.advance(edit self, look: Look, max_open: Duration) -> Update {
   update
 }
 
+// How long the next read can be put off. The file doesn't change while a door stands open, so
+// nothing else would wake the watcher before it closed again.
+pub fn Cabinet.time_to_next_read(
+  self,
+  now: Moment,
+  max_open: Duration,
+  poll: Duration,
+) -> Duration {
+  require poll > 0s
+
+  // It's never late for a door, and never earlier than one needs.
+  claim 0s <= result <= poll
+  claim every _, track in @tracks {
+    if track.time_left(now, max_open) is some(left) { result <= left }
+  }
+
+  claim result == poll or any _, track in @tracks { track.time_left(now, max_open) == result }
+
+  var wait = poll
+  for _, track in @tracks {
+    if track.time_left(now, max_open) is some(left) { wait = min(wait, left) }
+  }
+
+  wait
+}
+
+// How long it is until a read could report this door as left open.
+fn Track.time_left(self, now: Moment, max_open: Duration) -> Duration? {
+  if @absence is not none { return none }
+  timer = try @timer
+  max(max_open - (now - timer.since), 0s)
+}
+
 // An old copy of the file would make the counters seem to go almost all the way round. One from
 // before any reset would look like another reset, followed by all of its counters' openings.
 fn Cabinet.refusal(self, snapshot: Snapshot) -> Refusal? {

@@ -3,6 +3,7 @@ import server/scenarios {
   CommandResult, HostProcess, power_loss, read_file, set_disk_fault, run_command, start_command,
   wait, write_file, main_host, remove_file,
 }
+import sim
 import ./audit { Audit }
 import ./cabinet { Update }
 import ./events { Span }
@@ -237,6 +238,36 @@ test "a door that's left open is reported once, across restarts" with scenarios 
   })
 }
 
+test "a door that's left open between two polls is reported" with scenarios {
+  on_machine(() => {
+    publish(1, "A closed empty 65534")
+    watcher = start_watcher("--poll 1h --left-open 30s")
+    publish(2, "A open empty 65535")
+    wait(29s)
+    publish(3, "A closed empty 65535")
+    stop(watcher)
+    expect shown("A") == [listed, "seen door opened", "seen door left open", "seen door closed"]
+  })
+}
+
+test "a long poll doesn't leave the watcher blind without its file, or without inotify"
+    with scenarios {
+  has_inotify = each(true, false)
+  on_machine(() => {
+    if not has_inotify {
+      main_host().edit_disk(disk => { disk.max_watches = 0 })
+    }
+
+    watcher = start_watcher("--poll 1h")
+    wait(7s)
+    expect shown("*").has("seen status file unusable: no such file or folder")
+    publish(1, "A closed empty 65534")
+    publish(2, "A open empty 65535")
+    expect shown("A") == [listed, "seen door opened"]
+    stop(watcher)
+  })
+}
+
 test "a second watcher of one history is turned away" with scenarios {
   on_machine(() => {
     watchers = [start_command("watch status history"), start_command("watch status history")]
@@ -319,11 +350,11 @@ fn saved_updates() -> List<Update> {
   })
 }
 
-fn Day.begin(poll: Duration, left_open: Duration) -> Day {
+fn Day.begin(poll: Duration, left_open: Duration, reads_take_time: Bool) -> Day {
   var day = Day {
     options: "--poll {poll.ms()}ms --left-open {left_open.ms()}ms",
     model: Model.new(machine_time()),
-    audits: Name.all.map(name => Audit.new(name, left_open)),
+    audits: Name.all.map(name => Audit.new(name, left_open, reads_take_time)),
   }
 
   day.publish()
@@ -422,10 +453,25 @@ fn Day.pass_tick(edit self) {
   @updates = updates
 }
 
-test "the history is true to the cabinet, through restarts and unusable spells" (moves: Moves)
-    with scenarios {
+table Poll    | interval: Duration {
+  often       | 700ms
+  seldom      | 7s
+  hardly_ever | 1h
+}
+
+type Seconds = Int where 0 <= it <= 12
+
+test "the history is true to the cabinet, through restarts and unusable spells" (
+  poll: Poll,
+  left_open: Seconds,
+  reads_take_time: Bool,
+  moves: Moves,
+) with scenarios {
+  if not reads_take_time { sim.set_max_delay(0ms) }
   on_machine(() => {
-    var day = Day.begin(poll: 1s, left_open: 1h)
+    // The half second keeps a door from falling due just as a tick ends, when either answer is
+    // right.
+    var day = Day.begin(poll.interval, Duration.from_seconds(left_open) + 500ms, reads_take_time)
     for move in moves { day.make(move) }
   })
 }

@@ -62,6 +62,35 @@ test "a version dates from when it was written, and not when it's read"
   expect found.written_at <= Clock.now() - 1h
 }
 
+test "a version that's written during a read isn't dated late, nor the one before it"
+    with Fs, Disk, FileInfo, FileControl = FakeDisk.new() {
+  io.save("status", version_text(7))
+  first_written_by = Clock.now()
+  _ = tasks.sleep(1h)
+  delay = Duration.from_ms(each(0..40))
+  var found: Look? = none
+  (_, write) = tasks.all(
+    () => {
+      _ = tasks.sleep(10ms)
+      found = look("status") catch Unsteady {} { return }
+    },
+    () => {
+      _ = tasks.sleep(delay)
+      began_at = Clock.now()
+      io.save("status", version_text(8), durable: false)
+      Span.between(began_at, Clock.now())
+    },
+  )
+
+  if found is some(seen) {
+    if seen.snapshot.stamp.version == 7 {
+      expect seen.written_at <= first_written_by and seen.read.from <= write.to
+    } else {
+      expect seen.written_at <= write.to and seen.read.to >= write.from
+    }
+  }
+}
+
 test "only a regular file is read" with Fs, Disk, FileInfo, FileControl = FakeDisk.new() {
   expect look("status") fails io.Error { reason: :missing, .. }
   io.make_folders("status")

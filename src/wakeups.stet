@@ -27,6 +27,8 @@ pub fn Wakeups.follow(edit self, path: Path) {
   @watch_id = watch_id
 }
 
+pub fn Wakeups.is_watching(self) -> Bool { @watch_id is not none }
+
 // Returns when the file may have changed, or when the task is canceled.
 pub fn Wakeups.wait(self) {
   if @inotify is some(inotify) and Watch.read(inotify) is :ok(_) { return }

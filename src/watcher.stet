@@ -11,6 +11,9 @@ import ./snapshot
 import ./status_file
 import ./wakeups { Wakeups }
 
+// How soon a file is read again if it's unusable, or if nothing would say that it had been written.
+const retry = 1s
+
 pub data Options { max_open: Duration, poll: Duration, local: Zone }
 
 type Watcher {
@@ -36,7 +39,8 @@ pub fn run(status: Path, history_path: Path, options: Options, signals: sockets.
   loop {
     wakeups.follow(status)
     watcher.check(status)
-    (_, signal) = tasks.race(() => wakeups.wait(), () => signals.next(wait: options.poll))
+    wait = watcher.time_to_next_read(wakeups.is_watching())
+    (_, signal) = tasks.race(() => wakeups.wait(), () => signals.next(wait))
     if signal is not none { break }
   }
 
@@ -45,6 +49,15 @@ pub fn run(status: Path, history_path: Path, options: Options, signals: sockets.
   // Versions that changed nothing weren't saved. The last of them narrows the next run's ranges.
   if watcher.cabinet.mark is some(mark) { watcher.record(:update(Update { mark })) }
   watcher.announce(:stopped)
+}
+
+fn Watcher.time_to_next_read(self, is_woken_by_writes: Bool) -> Duration {
+  soon = min(@options.poll, retry)
+
+  // A door that's due has to wait for a good read, so going by it would spin.
+  if @outage is not :no_outage { return soon }
+  poll = if is_woken_by_writes { @options.poll } else { soon }
+  @cabinet.time_to_next_read(Clock.now(), @options.max_open, poll)
 }
 
 fn Watcher.check(edit self, status: Path) {

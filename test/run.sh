@@ -18,7 +18,7 @@ wait_for() {
 # It polls too seldom to pass this test, so each version has to wake it.
 snapshot 1 'A1 closed empty 65535' > status
 : > printed
-"$PROGRAM" watch status history --poll 1h > printed &
+"$PROGRAM" watch status history --poll 1h --left-open 1s > printed &
 watcher=$!
 trap 'kill $watcher 2> /dev/null || true' EXIT
 wait_for 1 'listed as closed and empty'
@@ -34,6 +34,10 @@ snapshot 7 'A1 closed empty 1' > next && mv next status
 wait_for 1 'inferred  *pickup'
 snapshot 8 'A1 open empty 2' 1<> status
 wait_for 2 'seen  *door opened'
+
+# Nothing is written while a door stands open, so the watcher has to wake itself.
+snapshot 9 'B1 open empty 0' > status
+wait_for 1 'B1 .*door left open'
 
 if "$PROGRAM" watch status history 2> errors; then echo "a second watcher ran"; exit 1; fi
 grep -q 'another watcher' errors
