@@ -130,6 +130,14 @@ pub fn Cabinet.advance(edit self, look: Look, max_open: Duration) -> Update {
     }
   }
 
+  // An update that isn't saved had no events, and changed only the mark.
+  claim if succeeds and not result.is_news() {
+    result.reset is none
+      and @tracks == old @tracks
+      and @past_boots == old @past_boots
+      and every name: Text { result.events_of(name).is_empty() }
+  }
+
   // Nobody is sent to a door that's closed, that was only just opened, or that's been reported.
   claim if succeeds {
     every name: Text {

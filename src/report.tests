@@ -1,4 +1,5 @@
 import time
+import ./cabinet { Update }
 import ./events { Stretch }
 
 fn at(text: Str) -> Moment {
@@ -40,6 +41,17 @@ test "a compartment's report includes what concerns the whole cabinet" {
   expect Filter { compartment: "A1" }.keeps(found) == (name != "A10")
 }
 
+test "each saved event is shown once, with its own compartment, label and range" (update: Update) {
+  found = rows(:update(update))
+  for name, change in update.changes {
+    expect found.filter(each => each.compartment == name).map(each => (each.evidence, each.span))
+      == change.events.map(event => (event.evidence, event.span))
+  }
+
+  resets = found.filter(each => each.compartment is none).map(each => (each.evidence, each.span))
+  expect resets == if update.reset is some(span) { [(Evidence.inferred, span)] } else { [] }
+}
+
 test "a doubtful stretch says what is and isn't known" {
   reading = Reading { door: :closed, contents: :empty, counter: 1 }
   expect describe(:ambiguous(Stretch { openings: 4, hidden_parcels: 2 }))
@@ -48,6 +60,7 @@ test "a doubtful stretch says what is and isn't known" {
     == "several explanations: 1 opening; the contents changed once, but it's unknown when"
   expect describe(:across_reset(reading))
     == "several explanations: 1 opening since a reset, and any number before it; now closed and empty"
+  expect describe(:unlisted) == "no longer listed"
   expect describe(:impossible(reading))
     == "no legal explanation: now closed and empty, but no opening was counted"
 }

@@ -26,6 +26,15 @@ fn read_steady<E>(read_once: fn() -> List<u8> fails E) -> List<u8> {
 }
 
 pub fn look(path: Path) -> Look {
+  // What's used is what three reads in a row all gave.
+  claim before snapshot.parse(parsed) {
+    io.read.calls.size == 3 and every io.read returned contents { contents == parsed }
+  }
+
+  claim if succeeds {
+    last snapshot.parse returned used and identical(used, result.snapshot)
+  }
+
   began_at = Clock.now()
 
   // This comes before the reads, so that it can't be the time of a later version.

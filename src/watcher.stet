@@ -61,6 +61,15 @@ fn Watcher.time_to_next_read(self, is_woken_by_writes: Bool) -> Duration {
 }
 
 fn Watcher.check(edit self, status: Path) {
+  // The cabinet's state never gets ahead of the history, unless the watcher is about to stop.
+  claim if succeeds {
+    after Cabinet.advance returned update {
+      not update.is_news() or any history.Writer.add(_, entry) returned _ {
+        entry is :update(saved) and identical(saved, update)
+      }
+    }
+  }
+
   update = @cabinet.advance(status_file.look(status), @options.max_open) catch e {
     reason = match e {
       io.Error(problem) => "{problem.reason}"
