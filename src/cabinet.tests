@@ -179,6 +179,20 @@ test "a door that may have closed between two reads is timed afresh" {
   expect cabinet.see(620, stamp, line).events_of("A") == events(:seen, 501, 621, [:left_open])
 }
 
+test "the next read is when the first listed door falls due, or at the next poll" {
+  var cabinet = started_with("A open empty 4\nB closed empty 0")
+  _ = cabinet.see(30, "11 boot a", "A open empty 4\nB open empty 1")
+  expect cabinet.time_to_next_read(at(31), max_open: 120s, poll: 1h) == 90s
+  expect cabinet.time_to_next_read(at(31), max_open: 120s, poll: 7s) == 7s
+  expect cabinet.time_to_next_read(at(140), max_open: 120s, poll: 1h) == 0s
+
+  // No read could report an unlisted door, so waking for it would spin.
+  _ = cabinet.see(40, "12 boot a", "B open empty 1")
+  expect cabinet.time_to_next_read(at(140), max_open: 120s, poll: 1h) == 11s
+  _ = cabinet.see(150, "12 boot a", "B open empty 1")
+  expect cabinet.time_to_next_read(at(151), max_open: 120s, poll: 1h) == 1h
+}
+
 test "setting the clock back doesn't put off the report" {
   var cabinet = started_with("A open empty 4")
   _ = cabinet.see(-3600, "10 boot a", "A open empty 4")

@@ -238,6 +238,29 @@ test "a door that's left open is reported once, across restarts" with scenarios 
   })
 }
 
+test "a door is left open after two minutes, unless an option says otherwise" with scenarios {
+  on_machine(() => {
+    publish(1, "A open empty 3")
+    watcher = start_watcher()
+    wait(119s)
+    expect not watcher.stdout().contains("left open")
+    wait(2s)
+    expect watcher.stdout().contains("left open")
+    stop(watcher)
+  })
+}
+
+test "a watcher reads once more as it stops" with scenarios {
+  on_machine(() => {
+    main_host().edit_disk(disk => { disk.max_watches = 0 })
+    publish(1, "A closed empty 65534")
+    watcher = start_watcher()
+    write_file("status", "begin 2 boot a\nA open empty 65535\nend 2 boot a\n")
+    stop(watcher)
+    expect shown("A") == [listed, "seen door opened"]
+  })
+}
+
 test "a door that's left open between two polls is reported" with scenarios {
   on_machine(() => {
     publish(1, "A closed empty 65534")

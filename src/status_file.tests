@@ -1,3 +1,4 @@
+import file_details
 import system { FakeDisk }
 import tasks
 
@@ -57,9 +58,19 @@ test "a version dates from when it was written, and not when it's read"
     with Fs, Disk, FileInfo, FileControl = FakeDisk.new() {
   io.save("status", version_text(7))
   _ = tasks.sleep(1h)
+  began_at = Clock.now()
   found = look("status")
-  expect found.snapshot.stamp.version == 7 and found.read.to == Clock.now()
+  expect found.snapshot.stamp.version == 7 and found.read == Span.between(began_at, Clock.now())
   expect found.written_at <= Clock.now() - 1h
+}
+
+test "a file that's dated in the future dates from the read"
+    with Fs, Disk, FileInfo, FileControl = FakeDisk.new() {
+  io.save("status", version_text(7))
+  future = system.FileTime.of(Clock.now() + 1h)
+  file_details.set_times("status", modified: future, accessed: future)
+  found = look("status")
+  expect found.written_at == found.read.from
 }
 
 test "a version that's written during a read isn't dated late, nor the one before it"
@@ -72,7 +83,9 @@ test "a version that's written during a read isn't dated late, nor the one befor
   (_, write) = tasks.all(
     () => {
       _ = tasks.sleep(10ms)
+      began_at = Clock.now()
       found = look("status") catch Unsteady {} { return }
+      expect found?.read == Span.between(began_at, Clock.now())
     },
     () => {
       _ = tasks.sleep(delay)
