@@ -71,12 +71,6 @@ proof fn busy_spells_are_legal(before: Reading, spells: Int, parcels: Int) {
   spec earlier = busy_spells(before, spells - 1, parcels)
   if spells > 1 {
     busy_spells_are_legal(before, spells - 1, parcels)
-    one_more_step(before, earlier, :closed)
-    one_more_step(before, earlier + [Step.closed], :opened)
     one_more_step(before, earlier + [Step.closed] + [Step.opened], parcel_step(before, spells))
-  } else {
-    one_more_step(before, [], :opened)
-    one_more_step(before, [], parcel_step(before, 1))
-    one_more_step(before, [Step.opened], parcel_step(before, 1))
   }
 }
