@@ -18,6 +18,9 @@ against a real controller.
 - **Does the file keep up with the doors?** Time ranges assume that each version reaches it promptly,
   and that its modification time comes from a clock that agrees with the watcher's.
 - **When is a door "left open"?** After two minutes, unless `--left-open` says otherwise.
+- **Should a door that may have been left open be logged?** One that closes while the watcher is
+  stopped or the file is unusable isn't reported unless two reads had shown it open for long enough,
+  since that would be a guess (rule 4). The range of its "door closed" shows how long it may have been.
 
 ## Rules that must always hold
 1. Between controller resets, the openings that are logged for a compartment equal its counter's
@@ -36,7 +39,8 @@ against a real controller.
   If the clock was set back, its ends are swapped.
 - A compartment's first reading is only a starting point, and its earlier openings aren't logged.
 - A door is timed from the first read that shows it open, by the watcher's clock, and afresh after a
-  reset. That it was left open is `seen` if no version was missed in that time.
+  reset, when it may be a new opening and so is reported again. That it was left open is `seen` if no
+  version was missed in that time.
 - A change behind a door that wasn't opened is logged as "no legal explanation", and not as a deposit
   or a pickup. Counting goes on from the new reading.
 - A counter that drops without a reset has wrapped, however many openings that makes.

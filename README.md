@@ -11,11 +11,10 @@ It runs on Linux. `stet release -o out/door-history` builds it. Run one watcher 
     door-history show HISTORY [--compartment NAME] [--since TIME] [--until TIME]
 
 `watch` reads STATUS whenever inotify reports a write, when a door has been open for `--left-open`,
-and at least every `--poll`. It saves each
-event in HISTORY and then prints it, until SIGTERM, SIGINT or SIGHUP. Started again, it infers what
-it missed. `show` prints a history in local time, even while it's being written. A TIME looks like
-`2027-01-07T09:00:00+01:00`. Both exit with 1 if the history can't be used, and with 2 for a wrong
-command line or time zone.
+and at least every `--poll`. It saves each event in HISTORY and then prints it, until SIGTERM, SIGINT
+or SIGHUP. Started again, it infers what it missed. `show` prints a history in local time, even while
+it's being written. A TIME looks like `2027-01-07T09:00:00+01:00`. Both exit with 1 if the history
+can't be used, and with 2 for a wrong command line or time zone.
 
 To try it, play the cabinet yourself:
 
@@ -60,27 +59,49 @@ state, so don't edit or rotate it. It grows by about 500 bytes for each version 
 something, and a watcher takes under 3 seconds and 3 MB to start on a million of those.
 
 ## What's proved, and what's tested
-Proved, for all inputs:
-- For each snapshot that's used, the openings in a compartment's new events equal its counter's
-  increase, including wraparound, even if it was unlisted for a while. After a reset they equal the
-  new counter. Saving, restoring and printing those events is only tested.
-- A snapshot can't be made from opening and closing version numbers or boot ids that disagree.
-  Reading them from the file's text is only tested.
-- A well-formed snapshot is refused only if it's no newer than the latest of its boot, or has the
-  id that's remembered for the previous boot. Refusing it leaves what's known of the cabinet
-  unchanged. That old copies are refused, and that the right id is remembered, is only tested.
-- Whatever legal steps really happened between two readings, with no reset and fewer than 65,536
-  openings, their explanation has the true number of openings, and makes up no step. If it gives one
-  order of steps, that order is legal and leads to the new reading. Turning the explanation into
-  events is only tested, apart from their openings.
-- When the watcher records an entry, it prints only after a write to the history and then a sync have
-  succeeded. What those hold is only tested.
+Proved, for all inputs, of each snapshot and the events that are made from it:
+- **Openings.** Those in a compartment's new events equal its counter's increase, including
+  wraparound, even if it was unlisted for a while. After a reset they equal the new counter.
+- **Torn reads.** A snapshot can't be made from opening and closing version numbers or boot ids that
+  disagree, and what's parsed is what three reads in a row all gave. That three are enough, and the
+  parsing itself, are only tested.
+- **Old copies.** A snapshot is refused if it's older than the latest of its boot, or is from any
+  boot that the watcher saw end. The only other well-formed one that may be refused has the latest's
+  own number. Refusing one changes nothing. A copy from a boot that was never read isn't recognized
+  (see NOTES.md).
+- **Labels.** A step is `seen` exactly if it's the one step that explains a compartment's change
+  between two versions that both list it, of one boot, whose numbers differ by one. Other steps, and
+  all stretches and impossible readings, are `inferred`.
+- **Time ranges.** Each of those runs from the date of the last version that was read with the
+  compartment in it, to the end of the new read. A reset's begins at the last version read before it.
+  Getting those times from the file and the clock is only tested.
+- **Nothing is made up.** Whatever legal steps really happened between two readings, with no reset
+  and fewer than 65,536 openings, the events have the true number of openings, and no step that
+  didn't happen. Across a reset, the only step is a deposit or pickup that the contents show. The
+  order of the events is only tested.
+- **"Up to N parcels".** With no reset, fewer than 65,536 openings and at most one change of contents
+  for each, no more than N went in and out besides those that are logged. Some legal order of steps
+  does hide N.
+- **Doors left open.** Each opening is timed from the first read that shows it, and afresh after a
+  reset. The first read that finds it still open `--left-open` later reports it, and no other does.
+  The report is `inferred` if a version was missed meanwhile. That the watcher reads on time is only
+  tested.
+
+Proved of the watcher: each update that has an event or changes a compartment is passed to the
+history, or else the watcher stops. It prints only after a write to the history and then a sync have
+succeeded. Encoding, restoring and wording the events is only tested.
 
 Only tested:
 - That a stretch is called ambiguous exactly when it is, against a search through every legal order.
-- Labels and time ranges, against a model cabinet, and doors left open, by examples.
+- That ranges hold the true times, and that a door is reported once and on time for as long as the
+  watcher can see it. The whole program runs against a model cabinet that resets and unlists
+  compartments, with drawn `--poll` and `--left-open`, restarts, power cuts and unusable spells.
+- That old copies are still refused after a restart. A killed watcher forgets the versions that
+  changed nothing, and a copy of one of those adds no false opening.
+- The labels and ranges of the lines that aren't about steps, such as "listed", and a reset's label.
 - That two versions are never mixed, with a writer and a reader that interleave byte by byte.
 - That no opening is lost or logged twice, through simulated kills, power cuts and disk faults, and
   with the built program on real files of up to 10,000 compartments.
 
-Each entry's checksum is checked at run time, whenever a history is read.
+Checked at run time: each entry's checksum, whenever a history is read, and that `--poll` and
+`--left-open` are above zero.
