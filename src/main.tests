@@ -1,7 +1,7 @@
 // These tests run the real main on a simulated machine.
 import server/scenarios {
   CommandResult, HostProcess, power_loss, read_file, set_disk_fault, run_command, start_command,
-  wait, write_file, main_host, remove_file,
+  wait, write_file, main_host, move_clock, remove_file,
 }
 import sim
 import ./audit { Audit }
@@ -270,6 +270,50 @@ test "a door that's left open between two polls is reported" with scenarios {
     publish(3, "A closed empty 65535")
     stop(watcher)
     expect shown("A") == [listed, "seen door opened", "seen door left open", "seen door closed"]
+  })
+}
+
+test "setting the clock forward doesn't make a door look left open" with scenarios {
+  on_machine(() => {
+    publish(1, "A closed empty 65534")
+    watcher = start_watcher()
+    publish(2, "A open empty 65535")
+    move_clock(1h)
+    wait(5s)
+    publish(3, "A closed empty 65535")
+    stop(watcher)
+    expect shown("A") == [listed, "seen door opened", "seen door closed"]
+  })
+}
+
+test "setting the clock back doesn't hide a door that was left open" with scenarios {
+  on_machine(() => {
+    publish(1, "A closed empty 65534")
+    watcher = start_watcher("--left-open 30s")
+    publish(2, "A open empty 65535")
+    wait(20s)
+    move_clock(-15s)
+    wait(15s)
+    publish(3, "A closed empty 65535")
+    stop(watcher)
+    expect shown("A") == [listed, "seen door opened", "seen door left open", "seen door closed"]
+  })
+}
+
+test "a pickup is found by its time after the clock was set back" with scenarios {
+  on_machine(() => {
+    publish(1, "A closed occupied 1")
+    first = start_watcher()
+    move_clock(-1h)
+    wait(2s)
+    first.signal(each(:term, :kill))
+    expect first.wait_for_exit(1s) is not none
+
+    picked_up_at = machine_time()
+    publish(4, "A closed empty 2")
+    stop(start_watcher())
+    found = run_command("show history --since {picked_up_at} --until {picked_up_at}")
+    expect found.stdout.contains("pickup")
   })
 }
 
