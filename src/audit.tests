@@ -14,7 +14,12 @@ pub type Audit {
   // A watcher that's killed forgets the versions that changed nothing. It may then give a wider
   // range, or infer what it could have seen.
   may_have_forgotten: Bool = false,
+  clock_error: Duration = 0s,  // from the steps of the clock since `last_read`
 }
+
+// The simulated monotonic clock has whole milliseconds, so a step of the other clock is measured to
+// one, and then rounded down by up to one more.
+const step_error = 2ms
 
 // One spell of an open door. A reset begins a new one.
 data Opening {
@@ -31,6 +36,14 @@ pub fn Audit.new(name: Name, max_open: Duration, reads_take_time: Bool = false) 
 pub fn Audit.note_kill(edit self) {
   @may_have_forgotten = true
   if edit @opening is some(opening) { opening.spans_kill = true }
+}
+
+pub fn Audit.set_clock(edit self, step: Duration) {
+  @clock_error += step_error
+  if edit @opening is some(opening) {
+    read = opening.first_read
+    opening.first_read = Span.between(read.from + step - step_error, read.to + step)
+  }
 }
 
 // Checks the events that came of reading the model's latest version, at some time within `read`.
@@ -51,7 +64,8 @@ pub fn Audit.check(edit self, model: Model, events: [Event], read: Span) {
     truth.check_steps(activity)
     for event in activity {
       truth.check_label(event, @may_have_forgotten)
-      truth.check_range(event.span, read, may_be_wider: @may_have_forgotten or @reads_take_time)
+      slack = if @may_have_forgotten or @reads_take_time { forever } else { @clock_error }
+      truth.check_range(event.span, read, slack)
     }
 
     if truth.spans_reset() or truth.times(:closed) > 0 { @opening = none }
@@ -61,7 +75,7 @@ pub fn Audit.check(edit self, model: Model, events: [Event], read: Span) {
   }
 
   if is_listed {
-    (@last_read, @may_have_forgotten) = (model.versions.size - 1, false)
+    (@last_read, @may_have_forgotten, @clock_error) = (model.versions.size - 1, false, 0s)
   }
 
   reports = events.filter(event => event.what is :left_open)
@@ -152,11 +166,11 @@ fn Truth.check_label(self, event: Event, may_have_forgotten: Bool) {
   }
 }
 
-fn Truth.check_range(self, span: Span, read: Span, may_be_wider: Bool) {
+fn Truth.check_range(self, span: Span, read: Span, slack: Duration) {
   for version in @since {
     if version.step_of(@name) is not none { expect span.from <= version.written_at <= span.to }
   }
 
   expect read.from <= span.to <= read.to
-  expect span.from == @known.file_date or (may_be_wider and span.from < @known.file_date)
+  expect 0s <= @known.file_date - span.from <= slack
 }

@@ -317,6 +317,20 @@ test "a pickup is found by its time after the clock was set back" with scenarios
   })
 }
 
+test "a door isn't left open because the clock was set while it was being read" with scenarios {
+  (delay, step) = (Duration.from_ms(each(0..12)), each(-1h, 1h))
+  on_machine(() => {
+    publish(1, "A closed empty 65534")
+    watcher = start_watcher()
+    write_file("status", "begin 2 boot a\nA open empty 65535\nend 2 boot a\n")
+    wait(delay)
+    move_clock(step)
+    wait(5s)
+    stop(watcher)
+    expect shown("A") == [listed, "seen door opened"]
+  })
+}
+
 test "a long poll doesn't leave the watcher blind without its file, or without inotify"
     with scenarios {
   has_inotify = each(true, false)
@@ -386,6 +400,7 @@ test "show says what's wrong with its file or its options" with scenarios {
 const tick = 2s
 
 type Ticks = Int where 1 <= it <= 8
+type ClockStep = Int where -30 <= it <= 30  // in seconds
 type Ending = terminate | kill | cut_power
 type Spoiler = torn | missing | old_copy(u8)
 
@@ -394,7 +409,8 @@ type Move =
   | use_door(Name, Ticks)  // Opens or closes it, and leaves it so.
   | pause(Ticks)
   | stop_or_start(Ending)
-  | spoil_or_mend(Spoiler)  // No version reaches a spoiled file.
+  | spoil_or_mend(Spoiler)        // No version reaches a spoiled file.
+  | set_clock(ClockStep, Action)  // The action wakes a watcher that seldom polls.
 
 type Moves = List<Move> where it.size <= 24
 
@@ -442,15 +458,27 @@ fn Day.make(edit self, move: Move) {
       @is_spoiled = not @is_spoiled
       if @is_spoiled { @spoil(spoiler) } else { @act(:idle) }
     }
+    :set_clock(seconds, action) => {
+      // A watcher can't tell that the clock was set before it started (NOTES.md).
+      if @watcher is not none { @set_clock(Duration.from_seconds(seconds)) }
+      @act(action)
+    }
   }
 
   ticks = if move is :use_door(_, count) | :pause(count) { count } else { 1 }
-  for _ in 0..ticks { @pass_tick() }
+  for _ in 0..ticks { @pass_tick(after: move) }
 }
 
 fn Day.act(edit self, action: Action) {
   @model.act(action, machine_time())
   if not @is_spoiled { @publish() }
+}
+
+// From then on, the truth is told by the clock as it's now set.
+fn Day.set_clock(edit self, step: Duration) {
+  move_clock(step)
+  @model.set_clock(step)
+  for edit audit in @audits { audit.set_clock(step) }
 }
 
 fn Day.publish(edit self) {
@@ -502,14 +530,17 @@ fn Day.old_copies(self) -> List<Text> {
   })
 }
 
-fn Day.pass_tick(edit self) {
+fn Day.pass_tick(edit self, after: Move) {
   began_at = machine_time()
   wait(tick)
   updates = saved_updates()
   expect updates.starts_with(@updates)
   news = updates[@updates.size..]
   if @watcher is none or @is_spoiled {
-    expect not news.any(update => update.is_news())
+    // Setting the clock moves the times that are saved, but logs nothing.
+    for update in news.filter(update => update.is_news()) {
+      expect after is :set_clock(_, _) and report.rows(:update(update)).is_empty()
+    }
   } else {
     for name in Name.all {
       events = news.flat_map(update => copy update.events_of(name.name))
@@ -528,7 +559,7 @@ table Poll    | interval: Duration {
 
 type Seconds = Int where 0 <= it <= 12
 
-test "the history is true to the cabinet, through restarts and unusable spells" (
+test "the history is true to the cabinet, through restarts, unusable spells and clock changes" (
   poll: Poll,
   left_open: Seconds,
   reads_take_time: Bool,

@@ -15,7 +15,9 @@ pub data Deed { name: Name, step: Step }
 
 pub data Version {
   written_at: Moment,
-  file_date: Moment,  // A kernel's dates are coarse, so this may be a little earlier.
+  // Where a range should start. It may be earlier, since a kernel's dates are coarse, and a clock
+  // that's set forward leaves it behind.
+  file_date: Moment,
   number: Int = 0,
   boot: Int = 0,
   lockers: [Locker; 2] = [Locker {}, Locker {}],
@@ -32,6 +34,13 @@ pub fn Model.latest(self) -> Version { @versions[@versions.size - 1] }
 
 pub fn Model.set_file_date(edit self, date: Moment) {
   @versions[@versions.size - 1].file_date = date
+}
+
+pub fn Model.set_clock(edit self, step: Duration) {
+  for edit version in @versions {
+    version.written_at += step
+    version.file_date += min(step, 0s)
+  }
 }
 
 pub fn Model.act(edit self, action: Action, now: Moment) {
