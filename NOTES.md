@@ -17,6 +17,9 @@ against a real controller.
   change the contents at most once. A parcel that's swapped for another in one opening leaves no trace.
 - **Does the file keep up with the doors?** Time ranges assume that each version reaches it promptly,
   and that its modification time comes from a clock that agrees with the watcher's.
+- **Is the clock right when a watcher starts?** One that was set since the last watcher's last read
+  can't be told from time passing. If it was set forward, a door that's still open may be reported too
+  soon. If it was set back, the next ranges may miss the true times, or have their ends swapped.
 - **When is a door "left open"?** After two minutes, unless `--left-open` says otherwise.
 - **Should a door that may have been left open be logged?** One that closes while the watcher is
   stopped or the file is unusable isn't reported unless two reads had shown it open for long enough,
@@ -36,11 +39,13 @@ against a real controller.
 ## Other rules
 - A time range starts when the previous version was written, and ends when the new one was read. It's
   wider after a controller hangs, a watcher is killed, or a version is written just as a read begins.
-  If the clock was set back, its ends are swapped.
+- If the clock is set while a watcher runs, doors keep the time that they've been open, and a range
+  that spans a step back is given by the clock as it's now set. Earlier events keep their times. Steps
+  of up to 0.1 seconds are ignored until they add up, and time in a suspend doesn't count for a door.
 - A compartment's first reading is only a starting point, and its earlier openings aren't logged.
-- A door is timed from the first read that shows it open, by the watcher's clock, and afresh after a
-  reset, when it may be a new opening and so is reported again. That it was left open is `seen` if no
-  version was missed in that time.
+- A door is timed from the first read that shows it open, and afresh after a reset, when it may be a
+  new opening and so is reported again. That it was left open is `seen` if no version was missed in
+  that time.
 - A change behind a door that wasn't opened is logged as "no legal explanation", and not as a deposit
   or a pickup. Counting goes on from the new reading.
 - A counter that drops without a reset has wrapped, however many openings that makes.

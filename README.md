@@ -86,6 +86,9 @@ Proved, for all inputs, of each snapshot and the events that are made from it:
   reset. The first read that finds it still open `--left-open` later reports it, and no other does.
   The report is `inferred` if a version was missed meanwhile. That the watcher reads on time is only
   tested.
+- **Setting the clock.** Following a step of the clock logs nothing, leaves the counting as it was,
+  keeps the time that each door has been open, and makes no range start later by either clock.
+  Noticing and measuring the step is only tested.
 
 Proved of the watcher: each update that has an event or changes a compartment is passed to the
 history, or else the watcher stops. It prints only after a write to the history and then a sync have
@@ -95,7 +98,8 @@ Only tested:
 - That a stretch is called ambiguous exactly when it is, against a search through every legal order.
 - That ranges hold the true times, and that a door is reported once and on time for as long as the
   watcher can see it. The whole program runs against a model cabinet that resets and unlists
-  compartments, with drawn `--poll` and `--left-open`, restarts, power cuts and unusable spells.
+  compartments, with drawn `--poll` and `--left-open`, restarts, power cuts, unusable spells and
+  steps of the clock.
 - That old copies are still refused after a restart. A killed watcher forgets the versions that
   changed nothing, and a copy of one of those adds no false opening.
 - The labels and ranges of the lines that aren't about steps, such as "listed", and a reset's label.

@@ -155,6 +155,54 @@ pub fn Cabinet.advance(edit self, look: Look, max_open: Duration) -> Update {
   update
 }
 
+// Carries the remembered times over to a clock that's been set forward or back by `step`, and
+// returns what the history has to record.
+pub fn Cabinet.follow_clock(edit self, step: Duration) -> Update? {
+  // It logs nothing, and changes neither what's counted from nor what's an old copy.
+  claim @mark?.stamp == (old @mark)?.stamp
+  claim every boot: Text { @past_boots.has(boot) == (old @past_boots).has(boot) }
+  claim every name: Text {
+    is_counted((old @tracks).get(name), none, false, 0, @tracks.get(name))
+  }
+
+  claim if result is some(update) {
+    @mark == update.mark and update.reset is none and every name: Text {
+      update.events_of(name).is_empty()
+        and @tracks.get(name) == update.track_after(name, (old @tracks).get(name))
+    }
+  } else {
+    identical(self, old self)
+  }
+
+  // Each door has been open for as long as it had, and no range will start later, by either clock.
+  claim every name: Text {
+    match (old @tracks).get(name)?.timer {
+      some(timer) => @tracks.get(name)?.timer == DoorTimer { ..timer, since: timer.since + step }
+      none => @tracks.get(name)?.timer is none
+    }
+  }
+
+  claim @mark?.written_at == earlier_reading((old @mark)?.written_at, step)
+  claim every name: Text {
+    @tracks.get(name)?.absence?.since
+      == earlier_reading((old @tracks).get(name)?.absence?.since, step)
+  }
+
+  // Waking from a suspend looks like a step forward, so that mustn't narrow a range.
+  step_back = min(step, 0s)
+  mark = try @mark
+  var update = Update { mark: Mark { ..mark, written_at: mark.written_at + step_back } }
+  for name, track in @tracks {
+    var moved = track
+    if edit moved.timer is some(timer) { timer.since += step }
+    if edit moved.absence is some(absence) { absence.since += step_back }
+    if moved != track { update.changes[name] = Change { track: moved, events: [] } }
+  }
+
+  @apply(update)
+  update
+}
+
 // How long the next read can be put off. The file doesn't change while a door stands open, so
 // nothing else would wake the watcher before it closed again.
 pub fn Cabinet.time_to_next_read(
@@ -320,7 +368,7 @@ fn Change.time_door(edit self, read: Span, max_open: Duration) {
     @events.push(Event { what: :left_open, evidence, span: Span.between(since, read.from) })
     @track.timer = none
   } else if since > read.to {
-    // The clock was set back, which mustn't put off the report.
+    // The clock was set back between two runs, which mustn't put off the report.
     @track.timer = DoorTimer { since: read.to, evidence }
   }
 }

@@ -156,6 +156,12 @@ spec fn counts_from(known: Track?, reading: Reading, is_reset: Bool) -> Bool {
   known is some(track) and track.reading == reading and track.missed_reset() == is_reset
 }
 
+// The earlier of what the clock read at a time, and what it would have read after `step`.
+spec fn earlier_reading(time: Moment?, step: Duration) -> Moment? {
+  was = try time
+  min(was, was + step)
+}
+
 spec fn Track.missed_reset(self) -> Bool { @absence is some(absence) and absence.spans_reset }
 
 spec fn Update.track_after(self, name: Str, was: Track?) -> Track? {

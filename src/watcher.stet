@@ -10,6 +10,7 @@ import ./report
 import ./snapshot
 import ./status_file
 import ./wakeups { Wakeups }
+import ./wall_clock { WallClock }
 
 // How soon a file is read again if it's unusable, or if nothing would say that it had been written.
 const retry = 1s
@@ -20,6 +21,7 @@ type Watcher {
   options: Options,
   cabinet: Cabinet,
   writer: history.Writer,
+  clock: WallClock,
   outage: Outage = :no_outage,
 }
 
@@ -32,7 +34,7 @@ pub fn run(status: Path, history_path: Path, options: Options, signals: sockets.
     :notice(_, _) => {}
   })
 
-  var watcher = Watcher { options, cabinet, writer }
+  var watcher = Watcher { options, cabinet, writer, clock: WallClock.new() }
   watcher.announce(:started)
 
   var wakeups = Wakeups.new()
@@ -70,6 +72,7 @@ fn Watcher.check(edit self, status: Path) {
     }
   }
 
+  @follow_clock()
   update = @cabinet.advance(status_file.look(status), @options.max_open) catch e {
     reason = match e {
       io.Error(problem) => "{problem.reason}"
@@ -84,6 +87,19 @@ fn Watcher.check(edit self, status: Path) {
 
   if @outage.note_good_read() { @announce(:usable) }
   if update.is_news() { @record(:update(update)) }
+}
+
+fn Watcher.follow_clock(edit self) {
+  claim if succeeds {
+    after Cabinet.follow_clock returned some(update) {
+      any history.Writer.add(_, entry) returned _ {
+        entry is :update(saved) and identical(saved, update)
+      }
+    }
+  }
+
+  step = @clock.take_step() else return
+  if @cabinet.follow_clock(step) is some(update) { @record(:update(update)) }
 }
 
 fn Watcher.announce(edit self, notice: Notice) { @record(:notice(Clock.now(), notice)) }
