@@ -47,6 +47,23 @@ test "a hole in the last line is taken for a power cut" {
   expect saved() == [entry(1), entry(3)] and Log.lines.size == 1
 }
 
+test "a power cut may leave older bytes in the last line, with newlines among them" {
+  append([entry(1)])
+  Fs.files["history"].extend(encode(entry(2))[..30] + " closed empty 17\nA2 open empty 4\nA3 cl")
+  expect saved() == [entry(1)]
+  append([entry(3)])
+  expect saved() == [entry(1), entry(3)]
+}
+
+test "a damaged newline doesn't make two saved entries pass for one torn one" {
+  append([entry(1), entry(2)])
+  Fs.files["history"][header.size + encode(entry(1)).size - 1] ^= 1
+  damaged = copy Fs.files["history"]
+  expect saved() fails Unreadable.damaged(2)
+  expect append([entry(3)]) fails Unreadable.damaged(2)
+  expect Fs.files["history"] == damaged
+}
+
 test "damage to an earlier line is refused, and nothing is cut off" {
   append([entry(1), entry(2), entry(3)])
   position = header.size + each(0..encode(entry(1)).size)
