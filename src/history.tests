@@ -73,6 +73,53 @@ test "damage to an earlier line is refused, and nothing is cut off" {
   expect Fs.files["history"] == damaged
 }
 
+// Drawn bytes seldom hold the ones that matter to a reader of lines.
+type Junk = byte(u8) | newline | zero | brace
+
+fn bytes_of(junk: [Junk]) -> List<u8> {
+  junk.map(each => match each {
+    :byte(byte) => byte
+    :newline => '\n'
+    :zero => 0
+    :brace => '}'
+  })
+}
+
+fn overwrite(position: Size, junk: [u8]) {
+  for offset, byte in junk { Fs.files["history"][position + offset] = byte }
+}
+
+test "whatever a power cut leaves of the entry being written, the earlier ones go on" (
+  position: u8,
+  junk: List<Junk>,
+) {
+  append([entry(1), entry(2)])
+  size = encode(entry(2)).size
+  offset = Int(position) % size
+  overwrite(Fs.files["history"].size - size + offset, bytes_of(junk.first_items(size - offset)))
+  kept = if Fs.files["history"].ends_with(encode(entry(2))) { [entry(2)] } else { List<Entry>() }
+  expect saved() == [entry(1)] + kept
+  append([entry(3)])
+  expect saved() == [entry(1)] + kept + [entry(3)]
+}
+
+test "whatever damage comes before the last entry is refused, and nothing is cut off" (
+  count: u8,
+  distance: u8,
+  junk: List<Junk>,
+) {
+  append(List.filled(Int(count) % 3 + 1, entry(1)))
+  earlier = copy Fs.files["history"]
+  append([entry(2)])
+  room = Int(distance) % (earlier.size - header.size) + 1
+  overwrite(earlier.size - room, bytes_of(junk.first_items(room)))
+  damaged = copy Fs.files["history"]
+  if damaged.starts_with(earlier) { return }
+  expect saved() fails Unreadable.damaged(_)
+  expect append([entry(3)]) fails Unreadable.damaged(_)
+  expect Fs.files["history"] == damaged
+}
+
 test "some other file is left alone" {
   other = each("notes", "begin 1 boot a\nA1 closed empty 17\nend 1 boot a\n")
   Fs.files["history"] = copy other.bytes
