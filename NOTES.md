@@ -59,8 +59,9 @@ against a real controller.
   is the recovery. The watcher waits for a status file that's missing. While the file is unusable, or
   inotify can't watch it, it's read at least once a second, however long `--poll` is.
 - A history has one watcher at a time. It stops if the history can't be written, or has been moved.
-- A damaged last line of the history is taken for a crash: `show` skips it, and `watch` removes it and
-  says so. Earlier damage stops both, and the file is left as it is.
+- Damage at the end of the history is taken for a crash, unless another entry begins in it or after
+  it: `show` skips it, and `watch` removes it and says so. Other damage stops both, and the file is
+  left as it is. So does garbage in place of the header, even from a power cut as that was written.
 - `watch` waits while nobody reads its output, so redirect that if it isn't wanted.
 - `--since` and `--until` keep each event whose range touches the period. `--compartment` also keeps
   the lines about the whole cabinet.

@@ -28,7 +28,10 @@ Unreadable is Shown {
   }
 }
 
-fn line_start(checksum: u32) -> Text { `{"crc":"` + Int(checksum).hex(8) + `","entry":` }
+// This occurs nowhere else in a line, since JSON escapes the quotes in a text.
+const entry_start = `{"crc":"`
+
+fn line_start(checksum: u32) -> Text { entry_start + Int(checksum).hex(8) + `","entry":` }
 
 fn encode(entry: Entry) -> Text {
   body = json.encode(entry)
@@ -41,8 +44,19 @@ fn checked_body(line: [u8]) -> [u8]? {
   if line.starts_with(line_start(crc.crc32(0, body))) { body } else { none }
 }
 
-// Passes on each entry, and returns where the last one ends. Each line is synced before the next is
-// written, so a crash can spoil only the last. That one is left out, and other damage is refused.
+// Newlines can't tell where a spoiled entry ends, since damage may take them away or add some.
+fn has_another_entry(spoiled_line: [u8], edit rest: io.Reader) -> Bool {
+  if spoiled_line.size > 0 and spoiled_line[1..].contains(entry_start) { return true }
+  while rest.read_until('\n') is some(line) {
+    if line.contains(entry_start) { return true }
+  }
+
+  false
+}
+
+// Passes on each entry, and returns where the last one ends. Each entry is synced before the next
+// is written, so a crash can spoil only the last. That one is left out, and other damage is
+// refused.
 fn read_entries<E>(file: io.File, visit: fn(Entry) fails E | io.Error) -> Size {
   size = file.size()
   start = file.read_exact(0, min(size, header.size)) else fail file.error(:changed)
@@ -56,10 +70,10 @@ fn read_entries<E>(file: io.File, visit: fn(Entry) fails E | io.Error) -> Size {
   while reader.read_until('\n') is some(line) {
     line_number += 1
     next = end + line.size + 1
-    if next > size { break }  // It has no newline.
-    body = checked_body(line) else {
-      if next == size { break }
-      fail Unreadable.damaged(line_number)
+    has_newline = next <= size
+    body = (if has_newline { checked_body(line) } else { none }) else {
+      if has_another_entry(line, edit reader) { fail Unreadable.damaged(line_number) }
+      break
     }
 
     entry = json.decode_saved<Entry>(body) catch _ { fail Unreadable.unknown_entry(line_number) }
@@ -84,7 +98,7 @@ pub fn Writer.open(path: Path, visit: fn(Entry)) -> Writer {
   var log = io.open_appender(path, wait: 0s)
   end = read_entries(log.file, visit)
   if end < log.size {
-    Log.line("dropping {log.size - end} bytes of an unfinished line at the end of the history")
+    Log.line("dropping {log.size - end} bytes of an unfinished entry at the end of the history")
     log.cut_to(end)
   }
 

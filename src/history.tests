@@ -1,6 +1,6 @@
 import system { FakeDisk, FakeLog }
-import ./cabinet { Mark }
-import ./snapshot { Stamp }
+import ./cabinet { Change, Mark, Track }
+import ./snapshot { Reading, Stamp }
 
 with Fs, Disk, FileInfo, FileControl = FakeDisk.new(), Log = FakeLog.new()
 
@@ -28,6 +28,16 @@ test "entries are read back in order, across runs" {
 test "any entry is read back" (any_entry: Entry) {
   append([any_entry])
   expect saved() == [any_entry]
+}
+
+test "no name can make a torn entry look like two" {
+  name = each("crc", "\{", entry_start)
+  track = Track { reading: Reading { door: :open, contents: :empty, counter: 1 } }
+  mark = Mark { stamp: Stamp { version: 1, boot: name }, written_at: Moment.epoch() }
+  changes = Map.of_pairs([(copy name, Change { track, events: [] })])
+  append([:update(Update { mark, changes })])
+  _ = Fs.files["history"].pop()
+  expect saved().is_empty()
 }
 
 test "a history that's cut off anywhere keeps its whole lines, and can go on" {
