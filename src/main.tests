@@ -261,6 +261,23 @@ test "a watcher reads once more as it stops" with scenarios {
   })
 }
 
+test "a signal ends a watcher that a hung disk holds up, and the next run catches up"
+    with scenarios {
+  on_machine(() => {
+    publish(1, "A closed empty 65534")
+    watcher = start_watcher()
+    set_disk_fault(:stalled("status"))
+    wait(2s)
+    watcher.signal(each(:term, :int, :hup))
+    expect watcher.wait_for_exit(10s) is not none
+
+    set_disk_fault(:ok)
+    publish(2, "A open empty 65535")
+    stop(start_watcher())
+    expect shown("A") == [listed, "seen door opened"]
+  })
+}
+
 test "a door that's left open between two polls is reported" with scenarios {
   on_machine(() => {
     publish(1, "A closed empty 65534")
