@@ -62,6 +62,8 @@ against a real controller.
 - Damage at the end of the history is taken for a crash, unless another entry begins in it or after
   it: `show` skips it, and `watch` removes it and says so. Other damage stops both, and the file is
   left as it is. So does garbage in place of the header, even from a power cut as that was written.
-- `watch` waits while nobody reads its output, so redirect that if it isn't wanted.
+- `watch` waits while nobody reads its output, so redirect that if it isn't wanted, and stops if that's
+  closed. It also waits, and logs nothing, while the status file's mount hangs. If it's still held up
+  5 seconds after a signal to stop, the signal kills it.
 - `--since` and `--until` keep each event whose range touches the period. `--compartment` also keeps
   the lines about the whole cabinet.

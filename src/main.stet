@@ -4,10 +4,17 @@ import cli
 import io
 import sockets
 import system
+import tasks
+import unix
 import zone { Zone }
 import ./history
 import ./report { Filter }
 import ./watcher
+
+const stop_signals: List<unix.SignalKind> = [:int, :term, :hup]
+
+// A watcher that's held up for this long after a signal is killed, which loses no opening.
+const time_to_stop = 5s
 
 // Keeps a history of a parcel locker cabinet, from the status file that it keeps overwriting.
 type Command =
@@ -43,25 +50,37 @@ fn complain(exit_code: u8, message: Str) -> u8 {
   io.report(exit_code, "door-history: {system.unquoted_line(message)}")
 }
 
-fn watch(status: Path, history_path: Path, options: watcher.Options) -> u8 {
-  {
-    if io.is_same_file(status, history_path) {
-      return complain(2, "the status file can't also be the history")
-    }
-
-    sockets.receive_signals([:int, :term, :hup], signals => {
-      watcher.run(status, history_path, options, signals)
+// Cancels `work` at a signal to stop, or when its output is closed, and returns its exit code.
+fn until_stopped(work: fn() -> u8) -> u8 {
+  (exit_code, signal) = sockets.until_signal(stop_signals, time_to_stop, () => {
+    // Only a queue gets a signal that was ignored at startup, as SIGINT is after a script's `&`.
+    sockets.receive_signals(stop_signals, signals => {
+      tasks.cancel_when(work, () => { _ = signals.next() })
     })
-  } catch e {
-    return match e {
-      io.Error { reason: :busy, .. } =>
-        complain(1, "{history_path.display()}: another watcher is writing to it")
-      io.Error(problem) => complain(1, "{problem.unquoted()}")
-      history.Unreadable(problem) => complain(1, "{history_path.display()}: {problem}")
-    }
+  })
+
+  if signal is some(:pipe) { Signals.exit_with_signal(:pipe) }
+  exit_code
+}
+
+fn watch(status: Path, history_path: Path, options: watcher.Options) -> u8 {
+  is_same = io.is_same_file(status, history_path) catch e { return complain(1, "{e.unquoted()}") }
+  if is_same {
+    return complain(2, "the status file can't also be the history")
   }
 
-  0
+  until_stopped(() => {
+    watcher.run(status, history_path, options) catch e {
+      return match e {
+        io.Error { reason: :busy, .. } =>
+          complain(1, "{history_path.display()}: another watcher is writing to it")
+        io.Error(problem) => complain(1, "{problem.unquoted()}")
+        history.Unreadable(problem) => complain(1, "{history_path.display()}: {problem}")
+      }
+    }
+
+    0
+  })
 }
 
 fn show(path: Path, filter: Filter, local: Zone) -> u8 {

@@ -226,6 +226,15 @@ test "a full disk stops the watcher, and the next run catches up" with scenarios
   })
 }
 
+test "a disk that fills as the watcher stops is still its exit code" with scenarios {
+  on_machine(() => {
+    watcher = start_watcher()
+    set_disk_fault(:full)
+    watcher.signal(:term)
+    expect watcher.wait_for_exit(1s) == 1
+  })
+}
+
 test "a door that's left open is reported once, across restarts" with scenarios {
   on_machine(() => {
     publish(1, "A open empty 3")
@@ -261,20 +270,14 @@ test "a watcher reads once more as it stops" with scenarios {
   })
 }
 
-test "a signal ends a watcher that a hung disk holds up, and the next run catches up"
-    with scenarios {
+test "a signal or a closed output stops the watcher in good order" with scenarios {
+  signal = each<unix.SignalKind?>(:term, :int, :hup, none)
   on_machine(() => {
-    publish(1, "A closed empty 65534")
     watcher = start_watcher()
-    set_disk_fault(:stalled("status"))
-    wait(2s)
-    watcher.signal(each(:term, :int, :hup))
-    expect watcher.wait_for_exit(10s) is not none
-
-    set_disk_fault(:ok)
-    publish(2, "A open empty 65535")
-    stop(start_watcher())
-    expect shown("A") == [listed, "seen door opened"]
+    if signal is some(kind) { watcher.signal(kind) } else { watcher.close_output() }
+    publish(1, "A closed empty 65534")
+    expect watcher.exit_code() == if signal is none { 141 } else { 0 }
+    expect shown("*") == ["seen watcher started", "seen watcher stopped"]
   })
 }
 

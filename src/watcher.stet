@@ -1,6 +1,5 @@
 // The event loop: it reads the status file, saves what's new, and waits.
 import io
-import sockets
 import tasks
 import zone { Zone }
 import ./cabinet { Cabinet, Refusal, Update }
@@ -25,9 +24,23 @@ type Watcher {
   outage: Outage = :no_outage,
 }
 
-// Runs until a signal arrives. It fails if the history can't be written, since the cabinet's state
-// is then ahead of what's saved. The next run starts from what is saved, and so misses no opening.
-pub fn run(status: Path, history_path: Path, options: Options, signals: sockets.SignalQueue) {
+// Runs until its task is canceled, which only cuts short the wait between two reads. It fails if
+// the history can't be written, since the cabinet's state is then ahead of what's saved. The next
+// run starts from what is saved, and so misses no opening.
+pub fn run(status: Path, history_path: Path, options: Options) {
+  var watcher = tasks.uncanceled(forever, () => Watcher.start(history_path, options))
+  var wakeups = Wakeups.new()
+  while not tasks.is_canceled() {
+    wakeups.follow(status)
+    tasks.uncanceled(forever, () => watcher.check(status))
+    wait = watcher.time_to_next_read(wakeups.is_watching())
+    _ = tasks.race(() => wakeups.wait(), () => tasks.sleep(wait))
+  }
+
+  tasks.uncanceled(forever, () => watcher.stop(status))
+}
+
+fn Watcher.start(history_path: Path, options: Options) -> Watcher {
   var cabinet = Cabinet.new()
   writer = history.Writer.open(history_path, entry => match entry {
     :update(update) => cabinet.apply(update)
@@ -36,21 +49,15 @@ pub fn run(status: Path, history_path: Path, options: Options, signals: sockets.
 
   var watcher = Watcher { options, cabinet, writer, clock: WallClock.new() }
   watcher.announce(:started)
+  watcher
+}
 
-  var wakeups = Wakeups.new()
-  loop {
-    wakeups.follow(status)
-    watcher.check(status)
-    wait = watcher.time_to_next_read(wakeups.is_watching())
-    (_, signal) = tasks.race(() => wakeups.wait(), () => signals.next(wait))
-    if signal is not none { break }
-  }
-
-  watcher.check(status)
+fn Watcher.stop(edit self, status: Path) {
+  @check(status)
 
   // Versions that changed nothing weren't saved. The last of them narrows the next run's ranges.
-  if watcher.cabinet.mark is some(mark) { watcher.record(:update(Update { mark })) }
-  watcher.announce(:stopped)
+  if @cabinet.mark is some(mark) { @record(:update(Update { mark })) }
+  @announce(:stopped)
 }
 
 fn Watcher.time_to_next_read(self, is_woken_by_writes: Bool) -> Duration {

@@ -42,7 +42,9 @@ wait_for 1 'B1 .*door left open'
 if "$PROGRAM" watch status history 2> errors; then echo "a second watcher ran"; exit 1; fi
 grep -q 'another watcher' errors
 
-kill -TERM $watcher
+# The shell starts it with SIGINT ignored, which mustn't matter.
+kill -INT $watcher
+wait_for 1 'watcher stopped'
 wait $watcher
 "$PROGRAM" show history | diff printed -
 
@@ -56,4 +58,4 @@ for _ in $(seq 200); do grep -q C5000 history || sleep 0.05; done
 kill -TERM $watcher
 for _ in $(seq 300); do if kill -0 $watcher 2> /dev/null; then sleep 0.05; fi; done
 if kill -0 $watcher 2> /dev/null; then echo "the watcher ignored SIGTERM"; exit 1; fi
-"$PROGRAM" show history | grep -c 'C[0-9]* .*listed as' | grep -qx 5000
+"$PROGRAM" show history | grep -c '  C[0-9]* .*listed as' | grep -qx 5000
