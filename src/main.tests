@@ -150,6 +150,21 @@ test "the watcher waits for a file that's missing" with scenarios {
   })
 }
 
+test "the watcher waits for a file that it can't reach at first" with scenarios {
+  on_machine(() => {
+    publish(1, "A closed empty 65534")
+    stop(start_watcher())
+    main_host().edit_disk(disk => { disk.denied = ["status"] })
+    watcher = start_watcher()
+    wait(10s)
+    main_host().edit_disk(disk => { disk.denied = [] })
+    publish(2, "A open empty 65535")
+    stop(watcher)
+    expect shown("*").any(line => line.starts_with("seen status file unusable"))
+    expect shown("A") == [listed, "seen door opened"]
+  })
+}
+
 test "a new run catches up from where the last one ended" with scenarios {
   on_machine(() => {
     first = start_watcher()
@@ -386,6 +401,13 @@ test "watch refuses to write over something else" with scenarios {
     expect run_command("watch new ./new").exit_code == 2
     expect run_command("watch status history --poll 0s").exit_code == 2
     expect read_file("notes") == "a\nb\n" and read_file("new") == ""
+  })
+}
+
+test "watch doesn't put its history where the status file is yet to be written" with scenarios {
+  on_machine(() => {
+    expect start_command("watch status ./status").wait_for_exit(1s) == 2
+    expect read_file("status") is none
   })
 }
 
