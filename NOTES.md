@@ -56,8 +56,8 @@ against a real controller.
   latest, is from any earlier boot in the history, or has the latest's version number and other
   readings. Text after its end line is ignored.
 - Refused reads are logged only if they go on for 5 seconds. Then the reason is logged once, and so
-  is the recovery. The watcher waits for a status file that's missing. While the file is unusable, or
-  inotify can't watch it, it's read at least once a second, however long `--poll` is.
+  is the recovery. The watcher waits for a status file that's missing or can't be reached. While the
+  file is unusable, or inotify can't watch it, it's read at least once a second, whatever `--poll` is.
 - A history has one watcher at a time. It stops if the history can't be written, or has been moved.
 - Damage at the end of the history is taken for a crash, unless another entry begins in it or after
   it: `show` skips it, and `watch` removes it and says so. Other damage stops both, and the file is

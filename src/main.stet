@@ -63,9 +63,15 @@ fn until_stopped(work: fn() -> u8) -> u8 {
   exit_code
 }
 
+// The file needn't exist yet. A path that can't be reached is left for the watcher to report.
+fn is_one_file(one: Path, other: Path) -> Bool {
+  (io.is_same_file(one, other) or (io.is_within(one, other) and io.is_within(other, one))) catch _ {
+    false
+  }
+}
+
 fn watch(status: Path, history_path: Path, options: watcher.Options) -> u8 {
-  is_same = io.is_same_file(status, history_path) catch e { return complain(1, "{e.unquoted()}") }
-  if is_same {
+  if is_one_file(status, history_path) {
     return complain(2, "the status file can't also be the history")
   }
 
