@@ -88,6 +88,13 @@ pub fn Cabinet.advance(edit self, look: Look, max_open: Duration) -> Update {
       and (@has_passed(look.snapshot.stamp) or @mark?.stamp == look.snapshot.stamp)
   }
 
+  // The latest version is refused just if it has changed, so a door that stands open is seen.
+  claim if (old @mark)?.stamp == look.snapshot.stamp {
+    succeeds == every name: Text {
+      (old self).listed_reading(name) == look.snapshot.readings.get(name)
+    }
+  }
+
   // An old copy is refused. A version is old from when another one follows it, and stays so.
   claim if (old self).has_passed(look.snapshot.stamp) { fails }
   claim if old @mark is some(latest) { @has_passed(latest.stamp) or @mark?.stamp == latest.stamp }
@@ -250,10 +257,14 @@ fn Cabinet.refusal(self, snapshot: Snapshot) -> Refusal? {
 }
 
 fn Cabinet.agrees_with(self, snapshot: Snapshot) -> Bool {
-  @tracks.count((_, track) => track.absence is none) == snapshot.readings.size
-    and @tracks.all(
-      (name, track) => track.absence is not none or snapshot.readings.get(name) == track.reading
-    )
+  claim result == every name: Text { @listed_reading(name) == snapshot.readings.get(name) }
+
+  for name, track in @tracks {
+    listed = if track.absence is none { some(track.reading) } else { none }
+    if snapshot.readings.get(name) != listed { return false }
+  }
+
+  snapshot.readings.all((name, _) => @tracks.has(name))
 }
 
 fn Cabinet.update_for(self, look: Look, max_open: Duration) -> Update {

@@ -18,6 +18,12 @@ spec fn Cabinet.is_followed_by(self, stamp: Stamp) -> Bool {
     and stamp.version == latest.stamp.version + 1
 }
 
+// What the latest version said of this compartment, if it listed it.
+spec fn Cabinet.listed_reading(self, name: Str) -> Reading? {
+  track = try @tracks.get(name)
+  if track.absence is none { track.reading } else { none }
+}
+
 // When the latest version that was read with this compartment in it was written.
 spec fn Cabinet.last_listed_at(self, name: Str) -> Moment? {
   track = try @tracks.get(name)

@@ -61,6 +61,9 @@ fn Watcher.stop(edit self, status: Path) {
 }
 
 fn Watcher.time_to_next_read(self, is_woken_by_writes: Bool) -> Duration {
+  // It doesn't spin on a file that it can't use, or leave one unread for long.
+  claim if @outage is not :no_outage and @options.poll > 0s { 0s < result <= 1s }
+
   soon = min(@options.poll, retry)
 
   // A door that's due has to wait for a good read, so going by it would spin.
