@@ -9,14 +9,20 @@ against a real controller.
   an id again would have its files refused as old.
 - **Can a file turn up from a boot that the watcher never read?** Boot ids have no order, so it
   can't be told from a reset. Its counters would be logged as openings, and the real file refused
-  until the next reset. Ids that count up would settle this.
+  until the next reset. Running a watcher once on another cabinet's file does the same. Ids that count
+  up and name their cabinet would settle this.
+- **Can a version number wrap?** It's taken not to. If one did, the file would be refused as old until
+  the next reset.
 - **How wide is a counter, and what does a reset do to it?** It has 16 bits, and a reset sets it to 0.
-  If counters in fact survive a reset, each reset would log false openings.
+  If counters in fact survive a reset, each reset would log false openings. If one can slip back by 1,
+  that's logged as 65,535 openings.
 - **What is the legal order of operations?** A door opens, which adds one to its counter, a parcel may
   go in or come out, and the door closes. Between two reads, each spell of an open door is taken to
   change the contents at most once. A parcel that's swapped for another in one opening leaves no trace.
 - **Does the file keep up with the doors?** Time ranges assume that each version reaches it promptly,
-  and that its modification time comes from a clock that agrees with the watcher's.
+  and that its modification time comes from a clock that agrees with the watcher's. A controller that's
+  hung or off looks like a quiet one, so a door that its last version shows open is logged as `seen`
+  left open, even if it was closed. A version written every few seconds would let the watcher tell.
 - **Is the clock right when a watcher starts?** One that was set since the last watcher's last read
   can't be told from time passing. If it was set forward, a door that's still open may be reported too
   soon. If it was set back, the next ranges may miss the true times, or have their ends swapped.
@@ -24,6 +30,10 @@ against a real controller.
 - **Should a door that may have been left open be logged?** One that closes while the watcher is
   stopped or the file is unusable isn't reported unless two reads had shown it open for long enough,
   since that would be a guess (rule 4). The range of its "door closed" shows how long it may have been.
+  Nor is a door's time before a reset counted, so one that stands open through frequent resets is never
+  reported. Nor is its time before the first read, though the file's date may show it.
+- **Should watching go on while nobody reads the output?** It waits, so doors go unreported meanwhile,
+  and steps are inferred later. The other choice is to drop printed lines.
 
 ## Rules that must always hold
 1. Between controller resets, the openings that are logged for a compartment equal its counter's

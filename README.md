@@ -66,9 +66,9 @@ Proved, for all inputs, of each snapshot and the events that are made from it:
   disagree, and what's parsed is what three reads in a row all gave. That three are enough, and the
   parsing itself, are only tested.
 - **Old copies.** A snapshot is refused if it's older than the latest of its boot, or is from any
-  boot that the watcher saw end. The only other well-formed one that may be refused has the latest's
-  own number. Refusing one changes nothing. A copy from a boot that was never read isn't recognized
-  (see NOTES.md).
+  boot that the watcher saw end. So is one with the latest's own number and other readings, and no other
+  well-formed one. Refusing one changes nothing. A copy from a boot that was never read isn't
+  recognized (see NOTES.md).
 - **Labels.** A step is `seen` exactly if it's the one step that explains a compartment's change
   between two versions that both list it, of one boot, whose numbers differ by one. Other steps, and
   all stretches and impossible readings, are `inferred`.
@@ -88,11 +88,12 @@ Proved, for all inputs, of each snapshot and the events that are made from it:
   tested.
 - **Setting the clock.** Following a step of the clock logs nothing, leaves the counting as it was,
   keeps the time that each door has been open, and makes no range start later by either clock.
-  Noticing and measuring the step is only tested.
+  Noticing and measuring the step is only tested, and one between two runs isn't noticed.
 
 Proved of the watcher: each update that has an event or changes a compartment is passed to the
 history, or else the watcher stops. It prints only after a write to the history and then a sync have
-succeeded. Encoding, restoring and wording the events is only tested.
+succeeded. While the file is unusable, it waits between reads, for at most a second. Encoding,
+restoring and wording the events is only tested.
 
 Only tested:
 - That a stretch is called ambiguous exactly when it is, against a search through every legal order.
@@ -104,6 +105,7 @@ Only tested:
   changed nothing, and a copy of one of those adds no false opening.
 - The labels and ranges of the lines that aren't about steps, such as "listed", and a reset's label.
 - That two versions are never mixed, with a writer and a reader that interleave byte by byte.
+- That an entry that a crash tore is dropped, and that earlier damage is refused.
 - That no opening is lost or logged twice, through simulated kills, power cuts and disk faults, and
   with the built program on real files of up to 10,000 compartments.
 
