@@ -92,8 +92,8 @@ Proved, for all inputs, of each snapshot and the events that are made from it:
 
 Proved of the watcher: each update that has an event or changes a compartment is passed to the
 history, or else the watcher stops. It prints only after a write to the history and then a sync have
-succeeded. While the file is unusable, it waits between reads, for at most a second. Encoding,
-restoring and wording the events is only tested.
+succeeded. While the file is unusable, the wait that it chooses is above zero and at most a second.
+The waiting itself, and encoding, restoring and wording the events, are only tested.
 
 Only tested:
 - That a stretch is called ambiguous exactly when it is, against a search through every legal order.
