@@ -14,9 +14,9 @@ fn on_machine(scene: fn()) {
 }
 
 // Writes a version, and gives a watcher the time to read it.
-fn publish(version: Int, lines: Str, boot: Str = "a") {
+fn publish(version: Int, lines: Str, boot: Str = "a", pause: Duration = 2s) {
   write_file("status", "begin {version} boot {boot}\n{lines}\nend {version} boot {boot}\n")
-  wait(2s)
+  wait(pause)
 }
 
 fn start_watcher(options: Str = "") -> HostProcess {
@@ -270,6 +270,58 @@ test "a door is left open after two minutes, unless an option says otherwise" wi
     expect not watcher.stdout().contains("left open")
     wait(2s)
     expect watcher.stdout().contains("left open")
+    stop(watcher)
+  })
+}
+
+const listed_at_5 = "seen listed as closed and empty, with its counter at 5"
+const maybe_left_open = "inferred door may have been left open"
+
+// Returns a watcher that has just read A1's door as open.
+fn watch_door_open() -> HostProcess {
+  publish(1, "A1 closed empty 5")
+  watcher = start_watcher("--left-open 2s")
+  publish(2, "A1 open empty 6", pause: 100ms)
+  watcher
+}
+
+test "a door that closed late while the watcher was stopped may have been left open"
+    with scenarios {
+  (delay, reports) = each<(Duration, List<Text>)>((4s, [maybe_left_open]), (1s, []))
+  on_machine(() => {
+    stop(watch_door_open())
+    wait(delay)
+    publish(3, "A1 closed empty 6", pause: each(0s, 1h))
+    stop(start_watcher("--left-open 2s"))
+    expect shown("A1") == [listed_at_5, "seen door opened"] + reports + ["seen door closed"]
+  })
+}
+
+test "a door that was reported before the watcher stopped isn't reported again" with scenarios {
+  on_machine(() => {
+    watcher = watch_door_open()
+    wait(3s)
+    stop(watcher)
+    wait(4s)
+    publish(3, "A1 closed empty 6")
+    stop(start_watcher("--left-open 2s"))
+    expect shown("A1")
+      == [listed_at_5, "seen door opened", "seen door left open", "seen door closed"]
+  })
+}
+
+test "a door that was opened again while the file was torn may have been left open" with scenarios {
+  on_machine(() => {
+    watcher = watch_door_open()
+    write_file("status", "begin 3 boot a\nA1 open empty 6\nend 2 boot a\n")
+    wait(4s)
+    publish(6, "A1 open empty 7", pause: 1900ms)
+    expect shown("A1")[2..] == [
+      maybe_left_open,
+      "inferred several explanations: 1 opening; up to 1 parcel may have gone in and out unseen",
+    ]
+    wait(200ms)
+    expect shown("A1")[4..] == ["seen door left open"]
     stop(watcher)
   })
 }
