@@ -24,6 +24,7 @@ const step_error = 2ms
 // One spell of an open door. A reset begins a new one.
 data Opening {
   first_read: Span,
+  boot: Int,
   has_missed_version: Bool = false,
   spans_kill: Bool = false,
   is_reported: Bool = false,
@@ -53,7 +54,11 @@ pub fn Audit.check(edit self, model: Model, events: [Event], read: Span) {
   expect events.count(event => event.what is :unlisted) == one_if(@was_listed and not is_listed)
   @was_listed = is_listed
 
-  activity = events.filter(event => event.what is not (:listed(_) | :unlisted | :left_open))
+  @check_end_of_opening(model, events, read)
+  activity = events.filter(event => {
+    event.what is not (:listed(_) | :unlisted | :left_open | :maybe_left_open)
+  })
+
   if is_listed and @last_read is some(position) {
     truth = Truth {
       name: @name,
@@ -68,7 +73,6 @@ pub fn Audit.check(edit self, model: Model, events: [Event], read: Span) {
       truth.check_range(event.span, read, slack)
     }
 
-    if truth.spans_reset() or truth.times(:closed) > 0 { @opening = none }
     if truth.since.size > 1 and edit @opening is some(opening) { opening.has_missed_version = true }
   } else {
     expect activity.is_empty()
@@ -80,14 +84,41 @@ pub fn Audit.check(edit self, model: Model, events: [Event], read: Span) {
 
   reports = events.filter(event => event.what is :left_open)
   if is_listed and model.latest().locker(@name).is_open {
-    @check_open_door(reports, read)
+    @check_open_door(model.latest().boot, reports, read)
   } else {
     expect reports.is_empty()
   }
 }
 
-fn Audit.check_open_door(edit self, reports: [Event], read: Span) {
-  var opening = @opening else Opening { first_read: read }
+// Says that the latest version shows a reset, or lists a door that has closed since it was read.
+fn Audit.sees_end_of(self, opening: Opening, model: Model) -> Bool {
+  position = @last_read else panic("an opening has been read")
+  has_closed = model.versions[position + 1..].any(version => version.step_of(@name) == :closed)
+  model.latest().boot != opening.boot or (has_closed and model.latest().locker(@name).is_listed)
+}
+
+// However an opening ends, it has had one report if it may have lasted too long, and else none.
+fn Audit.check_end_of_opening(edit self, model: Model, events: [Event], read: Span) {
+  reports = events.filter(event => event.what is :maybe_left_open)
+  if @opening is some(opening) and @sees_end_of(opening, model) {
+    date = model.latest().file_date
+    for report in reports {
+      expect not opening.is_reported and reports.size == 1
+      expect events[0] == report and report.evidence is :inferred
+      expect opening.first_read.from <= report.span.from <= opening.first_read.to
+      expect read.from <= report.span.to <= read.to
+      expect date - report.span.from >= @max_open
+    }
+
+    expect opening.is_reported or reports.size == 1 or date - opening.first_read.to < @max_open
+    @opening = none
+  } else {
+    expect reports.is_empty()
+  }
+}
+
+fn Audit.check_open_door(edit self, boot: Int, reports: [Event], read: Span) {
+  var opening = @opening else Opening { first_read: read, boot }
   for report in reports {
     expect not opening.is_reported
     opening.is_reported = true

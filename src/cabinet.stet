@@ -3,7 +3,7 @@
 part cabinet_rules
 
 import ./compartment { Gap }
-import ./events { Event, Evidence, Span, activity, left_open_reports, openings }
+import ./events { Event, Evidence, Span, activity, left_open_reports, maybe_reports, openings }
 import ./snapshot { Reading, Snapshot, Stamp }
 
 // The latest snapshot that was used, and the boot id from before the latest reset.

@@ -112,6 +112,28 @@ spec fn Cabinet.times_door(
     and report.span.to == look.read.from
 }
 
+// When the timing began of an opening that's yet to be reported. A reset ends every timing.
+spec fn Cabinet.timed_since(self, name: Str) -> Moment? {
+  track = try @tracks.get(name)
+  if track.missed_reset() { none } else { track.timer?.since }
+}
+
+// Says that an opening can't stop being timed in silence, unless a version that's dated less than
+// `max_open` into it shows that it may be over. No other opening "may have been" left open.
+spec fn Cabinet.owns_up(self, name: Str, look: Look, max_open: Duration, events: [Event]) -> Bool {
+  snapshot = look.snapshot
+  may_be_over = @is_reset_by(snapshot.stamp)
+    or (snapshot.readings.has(name) and not @finds_still_open(name, snapshot))
+  if @timed_since(name) is some(since) and may_be_over and look.written_at - since >= max_open {
+    maybe_reports(events) is [report]
+      and events[0] == report
+      and report.evidence is :inferred
+      and report.span.joins(since, look.read.to)
+  } else {
+    maybe_reports(events).is_empty()
+  }
+}
+
 // Says that these are the right events for a compartment, and that `now` is what to remember of it.
 spec fn Cabinet.keeps_rules(self, name: Str, look: Look, events: [Event], now: Track?) -> Bool {
   snapshot = look.snapshot
@@ -133,6 +155,7 @@ spec fn Cabinet.accounts_for(
   now = update.track_after(name, @tracks.get(name))
   @keeps_rules(name, look, events, now)
     and @times_door(name, look, max_open, left_open_reports(events), now?.timer)
+    and @owns_up(name, look, max_open, events)
 }
 
 // Says that the logged openings are the counter's increase since it was last read, and that the

@@ -23,7 +23,8 @@ pub type Happening =
   | listed(Reading)  // It's in the file for the first time, or is back in it.
   | unlisted         // The file has stopped listing it.
   | step(Step)
-  | left_open  // The door was open for all of the span.
+  | left_open        // The door was open for all of the span.
+  | maybe_left_open  // It was open as the span began, and may have been for too long.
   | ambiguous(Stretch)
   | across_reset(Reading)  // Its counter gives the openings since. Those just before are lost.
   | impossible(Reading)    // No legal order of steps leads to this reading.
@@ -44,6 +45,10 @@ pub spec fn activity(events: [Event]) -> [Event] { events.filter(event => event.
 
 pub spec fn left_open_reports(events: [Event]) -> [Event] {
   events.filter(event => event.what is :left_open)
+}
+
+pub spec fn maybe_reports(events: [Event]) -> [Event] {
+  events.filter(event => event.what is :maybe_left_open)
 }
 
 pub spec fn Event.openings(self) -> Int {

@@ -72,6 +72,7 @@ fn describe(what: Happening) -> Text {
     :unlisted => "no longer listed"
     :step(step) => describe_step(step)
     :left_open => "door left open"
+    :maybe_left_open => "door may have been left open"
     :ambiguous(stretch) => {
       parcels = stretch.hidden_parcels.with_noun("parcel", "parcels")
       doubt = if stretch.hidden_parcels == 0 {
