@@ -27,11 +27,6 @@ against a real controller.
   can't be told from time passing. If it was set forward, a door that's still open may be reported too
   soon. If it was set back, the next ranges may miss the true times, or have their ends swapped.
 - **When is a door "left open"?** After two minutes, unless `--left-open` says otherwise.
-- **Should a door that may have been left open be logged?** One that closes while the watcher is
-  stopped or the file is unusable isn't reported unless two reads had shown it open for long enough,
-  since that would be a guess (rule 4). The range of its "door closed" shows how long it may have been.
-  Nor is a door's time before a reset counted, so one that stands open through frequent resets is never
-  reported. Nor is its time before the first read, though the file's date may show it.
 - **Should watching go on while nobody reads the output?** It waits, so doors go unreported meanwhile,
   and steps are inferred later. The other choice is to drop printed lines.
 
@@ -44,7 +39,8 @@ against a real controller.
 4. A guess is never logged as a fact. No deposit or pickup is made up, and a stretch that has several
    explanations says so.
 5. Stopping or killing the watcher, or cutting its power, loses no opening and logs none twice.
-6. A door that's left open is reported, once for each opening.
+6. A door that's left open is reported. Within a boot, an opening gets one report at most, in either
+   wording.
 
 ## Other rules
 - A time range starts when the previous version was written, and ends when the new one was read. It's
@@ -56,6 +52,8 @@ against a real controller.
 - A door is timed from the first read that shows it open, and afresh after a reset, when it may be a
   new opening and so is reported again. That it was left open is `seen` if no version was missed in
   that time.
+- A reset ends a door's timing even if that version doesn't list the compartment. So that version's
+  date decides whether it "may have been left open", and the one that lists it again adds no report.
 - A change behind a door that wasn't opened is logged as "no legal explanation", and not as a deposit
   or a pickup. Counting goes on from the new reading.
 - A counter that drops without a reset has wrapped, however many openings that makes.

@@ -42,6 +42,11 @@ A step is `seen` if it's the compartment's only one between two consecutive vers
 is `inferred`. A deposit or pickup that follows "several explanations" is part of that stretch, and
 certainly happened. A `*` stands for the whole cabinet.
 
+"door left open" means that reads showed a door in one opening for `--left-open`. If a version shows
+first that the opening may be over, by a closed door, a moved counter or a reset, and is dated
+`--left-open` or more after the timing began, the line is "door may have been left open". That's
+always `inferred`, and comes before the compartment's other lines from that read.
+
 ## The files
 The status file may be overwritten in place, truncated and rewritten, or replaced by a rename.
 

@@ -295,6 +295,10 @@ fn Cabinet.update_for(self, look: Look, max_open: Duration) -> Update {
 
     known = @tracks.get(name)
     var change = follow(known, reading, gap, span, read_at: look.read.to)
+    if known is some(track) and not track.stays_open(reading, gap) {
+      change.own_up(track, look, max_open)
+    }
+
     prove @keeps_rules(name, look, change.events, change.track)
     prove left_open_reports(change.events).is_empty()
     change.time_door(look.read, max_open)
@@ -313,7 +317,8 @@ fn Cabinet.update_for(self, look: Look, max_open: Duration) -> Update {
     }
 
     if look.snapshot.readings.has(name) { continue }
-    change = follow_absent(track, gap, span, previous.written_at)
+    var change = follow_absent(track, gap, span, previous.written_at)
+    if gap is :reset { change.own_up(track, look, max_open) }
     if change.track != track { update.changes[name] = change }
   }
 
@@ -356,9 +361,7 @@ fn follow(known: Track?, reading: Reading, gap: Gap, span: Span, read_at: Moment
   var events = compartment.events_between(track.reading, reading, own_gap, own_span)
   if track.absence is not none { events.push(listed) }
 
-  if own_gap is :reset or not compartment.is_same_opening(track.reading, reading) {
-    return Change { track: fresh, events }
-  }
+  if not track.stays_open(reading, gap) { return Change { track: fresh, events } }
 
   var timer = track.timer
   if own_gap is :missed_versions and edit timer is some(running) { running.evidence = :inferred }
@@ -367,6 +370,27 @@ fn follow(known: Track?, reading: Reading, gap: Gap, span: Span, read_at: Moment
 
 fn Absence.gap(self, latest: Gap) -> Gap {
   if @spans_reset or latest is :reset { :reset } else { :missed_versions }
+}
+
+// Says that the door is certainly still in the opening that it was last read in.
+fn Track.stays_open(self, reading: Reading, gap: Gap) -> Bool {
+  gap is not :reset
+    and @absence?.spans_reset != true
+    and compartment.is_same_opening(@reading, reading)
+}
+
+// The opening in `was` may be over. This reports it, if it may have lasted too long unreported.
+fn Change.own_up(edit self, was: Track, look: Look, max_open: Duration) {
+  claim openings(@events) == openings(old @events) and activity(@events) == activity(old @events)
+  claim left_open_reports(@events) == left_open_reports(old @events) and @track == old @track
+
+  // A reset has already ended its timing.
+  if was.absence?.spans_reset == true { return }
+  DoorTimer { since, .. } = was.timer else return
+  if look.written_at - since >= max_open {
+    span = Span.between(since, look.read.to)
+    @events.insert(0, Event { what: :maybe_left_open, evidence: :inferred, span })
+  }
 }
 
 // Reports a door that's been open for too long, and then stops timing it.

@@ -179,6 +179,36 @@ test "a door that may have closed between two reads is timed afresh" {
   expect cabinet.see(620, stamp, line).events_of("A") == events(:seen, 501, 621, [:left_open])
 }
 
+test "an opening that may be over is reported first, if the version's date is late enough" {
+  (stamp, line) = each(
+    ("11 boot a", "A closed empty 4"),
+    ("20 boot a", "A open empty 5"),
+    ("1 boot b", "A open empty 4"),
+    ("1 boot b", "B closed empty 0"),
+  )
+  var early = started_with("A open empty 4"), late = started_with("A open empty 4")
+  others = copy early.see(120, stamp, line).events_of("A")
+  expect others.all(event => event.what is not :maybe_left_open)
+  found = late.see(121, stamp, line).events_of("A")
+  expect found[..1] == events(:inferred, 1, 122, [:maybe_left_open])
+  expect found[1..].map(event => event.what) == others.map(event => event.what)
+}
+
+test "a door that closed while it was unlisted may have been left open" {
+  var cabinet = started_with("A open empty 4")
+  expect cabinet.see(200, "11 boot a", "B closed empty 0").events_of("A")
+    == events(:seen, 0, 201, [:unlisted])
+  expect cabinet.see(300, "12 boot a", "A closed empty 4").events_of("A")[..1]
+    == events(:inferred, 1, 301, [:maybe_left_open])
+}
+
+test "a reset ends the timing of an unlisted door" {
+  var cabinet = started_with("A open empty 4")
+  _ = cabinet.see(each(5, 200), "1 boot b", "B closed empty 0")
+  found = cabinet.see(300, each("2 boot b", "1 boot c"), "A closed empty 0").events_of("A")
+  expect found.all(event => event.what is not :maybe_left_open)
+}
+
 test "the next read is when the first listed door falls due, or at the next poll" {
   var cabinet = started_with("A open empty 4\nB closed empty 0")
   _ = cabinet.see(30, "11 boot a", "A open empty 4\nB open empty 1")
