@@ -110,6 +110,111 @@ test "a new run refuses a copy from two resets ago" with scenarios {
   })
 }
 
+// The lines in a report without their times, apart from those about the watcher or its file.
+fn cabinet_lines(printed: Str) -> List<Text> {
+  printed.lines().filter_map(line => {
+    rest = (try line.cut_text("  ").1).words().list().join(" ")
+    if rest.starts_with("* seen") { none } else { rest }
+  })
+}
+
+// Publishes a version, such as "b10", and returns the lines that it adds to the history.
+fn news_of(stamp: Str, lines: Str, pause: Duration = 2s) -> List<Text> {
+  count = cabinet_lines(run_command("show history").stdout).size
+  version = stamp[1..].to_int() else panic("a bad stamp in a test")
+  publish(version, lines, boot: stamp[..1], pause)
+  copy cabinet_lines(run_command("show history").stdout)[count..]
+}
+
+fn restart(watcher: HostProcess, signal: unix.SignalKind = :kill) -> HostProcess {
+  watcher.signal(signal)
+  expect watcher.wait_for_exit(1s) is not none
+  start_watcher()
+}
+
+const reset = "* inferred controller reset: openings just before it may be missing"
+
+fn back_to(boot: Str) -> Text {
+  "* inferred back to boot {boot}: the lines logged since it was left are in doubt"
+}
+
+fn start_on_b10() -> HostProcess {
+  publish(10, "A1 closed empty 5", boot: "b")
+  start_watcher()
+}
+
+fn expect_return_to_b() {
+  expect news_of("b11", "A1 open empty 6").is_empty()
+  expect news_of("b12", "A1 open occupied 6")
+    == [back_to("b"), "A1 inferred door opened", "A1 inferred deposit"]
+}
+
+test "the live boot comes back after a stray file, which can then come back too" with scenarios {
+  is_killed = each(false, true)
+  on_machine(() => {
+    var watcher = start_on_b10()
+    expect news_of("a700", "A1 closed occupied 9000") == [
+      reset,
+      "A1 inferred several explanations: 9,000 openings since a reset, and any number before it; "
+        + "now closed and occupied",
+      "A1 inferred deposit",
+    ]
+    if is_killed { watcher = restart(watcher) }
+    expect_return_to_b()
+    if is_killed { watcher = restart(watcher) }
+    expect news_of("b13", "A1 closed occupied 6") == ["A1 seen door closed"]
+
+    expect news_of("a700", "A1 closed occupied 9000").is_empty()
+    expect news_of("a701", "A1 open occupied 9001").is_empty()
+    expect news_of("a702", "A1 closed occupied 9001")
+      == [back_to("a"), "A1 inferred door opened", "A1 inferred door closed"]
+    stop(watcher)
+  })
+}
+
+// A watcher that let no boot come back wrote this, from b10 and a700 above.
+const locked_out: [u8] = embed "samples/locked_out.history"
+
+test "a history that a stray file had locked out recovers" with scenarios {
+  on_machine(() => {
+    write_file("history", locked_out)
+    watcher = start_watcher()
+    expect_return_to_b()
+    expect news_of("b13", "A1 closed occupied 6") == ["A1 seen door closed"]
+    stop(watcher)
+  })
+}
+
+test "old copies don't bring a boot back, and nor do new versions that aren't in a row"
+    with scenarios {
+  on_machine(() => {
+    watcher = start_on_b10()
+    expect news_of("c1", "A1 closed empty 0") == [reset]
+    expect news_of("b9", "A1 closed empty 5").is_empty()
+    expect news_of("b10", "A1 closed empty 5").is_empty()
+    expect news_of("b11", "A1 open empty 6", pause: 5m).is_empty()
+    expect news_of("c2", "A1 open empty 1") == ["A1 seen door opened"]
+    expect news_of("b12", "A1 open occupied 6").is_empty()
+    expect news_of("c3", "A1 closed empty 1") == ["A1 seen door closed"]
+    stop(watcher)
+  })
+}
+
+test "what's listed follows the file when a boot comes back" with scenarios {
+  on_machine(() => {
+    watcher = start_on_b10()
+    publish(700, "Z9 closed empty 40")
+    expect news_of("b15", "A1 closed empty 7").is_empty()
+    expect news_of("b16", "A1 closed empty 7") == [
+      back_to("b"),
+      "A1 inferred several explanations: 2 openings; up to 1 parcel may have gone in and out unseen",
+      "A1 seen listed as closed and empty, with its counter at 7",
+      "Z9 seen no longer listed",
+    ]
+    stop(watcher)
+  })
+}
+
 test "a file that stays unusable is reported once, with the reason" with scenarios {
   (contents, reason) = each(
     (
