@@ -7,7 +7,8 @@ import sim
 import ./audit { Audit }
 import ./cabinet { Update }
 import ./events { Span }
-import ./model { Action, Model, Name }
+import ./ledger { Ledger }
+import ./model { Action, Model, Name, Version }
 
 fn on_machine(scene: fn()) {
   scenarios.run(main, autostart: false, files: [("notes", "a\nb\n"), ("new", "")], scene)
@@ -770,5 +771,89 @@ test "the history is true to the cabinet, through restarts, unusable spells and 
     // right.
     var day = Day.begin(poll.interval, Duration.from_seconds(left_open) + 500ms, reads_take_time)
     for move in moves { day.make(move) }
+  })
+}
+
+// A drawn mix-up, in which any version of three cabinets may turn up in one watcher's file.
+type Source = first | second | third
+
+type Mistake =
+  | run(Source, Action, Action)  // It writes two versions, and each reaches the file.
+  | stray(Source, Action)
+  | unread(Source, Action)  // It writes a version that doesn't reach the file.
+  | copies(Source, u8)      // Two of its old versions turn up, in rising order.
+  | tear
+  | linger
+  | stop_or_start
+
+type Mistakes = List<Mistake> where it.size <= 24
+
+type MixUp {
+  models: List<Model>,
+  // This is an odd number of seconds, so that no door falls due just as a tick ends.
+  ledger: Ledger = Ledger.new(max_open: 5s),
+  file: Version? = none,
+  watcher: HostProcess? = none,
+  lines_checked: Int = 0,
+}
+
+fn MixUp.make(edit self, mistake: Mistake) {
+  match mistake {
+    :run(source, one, other) => for action in [one, other] { @make(:stray(source, action)) }
+    :stray(source, action) => {
+      @make(:unread(source, action))
+      @put(@models[Int(source)].latest())
+    }
+    :unread(source, action) => @models[Int(source)].act(action, machine_time())
+    :copies(source, pick) => {
+      versions = copy @models[Int(source)].versions
+      for version in versions[pick % versions.size..].first_items(2) { @put(version) }
+    }
+    :tear => {
+      write_file("status", "begin 8 boot 0\nleft open occupied 9\nend 7 boot 0\n")
+      @file = none
+      @pass_tick()
+    }
+    :linger => for _ in 0..2 { @pass_tick() }
+    :stop_or_start => {
+      if @watcher.take() is some(watcher) {
+        stop(watcher)
+        @ledger.note_stop()
+      } else {
+        (@watcher, @lines_checked) = (start_command("watch status history --left-open 5s"), 0)
+      }
+
+      @pass_tick()
+    }
+  }
+}
+
+fn MixUp.put(edit self, version: Version) {
+  write_file("status", version.file())
+  @file = Version { ..version, file_date: machine_time() }
+  @pass_tick()
+}
+
+fn MixUp.pass_tick(edit self) {
+  began_at = machine_time()
+  wait(tick)
+  watcher = @watcher else return
+  lines = cabinet_lines(watcher.stdout())
+  news = lines[replace(edit @lines_checked, lines.size)..]
+  if @file is some(version) {
+    @ledger.check(version, began_at, machine_time(), news)
+  } else {
+    expect news.is_empty()
+  }
+}
+
+test "each boot's openings and doors are logged once, in whatever order its files turn up" (
+  mistakes: Mistakes,
+) with scenarios {
+  on_machine(() => {
+    var mix_up = MixUp { models: [0, 100, 200].map(boot => Model.new(machine_time(), boot)) }
+    mix_up.make(:stop_or_start)
+    for source in Source.all { mix_up.make(:stray(source, :move_door(:left))) }
+    for mistake in mistakes { mix_up.make(mistake) }
   })
 }

@@ -7,7 +7,7 @@ pub type Action = move_door(Name) | move_parcel(Name) | list_or_unlist(Name) | i
 pub data Locker {
   is_open: Bool = false,
   is_occupied: Bool = false,
-  counter: Int = 65534,
+  counter: Int,
   is_listed: Bool = true,
 }
 
@@ -20,14 +20,15 @@ pub data Version {
   file_date: Moment,
   number: Int = 0,
   boot: Int = 0,
-  lockers: [Locker; 2] = [Locker {}, Locker {}],
+  lockers: [Locker; 2],
   deed: Deed? = none,  // It's what happened just as this version was written.
 }
 
 pub type Model { pub readonly versions: List<Version> }
 
-pub fn Model.new(now: Moment) -> Model {
-  Model { versions: [Version { written_at: now, file_date: now }] }
+pub fn Model.new(now: Moment, boot: Int = 0) -> Model {
+  locker = Locker { counter: 65534 - boot }
+  Model { versions: [Version { written_at: now, file_date: now, boot, lockers: [locker, locker] }] }
 }
 
 pub fn Model.latest(self) -> Version { @versions[@versions.size - 1] }
