@@ -30,14 +30,16 @@ pub data Change { track: Track, events: List<Event> }
 // All that one snapshot adds to the history. It leaves out the compartments that didn't change.
 pub data Update { mark: Mark, reset: Span? = none, changes: Map<Text, Change> = Map() }
 
+// What's known of the cabinet as of the latest version that was used of one boot.
+pub type Boot { pub readonly mark: Mark? = none, pub readonly tracks: Map<Text, Track> = Map() }
+  claim @mark is not none or @tracks.is_empty()
+
 pub type Cabinet {
-  pub readonly mark: Mark? = none,
-  pub readonly tracks: Map<Text, Track> = Map(),
+  pub readonly current: Boot = Boot {},
   // Each boot id that a reset has ended. They're gathered from the marks, which hold one each.
   past_boots: Set<Text> = Set(),
 }
-  claim if @mark is some(latest) and latest.previous_boot is some(boot) { @past_boots.has(boot) }
-  claim @mark is not none or @tracks.is_empty()
+  claim if @current.mark?.previous_boot is some(boot) { @past_boots.has(boot) }
 
 // One good read of the status file. `read` runs from just before it to just after.
 pub data Look { snapshot: Snapshot, written_at: Moment, read: Span }
@@ -64,17 +66,21 @@ pub fn Update.is_news(self) -> Bool { @reset is not none or not @changes.is_empt
 pub fn Cabinet.new() -> Cabinet { Cabinet {} }
 
 pub fn Cabinet.apply(edit self, update: Update) {
-  claim @mark == update.mark
+  claim @current.mark == update.mark
   claim every name: Text {
-    @tracks.get(name) == update.track_after(name, (old @tracks).get(name))
+    @current.tracks.get(name) == update.track_after(name, (old @current.tracks).get(name))
   }
 
   claim every boot: Text {
     @past_boots.has(boot) == ((old @past_boots).has(boot) or update.mark.previous_boot == boot)
   }
 
-  @mark = update.mark
+  @current.apply(update)
   if update.mark.previous_boot is some(boot) { @past_boots.add(boot) }
+}
+
+fn Boot.apply(edit self, update: Update) {
+  @mark = update.mark
   for name, change in update.changes { @tracks[name] = change.track }
 }
 
@@ -85,19 +91,22 @@ pub fn Cabinet.advance(edit self, look: Look, max_open: Duration) -> Update {
   // Only a version that's no newer than the latest is refused, and it changes nothing.
   claim if fails {
     identical(self, old self)
-      and (@has_passed(look.snapshot.stamp) or @mark?.stamp == look.snapshot.stamp)
+      and (@has_passed(look.snapshot.stamp) or @current.mark?.stamp == look.snapshot.stamp)
   }
 
   // The latest version is refused just if it has changed, so a door that stands open is seen.
-  claim if (old @mark)?.stamp == look.snapshot.stamp {
+  claim if (old @current.mark)?.stamp == look.snapshot.stamp {
     succeeds == every name: Text {
-      (old self).listed_reading(name) == look.snapshot.readings.get(name)
+      (old @current).listed_reading(name) == look.snapshot.readings.get(name)
     }
   }
 
   // An old copy is refused. A version is old from when another one follows it, and stays so.
   claim if (old self).has_passed(look.snapshot.stamp) { fails }
-  claim if old @mark is some(latest) { @has_passed(latest.stamp) or @mark?.stamp == latest.stamp }
+  claim if old @current.mark is some(latest) {
+    @has_passed(latest.stamp) or @current.mark?.stamp == latest.stamp
+  }
+
   claim every stamp: Stamp {
     if (old self).has_passed(stamp) { @has_passed(stamp) }
   }
@@ -106,16 +115,18 @@ pub fn Cabinet.advance(edit self, look: Look, max_open: Duration) -> Update {
   claim every boot: Text {
     @past_boots.has(boot)
       == ((old @past_boots).has(boot)
-        or (succeeds and (old @mark)?.stamp.boot == boot and boot != look.snapshot.stamp.boot))
+        or (succeeds
+          and (old @current.mark)?.stamp.boot == boot
+          and boot != look.snapshot.stamp.boot))
   }
 
   claim if succeeds {
-    @mark == result.mark and result.mark.stamp == look.snapshot.stamp
+    @current.mark == result.mark and result.mark.stamp == look.snapshot.stamp
   }
 
   // A version keeps the date that it had when it was first read.
   claim if succeeds {
-    result.mark.written_at == match old @mark {
+    result.mark.written_at == match old @current.mark {
       some(latest) if latest.stamp == look.snapshot.stamp => latest.written_at
       else => look.written_at
     }
@@ -123,7 +134,7 @@ pub fn Cabinet.advance(edit self, look: Look, max_open: Duration) -> Update {
 
   // Each reset is logged, with a range from the last version before it.
   claim if succeeds {
-    match old @mark {
+    match old @current.mark {
       some(latest) if latest.stamp.boot != look.snapshot.stamp.boot =>
         result.reset is some(span) and span.joins(latest.written_at, look.read.to)
       else => result.reset is none
@@ -132,15 +143,15 @@ pub fn Cabinet.advance(edit self, look: Look, max_open: Duration) -> Update {
 
   claim if succeeds {
     every name: Text {
-      (old self).accounts_for(name, look, max_open, result)
-        and @tracks.get(name) == result.track_after(name, (old @tracks).get(name))
+      (old @current).accounts_for(name, look, max_open, result)
+        and @current.tracks.get(name) == result.track_after(name, (old @current.tracks).get(name))
     }
   }
 
   // An update that isn't saved had no events, and changed only the mark.
   claim if succeeds and not result.is_news() {
     result.reset is none
-      and @tracks == old @tracks
+      and @current.tracks == old @current.tracks
       and @past_boots == old @past_boots
       and every name: Text { result.events_of(name).is_empty() }
   }
@@ -149,15 +160,15 @@ pub fn Cabinet.advance(edit self, look: Look, max_open: Duration) -> Update {
   claim if succeeds {
     every name: Text {
       every report in left_open_reports(result.events_of(name)) {
-        (old self).finds_still_open(name, look.snapshot)
-          and (old @tracks).get(name)?.timer is not none
+        (old @current).finds_still_open(name, look.snapshot)
+          and (old @current.tracks).get(name)?.timer is not none
           and report.span.to - report.span.from >= max_open
       }
     }
   }
 
   if @refusal(look.snapshot) is some(refusal) { fail refusal }
-  update = @update_for(look, max_open)
+  update = @current.update_for(look, max_open)
   @apply(update)
   update
 }
@@ -166,16 +177,16 @@ pub fn Cabinet.advance(edit self, look: Look, max_open: Duration) -> Update {
 // returns what the history has to record.
 pub fn Cabinet.follow_clock(edit self, step: Duration) -> Update? {
   // It logs nothing, and changes neither what's counted from nor what's an old copy.
-  claim @mark?.stamp == (old @mark)?.stamp
+  claim @current.mark?.stamp == (old @current.mark)?.stamp
   claim every boot: Text { @past_boots.has(boot) == (old @past_boots).has(boot) }
   claim every name: Text {
-    is_counted((old @tracks).get(name), none, false, 0, @tracks.get(name))
+    is_counted((old @current.tracks).get(name), none, false, 0, @current.tracks.get(name))
   }
 
   claim if result is some(update) {
-    @mark == update.mark and update.reset is none and every name: Text {
+    @current.mark == update.mark and update.reset is none and every name: Text {
       update.events_of(name).is_empty()
-        and @tracks.get(name) == update.track_after(name, (old @tracks).get(name))
+        and @current.tracks.get(name) == update.track_after(name, (old @current.tracks).get(name))
     }
   } else {
     identical(self, old self)
@@ -183,23 +194,24 @@ pub fn Cabinet.follow_clock(edit self, step: Duration) -> Update? {
 
   // Each door has been open for as long as it had, and no range will start later, by either clock.
   claim every name: Text {
-    match (old @tracks).get(name)?.timer {
-      some(timer) => @tracks.get(name)?.timer == DoorTimer { ..timer, since: timer.since + step }
-      none => @tracks.get(name)?.timer is none
+    match (old @current.tracks).get(name)?.timer {
+      some(timer) => @current.tracks.get(name)?.timer
+        == DoorTimer { ..timer, since: timer.since + step }
+      none => @current.tracks.get(name)?.timer is none
     }
   }
 
-  claim @mark?.written_at == earlier_reading((old @mark)?.written_at, step)
+  claim @current.mark?.written_at == earlier_reading((old @current.mark)?.written_at, step)
   claim every name: Text {
-    @tracks.get(name)?.absence?.since
-      == earlier_reading((old @tracks).get(name)?.absence?.since, step)
+    @current.tracks.get(name)?.absence?.since
+      == earlier_reading((old @current.tracks).get(name)?.absence?.since, step)
   }
 
   // Waking from a suspend looks like a step forward, so that mustn't narrow a range.
   step_back = min(step, 0s)
-  mark = try @mark
+  mark = try @current.mark
   var update = Update { mark: Mark { ..mark, written_at: mark.written_at + step_back } }
-  for name, track in @tracks {
+  for name, track in @current.tracks {
     var moved = track
     if edit moved.timer is some(timer) { timer.since += step }
     if edit moved.absence is some(absence) { absence.since += step_back }
@@ -222,14 +234,15 @@ pub fn Cabinet.time_to_next_read(
 
   // It's never late for a door, and never earlier than one needs.
   claim 0s <= result <= poll
-  claim every _, track in @tracks {
+  claim every _, track in @current.tracks {
     if track.time_left(now, max_open) is some(left) { result <= left }
   }
 
-  claim result == poll or any _, track in @tracks { track.time_left(now, max_open) == result }
+  claim result == poll
+    or any _, track in @current.tracks { track.time_left(now, max_open) == result }
 
   var wait = poll
-  for _, track in @tracks {
+  for _, track in @current.tracks {
     if track.time_left(now, max_open) is some(left) { wait = min(wait, left) }
   }
 
@@ -246,17 +259,17 @@ fn Track.time_left(self, now: Moment, max_open: Duration) -> Duration? {
 // An old copy of the file would make the counters seem to go almost all the way round. One from
 // before any reset would look like another reset, followed by all of its counters' openings.
 fn Cabinet.refusal(self, snapshot: Snapshot) -> Refusal? {
-  latest = try @mark?.stamp
+  latest = try @current.mark?.stamp
   if snapshot.stamp.boot != latest.boot {
     return if @past_boots.has(snapshot.stamp.boot) { :stale(latest) } else { none }
   }
 
   if snapshot.stamp.version < latest.version { return :stale(latest) }
-  if snapshot.stamp == latest and not @agrees_with(snapshot) { return :conflicting(latest) }
+  if snapshot.stamp == latest and not @current.agrees_with(snapshot) { return :conflicting(latest) }
   none
 }
 
-fn Cabinet.agrees_with(self, snapshot: Snapshot) -> Bool {
+fn Boot.agrees_with(self, snapshot: Snapshot) -> Bool {
   claim result == every name: Text { @listed_reading(name) == snapshot.readings.get(name) }
 
   for name, track in @tracks {
@@ -267,8 +280,8 @@ fn Cabinet.agrees_with(self, snapshot: Snapshot) -> Bool {
   snapshot.readings.all((name, _) => @tracks.has(name))
 }
 
-fn Cabinet.update_for(self, look: Look, max_open: Duration) -> Update {
-  proved require @refusal(look.snapshot) is none and max_open > 0s
+fn Boot.update_for(self, look: Look, max_open: Duration) -> Update {
+  proved require max_open > 0s
 
   claim result.mark == @latest_or_first(look).next(look)
   claim if @latest_or_first(look).stamp.boot == look.snapshot.stamp.boot {
@@ -325,7 +338,7 @@ fn Cabinet.update_for(self, look: Look, max_open: Duration) -> Update {
   update
 }
 
-fn Cabinet.latest_or_first(self, look: Look) -> Mark {
+fn Boot.latest_or_first(self, look: Look) -> Mark {
   @mark else Mark { stamp: look.snapshot.stamp, written_at: look.written_at }
 }
 

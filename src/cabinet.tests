@@ -252,8 +252,8 @@ test "all that's logged really happened, within its time range" (bursts: List<Li
 
     // Only news is saved, and that's enough for the next run.
     if update.is_news() { restored.apply(update) }
-    expect restored.tracks == cabinet.tracks
-    expect restored.mark?.stamp.boot == "{model.latest().boot}"
+    expect restored.current.tracks == cabinet.current.tracks
+    expect restored.current.mark?.stamp.boot == "{model.latest().boot}"
 
     for name in Name.all {
       audits[Int(name)].check(model, update.events_of(name.name), look.read)
@@ -287,9 +287,9 @@ test "no earlier version adds a false opening, from whichever boot" (bursts: Lis
       } else {
         // One of those may list a compartment that no read did, and so show its true openings.
         _ = restarted.advance(replayed, max_open: 120s)
-        for name, track in restored.tracks {
+        for name, track in restored.current.tracks {
           if track.absence is not none { continue }
-          expect restarted.tracks[name].reading.counter == track.reading.counter
+          expect restarted.current.tracks[name].reading.counter == track.reading.counter
         }
       }
     }

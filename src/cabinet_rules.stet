@@ -3,7 +3,7 @@ part of cabinet
 
 // Says that a snapshot with this stamp would be an old copy.
 spec fn Cabinet.has_passed(self, stamp: Stamp) -> Bool {
-  latest = @mark else return false
+  latest = @current.mark else return false
   if stamp.boot == latest.stamp.boot {
     stamp.version < latest.stamp.version
   } else {
@@ -12,27 +12,27 @@ spec fn Cabinet.has_passed(self, stamp: Stamp) -> Bool {
 }
 
 // Says that the next version is this one, so that none was missed.
-spec fn Cabinet.is_followed_by(self, stamp: Stamp) -> Bool {
+spec fn Boot.is_followed_by(self, stamp: Stamp) -> Bool {
   @mark is some(latest)
     and stamp.boot == latest.stamp.boot
     and stamp.version == latest.stamp.version + 1
 }
 
 // What the latest version said of this compartment, if it listed it.
-spec fn Cabinet.listed_reading(self, name: Str) -> Reading? {
+spec fn Boot.listed_reading(self, name: Str) -> Reading? {
   track = try @tracks.get(name)
   if track.absence is none { track.reading } else { none }
 }
 
 // When the latest version that was read with this compartment in it was written.
-spec fn Cabinet.last_listed_at(self, name: Str) -> Moment? {
+spec fn Boot.last_listed_at(self, name: Str) -> Moment? {
   track = try @tracks.get(name)
   if track.absence is some(absence) { absence.since } else { @mark?.written_at }
 }
 
 // Says that a step is seen just if it's the compartment's only one between two consecutive
 // versions, and that all else that it did is inferred.
-spec fn Cabinet.labels(self, name: Str, stamp: Stamp, events: [Event]) -> Bool {
+spec fn Boot.labels(self, name: Str, stamp: Stamp, events: [Event]) -> Bool {
   was_listed = @tracks.get(name) is some(track) and track.absence is none
   is_lone_change = was_listed and @is_followed_by(stamp) and events.size == 1
   every event in events {
@@ -42,7 +42,7 @@ spec fn Cabinet.labels(self, name: Str, stamp: Stamp, events: [Event]) -> Bool {
 
 // Says that what a compartment did is dated from when it was last listed to the end of this read,
 // and that the former is remembered while it's unlisted.
-spec fn Cabinet.dates(self, name: Str, look: Look, events: [Event], now: Track?) -> Bool {
+spec fn Boot.dates(self, name: Str, look: Look, events: [Event], now: Track?) -> Bool {
   is_remembered = if look.snapshot.readings.has(name) {
     now?.absence is none
   } else {
@@ -55,7 +55,7 @@ spec fn Cabinet.dates(self, name: Str, look: Look, events: [Event], now: Track?)
 }
 
 // Says that a compartment's steps are those that explain its last two readings, if it has two.
-spec fn Cabinet.explains(self, name: Str, snapshot: Snapshot, events: [Event]) -> Bool {
+spec fn Boot.explains(self, name: Str, snapshot: Snapshot, events: [Event]) -> Bool {
   if @tracks.get(name) is some(track) and snapshot.readings.get(name) is some(reading) {
     is_reset = @is_reset_by(snapshot.stamp) or track.missed_reset()
     compartment.explains(events, track.reading, reading, is_reset)
@@ -64,12 +64,12 @@ spec fn Cabinet.explains(self, name: Str, snapshot: Snapshot, events: [Event]) -
   }
 }
 
-spec fn Cabinet.is_reset_by(self, stamp: Stamp) -> Bool {
+spec fn Boot.is_reset_by(self, stamp: Stamp) -> Bool {
   @mark is some(latest) and latest.stamp.boot != stamp.boot
 }
 
 // Says that the door is still in the opening that it was last read in.
-spec fn Cabinet.finds_still_open(self, name: Str, snapshot: Snapshot) -> Bool {
+spec fn Boot.finds_still_open(self, name: Str, snapshot: Snapshot) -> Bool {
   track = @tracks.get(name) else return false
   reading = snapshot.readings.get(name) else return false
   track.reading.door is :open
@@ -81,7 +81,7 @@ spec fn Cabinet.finds_still_open(self, name: Str, snapshot: Snapshot) -> Bool {
 
 // Says that each opening gets one timer, at its first read. The first read that finds it `max_open`
 // old reports it and ends the timer, and nothing else makes a report.
-spec fn Cabinet.times_door(
+spec fn Boot.times_door(
   self,
   name: Str,
   look: Look,
@@ -113,14 +113,14 @@ spec fn Cabinet.times_door(
 }
 
 // When the timing began of an opening that's yet to be reported. A reset ends every timing.
-spec fn Cabinet.timed_since(self, name: Str) -> Moment? {
+spec fn Boot.timed_since(self, name: Str) -> Moment? {
   track = try @tracks.get(name)
   if track.missed_reset() { none } else { track.timer?.since }
 }
 
 // Says that an opening can't stop being timed in silence, unless a version that's dated less than
 // `max_open` into it shows that it may be over. No other opening "may have been" left open.
-spec fn Cabinet.owns_up(self, name: Str, look: Look, max_open: Duration, events: [Event]) -> Bool {
+spec fn Boot.owns_up(self, name: Str, look: Look, max_open: Duration, events: [Event]) -> Bool {
   snapshot = look.snapshot
   may_be_over = @is_reset_by(snapshot.stamp)
     or (snapshot.readings.has(name) and not @finds_still_open(name, snapshot))
@@ -135,7 +135,7 @@ spec fn Cabinet.owns_up(self, name: Str, look: Look, max_open: Duration, events:
 }
 
 // Says that these are the right events for a compartment, and that `now` is what to remember of it.
-spec fn Cabinet.keeps_rules(self, name: Str, look: Look, events: [Event], now: Track?) -> Bool {
+spec fn Boot.keeps_rules(self, name: Str, look: Look, events: [Event], now: Track?) -> Bool {
   snapshot = look.snapshot
   is_reset = @is_reset_by(snapshot.stamp)
   is_counted(@tracks.get(name), snapshot.readings.get(name), is_reset, openings(events), now)
@@ -144,13 +144,7 @@ spec fn Cabinet.keeps_rules(self, name: Str, look: Look, events: [Event], now: T
     and @dates(name, look, activity(events), now)
 }
 
-spec fn Cabinet.accounts_for(
-  self,
-  name: Str,
-  look: Look,
-  max_open: Duration,
-  update: Update,
-) -> Bool {
+spec fn Boot.accounts_for(self, name: Str, look: Look, max_open: Duration, update: Update) -> Bool {
   events = update.events_of(name)
   now = update.track_after(name, @tracks.get(name))
   @keeps_rules(name, look, events, now)

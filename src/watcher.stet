@@ -56,7 +56,7 @@ fn Watcher.stop(edit self, status: Path) {
   @check(status)
 
   // Versions that changed nothing weren't saved. The last of them narrows the next run's ranges.
-  if @cabinet.mark is some(mark) { @record(:update(Update { mark })) }
+  if @cabinet.current.mark is some(mark) { @record(:update(Update { mark })) }
   @announce(:stopped)
 }
 
