@@ -7,10 +7,6 @@ against a real controller.
 - **How does a controller show a reset?** Counters alone can't tell one from a wraparound. So the file
   carries a boot id beside each version number, and a new id means a reset. A controller that used
   an id again would have its files refused as old.
-- **Can a file turn up from a boot that the watcher never read?** Boot ids have no order, so it
-  can't be told from a reset. Its counters would be logged as openings, and the real file refused
-  until the next reset. Running a watcher once on another cabinet's file does the same. Ids that count
-  up and name their cabinet would settle this.
 - **Can a version number wrap?** It's taken not to. If one did, the file would be refused as old until
   the next reset.
 - **How wide is a counter, and what does a reset do to it?** It has 16 bits, and a reset sets it to 0.
@@ -31,8 +27,8 @@ against a real controller.
   and steps are inferred later. The other choice is to drop printed lines.
 
 ## Rules that must always hold
-1. Between controller resets, the openings that are logged for a compartment equal its counter's
-   increase exactly, including wraparound.
+1. For each boot, the openings that are logged for a compartment equal its counter's increase
+   exactly, including wraparound, however often that boot is left and comes back.
 2. A snapshot whose opening and closing version numbers disagree is never used, and nor is any other
    mix of two versions.
 3. What the watcher didn't see is labeled as inferred, and carries a time range in which it happened.
@@ -40,7 +36,8 @@ against a real controller.
    explanations says so.
 5. Stopping or killing the watcher, or cutting its power, loses no opening and logs none twice.
 6. A door that's left open is reported. Within a boot, an opening gets one report at most, in either
-   wording.
+   wording, even if that boot is left and comes back.
+7. No copy of a version that was already used brings a boot back or adds an opening.
 
 ## Other rules
 - A time range starts when the previous version was written, and ends when the new one was read. It's
@@ -61,8 +58,14 @@ against a real controller.
 - A compartment that the file stops listing is logged as that, and is counted from its last reading
   when it's back.
 - A snapshot is refused whole if it has a malformed line, repeats a compartment, is older than the
-  latest, is from any earlier boot in the history, or has the latest's version number and other
-  readings. Text after its end line is ignored.
+  latest, is from an earlier boot and doesn't bring it back, or has the latest's version number and
+  other readings. Text after its end line is ignored.
+- Any other well-formed version that's read between an earlier boot's two, even a refused one, means
+  that they aren't in a row. A missing or malformed file doesn't, and nor does a repeat of the first.
+- When a boot comes back, a compartment that was only listed while it was away starts afresh, at its
+  next reading. "Listed" and "no longer listed" are dated from the version before, whichever its boot.
+- A boot's coming back isn't a reset, so it reports no door of the boot that's left. Those doors are
+  timed on if their own boot comes back.
 - Refused reads are logged only if they go on for 5 seconds. Then the reason is logged once, and so
   is the recovery. The watcher waits for a status file that's missing or can't be reached. While the
   file is unusable, or inotify can't watch it, it's read at least once a second, whatever `--poll` is.

@@ -47,6 +47,13 @@ first that the opening may be over, by a closed door, a moved counter or a reset
 `--left-open` or more after the timing began, the line is "door may have been left open". That's
 always `inferred`, and comes before the compartment's other lines from that read.
 
+One file with a new boot id can't be told from a reset, so it's logged as one, and the boot that's
+left becomes an earlier boot. That comes back when the watcher reads two of its versions in a row, the
+second newer than the first, and both newer than any that it has used from that boot. The first is
+refused, and a restart between them may cost one more. The second logs "back to boot b: the lines
+logged since it was left are in doubt". Those lines stay, and each compartment goes on from what was
+known of it in that boot, as after missed versions.
+
 ## The files
 The status file may be overwritten in place, truncated and rewritten, or replaced by a rename.
 

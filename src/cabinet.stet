@@ -3,10 +3,12 @@
 part cabinet_rules
 
 import ./compartment { Gap }
-import ./events { Event, Evidence, Span, activity, left_open_reports, maybe_reports, openings }
+import ./events {
+  Event, Evidence, Happening, Span, activity, left_open_reports, maybe_reports, openings,
+}
 import ./snapshot { Reading, Snapshot, Stamp }
 
-// The latest snapshot that was used, and the boot id from before the latest reset.
+// The latest snapshot that was used, and the id of the boot that was left last.
 pub data Mark { stamp: Stamp, written_at: Moment, previous_boot: Text? = none }
 
 // What's remembered about one compartment.
@@ -25,10 +27,17 @@ pub data DoorTimer { since: Moment, evidence: Evidence }
 // counted when it's back.
 pub data Absence { since: Moment, spans_reset: Bool }
 
-pub data Change { track: Track, events: List<Event> }
+// There's no track for a compartment that was only listed while a boot was away.
+pub data Change { track: Track?, events: List<Event> }
 
 // All that one snapshot adds to the history. It leaves out the compartments that didn't change.
-pub data Update { mark: Mark, reset: Span? = none, changes: Map<Text, Change> = Map() }
+pub data Update {
+  mark: Mark,
+  reset: Span? = none,
+  // An earlier boot is back, and the changes are to what was known when it was left.
+  comeback: Span? = none,
+  changes: Map<Text, Change> = Map(),
+}
 
 // What's known of the cabinet as of the latest version that was used of one boot.
 pub type Boot { pub readonly mark: Mark? = none, pub readonly tracks: Map<Text, Track> = Map() }
@@ -36,10 +45,15 @@ pub type Boot { pub readonly mark: Mark? = none, pub readonly tracks: Map<Text, 
 
 pub type Cabinet {
   pub readonly current: Boot = Boot {},
-  // Each boot id that a reset has ended. They're gathered from the marks, which hold one each.
-  past_boots: Set<Text> = Set(),
+  // One stray file looks like a reset, so a boot that was left may still be the live one.
+  earlier_boots: Map<Text, Boot> = Map(),
+  // The last snapshot that was read, if it was an unused version of an earlier boot. It isn't
+  // saved.
+  contender: Stamp? = none,
 }
-  claim if @current.mark?.previous_boot is some(boot) { @past_boots.has(boot) }
+  claim if @current.mark is some(latest) { not @earlier_boots.has(latest.stamp.boot) }
+  claim @current.mark is not none or @earlier_boots.is_empty()
+  claim every id, boot in @earlier_boots { boot.mark is none or boot.mark?.stamp.boot == id }
 
 // One good read of the status file. `read` runs from just before it to just after.
 pub data Look { snapshot: Snapshot, written_at: Moment, read: Span }
@@ -61,98 +75,130 @@ pub fn Update.events_of(self, name: Str) -> [Event] {
 }
 
 // Is false for a version that only shows that time has passed.
-pub fn Update.is_news(self) -> Bool { @reset is not none or not @changes.is_empty() }
+pub fn Update.is_news(self) -> Bool {
+  @reset is not none or @comeback is not none or not @changes.is_empty()
+}
 
 pub fn Cabinet.new() -> Cabinet { Cabinet {} }
 
 pub fn Cabinet.apply(edit self, update: Update) {
-  claim @current.mark == update.mark
-  claim every name: Text {
-    @current.tracks.get(name) == update.track_after(name, (old @current.tracks).get(name))
-  }
+  id = update.mark.stamp.boot
 
-  claim every boot: Text {
-    @past_boots.has(boot) == ((old @past_boots).has(boot) or update.mark.previous_boot == boot)
+  // A history may lack the marks of a first boot that listed nothing.
+  previous_id = @current.mark?.stamp.boot else update.mark.previous_boot
+  if previous_id is some(left) and left != id {
+    @earlier_boots[left] = @current.left_by(update)
+    resumed = @earlier_boots.swap_remove(id)
+    if update.reset is none and take resumed is some(boot) { @current = boot }
   }
 
   @current.apply(update)
-  if update.mark.previous_boot is some(boot) { @past_boots.add(boot) }
+  @contender = none
 }
 
 fn Boot.apply(edit self, update: Update) {
+  claim @mark == update.mark
+  claim every name: Text {
+    @tracks.get(name) == update.track_after(name, (old @tracks).get(name))
+  }
+
   @mark = update.mark
-  for name, change in update.changes { @tracks[name] = change.track }
+  for name, change in update.changes {
+    if change.track is some(track) { @tracks[name] = track }
+  }
+}
+
+// What to go on from if this boot comes back. An opening that its reset reported stays reported.
+fn Boot.left_by(self, update: Update) -> Boot {
+  claim result.mark == @mark and result.remembers(self, update)
+
+  var kept = self
+  if update.reset is none { return kept }
+  for name, change in update.changes {
+    is_reported = change.events.any(event => event.what is :maybe_left_open)
+    if is_reported and edit kept.tracks.get(name) is some(track) { track.timer = none }
+  }
+
+  kept
 }
 
 // Moves on to a snapshot, and returns what the history has to record.
 pub fn Cabinet.advance(edit self, look: Look, max_open: Duration) -> Update {
   require max_open > 0s
 
-  // Only a version that's no newer than the latest is refused, and it changes nothing.
+  spec stamp = look.snapshot.stamp
+  spec basis = (old self).known_of(stamp.boot) else old @current
+
+  // A refusal changes nothing that's known, and a newer version is only refused if its boot was
+  // left.
   claim if fails {
-    identical(self, old self)
-      and (@has_passed(look.snapshot.stamp) or @current.mark?.stamp == look.snapshot.stamp)
+    identical(self, Cabinet { ..old self, contender: @contender })
+      and (@has_reached(stamp) or @earlier_boots.has(stamp.boot))
   }
 
   // The latest version is refused just if it has changed, so a door that stands open is seen.
-  claim if (old @current.mark)?.stamp == look.snapshot.stamp {
+  claim if (old @current.mark)?.stamp == stamp {
     succeeds == every name: Text {
-      (old @current).listed_reading(name) == look.snapshot.readings.get(name)
+      basis.listed_reading(name) == look.snapshot.readings.get(name)
     }
   }
 
-  // An old copy is refused. A version is old from when another one follows it, and stays so.
-  claim if (old self).has_passed(look.snapshot.stamp) { fails }
-  claim if old @current.mark is some(latest) {
-    @has_passed(latest.stamp) or @current.mark?.stamp == latest.stamp
+  // Any other copy of a version that was used is refused, however often its boot is left.
+  claim if (old self).has_reached(stamp) and (old @current.mark)?.stamp != stamp { fails }
+  claim if succeeds { @has_reached(stamp) }
+  claim every other: Stamp {
+    if (old self).has_reached(other) { @has_reached(other) }
   }
 
-  claim every stamp: Stamp {
-    if (old self).has_passed(stamp) { @has_passed(stamp) }
+  // An earlier boot comes back just at the second of two unused versions in a row, in rising order.
+  claim @contender == if fails and (old self).is_unused(look.snapshot) { stamp } else { none }
+  claim if (old @earlier_boots).has(stamp.boot) {
+    succeeds
+      == ((old self).is_unused(look.snapshot)
+        and old @contender is some(first)
+        and first.boot == stamp.boot
+        and first.version < stamp.version)
   }
 
-  // A boot is past only once another has followed it.
-  claim every boot: Text {
-    @past_boots.has(boot)
-      == ((old @past_boots).has(boot)
-        or (succeeds
-          and (old @current.mark)?.stamp.boot == boot
-          and boot != look.snapshot.stamp.boot))
-  }
-
-  claim if succeeds {
-    @current.mark == result.mark and result.mark.stamp == look.snapshot.stamp
-  }
+  claim if succeeds { @current.mark == result.mark and result.mark.stamp == stamp }
 
   // A version keeps the date that it had when it was first read.
   claim if succeeds {
     result.mark.written_at == match old @current.mark {
-      some(latest) if latest.stamp == look.snapshot.stamp => latest.written_at
+      some(latest) if latest.stamp == stamp => latest.written_at
       else => look.written_at
     }
   }
 
-  // Each reset is logged, with a range from the last version before it.
+  claim if succeeds { (old self).logs_change_of_boot(look, result) }
+
+  // A boot is counted from its own last readings, or from a reset if it has none.
   claim if succeeds {
-    match old @current.mark {
-      some(latest) if latest.stamp.boot != look.snapshot.stamp.boot =>
-        result.reset is some(span) and span.joins(latest.written_at, look.read.to)
-      else => result.reset is none
+    every name: Text {
+      basis.accounts_for(name, look, max_open, result.events_of(name), @current.tracks.get(name))
+        and @current.tracks.get(name) == result.track_after(name, basis.tracks.get(name))
     }
   }
 
+  // So those have to be kept while it's away.
   claim if succeeds {
-    every name: Text {
-      (old @current).accounts_for(name, look, max_open, result)
-        and @current.tracks.get(name) == result.track_after(name, (old @current.tracks).get(name))
+    every id: Text {
+      if id != stamp.boot and (old @current.mark)?.stamp.boot == id {
+        @earlier_boots.get(id) is some(kept)
+          and kept.mark == old @current.mark
+          and kept.remembers(old @current, result)
+      } else if id != stamp.boot {
+        identical(@earlier_boots.get(id), (old @earlier_boots).get(id))
+      }
     }
   }
 
   // An update that isn't saved had no events, and changed only the mark.
   claim if succeeds and not result.is_news() {
     result.reset is none
+      and result.comeback is none
       and @current.tracks == old @current.tracks
-      and @past_boots == old @past_boots
+      and identical(@earlier_boots, old @earlier_boots)
       and every name: Text { result.events_of(name).is_empty() }
   }
 
@@ -160,15 +206,19 @@ pub fn Cabinet.advance(edit self, look: Look, max_open: Duration) -> Update {
   claim if succeeds {
     every name: Text {
       every report in left_open_reports(result.events_of(name)) {
-        (old @current).finds_still_open(name, look.snapshot)
-          and (old @current.tracks).get(name)?.timer is not none
+        basis.finds_still_open(name, look.snapshot)
+          and basis.tracks.get(name)?.timer is not none
           and report.span.to - report.span.from >= max_open
       }
     }
   }
 
-  if @refusal(look.snapshot) is some(refusal) { fail refusal }
-  update = @current.update_for(look, max_open)
+  if @refusal(look.snapshot) is some(refusal) {
+    @contender = if @may_bring_back(look.snapshot) { look.snapshot.stamp } else { none }
+    fail refusal
+  }
+
+  update = @update_for(look, max_open)
   @apply(update)
   update
 }
@@ -178,7 +228,7 @@ pub fn Cabinet.advance(edit self, look: Look, max_open: Duration) -> Update {
 pub fn Cabinet.follow_clock(edit self, step: Duration) -> Update? {
   // It logs nothing, and changes neither what's counted from nor what's an old copy.
   claim @current.mark?.stamp == (old @current.mark)?.stamp
-  claim every boot: Text { @past_boots.has(boot) == (old @past_boots).has(boot) }
+  claim identical(@earlier_boots, old @earlier_boots)
   claim every name: Text {
     is_counted((old @current.tracks).get(name), none, false, 0, @current.tracks.get(name))
   }
@@ -256,17 +306,28 @@ fn Track.time_left(self, now: Moment, max_open: Duration) -> Duration? {
   max(max_open - (now - timer.since), 0s)
 }
 
-// An old copy of the file would make the counters seem to go almost all the way round. One from
-// before any reset would look like another reset, followed by all of its counters' openings.
+// An old copy of the file would make the counters seem to go almost all the way round. One that was
+// never read looks like a new version, so it takes two in a row to show that an earlier boot is
+// live.
 fn Cabinet.refusal(self, snapshot: Snapshot) -> Refusal? {
   latest = try @current.mark?.stamp
-  if snapshot.stamp.boot != latest.boot {
-    return if @past_boots.has(snapshot.stamp.boot) { :stale(latest) } else { none }
+  stamp = snapshot.stamp
+  if stamp.boot != latest.boot {
+    if not @earlier_boots.has(stamp.boot) { return none }
+    is_second =
+      @contender is some(first) and first.boot == stamp.boot and first.version < stamp.version
+    return if is_second and @may_bring_back(snapshot) { none } else { :stale(latest) }
   }
 
-  if snapshot.stamp.version < latest.version { return :stale(latest) }
-  if snapshot.stamp == latest and not @current.agrees_with(snapshot) { return :conflicting(latest) }
+  if stamp.version < latest.version { return :stale(latest) }
+  if stamp == latest and not @current.agrees_with(snapshot) { return :conflicting(latest) }
   none
+}
+
+fn Cabinet.may_bring_back(self, snapshot: Snapshot) -> Bool {
+  boot = @earlier_boots.get(snapshot.stamp.boot) else return false
+  last_used = boot.mark else return true
+  snapshot.stamp.version > last_used.stamp.version
 }
 
 fn Boot.agrees_with(self, snapshot: Snapshot) -> Bool {
@@ -280,67 +341,82 @@ fn Boot.agrees_with(self, snapshot: Snapshot) -> Bool {
   snapshot.readings.all((name, _) => @tracks.has(name))
 }
 
-fn Boot.update_for(self, look: Look, max_open: Duration) -> Update {
-  proved require max_open > 0s
+fn Cabinet.update_for(self, look: Look, max_open: Duration) -> Update {
+  proved require @refusal(look.snapshot) is none and max_open > 0s
 
-  claim result.mark == @latest_or_first(look).next(look)
-  claim if @latest_or_first(look).stamp.boot == look.snapshot.stamp.boot {
-    result.reset is none
-  } else {
-    result.reset is some(span) and span.joins(@latest_or_first(look).written_at, look.read.to)
+  claim result.mark == @current.latest_or_first(look).next(look)
+  claim @logs_change_of_boot(look, result)
+  claim every name: Text { @records(name, look, max_open, result) }
+
+  snapshot = look.snapshot
+  basis = @earlier_boots.get(snapshot.stamp.boot) else @current
+  var update = Update { mark: @current.latest_or_first(look).next(look) }
+  if @earlier_boots.has(snapshot.stamp.boot) {
+    update.comeback = basis.span_to(look)
+  } else if basis.gap_to(snapshot.stamp) is :reset {
+    update.reset = basis.span_to(look)
   }
 
-  claim every name: Text { @accounts_for(name, look, max_open, result) }
-
-  previous = @latest_or_first(look)
-  var update = Update { mark: previous.next(look) }
-  gap = gap_between(previous.stamp, look.snapshot.stamp)
-  span = Span.between(previous.written_at, look.read.to)
-  if gap is :reset { update.reset = span }
-  for name, reading in look.snapshot.readings {
-    invariant every other: Text {
-      if look.snapshot.readings.has(other) and not _rest.has(other) {
-        @accounts_for(other, look, max_open, update)
-      } else {
-        not update.changes.has(other)
-      }
-    }
-
-    known = @tracks.get(name)
-    var change = follow(known, reading, gap, span, read_at: look.read.to)
-    if known is some(track) and not track.stays_open(reading, gap) {
-      change.own_up(track, look, max_open)
-    }
-
-    prove @keeps_rules(name, look, change.events, change.track)
-    prove left_open_reports(change.events).is_empty()
-    change.time_door(look.read, max_open)
-    prove @times_door(name, look, max_open, left_open_reports(change.events), change.track.timer)
-    prove @keeps_rules(name, look, change.events, change.track)
-    if known != change.track or not change.events.is_empty() { update.changes[name] = change }
+  for name, _ in snapshot.readings {
+    if @change_for(name, basis, look, max_open) is some(change) { update.changes[name] = change }
   }
 
-  for name, track in @tracks {
-    invariant every other: Text {
-      if look.snapshot.readings.has(other) or not _rest.has(other) {
-        @accounts_for(other, look, max_open, update)
-      } else {
-        not update.changes.has(other)
-      }
-    }
-
-    if look.snapshot.readings.has(name) { continue }
-    var change = follow_absent(track, gap, span, previous.written_at)
-    if gap is :reset { change.own_up(track, look, max_open) }
-    if change.track != track { update.changes[name] = change }
+  var missing = Set<Text>()
+  @current.add_missing(snapshot, edit missing)
+  if update.comeback is not none { basis.add_missing(snapshot, edit missing) }
+  for name in missing {
+    if @change_for(name, basis, look, max_open) is some(change) { update.changes[name] = change }
   }
 
   update
 }
 
+// Adds the compartments that are known, but that the snapshot doesn't list.
+fn Boot.add_missing(self, snapshot: Snapshot, edit names: Set<Text>) {
+  for name, _ in @tracks {
+    if not snapshot.readings.has(name) { names.add(name) }
+  }
+}
+
+// A compartment's story goes on from `basis`, but its listing follows the file, whichever boot that
+// was from.
+fn Cabinet.change_for(self, name: Str, basis: Boot, look: Look, max_open: Duration) -> Change? {
+  known = basis.tracks.get(name)
+  reading = look.snapshot.readings.get(name)
+  gap = basis.gap_to(look.snapshot.stamp)
+  var now = known, events = List<Event>()
+  if known is some(track) { events = track.own_up(reading, gap, look, max_open) }
+  if reading is some(listed) {
+    (next, steps) = follow(known, listed, gap, basis.span_to(look), read_at: look.read.to)
+    now = next
+    events += steps
+  } else if known is some(track) {
+    now = follow_absent(track, gap, basis.last_written_at(look))
+  }
+
+  events += @current.listing(name, reading, look)
+  if reading is not none and edit now is some(track) {
+    events += track.time_door(look.read, max_open)
+  }
+
+  if now == known and events.is_empty() { none } else { Change { track: now, events } }
+}
+
+// The line that says so, if a compartment has entered the file or left it.
+fn Boot.listing(self, name: Str, reading: Reading?, look: Look) -> List<Event> {
+  was_listed = @tracks.get(name) is some(track) and track.absence is none
+  if was_listed == (reading is not none) { return [] }
+  what: Happening = if reading is some(listed) { :listed(listed) } else { :unlisted }
+  [Event { what, evidence: :seen, span: @span_to(look) }]
+}
+
 fn Boot.latest_or_first(self, look: Look) -> Mark {
   @mark else Mark { stamp: look.snapshot.stamp, written_at: look.written_at }
 }
+
+fn Boot.last_written_at(self, look: Look) -> Moment { @mark?.written_at else look.written_at }
+
+fn Boot.span_to(self, look: Look) -> Span { Span.between(@last_written_at(look), look.read.to) }
 
 fn Mark.next(self, look: Look) -> Mark {
   // A version is as old as when it was first read, however long the file then keeps it. So if the
@@ -352,84 +428,76 @@ fn Mark.next(self, look: Look) -> Mark {
   Mark { stamp, written_at: look.written_at, previous_boot }
 }
 
-fn gap_between(earlier: Stamp, later: Stamp) -> Gap {
-  if later.boot != earlier.boot { return :reset }
-  if later.version - earlier.version <= 1 { :no_version } else { :missed_versions }
+fn Boot.gap_to(self, later: Stamp) -> Gap {
+  earlier = @mark else return :no_version
+  if later.boot != earlier.stamp.boot { return :reset }
+  if later.version - earlier.stamp.version <= 1 { :no_version } else { :missed_versions }
 }
 
-fn follow(known: Track?, reading: Reading, gap: Gap, span: Span, read_at: Moment) -> Change {
-  claim is_counted(known, reading, gap is :reset, openings(result.events), result.track)
+fn follow(
+  known: Track?,
+  reading: Reading,
+  gap: Gap,
+  span: Span,
+  read_at: Moment,
+) -> (Track, List<Event>) {
+  claim is_counted(known, reading, gap is :reset, openings(result.1), result.0)
 
   // A door that's newly open is timed from the end of the read, the latest that it can have opened.
   started = DoorTimer { since: read_at, evidence: :seen }
   fresh = Track { reading, timer: if reading.door is :open { started } else { none } }
-  listed = Event { what: :listed(reading), evidence: :seen, span }
-  track = known else return Change { track: fresh, events: [listed] }
+  track = known else return (fresh, [])
 
   (own_gap, own_span) = match track.absence {
     none => (gap, span)
     some(absence) => (absence.gap(gap), Span.between(absence.since, read_at))
   }
 
-  var events = compartment.events_between(track.reading, reading, own_gap, own_span)
-  if track.absence is not none { events.push(listed) }
-
-  if not track.stays_open(reading, gap) { return Change { track: fresh, events } }
+  events = compartment.events_between(track.reading, reading, own_gap, own_span)
+  if track.may_have_closed(reading, gap) { return (fresh, events) }
 
   var timer = track.timer
   if own_gap is :missed_versions and edit timer is some(running) { running.evidence = :inferred }
-  Change { track: Track { reading, timer }, events }
+  (Track { reading, timer }, events)
 }
 
 fn Absence.gap(self, latest: Gap) -> Gap {
   if @spans_reset or latest is :reset { :reset } else { :missed_versions }
 }
 
-// Says that the door is certainly still in the opening that it was last read in.
-fn Track.stays_open(self, reading: Reading, gap: Gap) -> Bool {
-  gap is not :reset
-    and @absence?.spans_reset != true
-    and compartment.is_same_opening(@reading, reading)
+// Says that a version shows that the opening in which the door was last read may be over.
+fn Track.may_have_closed(self, reading: Reading?, gap: Gap) -> Bool {
+  gap is :reset
+    or @absence?.spans_reset == true
+    or (reading is some(listed) and not compartment.is_same_opening(@reading, listed))
 }
 
-// The opening in `was` may be over. This reports it, if it may have lasted too long unreported.
-fn Change.own_up(edit self, was: Track, look: Look, max_open: Duration) {
-  claim openings(@events) == openings(old @events) and activity(@events) == activity(old @events)
-  claim left_open_reports(@events) == left_open_reports(old @events) and @track == old @track
-
+// Reports an opening that may be over, if it may have lasted too long without a report.
+fn Track.own_up(self, reading: Reading?, gap: Gap, look: Look, max_open: Duration) -> List<Event> {
   // A reset has already ended its timing.
-  if was.absence?.spans_reset == true { return }
-  DoorTimer { since, .. } = was.timer else return
-  if look.written_at - since >= max_open {
-    span = Span.between(since, look.read.to)
-    @events.insert(0, Event { what: :maybe_left_open, evidence: :inferred, span })
-  }
+  if @absence?.spans_reset == true { return [] }
+  DoorTimer { since, .. } = @timer else return []
+  if not @may_have_closed(reading, gap) or look.written_at - since < max_open { return [] }
+  [Event { what: :maybe_left_open, evidence: :inferred, span: Span.between(since, look.read.to) }]
 }
 
 // Reports a door that's been open for too long, and then stops timing it.
-fn Change.time_door(edit self, read: Span, max_open: Duration) {
-  claim openings(@events) == openings(old @events) and activity(@events) == activity(old @events)
-  claim @track == Track { ..old @track, timer: @track.timer }
-
-  DoorTimer { since, evidence } = @track.timer else return
+fn Track.time_door(edit self, read: Span, max_open: Duration) -> List<Event> {
+  DoorTimer { since, evidence } = @timer else return []
   if read.from - since >= max_open {
-    @events.push(Event { what: :left_open, evidence, span: Span.between(since, read.from) })
-    @track.timer = none
-  } else if since > read.to {
-    // The clock was set back between two runs, which mustn't put off the report.
-    @track.timer = DoorTimer { since: read.to, evidence }
+    @timer = none
+    return [Event { what: :left_open, evidence, span: Span.between(since, read.from) }]
   }
+
+  // The clock was set back between two runs, which mustn't put off the report.
+  if since > read.to { @timer = DoorTimer { since: read.to, evidence } }
+  []
 }
 
-fn follow_absent(track: Track, gap: Gap, span: Span, last_listed_at: Moment) -> Change {
-  claim is_counted(track, none, gap is :reset, openings(result.events), result.track)
+fn follow_absent(track: Track, gap: Gap, last_listed_at: Moment) -> Track {
+  claim is_counted(track, none, gap is :reset, 0, result)
 
   var absence = track.absence else Absence { since: last_listed_at, spans_reset: false }
   if gap is :reset { absence.spans_reset = true }
-
-  unlisted = Event { what: :unlisted, evidence: :seen, span }
-  Change {
-    track: Track { ..track, absence },
-    events: if track.absence is none { [unlisted] } else { [] },
-  }
+  Track { ..track, absence }
 }

@@ -114,6 +114,70 @@ test "nor is a copy from before several resets" {
   )
 }
 
+// Boot a is left at second 5 for a stray file, which doesn't list B.
+fn left_for_stray(lines: Str, second: Int = 5) -> Cabinet {
+  var cabinet = started_with(lines)
+  _ = cabinet.see(second, "700 boot s", "A closed occupied 9000\nZ closed empty 40")
+  cabinet
+}
+
+fn Cabinet.bring_back(edit self, second: Int, version: Int, lines: Str) -> Update {
+  expect @see(second - 1, "{version - 1} boot a", lines) fails Refusal.stale(_)
+  update = @see(second, "{version} boot a", lines)
+  expect update.reset is none and update.comeback is not none
+  update
+}
+
+test "a boot that comes back is dated from its last version, and its listings from the stray's" {
+  var cabinet = left_for_stray("A closed empty 65535\nB closed empty 3")
+  update = cabinet.bring_back(9, 12, "A open empty 0\nB closed empty 3")
+  back = Reading { door: :closed, contents: :empty, counter: 3 }
+  expect update.comeback == Span.between(at(0), at(10))
+  expect update.events_of("A") == events(:inferred, 0, 10, [:step(:opened)])
+  expect update.events_of("B") == events(:seen, 5, 10, [:listed(back)])
+  expect update.events_of("Z") == events(:seen, 5, 10, [:unlisted])
+}
+
+test "a version that was used, a repeat, a step back or another boot's doesn't make two in a row" {
+  var cabinet = left_for_stray("A closed empty 4")
+  _ = cabinet.see(6, "1 boot c", "A closed empty 0")
+  stamps = each<List<Text>>(
+    ["10 boot a", "11 boot a"],
+    ["11 boot a", "11 boot a"],
+    ["12 boot a", "11 boot a"],
+    ["11 boot a", "9 boot a", "12 boot a"],
+    ["11 boot a", "701 boot s", "12 boot a"],
+    ["11 boot a", "0 boot c", "12 boot a"],
+  )
+  for stamp in stamps {
+    expect cabinet.see(7, stamp, "A closed empty 4") fails Refusal.stale(_)
+  }
+
+  expect cabinet.see(8, "13 boot a", "A closed empty 4").comeback is not none
+}
+
+test "a stray file's reading isn't counted from in the boot that comes back" {
+  var cabinet = left_for_stray("A closed empty 4")
+  _ = cabinet.bring_back(9, 12, "A closed empty 4")
+  first = Reading { door: :closed, contents: :occupied, counter: 7 }
+  expect cabinet.see(10, "13 boot a", "A closed empty 4\nZ closed occupied 7").events_of("Z")
+    == events(:seen, 9, 11, [:listed(first)])
+}
+
+test "a door is timed through its boot's absence, unless the reset reported it" {
+  (line, what) =
+    each<(Text, Happening)>(("A open empty 4", :left_open), ("A closed empty 4", :maybe_left_open))
+  var early = left_for_stray("A open empty 4"), late = left_for_stray("A open empty 4", second: 150)
+  expect early.bring_back(200, 12, line).events_of("A")[..1] == events(:inferred, 1, 201, [what])
+  expect late.bring_back(200, 12, line).events_of("A").all(event => event.what is :step(_))
+}
+
+test "a boot that a history only names as the previous one is still an earlier boot" {
+  var cabinet = Cabinet.new()
+  cabinet.apply(started_with("B closed empty 0").see(5, "1 boot b", "A closed empty 0"))
+  _ = cabinet.bring_back(9, 12, "A closed empty 4")
+}
+
 test "openings since a reset are logged even if the counter is back where it was" {
   var cabinet = started_with("A closed empty 2")
   reading = Reading { door: :closed, contents: :empty, counter: 2 }
@@ -261,7 +325,8 @@ test "all that's logged really happened, within its time range" (bursts: List<Li
   }
 }
 
-// A copy from a boot that was never read can't be told from a reset (NOTES.md), so it isn't tried.
+// A copy from a boot that was never read looks like a reset, and two unread ones in rising order
+// look like a live boot. So the newest come first here, and main.tests draws those.
 test "no earlier version adds a false opening, from whichever boot" (bursts: List<List<Action>>) {
   var model = Model.new(at(0)), cabinet = Cabinet.new(), restored = Cabinet.new()
   var boots_read = Set<Int>(), saved_count = 0
@@ -275,7 +340,7 @@ test "no earlier version adds a false opening, from whichever boot" (bursts: Lis
       saved_count = model.versions.size
     }
 
-    for position, version in model.versions[..model.versions.size - 1] {
+    for position, version in reverse model.versions[..model.versions.size - 1] {
       if not boots_read.has(version.boot) { continue }
       replayed = Version { ..version, file_date: now }.read_at(now)
       expect cabinet.advance(replayed, max_open: 120s) fails Refusal.stale(_)

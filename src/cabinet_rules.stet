@@ -1,13 +1,45 @@
 // The terms in which the cabinet's claims state the rules of NOTES.md.
 part of cabinet
 
-// Says that a snapshot with this stamp would be an old copy.
-spec fn Cabinet.has_passed(self, stamp: Stamp) -> Bool {
-  latest = @current.mark else return false
-  if stamp.boot == latest.stamp.boot {
-    stamp.version < latest.stamp.version
+spec fn Cabinet.known_of(self, id: Str) -> Boot? {
+  if @current.mark?.stamp.boot == id { @current } else { @earlier_boots.get(id) }
+}
+
+// Says that this version, or a later one of its boot, has been used.
+spec fn Cabinet.has_reached(self, stamp: Stamp) -> Bool {
+  @known_of(stamp.boot)?.mark is some(latest) and stamp.version <= latest.stamp.version
+}
+
+// Says that it's from an earlier boot, and is newer than all that was used of that.
+spec fn Cabinet.is_unused(self, snapshot: Snapshot) -> Bool {
+  @earlier_boots.has(snapshot.stamp.boot) and not @has_reached(snapshot.stamp)
+}
+
+// Says that a new boot is logged as a reset, from the last version before it, and an earlier one as
+// back, from the last version that was used of it.
+spec fn Cabinet.logs_change_of_boot(self, look: Look, update: Update) -> Bool {
+  if @earlier_boots.get(look.snapshot.stamp.boot) is some(boot) {
+    update.reset is none
+      and update.comeback is some(span)
+      and span.joins(boot.mark?.written_at else look.written_at, look.read.to)
+  } else if @current.mark is some(latest) and latest.stamp.boot != look.snapshot.stamp.boot {
+    update.comeback is none
+      and update.reset is some(span)
+      and span.joins(latest.written_at, look.read.to)
   } else {
-    @past_boots.has(stamp.boot)
+    update.reset is none and update.comeback is none
+  }
+}
+
+// Says that it has all of the tracks that `was` had when `update` left it, but no longer times the
+// openings that were reported then.
+spec fn Boot.remembers(self, was: Boot, update: Update) -> Bool {
+  every name: Text {
+    is_reported = update.reset is not none and not maybe_reports(update.events_of(name)).is_empty()
+    @tracks.get(name) == match was.tracks.get(name) {
+      some(track) if is_reported => some(Track { ..track, timer: none })
+      else => was.tracks.get(name)
+    }
   }
 }
 
@@ -144,12 +176,23 @@ spec fn Boot.keeps_rules(self, name: Str, look: Look, events: [Event], now: Trac
     and @dates(name, look, activity(events), now)
 }
 
-spec fn Boot.accounts_for(self, name: Str, look: Look, max_open: Duration, update: Update) -> Bool {
-  events = update.events_of(name)
-  now = update.track_after(name, @tracks.get(name))
+spec fn Boot.accounts_for(
+  self,
+  name: Str,
+  look: Look,
+  max_open: Duration,
+  events: [Event],
+  now: Track?,
+) -> Bool {
   @keeps_rules(name, look, events, now)
     and @times_door(name, look, max_open, left_open_reports(events), now?.timer)
     and @owns_up(name, look, max_open, events)
+}
+
+spec fn Cabinet.records(self, name: Str, look: Look, max_open: Duration, update: Update) -> Bool {
+  basis = @known_of(look.snapshot.stamp.boot) else @current
+  now = update.track_after(name, basis.tracks.get(name))
+  basis.accounts_for(name, look, max_open, update.events_of(name), now)
 }
 
 // Says that the logged openings are the counter's increase since it was last read, and that the
@@ -188,5 +231,5 @@ spec fn earlier_reading(time: Moment?, step: Duration) -> Moment? {
 spec fn Track.missed_reset(self) -> Bool { @absence is some(absence) and absence.spans_reset }
 
 spec fn Update.track_after(self, name: Str, was: Track?) -> Track? {
-  if @changes.get(name) is some(change) { change.track } else { was }
+  @changes.get(name)?.track else was
 }

@@ -34,6 +34,12 @@ pub fn rows(entry: Entry) -> List<Row> {
         found.push(Row { span, compartment: none, evidence: :inferred, text })
       }
 
+      if update.comeback is some(span) {
+        boot = update.mark.stamp.boot
+        text = "back to boot {boot}: the lines logged since it was left are in doubt"
+        found.push(Row { span, compartment: none, evidence: :inferred, text })
+      }
+
       for name, change in update.changes {
         for event in change.events {
           text = describe(event.what)

@@ -48,8 +48,9 @@ test "each saved event is shown once, with its own compartment, label and range"
       == change.events.map(event => (event.evidence, event.span))
   }
 
-  resets = found.filter(each => each.compartment is none).map(each => (each.evidence, each.span))
-  expect resets == if update.reset is some(span) { [(Evidence.inferred, span)] } else { [] }
+  whole = found.filter(each => each.compartment is none).map(each => (each.evidence, each.span))
+  spans = [update.reset, update.comeback].filter_map(span => span)
+  expect whole == spans.map(span => (Evidence.inferred, span))
 }
 
 test "a doubtful stretch says what is and isn't known" {
