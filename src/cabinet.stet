@@ -2,6 +2,7 @@
 // Update, so replaying the saved updates restores it.
 part cabinet_rules
 
+import time
 import ./compartment { Gap }
 import ./events {
   Event, Evidence, Happening, Span, activity, left_open_reports, maybe_reports, openings,
@@ -36,6 +37,8 @@ pub data Update {
   reset: Span? = none,
   // An earlier boot is back, and the changes are to what was known when it was left.
   comeback: Span? = none,
+  // The clock was set. The changes cover the current boot, and the earlier ones follow this.
+  clock_step: time.Milliseconds? = none,
   changes: Map<Text, Change> = Map(),
 }
 
@@ -92,8 +95,13 @@ pub fn Cabinet.apply(edit self, update: Update) {
     if update.reset is none and take resumed is some(boot) { @current = boot }
   }
 
+  if update.clock_step is some(step) {
+    for _, edit boot in @earlier_boots {
+      if boot.update_for_clock(step) is some(moved) { boot.apply(moved) }
+    }
+  }
+
   @current.apply(update)
-  @contender = none
 }
 
 fn Boot.apply(edit self, update: Update) {
@@ -220,55 +228,55 @@ pub fn Cabinet.advance(edit self, look: Look, max_open: Duration) -> Update {
 
   update = @update_for(look, max_open)
   @apply(update)
+  @contender = none
   update
 }
 
 // Carries the remembered times over to a clock that's been set forward or back by `step`, and
 // returns what the history has to record.
 pub fn Cabinet.follow_clock(edit self, step: Duration) -> Update? {
-  // It logs nothing, and changes neither what's counted from nor what's an old copy.
-  claim @current.mark?.stamp == (old @current.mark)?.stamp
-  claim identical(@earlier_boots, old @earlier_boots)
-  claim every name: Text {
-    is_counted((old @current.tracks).get(name), none, false, 0, @current.tracks.get(name))
+  // It logs nothing, and every boot follows, since any of them may come back.
+  claim @contender == old @contender and @current.follows_clock(old @current, step)
+  claim every id: Text {
+    match (old @earlier_boots).get(id) {
+      some(was) => @earlier_boots.get(id) is some(boot) and boot.follows_clock(was, step)
+      none => not @earlier_boots.has(id)
+    }
   }
 
   claim if result is some(update) {
-    @current.mark == update.mark and update.reset is none and every name: Text {
-      update.events_of(name).is_empty()
-        and @current.tracks.get(name) == update.track_after(name, (old @current.tracks).get(name))
-    }
+    @current.mark == update.mark
+      and update.reset is none
+      and update.comeback is none
+      and every name: Text {
+        update.events_of(name).is_empty()
+          and @current.tracks.get(name) == update.track_after(name, (old @current.tracks).get(name))
+      }
   } else {
     identical(self, old self)
   }
 
-  // Each door has been open for as long as it had, and no range will start later, by either clock.
-  claim every name: Text {
-    match (old @current.tracks).get(name)?.timer {
-      some(timer) => @current.tracks.get(name)?.timer
-        == DoorTimer { ..timer, since: timer.since + step }
-      none => @current.tracks.get(name)?.timer is none
-    }
-  }
+  update = try @current.update_for_clock(step)
+  @apply(update)
+  update
+}
 
-  claim @current.mark?.written_at == earlier_reading((old @current.mark)?.written_at, step)
-  claim every name: Text {
-    @current.tracks.get(name)?.absence?.since
-      == earlier_reading((old @current.tracks).get(name)?.absence?.since, step)
-  }
-
+fn Boot.update_for_clock(self, step: Duration) -> Update? {
   // Waking from a suspend looks like a step forward, so that mustn't narrow a range.
   step_back = min(step, 0s)
-  mark = try @current.mark
-  var update = Update { mark: Mark { ..mark, written_at: mark.written_at + step_back } }
-  for name, track in @current.tracks {
+  mark = try @mark
+  var update = Update {
+    mark: Mark { ..mark, written_at: mark.written_at + step_back },
+    clock_step: step,
+  }
+
+  for name, track in @tracks {
     var moved = track
     if edit moved.timer is some(timer) { timer.since += step }
     if edit moved.absence is some(absence) { absence.since += step_back }
     if moved != track { update.changes[name] = Change { track: moved, events: [] } }
   }
 
-  @apply(update)
   update
 }
 

@@ -172,6 +172,18 @@ test "a door is timed through its boot's absence, unless the reset reported it" 
   expect late.bring_back(200, 12, line).events_of("A").all(event => event.what is :step(_))
 }
 
+test "a boot that's away follows the clock, in the next run too" {
+  step = each(-3600, 3600)
+  var cabinet = left_for_stray("A open empty 4"), restored = left_for_stray("A open empty 4")
+  restored.apply(cabinet.follow_clock(Duration.from_seconds(step)) else panic("it has a mark"))
+  var resumed = each(cabinet, restored)
+  update = resumed.bring_back(step + 119, 12, "A open empty 4")
+  expect update.comeback == Span.between(at(min(step, 0)), at(step + 120))
+  expect update.events_of("A").is_empty()
+  expect resumed.see(step + 120, "12 boot a", "A open empty 4").events_of("A")
+    == events(:inferred, step + 1, step + 121, [:left_open])
+}
+
 test "a boot that a history only names as the previous one is still an earlier boot" {
   var cabinet = Cabinet.new()
   cabinet.apply(started_with("B closed empty 0").see(5, "1 boot b", "A closed empty 0"))

@@ -222,6 +222,25 @@ spec fn counts_from(known: Track?, reading: Reading, is_reset: Bool) -> Bool {
   known is some(track) and track.reading == reading and track.missed_reset() == is_reset
 }
 
+// Says that neither what's counted from nor what's an old copy has changed since `was`, that each
+// door has been open for as long as it had, and that no range will start later, by either clock.
+spec fn Boot.follows_clock(self, was: Boot, step: Duration) -> Bool {
+  @mark?.stamp == was.mark?.stamp
+    and @mark?.written_at == earlier_reading(was.mark?.written_at, step)
+    and every name: Text {
+      is_carried_over(was.tracks.get(name), step, @tracks.get(name))
+    }
+}
+
+spec fn is_carried_over(was: Track?, step: Duration, now: Track?) -> Bool {
+  is_counted(was, none, false, 0, now)
+    and now?.absence?.since == earlier_reading(was?.absence?.since, step)
+    and match was?.timer {
+      some(timer) => now?.timer == DoorTimer { ..timer, since: timer.since + step }
+      none => now?.timer is none
+    }
+}
+
 // The earlier of what the clock read at a time, and what it would have read after `step`.
 spec fn earlier_reading(time: Moment?, step: Duration) -> Moment? {
   was = try time

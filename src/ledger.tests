@@ -18,8 +18,15 @@ pub fn Ledger.new(max_open: Duration) -> Ledger { Ledger { max_open } }
 
 pub fn Ledger.note_stop(edit self) { @last_read = none }
 
-// The file has held this version, with this date, from `from` until `to`, and the watcher printed
-// these lines meanwhile.
+pub fn Ledger.set_clock(edit self, step: Duration) {
+  for _, edit book in @boots {
+    for edit account in book.accounts {
+      if edit account.opening is some(opening) { opening.since += step }
+    }
+  }
+}
+
+// The file has held this version from `from` until `to`, and the watcher printed these lines.
 pub fn Ledger.check(edit self, version: Version, from: Moment, to: Moment, lines: [Text]) {
   previous = replace(edit @last_read, version)
   left = @current.map(boot => @boots[boot].latest)

@@ -784,6 +784,7 @@ type Mistake =
   | copies(Source, u8)      // Two of its old versions turn up, in rising order.
   | tear
   | linger
+  | set_clock(ClockStep)
   | stop_or_start
 
 type Mistakes = List<Mistake> where it.size <= 24
@@ -815,6 +816,11 @@ fn MixUp.make(edit self, mistake: Mistake) {
       @pass_tick()
     }
     :linger => for _ in 0..2 { @pass_tick() }
+    :set_clock(seconds) => if @watcher is not none {
+      move_clock(Duration.from_seconds(seconds))
+      @ledger.set_clock(Duration.from_seconds(seconds))
+      @pass_tick()
+    }
     :stop_or_start => {
       if @watcher.take() is some(watcher) {
         stop(watcher)
