@@ -184,6 +184,20 @@ test "a boot that's away follows the clock, in the next run too" {
     == events(:inferred, step + 1, step + 121, [:left_open])
 }
 
+test "an old history's reset shows that versions which it lacks were used" {
+  var cabinet = started_with("A closed empty 4"), restored = started_with("A closed empty 4")
+  for version in [11, 12] {
+    _ = cabinet.see(version, "{version} boot a", "A closed empty 4")
+  }
+
+  restored.apply(cabinet.see(20, "700 boot s", "A closed empty 0"))
+  for version in [11, 12] {
+    expect restored.see(30, "{version} boot a", "A closed empty 4") fails Refusal.stale(_)
+  }
+
+  expect restored.bring_back(40, 14, "A open empty 5").comeback == Span.between(at(12), at(41))
+}
+
 test "a boot that a history only names as the previous one is still an earlier boot" {
   var cabinet = Cabinet.new()
   cabinet.apply(started_with("B closed empty 0").see(5, "1 boot b", "A closed empty 0"))

@@ -10,13 +10,26 @@ pub type Ledger {
 }
 
 // What a watcher has used of one boot.
-type Book { latest: Version, accounts: [Account; 2] = [Account {}, Account {}] }
+type Book {
+  latest: Version,
+  accounts: [Account; 2] = [Account {}, Account {}],
+  // These two only go back to the last version that changed something.
+  numbers_used: Set<Int> = Set(),
+  spans_kill: Bool = false,
+}
+
 type Account { counter: Int? = none, opening: Opening? = none }
 type Opening { since: Moment, is_reported: Bool = false }
 
 pub fn Ledger.new(max_open: Duration) -> Ledger { Ledger { max_open } }
 
 pub fn Ledger.note_stop(edit self) { @last_read = none }
+
+// The next watcher goes on from the latest version that was saved.
+pub fn Ledger.note_kill(edit self, saved_number: Int) {
+  edit book = @boots[@current else panic("a version was saved")]
+  (book.latest.number, book.spans_kill) = (saved_number, true)
+}
 
 pub fn Ledger.set_clock(edit self, step: Duration) {
   for _, edit book in @boots {
@@ -36,6 +49,7 @@ pub fn Ledger.check(edit self, version: Version, from: Moment, to: Moment, lines
     and @is_unused(first)
     and first.boot == version.boot
     and first.number < version.number
+    and not (count(lines, "*", "back to") == 0 and (@looks_used(first) or @looks_used(version)))
   is_next = left is some(latest) and latest.boot == version.boot and latest.number <= version.number
   if not (left is none or is_reset or is_back or is_next) {
     expect lines.is_empty()
@@ -77,13 +91,25 @@ pub fn Ledger.check(edit self, version: Version, from: Moment, to: Moment, lines
     @boots[version.boot].accounts[Int(name)] = account
   }
 
-  (@current, @boots[version.boot].latest) = (version.boot, version)
+  @current = version.boot
+  edit book = @boots[version.boot]
+  if not version.reads_like(book.latest) { (book.numbers_used, book.spans_kill) = (Set(), false) }
+  book.numbers_used.add(version.number)
+  book.latest = version
 }
 
 // Says that it's from a boot that was left, and is newer than all that was used of that.
 fn Ledger.is_unused(self, version: Version) -> Bool {
   book = @boots.get(version.boot) else return false
-  version.boot != @current and version.number > book.latest.number
+  version.boot != @current
+    and version.number > book.latest.number
+    and not book.numbers_used.has(version.number)
+}
+
+// Says that a killed watcher could have used it and not saved it, so that it needn't count.
+fn Ledger.looks_used(self, version: Version) -> Bool {
+  book = @boots[version.boot]
+  book.spans_kill and version.reads_like(book.latest)
 }
 
 // Returns the counter's increase.

@@ -201,6 +201,62 @@ test "old copies don't bring a boot back, and nor do new versions that aren't in
   })
 }
 
+const unchanged = "A1 closed empty 5"
+
+fn start_on_quiet_b12() -> HostProcess {
+  watcher = start_on_b10()
+  for version in [11, 12] { publish(version, unchanged, boot: "b") }
+  watcher
+}
+
+test "versions that changed nothing were still used, in the next run too" with scenarios {
+  signal = each<unix.SignalKind>(:term, :kill)
+  on_machine(() => {
+    first = start_on_quiet_b12()
+    publish(700, "A1 closed empty 0")
+    second = restart(first, signal)
+    for stamp in ["b11", "b12", "b13"] { expect news_of(stamp, unchanged).is_empty() }
+    expect news_of("b14", unchanged) == [back_to("b")]
+    stop(second)
+  })
+}
+
+test "versions that a killed watcher forgot don't bring their boot back" with scenarios {
+  on_machine(() => {
+    first = start_on_quiet_b12()
+    publish(13, unchanged, boot: "b")
+    first.signal(:kill)
+    publish(each(11, 13), unchanged, boot: "b")
+    if each(false, true) { stop(start_watcher()) }
+    publish(700, "A1 closed empty 0")
+    second = start_watcher()
+    for stamp in ["b11", "b12", "b13"] { expect news_of(stamp, unchanged).is_empty() }
+    expect news_of("b14", "A1 open empty 6").is_empty()
+    expect news_of("b15", "A1 open empty 6") == [back_to("b"), "A1 inferred door opened"]
+    stop(second)
+  })
+}
+
+test "a kill that forgot nothing doesn't keep a quiet boot from coming back" with scenarios {
+  on_machine(() => {
+    watcher = restart(start_on_b10())
+    publish(700, "A1 closed empty 0")
+    expect news_of("b11", unchanged).is_empty()
+    expect news_of("b12", unchanged) == [back_to("b")]
+    stop(watcher)
+  })
+}
+
+test "a run of versions that change nothing doesn't swell the history" with scenarios {
+  on_machine(() => {
+    watcher = start_on_quiet_b12()
+    history = read_file("history")
+    for version in 13..40 { publish(version, unchanged, boot: "b") }
+    expect read_file("history") == history
+    stop(watcher)
+  })
+}
+
 test "what's listed follows the file when a boot comes back" with scenarios {
   on_machine(() => {
     watcher = start_on_b10()
@@ -779,13 +835,15 @@ type Source = first | second | third
 
 type Mistake =
   | run(Source, Action, Action)  // It writes two versions, and each reaches the file.
+  | run_idle(Source)
   | stray(Source, Action)
   | unread(Source, Action)  // It writes a version that doesn't reach the file.
   | copies(Source, u8)      // Two of its old versions turn up, in rising order.
   | tear
   | linger
   | set_clock(ClockStep)
-  | stop_or_start
+  | stop_or_start(is_killed: Bool)
+  | restart(is_killed: Bool)
 
 type Mistakes = List<Mistake> where it.size <= 24
 
@@ -801,6 +859,7 @@ type MixUp {
 fn MixUp.make(edit self, mistake: Mistake) {
   match mistake {
     :run(source, one, other) => for action in [one, other] { @make(:stray(source, action)) }
+    :run_idle(source) => for _ in 0..3 { @make(:stray(source, :idle)) }
     :stray(source, action) => {
       @make(:unread(source, action))
       @put(@models[Int(source)].latest())
@@ -808,7 +867,7 @@ fn MixUp.make(edit self, mistake: Mistake) {
     :unread(source, action) => @models[Int(source)].act(action, machine_time())
     :copies(source, pick) => {
       versions = copy @models[Int(source)].versions
-      for version in versions[pick % versions.size..].first_items(2) { @put(version) }
+      for version in versions.last_items(pick % versions.size + 1).first_items(2) { @put(version) }
     }
     :tear => {
       write_file("status", "begin 8 boot 0\nleft open occupied 9\nend 7 boot 0\n")
@@ -821,10 +880,10 @@ fn MixUp.make(edit self, mistake: Mistake) {
       @ledger.set_clock(Duration.from_seconds(seconds))
       @pass_tick()
     }
-    :stop_or_start => {
+    :restart(is_killed) => for _ in 0..2 { @make(:stop_or_start(is_killed)) }
+    :stop_or_start(is_killed) => {
       if @watcher.take() is some(watcher) {
-        stop(watcher)
-        @ledger.note_stop()
+        @end(watcher, is_killed)
       } else {
         (@watcher, @lines_checked) = (start_command("watch status history --left-open 5s"), 0)
       }
@@ -832,6 +891,14 @@ fn MixUp.make(edit self, mistake: Mistake) {
       @pass_tick()
     }
   }
+}
+
+fn MixUp.end(edit self, watcher: HostProcess, is_killed: Bool) {
+  @ledger.note_stop()
+  if not is_killed { return stop(watcher) }
+  watcher.signal(:kill)
+  expect watcher.wait_for_exit(1s) is not none
+  if saved_updates().last() is some(update) { @ledger.note_kill(update.mark.stamp.version) }
 }
 
 fn MixUp.put(edit self, version: Version) {
@@ -858,7 +925,7 @@ test "each boot's openings and doors are logged once, in whatever order its file
 ) with scenarios {
   on_machine(() => {
     var mix_up = MixUp { models: [0, 100, 200].map(boot => Model.new(machine_time(), boot)) }
-    mix_up.make(:stop_or_start)
+    mix_up.make(:stop_or_start(false))
     for source in Source.all { mix_up.make(:stray(source, :move_door(:left))) }
     for mistake in mistakes { mix_up.make(mistake) }
   })

@@ -84,6 +84,10 @@ pub fn Version.step_of(self, name: Name) -> Step? {
   if deed.name == name { deed.step } else { none }
 }
 
+pub fn Version.reads_like(self, other: Version) -> Bool {
+  Version { ..self, number: other.number }.file() == other.file()
+}
+
 pub fn Version.file(self) -> Text {
   var file = "begin {@number} boot {@boot}\n"
   for name in Name.all {
