@@ -26,6 +26,12 @@ against a real controller.
 - **Should watching go on while nobody reads the output?** It waits, so doors go unreported meanwhile,
   and steps are inferred later. The other choice is to drop printed lines.
 
+- **Should every version be saved, even one that changes nothing?** Only the first and the last of a
+  run of those are, or a controller that keeps writing them would swell the history. So a killed
+  watcher can't tell which of them it used. To keep rule 7, versions with those same readings then
+  don't bring that boot back, even if they're new: it takes two that differ from them. No opening is
+  lost by that. Saving every version would end the delay, for about 150 bytes and a sync each.
+
 ## Rules that must always hold
 1. For each boot, the openings that are logged for a compartment equal its counter's increase
    exactly, including wraparound, however often that boot is left and comes back.

@@ -10,7 +10,13 @@ import ./events {
 import ./snapshot { Reading, Snapshot, Stamp }
 
 // The latest snapshot that was used, and the id of the boot that was left last.
-pub data Mark { stamp: Stamp, written_at: Moment, previous_boot: Text? = none }
+pub data Mark {
+  stamp: Stamp,
+  written_at: Moment,
+  previous_boot: Text? = none,
+  // Later versions with the same readings may have been used too, and never saved.
+  may_be_behind: Bool = false,
+}
 
 // What's remembered about one compartment.
 pub data Track {
@@ -118,10 +124,16 @@ fn Boot.apply(edit self, update: Update) {
 
 // What to go on from if this boot comes back. An opening that its reset reported stays reported.
 fn Boot.left_by(self, update: Update) -> Boot {
-  claim result.mark == @mark and result.remembers(self, update)
+  claim result.mark?.stamp == @mark?.stamp and result.remembers(self, update)
 
   var kept = self
-  if update.reset is none { return kept }
+  reset = update.reset else return kept
+
+  // Older watchers didn't save a boot's last mark, but its date is in the reset's range.
+  if edit kept.mark is some(mark) and reset.from > mark.written_at {
+    (mark.written_at, mark.may_be_behind) = (reset.from, true)
+  }
+
   for name, change in update.changes {
     is_reported = change.events.any(event => event.what is :maybe_left_open)
     if is_reported and edit kept.tracks.get(name) is some(track) { track.timer = none }
@@ -169,6 +181,11 @@ pub fn Cabinet.advance(edit self, look: Look, max_open: Duration) -> Update {
   }
 
   claim if succeeds { @current.mark == result.mark and result.mark.stamp == stamp }
+
+  // What a killed watcher may have forgotten is kept in mind until the readings change.
+  claim if succeeds {
+    result.mark.may_be_behind == (old self).looks_unsaved(look.snapshot)
+  }
 
   // A version keeps the date that it had when it was first read.
   claim if succeeds {
@@ -335,7 +352,14 @@ fn Cabinet.refusal(self, snapshot: Snapshot) -> Refusal? {
 fn Cabinet.may_bring_back(self, snapshot: Snapshot) -> Bool {
   boot = @earlier_boots.get(snapshot.stamp.boot) else return false
   last_used = boot.mark else return true
-  snapshot.stamp.version > last_used.stamp.version
+  snapshot.stamp.version > last_used.stamp.version and not boot.may_have_forgotten(snapshot)
+}
+
+fn Boot.may_have_forgotten(self, snapshot: Snapshot) -> Bool {
+  @mark is some(mark)
+    and mark.may_be_behind
+    and mark.stamp.boot == snapshot.stamp.boot
+    and @agrees_with(snapshot)
 }
 
 fn Boot.agrees_with(self, snapshot: Snapshot) -> Bool {
@@ -352,13 +376,13 @@ fn Boot.agrees_with(self, snapshot: Snapshot) -> Bool {
 fn Cabinet.update_for(self, look: Look, max_open: Duration) -> Update {
   proved require @refusal(look.snapshot) is none and max_open > 0s
 
-  claim result.mark == @current.latest_or_first(look).next(look)
+  claim result.mark == @current.next_mark(look)
   claim @logs_change_of_boot(look, result)
   claim every name: Text { @records(name, look, max_open, result) }
 
   snapshot = look.snapshot
   basis = @earlier_boots.get(snapshot.stamp.boot) else @current
-  var update = Update { mark: @current.latest_or_first(look).next(look) }
+  var update = Update { mark: @current.next_mark(look) }
   if @earlier_boots.has(snapshot.stamp.boot) {
     update.comeback = basis.span_to(look)
   } else if basis.gap_to(snapshot.stamp) is :reset {
@@ -418,22 +442,25 @@ fn Boot.listing(self, name: Str, reading: Reading?, look: Look) -> List<Event> {
   [Event { what, evidence: :seen, span: @span_to(look) }]
 }
 
-fn Boot.latest_or_first(self, look: Look) -> Mark {
-  @mark else Mark { stamp: look.snapshot.stamp, written_at: look.written_at }
-}
-
 fn Boot.last_written_at(self, look: Look) -> Moment { @mark?.written_at else look.written_at }
 
 fn Boot.span_to(self, look: Look) -> Span { Span.between(@last_written_at(look), look.read.to) }
 
-fn Mark.next(self, look: Look) -> Mark {
+fn Boot.next_mark(self, look: Look) -> Mark {
+  stamp = look.snapshot.stamp
+  latest = @mark else return Mark { stamp, written_at: look.written_at }
+
   // A version is as old as when it was first read, however long the file then keeps it. So if the
   // controller hangs, the next range covers all of that time.
-  stamp = look.snapshot.stamp
-  if stamp == @stamp { return self }
+  if stamp == latest.stamp { return latest }
 
-  previous_boot = if stamp.boot == @stamp.boot { @previous_boot } else { some(@stamp.boot) }
-  Mark { stamp, written_at: look.written_at, previous_boot }
+  left = latest.stamp.boot
+  Mark {
+    stamp,
+    written_at: look.written_at,
+    previous_boot: if stamp.boot == left { latest.previous_boot } else { some(left) },
+    may_be_behind: @may_have_forgotten(look.snapshot),
+  }
 }
 
 fn Boot.gap_to(self, later: Stamp) -> Gap {

@@ -10,9 +10,18 @@ spec fn Cabinet.has_reached(self, stamp: Stamp) -> Bool {
   @known_of(stamp.boot)?.mark is some(latest) and stamp.version <= latest.stamp.version
 }
 
-// Says that it's from an earlier boot, and is newer than all that was used of that.
+// Says that it can't be told from a version that was used and never saved.
+spec fn Cabinet.looks_unsaved(self, snapshot: Snapshot) -> Bool {
+  boot = @known_of(snapshot.stamp.boot) else return false
+  boot.mark?.may_be_behind == true
+    and every name: Text { boot.listed_reading(name) == snapshot.readings.get(name) }
+}
+
+// Says that it's from an earlier boot, and can't be a version that was used.
 spec fn Cabinet.is_unused(self, snapshot: Snapshot) -> Bool {
-  @earlier_boots.has(snapshot.stamp.boot) and not @has_reached(snapshot.stamp)
+  @earlier_boots.has(snapshot.stamp.boot)
+    and not @has_reached(snapshot.stamp)
+    and not @looks_unsaved(snapshot)
 }
 
 // Says that a new boot is logged as a reset, from the last version before it, and an earlier one as
@@ -226,6 +235,7 @@ spec fn counts_from(known: Track?, reading: Reading, is_reset: Bool) -> Bool {
 // door has been open for as long as it had, and that no range will start later, by either clock.
 spec fn Boot.follows_clock(self, was: Boot, step: Duration) -> Bool {
   @mark?.stamp == was.mark?.stamp
+    and @mark?.may_be_behind == was.mark?.may_be_behind
     and @mark?.written_at == earlier_reading(was.mark?.written_at, step)
     and every name: Text {
       is_carried_over(was.tracks.get(name), step, @tracks.get(name))

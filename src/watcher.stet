@@ -2,7 +2,7 @@
 import io
 import tasks
 import zone { Zone }
-import ./cabinet { Cabinet, Refusal, Update }
+import ./cabinet { Cabinet, Mark, Refusal, Update }
 import ./history { Entry, Notice }
 import ./outage { Outage }
 import ./report
@@ -20,6 +20,7 @@ type Watcher {
   options: Options,
   cabinet: Cabinet,
   writer: history.Writer,
+  saved_mark: Mark?,  // the history's latest
   clock: WallClock,
   outage: Outage = :no_outage,
 }
@@ -47,17 +48,28 @@ fn Watcher.start(history_path: Path, options: Options) -> Watcher {
     :notice(_, _) => {}
   })
 
-  var watcher = Watcher { options, cabinet, writer, clock: WallClock.new() }
+  saved_mark = cabinet.current.mark
+  var watcher = Watcher { options, cabinet, writer, saved_mark, clock: WallClock.new() }
   watcher.announce(:started)
   watcher
 }
 
 fn Watcher.stop(edit self, status: Path) {
   @check(status)
-
-  // Versions that changed nothing weren't saved. The last of them narrows the next run's ranges.
-  if @cabinet.current.mark is some(mark) { @record(:update(Update { mark })) }
+  @save_last_mark(@cabinet.current.mark)
   @announce(:stopped)
+}
+
+// Most versions that change nothing aren't saved. The last of them, of a run or of a boot, narrows
+// the next range, and says which copies are old.
+fn Watcher.save_last_mark(edit self, last: Mark?) {
+  if last is some(mark) and last != @saved_mark { @record(:update(Update { mark })) }
+}
+
+// The first of them says that more may follow, in case the watcher is killed.
+fn Watcher.save_first_mark(edit self, mark: Mark) {
+  if @saved_mark is some(saved) and (saved.may_be_behind or saved.stamp == mark.stamp) { return }
+  @record(:update(Update { mark: Mark { ..mark, may_be_behind: true } }))
 }
 
 fn Watcher.time_to_next_read(self, is_woken_by_writes: Bool) -> Duration {
@@ -83,6 +95,7 @@ fn Watcher.check(edit self, status: Path) {
   }
 
   @follow_clock()
+  previous = @cabinet.current.mark
   update = @cabinet.advance(status_file.look(status), @options.max_open) catch e {
     reason = match e {
       io.Error(problem) => "{problem.reason}"
@@ -96,7 +109,8 @@ fn Watcher.check(edit self, status: Path) {
   }
 
   if @outage.note_good_read() { @announce(:usable) }
-  if update.is_news() { @record(:update(update)) }
+  if previous?.stamp.boot != update.mark.stamp.boot { @save_last_mark(previous) }
+  if update.is_news() { @record(:update(update)) } else { @save_first_mark(update.mark) }
 }
 
 fn Watcher.follow_clock(edit self) {
@@ -119,5 +133,6 @@ fn Watcher.record(edit self, entry: Entry) {
   claim before Console.print(_) { history.Writer.add returned _ }
 
   @writer.add(entry)
+  if entry is :update(update) { @saved_mark = update.mark }
   for row in report.rows(entry) { Console.print(row.line(@options.local)) }
 }
