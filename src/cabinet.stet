@@ -102,9 +102,7 @@ pub fn Cabinet.apply(edit self, update: Update) {
   }
 
   if update.clock_step is some(step) {
-    for _, edit boot in @earlier_boots {
-      if boot.update_for_clock(step) is some(moved) { boot.apply(moved) }
-    }
+    for _, edit boot in @earlier_boots { boot.follow_clock(step) }
   }
 
   @current.apply(update)
@@ -134,7 +132,18 @@ fn Boot.left_by(self, update: Update) -> Boot {
     (mark.written_at, mark.may_be_behind) = (reset.from, true)
   }
 
+  spec start = kept
   for name, change in update.changes {
+    invariant kept.mark == start.mark
+    invariant every other: Text {
+      kept.tracks.get(other)
+        == if _rest.has(other) {
+          @tracks.get(other)
+        } else {
+          update.track_left(other, @tracks.get(other))
+        }
+    }
+
     is_reported = change.events.any(event => event.what is :maybe_left_open)
     if is_reported and edit kept.tracks.get(name) is some(track) { track.timer = none }
   }
@@ -147,7 +156,7 @@ pub fn Cabinet.advance(edit self, look: Look, max_open: Duration) -> Update {
   require max_open > 0s
 
   spec stamp = look.snapshot.stamp
-  spec basis = (old self).known_of(stamp.boot) else old @current
+  spec basis = (old self).basis_for(stamp)
 
   // A refusal changes nothing that's known, and a newer version is only refused if its boot was
   // left.
@@ -278,6 +287,12 @@ pub fn Cabinet.follow_clock(edit self, step: Duration) -> Update? {
   update
 }
 
+fn Boot.follow_clock(edit self, step: Duration) {
+  claim @follows_clock(old self, step)
+
+  if @update_for_clock(step) is some(update) { @apply(update) }
+}
+
 fn Boot.update_for_clock(self, step: Duration) -> Update? {
   // Waking from a suspend looks like a step forward, so that mustn't narrow a range.
   step_back = min(step, 0s)
@@ -378,9 +393,13 @@ fn Cabinet.update_for(self, look: Look, max_open: Duration) -> Update {
 
   claim result.mark == @current.next_mark(look)
   claim @logs_change_of_boot(look, result)
-  claim every name: Text { @records(name, look, max_open, result) }
+  claim every name: Text {
+    @basis_for(look.snapshot.stamp).records(name, look, max_open, result)
+  }
 
   snapshot = look.snapshot
+
+  // A compartment's story goes on from here, but its listing follows the file, whichever the boot.
   basis = @earlier_boots.get(snapshot.stamp.boot) else @current
   var update = Update { mark: @current.next_mark(look) }
   if @earlier_boots.has(snapshot.stamp.boot) {
@@ -389,15 +408,36 @@ fn Cabinet.update_for(self, look: Look, max_open: Duration) -> Update {
     update.reset = basis.span_to(look)
   }
 
-  for name, _ in snapshot.readings {
-    if @change_for(name, basis, look, max_open) is some(change) { update.changes[name] = change }
+  spec start = update
+  for name, reading in snapshot.readings {
+    invariant identical(update, Update { ..start, changes: update.changes })
+    invariant every other: Text {
+      if snapshot.readings.has(other) and not _rest.has(other) {
+        basis.records(other, look, max_open, update)
+      } else {
+        not update.changes.has(other)
+      }
+    }
+
+    change = basis.change_for(name, reading, @current.listing(name, reading, look), look, max_open)
+    if take change is some(news) { update.changes[name] = news }
   }
 
   var missing = Set<Text>()
   @current.add_missing(snapshot, edit missing)
   if update.comeback is not none { basis.add_missing(snapshot, edit missing) }
   for name in missing {
-    if @change_for(name, basis, look, max_open) is some(change) { update.changes[name] = change }
+    invariant identical(update, Update { ..start, changes: update.changes })
+    invariant every other: Text {
+      if snapshot.readings.has(other) or (missing.has(other) and not _rest.has(other)) {
+        basis.records(other, look, max_open, update)
+      } else {
+        not update.changes.has(other)
+      }
+    }
+
+    change = basis.change_for(name, none, @current.listing(name, none, look), look, max_open)
+    if take change is some(news) { update.changes[name] = news }
   }
 
   update
@@ -405,32 +445,60 @@ fn Cabinet.update_for(self, look: Look, max_open: Duration) -> Update {
 
 // Adds the compartments that are known, but that the snapshot doesn't list.
 fn Boot.add_missing(self, snapshot: Snapshot, edit names: Set<Text>) {
+  claim every name: Text {
+    names.has(name)
+      == ((old names).has(name) or (@tracks.has(name) and not snapshot.readings.has(name)))
+  }
+
   for name, _ in @tracks {
     if not snapshot.readings.has(name) { names.add(name) }
   }
 }
 
-// A compartment's story goes on from `basis`, but its listing follows the file, whichever boot that
-// was from.
-fn Cabinet.change_for(self, name: Str, basis: Boot, look: Look, max_open: Duration) -> Change? {
-  known = basis.tracks.get(name)
-  reading = look.snapshot.readings.get(name)
-  gap = basis.gap_to(look.snapshot.stamp)
-  var now = known, events = List<Event>()
-  if known is some(track) { events = track.own_up(reading, gap, look, max_open) }
+// Returns none if there's nothing to log or to remember.
+fn Boot.change_for(
+  self,
+  name: Str,
+  reading: Reading?,
+  listing: [Event],
+  look: Look,
+  max_open: Duration,
+) -> Change? {
+  proved require reading == look.snapshot.readings.get(name) and max_open > 0s
+  proved require every event in listing { event.what is :listed(_) | :unlisted }
+  proved require @may_go_on_to(name, look.snapshot)
+
+  claim match result {
+    some(change) =>
+      @accounts_for(name, look, max_open, change.events, change.track else @tracks.get(name))
+    none => @accounts_for(name, look, max_open, [], @tracks.get(name))
+  }
+
+  known = @tracks.get(name)
+  gap = @gap_to(look.snapshot.stamp)
+  doubts = if known is some(track) {
+    track.own_up(reading, gap, look, max_open)
+  } else {
+    List<Event>()
+  }
+
+  var now = known, steps = List<Event>(), reports = List<Event>()
   if reading is some(listed) {
-    (next, steps) = follow(known, listed, gap, basis.span_to(look), read_at: look.read.to)
-    now = next
-    events += steps
+    (now, steps) = follow(known, listed, gap, @span_to(look), read_at: look.read.to)
+    prove @keeps_rules(name, look, steps, now)
+    if edit now is some(track) { reports = track.time_door(look.read, max_open) }
   } else if known is some(track) {
-    now = follow_absent(track, gap, basis.last_written_at(look))
+    now = follow_absent(track, gap, @last_written_at(look))
   }
 
-  events += @current.listing(name, reading, look)
-  if reading is not none and edit now is some(track) {
-    events += track.time_door(look.read, max_open)
-  }
-
+  prove @keeps_rules(name, look, steps, now)
+  prove @times_door(name, look, max_open, reports, now?.timer)
+  prove @owns_up(name, look, max_open, doubts)
+  proof kinds_stay_apart(doubts, steps, listing, reports)
+  events = doubts + steps + listing + reports
+  prove @keeps_rules(name, look, events, now)
+  prove @times_door(name, look, max_open, left_open_reports(events), now?.timer)
+  prove @owns_up(name, look, max_open, events)
   if now == known and events.is_empty() { none } else { Change { track: now, events } }
 }
 
@@ -477,6 +545,7 @@ fn follow(
   read_at: Moment,
 ) -> (Track, List<Event>) {
   claim is_counted(known, reading, gap is :reset, openings(result.1), result.0)
+  claim every event in result.1 { event.is_activity() }
 
   // A door that's newly open is timed from the end of the read, the latest that it can have opened.
   started = DoorTimer { since: read_at, evidence: :seen }

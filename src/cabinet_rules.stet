@@ -5,6 +5,19 @@ spec fn Cabinet.known_of(self, id: Str) -> Boot? {
   if @current.mark?.stamp.boot == id { @current } else { @earlier_boots.get(id) }
 }
 
+// What a version is compared with: its own boot, or the current one if it's from a new boot.
+spec fn Cabinet.basis_for(self, stamp: Stamp) -> Boot {
+  @earlier_boots.get(stamp.boot) else @current
+}
+
+// Says that it's neither an old copy, nor the latest version with another reading.
+spec fn Boot.may_go_on_to(self, name: Str, snapshot: Snapshot) -> Bool {
+  latest = @mark else return true
+  latest.stamp.boot != snapshot.stamp.boot
+    or latest.stamp.version < snapshot.stamp.version
+    or (latest.stamp == snapshot.stamp and @listed_reading(name) == snapshot.readings.get(name))
+}
+
 // Says that this version, or a later one of its boot, has been used.
 spec fn Cabinet.has_reached(self, stamp: Stamp) -> Bool {
   @known_of(stamp.boot)?.mark is some(latest) and stamp.version <= latest.stamp.version
@@ -40,16 +53,18 @@ spec fn Cabinet.logs_change_of_boot(self, look: Look, update: Update) -> Bool {
   }
 }
 
-// Says that it has all of the tracks that `was` had when `update` left it, but no longer times the
-// openings that were reported then.
+// Says that it has all of the tracks that `was` had when `update` left it.
 spec fn Boot.remembers(self, was: Boot, update: Update) -> Bool {
   every name: Text {
-    is_reported = update.reset is not none and not maybe_reports(update.events_of(name)).is_empty()
-    @tracks.get(name) == match was.tracks.get(name) {
-      some(track) if is_reported => some(Track { ..track, timer: none })
-      else => was.tracks.get(name)
-    }
+    @tracks.get(name) == update.track_left(name, was.tracks.get(name))
   }
+}
+
+// A track of the boot that this leaves. It's no longer timed if the reset reported its opening.
+spec fn Update.track_left(self, name: Str, was: Track?) -> Track? {
+  track = try was
+  is_reported = @reset is not none and not maybe_reports(@events_of(name)).is_empty()
+  if is_reported { Track { ..track, timer: none } } else { track }
 }
 
 // Says that the next version is this one, so that none was missed.
@@ -198,10 +213,9 @@ spec fn Boot.accounts_for(
     and @owns_up(name, look, max_open, events)
 }
 
-spec fn Cabinet.records(self, name: Str, look: Look, max_open: Duration, update: Update) -> Bool {
-  basis = @known_of(look.snapshot.stamp.boot) else @current
-  now = update.track_after(name, basis.tracks.get(name))
-  basis.accounts_for(name, look, max_open, update.events_of(name), now)
+spec fn Boot.records(self, name: Str, look: Look, max_open: Duration, update: Update) -> Bool {
+  now = update.track_after(name, @tracks.get(name))
+  @accounts_for(name, look, max_open, update.events_of(name), now)
 }
 
 // Says that the logged openings are the counter's increase since it was last read, and that the
@@ -261,4 +275,18 @@ spec fn Track.missed_reset(self) -> Bool { @absence is some(absence) and absence
 
 spec fn Update.track_after(self, name: Str, was: Track?) -> Track? {
   @changes.get(name)?.track else was
+}
+
+// A compartment's events are joined from four kinds, and each rule looks at one of them.
+proof fn kinds_stay_apart(doubts: [Event], steps: [Event], listing: [Event], reports: [Event]) {
+  require every event in doubts { event.what is :maybe_left_open }
+  require every event in steps { event.is_activity() }
+  require every event in listing { event.what is :listed(_) | :unlisted }
+  require every event in reports { event.what is :left_open }
+
+  spec events = doubts + steps + listing + reports
+  claim maybe_reports(events) == doubts and maybe_reports(doubts) == doubts
+  claim activity(events) == steps and activity(steps) == steps
+  claim openings(events) == openings(steps)
+  claim left_open_reports(events) == reports
 }
