@@ -21,7 +21,7 @@ pub data Mark {
 // What's remembered about one compartment.
 pub data Track {
   reading: Reading,
-  // It's none if the door is closed, or has been reported as left open.
+  // It's none if the door is closed or has been reported, and void if `absence` spans a reset.
   timer: DoorTimer? = none,
   absence: Absence? = none,
 }
@@ -56,8 +56,7 @@ pub type Cabinet {
   pub readonly current: Boot = Boot {},
   // One stray file looks like a reset, so a boot that was left may still be the live one.
   earlier_boots: Map<Text, Boot> = Map(),
-  // The last snapshot that was read, if it was an unused version of an earlier boot. It isn't
-  // saved.
+  // The last version read, if it was an unused one of an earlier boot. It's never saved.
   contender: Stamp? = none,
 }
   claim if @current.mark is some(latest) { not @earlier_boots.has(latest.stamp.boot) }
@@ -158,8 +157,7 @@ pub fn Cabinet.advance(edit self, look: Look, max_open: Duration) -> Update {
   spec stamp = look.snapshot.stamp
   spec basis = (old self).basis_for(stamp)
 
-  // A refusal changes nothing that's known, and a newer version is only refused if its boot was
-  // left.
+  // A refusal changes nothing that's known. A newer version is only refused if its boot was left.
   claim if fails {
     identical(self, Cabinet { ..old self, contender: @contender })
       and (@has_reached(stamp) or @earlier_boots.has(stamp.boot))
@@ -227,7 +225,7 @@ pub fn Cabinet.advance(edit self, look: Look, max_open: Duration) -> Update {
     }
   }
 
-  // An update that isn't saved had no events, and changed only the mark.
+  // An update that isn't news had no events, and changed only the mark.
   claim if succeeds and not result.is_news() {
     result.reset is none
       and result.comeback is none
@@ -347,8 +345,7 @@ fn Track.time_left(self, now: Moment, max_open: Duration) -> Duration? {
 }
 
 // An old copy of the file would make the counters seem to go almost all the way round. One that was
-// never read looks like a new version, so it takes two in a row to show that an earlier boot is
-// live.
+// never read looks new, so it takes two versions in a row to show that an earlier boot is live.
 fn Cabinet.refusal(self, snapshot: Snapshot) -> Refusal? {
   latest = try @current.mark?.stamp
   stamp = snapshot.stamp
@@ -455,7 +452,7 @@ fn Boot.add_missing(self, snapshot: Snapshot, edit names: Set<Text>) {
   }
 }
 
-// Returns none if there's nothing to log or to remember.
+// Moves a compartment on, with `listing` among its events. Returns none if nothing is new.
 fn Boot.change_for(
   self,
   name: Str,

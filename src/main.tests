@@ -715,7 +715,7 @@ fn Day.make(edit self, move: Move) {
       if @is_spoiled { @spoil(spoiler) } else { @act(:idle) }
     }
     :set_clock(seconds, action) => {
-      // A watcher can't tell that the clock was set before it started (NOTES.md).
+      // A watcher can't tell that the clock was set before it started (README.md).
       if @watcher is not none { @set_clock(Duration.from_seconds(seconds)) }
       @act(action)
     }

@@ -2,8 +2,8 @@
 # Tests the built program, $PROGRAM, with real files, inotify and signals. It runs in an empty folder.
 set -eu
 
-# snapshot VERSION LINE
-snapshot() { printf 'begin %s boot a\n%s\nend %s boot a\n' "$1" "$2" "$1"; }
+# snapshot VERSION LINE [BOOT]
+snapshot() { printf 'begin %s boot %s\n%s\nend %s boot %s\n' "$1" "${3:-a}" "$2" "$1" "${3:-a}"; }
 
 # wait_for COUNT TEXT: waits up to ten seconds for the watcher to have printed TEXT so many times.
 wait_for() {
@@ -59,3 +59,27 @@ kill -TERM $watcher
 for _ in $(seq 300); do if kill -0 $watcher 2> /dev/null; then sleep 0.05; fi; done
 if kill -0 $watcher 2> /dev/null; then echo "the watcher ignored SIGTERM"; exit 1; fi
 "$PROGRAM" show history | grep -c '  C[0-9]* .*listed as' | grep -qx 5000
+
+# A large cabinet comes back after a stray file, and its doors may have been left open meanwhile.
+large() { snapshot "$1" "$(seq -f "$2" 10000)" "$3" > next && mv next status; }
+large 10 'C%g open empty 5' b
+"$PROGRAM" watch status large --left-open 1h > printed &
+watcher=$!
+wait_for 10000 'listed as open'
+large 700 'Z%g closed empty 40' a
+wait_for 10000 'listed as closed'
+kill -KILL $watcher
+wait $watcher || true
+
+sleep 1.1
+large 11 'C%g closed empty 5' b
+"$PROGRAM" watch status large --left-open 1s > printed &
+watcher=$!
+wait_for 1 'status file unusable'
+large 12 'C%g closed empty 5' b
+wait_for 10000 'Z[0-9]* .*no longer listed'
+wait_for 1 'inferred  *back to boot b'
+wait_for 10000 'inferred  *door may have been left open'
+wait_for 10000 'inferred  *door closed'
+kill -TERM $watcher
+wait $watcher
