@@ -1,36 +1,13 @@
 # Notes
 
 ## Open questions
-SPEC.md doesn't give the status file's format, so README.md defines one. These guesses need checking
-against a real controller.
-
-- **How does a controller show a reset?** Counters alone can't tell one from a wraparound. So the file
-  carries a boot id beside each version number, and a new id means a reset. A controller that used
-  an id again would have its files refused as old.
-- **Can a version number wrap?** It's taken not to. If one did, the file would be refused as old until
-  the next reset.
-- **How wide is a counter, and what does a reset do to it?** It has 16 bits, and a reset sets it to 0.
-  If counters in fact survive a reset, each reset would log false openings. If one can slip back by 1,
-  that's logged as 65,535 openings.
-- **What is the legal order of operations?** A door opens, which adds one to its counter, a parcel may
-  go in or come out, and the door closes. Between two reads, each spell of an open door is taken to
-  change the contents at most once. A parcel that's swapped for another in one opening leaves no trace.
-- **Does the file keep up with the doors?** Time ranges assume that each version reaches it promptly,
-  and that its modification time comes from a clock that agrees with the watcher's. A controller that's
-  hung or off looks like a quiet one, so a door that its last version shows open is logged as `seen`
-  left open, even if it was closed. A version written every few seconds would let the watcher tell.
-- **Is the clock right when a watcher starts?** One that was set since the last watcher's last read
-  can't be told from time passing. If it was set forward, a door that's still open may be reported too
-  soon. If it was set back, the next ranges may miss the true times, or have their ends swapped.
-- **When is a door "left open"?** After two minutes, unless `--left-open` says otherwise.
-- **Should watching go on while nobody reads the output?** It waits, so doors go unreported meanwhile,
-  and steps are inferred later. The other choice is to drop printed lines.
-
 - **Should every version be saved, even one that changes nothing?** Only the first and the last of a
   run of those are, or a controller that keeps writing them would swell the history. So a killed
   watcher can't tell which of them it used. To keep rule 7, versions with those same readings then
   don't bring that boot back, even if they're new: it takes two that differ from them. No opening is
-  lost by that. Saving every version would end the delay, for about 150 bytes and a sync each.
+  lost by that. One gap remains: if an unread old copy with other readings is taken for the live file
+  after the kill, the forgotten versions can pass for new. Saving every version would end both the
+  delay and the gap, for about 180 bytes and a sync each.
 
 ## Rules that must always hold
 1. For each boot, the openings that are logged for a compartment equal its counter's increase
@@ -52,14 +29,12 @@ against a real controller.
   that spans a step back is given by the clock as it's now set. Earlier events keep their times. Steps
   of up to 0.1 seconds are ignored until they add up, and time in a suspend doesn't count for a door.
 - A compartment's first reading is only a starting point, and its earlier openings aren't logged.
-- A door is timed from the first read that shows it open, and afresh after a reset, when it may be a
-  new opening and so is reported again. That it was left open is `seen` if no version was missed in
-  that time.
+- A door that's open after a reset may be in a new opening, and so is reported again. That a door was
+  left open is `seen` if no version was missed while it was timed.
 - A reset ends a door's timing even if that version doesn't list the compartment. So that version's
   date decides whether it "may have been left open", and the one that lists it again adds no report.
 - A change behind a door that wasn't opened is logged as "no legal explanation", and not as a deposit
   or a pickup. Counting goes on from the new reading.
-- A counter that drops without a reset has wrapped, however many openings that makes.
 - A reset is logged for the cabinet, and for each compartment that has changed or been opened since.
 - A compartment that the file stops listing is logged as that, and is counted from its last reading
   when it's back.
@@ -69,7 +44,8 @@ against a real controller.
 - Any other well-formed version that's read between an earlier boot's two, even a refused one, means
   that they aren't in a row. A missing or malformed file doesn't, and nor does a repeat of the first.
 - When a boot comes back, a compartment that was only listed while it was away starts afresh, at its
-  next reading. "Listed" and "no longer listed" are dated from the version before, whichever its boot.
+  next reading. It gets a "listed" line only if the version before didn't list it. That line and "no
+  longer listed" are dated from the version before, whichever its boot.
 - A boot's coming back isn't a reset, so it reports no door of the boot that's left. Those doors are
   timed on if their own boot comes back.
 - Refused reads are logged only if they go on for 5 seconds. Then the reason is logged once, and so
@@ -79,8 +55,7 @@ against a real controller.
 - Damage at the end of the history is taken for a crash, unless another entry begins in it or after
   it: `show` skips it, and `watch` removes it and says so. Other damage stops both, and the file is
   left as it is. So does garbage in place of the header, even from a power cut as that was written.
-- `watch` waits while nobody reads its output, so redirect that if it isn't wanted, and stops if that's
-  closed. It also waits, and logs nothing, while the status file's mount hangs. If it's still held up
-  5 seconds after a signal to stop, the signal kills it.
+- `watch` stops if its output is closed. If it's still held up 5 seconds after a signal to stop, the
+  signal kills it.
 - `--since` and `--until` keep each event whose range touches the period. `--compartment` also keeps
   the lines about the whole cabinet.

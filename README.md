@@ -68,25 +68,57 @@ of openings, which wraps from 65535 to 0 and is 0 after a reset. Every line ends
 
 The history is in JSON Lines, with a checksum on each entry. It's also the watcher's only saved
 state, so don't edit or rotate it. It grows by about 500 bytes for each version that changes
-something, and a watcher takes under 3 seconds and 3 MB to start on a million of those.
+something, and by about 180 for a run of versions that don't. A watcher takes under 3 seconds and 3 MB
+to start on a million entries. Each earlier boot adds about 110 bytes of memory for each compartment.
+
+## Limits
+- Two unread old copies in rising order look like a live boot. They bring their boot back, until the
+  live one comes back in turn.
+- If a watcher is killed during versions that change nothing, and that boot is left before anything
+  changes, only versions with other readings bring it back (see NOTES.md).
+- Only a new boot id shows a reset, so a controller mustn't use an id again. Version numbers mustn't
+  wrap, or the file is refused as old until the next reset.
+- A counter that drops has wrapped, so one that slips back by 1 logs 65,535 openings. One that
+  survived a reset would log false openings.
+- Between two reads, each opening is taken to change the contents at most once. A parcel that's
+  swapped for another in one opening leaves no trace.
+- `seen` means that the file said so, even if the controller has hung. So a door that its last version
+  shows open is `seen` left open. Ranges assume that each version reaches the file promptly, and that
+  its date comes from a clock that agrees with the watcher's.
+- A door is timed from the first read that shows it open, and afresh after a reset. An opening that
+  was never read as open gets no report, and one that stands through frequent resets may get none.
+- A clock that's set between two runs isn't noticed. A door may then be reported too soon or not at
+  all, and the next ranges may miss the true times.
+- Unread output or a hung mount pauses the watching, so redirect the output if it isn't wanted.
+- Damage at the end of the history is taken for a crash and dropped, unless another entry begins in it
+  or after it.
+- A history from before boots could come back lacks the versions that changed nothing. If it shows
+  that a boot was left during those, that boot too needs other readings to come back. It doesn't show
+  those of a killed watcher, or how the clock was set while a boot was away.
 
 ## What's proved, and what's tested
 Proved, for all inputs, of each snapshot and the events that are made from it:
 - **Openings.** Those in a compartment's new events equal its counter's increase, including
-  wraparound, even if it was unlisted for a while. After a reset they equal the new counter.
+  wraparound, even if it was unlisted for a while. After a reset they equal the new counter. A boot's
+  readings are kept while it's away, and it's counted from those when it comes back.
 - **Torn reads.** A snapshot can't be made from opening and closing version numbers or boot ids that
   disagree, and what's parsed is what three reads in a row all gave. That three are enough, and the
   parsing itself, are only tested.
-- **Old copies.** A snapshot is refused if it's older than the latest of its boot, or is from any
-  boot that the watcher saw end. So is one with the latest's own number and other readings, and no other
-  well-formed one. Refusing one changes nothing. A copy from a boot that was never read isn't
-  recognized (see NOTES.md).
+- **Old copies.** Within a run, a snapshot is refused if it's no newer than the last that was used of
+  its boot, however often that boot was left. The exception is the current version itself, which is
+  refused just if its readings have changed. No other well-formed one is refused, unless its boot was
+  left. Refusing one logs no event and changes no reading.
+- **Coming back.** An earlier boot comes back exactly at the second of two versions in a row that
+  rise, are newer than the last that was used of it, and don't repeat readings with which, the
+  history says, versions may have gone unsaved. That's recorded as a return and not as a reset, with a
+  range from that last version to the end of the read. That the history says so is only tested.
 - **Labels.** A step is `seen` exactly if it's the one step that explains a compartment's change
   between two versions that both list it, of one boot, whose numbers differ by one. Other steps, and
   all stretches and impossible readings, are `inferred`.
-- **Time ranges.** Each of those runs from the date of the last version that was read with the
-  compartment in it, to the end of the new read. A reset's begins at the last version read before it.
-  Getting those times from the file and the clock is only tested.
+- **Time ranges.** Each of those runs from the date of the last version that was used with the
+  compartment in it, to the end of the new read. A boot that comes back goes by the dates that it had
+  when it was left. A reset's range begins at the last version used before it. Getting those times
+  from the file and the clock is only tested.
 - **Nothing is made up.** Whatever legal steps really happened between two readings, with no reset
   and fewer than 65,536 openings, the events have the true number of openings, and no step that
   didn't happen. Across a reset, the only step is a deposit or pickup that the contents show. The
@@ -95,12 +127,14 @@ Proved, for all inputs, of each snapshot and the events that are made from it:
   for each, no more than N went in and out besides those that are logged. Some legal order of steps
   does hide N.
 - **Doors left open.** Each opening is timed from the first read that shows it, and afresh after a
-  reset. The first read that finds it still open `--left-open` later reports it, and no other does.
-  The report is `inferred` if a version was missed meanwhile. That the watcher reads on time is only
-  tested.
+  reset. The first read that finds it still open `--left-open` later reports it, as `inferred` if a
+  version was missed meanwhile. If a version shows first that it may be over, it "may have been left
+  open" exactly if that version is dated `--left-open` or more after the timing began. Either report
+  ends the timing, even if the boot is left and comes back, and nothing else makes one. That the
+  watcher reads on time is only tested.
 - **Setting the clock.** Following a step of the clock logs nothing, leaves the counting as it was,
-  keeps the time that each door has been open, and makes no range start later by either clock.
-  Noticing and measuring the step is only tested, and one between two runs isn't noticed.
+  keeps the time that each door has been open, and makes no range start later by either clock, in
+  earlier boots too. Noticing and measuring the step is only tested.
 
 Proved of the watcher: each update that has an event or changes a compartment is passed to the
 history, or else the watcher stops. It prints only after a write to the history and then a sync have
@@ -113,9 +147,13 @@ Only tested:
   watcher can see it. The whole program runs against a model cabinet that resets and unlists
   compartments, with drawn `--poll` and `--left-open`, restarts, power cuts, unusable spells and
   steps of the clock.
-- That old copies are still refused after a restart. A killed watcher forgets the versions that
-  changed nothing, and a copy of one of those adds no false opening.
-- The labels and ranges of the lines that aren't about steps, such as "listed", and a reset's label.
+- That old copies are still refused after a restart, and that a history that was locked out recovers.
+  A killed watcher forgets most versions that changed nothing, and a copy of one of those adds no false
+  opening and doesn't bring its boot back, apart from the gap in NOTES.md.
+- That each boot's openings, listings and door reports come out once when the files of three model
+  cabinets turn up in any order, with old copies, torn reads, kills and steps of the clock.
+- When "listed" and "no longer listed" are logged, their labels and ranges, and the labels of a reset
+  and a return.
 - That two versions are never mixed, with a writer and a reader that interleave byte by byte.
 - That an entry that a crash tore is dropped, and that earlier damage is refused.
 - That no opening is lost or logged twice, through simulated kills, power cuts and disk faults, and

@@ -59,7 +59,7 @@ spec fn Step.moves_parcel(self) -> Bool { self is :deposit | :pickup }
 
 spec fn ends_with_parcel(steps: [Step]) -> Bool { steps.last() is some(:deposit | :pickup) }
 
-// Says that the contents change at most once in each spell of an open door, as NOTES.md assumes.
+// Says that the contents change at most once in each spell of an open door, as README.md assumes.
 spec fn one_parcel_a_spell(steps: [Step]) -> Bool {
   last = steps.last() else return true
   earlier = steps[..steps.size - 1]
