@@ -1,13 +1,7 @@
 # Notes
 
 ## Open questions
-- **Should every version be saved, even one that changes nothing?** Only the first and the last of a
-  run of those are, or a controller that keeps writing them would swell the history. So a killed
-  watcher can't tell which of them it used. To keep rule 7, versions with those same readings then
-  don't bring that boot back, even if they're new: it takes two that differ from them. No opening is
-  lost by that. One gap remains: if an unread old copy with other readings is taken for the live file
-  after the kill, the forgotten versions can pass for new. Saving every version would end both the
-  delay and the gap, for about 180 bytes and a sync each.
+None.
 
 ## Rules that must always hold
 1. For each boot, the openings that are logged for a compartment equal its counter's increase
@@ -20,7 +14,12 @@
 5. Stopping or killing the watcher, or cutting its power, loses no opening and logs none twice.
 6. A door that's left open is reported. Within a boot, an opening gets one report at most, in either
    wording, even if that boot is left and comes back.
-7. No copy of a version that was already used brings a boot back or adds an opening.
+7. No copy of a version that was already used brings a boot back or adds an opening, apart from the
+   two gaps after a kill that README.md's limits give.
+8. A stay without "may have been swapped" is one parcel, and its ranges hold the true times, within
+   README.md's limits.
+9. Each deposit and pickup that `parcels` doesn't leave out is in exactly one stay. A compartment has
+   an unfinished stay exactly if the reading that the watcher goes on from is occupied.
 
 ## Other rules
 - A time range starts when the previous version was written, and ends when the new one was read. It's
@@ -59,3 +58,16 @@
   signal kills it.
 - `--since` and `--until` keep each event whose range touches the period. `--compartment` also keeps
   the lines about the whole cabinet.
+- A stay's lengths use the history's exact times, and not the whole seconds that are shown.
+  `--waiting` compares the length before it's rounded to minutes.
+- `--waiting` keeps only unfinished stays and the last line about the watcher or the file. So it drops
+  a parcel that vanished, the resets and the "several explanations" lines.
+- A stay that's unlisted at a reset "may have been swapped" only once it's listed as occupied again.
+- A compartment's "last line before its deposit" is any of its own in `show`, even a listing or a
+  stretch that `parcels` doesn't print, unless it was logged while the boot was away.
+- `parcels` orders the compartments by the whole history, including what it leaves out. One that
+  starts afresh in a boot that comes back is "there before" its first read since.
+- If the clock was set back so far that a stay ends before it starts, `--since` and `--until` take it
+  to run between those two times.
+- `parcels` prints no report from a history that it can't read to the end, apart from a torn last
+  entry. The lost part might have ended any stay.

@@ -74,8 +74,12 @@ to start on a million entries. Each earlier boot adds about 110 bytes of memory 
 ## Limits
 - Two unread old copies in rising order look like a live boot. They bring their boot back, until the
   live one comes back in turn.
-- If a watcher is killed during versions that change nothing, and that boot is left before anything
-  changes, only versions with other readings bring it back (see NOTES.md).
+- Of a run of versions that change nothing, only the first and the last are saved. If a watcher is
+  killed during one, and that boot is left before anything changes, only versions with other readings
+  bring it back. No opening is lost by that.
+- After such a kill, copies of the versions that were used and not saved can pass for new, and bring
+  their boot back, in two cases. One is that an unread old copy with other readings was first taken
+  for the live file. The other is that the watcher was from before boots could come back.
 - Only a new boot id shows a reset, so a controller mustn't use an id again. Version numbers mustn't
   wrap, or the file is refused as old until the next reset.
 - A counter that drops has wrapped, so one that slips back by 1 logs 65,535 openings. One that
@@ -149,7 +153,7 @@ Only tested:
   steps of the clock.
 - That old copies are still refused after a restart, and that a history that was locked out recovers.
   A killed watcher forgets most versions that changed nothing, and a copy of one of those adds no false
-  opening and doesn't bring its boot back, apart from the gap in NOTES.md.
+  opening and doesn't bring its boot back, apart from the two gaps under Limits.
 - That each boot's openings, listings and door reports come out once when the files of three model
   cabinets turn up in any order, with old copies, torn reads, kills and steps of the clock.
 - When "listed" and "no longer listed" are logged, their labels and ranges, and the labels of a reset
