@@ -1,6 +1,6 @@
 // Words the history for support staff.
 import zone { Zone }
-import ./events { Evidence, Happening, Span }
+import ./events { Event, Evidence, Happening, Span }
 import ./history { Entry, Notice }
 import ./inference { Step }
 import ./snapshot { Reading }
@@ -24,32 +24,36 @@ pub fn Filter.keeps(self, row: Row) -> Bool {
 pub fn rows(entry: Entry) -> List<Row> {
   var found = List<Row>()
   match entry {
-    :notice(at, notice) => {
-      text = describe_notice(notice)
-      found.push(Row { span: Span.between(at, at), compartment: none, evidence: :seen, text })
-    }
+    :notice(at, notice) => found.push(notice_row(at, notice))
     :update(update) => {
-      if update.reset is some(span) {
-        text = "controller reset: openings just before it may be missing"
-        found.push(Row { span, compartment: none, evidence: :inferred, text })
-      }
-
-      if update.comeback is some(span) {
-        boot = update.mark.stamp.boot
-        text = "back to boot {boot}: the lines logged since it was left are in doubt"
-        found.push(Row { span, compartment: none, evidence: :inferred, text })
-      }
-
+      if update.reset is some(span) { found.push(reset_row(span)) }
+      if update.comeback is some(span) { found.push(comeback_row(update.mark.stamp.boot, span)) }
       for name, change in update.changes {
-        for event in change.events {
-          text = describe(event.what)
-          found.push(Row { span: event.span, compartment: name, evidence: event.evidence, text })
-        }
+        for event in change.events { found.push(event_row(name, event)) }
       }
     }
   }
 
   found
+}
+
+pub fn notice_row(at: Moment, notice: Notice) -> Row {
+  text = describe_notice(notice)
+  Row { span: Span.between(at, at), compartment: none, evidence: :seen, text }
+}
+
+pub fn reset_row(span: Span) -> Row {
+  text = "controller reset: openings just before it may be missing"
+  Row { span, compartment: none, evidence: :inferred, text }
+}
+
+pub fn comeback_row(boot: Str, span: Span) -> Row {
+  text = "back to boot {boot}: the lines logged since it was left are in doubt"
+  Row { span, compartment: none, evidence: :inferred, text }
+}
+
+pub fn event_row(name: Str, event: Event) -> Row {
+  Row { span: event.span, compartment: name, evidence: event.evidence, text: describe(event.what) }
 }
 
 fn describe_notice(notice: Notice) -> Text {
