@@ -1,0 +1,119 @@
+// Pairs one compartment's deposits and pickups. A stay is a run of readings that are all occupied.
+import ./cabinet { Absence, Change }
+import ./events { Event, Evidence, Span }
+
+pub type Start = deposit(Span, Evidence) | appeared(Span) | there_before(Moment)
+pub type End = pickup(Span, Evidence) | vanished(Span)
+
+// What was logged of the door during a stay. Its first closing only ends the deposit's opening.
+pub type DoorUse = unopened | opened | reopened
+
+pub type DoorReport = maybe_left_open | left_open
+
+pub data Stay {
+  start: Start,
+  end: End? = none,
+  may_be_swapped: Bool = false,
+  door_use: DoorUse = :unopened,
+  door_report: DoorReport? = none,
+  absence: Absence? = none,  // while the file doesn't list its compartment
+}
+
+// What's remembered about one compartment.
+pub type Occupancy {
+  pub readonly stay: Stay? = none,  // the one that hasn't ended
+  last_line: DoorReport? = none,    // It's none if that line was anything else.
+}
+
+pub fn Start.span(self) -> Span? {
+  match self {
+    :deposit(span, _) | :appeared(span) => span
+    :there_before(_) => none
+  }
+}
+
+fn Start.latest(self) -> Moment {
+  match self {
+    :deposit(span, _) | :appeared(span) => span.to
+    :there_before(time) => time
+  }
+}
+
+pub fn End.span(self) -> Span {
+  match self {
+    :pickup(span, _) | :vanished(span) => span
+  }
+}
+
+// How long it certainly lasted, or else how long it has had no pickup logged.
+pub fn Stay.length(self, now: Moment) -> Duration {
+  until = @end?.span().from else now
+  max(until - @start.latest(), 0s)
+}
+
+// Starts from a compartment's first change, which came of a read that ended at `read_at`.
+pub fn Occupancy.new(first: Change, read_at: Moment) -> Occupancy {
+  if first.track?.reading.contents != :occupied { return Occupancy {} }
+  Occupancy { stay: Stay { start: :there_before(read_at) } }
+}
+
+// Moves on by one version's change, and returns the stay that it ends.
+pub fn Occupancy.follow(edit self, change: Change, is_reset: Bool) -> Stay? {
+  if edit @stay is some(stay) { stay.follow_reading(change, is_reset) }
+  var ended: Stay? = none
+  for event in change.events {
+    if @note(event) is some(stay) { ended = stay }
+  }
+
+  ended
+}
+
+// A reset logs nothing for a compartment that looks unused, so the events alone wouldn't show all
+// of the doubt.
+fn Stay.follow_reading(edit self, change: Change, is_reset: Bool) {
+  spans_reset = is_reset or @absence?.spans_reset == true
+  if change.track is some(track) {
+    @absence = track.absence
+    if track.reading.contents is :empty { return }
+  }
+
+  has_doubt = change.events.any(event => event.what is :ambiguous(_) | :impossible(_))
+  if @absence is none and (spans_reset or has_doubt) { @may_be_swapped = true }
+}
+
+// Takes in the compartment's next line, and returns the stay that it ends.
+fn Occupancy.note(edit self, event: Event) -> Stay? {
+  line_before = @last_line.take()
+  match event.what {
+    :step(:deposit) => @stay = Stay {
+      start: :deposit(event.span, event.evidence),
+      door_report: line_before,
+    }
+    :step(:pickup) => return @finish(:pickup(event.span, event.evidence))
+    :impossible(reading) => {
+      if reading.contents is :empty { return @finish(:vanished(event.span)) }
+      if @stay is none { @stay = Stay { start: :appeared(event.span) } }
+    }
+    :step(:opened) => @move_door(from: :unopened, to: :opened)
+    :step(:closed) => @move_door(from: :opened, to: :reopened)
+    :left_open => @note_door_report(:left_open)
+    :maybe_left_open => @note_door_report(:maybe_left_open)
+    :listed(_) | :unlisted | :ambiguous(_) | :across_reset(_) => {}
+  }
+
+  none
+}
+
+fn Occupancy.finish(edit self, end: End) -> Stay? {
+  stay = try @stay.take()
+  Stay { ..stay, end }
+}
+
+fn Occupancy.move_door(edit self, from: DoorUse, to: DoorUse) {
+  if edit @stay is some(stay) and stay.door_use == from { stay.door_use = to }
+}
+
+pub fn Occupancy.note_door_report(edit self, report: DoorReport) {
+  @last_line = report
+  if edit @stay is some(stay) and stay.door_report != :left_open { stay.door_report = report }
+}
