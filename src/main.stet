@@ -1,5 +1,6 @@
 // door-history watch STATUS HISTORY
 // door-history show HISTORY
+// door-history parcels HISTORY
 import cli
 import io
 import sockets
@@ -7,7 +8,8 @@ import system
 import tasks
 import unix
 import zone { Zone }
-import ./history
+import ./history { Entry }
+import ./parcels { Parcels }
 import ./report { Filter }
 import ./watcher
 
@@ -20,6 +22,7 @@ const time_to_stop = 5s
 type Command =
   | watch(status: cli.File, history: cli.File, WatchOptions)  // add to a history until stopped
   | show(history: cli.File, ShowOptions)                      // print a history
+  | parcels(history: cli.File)                                // print each parcel's stay
 
 data WatchOptions {
   left_open: Interval = 2m,  // report a door that's been open for this long
@@ -89,19 +92,36 @@ fn watch(status: Path, history_path: Path, options: watcher.Options) -> u8 {
   })
 }
 
-fn show(path: Path, filter: Filter, local: Zone) -> u8 {
-  history.read(
-    path,
-    entry => for row in report.rows(entry) {
-      if filter.keeps(row) { Console.print(row.line(local)) }
-    },
-  ) catch e {
+// Passes on each entry, and returns the exit code.
+fn read_history(path: Path, visit: fn(Entry)) -> u8 {
+  history.read(path, visit) catch e {
     return match e {
       io.Error(problem) => complain(1, "{problem.unquoted()}")
       history.Unreadable(problem) => complain(1, "{path.display()}: {problem}")
     }
   }
 
+  0
+}
+
+fn show(path: Path, filter: Filter, local: Zone) -> u8 {
+  read_history(
+    path,
+    entry => for row in report.rows(entry) {
+      if filter.keeps(row) { Console.print(row.line(local)) }
+    },
+  )
+}
+
+fn show_parcels(path: Path, local: Zone) -> u8 {
+  var found = Parcels.new()
+  exit_code = read_history(path, entry => found.add(entry))
+
+  // What couldn't be read might have ended any stay.
+  if exit_code != 0 { return exit_code }
+
+  now = Clock.now()
+  for line in found.lines() { Console.print(line.text(now, local)) }
   0
 }
 
@@ -113,5 +133,6 @@ fn main() -> u8 {
       watch(status.path(), file.path(), watcher.Options { max_open: left_open, poll, local })
     :show(file, ShowOptions { compartment, since, until }) =>
       show(file.path(), Filter { compartment, since, until }, local)
+    :parcels(file) => show_parcels(file.path(), local)
   }
 }

@@ -651,6 +651,173 @@ test "show says what's wrong with its file or its options" with scenarios {
   })
 }
 
+// The lines that `show` prints with these words in them.
+fn shown_lines(words: Str) -> List<Text> {
+  run_command("show history").stdout.lines().filter_map(line => {
+    if line.contains(words) { copy line } else { none }
+  })
+}
+
+fn shown_line(words: Str) -> Text {
+  [line] = shown_lines(words) else panic("one line should say {words}")
+  line
+}
+
+fn range_in(line: Str) -> Text { line.cut_text("  ").0 }
+
+fn range_of(words: Str) -> Text { range_in(shown_line(words)) }
+
+// The end of a range that's within one day, in full.
+fn end_of(range: Str) -> Text {
+  [date, _, zone, "..", end] = range.words().list() else panic("a range within a day")
+  "{date} {end} {zone}"
+}
+
+fn parcel_lines(options: Str = "") -> List<Text> {
+  result = run_command("parcels history {options}")
+  expect result.exit_code == 0 and result.stderr == ""
+  result.stdout.lines().map(line => copy line)
+}
+
+// Publishes each version of A1, such as "b4 closed empty 5".
+fn publish_a1(versions: [Str]) {
+  for version in versions {
+    (stamp, some(reading)) = version.cut(' ') else panic("a bad version in a test")
+    _ = news_of(stamp, "A1 {reading}")
+  }
+}
+
+test "a stay has its deposit, its pickup and the time between them" with scenarios {
+  on_machine(() => {
+    watcher = start_watcher("--poll 1h --left-open 48h")
+    publish_a1([
+      "b1 closed empty 5",
+      "b2 open empty 6",
+      "b3 open occupied 6",
+      "b4 closed occupied 6",
+    ])
+    wait(32h + 12m + 30s)
+    publish_a1(["b5 open occupied 7", "b6 open empty 7", "b7 closed empty 7"])
+    expect parcel_lines() == [
+      "A1    deposit {range_of("deposit")} (seen); pickup {range_of("pickup")} (seen); "
+        + "stayed at least 32h 12m",
+    ]
+    stop(watcher)
+  })
+}
+
+test "a parcel may have been swapped in a stretch, and compartments keep the history's order"
+    with scenarios {
+  on_machine(() => {
+    watcher = start_watcher()
+    publish(1, "A2 closed occupied 5\nA1 closed empty 0", boot: "b")
+    publish(20, "A2 closed occupied 7\nA1 closed empty 2", boot: "b")
+    publish(23, "A2 closed empty 8\nA1 closed empty 2", boot: "b")
+    stretch = "inferred  several explanations: 2 openings; up to 1 parcel may have gone in and out"
+    expect parcel_lines() == [
+      "A2    there before {end_of(range_of("listed as closed and occupied"))}; "
+        + "pickup {range_of("pickup")} (inferred); may have been swapped",
+      shown_line("A2    {stretch}"),
+      shown_line("A1    {stretch}"),
+    ]
+    stop(watcher)
+  })
+}
+
+test "a stretch that starts or ends a stay is no swap, and is printed if it may hide a parcel"
+    with scenarios {
+  on_machine(() => {
+    watcher = start_watcher()
+    publish_a1(["b1 closed empty 5", "b9 closed occupied 7", "b10 open occupied 8"])
+    publish_a1(["b11 closed occupied 8", "b30 closed empty 11"])
+    expect parcel_lines() == [
+      "A1    deposit {range_of("deposit")} (inferred); pickup {range_of("pickup")} (inferred); "
+        + "stayed at least 0h 00m; reopened",
+      shown_line(
+        "several explanations: 3 openings; up to 1 parcel may have gone in and out unseen"
+      ),
+    ]
+    stop(watcher)
+  })
+}
+
+test "a parcel that's there on both sides of a reset may have been swapped" with scenarios {
+  on_machine(() => {
+    watcher = start_watcher()
+    publish(1, "A1 closed occupied {each(5, 0)}\nA2 closed occupied 5", boot: "b")
+    publish(1, "A1 closed occupied 0\nA2 closed empty 1", boot: "c")
+    start = "there before {end_of(range_of("A1    seen      listed"))}"
+    expect parcel_lines() == [
+      shown_line("controller reset"),
+      "A1    {start}; no pickup logged for 0h 00m; may have been swapped",
+      "A2    {start}; pickup {range_of("pickup")} (inferred); stayed at least 0h 00m",
+      shown_line("1 opening since a reset, and any number before it; now closed and empty"),
+    ]
+    stop(watcher)
+  })
+}
+
+test "a parcel appears and vanishes behind a door that wasn't opened" with scenarios {
+  on_machine(() => {
+    watcher = start_watcher()
+    publish_a1(["b1 closed empty 5", "b2 closed occupied 5", "b3 closed empty 5"])
+    expect parcel_lines() == [
+      "A1    appeared {range_of("now closed and occupied")} (inferred); "
+        + "vanished {range_of("now closed and empty")} (inferred); stayed at least 0h 00m",
+    ]
+    stop(watcher)
+  })
+}
+
+test "a stay tells of its door and its listing, and the report of a stopped watcher"
+    with scenarios {
+  on_machine(() => {
+    watcher = watch_door_open()
+    wait(3s)
+    publish(3, "A1 open occupied 6")
+    publish(4, "A1 closed occupied 6")
+    publish(5, "A2 closed empty 0")
+    stop(watcher)
+    expect parcel_lines() == [
+      "A1    deposit {range_of("deposit")} (seen); no pickup logged for 0h 00m; door left open; "
+        + "no longer listed",
+      shown_line("watcher stopped"),
+    ]
+  })
+}
+
+test "the report on parcels ends with a notice only while the cabinet isn't seen" with scenarios {
+  on_machine(() => {
+    watcher = start_watcher()
+    wait(10s)
+    expect parcel_lines() == [shown_line("status file unusable")]
+    publish(1, "A1 closed empty 5")
+    expect parcel_lines().is_empty()
+    restart(watcher, :term).signal(:kill)
+    expect parcel_lines().is_empty()
+  })
+}
+
+test "parcels only reads, skips a torn entry, and prints nothing from a damaged history"
+    with scenarios {
+  on_machine(() => {
+    for file in ["new", "gone", "notes"] {
+      expect run_command("parcels {file}") == run_command("show {file}")
+    }
+
+    publish(1, "A1 closed occupied 5")
+    stop(start_watcher())
+    whole = read_file("history") else panic("a watcher has run")
+    lines = parcel_lines()
+    write_file("history", whole + `{"crc":"12`)
+    expect parcel_lines() == lines and read_file("history") == whole + `{"crc":"12`
+
+    write_file("history", whole + "garbage\n" + `{"crc":"12`)
+    expect run_command("parcels history")
+      == CommandResult { exit_code: 1, stderr: "door-history: history: line 5 is damaged\n" }
+  })
+}
+
 // A drawn day in the life of a cabinet and its watchers. Time passes in ticks, and after each one
 // the history's new entries are audited against the model.
 const tick = 2s

@@ -4,6 +4,7 @@ import ./events { Event, Evidence, Happening, Span }
 import ./history { Entry, Notice }
 import ./inference { Step }
 import ./snapshot { Reading }
+import ./stays { Stay }
 
 // One line of a report. `compartment` is none if it's about the whole cabinet.
 pub data Row { span: Span, compartment: Text?, evidence: Evidence, text: Text }
@@ -101,15 +102,60 @@ fn describe(what: Happening) -> Text {
   }
 }
 
+const full_time = "%F %T %Z"
+
 // The end is rounded up to a whole second, so that the range that's shown covers the true one.
 fn describe_span(span: Span, local: Zone) -> Text {
   end = span.to.round_up(1s)
   is_same_day = local.format("%F %z", span.from) == local.format("%F %z", end)
-  end_pattern = if is_same_day { "%T" } else { "%F %T %Z" }
-  "{local.format("%F %T %Z", span.from)} .. {local.format(end_pattern, end)}"
+  end_pattern = if is_same_day { "%T" } else { full_time }
+  "{local.format(full_time, span.from)} .. {local.format(end_pattern, end)}"
 }
 
+const name_width = 4
+
 pub fn Row.line(self, local: Zone) -> Text {
-  name = (@compartment else "*").pad_end(4)
+  name = (@compartment else "*").pad_end(name_width)
   "{describe_span(@span, local)}  {name}  {@evidence.name.pad_end(8)}  {@text}"
+}
+
+fn describe_length(length: Duration) -> Text {
+  minutes = length / 1m
+  "{minutes / 60}h {(minutes % 60).zero_pad(2)}m"
+}
+
+fn describe_move(word: Str, span: Span, evidence: Evidence, local: Zone) -> Text {
+  "{word} {describe_span(span, local)} ({evidence.name})"
+}
+
+pub fn stay_line(name: Str, stay: Stay, now: Moment, local: Zone) -> Text {
+  length = describe_length(stay.length(now))
+  var parts = List<Text>()
+  parts.push(match stay.start {
+    :deposit(span, evidence) => describe_move("deposit", span, evidence, local)
+    :appeared(span) => describe_move("appeared", span, :inferred, local)
+    :there_before(time) => "there before {local.format(full_time, time.round_up(1s))}"
+  })
+
+  parts.push(match stay.end {
+    some(:pickup(span, evidence)) => describe_move("pickup", span, evidence, local)
+    some(:vanished(span)) => describe_move("vanished", span, :inferred, local)
+    none => "no pickup logged for {length}"
+  })
+
+  if stay.may_be_swapped {
+    parts.push("may have been swapped")
+  } else if stay.end is not none {
+    parts.push("stayed at least {length}")
+  }
+
+  if stay.door_use is :reopened { parts.push("reopened") }
+  match stay.door_report {
+    some(:left_open) => parts.push(describe(:left_open))
+    some(:maybe_left_open) => parts.push(describe(:maybe_left_open))
+    none => {}
+  }
+
+  if stay.absence is not none { parts.push(describe(:unlisted)) }
+  "{name.pad_end(name_width)}  {parts.join("; ")}"
 }

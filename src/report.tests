@@ -65,3 +65,26 @@ test "a doubtful stretch says what is and isn't known" {
   expect describe(:impossible(reading))
     == "no legal explanation: now closed and empty, but no opening was counted"
 }
+
+test "a stay's line has its parts in order, with its times as in a row" {
+  deposit = Span.between(at("01-07T08:00:02.500"), at("01-07T08:00:03.200"))
+  pickup = Span.between(at("01-08T16:12:40"), at("01-08T23:00:01"))
+  stay = Stay {
+    start: :deposit(deposit, :seen),
+    end: :pickup(pickup, :inferred),
+    door_use: :reopened,
+    door_report: :maybe_left_open,
+  }
+
+  expect stay_line("A1", stay, now: at("02-01T00:00:00"), warsaw())
+    == "A1    deposit 2027-01-07 09:00:02 CET .. 09:00:04 (seen); "
+      + "pickup 2027-01-08 17:12:40 CET .. 2027-01-09 00:00:01 CET (inferred); "
+      + "stayed at least 32h 12m; reopened; door may have been left open"
+}
+
+test "a first read's end is rounded up, and a length down" {
+  stay = Stay { start: :there_before(at("01-07T08:00:03.200")), may_be_swapped: true }
+  expect stay_line("Left-12", stay, now: at("03-07T08:01:03"), warsaw())
+    == "Left-12  there before 2027-01-07 09:00:04 CET; no pickup logged for 1416h 00m; "
+      + "may have been swapped"
+}
