@@ -769,6 +769,75 @@ test "a parcel appears and vanishes behind a door that wasn't opened" with scena
   })
 }
 
+test "the report on parcels goes on from where a boot was left" with scenarios {
+  on_machine(() => {
+    watcher = start_watcher()
+    publish_a1(["b1 closed empty 5", "b4 closed occupied 6"])
+    stray = "A1 closed empty 9000\nZ9 closed occupied 40"
+    publish(700, stray)
+    publish_a1(["b5 closed occupied 6", "b6 closed occupied 6"])
+    deposit = "A1    deposit {range_of("deposit")} (inferred)"
+    expect parcel_lines()
+      == [shown_line("back to boot b"), "{deposit}; no pickup logged for 0h 00m"]
+
+    for version in [701, 702] { publish(version, stray) }
+    first_read = range_in(shown_lines("Z9    seen      listed")[0])
+    expect parcel_lines() == [
+      shown_line("controller reset"),
+      shown_line("back to boot b"),
+      shown_line("back to boot a"),
+      "{deposit}; pickup {range_of("pickup")} (inferred); stayed at least 0h 00m",
+      shown_line("9,000 openings since a reset, and any number before it; now closed and empty"),
+      "Z9    there before {end_of(first_read)}; no pickup logged for 0h 00m",
+    ]
+    stop(watcher)
+  })
+}
+
+test "a door report that a reset logged counts for the boot that it left" with scenarios {
+  contents = each("empty", "occupied")
+  on_machine(() => {
+    publish(1, "A1 open {contents} 6", boot: "b")
+    stop(start_watcher("--left-open 2s"))
+    wait(5s)
+    publish(700, "A1 closed empty 9000")
+    watcher = start_watcher("--left-open 2s")
+    publish_a1(["b2 closed occupied 6", "b3 closed occupied 6"])
+    [_, stay] = parcel_lines() else panic("a return and a stay")
+    expect stay.ends_with("; no pickup logged for 0h 00m; door may have been left open")
+    stop(watcher)
+  })
+}
+
+test "a compartment that a stray file listed first is there before its boot's return"
+    with scenarios {
+  on_machine(() => {
+    watcher = start_on_b10()
+    publish(700, "Z9 closed occupied 40")
+    for version in [11, 12] {
+      publish(version, "Y1 closed occupied 1\nZ9 closed occupied 2", "b")
+    }
+
+    stay = "there before {end_of(range_of("back to boot b"))}; no pickup logged for 0h 00m"
+    expect parcel_lines() == [shown_line("back to boot b"), "Z9    {stay}", "Y1    {stay}"]
+    stop(watcher)
+  })
+}
+
+test "an older watcher's history has its stays too" with scenarios {
+  on_machine(() => {
+    write_file("history", locked_out)
+    [first, stretch, stay] = parcel_lines() else panic("a reset, a stretch and a stay")
+    expect first == shown_line("controller reset") and stretch == shown_line("9,000 openings")
+    expect stay.starts_with("A1    deposit {range_of("deposit")} (inferred); no pickup logged for ")
+
+    watcher = start_watcher()
+    publish_a1(["b11 closed empty 5", "b12 closed empty 5"])
+    expect parcel_lines() == [shown_line("back to boot b")]
+    stop(watcher)
+  })
+}
+
 test "a stay tells of its door and its listing, and the report of a stopped watcher"
     with scenarios {
   on_machine(() => {

@@ -12,12 +12,22 @@ data Placed { position: Int, line: Line }
 
 data Compartment { occupancy: Occupancy, stay_position: Int }
 
+// A finished line, and the index of the one before it in its boot's report. A boot shares the lines
+// from before its reset, so they needn't be copied.
+data Link { placed: Placed, previous: Size? }
+
+// How the report stands in one boot.
+data Branch { compartments: Map<Text, Compartment> = Map(), last_link: Size? = none }
+
 pub type Parcels {
   position: Int = 0,
   ranks: Map<Text, Int> = Map(),  // the order in which the history first names the compartments
-  compartments: Map<Text, Compartment> = Map(),
-  finished: List<Placed> = [],
-  warning: Row? = none,  // the latest notice, if it says that the cabinet isn't being seen
+  boot: Text? = none,
+  current: Branch = Branch {},
+  earlier_boots: Map<Text, Branch> = Map(),
+  links: List<Link> = [],
+  comebacks: List<Placed> = [],  // These are printed whichever boot is current.
+  warning: Row? = none,          // the latest notice, if it says that the cabinet isn't being seen
 }
 
 pub fn Parcels.new() -> Parcels { Parcels {} }
@@ -34,6 +44,12 @@ pub fn Parcels.add(edit self, entry: Entry) {
 }
 
 fn Parcels.apply(edit self, update: Update) {
+  @enter_boot(update)
+  if update.comeback is some(span) {
+    row = report.comeback_row(update.mark.stamp.boot, span)
+    @comebacks.push(Placed { position: @position, line: :row(row) })
+  }
+
   for name, change in update.changes {
     if not @ranks.has(name) { @ranks[name] = @ranks.size }
     if change.track is not none { @follow(name, change, update) }
@@ -41,11 +57,35 @@ fn Parcels.apply(edit self, update: Update) {
 
   span = update.reset else return
   @keep(@position, :row(report.reset_row(span)))
-  for name, edit compartment in @compartments {
+  for name, edit compartment in @current.compartments {
     if not update.changes.has(name) {
       _ = compartment.occupancy.follow(Change { track: none, events: [] }, is_reset: true)
     }
   }
+}
+
+// This has to go on from the same boot as `Cabinet.apply` does.
+fn Parcels.enter_boot(edit self, update: Update) {
+  id = update.mark.stamp.boot
+  if @boot == id { return }
+  left = replace(edit @boot, id) else update.mark.previous_boot else return
+  @earlier_boots[left] = @current.left_by(update)
+  resumed = @earlier_boots.swap_remove(id)
+  if update.reset is none and take resumed is some(branch) { @current = branch }
+}
+
+// What to go on from if this boot comes back. The door reports of its reset are about its openings.
+fn Branch.left_by(self, update: Update) -> Branch {
+  var kept = self
+  if update.reset is none { return kept }
+  for name, change in update.changes {
+    is_reported = change.events.any(event => event.what is :maybe_left_open)
+    if is_reported and edit kept.compartments.get(name) is some(compartment) {
+      compartment.occupancy.note_door_report(:maybe_left_open)
+    }
+  }
+
+  kept
 }
 
 fn Parcels.follow(edit self, name: Str, change: Change, update: Update) {
@@ -59,9 +99,9 @@ fn Parcels.follow(edit self, name: Str, change: Change, update: Update) {
     if is_printed { @keep(@position, :row(report.event_row(name, event))) }
   }
 
-  edit compartment = @compartments.get(name) else {
-    occupancy = Occupancy.new(change, end_of_first_read(change))
-    @compartments[name] = Compartment { occupancy, stay_position: @position }
+  edit compartment = @current.compartments.get(name) else {
+    occupancy = Occupancy.new(change, end_of_first_read(change, update))
+    @current.compartments[name] = Compartment { occupancy, stay_position: @position }
     return
   }
 
@@ -70,16 +110,25 @@ fn Parcels.follow(edit self, name: Str, change: Change, update: Update) {
   @keep(compartment.stay_position, :stay(name, ended))
 }
 
-fn end_of_first_read(change: Change) -> Moment {
-  listing = change.events.first()?.span
-  (listing else panic("a first reading is listed")).to
+// A boot that comes back doesn't list a compartment again if the boot before it did.
+fn end_of_first_read(change: Change, update: Update) -> Moment {
+  span = change.events.first()?.span else update.comeback
+  (span else panic("a first reading is listed, or comes with its boot")).to
 }
 
-fn Parcels.keep(edit self, position: Int, line: Line) { @finished.push(Placed { position, line }) }
+fn Parcels.keep(edit self, position: Int, line: Line) {
+  previous = replace(edit @current.last_link, @links.size)
+  @links.push(Link { placed: Placed { position, line }, previous })
+}
 
 pub fn Parcels.lines(self) -> List<Line> {
-  var placed = copy @finished
-  for name, compartment in @compartments {
+  var placed = copy @comebacks, next = @current.last_link
+  while next is some(index) {
+    placed.push(@links[index].placed)
+    next = @links[index].previous
+  }
+
+  for name, compartment in @current.compartments {
     stay = compartment.occupancy.stay else continue
     placed.push(Placed { position: compartment.stay_position, line: :stay(name, stay) })
   }
