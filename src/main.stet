@@ -22,7 +22,7 @@ const time_to_stop = 5s
 type Command =
   | watch(status: cli.File, history: cli.File, WatchOptions)  // add to a history until stopped
   | show(history: cli.File, ShowOptions)                      // print a history
-  | parcels(history: cli.File)                                // print each parcel's stay
+  | parcels(history: cli.File, ParcelsOptions)                // print each parcel's stay
 
 data WatchOptions {
   left_open: Interval = 2m,  // report a door that's been open for this long
@@ -35,7 +35,20 @@ data ShowOptions {
   compartment: Text?,  // leave out the other compartments
   since: Moment?,      // leave out what was over before this, such as 2027-01-07T09:00:00+01:00
   until: Moment?,      // leave out what began after this
-} where not (since is some(from) and until is some(to) and from > to), "--since is after --until"
+} where is_period(since, until), "--since is after --until"
+
+data ParcelsOptions {
+  compartment: Text?,  // leave out the other compartments
+  since: Moment?,      // leave out what was over before this, such as 2027-01-07T09:00:00+01:00
+  until: Moment?,      // leave out what began after this
+  waiting: Wait?,      // print only the stays that have had no pickup logged for this long
+} where is_period(since, until), "--since is after --until"
+
+type Wait = Duration where it >= 0s, "can't be negative"
+
+fn is_period(since: Moment?, until: Moment?) -> Bool {
+  not (since is some(from) and until is some(to) and from > to)
+}
 
 Command is cli.Cli
 
@@ -47,6 +60,13 @@ ShowOptions is cli.Cli {
   compartment as "-c --compartment NAME"
   since as "--since TIME"
   until as "--until TIME"
+}
+
+ParcelsOptions is cli.Cli {
+  compartment as "-c --compartment NAME"
+  since as "--since TIME"
+  until as "--until TIME"
+  waiting as "--waiting DURATION"
 }
 
 fn complain(exit_code: u8, message: Str) -> u8 {
@@ -113,7 +133,7 @@ fn show(path: Path, filter: Filter, local: Zone) -> u8 {
   )
 }
 
-fn show_parcels(path: Path, local: Zone) -> u8 {
+fn show_parcels(path: Path, filter: Filter, waiting: Duration?, local: Zone) -> u8 {
   var found = Parcels.new()
   exit_code = read_history(path, entry => found.add(entry))
 
@@ -121,7 +141,7 @@ fn show_parcels(path: Path, local: Zone) -> u8 {
   if exit_code != 0 { return exit_code }
 
   now = Clock.now()
-  for line in found.lines() { Console.print(line.text(now, local)) }
+  for line in found.lines(filter, waiting, now) { Console.print(line.text(now, local)) }
   0
 }
 
@@ -133,6 +153,7 @@ fn main() -> u8 {
       watch(status.path(), file.path(), watcher.Options { max_open: left_open, poll, local })
     :show(file, ShowOptions { compartment, since, until }) =>
       show(file.path(), Filter { compartment, since, until }, local)
-    :parcels(file) => show_parcels(file.path(), local)
+    :parcels(file, ParcelsOptions { compartment, since, until, waiting }) =>
+      show_parcels(file.path(), Filter { compartment, since, until }, waiting, local)
   }
 }

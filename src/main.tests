@@ -687,22 +687,67 @@ fn publish_a1(versions: [Str]) {
   }
 }
 
-test "a stay has its deposit, its pickup and the time between them" with scenarios {
+// Returns a watcher that saw a parcel go in four seconds ago.
+fn watch_deposit() -> HostProcess {
+  watcher = start_watcher("--poll 1h")
+  publish_a1(["b1 closed empty 5", "b2 open empty 6", "b3 open occupied 6", "b4 closed occupied 6"])
+  watcher
+}
+
+test "a stay has its deposit and its pickup, and a filter keeps it whole or not at all"
+    with scenarios {
   on_machine(() => {
-    watcher = start_watcher("--poll 1h --left-open 48h")
-    publish_a1([
-      "b1 closed empty 5",
-      "b2 open empty 6",
-      "b3 open occupied 6",
-      "b4 closed occupied 6",
-    ])
+    watcher = watch_deposit()
+    noon = machine_time() + 3h
     wait(32h + 12m + 30s)
     publish_a1(["b5 open occupied 7", "b6 open empty 7", "b7 closed empty 7"])
-    expect parcel_lines() == [
-      "A1    deposit {range_of("deposit")} (seen); pickup {range_of("pickup")} (seen); "
-        + "stayed at least 32h 12m",
-    ]
+    stay = "A1    deposit {range_of("deposit")} (seen); pickup {range_of("pickup")} (seen); "
+      + "stayed at least 32h 12m"
+    expect parcel_lines() == [stay]
+    expect parcel_lines("--since {noon} --until {noon} -c A1") == [stay]
+    expect parcel_lines("--since {machine_time() + 1m}").is_empty()
+    expect parcel_lines("--waiting 1h").is_empty()
     stop(watcher)
+  })
+}
+
+test "--waiting keeps a stay that has had no pickup logged for that long" with scenarios {
+  on_machine(() => {
+    watcher = watch_deposit()
+    wait(49h + 3m + 22s)
+    expect parcel_lines("--waiting 50h").is_empty()
+    expect parcel_lines("--waiting 48h")
+      == ["A1    deposit {range_of("deposit")} (seen); no pickup logged for 49h 03m"]
+    stop(watcher)
+  })
+}
+
+test "filters choose among the lines about parcels, and always keep the last notice"
+    with scenarios {
+  on_machine(() => {
+    watcher = start_watcher()
+    publish(1, "A1 closed occupied 5\nA2 closed occupied 5", boot: "b")
+    publish(1, "A1 closed occupied 2\nA2 closed empty 1", boot: "c")
+    stop(watcher)
+    [controller, a1, a1_stretch, a2, a2_stretch, stopped] = parcel_lines() else panic("six lines")
+    expect parcel_lines("-c A2") == [controller, a2, a2_stretch, stopped]
+    expect parcel_lines("--compartment A1") == [controller, a1, a1_stretch, stopped]
+    expect parcel_lines("--until 1960-01-01T00:00:00Z") == [a1, a2, stopped]
+    expect parcel_lines("--since 9000-01-01T00:00:00Z") == [a1, stopped]
+    expect parcel_lines("--waiting 0s") == [a1, stopped]
+    expect parcel_lines("--waiting 0s -c A2") == [stopped]
+  })
+}
+
+test "parcels refuses a wrong filter" with scenarios {
+  options = each(
+    "--waiting soon",
+    "--waiting -1h",
+    "--since 2027-01-02T00:00:00Z --until 2027-01-01T00:00:00Z",
+  )
+  on_machine(() => {
+    result = run_command("parcels new {options}")
+    expect result.exit_code == 2 and result.stdout == ""
   })
 }
 
@@ -852,6 +897,7 @@ test "a stay tells of its door and its listing, and the report of a stopped watc
         + "no longer listed",
       shown_line("watcher stopped"),
     ]
+    expect parcel_lines("-c A2") == [shown_line("watcher stopped")]
   })
 }
 

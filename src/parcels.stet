@@ -2,7 +2,7 @@
 import zone { Zone }
 import ./cabinet { Change, Update }
 import ./history { Entry }
-import ./report { Row }
+import ./report { Filter, Row }
 import ./stays { Occupancy, Stay }
 
 pub type Line = row(Row) | stay(compartment: Text, Stay)
@@ -121,7 +121,7 @@ fn Parcels.keep(edit self, position: Int, line: Line) {
   @links.push(Link { placed: Placed { position, line }, previous })
 }
 
-pub fn Parcels.lines(self) -> List<Line> {
+pub fn Parcels.lines(self, filter: Filter, waiting: Duration?, now: Moment) -> List<Line> {
   var placed = copy @comebacks, next = @current.last_link
   while next is some(index) {
     placed.push(@links[index].placed)
@@ -133,6 +133,8 @@ pub fn Parcels.lines(self) -> List<Line> {
     placed.push(Placed { position: compartment.stay_position, line: :stay(name, stay) })
   }
 
+  placed.retain(each => each.line.passes(filter, waiting, now))
+
   // The cabinet's lines have no rank, and come first. A stretch comes before the deposit in it.
   placed.sort_by(each => {
     rank = each.line.compartment().map(name => @ranks[name])
@@ -142,6 +144,16 @@ pub fn Parcels.lines(self) -> List<Line> {
   var lines = placed.map(each => each.line)
   if @warning is some(row) { lines.push(:row(row)) }
   lines
+}
+
+fn Line.passes(self, filter: Filter, waiting: Duration?, now: Moment) -> Bool {
+  match self {
+    :row(row) => waiting is none and filter.keeps(row)
+    :stay(name, stay) => {
+      if waiting is some(least) and not stay.has_waited(least, now) { return false }
+      filter.keeps_stay(name, stay)
+    }
+  }
 }
 
 fn Line.compartment(self) -> Str? {

@@ -14,12 +14,25 @@ pub data Filter { compartment: Text? = none, since: Moment? = none, until: Momen
 // A row is kept if it may have happened in the period. One about the whole cabinet also concerns
 // each compartment.
 pub fn Filter.keeps(self, row: Row) -> Bool {
-  if @compartment is not none and row.compartment is not none and @compartment != row.compartment {
-    return false
-  }
+  if row.compartment is some(name) and not @covers(name) { return false }
+  @touches(row.span.from, row.span.to)
+}
 
-  if @since is some(since) and row.span.to < since { return false }
-  not (@until is some(until) and row.span.from > until)
+pub fn Filter.keeps_stay(self, name: Str, stay: Stay) -> Bool {
+  if not @covers(name) { return false }
+  (from, to) = (stay.start.span()?.from, stay.end?.span().to)
+
+  // The clock may have been set back during the stay.
+  if from is some(start) and to is some(end) and end < start { return @touches(end, start) }
+  @touches(from, to)
+}
+
+fn Filter.covers(self, name: Str) -> Bool { @compartment is none or @compartment == name }
+
+// A side that's none has no limit.
+fn Filter.touches(self, from: Moment?, to: Moment?) -> Bool {
+  if @since is some(since) and to is some(end) and end < since { return false }
+  not (@until is some(until) and from is some(start) and start > until)
 }
 
 pub fn rows(entry: Entry) -> List<Row> {

@@ -88,3 +88,20 @@ test "a first read's end is rounded up, and a length down" {
     == "Left-12  there before 2027-01-07 09:00:04 CET; no pickup logged for 1416h 00m; "
       + "may have been swapped"
 }
+
+test "a period keeps each stay that it touches, and a side with no range has no limit" {
+  filter = Filter { since: at("01-07T10:00:00"), until: at("01-07T11:00:00") }
+  early = Span.between(at("01-07T09:00:00"), at("01-07T09:59:59"))
+  late = Span.between(at("01-07T11:00:01"), at("01-07T12:00:00"))
+  to_start = Span.between(at("01-07T09:00:00"), at("01-07T10:00:00"))
+  from_end = Span.between(at("01-07T11:00:00"), at("01-07T12:00:00"))
+  expect filter.keeps_stay("A1", Stay { start: :appeared(early), end: :vanished(to_start) })
+  expect filter.keeps_stay("A1", Stay { start: :appeared(from_end), end: :vanished(late) })
+  expect filter.keeps_stay("A1", Stay { start: :appeared(early) })
+  expect filter.keeps_stay("A1", Stay { start: :there_before(late.to) })
+  expect not filter.keeps_stay("A1", Stay { start: :appeared(late) })
+  expect not filter.keeps_stay("A1", Stay { start: :there_before(early.to), end: :vanished(early) })
+
+  // The clock was set back during this one.
+  expect filter.keeps_stay("A1", Stay { start: :appeared(late), end: :vanished(early) })
+}

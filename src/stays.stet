@@ -51,6 +51,10 @@ pub fn Stay.length(self, now: Moment) -> Duration {
   max(until - @start.latest(), 0s)
 }
 
+pub fn Stay.has_waited(self, least: Duration, now: Moment) -> Bool {
+  @end is none and @length(now) >= least
+}
+
 // Starts from a compartment's first change, which came of a read that ended at `read_at`.
 pub fn Occupancy.new(first: Change, read_at: Moment) -> Occupancy {
   if first.track?.reading.contents != :occupied { return Occupancy {} }
