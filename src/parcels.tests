@@ -1,0 +1,119 @@
+import random { Rng }
+import ./cabinet { Cabinet, Look }
+import ./events { Span }
+import ./history { Notice }
+import ./slow_parcels { SlowReport, Used }
+import ./snapshot { Reading }
+
+fn utc() -> Zone { zone.parse_posix("UTC0") else panic("a bad rule") }
+
+fn look_at(file: Str, written_at: Moment) -> Look {
+  read = Span.between(written_at + 300ms, written_at + 400ms)
+  Look { snapshot: snapshot.parse(file), written_at, read }
+}
+
+// A controller that may do anything, legal or not.
+type Slot { name: Text, reading: Reading, is_listed: Bool }
+type Controller { boot: Int, version: Int = 0, slots: List<Slot> }
+
+fn Controller.new(boot: Int, edit rng: Rng) -> Controller {
+  var slots = List<Slot>()
+  for name in ["A1", "A2", "Z9"] {
+    reading = Reading {
+      door: if rng.below(2) == 0 { :open } else { :closed },
+      contents: if rng.below(2) == 0 { :empty } else { :occupied },
+      counter: 0,
+    }
+
+    slots.push(Slot { name, reading, is_listed: rng.below(4) > 0 })
+  }
+
+  rng.shuffle(edit slots)
+  Controller { boot, slots }
+}
+
+fn Slot.act(edit self, edit rng: Rng) {
+  match rng.below(10) {
+    0..=3 => {
+      if @reading.door is :closed { @reading.counter += 1 }
+      @reading.door = if @reading.door is :open { :closed } else { :open }
+    }
+    4..=7 => if @reading.door is :open or rng.below(6) == 0 {
+      @reading.contents = if @reading.contents is :empty { :occupied } else { :empty }
+    }
+    8 => @is_listed = not @is_listed or rng.below(2) == 0
+    else => if rng.below(2) == 0 { @reading.counter += rng.below(4) } else { @reading.door = :open }
+  }
+}
+
+fn Controller.next_file(edit self, edit rng: Rng) -> Text {
+  @version += if rng.below(4) == 0 { 2 } else { 1 }
+  var file = "begin {@version} boot {@boot}\n"
+  for edit slot in @slots {
+    for _ in 0..rng.below(3) { slot.act(edit rng) }
+    Reading { door, contents, counter } = slot.reading
+    if slot.is_listed {
+      file.add("{slot.name} {door.name} {contents.name} {counter}\n")
+    }
+  }
+
+  file + "end {@version} boot {@boot}\n"
+}
+
+const notices: List<Notice> = [:started, :stopped, :unusable("it's missing"), :usable]
+
+type Count = Int where 0 <= it <= 60
+
+test "the report agrees with a slow model, whatever boots and readings turn up" (
+  seed: u64,
+  fewer: Count,
+) {
+  var rng = random.new(seed), now = Moment.from_seconds(1_000_000)
+  var controllers: List<Controller> = [Controller.new(0, edit rng)], live = 0
+  var cabinet = Cabinet.new(), found = Parcels.new(), slow = SlowReport.new(utc())
+  for _ in fewer..=60 {
+    now += Duration.from_ms(rng.below(3_000_000))
+    match rng.below(20) {
+      0 | 1 => {
+        live = controllers.size
+        controllers.push(Controller.new(live, edit rng))
+      }
+      2..=4 => if cabinet.current.mark is not none { live = rng.below(controllers.size) }
+      5 => {
+        notice = notices[rng.below(notices.size)]
+        found.add(:notice(now, notice))
+        slow.add_notice(report.notice_row(now, notice))
+      }
+      6 => {
+        step = Duration.from_seconds(rng.below(20_000) - 10_000)
+        now += step
+        if cabinet.follow_clock(step) is some(update) { found.add(:update(update)) }
+      }
+      else => {}
+    }
+
+    look = look_at(controllers[live].next_file(edit rng), written_at: now)
+    update = cabinet.advance(look, max_open: 30m) catch _ { continue }
+    if update.is_news() { found.add(:update(update)) }
+    slow.add(Used {
+      snapshot: look.snapshot,
+      read_at: look.read.to,
+      rows: report.rows(:update(update)),
+    })
+
+    now += 1s
+    lines = found.lines(Filter {}, waiting: none, now)
+    expect lines.map(line => line.text(now, utc())) == slow.lines(now)
+
+    // Just those compartments are waiting that the watcher takes to be occupied.
+    waiting = found.lines(Filter {}, waiting: 0s, now).filter_map(line => {
+      if line is :stay(name, _) { name } else { none }
+    })
+
+    occupied = cabinet.current.tracks.filter_map((name, track) => {
+      if track.reading.contents is :occupied { name } else { none }
+    })
+
+    expect waiting.sorted() == occupied.sorted()
+  }
+}
