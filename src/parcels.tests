@@ -2,6 +2,7 @@ import random { Rng }
 import ./cabinet { Cabinet, Look }
 import ./events { Span }
 import ./history { Notice }
+import ./model { Action, Model, Name }
 import ./slow_parcels { SlowReport, Used }
 import ./snapshot { Reading }
 
@@ -115,5 +116,76 @@ test "the report agrees with a slow model, whatever boots and readings turn up" 
     })
 
     expect waiting.sorted() == occupied.sorted()
+  }
+}
+
+// The positions of the first and last versions that were read in each run of occupied readings.
+fn true_runs(model: Model, name: Name, reads: [Int]) -> List<(Int, Int)> {
+  listed = reads.filter(position => model.versions[position].locker(name).is_listed)
+  listed
+    .split_where(position => not model.versions[position].locker(name).is_occupied)
+    .filter_map(run => (try run.first(), try run.last()))
+}
+
+// A stay is judged by the parcels that were truly there at its first reading and at its last.
+fn check_stay(stay: Stay, model: Model, name: Name, first: Int, last: Int) {
+  now = model.latest().written_at + 1s
+  versions = model.versions
+  deposit = versions[..first + 1].last_where(version => version.step_of(name) == :deposit)
+  pickup = versions[last + 1..].first_where(version => version.step_of(name) == :pickup)
+  went_in = deposit?.written_at else panic("the model starts empty")
+  match stay.start {
+    :deposit(span, _) => expect span.from <= went_in <= span.to
+    :there_before(time) => expect went_in <= time
+    :appeared(_) => expect false
+  }
+
+  if stay.end is some(end) {
+    expect end is :pickup(span, _)
+      and pickup is some(out)
+      and span.from <= out.written_at <= span.to
+  }
+
+  if stay.may_be_swapped { return }
+  expect versions[first + 1..last + 1].all(version => version.step_of(name) != :pickup)
+  if stay.end is not none and pickup is some(out) {
+    expect stay.length(now) <= out.written_at - went_in
+  }
+}
+
+// README.md takes each opening to change the contents at most once between two reads.
+fn would_swap(model: Model, name: Name, reads: [Int]) -> Bool {
+  known = reads.last_where(position => model.versions[position].locker(name).is_listed) else 0
+  steps = model.versions[known + 1..].filter_map(version => version.step_of(name))
+  steps.last() is some(:deposit | :pickup)
+}
+
+test "a stay that wasn't swapped is one parcel, and its ranges hold the true times" (seed: u64) {
+  var rng = random.new(seed), model = Model.new(Moment.epoch()), reads = List<Int>()
+  var cabinet = Cabinet.new(), found = Parcels.new()
+  for _ in 0..30 {
+    for _ in 0..rng.below(12) {
+      name = Name.all[rng.below(2)]
+      action: Action = match rng.below(30) {
+        0 => :reset
+        1 | 2 => :list_or_unlist(name)
+        3..=18 => :move_door(name)
+        else => if would_swap(model, name, reads) { :idle } else { :move_parcel(name) }
+      }
+
+      model.act(action, model.latest().written_at + 1s)
+    }
+
+    reads.push(model.versions.size - 1)
+    update = cabinet.advance(look_at(model.latest().file(), model.latest().file_date), 5s)
+    if update.is_news() { found.add(:update(update)) }
+  }
+
+  for name in Name.all {
+    lines = found.lines(Filter { compartment: name.name }, waiting: none, now: Moment.epoch())
+    stays = lines.filter_map(line => if line is :stay(_, stay) { stay } else { none })
+    runs = true_runs(model, name, reads)
+    expect stays.size == runs.size
+    for index, (first, last) in runs { check_stay(stays[index], model, name, first, last) }
   }
 }
