@@ -1,6 +1,10 @@
 // Pairs one compartment's deposits and pickups. A stay is a run of readings that are all occupied.
+part stays_rules
+
 import ./cabinet { Absence, Change }
+import ./compartment { Gap }
 import ./events { Event, Evidence, Span }
+import ./snapshot { Contents, Reading }
 
 pub type Start = deposit(Span, Evidence) | appeared(Span) | there_before(Moment)
 pub type End = pickup(Span, Evidence) | vanished(Span)
@@ -47,6 +51,13 @@ pub fn End.span(self) -> Span {
 
 // How long it certainly lasted, or else how long it has had no pickup logged.
 pub fn Stay.length(self, now: Moment) -> Duration {
+  claim result >= 0s
+
+  // Nobody is told that a parcel stayed for longer than it did.
+  claim every went_in: Moment, came_out: Moment {
+    if @allows(went_in, came_out, now) { result <= came_out - went_in }
+  }
+
   until = @end?.span().from else now
   max(until - @start.latest(), 0s)
 }
@@ -57,15 +68,56 @@ pub fn Stay.has_waited(self, least: Duration, now: Moment) -> Bool {
 
 // Starts from a compartment's first change, which came of a read that ended at `read_at`.
 pub fn Occupancy.new(first: Change, read_at: Moment) -> Occupancy {
+  claim result.stay?.start
+    == if first.track?.reading.contents == :occupied { Start.there_before(read_at) } else { none }
+
   if first.track?.reading.contents != :occupied { return Occupancy {} }
   Occupancy { stay: Stay { start: :there_before(read_at) } }
 }
 
 // Moves on by one version's change, and returns the stay that it ends.
 pub fn Occupancy.follow(edit self, change: Change, is_reset: Bool) -> Stay? {
+  spec before = (old self).contents()
+  spec after = change.track?.reading.contents else before
+  spec is_sound = lead(change.events, before, after)
+
+  // There's an unfinished stay just while the compartment is occupied.
+  claim if is_sound {
+    @contents() == after and (result is not none) == (before is :occupied and after is :empty)
+  }
+
+  // A deposit starts the new stay, and a pickup ends the one that was there.
+  claim if is_sound {
+    every event in change.events { is_told_by(event, @stay, result) }
+  }
+
+  // That one keeps its start, and any doubt about it.
+  claim if is_sound and old @stay is some(was) {
+    (result else @stay) is some(stay)
+      and stay.start == was.start
+      and stay.may_be_swapped == (was.may_be_swapped or was.is_put_in_doubt(change, is_reset))
+  }
+
   if edit @stay is some(stay) { stay.follow_reading(change, is_reset) }
+  spec first = @stay
   var ended: Stay? = none
-  for event in change.events {
+  for index, event in change.events {
+    invariant if is_sound {
+      has_moved = change.events[..index].any(each => may_move_parcel(each))
+      @contents() == (if has_moved { after } else { before })
+        and (ended is not none) == (has_moved and before is :occupied and after is :empty)
+    }
+
+    invariant if is_sound {
+      every each in change.events[..index] { is_told_by(each, @stay, ended) }
+    }
+
+    invariant if is_sound and first is some(was) {
+      (ended else @stay) is some(stay)
+        and stay.start == was.start
+        and stay.may_be_swapped == was.may_be_swapped
+    }
+
     if @note(event) is some(stay) { ended = stay }
   }
 
