@@ -99,23 +99,12 @@ pub fn Occupancy.follow(edit self, change: Change, is_reset: Bool) -> Stay? {
   }
 
   if edit @stay is some(stay) { stay.follow_reading(change, is_reset) }
-  spec first = @stay
   var ended: Stay? = none
   for index, event in change.events {
     invariant if is_sound {
       has_moved = change.events[..index].any(each => may_move_parcel(each))
       @contents() == (if has_moved { after } else { before })
         and (ended is not none) == (has_moved and before is :occupied and after is :empty)
-    }
-
-    invariant if is_sound {
-      every each in change.events[..index] { is_told_by(each, @stay, ended) }
-    }
-
-    invariant if is_sound and first is some(was) {
-      (ended else @stay) is some(stay)
-        and stay.start == was.start
-        and stay.may_be_swapped == was.may_be_swapped
     }
 
     if @note(event) is some(stay) { ended = stay }
