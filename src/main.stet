@@ -41,10 +41,8 @@ data ParcelsOptions {
   compartment: Text?,  // leave out the other compartments
   since: Moment?,      // leave out what was over before this, such as 2027-01-07T09:00:00+01:00
   until: Moment?,      // leave out what began after this
-  waiting: Wait?,      // print only the stays that have had no pickup logged for this long
+  waiting: Duration?,  // print only the stays that have had no pickup logged for this long
 } where is_period(since, until), "--since is after --until"
-
-type Wait = Duration where it >= 0s, "can't be negative"
 
 fn is_period(since: Moment?, until: Moment?) -> Bool {
   not (since is some(from) and until is some(to) and from > to)
