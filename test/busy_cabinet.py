@@ -86,6 +86,16 @@ class Cabinet:
                             raise AssertionError(f"{name}: {other}")
         return totals
 
+    def stays(self):
+        command = [os.environ["PROGRAM"], "parcels", self.history]
+        printed = subprocess.run(command, check=True, capture_output=True, text=True, timeout=60)
+        found = {name: [] for name in self.lockers}
+        for line in printed.stdout.splitlines():
+            name, rest = line.split(maxsplit=1)
+            if name in found:
+                found[name].append(rest)
+        return found
+
 
 def check(name, size, steps_per_version):
     cabinet = Cabinet(name, size)
@@ -107,11 +117,15 @@ def check(name, size, steps_per_version):
             watcher.kill()
     cabinet.catch_up()
 
+    stays = cabinet.stays()
     for name, logged in cabinet.logged().items():
         locker = cabinet.lockers[name]
         assert logged["opened"] == locker.deeds["opened"], (name, logged, locker)
         assert logged["deposit"] <= locker.deeds["deposit"], (name, logged, locker)
         assert logged["deposit"] - logged["pickup"] == locker.is_occupied, (name, logged, locker)
+
+        ends = [stay.split("; ")[1].split()[0] for stay in stays[name]]
+        assert ends == ["pickup"] * logged["pickup"] + ["no"] * locker.is_occupied, (name, stays[name])
 
 
 check("small", size=20, steps_per_version=1)

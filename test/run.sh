@@ -81,5 +81,13 @@ wait_for 10000 'Z[0-9]* .*no longer listed'
 wait_for 1 'inferred  *back to boot b'
 wait_for 10000 'inferred  *door may have been left open'
 wait_for 10000 'inferred  *door closed'
+
+# Its parcels can be listed while the watcher runs, and the stray file's reset is left out.
+large 15 'C%g closed occupied 6' b
+wait_for 10000 'inferred  *deposit'
+"$PROGRAM" parcels large > stays
+head -1 stays | grep -q 'back to boot b'
+grep -c '^C[0-9]*  *deposit .* (inferred); no pickup logged for 0h 0.m$' stays | grep -qx 10000
+[ "$(wc -l < stays)" = 10001 ]
 kill -TERM $watcher
 wait $watcher
