@@ -68,8 +68,8 @@ pub fn Stay.has_waited(self, least: Duration, now: Moment) -> Bool {
 
 // Starts from a compartment's first change, which came of a read that ended at `read_at`.
 pub fn Occupancy.new(first: Change, read_at: Moment) -> Occupancy {
-  claim result.stay?.start
-    == if first.track?.reading.contents == :occupied { Start.there_before(read_at) } else { none }
+  claim (result.stay is not none) == (first.track?.reading.contents == :occupied)
+  claim if result.stay is some(stay) { stay == Stay { start: :there_before(read_at) } }
 
   if first.track?.reading.contents != :occupied { return Occupancy {} }
   Occupancy { stay: Stay { start: :there_before(read_at) } }
@@ -91,11 +91,17 @@ pub fn Occupancy.follow(edit self, change: Change, is_reset: Bool) -> Stay? {
     every event in change.events { is_told_by(event, @stay, result) }
   }
 
-  // That one keeps its start, and any doubt about it.
+  // That one keeps its start and any doubt about it, and remembers a reset while it's unlisted.
   claim if is_sound and old @stay is some(was) {
     (result else @stay) is some(stay)
       and stay.start == was.start
       and stay.may_be_swapped == (was.may_be_swapped or was.is_put_in_doubt(change, is_reset))
+      and stay.absence == if change.track is some(track) { track.absence } else { was.absence }
+  }
+
+  // A new one begins with no doubt.
+  claim if is_sound and before is :empty and @stay is some(stay) {
+    not stay.may_be_swapped and stay.absence is none
   }
 
   if edit @stay is some(stay) { stay.follow_reading(change, is_reset) }
