@@ -9,12 +9,14 @@ It runs on Linux. `stet release -o out/door-history` builds it. Run one watcher 
 
     door-history watch STATUS HISTORY [--left-open 2m] [--poll 1s]
     door-history show HISTORY [--compartment NAME] [--since TIME] [--until TIME]
+    door-history parcels HISTORY [-c NAME] [--since TIME] [--until TIME] [--waiting DURATION]
 
 `watch` reads STATUS whenever inotify reports a write, when a door has been open for `--left-open`,
 and at least every `--poll`. It saves each event in HISTORY and then prints it, until SIGTERM, SIGINT
 or SIGHUP. Started again, it infers what it missed. `show` prints a history in local time, even while
-it's being written. A TIME looks like `2027-01-07T09:00:00+01:00`. Both exit with 1 if the history
-can't be used, and with 2 for a wrong command line or time zone.
+it's being written, and `parcels` likewise prints a line for each parcel's stay. A TIME looks like
+`2027-01-07T09:00:00+01:00`. All three exit with 1 if the history can't be used, and with 2 for a
+wrong command line or time zone.
 
 To try it, play the cabinet yourself:
 
@@ -54,6 +56,43 @@ refused, and a restart between them may cost one more. The second logs "back to 
 logged since it was left are in doubt". Those lines stay, and each compartment goes on from what was
 known of it in that boot, as after missed versions.
 
+## Parcels
+A stay is a run of a compartment's readings that are all occupied. Being unlisted doesn't end it. For
+the history above, `parcels` prints:
+
+```text
+A1    deposit 2027-01-07 09:00:02 CET .. 09:00:04 (inferred); pickup 2027-01-07 09:00:03 CET .. 09:00:05 (inferred); stayed at least 0h 00m
+2027-01-07 09:00:03 CET .. 09:00:05  A1    inferred  several explanations: 3 openings; up to 1 parcel may have gone in and out unseen
+2027-01-07 09:00:05 CET .. 09:00:06  *     seen      watcher stopped
+```
+A stay's line has these parts:
+1. Its start: `deposit`, or `appeared` if that had no legal explanation, or `there before` the end of
+   the compartment's first read.
+2. Its end: `pickup`, or likewise `vanished`, or `no pickup logged for 49h 03m`, counted until now.
+3. `may have been swapped`, if it was occupied both before and after a reset, a stretch with several
+   explanations, or a change with no legal explanation. Otherwise, if it has ended, `stayed at least
+   32h 12m`, counted until its end's range begins.
+4. `reopened`, if "door opened" and then "door closed" were both logged during it.
+5. `door left open`, or failing that `door may have been left open`, if that was logged during it, or
+   was the compartment's last line before its deposit.
+6. `no longer listed`, if it hasn't ended and the latest version lacks the compartment.
+
+Lengths count from the latest time that its start gives. They're rounded down, and never negative.
+
+The resets and "back to boot" lines come first. Then come the compartments, in the order that the
+history first names them, each with its stays and its "several explanations" lines, apart from those
+in which "the contents changed once". Last comes the latest line about the watcher or the status
+file, if it says stopped or unusable.
+
+After "back to boot b", the report goes on from how it stood when b was left. What was logged in
+between, even the reset, is left out, unless its own boot comes back in turn. But every "back to boot"
+line is printed, and a door report that a reset logged still counts for the boot that it left.
+
+Filters choose lines, never change one, and always keep that last line. For `--since` and `--until`,
+a stay runs from the beginning of its start's range to the end of its end's range, without limit on a
+side that has no range. `--waiting 48h` keeps only the stays that have had no pickup logged for at
+least that long.
+
 ## The files
 The status file may be overwritten in place, truncated and rewritten, or replaced by a rename.
 
@@ -70,6 +109,8 @@ The history is in JSON Lines, with a checksum on each entry. It's also the watch
 state, so don't edit or rotate it. It grows by about 500 bytes for each version that changes
 something, and by about 180 for a run of versions that don't. A watcher takes under 3 seconds and 3 MB
 to start on a million entries. Each earlier boot adds about 110 bytes of memory for each compartment.
+`parcels` takes under 2 seconds and about 60 MB for a million entries with 170,000 stays, and each
+earlier boot adds about 150 bytes for each compartment.
 
 ## Limits
 - Two unread old copies in rising order look like a live boot. They bring their boot back, until the
@@ -93,6 +134,10 @@ to start on a million entries. Each earlier boot adds about 110 bytes of memory 
   was never read as open gets no report, and one that stands through frequent resets may get none.
 - A clock that's set between two runs isn't noticed. A door may then be reported too soon or not at
   all, and the next ranges may miss the true times.
+- A killed watcher leaves no "watcher stopped" line, so `parcels` can't warn that nobody is watching.
+  "no pickup logged" is still counted until now.
+- A stay's length is the difference between two logged times, or one and now. If the clock was set
+  during the stay, the length is off by that much.
 - Unread output or a hung mount pauses the watching, so redirect the output if it isn't wanted.
 - Damage at the end of the history is taken for a crash and dropped, unless another entry begins in it
   or after it.
@@ -140,6 +185,17 @@ Proved, for all inputs, of each snapshot and the events that are made from it:
   keeps the time that each door has been open, and makes no range start later by either clock, in
   earlier boots too. Noticing and measuring the step is only tested.
 
+Proved of one compartment's stays, for each change whose events lead from one reading to the next, as
+those that are inferred between any two readings do:
+- **Pairing.** There's an unfinished stay exactly if the new reading is occupied. A deposit starts a
+  stay, and a pickup ends the one that was there, each with its own range and label.
+- **Swaps.** A stay comes to be "may have been swapped" exactly when it's read as occupied after a
+  reset, a stretch or a change with no legal explanation, and then it remains so.
+- **Lengths.** A length is never negative, and never more than that of a parcel whose true times are
+  in the stay's ranges.
+
+Giving each compartment the changes and resets of the right boot is only tested.
+
 Proved of the watcher: each update that has an event or changes a compartment is passed to the
 history, or else the watcher stops. It prints only after a write to the history and then a sync have
 succeeded. While the file is unusable, the wait that it chooses is above zero and at most a second.
@@ -158,6 +214,10 @@ Only tested:
   cabinets turn up in any order, with old copies, torn reads, kills and steps of the clock.
 - When "listed" and "no longer listed" are logged, their labels and ranges, and the labels of a reset
   and a return.
+- That a stay without "may have been swapped" is one parcel, and that its ranges hold the true times,
+  against the model cabinet.
+- The whole report of `parcels`, with its wording, order, door reports and boots that come back,
+  against a slow model on drawn histories. Its filters are tested by examples.
 - That two versions are never mixed, with a writer and a reader that interleave byte by byte.
 - That an entry that a crash tore is dropped, and that earlier damage is refused.
 - That no opening is lost or logged twice, through simulated kills, power cuts and disk faults, and
