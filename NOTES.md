@@ -1,7 +1,11 @@
 # Notes
 
 ## Open questions
-None.
+- Should `--lag` narrow the ranges of a reset? It does, since the ticket makes no exception. So
+  `--lag` has to cover the time that a controller takes to restart, or rule 3 fails for those lines.
+- Taken literally, `--lag` would date the steps of a compartment that's listed again, or of a boot
+  that comes back, from a file that said nothing of them. That would break rule 3, so it isn't done.
+  "Other rules" says what is.
 
 ## Rules that must always hold
 1. For each boot, the openings that are logged for a compartment equal its counter's increase
@@ -20,10 +24,20 @@ None.
    README.md's limits.
 9. Each deposit and pickup that `parcels` doesn't leave out is in exactly one stay. A compartment has
    an unfinished stay exactly if the reading that the watcher goes on from is occupied.
+10. `--lag` changes only where ranges begin, and never makes one wider. The lines, their labels and
+    their order are the same, in later runs too.
+11. Reading the same version again adds no more to the history with `--lag` than without it.
 
 ## Other rules
 - A time range starts when the previous version was written, and ends when the new one was read. It's
   wider after a controller hangs, a watcher is killed, or a version is written just as a read begins.
+- With `--lag`, a range starts that long before the start of this run's last good read of the previous
+  version, if that's later. Door reports keep their ranges.
+- `--lag` doesn't narrow the steps of a compartment that was unlisted. They're still dated from the
+  last version that listed it. Its "listed" and "no longer listed" lines are narrowed.
+- When a boot comes back, `--lag` dates that line and the steps by the last good read of its own last
+  version, before it was left.
+- If the clock is set back, the last read is moved back with it. A step forward doesn't move it.
 - If the clock is set while a watcher runs, doors keep the time that they've been open, and a range
   that spans a step back is given by the clock as it's now set. Earlier events keep their times. Steps
   of up to 0.1 seconds are ignored until they add up, and time in a suspend doesn't count for a door.
