@@ -1,5 +1,5 @@
-// What's known of a cabinet, and how each snapshot moves that on. The state changes only by an
-// Update, so replaying the saved updates restores it.
+// What's known of a cabinet, and how each snapshot moves that on. What the next run needs changes
+// only by an Update, so replaying the saved updates restores it.
 part cabinet_rules
 
 import time
@@ -49,7 +49,13 @@ pub data Update {
 }
 
 // What's known of the cabinet as of the latest version that was used of one boot.
-pub type Boot { pub readonly mark: Mark? = none, pub readonly tracks: Map<Text, Track> = Map() }
+pub type Boot {
+  pub readonly mark: Mark? = none,
+  pub readonly tracks: Map<Text, Track> = Map(),
+  // Any change before this would have been in the file by that version's last read. It's only known
+  // if the controller's lag is, and it's never saved.
+  quiet_until: Moment? = none,
+}
   claim @mark is not none or @tracks.is_empty()
 
 pub type Cabinet {
@@ -150,8 +156,9 @@ fn Boot.left_by(self, update: Update) -> Boot {
   kept
 }
 
-// Moves on to a snapshot, and returns what the history has to record.
-pub fn Cabinet.advance(edit self, look: Look, max_open: Duration) -> Update {
+// Moves on to a snapshot, and returns what the history has to record. `lag` is the longest that the
+// controller takes to write a change.
+pub fn Cabinet.advance(edit self, look: Look, max_open: Duration, lag: Duration? = none) -> Update {
   require max_open > 0s
 
   spec stamp = look.snapshot.stamp
@@ -252,6 +259,7 @@ pub fn Cabinet.advance(edit self, look: Look, max_open: Duration) -> Update {
 
   update = @update_for(look, max_open)
   @apply(update)
+  @current.quiet_until = lag.map(longest => look.read.from - longest)
   @contender = none
   update
 }
@@ -485,6 +493,7 @@ fn Boot.change_for(
     prove @keeps_rules(name, look, steps, now)
     if edit now is some(track) { reports = track.time_door(look.read, max_open) }
   } else if known is some(track) {
+    // An absence is saved, so it goes by the version's date whatever the lag.
     now = follow_absent(track, gap, @last_written_at(look))
   }
 
@@ -509,7 +518,11 @@ fn Boot.listing(self, name: Str, reading: Reading?, look: Look) -> List<Event> {
 
 fn Boot.last_written_at(self, look: Look) -> Moment { @mark?.written_at else look.written_at }
 
-fn Boot.span_to(self, look: Look) -> Span { Span.between(@last_written_at(look), look.read.to) }
+fn Boot.span_to(self, look: Look) -> Span {
+  var from = @last_written_at(look)
+  if @quiet_until is some(quiet) { from = max(from, quiet) }
+  Span.between(from, look.read.to)
+}
 
 fn Boot.next_mark(self, look: Look) -> Mark {
   stamp = look.snapshot.stamp

@@ -6,10 +6,11 @@ import ./snapshot
 fn at(second: Int) -> Moment { Moment.from_seconds(second) }
 
 // Shows the cabinet a file that was written at the given second, and is read a second later.
-fn Cabinet.see(edit self, second: Int, stamp: Str, lines: Str) -> Update {
+fn Cabinet.see(edit self, second: Int, stamp: Str, lines: Str, lag: Duration? = none) -> Update {
   file = "begin {stamp}\n{lines}\nend {stamp}\n"
   read = Span.between(at(second + 1), at(second + 1))
-  @advance(Look { snapshot: snapshot.parse(file), written_at: at(second), read }, max_open: 120s)
+  look = Look { snapshot: snapshot.parse(file), written_at: at(second), read }
+  @advance(look, max_open: 120s, lag)
 }
 
 fn started_with(lines: Str) -> Cabinet {
@@ -318,6 +319,70 @@ test "setting the clock back doesn't put off the report" {
   _ = cabinet.see(-3600, "10 boot a", "A open empty 4")
   expect cabinet.see(-3480, "10 boot a", "A open empty 4").events_of("A")
     == events(:seen, -3599, -3479, [:left_open])
+}
+
+// The first version is written at second 0, and its last read is at second 100.
+fn quiet_with(lines: Str, lag: Duration = 2s) -> Cabinet {
+  var cabinet = started_with(lines)
+  expect not cabinet.see(99, "10 boot a", lines, lag).is_news()
+  cabinet
+}
+
+test "a range begins a lag before the last read of the version before, but not before its date" {
+  (lag, from) = each((0s, 100), (2s, 98), (100s, 0), (101s, 0), (forever, 0))
+  var cabinet = quiet_with("A closed empty 4", lag)
+  expect cabinet.see(104, "11 boot a", "A open empty 5", lag).events_of("A")
+    == events(:seen, from, 105, [:step(:opened)])
+}
+
+test "the lag counts from the start of a slow read" {
+  var cabinet = started_with("A closed empty 4")
+  same = snapshot.parse("begin 10 boot a\nA closed empty 4\nend 10 boot a\n")
+  slow = Look { snapshot: same, written_at: at(0), read: Span.between(at(90), at(100)) }
+  _ = cabinet.advance(slow, max_open: 120s, lag: 2s)
+  expect cabinet.see(104, "11 boot a", "A open empty 5", 2s).events_of("A")
+    == events(:seen, 88, 105, [:step(:opened)])
+}
+
+test "a refused read doesn't narrow a range" {
+  var cabinet = quiet_with("A closed empty 4")
+  (stamp, line) = each(("9 boot a", "A closed empty 4"), ("10 boot a", "A open empty 5"))
+  expect cabinet.see(200, stamp, line, 2s) fails Refusal
+  expect cabinet.see(204, "11 boot a", "A open empty 5", 2s).events_of("A")
+    == events(:seen, 98, 205, [:step(:opened)])
+}
+
+test "a door report keeps its timing and its range, whatever the lag" {
+  var open = quiet_with("A open empty 4"), closed = quiet_with("A open empty 4")
+  expect open.see(120, "11 boot a", "A open occupied 4", 2s).events_of("A")
+    == events(:seen, 98, 121, [:step(:deposit)]) + events(:seen, 1, 121, [:left_open])
+  expect closed.see(121, "11 boot a", "A closed empty 4", 2s).events_of("A")
+    == events(:inferred, 1, 122, [:maybe_left_open]) + events(:seen, 98, 122, [:step(:closed)])
+}
+
+test "reads that lack a compartment narrow its listing, but not its steps" {
+  var cabinet = quiet_with("A closed empty 4\nB closed empty 0")
+  expect cabinet.see(104, "11 boot a", "B closed empty 0", 2s).events_of("A")
+    == events(:seen, 98, 105, [:unlisted])
+  _ = cabinet.see(199, "11 boot a", "B closed empty 0", 2s)
+
+  back = Reading { door: :open, contents: :empty, counter: 5 }
+  expect cabinet.see(204, "12 boot a", "A open empty 5\nB closed empty 0", 2s).events_of("A")
+    == events(:inferred, 0, 205, [:step(:opened)]) + events(:seen, 198, 205, [:listed(back)])
+}
+
+test "a stray file's reads narrow the listings, but not the steps of the boot that comes back" {
+  var cabinet = quiet_with("A closed empty 4")
+  for second in [104, 199] {
+    _ = cabinet.see(second, "700 boot s", "Z closed empty 40", 2s)
+  }
+
+  update = cabinet.bring_back(204, 12, "A open empty 5")
+  back = Reading { door: :open, contents: :empty, counter: 5 }
+  expect update.comeback == Span.between(at(98), at(205))
+  expect update.events_of("A")
+    == events(:inferred, 98, 205, [:step(:opened)]) + events(:seen, 198, 205, [:listed(back)])
+  expect update.events_of("Z") == events(:seen, 198, 205, [:unlisted])
 }
 
 // The model writes a version each second.
