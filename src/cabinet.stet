@@ -120,6 +120,7 @@ fn Boot.apply(edit self, update: Update) {
   }
 
   @mark = update.mark
+  if update.clock_step is some(step) and edit @quiet_until is some(quiet) { quiet += min(step, 0s) }
   for name, change in update.changes {
     if change.track is some(track) { @tracks[name] = track }
   }
@@ -520,7 +521,9 @@ fn Boot.last_written_at(self, look: Look) -> Moment { @mark?.written_at else loo
 
 fn Boot.span_to(self, look: Look) -> Span {
   var from = @last_written_at(look)
-  if @quiet_until is some(quiet) { from = max(from, quiet) }
+
+  // It's only after this read if the clock has just been set back.
+  if @quiet_until is some(quiet) and quiet <= look.read.from { from = max(from, quiet) }
   Span.between(from, look.read.to)
 }
 

@@ -385,6 +385,25 @@ test "a stray file's reads narrow the listings, but not the steps of the boot th
   expect update.events_of("Z") == events(:seen, 198, 205, [:unlisted])
 }
 
+test "the last read follows a clock that's set back, even while its boot is away" {
+  (step, is_away) = (each(-3600, -10, 3600), each(false, true))
+  var cabinet = quiet_with("A closed empty 4")
+  if is_away { _ = cabinet.see(104, "700 boot s", "A closed empty 0", 2s) }
+  _ = cabinet.follow_clock(Duration.from_seconds(step))
+  if is_away {
+    expect cabinet.see(step + 203, "11 boot a", "A open empty 5", 2s) fails Refusal
+  }
+
+  expect cabinet.see(step + 204, "12 boot a", "A open empty 5", 2s).events_of("A")
+    == events(:inferred, min(step, 0) + 98, step + 205, [:step(:opened)])
+}
+
+test "a lag narrows nothing if the clock has gone back unnoticed since the last read" {
+  var cabinet = quiet_with("A closed empty 4")
+  expect cabinet.see(50, "11 boot a", "A open empty 5", 2s).events_of("A")
+    == events(:seen, 0, 51, [:step(:opened)])
+}
+
 // The model writes a version each second.
 fn Model.act_all(edit self, burst: [Action]) {
   for action in burst { @act(action, @latest().written_at + 1s) }
