@@ -41,6 +41,8 @@ pub data Change { track: Track?, events: List<Event> }
 pub data Update {
   mark: Mark,
   reset: Span? = none,
+  // Where the reset's range would have begun, if a lag narrowed it.
+  reset_narrowed_from: Moment? = none,
   // An earlier boot is back, and the changes are to what was known when it was left.
   comeback: Span? = none,
   // The clock was set. The changes cover the current boot, and the earlier ones follow this.
@@ -134,8 +136,9 @@ fn Boot.left_by(self, update: Update) -> Boot {
   reset = update.reset else return kept
 
   // Older watchers didn't save a boot's last mark, but its date is in the reset's range.
-  if edit kept.mark is some(mark) and reset.from > mark.written_at {
-    (mark.written_at, mark.may_be_behind) = (reset.from, true)
+  last_date = update.reset_narrowed_from else reset.from
+  if edit kept.mark is some(mark) and last_date > mark.written_at {
+    (mark.written_at, mark.may_be_behind) = (last_date, true)
   }
 
   spec start = kept
@@ -411,7 +414,9 @@ fn Cabinet.update_for(self, look: Look, max_open: Duration) -> Update {
   if @earlier_boots.has(snapshot.stamp.boot) {
     update.comeback = basis.span_to(look)
   } else if basis.gap_to(snapshot.stamp) is :reset {
-    update.reset = basis.span_to(look)
+    (span, last_date) = (basis.span_to(look), basis.last_written_at(look))
+    update.reset = span
+    if span.from > last_date { update.reset_narrowed_from = last_date }
   }
 
   spec start = update

@@ -385,6 +385,19 @@ test "a stray file's reads narrow the listings, but not the steps of the boot th
   expect update.events_of("Z") == events(:seen, 198, 205, [:unlisted])
 }
 
+test "a reset is narrowed too, which isn't taken for versions that the history lacks" {
+  var cabinet = quiet_with("A closed empty 4"), restored = started_with("A closed empty 4")
+  update = cabinet.see(104, "700 boot s", "A closed empty 1", 2s)
+  reading = Reading { door: :closed, contents: :empty, counter: 1 }
+  expect update.reset == Span.between(at(98), at(105))
+  expect update.events_of("A") == events(:inferred, 98, 105, [:across_reset(reading)])
+
+  // The boot comes back with the same readings, and the next run doesn't go by this one's reads.
+  restored.apply(update)
+  expect cabinet.bring_back(204, 12, "A closed empty 4").comeback == Span.between(at(98), at(205))
+  expect restored.bring_back(204, 12, "A closed empty 4").comeback == Span.between(at(0), at(205))
+}
+
 test "the last read follows a clock that's set back, even while its boot is away" {
   (step, is_away) = (each(-3600, -10, 3600), each(false, true))
   var cabinet = quiet_with("A closed empty 4")
