@@ -27,6 +27,7 @@ type Command =
 data WatchOptions {
   left_open: Interval = 2m,  // report a door that's been open for this long
   poll: Interval = 1s,       // read the file at least this often
+  lag: Duration?,            // the longest that the controller takes to write a change
 }
 
 type Interval = Duration where it > 0s, "must be longer than 0s"
@@ -51,7 +52,9 @@ fn is_period(since: Moment?, until: Moment?) -> Bool {
 Command is cli.Cli
 
 WatchOptions is cli.Cli {
-  left_open as "--left-open DURATION", poll as "--poll DURATION"
+  left_open as "--left-open DURATION"
+  poll as "--poll DURATION"
+  lag as "--lag DURATION"
 }
 
 ShowOptions is cli.Cli {
@@ -147,8 +150,8 @@ fn main() -> u8 {
   command = cli.read<Command>("door-history") catch e { return cli.report(e) }
   local = zone.local(system.time_zone()) catch e { return complain(2, "{e}") }
   match command {
-    :watch(status, file, WatchOptions { left_open, poll }) =>
-      watch(status.path(), file.path(), watcher.Options { max_open: left_open, poll, local })
+    :watch(status, file, WatchOptions { left_open, poll, lag }) =>
+      watch(status.path(), file.path(), watcher.Options { max_open: left_open, poll, lag, local })
     :show(file, ShowOptions { compartment, since, until }) =>
       show(file.path(), Filter { compartment, since, until }, local)
     :parcels(file, ParcelsOptions { compartment, since, until, waiting }) =>

@@ -4,6 +4,7 @@ import server/scenarios {
   wait, write_file, main_host, move_clock, remove_file,
 }
 import sim
+import time
 import ./audit { Audit }
 import ./cabinet { Update }
 import ./events { Span }
@@ -930,6 +931,159 @@ test "parcels only reads, skips a torn entry, and prints nothing from a damaged 
     write_file("history", whole + "garbage\n" + `{"crc":"12`)
     expect run_command("parcels history")
       == CommandResult { exit_code: 1, stderr: "door-history: history: line 5 is damaged\n" }
+  })
+}
+
+// The tests of --lag give times of day. Each is taken a tenth of a second late, since a kernel's
+// file dates are coarse, and would else be shown in the second before.
+fn moment(time_of_day: Str, day: Int = 7) -> Moment {
+  exact = time.parse("2027-01-{day.zero_pad(2)}T{time_of_day}Z") else panic("a bad time in a test")
+  exact + 100ms
+}
+
+fn wait_until(time_of_day: Str, day: Int = 7) {
+  wait(moment(time_of_day, day) - machine_time(), jumps: 4000)
+}
+
+fn publish_at(time_of_day: Str, version: Int, reading: Str, day: Int = 7) {
+  wait_until(time_of_day, day)
+  publish(version, "A1 {reading}", boot: "b", pause: 100ms)
+}
+
+// Writes b1 at 03:00:00, and returns a watcher that first reads it then. Its polls don't drift.
+fn watch_from_three(options: Str) -> HostProcess {
+  sim.set_max_delay(0ms)
+  move_clock(moment("03:00:00") - machine_time())
+  publish(1, "A1 closed empty 5", boot: "b", pause: 0s)
+  start_watcher(options)
+}
+
+fn range(from: Str, to: Str, day: Int = 7) -> Text {
+  "2027-01-{day.zero_pad(2)} {from} UTC .. {to}"
+}
+
+test "--lag has a range begin that long before the last read of the version before" with scenarios {
+  (lag, from) = each(
+    ("--lag 2s", "08:59:58"),
+    ("--lag 0s", "09:00:00"),
+    ("", "03:00:00"),
+    ("--lag 100000000h", "03:00:00"),
+  )
+  on_machine(() => {
+    watcher = watch_from_three("--poll 1h {lag}")
+    publish_at("09:00:00.5", 2, "open empty 6")
+    expect shown_line("door opened") == "{range(from, "09:00:01")}  A1    seen      door opened"
+    stop(watcher)
+  })
+}
+
+test "--lag doesn't make a range begin before the version before was written" with scenarios {
+  on_machine(() => {
+    stop(watch_from_three("--lag 2s"))
+    wait_until("08:59:50")
+    watcher = start_watcher("--lag 2s")
+    publish_at("09:00:00", 2, "open empty 6")
+    publish_at("09:00:01.5", 3, "open occupied 6")
+    expect shown_line("deposit") == "{range("09:00:00", "09:00:02")}  A1    seen      deposit"
+    stop(watcher)
+  })
+}
+
+test "with --lag, a pickup that's inferred after a quiet day shows how long its parcel stayed"
+    with scenarios {
+  on_machine(() => {
+    watcher = watch_from_three("--poll 1m --lag 2s")
+    publish_at("09:00:01", 2, "open empty 6")
+    publish_at("09:00:03.5", 3, "open occupied 6")
+    publish_at("09:00:42", 4, "closed occupied 6")
+    publish_at("17:12:42.5", 7, "closed empty 7", day: 8)
+    pickup = range("17:12:40", "17:12:43", day: 8)
+    expect shown_lines("inferred")
+      == ["door opened", "pickup", "door closed"].map(step => "{pickup}  A1    inferred  {step}")
+    expect parcel_lines() == [
+      "A1    deposit {range("09:00:01", "09:00:04")} (seen); pickup {pickup} (inferred); "
+        + "stayed at least 32h 12m",
+    ]
+    stop(watcher)
+  })
+}
+
+test "a read that's refused or finds no file doesn't count for --lag" with scenarios {
+  spoiled = each<Text?>(
+    "begin 2 boot b\nA1 closed empty 5\nend 1 boot b\n",
+    "begin 1 boot b\nA1 open empty 6\nend 1 boot b\n",
+    "begin 0 boot b\nA1 closed empty 5\nend 0 boot b\n",
+    none,
+  )
+  on_machine(() => {
+    watcher = watch_from_three("--poll 1h --lag 2s")
+    wait_until("10:00:00.5")
+    if spoiled is some(file) { write_file("status", file) } else { remove_file("status") }
+    publish_at("10:30:00", 2, "open empty 6")
+    stop(watcher)
+    expect range_of("door opened") == range("09:59:58", "10:30:01")
+  })
+}
+
+test "only the reads since the watcher was last started count for --lag" with scenarios {
+  (signal, is_back_in_time) = (each<unix.SignalKind>(:term, :kill), each(false, true))
+  on_machine(() => {
+    first = watch_from_three("--poll 30m --lag 2s")
+    wait_until("09:00:00")
+    first.signal(signal)
+    wait_until("09:30:00")
+    var second = if is_back_in_time { some(start_watcher("--poll 30m --lag 2s")) } else { none }
+    publish_at("10:00:00.5", 2, "open empty 6")
+    wait_until("11:00:00")
+    stop(second.take() else start_watcher("--lag 2s"))
+    expect range_of("door opened")
+      == if is_back_in_time { range("09:59:58", "10:00:01") } else { range("03:00:00", "11:00:01") }
+  })
+}
+
+test "--lag leaves the report of a door that's left open as it is" with scenarios {
+  on_machine(() => {
+    watcher = watch_from_three("--poll 1m --left-open 2m --lag 2s")
+    publish_at("09:00:00", 2, "open empty 6")
+    publish_at("09:10:00.5", 3, "closed empty 6")
+    expect range_of("left open") == range("09:00:00", "09:02:01")
+    expect range_of("door closed") == range("09:09:58", "09:10:01")
+    stop(watcher)
+  })
+}
+
+test "reading the same version again adds nothing to the history, with --lag too" with scenarios {
+  on_machine(() => {
+    watcher = watch_from_three("--lag 2s")
+    history = read_file("history")
+    expect shown("A1") == [listed_at_5]
+    wait_until("04:00:01")
+    expect read_file("history") == history
+    stop(watcher)
+  })
+}
+
+test "a run without --lag keeps what one with it logged, and doesn't go by its reads"
+    with scenarios {
+  on_machine(() => {
+    first = watch_from_three("--poll 1h --lag 2s")
+    wait_until("09:00:00.5")
+    publish(700, "A1 closed empty 0")
+    stop(first)
+
+    second = start_watcher()
+    for version in [2, 3] { publish_at("09:01:0{version}", version, "closed empty 5") }
+    stop(second)
+    expect range_of("controller reset") == range("08:59:58", "09:00:01")
+    expect range_of("back to boot b") == range("03:00:00", "09:01:04")
+  })
+}
+
+test "watch refuses a wrong --lag" with scenarios {
+  on_machine(() => {
+    result = run_command("watch status history {each("--lag soon", "--lag=-1s", "--lag")}")
+    expect result.exit_code == 2 and result.stderr.contains("--lag")
+    expect read_file("history") is none
   })
 }
 

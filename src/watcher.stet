@@ -14,7 +14,7 @@ import ./wall_clock { WallClock }
 // How soon a file is read again if it's unusable, or if nothing would say that it had been written.
 const retry = 1s
 
-pub data Options { max_open: Duration, poll: Duration, local: Zone }
+pub data Options { max_open: Duration, poll: Duration, lag: Duration?, local: Zone }
 
 type Watcher {
   options: Options,
@@ -96,7 +96,7 @@ fn Watcher.check(edit self, status: Path) {
 
   @follow_clock()
   previous = @cabinet.current.mark
-  update = @cabinet.advance(status_file.look(status), @options.max_open) catch e {
+  update = @cabinet.advance(status_file.look(status), @options.max_open, @options.lag) catch e {
     reason = match e {
       io.Error(problem) => "{problem.reason}"
       status_file.Unsteady(problem) => "{problem}"
