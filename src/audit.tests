@@ -15,6 +15,9 @@ pub type Audit {
   // range, or infer what it could have seen.
   may_have_forgotten: Bool = false,
   clock_error: Duration = 0s,  // from the steps of the clock since `last_read`
+  lag: Duration?,
+  // When this run's last good read began, if that listed it.
+  last_found: Span? = none,
 }
 
 // The simulated monotonic clock has whole milliseconds, so a step of the other clock is measured to
@@ -30,9 +33,21 @@ data Opening {
   is_reported: Bool = false,
 }
 
-pub fn Audit.new(name: Name, max_open: Duration, reads_take_time: Bool = false) -> Audit {
-  Audit { name, max_open, reads_take_time }
+pub fn Audit.new(
+  name: Name,
+  max_open: Duration,
+  lag: Duration?,
+  reads_take_time: Bool = false,
+) -> Audit {
+  Audit { name, max_open, lag, reads_take_time }
 }
+
+// The last read of the version that was just checked began within this range.
+pub fn Audit.note_last_read(edit self, start: Span) {
+  @last_found = if @was_listed { start } else { none }
+}
+
+pub fn Audit.note_stop(edit self) { @last_found = none }
 
 pub fn Audit.note_kill(edit self) {
   @may_have_forgotten = true
@@ -41,6 +56,7 @@ pub fn Audit.note_kill(edit self) {
 
 pub fn Audit.set_clock(edit self, step: Duration) {
   @clock_error += step_error
+  @last_found = @last_found.map(read => Span.between(read.from + min(step, 0s), read.to + step))
   if edit @opening is some(opening) {
     read = opening.first_read
     opening.first_read = Span.between(read.from + step - step_error, read.to + step)
@@ -70,7 +86,7 @@ pub fn Audit.check(edit self, model: Model, events: [Event], read: Span) {
     for event in activity {
       truth.check_label(event, @may_have_forgotten)
       slack = if @may_have_forgotten or @reads_take_time { forever } else { @clock_error }
-      truth.check_range(event.span, read, slack)
+      truth.check_range(event.span, @range_start(truth.known), read, slack)
     }
 
     if truth.since.size > 1 and edit @opening is some(opening) { opening.has_missed_version = true }
@@ -88,6 +104,13 @@ pub fn Audit.check(edit self, model: Model, events: [Event], read: Span) {
   } else {
     expect reports.is_empty()
   }
+}
+
+// Where a range that follows this version should begin, at the earliest and at the latest.
+fn Audit.range_start(self, known: Version) -> Span {
+  date = known.file_date
+  (some(lag), some(read)) = (@lag, @last_found) else return Span.between(date, date)
+  Span.between(max(date, read.from - lag), max(date, read.to - lag))
 }
 
 // Says that the latest version shows a reset, or lists a door that has closed since it was read.
@@ -197,11 +220,11 @@ fn Truth.check_label(self, event: Event, may_have_forgotten: Bool) {
   }
 }
 
-fn Truth.check_range(self, span: Span, read: Span, slack: Duration) {
+fn Truth.check_range(self, span: Span, start: Span, read: Span, slack: Duration) {
   for version in @since {
     if version.step_of(@name) is not none { expect span.from <= version.written_at <= span.to }
   }
 
   expect read.from <= span.to <= read.to
-  expect 0s <= @known.file_date - span.from <= slack
+  expect start.from - slack <= span.from <= start.to
 }

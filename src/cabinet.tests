@@ -428,13 +428,13 @@ fn Version.read_at(self, now: Moment) -> Look {
 
 // Each burst is what the cabinet does between two reads.
 test "all that's logged really happened, within its time range" (bursts: List<List<Action>>) {
-  max_open = each(1s, 3s, 10s)
+  (max_open, lag) = (each(1s, 3s, 10s), each<Duration?>(none, 0s, 300ms, 2s))
   var model = Model.new(at(0)), cabinet = Cabinet.new(), restored = Cabinet.new()
-  var audits = Name.all.map(name => Audit.new(name, max_open))
+  var audits = Name.all.map(name => Audit.new(name, max_open, lag))
   for burst in [List<Action>()] + bursts {
     model.act_all(burst)
     look = model.latest().read_at(model.latest().written_at + 1s)
-    update = cabinet.advance(look, max_open)
+    update = cabinet.advance(look, max_open, lag)
     expect (update.reset is not none) == burst.has(:reset)
 
     // Only news is saved, and that's enough for the next run.
@@ -444,6 +444,7 @@ test "all that's logged really happened, within its time range" (bursts: List<Li
 
     for name in Name.all {
       audits[Int(name)].check(model, update.events_of(name.name), look.read)
+      audits[Int(name)].note_last_read(look.read)
     }
   }
 }

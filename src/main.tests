@@ -1091,6 +1091,9 @@ test "watch refuses a wrong --lag" with scenarios {
 // the history's new entries are audited against the model.
 const tick = 2s
 
+// A move reaches the file this soon after a tick, and a watcher may still poll meanwhile.
+const move_time = 20ms
+
 type Ticks = Int where 1 <= it <= 8
 type ClockStep = Int where -30 <= it <= 30  // in seconds
 type Ending = terminate | kill | cut_power
@@ -1108,6 +1111,7 @@ type Moves = List<Move> where it.size <= 24
 
 type Day {
   options: Text,
+  poll: Duration,
   model: Model,
   audits: List<Audit>,
   watcher: HostProcess? = none,
@@ -1125,11 +1129,14 @@ fn saved_updates() -> List<Update> {
   })
 }
 
-fn Day.begin(poll: Duration, left_open: Duration, reads_take_time: Bool) -> Day {
+fn lag_option(lag: Duration?) -> Text { lag.map(longest => "--lag {longest.ms()}ms") else "" }
+
+fn Day.begin(poll: Duration, left_open: Duration, lag: Duration?, reads_take_time: Bool) -> Day {
   var day = Day {
-    options: "--poll {poll.ms()}ms --left-open {left_open.ms()}ms",
+    options: "--poll {poll.ms()}ms --left-open {left_open.ms()}ms {lag_option(lag)}",
+    poll,
     model: Model.new(machine_time()),
-    audits: Name.all.map(name => Audit.new(name, left_open, reads_take_time)),
+    audits: Name.all.map(name => Audit.new(name, left_open, lag, reads_take_time)),
   }
 
   day.publish()
@@ -1180,6 +1187,7 @@ fn Day.publish(edit self) {
 }
 
 fn Day.end(edit self, watcher: HostProcess, ending: Ending) {
+  for edit audit in @audits { audit.note_stop() }
   match ending {
     :terminate => return stop(watcher)
     :kill => watcher.signal(:kill)
@@ -1237,6 +1245,8 @@ fn Day.pass_tick(edit self, after: Move) {
     for name in Name.all {
       events = news.flat_map(update => copy update.events_of(name.name))
       @audits[Int(name)].check(@model, events, Span.between(began_at, machine_time()))
+      now = machine_time()
+      @audits[Int(name)].note_last_read(Span.between(now - @poll - move_time, now + move_time))
     }
   }
 
@@ -1249,11 +1259,18 @@ table Poll    | interval: Duration {
   hardly_ever | 1h
 }
 
+table Lag | longest: Duration? {
+  unknown | none
+  short   | move_time
+  long    | 3s
+}
+
 type Seconds = Int where 0 <= it <= 12
 
 test "the history is true to the cabinet, through restarts, unusable spells and clock changes" (
   poll: Poll,
   left_open: Seconds,
+  lag: Lag,
   reads_take_time: Bool,
   moves: Moves,
 ) with scenarios {
@@ -1261,7 +1278,8 @@ test "the history is true to the cabinet, through restarts, unusable spells and 
   on_machine(() => {
     // The half second keeps a door from falling due just as a tick ends, when either answer is
     // right.
-    var day = Day.begin(poll.interval, Duration.from_seconds(left_open) + 500ms, reads_take_time)
+    max_open = Duration.from_seconds(left_open) + 500ms
+    var day = Day.begin(poll.interval, max_open, lag.longest, reads_take_time)
     for move in moves { day.make(move) }
   })
 }
