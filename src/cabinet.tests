@@ -1,6 +1,7 @@
 import ./audit { Audit }
 import ./events { Evidence, Happening, Stretch }
 import ./model { Action, Model, Name, Version }
+import ./report { Row }
 import ./snapshot
 
 fn at(second: Int) -> Moment { Moment.from_seconds(second) }
@@ -482,5 +483,87 @@ test "no earlier version adds a false opening, from whichever boot" (bursts: Lis
         }
       }
     }
+  }
+}
+
+type Seconds = Int where 0 <= it <= 8
+
+// What may happen between two reads of a file that two cabinets write to.
+type Turn =
+  | write(is_stray: Bool, Action)
+  | put_copy(is_stray: Bool, u8)
+  | linger(Seconds)
+  | set_clock(i8, is_noticed: Bool)
+  | restart(lag: Seconds?)
+
+// A cabinet, and the updates from which a new run restores it.
+type Run { cabinet: Cabinet = Cabinet.new(), saved: List<Update> = [], lag: Duration? = none }
+
+// Returns none if it's refused.
+fn Run.read(edit self, look: Look) -> List<Row>? {
+  update = @cabinet.advance(look, max_open: 5s, @lag) catch _ { return none }
+  @saved.push(update)
+  report.rows(:update(update))
+}
+
+fn Run.follow_clock(edit self, step: Duration) {
+  if @cabinet.follow_clock(step) is some(update) { @saved.push(update) }
+}
+
+fn Run.restart(edit self, lag: Duration?) {
+  (@cabinet, @lag) = (Cabinet.new(), lag)
+  for update in @saved { @cabinet.apply(update) }
+}
+
+fn expect_only_narrower(rows: [Row], plain_rows: [Row]) {
+  expect rows.size == plain_rows.size
+  for index, row in rows {
+    plain = plain_rows[index]
+    expect Row { ..row, span: plain.span } == plain
+    expect row.span.from >= plain.span.from and row.span.to == plain.span.to
+    if row.text.contains("left open") { expect row == plain }
+  }
+}
+
+test "a lag only has ranges begin later, whatever turns up, and only in its own run" (
+  turns: List<Turn>,
+) {
+  var now = at(1000), models = [Model.new(at(1000)), Model.new(at(1000), boot: 100)]
+  var file = models[0].latest(), plain = Run {}, lagging = Run { lag: 1s }
+  for turn in [Turn.linger(0)] + turns {
+    match turn {
+      :write(is_stray, action) => {
+        edit model = models[if is_stray { 1 } else { 0 }]
+        model.act(action, now)
+        file = model.latest()
+      }
+      :put_copy(is_stray, pick) => {
+        versions = models[if is_stray { 1 } else { 0 }].versions
+        file = Version { ..versions[pick % versions.size], file_date: now }
+      }
+      :linger(seconds) => now += seconds * 1s
+      :set_clock(seconds, is_noticed) => {
+        step = Int(seconds) * 1s
+        now += step
+        if is_noticed {
+          plain.follow_clock(step)
+          lagging.follow_clock(step)
+        }
+      }
+      :restart(lag) => {
+        plain.restart(none)
+        lagging.restart(lag.map(seconds => seconds * 1s))
+      }
+    }
+
+    now += 2s
+    (rows, plain_rows) = (lagging.read(file.read_at(now)), plain.read(file.read_at(now)))
+    expect (rows is none) == (plain_rows is none)
+    expect_only_narrower(rows else [], plain_rows else [])
+    if lagging.lag is none or turn is :restart(_) { expect rows == plain_rows }
+
+    // These decide what the watcher saves, and when it next reads.
+    expect lagging.cabinet.current.mark == plain.cabinet.current.mark
+    expect lagging.cabinet.current.tracks == plain.cabinet.current.tracks
   }
 }

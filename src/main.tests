@@ -1308,6 +1308,7 @@ type MixUp {
   file: Version? = none,
   watcher: HostProcess? = none,
   lines_checked: Int = 0,
+  lag: Duration?,
 }
 
 fn MixUp.make(edit self, mistake: Mistake) {
@@ -1339,7 +1340,8 @@ fn MixUp.make(edit self, mistake: Mistake) {
       if @watcher.take() is some(watcher) {
         @end(watcher, is_killed)
       } else {
-        (@watcher, @lines_checked) = (start_command("watch status history --left-open 5s"), 0)
+        @watcher = start_command("watch status history --left-open 5s {lag_option(@lag)}")
+        @lines_checked = 0
       }
 
       @pass_tick()
@@ -1376,9 +1378,11 @@ fn MixUp.pass_tick(edit self) {
 
 test "each boot's openings and doors are logged once, in whatever order its files turn up" (
   mistakes: Mistakes,
+  lag: Lag,
 ) with scenarios {
   on_machine(() => {
-    var mix_up = MixUp { models: [0, 100, 200].map(boot => Model.new(machine_time(), boot)) }
+    models = [0, 100, 200].map(boot => Model.new(machine_time(), boot))
+    var mix_up = MixUp { models, lag: lag.longest }
     mix_up.make(:stop_or_start(false))
     for source in Source.all { mix_up.make(:stray(source, :move_door(:left))) }
     for mistake in mistakes { mix_up.make(mistake) }
