@@ -58,7 +58,7 @@ pub type Boot {
   // if the controller's lag is, and it's never saved.
   quiet_until: Moment? = none,
 }
-  claim @mark is not none or @tracks.is_empty()
+  claim @mark is not none or (@tracks.is_empty() and @quiet_until is none)
 
 pub type Cabinet {
   pub readonly current: Boot = Boot {},
@@ -117,6 +117,7 @@ pub fn Cabinet.apply(edit self, update: Update) {
 
 fn Boot.apply(edit self, update: Update) {
   claim @mark == update.mark
+  claim @quiet_until == earlier_reading(old @quiet_until, update.clock_step else 0s)
   claim every name: Text {
     @tracks.get(name) == update.track_after(name, (old @tracks).get(name))
   }
@@ -131,6 +132,7 @@ fn Boot.apply(edit self, update: Update) {
 // What to go on from if this boot comes back. An opening that its reset reported stays reported.
 fn Boot.left_by(self, update: Update) -> Boot {
   claim result.mark?.stamp == @mark?.stamp and result.remembers(self, update)
+  claim result.quiet_until == @quiet_until
 
   var kept = self
   reset = update.reset else return kept
@@ -143,7 +145,7 @@ fn Boot.left_by(self, update: Update) -> Boot {
 
   spec start = kept
   for name, change in update.changes {
-    invariant kept.mark == start.mark
+    invariant kept.mark == start.mark and kept.quiet_until == start.quiet_until
     invariant every other: Text {
       kept.tracks.get(other)
         == if _rest.has(other) {
@@ -200,6 +202,11 @@ pub fn Cabinet.advance(edit self, look: Look, max_open: Duration, lag: Duration?
 
   claim if succeeds { @current.mark == result.mark and result.mark.stamp == stamp }
 
+  // The next range may begin a lag before this read began. With no lag, no read narrows it.
+  claim if succeeds {
+    @current.quiet_until == if lag is some(longest) { some(look.read.from - longest) } else { none }
+  }
+
   // What a killed watcher may have forgotten is kept in mind until the readings change.
   claim if succeeds {
     result.mark.may_be_behind == (old self).looks_unsaved(look.snapshot)
@@ -229,6 +236,7 @@ pub fn Cabinet.advance(edit self, look: Look, max_open: Duration, lag: Duration?
       if id != stamp.boot and (old @current.mark)?.stamp.boot == id {
         @earlier_boots.get(id) is some(kept)
           and kept.mark == old @current.mark
+          and kept.quiet_until == old @current.quiet_until
           and kept.remembers(old @current, result)
       } else if id != stamp.boot {
         identical(@earlier_boots.get(id), (old @earlier_boots).get(id))
@@ -402,6 +410,12 @@ fn Cabinet.update_for(self, look: Look, max_open: Duration) -> Update {
 
   claim result.mark == @current.next_mark(look)
   claim @logs_change_of_boot(look, result)
+
+  // A narrowed reset can't pass for a sign of versions that weren't saved.
+  claim if result.reset is some(span) {
+    (result.reset_narrowed_from else span.from) <= @current.last_written_at(look)
+  }
+
   claim every name: Text {
     @basis_for(look.snapshot.stamp).records(name, look, max_open, result)
   }
@@ -525,6 +539,18 @@ fn Boot.listing(self, name: Str, reading: Reading?, look: Look) -> List<Event> {
 fn Boot.last_written_at(self, look: Look) -> Moment { @mark?.written_at else look.written_at }
 
 fn Boot.span_to(self, look: Look) -> Span {
+  spec date = @mark?.written_at else look.written_at
+
+  // A lag never makes a range wider, or moves its end.
+  claim result.from >= min(date, look.read.to) and result.to == max(date, look.read.to)
+
+  // Nor does it leave out any time at which a change could have gone unwritten at the last read.
+  claim every time: Moment {
+    if date <= time <= look.read.to and time >= (@quiet_until else date) {
+      result.from <= time <= result.to
+    }
+  }
+
   var from = @last_written_at(look)
 
   // It's only after this read if the clock has just been set back.

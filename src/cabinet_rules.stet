@@ -37,17 +37,24 @@ spec fn Cabinet.is_unused(self, snapshot: Snapshot) -> Bool {
     and not @looks_unsaved(snapshot)
 }
 
+// Where a range that follows the latest version begins: at its date, unless a read since then, and
+// before this one, shows that nothing had changed yet.
+spec fn Boot.range_start(self, look: Look) -> Moment {
+  date = @mark?.written_at else look.written_at
+  if @quiet_until is some(quiet) and date < quiet <= look.read.from { quiet } else { date }
+}
+
 // Says that a new boot is logged as a reset, from the last version before it, and an earlier one as
 // back, from the last version that was used of it.
 spec fn Cabinet.logs_change_of_boot(self, look: Look, update: Update) -> Bool {
   if @earlier_boots.get(look.snapshot.stamp.boot) is some(boot) {
     update.reset is none
       and update.comeback is some(span)
-      and span.joins(boot.mark?.written_at else look.written_at, look.read.to)
+      and span.joins(boot.range_start(look), look.read.to)
   } else if @current.mark is some(latest) and latest.stamp.boot != look.snapshot.stamp.boot {
     update.comeback is none
       and update.reset is some(span)
-      and span.joins(latest.written_at, look.read.to)
+      and span.joins(@current.range_start(look), look.read.to)
   } else {
     update.reset is none and update.comeback is none
   }
@@ -97,7 +104,7 @@ spec fn Boot.labels(self, name: Str, stamp: Stamp, events: [Event]) -> Bool {
 }
 
 // Says that what a compartment did is dated from when it was last listed to the end of this read,
-// and that the former is remembered while it's unlisted.
+// and that the former is remembered while it's unlisted. No read narrows that of an unlisted one.
 spec fn Boot.dates(self, name: Str, look: Look, events: [Event], now: Track?) -> Bool {
   is_remembered = if look.snapshot.readings.has(name) {
     now?.absence is none
@@ -106,7 +113,8 @@ spec fn Boot.dates(self, name: Str, look: Look, events: [Event], now: Track?) ->
   }
 
   is_remembered and every event in events {
-    @last_listed_at(name) is some(start) and event.span.joins(start, look.read.to)
+    @tracks.get(name) is some(track)
+      and event.span.joins(track.absence?.since else @range_start(look), look.read.to)
   }
 }
 
@@ -251,6 +259,7 @@ spec fn Boot.follows_clock(self, was: Boot, step: Duration) -> Bool {
   @mark?.stamp == was.mark?.stamp
     and @mark?.may_be_behind == was.mark?.may_be_behind
     and @mark?.written_at == earlier_reading(was.mark?.written_at, step)
+    and @quiet_until == earlier_reading(was.quiet_until, step)
     and every name: Text {
       is_carried_over(was.tracks.get(name), step, @tracks.get(name))
     }
