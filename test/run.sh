@@ -91,3 +91,18 @@ grep -c '^C[0-9]*  *deposit .* (inferred); no pickup logged for 0h 0.m$' stays |
 [ "$(wc -l < stays)" = 10001 ]
 kill -TERM $watcher
 wait $watcher
+
+# With --lag, a large cabinet's ranges leave out the years for which its file stayed the same.
+large 1 'C%g closed occupied 5' b
+touch -d 2020-01-01T12:00:00Z status
+"$PROGRAM" watch status quiet --lag 2s > printed &
+watcher=$!
+wait_for 10000 '^2020-.*listed as'
+before=$(date -u -d '-1 minute' +%FT%TZ)
+large 4 'C%g closed empty 6' b
+wait_for 10000 'inferred  *door closed'
+kill -TERM $watcher
+wait $watcher
+"$PROGRAM" show quiet | diff printed -
+[ "$(grep -c 'inferred' printed)" = 30000 ]
+if "$PROGRAM" show quiet --until "$before" | grep -q inferred; then echo "not narrowed"; exit 1; fi
