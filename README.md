@@ -7,7 +7,7 @@ Each event is labeled `seen` or `inferred`, and has the time range in which it h
 ## Running it
 It runs on Linux. `stet release -o out/door-history` builds it. Run one watcher for each cabinet.
 
-    door-history watch STATUS HISTORY [--left-open 2m] [--poll 1s]
+    door-history watch STATUS HISTORY [--left-open 2m] [--poll 1s] [--lag DURATION]
     door-history show HISTORY [--compartment NAME] [--since TIME] [--until TIME]
     door-history parcels HISTORY [-c NAME] [--since TIME] [--until TIME] [--waiting DURATION]
 
@@ -55,6 +55,27 @@ second newer than the first, and both newer than any that it has used from that 
 refused, and a restart between them may cost one more. The second logs "back to boot b: the lines
 logged since it was left are in doubt". Those lines stay, and each compartment goes on from what was
 known of it in that boot, as after missed versions.
+
+## Choosing `--lag`
+A range begins when the version before was written. If a controller only writes when something
+changes, six quiet hours give "door opened" a six-hour range. `--lag` is the longest that the
+controller takes to write a change. With it, a range begins that long before the start of the last
+read that still found the version before, if that's later. With `--lag 2s` and a read each second,
+the range is about three seconds. A longer `--poll` widens it, up to that much.
+
+To choose it, take the longest time from a door or a parcel moving until the watcher could read that
+in STATUS, and add a margin. Count any batching, copying or network cache on the way, and the time
+that the controller may hang or take to restart. **Too long only widens the ranges, but too short
+makes them miss the true times,** and `parcels` overstate a stay. The watcher can't tell, since a hung
+controller looks like a quiet one. If you know no bound, leave the option out: it has no default. A
+controller that writes a version every few seconds anyway doesn't need it. `0s` is allowed.
+
+Only good reads since the watcher was started count, and none is saved. So the option may differ from
+run to run, and what's logged stays as it is. These ranges aren't narrowed:
+- "door left open" and "door may have been left open".
+- The steps of a compartment that's listed again, which may have happened at any time while it wasn't.
+
+A boot that comes back goes by the last read of its own last version, before it was left.
 
 ## Parcels
 A stay is a run of a compartment's readings that are all occupied. Being unlisted doesn't end it. For
@@ -130,6 +151,8 @@ earlier boot adds about 150 bytes for each compartment.
 - `seen` means that the file said so, even if the controller has hung. So a door that its last version
   shows open is `seen` left open. Ranges assume that each version reaches the file promptly, and that
   its date comes from a clock that agrees with the watcher's.
+- `--lag` is taken on trust, across a reset too. If a controller hangs or is down for longer, or an old
+  copy of the latest version hides a newer one for longer, the next ranges may begin too late.
 - A door is timed from the first read that shows it open, and afresh after a reset. An opening that
   was never read as open gets no report, and one that stands through frequent resets may get none.
 - A clock that's set between two runs isn't noticed. A door may then be reported too soon or not at
@@ -160,7 +183,8 @@ Proved, for all inputs, of each snapshot and the events that are made from it:
 - **Coming back.** An earlier boot comes back exactly at the second of two versions in a row that
   rise, are newer than the last that was used of it, and don't repeat readings with which, the
   history says, versions may have gone unsaved. That's recorded as a return and not as a reset, with a
-  range from that last version to the end of the read. That the history says so is only tested.
+  range from that last version to the end of the read, which `--lag` narrows as below. That the
+  history says so is only tested.
 - **Labels.** A step is `seen` exactly if it's the one step that explains a compartment's change
   between two versions that both list it, of one boot, whose numbers differ by one. Other steps, and
   all stretches and impossible readings, are `inferred`.
@@ -168,6 +192,11 @@ Proved, for all inputs, of each snapshot and the events that are made from it:
   compartment in it, to the end of the new read. A boot that comes back goes by the dates that it had
   when it was left. A reset's range begins at the last version used before it. Getting those times
   from the file and the clock is only tested.
+- **`--lag`.** The exception is that those ranges begin `--lag` before the start of the last good read
+  of that version, if that's later, and isn't after the new read began. A refused read doesn't count,
+  and the steps of a compartment that was unlisted aren't narrowed. No range gets wider or ends at
+  another time, and all else in this list holds whatever the lag. That a new run forgets the reads is
+  only tested.
 - **Nothing is made up.** Whatever legal steps really happened between two readings, with no reset
   and fewer than 65,536 openings, the events have the true number of openings, and no step that
   didn't happen. Across a reset, the only step is a deposit or pickup that the contents show. The
@@ -205,8 +234,10 @@ Only tested:
 - That a stretch is called ambiguous exactly when it is, against a search through every legal order.
 - That ranges hold the true times, and that a door is reported once and on time for as long as the
   watcher can see it. The whole program runs against a model cabinet that resets and unlists
-  compartments, with drawn `--poll` and `--left-open`, restarts, power cuts, unusable spells and
-  steps of the clock.
+  compartments, with drawn `--poll`, `--left-open` and `--lag`, restarts, power cuts, unusable spells
+  and steps of the clock.
+- That `--lag` leaves the lines, their labels and their order the same, against a cabinet without it
+  that reads the same files, and that reading a version again still adds nothing to the history.
 - That old copies are still refused after a restart, and that a history that was locked out recovers.
   A killed watcher forgets most versions that changed nothing, and a copy of one of those adds no false
   opening and doesn't bring its boot back, apart from the two gaps under Limits.
@@ -223,5 +254,5 @@ Only tested:
 - That no opening is lost or logged twice, through simulated kills, power cuts and disk faults, and
   with the built program on real files of up to 10,000 compartments.
 
-Checked at run time: each entry's checksum, whenever a history is read, and that `--poll` and
-`--left-open` are above zero.
+Checked at run time: each entry's checksum, whenever a history is read, that `--poll` and
+`--left-open` are above zero, and that `--lag` isn't negative.
