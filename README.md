@@ -169,68 +169,69 @@ earlier boot adds about 150 bytes for each compartment.
   those of a killed watcher, or how the clock was set while a boot was away.
 
 ## What's proved, and what's tested
-Proved, for all inputs, of each snapshot and the events that are made from it:
-- **Openings.** Those in a compartment's new events equal its counter's increase, including
-  wraparound, even if it was unlisted for a while. After a reset they equal the new counter. A boot's
-  readings are kept while it's away, and it's counted from those when it comes back.
-- **Torn reads.** A snapshot can't be made from opening and closing version numbers or boot ids that
-  disagree, and what's parsed is what three reads in a row all gave. That three are enough, and the
-  parsing itself, are only tested.
-- **Old copies.** Within a run, a snapshot is refused if it's no newer than the last that was used of
-  its boot, however often that boot was left. The exception is the current version itself, which is
-  refused just if its readings have changed. No other well-formed one is refused, unless its boot was
-  left. Refusing one logs no event and changes no reading.
-- **Coming back.** An earlier boot comes back exactly at the second of two versions in a row that
-  rise, are newer than the last that was used of it, and don't repeat readings with which, the
-  history says, versions may have gone unsaved. That's recorded as a return and not as a reset, with a
-  range from that last version to the end of the read, which `--lag` narrows as below. That the
-  history says so is only tested.
-- **Labels.** A step is `seen` exactly if it's the one step that explains a compartment's change
-  between two versions that both list it, of one boot, whose numbers differ by one. Other steps, and
-  all stretches and impossible readings, are `inferred`.
-- **Time ranges.** Each of those runs from the date of the last version that was used with the
-  compartment in it, to the end of the new read. A boot that comes back goes by the dates that it had
-  when it was left. A reset's range begins at the last version used before it. Getting those times
-  from the file and the clock is only tested.
-- **`--lag`.** The exception is that those ranges begin `--lag` before the start of the last good read
-  of that version, if that's later, and isn't after the new read began. A refused read doesn't count,
-  and the steps of a compartment that was unlisted aren't narrowed. No range gets wider or ends at
-  another time, and all else in this list holds whatever the lag. That a new run forgets the reads is
-  only tested.
-- **Nothing is made up.** Whatever legal steps really happened between two readings, with no reset
-  and fewer than 65,536 openings, the events have the true number of openings, and no step that
-  didn't happen. Across a reset, the only step is a deposit or pickup that the contents show. The
-  order of the events is only tested.
-- **"Up to N parcels".** With no reset, fewer than 65,536 openings and at most one change of contents
-  for each, no more than N went in and out besides those that are logged. Some legal order of steps
-  does hide N.
+The proofs take each version of the status file, its date and the clock at their word. So a stray
+file can still log a pickup that never happened, and a range can miss a change that the controller
+wrote late, whatever `--lag` is. Limits has the other cases. The code around the rules is only tested:
+parsing the file, getting the times, passing on the options, reading on time, restoring a history
+after a restart, and wording the lines.
+
+Proved of the events that each version brings:
+- **Openings.** Those logged for a compartment equal its counter's increase, including wraparound,
+  even if it was unlisted for a while. After a reset they equal the new counter. A compartment's first
+  reading logs none. A boot that comes back is counted from its own last readings.
+- **Torn reads.** A file is used only if three reads in a row give the same bytes, and the version
+  number and boot id that are parsed from its two ends agree.
+- **Old copies.** Within a run, a version is refused if it's no newer than the last that was used of
+  its boot, however often that boot was left. The current version may be read again, and is refused
+  just if its readings have changed. No other well-formed file is refused, unless its boot was left. A
+  refused file adds no door event and changes no reading.
+- **Coming back.** An earlier boot comes back exactly when two of its versions are read in a row, in
+  rising order, and both are newer than the last that was used of it. That's logged as a return, and
+  not as a reset. If the history says that versions of that boot may have gone unsaved, both must also
+  differ from its last readings. That the history says so when it should is only tested.
+- **Labels.** A step is `seen` exactly if it's a compartment's only step between two consecutive
+  versions of one boot that both list it. Other steps, and all "several explanations" and "no legal
+  explanation" lines, are `inferred`.
+- **Time ranges.** The range of each of those lines runs from the date of the last version that was
+  used and listed the compartment, to the end of the new read. A reset's range begins at the date of
+  the version before it. A boot that comes back goes by its own last version.
+- **`--lag`.** Those ranges begin `--lag` before the start of the last good read of that version
+  instead, if that's later and isn't after the new read began. The steps of a compartment that was
+  unlisted aren't narrowed. No range gets wider or ends at another time, and the other rules here hold
+  whatever the lag. That a new run forgets the reads is only tested.
+- **No step is made up.** Whatever legal steps led from one reading to the next, with no reset and
+  fewer than 65,536 openings, the events have the true number of openings, and no step that didn't
+  happen. Across a reset, the only step is a deposit or pickup that the contents show. The order of
+  the events is only tested.
+- **"Up to N parcels".** No more than N went in and out besides those that are logged, and some legal
+  order of steps does hide N. This assumes no reset, fewer than 65,536 openings, and at most one change
+  of contents in each.
 - **Doors left open.** Each opening is timed from the first read that shows it, and afresh after a
   reset. The first read that finds it still open `--left-open` later reports it, as `inferred` if a
   version was missed meanwhile. If a version shows first that it may be over, it "may have been left
   open" exactly if that version is dated `--left-open` or more after the timing began. Either report
-  ends the timing, even if the boot is left and comes back, and nothing else makes one. That the
-  watcher reads on time is only tested.
-- **Setting the clock.** Following a step of the clock logs nothing, leaves the counting as it was,
-  keeps the time that each door has been open, and makes no range start later by either clock, in
-  earlier boots too. Noticing and measuring the step is only tested.
+  ends the timing, even if the boot is left and comes back. Nothing else makes a report.
+- **Setting the clock.** When the watcher adjusts to a clock that was set, it logs no event and changes
+  no count, each door keeps the time that it has been open, and no range starts later for it. That goes
+  for earlier boots too. Noticing that the clock was set, and by how much, is only tested.
 
-Proved of one compartment's stays, for each change whose events lead from one reading to the next, as
-those that are inferred between any two readings do:
-- **Pairing.** There's an unfinished stay exactly if the new reading is occupied. A deposit starts a
-  stay, and a pickup ends the one that was there, each with its own range and label.
-- **Swaps.** A stay comes to be "may have been swapped" exactly when it's read as occupied after a
-  reset, a stretch or a change with no legal explanation, and then it remains so.
-- **Lengths.** A length is never negative, and never more than that of a parcel whose true times are
-  in the stay's ranges.
+Proved of one compartment's stays, if it's given its own events, from the right boot and in order.
+That `parcels` does give it those is only tested.
+- **Pairing.** There's an unfinished stay exactly if the latest reading is occupied. A deposit starts a
+  stay, and a pickup ends the one that was there, each with its own range and label. The times given
+  for `appeared`, `vanished` and `there before` are only tested.
+- **Swaps.** A stay "may have been swapped" exactly if it was occupied both before and after a reset,
+  a stretch with several explanations, or a change with no legal explanation.
+- **Lengths.** A length is never negative, and is never overstated if the stay's ranges hold the true
+  times. That it isn't too short, and so that `--waiting` misses no parcel, is only tested.
 
-Giving each compartment the changes and resets of the right boot is only tested.
+Proved of the watcher:
+- Each event and each change to a compartment is passed to the history, or else the watcher stops.
+- It prints only after a write to the history and then a sync have succeeded.
+- Once it has noted that the file is unusable, it chooses a wait above zero and of at most a second.
+  Noting that is only tested.
 
-Proved of the watcher: each update that has an event or changes a compartment is passed to the
-history, or else the watcher stops. It prints only after a write to the history and then a sync have
-succeeded. While the file is unusable, the wait that it chooses is above zero and at most a second.
-The waiting itself, and encoding, restoring and wording the events, are only tested.
-
-Only tested:
+Also only tested:
 - That a stretch is called ambiguous exactly when it is, against a search through every legal order.
 - That ranges hold the true times, and that a door is reported once and on time for as long as the
   watcher can see it. The whole program runs against a model cabinet that resets and unlists
@@ -249,7 +250,8 @@ Only tested:
   against the model cabinet.
 - The whole report of `parcels`, with its wording, order, door reports and boots that come back,
   against a slow model on drawn histories. Its filters are tested by examples.
-- That two versions are never mixed, with a writer and a reader that interleave byte by byte.
+- That three reads are enough never to mix two versions, with a writer and a reader that interleave
+  byte by byte.
 - That an entry that a crash tore is dropped, and that earlier damage is refused.
 - That no opening is lost or logged twice, through simulated kills, power cuts and disk faults, and
   with the built program on real files of up to 10,000 compartments.
