@@ -951,10 +951,10 @@ fn publish_at(time_of_day: Str, version: Int, reading: Str, day: Int = 7) {
 }
 
 // Writes b1 at 03:00:00, and returns a watcher that first reads it then. Its polls don't drift.
-fn watch_from_three(options: Str) -> HostProcess {
+fn watch_from_three(options: Str, reading: Str = "closed empty 5") -> HostProcess {
   sim.set_max_delay(0ms)
   move_clock(moment("03:00:00") - machine_time())
-  publish(1, "A1 closed empty 5", boot: "b", pause: 0s)
+  publish(1, "A1 {reading}", boot: "b", pause: 0s)
   start_watcher(options)
 }
 
@@ -1076,6 +1076,43 @@ test "a run without --lag keeps what one with it logged, and doesn't go by its r
     stop(second)
     expect range_of("controller reset") == range("08:59:58", "09:00:01")
     expect range_of("back to boot b") == range("03:00:00", "09:01:04")
+  })
+}
+
+test "--lag narrows no line of a reset, but does narrow the versions after it" with scenarios {
+  on_machine(() => {
+    watcher = watch_from_three("--poll 1h --lag 2s", "closed occupied 5")
+    wait_until("09:00:00.5")
+    publish(1, "A1 closed empty 0\nA2 closed empty 0", boot: "c", pause: 100ms)
+    whole = range("03:00:00", "09:00:01")
+    for words in ["controller reset", "several explanations", "pickup", "A2    seen      listed"] {
+      expect range_of(words) == whole
+    }
+
+    expect parcel_lines()[1].contains("; pickup {whole} (inferred); ")
+
+    // The poll at 10:00:00.5 is the last to find c1.
+    wait_until("10:00:00.7")
+    publish(2, "A1 open empty 1\nA2 closed empty 0", boot: "c")
+    expect range_of("door opened") == range("09:59:58", "10:00:01")
+    stop(watcher)
+  })
+}
+
+// A watcher that let --lag narrow a reset wrote this, from b1 and c1 above.
+const narrowed_reset: [u8] = embed "samples/narrowed_reset.history"
+
+test "a history keeps a reset that was narrowed, and the boot that it left can come back"
+    with scenarios {
+  on_machine(() => {
+    move_clock(moment("10:00:00") - machine_time())
+    write_file("history", narrowed_reset)
+    watcher = start_watcher()
+    expect news_of("b2", "A1 closed occupied 5").is_empty()
+    expect news_of("b3", "A1 closed occupied 5") == [back_to("b"), "A2 seen no longer listed"]
+    expect range_of("controller reset") == range("08:59:58", "09:00:01")
+    expect range_of("back to boot b").starts_with(range("03:00:00", "10:00"))
+    stop(watcher)
   })
 }
 
