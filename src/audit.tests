@@ -86,7 +86,7 @@ pub fn Audit.check(edit self, model: Model, events: [Event], read: Span) {
     for event in activity {
       truth.check_label(event, @may_have_forgotten)
       slack = if @may_have_forgotten or @reads_take_time { forever } else { @clock_error }
-      truth.check_range(event.span, @range_start(truth.known), read, slack)
+      truth.check_range(event.span, @range_start(truth), read, slack)
     }
 
     if truth.since.size > 1 and edit @opening is some(opening) { opening.has_missed_version = true }
@@ -106,9 +106,10 @@ pub fn Audit.check(edit self, model: Model, events: [Event], read: Span) {
   }
 }
 
-// Where a range that follows this version should begin, at the earliest and at the latest.
-fn Audit.range_start(self, known: Version) -> Span {
-  date = known.file_date
+// Where a range that follows the known version should begin, at the earliest and at the latest.
+fn Audit.range_start(self, truth: Truth) -> Span {
+  date = truth.known.file_date
+  if truth.spans_reset() { return Span.between(date, date) }
   (some(lag), some(read)) = (@lag, @last_found) else return Span.between(date, date)
   Span.between(max(date, read.from - lag), max(date, read.to - lag))
 }

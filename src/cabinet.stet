@@ -222,6 +222,15 @@ pub fn Cabinet.advance(edit self, look: Look, max_open: Duration, lag: Duration?
 
   claim if succeeds { (old self).logs_change_of_boot(look, result) }
 
+  // A controller may have gone down at any time since it last wrote, whatever the lag.
+  claim if succeeds and result.reset is some(span) {
+    every time: Moment {
+      if (old @current.mark) is some(latest) and latest.written_at <= time <= look.read.to {
+        span.from <= time <= span.to
+      }
+    }
+  }
+
   // A boot is counted from its own last readings, or from a reset if it has none.
   claim if succeeds {
     every name: Text {

@@ -427,14 +427,32 @@ fn Version.read_at(self, now: Moment) -> Look {
   Look { snapshot: snapshot.parse(@file()), written_at: @file_date, read: Span.between(now, now) }
 }
 
+// What the file gains before each read, and how old its version then is. A controller that goes
+// down writes nothing of a burst until its reset, so reads go on finding the version before.
+fn reads_of(bursts: [List<Action>], goes_down: Bool) -> List<(List<Action>, Duration)> {
+  var reads = List<(List<Action>, Duration)>()
+  for burst in bursts {
+    if goes_down and burst.find_last_where(action => action is :reset) is some(missed) {
+      reads.push(([], (missed + 1) * 1s))
+    }
+
+    reads.push((burst, 1s))
+  }
+
+  reads
+}
+
 // Each burst is what the cabinet does between two reads.
-test "all that's logged really happened, within its time range" (bursts: List<List<Action>>) {
+test "all that's logged really happened, within its time range" (
+  bursts: List<List<Action>>,
+  goes_down: Bool,
+) {
   (max_open, lag) = (each(1s, 3s, 10s), each<Duration?>(none, 0s, 300ms, 2s))
   var model = Model.new(at(0)), cabinet = Cabinet.new(), restored = Cabinet.new()
   var audits = Name.all.map(name => Audit.new(name, max_open, lag))
-  for burst in [List<Action>()] + bursts {
+  for (burst, delay) in reads_of([List<Action>()] + bursts, goes_down) {
     model.act_all(burst)
-    look = model.latest().read_at(model.latest().written_at + 1s)
+    look = model.latest().read_at(model.latest().written_at + delay)
     update = cabinet.advance(look, max_open, lag)
     expect (update.reset is not none) == burst.has(:reset)
 
@@ -560,7 +578,8 @@ test "a lag only has ranges begin later, whatever turns up, and only in its own 
     (rows, plain_rows) = (lagging.read(file.read_at(now)), plain.read(file.read_at(now)))
     expect (rows is none) == (plain_rows is none)
     expect_only_narrower(rows else [], plain_rows else [])
-    if lagging.lag is none or turn is :restart(_) { expect rows == plain_rows }
+    is_reset = (rows else []).any(row => row.text.starts_with("controller reset"))
+    if lagging.lag is none or turn is :restart(_) or is_reset { expect rows == plain_rows }
 
     // These decide what the watcher saves, and when it next reads.
     expect lagging.cabinet.current.mark == plain.cabinet.current.mark

@@ -38,9 +38,10 @@ spec fn Cabinet.is_unused(self, snapshot: Snapshot) -> Bool {
 }
 
 // Where a range that follows the latest version begins: at its date, unless a read since then, and
-// before this one, shows that nothing had changed yet.
+// before this one, shows that nothing had changed yet. No read shows that across a reset.
 spec fn Boot.range_start(self, look: Look) -> Moment {
   date = @mark?.written_at else look.written_at
+  if @is_reset_by(look.snapshot.stamp) { return date }
   if @quiet_until is some(quiet) and date < quiet <= look.read.from { quiet } else { date }
 }
 
