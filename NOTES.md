@@ -1,11 +1,7 @@
 # Notes
 
 ## Open questions
-- Should `--lag` narrow the ranges of a reset? It does, since the ticket makes no exception. So
-  `--lag` has to cover the time that a controller takes to restart, or rule 3 fails for those lines.
-- Taken literally, `--lag` would date the steps of a compartment that's listed again, or of a boot
-  that comes back, from a file that said nothing of them. That would break rule 3, so it isn't done.
-  "Other rules" says what is.
+None.
 
 ## Rules that must always hold
 1. For each boot, the openings that are logged for a compartment equal its counter's increase
@@ -27,14 +23,17 @@
 10. `--lag` changes only where ranges begin, and never makes one wider. The lines, their labels and
     their order are the same, in later runs too.
 11. Reading the same version again adds no more to the history with `--lag` than without it.
+12. However long the controller was down, a reset's ranges hold the true times as well with `--lag` as
+    without it.
 
 ## Other rules
 - A time range starts when the previous version was written, and ends when the new one was read. It's
   wider after a controller hangs, a watcher is killed, or a version is written just as a read begins.
 - With `--lag`, a range starts that long before the start of this run's last good read of the previous
-  version, if that's later. Door reports keep their ranges.
+  version, if that's later. Door reports, and all the lines of a reset's version, keep their ranges.
 - `--lag` doesn't narrow the steps of a compartment that was unlisted. They're still dated from the
-  last version that listed it. Its "listed" and "no longer listed" lines are narrowed.
+  last version that listed it. Its "listed" and "no longer listed" lines are narrowed, unless a reset
+  brings them.
 - When a boot comes back, `--lag` dates that line and the steps by the last good read of its own last
   version, before it was left.
 - If the clock is set back, the last read is moved back with it. A step forward doesn't move it.

@@ -65,13 +65,14 @@ the range is about three seconds. A longer `--poll` widens it, up to that much.
 
 To choose it, take the longest time from a door or a parcel moving until the watcher could read that
 in STATUS, and add a margin. Count any batching, copying or network cache on the way, and the time
-that the controller may hang or take to restart. **Too long only widens the ranges, but too short
+that the controller may hang and then carry on. **Too long only widens the ranges, but too short
 makes them miss the true times,** and `parcels` overstate a stay. The watcher can't tell, since a hung
 controller looks like a quiet one. If you know no bound, leave the option out: it has no default. A
 controller that writes a version every few seconds anyway doesn't need it. `0s` is allowed.
 
 Only good reads since the watcher was started count, and none is saved. So the option may differ from
 run to run, and what's logged stays as it is. These ranges aren't narrowed:
+- Every line that a reset's version brings, since the controller may have been down for any time.
 - "door left open" and "door may have been left open".
 - The steps of a compartment that's listed again, which may have happened at any time while it wasn't.
 
@@ -151,8 +152,9 @@ earlier boot adds about 150 bytes for each compartment.
 - `seen` means that the file said so, even if the controller has hung. So a door that its last version
   shows open is `seen` left open. Ranges assume that each version reaches the file promptly, and that
   its date comes from a clock that agrees with the watcher's.
-- `--lag` is taken on trust, across a reset too. If a controller hangs or is down for longer, or an old
-  copy of the latest version hides a newer one for longer, the next ranges may begin too late.
+- `--lag` is taken on trust within a boot. If a controller hangs for longer, or an old copy of the
+  latest version hides a newer one for longer, the next ranges may begin too late. So may those of a
+  reset that was logged by an older watcher, which let `--lag` narrow them.
 - A door is timed from the first read that shows it open, and afresh after a reset. An opening that
   was never read as open gets no report, and one that stands through frequent resets may get none.
 - A clock that's set between two runs isn't noticed. A door may then be reported too soon or not at
@@ -196,9 +198,10 @@ Proved of the events that each version brings:
   used and listed the compartment, to the end of the new read. A reset's range begins at the date of
   the version before it. A boot that comes back goes by its own last version.
 - **`--lag`.** Those ranges begin `--lag` before the start of the last good read of that version
-  instead, if that's later and isn't after the new read began. The steps of a compartment that was
-  unlisted aren't narrowed. No range gets wider or ends at another time, and the other rules here hold
-  whatever the lag. That a new run forgets the reads is only tested.
+  instead, if that's later and isn't after the new read began. A reset, the steps that its version
+  brings and the steps of a compartment that was unlisted aren't narrowed. No range gets wider or ends
+  at another time, and the other rules here hold whatever the lag. That a new run forgets the reads,
+  and that a reset's "listed" and "no longer listed" aren't narrowed, is only tested.
 - **No step is made up.** Whatever legal steps led from one reading to the next, with no reset and
   fewer than 65,536 openings, the events have the true number of openings, and no step that didn't
   happen. Across a reset, the only step is a deposit or pickup that the contents show. The order of
@@ -236,7 +239,7 @@ Also only tested:
 - That ranges hold the true times, and that a door is reported once and on time for as long as the
   watcher can see it. The whole program runs against a model cabinet that resets and unlists
   compartments, with drawn `--poll`, `--left-open` and `--lag`, restarts, power cuts, unusable spells
-  and steps of the clock.
+  and steps of the clock. The rules alone also run against one whose controller is down before a reset.
 - That `--lag` leaves the lines, their labels and their order the same, against a cabinet without it
   that reads the same files, and that reading a version again still adds nothing to the history.
 - That old copies are still refused after a restart, and that a history that was locked out recovers.

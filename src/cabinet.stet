@@ -41,7 +41,7 @@ pub data Change { track: Track?, events: List<Event> }
 pub data Update {
   mark: Mark,
   reset: Span? = none,
-  // Where the reset's range would have begun, if a lag narrowed it.
+  // Where the reset's range would have begun, if an older watcher let a lag narrow it.
   reset_narrowed_from: Moment? = none,
   // An earlier boot is back, and the changes are to what was known when it was left.
   comeback: Span? = none,
@@ -420,7 +420,7 @@ fn Cabinet.update_for(self, look: Look, max_open: Duration) -> Update {
   claim result.mark == @current.next_mark(look)
   claim @logs_change_of_boot(look, result)
 
-  // A narrowed reset can't pass for a sign of versions that weren't saved.
+  // A reset can't pass for a sign of versions that weren't saved.
   claim if result.reset is some(span) {
     (result.reset_narrowed_from else span.from) <= @current.last_written_at(look)
   }
@@ -434,12 +434,12 @@ fn Cabinet.update_for(self, look: Look, max_open: Duration) -> Update {
   // A compartment's story goes on from here, but its listing follows the file, whichever the boot.
   basis = @earlier_boots.get(snapshot.stamp.boot) else @current
   var update = Update { mark: @current.next_mark(look) }
+  var listing_span = basis.span_to(look)
   if @earlier_boots.has(snapshot.stamp.boot) {
     update.comeback = basis.span_to(look)
+    listing_span = @current.narrowed_span_to(look)
   } else if basis.gap_to(snapshot.stamp) is :reset {
-    (span, last_date) = (basis.span_to(look), basis.last_written_at(look))
-    update.reset = span
-    if span.from > last_date { update.reset_narrowed_from = last_date }
+    update.reset = basis.span_to(look)
   }
 
   spec start = update
@@ -453,7 +453,8 @@ fn Cabinet.update_for(self, look: Look, max_open: Duration) -> Update {
       }
     }
 
-    change = basis.change_for(name, reading, @current.listing(name, reading, look), look, max_open)
+    listing = @current.listing(name, reading, listing_span)
+    change = basis.change_for(name, reading, listing, look, max_open)
     if take change is some(news) { update.changes[name] = news }
   }
 
@@ -470,7 +471,8 @@ fn Cabinet.update_for(self, look: Look, max_open: Duration) -> Update {
       }
     }
 
-    change = basis.change_for(name, none, @current.listing(name, none, look), look, max_open)
+    listing = @current.listing(name, none, listing_span)
+    change = basis.change_for(name, none, listing, look, max_open)
     if take change is some(news) { update.changes[name] = news }
   }
 
@@ -538,16 +540,22 @@ fn Boot.change_for(
 }
 
 // The line that says so, if a compartment has entered the file or left it.
-fn Boot.listing(self, name: Str, reading: Reading?, look: Look) -> List<Event> {
+fn Boot.listing(self, name: Str, reading: Reading?, span: Span) -> List<Event> {
   was_listed = @tracks.get(name) is some(track) and track.absence is none
   if was_listed == (reading is not none) { return [] }
   what: Happening = if reading is some(listed) { :listed(listed) } else { :unlisted }
-  [Event { what, evidence: :seen, span: @span_to(look) }]
+  [Event { what, evidence: :seen, span }]
 }
 
 fn Boot.last_written_at(self, look: Look) -> Moment { @mark?.written_at else look.written_at }
 
+// A controller that's down looks like a quiet one, so no read narrows the ranges of a reset.
 fn Boot.span_to(self, look: Look) -> Span {
+  if @gap_to(look.snapshot.stamp) is not :reset { return @narrowed_span_to(look) }
+  Span.between(@last_written_at(look), look.read.to)
+}
+
+fn Boot.narrowed_span_to(self, look: Look) -> Span {
   spec date = @mark?.written_at else look.written_at
 
   // A lag never makes a range wider, or moves its end.

@@ -386,12 +386,12 @@ test "a stray file's reads narrow the listings, but not the steps of the boot th
   expect update.events_of("Z") == events(:seen, 198, 205, [:unlisted])
 }
 
-test "a reset is narrowed too, which isn't taken for versions that the history lacks" {
+test "a reset isn't narrowed, though the return of the boot that it left is" {
   var cabinet = quiet_with("A closed empty 4"), restored = started_with("A closed empty 4")
   update = cabinet.see(104, "700 boot s", "A closed empty 1", 2s)
   reading = Reading { door: :closed, contents: :empty, counter: 1 }
-  expect update.reset == Span.between(at(98), at(105))
-  expect update.events_of("A") == events(:inferred, 98, 105, [:across_reset(reading)])
+  expect update.reset == Span.between(at(0), at(105))
+  expect update.events_of("A") == events(:inferred, 0, 105, [:across_reset(reading)])
 
   // The boot comes back with the same readings, and the next run doesn't go by this one's reads.
   restored.apply(update)

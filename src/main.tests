@@ -1067,15 +1067,16 @@ test "a run without --lag keeps what one with it logged, and doesn't go by its r
     with scenarios {
   on_machine(() => {
     first = watch_from_three("--poll 1h --lag 2s")
-    wait_until("09:00:00.5")
+    publish_at("09:00:00.5", 2, "closed occupied 6")
+    wait_until("10:00:00.7")
     publish(700, "A1 closed empty 0")
     stop(first)
 
     second = start_watcher()
-    for version in [2, 3] { publish_at("09:01:0{version}", version, "closed empty 5") }
+    for version in [3, 4] { publish_at("10:01:0{version}", version, "closed occupied 6") }
     stop(second)
-    expect range_of("controller reset") == range("08:59:58", "09:00:01")
-    expect range_of("back to boot b") == range("03:00:00", "09:01:04")
+    expect range_of("deposit") == range("08:59:58", "09:00:01")
+    expect range_of("back to boot b") == range("09:00:00", "10:01:05")
   })
 }
 
