@@ -586,3 +586,47 @@ test "a lag only has ranges begin later, whatever turns up, and only in its own 
     expect lagging.cabinet.current.tracks == plain.cabinet.current.tracks
   }
 }
+
+// The steps of the clock before a boot is left, and while it's away.
+type Spell { before: List<i8>, away: List<i8>, is_restarted: Bool }
+
+fn Run.see(edit self, now: Moment, stamp: Str, lines: Str) -> List<Row>? {
+  found = snapshot.parse("begin {stamp}\n{lines}\nend {stamp}\n")
+  @read(Look { snapshot: found, written_at: now - 1s, read: Span.between(now, now) })
+}
+
+test "a boot that comes back has followed the clock as if it had never been left" (
+  spells: List<Spell>,
+) {
+  var now = at(0), home = Run { lag: 0s }, roaming = Run { lag: 0s }
+  for index, spell in spells {
+    // A's door opens and B is unlisted, so that each kind of time is remembered.
+    version = index * 10
+    open = "A open empty {index + 1}"
+    for number, lines in ["A closed empty {index}\nB closed empty 0", open] {
+      stamp = "{version + number} boot a"
+      expect roaming.see(now, stamp, lines) == home.see(now, stamp, lines)
+    }
+
+    for is_away in [false, true] {
+      if is_away { _ = roaming.see(now, "1 boot s{index}", open) }
+      for seconds in if is_away { spell.away } else { spell.before } {
+        now += Int(seconds) * 1s
+        home.follow_clock(Int(seconds) * 1s)
+        roaming.follow_clock(Int(seconds) * 1s)
+      }
+    }
+
+    if spell.is_restarted {
+      home.restart(lag: 0s)
+      roaming.restart(lag: 0s)
+    }
+
+    now += 1s
+    expect roaming.see(now, "{version + 2} boot a", open) is none
+    var rows = roaming.see(now, "{version + 3} boot a", "A open occupied {index + 1}") else []
+    expect rows.remove(0).text.starts_with("back to boot a")
+    expect rows == home.see(now, "{version + 3} boot a", "A open occupied {index + 1}")
+    expect roaming.cabinet.current.tracks == home.cabinet.current.tracks
+  }
+}

@@ -2,6 +2,7 @@
 """Times the built program, $PROGRAM, on histories that would take a watcher years to write."""
 import json
 import os
+import random
 import select
 import subprocess
 import zlib
@@ -11,6 +12,8 @@ PROGRAM = os.environ["PROGRAM"]
 NAMES = [f"C{number}" for number in range(150)]
 EMPTY = {"door": "closed", "contents": "empty", "counter": 0}
 TIME_LIMIT = 3  # seconds, as README.md says of a million entries
+
+random.seed(1)
 
 
 def stamped(moment):
@@ -23,9 +26,10 @@ class History:
     def __init__(self):
         self.lines = ['{"format":"door-history","version":1}\n']
         self.now = datetime(2020, 1, 1, tzinfo=timezone.utc)
+        self.set_back = timedelta()  # in all, which `dates` leaves out
         self.boot, self.previous_boot = "b0", None
         self.versions, self.dates = {"b0": 1}, {"b0": self.now}
-        span = self.span_from(self.now)
+        span = self.span_to_now()
         listed = {"what": {"listed": EMPTY}, "evidence": "seen", "span": span}
         self.update({name: {"track": {"reading": EMPTY}, "events": [listed]} for name in NAMES})
 
@@ -37,23 +41,46 @@ class History:
     def update(self, changes, **fields):
         mark = {
             "stamp": {"version": self.versions[self.boot], "boot": self.boot},
-            "written_at": stamped(self.dates[self.boot]),
+            "written_at": stamped(self.dates[self.boot] - self.set_back),
             "previous_boot": self.previous_boot,
         }
         self.add({"update": {"mark": mark, **fields, "changes": changes}})
 
-    def span_from(self, date):
-        return {"from": stamped(date), "to": stamped(self.now)}
+    def span_to_now(self):
+        return {"from": stamped(self.dates[self.boot] - self.set_back), "to": stamped(self.now)}
+
+    def next_version(self):
+        span = self.span_to_now()
+        self.versions[self.boot] += 2
+        self.dates[self.boot] = self.now + self.set_back
+        return span
 
     def reset(self):
-        span = self.span_from(self.dates[self.boot])
+        span = self.span_to_now()
         self.previous_boot, self.boot = self.boot, f"b{len(self.versions)}"
-        self.versions[self.boot], self.dates[self.boot] = 1, self.now
+        self.versions[self.boot], self.dates[self.boot] = 1, self.now + self.set_back
         self.update({}, reset=span)
+
+    def come_back(self):
+        boot = f"b{random.randrange(len(self.versions))}"
+        if boot != self.boot:
+            self.previous_boot, self.boot = self.boot, boot
+            self.update({}, comeback=self.next_version())
+
+    def move_parcel_in_and_out(self):
+        name = random.choice(NAMES)
+        for reading in [{**EMPTY, "contents": "occupied"}, EMPTY]:
+            span = self.next_version()
+            event = {"what": {"impossible": reading}, "evidence": "inferred", "span": span}
+            self.update({name: {"track": {"reading": reading}, "events": [event]}})
+
+    def restart(self):
+        for notice in ["stopped", "started"]:
+            self.add({"notice": [stamped(self.now), notice]})
 
     def set_clock(self, milliseconds):
         self.now += timedelta(milliseconds=milliseconds)
-        self.dates[self.boot] += timedelta(milliseconds=min(milliseconds, 0))
+        self.set_back += timedelta(milliseconds=max(-milliseconds, 0))
         self.update({}, clock_step=milliseconds)
 
     def check(self, name):
@@ -67,6 +94,9 @@ class History:
         finally:
             watcher.kill()
             watcher.wait()
+        for command in ["show", "parcels"]:
+            arguments = [PROGRAM, command, "history"]
+            subprocess.run(arguments, stdout=subprocess.DEVNULL, check=True, timeout=TIME_LIMIT)
 
 
 def nightly_resets_and_hourly_steps():
@@ -87,5 +117,25 @@ def reset_loop_and_then_steps():
     return history
 
 
+def every_kind(run_length, is_shuffled):
+    """No entry may cost more for those before it, so a run of each kind follows one of each other."""
+    history = History()
+    kinds = [
+        history.reset,
+        lambda: history.set_clock(random.choice([-150, 150])),
+        history.come_back,
+        history.move_parcel_in_and_out,
+        history.restart,
+    ]
+    turns = [kind for kind in kinds * 2 for _ in range(run_length)]
+    if is_shuffled:
+        random.shuffle(turns)
+    for turn in turns:
+        turn()
+    return history
+
+
+every_kind(3000, is_shuffled=False).check("runs of every kind of entry")
+every_kind(3000, is_shuffled=True).check("every kind of entry, in a drawn order")
 nightly_resets_and_hourly_steps().check("five years of nightly resets")
 reset_loop_and_then_steps().check("a day of resets, and a year of steps")
