@@ -130,7 +130,7 @@ of openings, which wraps from 65535 to 0 and is 0 after a reset. Every line ends
 The history is in JSON Lines, with a checksum on each entry. It's also the watcher's only saved
 state, so don't edit or rotate it. It grows by about 500 bytes for each version that changes
 something, and by about 180 for a run of versions that don't. A watcher takes under 3 seconds and 3 MB
-to start on a million entries. Each earlier boot adds about 110 bytes of memory for each compartment.
+to start on a million entries, however often the clock was set. Each earlier boot adds about 110 bytes of memory for each compartment.
 `parcels` takes under 2 seconds and about 60 MB for a million entries with 170,000 stays, and each
 earlier boot adds about 150 bytes for each compartment.
 
@@ -215,8 +215,9 @@ Proved of the events that each version brings:
   open" exactly if that version is dated `--left-open` or more after the timing began. Either report
   ends the timing, even if the boot is left and comes back. Nothing else makes a report.
 - **Setting the clock.** When the watcher adjusts to a clock that was set, it logs no event and changes
-  no count, each door keeps the time that it has been open, and no range starts later for it. That goes
-  for earlier boots too. Noticing that the clock was set, and by how much, is only tested.
+  no count, each door keeps the time that it has been open, and no range starts later for it. An earlier
+  boot is adjusted as it comes back, by the sum of the steps that it missed. Noticing that the clock was
+  set, and by how much, is only tested.
 
 Proved of one compartment's stays, if it's given its own events, from the right boot and in order.
 That `parcels` does give it those is only tested.
@@ -255,6 +256,7 @@ Also only tested:
   against a slow model on drawn histories. Its filters are tested by examples.
 - That three reads are enough never to mix two versions, with a writer and a reader that interleave
   byte by byte.
+- That all three commands read a history of years within seconds, whichever kinds of entry it has.
 - That an entry that a crash tore is dropped, and that earlier damage is refused.
 - That no opening is lost or logged twice, through simulated kills, power cuts and disk faults, and
   with the built program on real files of up to 10,000 compartments.

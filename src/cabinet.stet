@@ -3,6 +3,7 @@
 part cabinet_rules
 
 import time
+import ./clock_steps { ClockSteps }
 import ./compartment { Gap }
 import ./events {
   Event, Evidence, Happening, Span, activity, left_open_reports, maybe_reports, openings,
@@ -45,7 +46,7 @@ pub data Update {
   reset_narrowed_from: Moment? = none,
   // An earlier boot is back, and the changes are to what was known when it was left.
   comeback: Span? = none,
-  // The clock was set. The changes cover the current boot, and the earlier ones follow this.
+  // The clock was set. The changes cover the current boot. An earlier one follows if it comes back.
   clock_step: time.Milliseconds? = none,
   changes: Map<Text, Change> = Map(),
 }
@@ -57,6 +58,8 @@ pub type Boot {
   // Any change before this would have been in the file by that version's last read. It's only known
   // if the controller's lag is, and it's never saved.
   quiet_until: Moment? = none,
+  // Those that its times have followed. Only the current boot has followed them all.
+  clock_steps: ClockSteps = ClockSteps {},
 }
   claim @mark is not none or (@tracks.is_empty() and @quiet_until is none)
 
@@ -105,11 +108,9 @@ pub fn Cabinet.apply(edit self, update: Update) {
   if previous_id is some(left) and left != id {
     @earlier_boots[left] = @current.left_by(update)
     resumed = @earlier_boots.swap_remove(id)
-    if update.reset is none and take resumed is some(boot) { @current = boot }
-  }
-
-  if update.clock_step is some(step) {
-    for _, edit boot in @earlier_boots { boot.follow_clock(step) }
+    if update.reset is none and take resumed is some(boot) {
+      @current = boot.caught_up(@current.clock_steps)
+    }
   }
 
   @current.apply(update)
@@ -117,13 +118,18 @@ pub fn Cabinet.apply(edit self, update: Update) {
 
 fn Boot.apply(edit self, update: Update) {
   claim @mark == update.mark
-  claim @quiet_until == earlier_reading(old @quiet_until, update.clock_step else 0s)
+  claim @quiet_until == moved_by(old @quiet_until, min(update.clock_step else 0s, 0s))
+  claim @clock_steps == (old @clock_steps).after(update.clock_step else 0s)
   claim every name: Text {
     @tracks.get(name) == update.track_after(name, (old @tracks).get(name))
   }
 
   @mark = update.mark
-  if update.clock_step is some(step) and edit @quiet_until is some(quiet) { quiet += min(step, 0s) }
+  if update.clock_step is some(step) {
+    @clock_steps = @clock_steps.after(step)
+    if edit @quiet_until is some(quiet) { quiet += min(step, 0s) }
+  }
+
   for name, change in update.changes {
     if change.track is some(track) { @tracks[name] = track }
   }
@@ -132,7 +138,7 @@ fn Boot.apply(edit self, update: Update) {
 // What to go on from if this boot comes back. An opening that its reset reported stays reported.
 fn Boot.left_by(self, update: Update) -> Boot {
   claim result.mark?.stamp == @mark?.stamp and result.remembers(self, update)
-  claim result.quiet_until == @quiet_until
+  claim result.quiet_until == @quiet_until and result.clock_steps == @clock_steps
 
   var kept = self
   reset = update.reset else return kept
@@ -146,6 +152,7 @@ fn Boot.left_by(self, update: Update) -> Boot {
   spec start = kept
   for name, change in update.changes {
     invariant kept.mark == start.mark and kept.quiet_until == start.quiet_until
+    invariant kept.clock_steps == start.clock_steps
     invariant every other: Text {
       kept.tracks.get(other)
         == if _rest.has(other) {
@@ -239,13 +246,16 @@ pub fn Cabinet.advance(edit self, look: Look, max_open: Duration, lag: Duration?
     }
   }
 
-  // So those have to be kept while it's away.
+  // So those have to be kept while it's away, with the means to tell how the clock is set
+  // meanwhile.
+  claim @current.clock_steps == old @current.clock_steps
   claim if succeeds {
     every id: Text {
       if id != stamp.boot and (old @current.mark)?.stamp.boot == id {
         @earlier_boots.get(id) is some(kept)
           and kept.mark == old @current.mark
           and kept.quiet_until == old @current.quiet_until
+          and kept.clock_steps == old @current.clock_steps
           and kept.remembers(old @current, result)
       } else if id != stamp.boot {
         identical(@earlier_boots.get(id), (old @earlier_boots).get(id))
@@ -288,13 +298,11 @@ pub fn Cabinet.advance(edit self, look: Look, max_open: Duration, lag: Duration?
 // Carries the remembered times over to a clock that's been set forward or back by `step`, and
 // returns what the history has to record.
 pub fn Cabinet.follow_clock(edit self, step: Duration) -> Update? {
-  // It logs nothing, and every boot follows, since any of them may come back.
-  claim @contender == old @contender and @current.follows_clock(old @current, step)
-  claim every id: Text {
-    match (old @earlier_boots).get(id) {
-      some(was) => @earlier_boots.get(id) is some(boot) and boot.follows_clock(was, step)
-      none => not @earlier_boots.has(id)
-    }
+  // It logs nothing. The earlier boots stay as they are, but each has one more step to catch up on.
+  claim @contender == old @contender and @current.follows_clock(old @current, step, min(step, 0s))
+  claim identical(@earlier_boots, old @earlier_boots)
+  claim if not @earlier_boots.is_empty() {
+    @current.clock_steps == (old @current.clock_steps).after(step)
   }
 
   claim if result is some(update) {
@@ -314,10 +322,38 @@ pub fn Cabinet.follow_clock(edit self, step: Duration) -> Update? {
   update
 }
 
-fn Boot.follow_clock(edit self, step: Duration) {
-  claim @follows_clock(old self, step)
+// An earlier boot, once it has followed the steps of the clock that it was away for.
+fn Boot.caught_up(self, steps: ClockSteps) -> Boot {
+  claim result.clock_steps == steps
+  claim result.follows_clock(self, steps.net_since(@clock_steps), steps.back_since(@clock_steps))
 
-  if @update_for_clock(step) is some(update) { @apply(update) }
+  (step, step_back) = (steps.net_since(@clock_steps), steps.back_since(@clock_steps))
+  var tracks = Map<Text, Track>()
+  for name, track in @tracks {
+    invariant every other: Text {
+      if _rest.has(other) {
+        not tracks.has(other)
+      } else {
+        is_carried_over(@tracks.get(other), step, step_back, tracks.get(other))
+      }
+    }
+
+    tracks[name] = track.after_step(step, step_back)
+  }
+
+  Boot {
+    mark: @mark.map(mark => Mark { ..mark, written_at: mark.written_at + step_back }),
+    tracks,
+    quiet_until: @quiet_until.map(quiet => quiet + step_back),
+    clock_steps: steps,
+  }
+}
+
+fn Track.after_step(self, step: Duration, step_back: Duration) -> Track {
+  var moved = self
+  if edit moved.timer is some(timer) { timer.since += step }
+  if edit moved.absence is some(absence) { absence.since += step_back }
+  moved
 }
 
 fn Boot.update_for_clock(self, step: Duration) -> Update? {
@@ -330,9 +366,7 @@ fn Boot.update_for_clock(self, step: Duration) -> Update? {
   }
 
   for name, track in @tracks {
-    var moved = track
-    if edit moved.timer is some(timer) { timer.since += step }
-    if edit moved.absence is some(absence) { absence.since += step_back }
+    moved = track.after_step(step, step_back)
     if moved != track { update.changes[name] = Change { track: moved, events: [] } }
   }
 
@@ -432,10 +466,11 @@ fn Cabinet.update_for(self, look: Look, max_open: Duration) -> Update {
   snapshot = look.snapshot
 
   // A compartment's story goes on from here, but its listing follows the file, whichever the boot.
-  basis = @earlier_boots.get(snapshot.stamp.boot) else @current
+  resumed = @resumed(snapshot.stamp.boot)
+  basis = resumed else @current
   var update = Update { mark: @current.next_mark(look) }
   var listing_span = basis.span_to(look)
-  if @earlier_boots.has(snapshot.stamp.boot) {
+  if resumed is not none {
     update.comeback = basis.span_to(look)
     listing_span = @current.narrowed_span_to(look)
   } else if basis.gap_to(snapshot.stamp) is :reset {
@@ -477,6 +512,11 @@ fn Cabinet.update_for(self, look: Look, max_open: Duration) -> Update {
   }
 
   update
+}
+
+// What to go on from if this earlier boot comes back now.
+fn Cabinet.resumed(self, id: Str) -> Boot? {
+  (try @earlier_boots.get(id)).caught_up(@current.clock_steps)
 }
 
 // Adds the compartments that are known, but that the snapshot doesn't list.

@@ -6,9 +6,7 @@ spec fn Cabinet.known_of(self, id: Str) -> Boot? {
 }
 
 // What a version is compared with: its own boot, or the current one if it's from a new boot.
-spec fn Cabinet.basis_for(self, stamp: Stamp) -> Boot {
-  @earlier_boots.get(stamp.boot) else @current
-}
+spec fn Cabinet.basis_for(self, stamp: Stamp) -> Boot { @resumed(stamp.boot) else @current }
 
 // Says that it's neither an old copy, nor the latest version with another reading.
 spec fn Boot.may_go_on_to(self, name: Str, snapshot: Snapshot) -> Bool {
@@ -48,7 +46,7 @@ spec fn Boot.range_start(self, look: Look) -> Moment {
 // Says that a new boot is logged as a reset, from the last version before it, and an earlier one as
 // back, from the last version that was used of it.
 spec fn Cabinet.logs_change_of_boot(self, look: Look, update: Update) -> Bool {
-  if @earlier_boots.get(look.snapshot.stamp.boot) is some(boot) {
+  if @resumed(look.snapshot.stamp.boot) is some(boot) {
     update.reset is none
       and update.comeback is some(span)
       and span.joins(boot.range_start(look), look.read.to)
@@ -255,31 +253,27 @@ spec fn counts_from(known: Track?, reading: Reading, is_reset: Bool) -> Bool {
 }
 
 // Says that neither what's counted from nor what's an old copy has changed since `was`, that each
-// door has been open for as long as it had, and that no range will start later, by either clock.
-spec fn Boot.follows_clock(self, was: Boot, step: Duration) -> Bool {
+// door has been open for as long as it had, and that ranges have only followed the steps back.
+spec fn Boot.follows_clock(self, was: Boot, step: Duration, step_back: Duration) -> Bool {
   @mark?.stamp == was.mark?.stamp
     and @mark?.may_be_behind == was.mark?.may_be_behind
-    and @mark?.written_at == earlier_reading(was.mark?.written_at, step)
-    and @quiet_until == earlier_reading(was.quiet_until, step)
+    and @mark?.written_at == moved_by(was.mark?.written_at, step_back)
+    and @quiet_until == moved_by(was.quiet_until, step_back)
     and every name: Text {
-      is_carried_over(was.tracks.get(name), step, @tracks.get(name))
+      is_carried_over(was.tracks.get(name), step, step_back, @tracks.get(name))
     }
 }
 
-spec fn is_carried_over(was: Track?, step: Duration, now: Track?) -> Bool {
+spec fn is_carried_over(was: Track?, step: Duration, step_back: Duration, now: Track?) -> Bool {
   is_counted(was, none, false, 0, now)
-    and now?.absence?.since == earlier_reading(was?.absence?.since, step)
+    and now?.absence?.since == moved_by(was?.absence?.since, step_back)
     and match was?.timer {
       some(timer) => now?.timer == DoorTimer { ..timer, since: timer.since + step }
       none => now?.timer is none
     }
 }
 
-// The earlier of what the clock read at a time, and what it would have read after `step`.
-spec fn earlier_reading(time: Moment?, step: Duration) -> Moment? {
-  was = try time
-  min(was, was + step)
-}
+spec fn moved_by(time: Moment?, step: Duration) -> Moment? { (try time) + step }
 
 spec fn Track.missed_reset(self) -> Bool { @absence is some(absence) and absence.spans_reset }
 
