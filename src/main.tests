@@ -1125,6 +1125,65 @@ test "watch refuses a wrong --lag" with scenarios {
   })
 }
 
+const monday = 11
+const tuesday = 12
+const wednesday = 13
+
+// Returns a watcher that saw a deposit whose range ends at 09:00:04 on Monday. Five minutes before,
+// the clock was set by `step`.
+fn watch_deposit_on_monday(step: Duration = 0s) -> HostProcess {
+  sim.set_max_delay(0ms)
+  move_clock(moment("08:55:00", monday) - step - machine_time())
+  publish(1, "A1 closed empty 5", boot: "b", pause: 0s)
+  watcher = start_watcher("--poll 1m")
+  move_clock(step)
+  publish_at("09:00:01", 2, "open empty 6", monday)
+  publish_at("09:00:03.5", 3, "open occupied 6", monday)
+  publish_at("09:00:06", 4, "closed occupied 6", monday)
+  watcher
+}
+
+fn monday_deposit() -> Text {
+  "A1    deposit {range("09:00:01", "09:00:04", monday)} (seen)"
+}
+
+test "setting the clock forward doesn't lengthen a stay" with scenarios {
+  further_step = each(0s, -5h, 5h)
+  on_machine(() => {
+    watcher = watch_deposit_on_monday(further_step)
+    wait_until("09:05:00", monday)
+    move_clock(48h)
+    wait_until("09:10:00", wednesday)
+    expect parcel_lines() == ["{monday_deposit()}; no pickup logged for 0h 09m"]
+    expect parcel_lines("--waiting 48h").is_empty()
+
+    publish_at("09:10:10", 5, "open occupied 7", wednesday)
+    publish_at("09:10:12", 6, "open empty 7", wednesday)
+    move_clock(further_step)
+    wait(2m)
+    pickup = "pickup {range("09:10:10", "09:10:13", wednesday)} (seen)"
+    expect parcel_lines() == ["{monday_deposit()}; {pickup}; stayed at least 0h 10m"]
+    stop(watcher)
+  })
+}
+
+test "setting the clock back doesn't shorten a stay" with scenarios {
+  on_machine(() => {
+    watcher = watch_deposit_on_monday()
+    wait_until("10:00:04", monday)
+    move_clock(-24h)
+    wait_until("10:03:30", tuesday)
+    stay = "{monday_deposit()}; no pickup logged for 49h 03m"
+    expect parcel_lines() == [stay] and parcel_lines("--waiting 48h") == [stay]
+
+    // Writing the file has the watcher look at the clock.
+    move_clock(24h)
+    publish(4, "A1 closed occupied 6", boot: "b")
+    expect parcel_lines() == [stay]
+    stop(watcher)
+  })
+}
+
 // A drawn day in the life of a cabinet and its watchers. Time passes in ticks, and after each one
 // the history's new entries are audited against the model.
 const tick = 2s
