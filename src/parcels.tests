@@ -72,6 +72,7 @@ test "the report agrees with a slow model, whatever boots and readings turn up" 
   var rng = random.new(seed), now = Moment.from_seconds(1_000_000)
   var controllers: List<Controller> = [Controller.new(0, edit rng)], live = 0
   var cabinet = Cabinet.new(), found = Parcels.new(), slow = SlowReport.new(utc())
+  var clock_error = 0s
   for _ in fewer..=60 {
     now += Duration.from_ms(rng.below(3_000_000))
     match rng.below(20) {
@@ -88,6 +89,7 @@ test "the report agrees with a slow model, whatever boots and readings turn up" 
       6 => {
         step = Duration.from_seconds(rng.below(20_000) - 10_000)
         now += step
+        clock_error += step
         if cabinet.follow_clock(step) is some(update) { found.add(:update(update)) }
       }
       else => {}
@@ -99,12 +101,14 @@ test "the report agrees with a slow model, whatever boots and readings turn up" 
     slow.add(Used {
       snapshot: look.snapshot,
       read_at: look.read.to,
+      truly_written_at: now - clock_error,
+      truly_read_at: look.read.to - clock_error,
       rows: report.rows(:update(update)),
     })
 
     now += 1s
     lines = found.lines(Filter {}, waiting: none, now)
-    expect lines.map(line => line.text(now, utc())) == slow.lines(now)
+    expect lines.map(line => line.text(now, utc())) == slow.lines(now - clock_error)
 
     // Just those compartments are waiting that the watcher takes to be occupied.
     waiting = found.lines(Filter {}, waiting: 0s, now).filter_map(line => {
@@ -187,5 +191,112 @@ test "a stay that wasn't swapped is one parcel, and its ranges hold the true tim
     runs = true_runs(model, name, reads)
     expect stays.size == runs.size
     for index, (first, last) in runs { check_stay(stays[index], model, name, first, last) }
+  }
+}
+
+// A watcher, and the report on what it has saved.
+type Site { lag: Duration?, cabinet: Cabinet = Cabinet.new(), found: Parcels = Parcels.new() }
+
+// Returns false if it's refused. Only some of the versions that change nothing are saved.
+fn Site.read(edit self, file: Str, date: Moment, now: Moment, is_always_saved: Bool) -> Bool {
+  read = Span.between(now, now)
+  look = Look { snapshot: snapshot.parse(file), written_at: min(date, now), read }
+  update = @cabinet.advance(look, max_open: 30m, @lag) catch _ { return false }
+  if update.is_news() or is_always_saved { @found.add(:update(update)) }
+  true
+}
+
+fn Site.lengths(self, now: Moment) -> List<Duration> {
+  @found.lines(Filter {}, waiting: none, now).filter_map(line => {
+    if line is :stay(_, stay) { stay.length(now) } else { none }
+  })
+}
+
+// One cabinet's file, with a watcher whose clock is set, and three whose clock never is.
+type Sites {
+  now: Moment = Moment.from_seconds(1_000_000),
+  clock_error: Duration = 0s,
+  file: Text = "",
+  true_date: Moment = Moment.epoch(),
+  date: Moment = Moment.epoch(),
+  stepped: Site,
+  twin: Site,
+  // It counts until the last version with the parcel was written,
+  least: Site = Site { lag: none },
+  most: Site = Site { lag: 0s },  // and this one until that was read.
+}
+
+fn Sites.write(edit self, file: Str) {
+  (@file, @true_date, @date) = (file, @now, @now + @clock_error)
+}
+
+fn Sites.set_clock(edit self, step: Duration) {
+  @clock_error += step
+  if @stepped.cabinet.follow_clock(step) is some(update) { @stepped.found.add(:update(update)) }
+}
+
+fn Sites.read(edit self, is_always_saved: Bool) -> Bool {
+  _ = @twin.read(@file, @true_date, @now, is_always_saved)
+  _ = @least.read(@file, @true_date, @now, is_always_saved)
+  _ = @most.read(@file, @now, @now, is_always_saved)
+  @stepped.read(@file, @date, @now + @clock_error, is_always_saved)
+}
+
+// How close to a version the clock may be set.
+type StepTiming =
+  | between_good_reads  // Both find the same version.
+  | after_any_read
+  | any_time  // even between a version's writing and its first read
+
+fn draw_duration(edit rng: Rng) -> Duration {
+  Duration.from_ms(rng.below(Int(10).pow(rng.below(9) + 1)))
+}
+
+test "no step of the clock lengthens a stay, and one that the history can place changes nothing" (
+  seed: u64,
+  timing: StepTiming,
+  has_lag: Bool,
+) {
+  var rng = random.new(seed)
+  lag = if has_lag { some(draw_duration(edit rng)) } else { none }
+  var sites = Sites { stepped: Site { lag }, twin: Site { lag } }
+  var controllers: List<Controller> = [Controller.new(0, edit rng)], live = 0
+  sites.write(controllers[0].next_file(edit rng))
+  var was_good = sites.read(is_always_saved: true)
+  for _ in 0..80 {
+    sites.now += draw_duration(edit rng)
+    if rng.below(3) == 0 and (was_good or timing is not :between_good_reads) {
+      sites.set_clock(draw_duration(edit rng) * (rng.below(2) * 2 - 1))
+      if timing is :between_good_reads { expect sites.read(is_always_saved: false) }
+      continue
+    }
+
+    match rng.below(20) {
+      0 => {
+        live = controllers.size
+        controllers.push(Controller.new(live, edit rng))
+      }
+      1 | 2 => live = rng.below(controllers.size)
+      else => {}
+    }
+
+    if rng.below(4) > 0 { sites.write(controllers[live].next_file(edit rng)) }
+    while timing is :any_time and rng.below(3) == 0 {
+      sites.now += draw_duration(edit rng)
+      sites.set_clock(draw_duration(edit rng) * (rng.below(2) * 2 - 1))
+    }
+
+    was_good = sites.read(is_always_saved: rng.below(2) == 0)
+    (least, most) = (sites.least.lengths(sites.now), sites.most.lengths(sites.now))
+    twin = sites.twin.lengths(sites.now)
+    lengths = sites.stepped.lengths(sites.now + sites.clock_error)
+    expect lengths.size == twin.size
+    for index, length in lengths {
+      match timing {
+        :between_good_reads => expect length == twin[index]
+        :after_any_read => expect least[index] <= length <= twin[index]
+        :any_time => expect length <= most[index]
+      }
+    }
   }
 }

@@ -4,8 +4,15 @@ import zone { Zone }
 import ./report { Row }
 import ./snapshot { Snapshot }
 
-// A version that the watcher used, and the lines that it logged.
-pub data Used { snapshot: Snapshot, read_at: Moment, rows: List<Row> }
+// A version that the watcher used, and the lines that it logged. The true times are by a clock that's
+// never set.
+pub data Used {
+  snapshot: Snapshot,
+  read_at: Moment,
+  truly_written_at: Moment,
+  truly_read_at: Moment,
+  rows: List<Row>,
+}
 
 pub type SlowReport {
   local: Zone,
@@ -53,7 +60,7 @@ fn Chapter.reads(self, name: Str, contents: Str) -> Bool {
   @used.snapshot.readings.get(name)?.contents.name == contents
 }
 
-pub fn SlowReport.lines(self, now: Moment) -> List<Text> {
+pub fn SlowReport.lines(self, true_now: Moment) -> List<Text> {
   story = @stories[@boot]
   var lines = List<Text>(), names = List<Text>()
   for (number, row) in @logged {
@@ -73,7 +80,7 @@ pub fn SlowReport.lines(self, now: Moment) -> List<Text> {
 
       if chapter.reads(name, "empty") { is_occupied = false }
       if chapter.reads(name, "occupied") and not replace(edit is_occupied, true) {
-        lines.push("{name.pad_end(4)}  {@parts(name, story, index, now).join("; ")}")
+        lines.push("{name.pad_end(4)}  {@parts(name, story, index, true_now).join("; ")}")
       }
     }
   }
@@ -97,7 +104,7 @@ fn length_text(from: Moment, to: Moment) -> Text {
 }
 
 // The parts of the stay whose first reading is `story[first]`.
-fn SlowReport.parts(self, name: Str, story: [Chapter], first: Int, now: Moment) -> List<Text> {
+fn SlowReport.parts(self, name: Str, story: [Chapter], first: Int, true_now: Moment) -> List<Text> {
   rest = story[first..]
   emptied = rest.find_where(chapter => chapter.reads(name, "empty"))
   run = rest[..emptied else rest.size]
@@ -105,15 +112,15 @@ fn SlowReport.parts(self, name: Str, story: [Chapter], first: Int, now: Moment) 
 
   var before = story[..first].flat_map(chapter => chapter.rows_of(name))
   var during = run.flat_map(chapter => chapter.rows_of(name))
-  var parts = List<Text>(), since = run[0].used.read_at
+  var parts = List<Text>()
+  since = run[0].used.truly_read_at
   if run[0].rows_of(name).find_where(is_move) is some(at) {
-    since = during[at].span.to
     parts.push(@move_text(during[at], "appeared"))
     before.extend(during[..at])
     if during[at].text != "deposit" { before.clear() }
     during.remove_range(0, at + 1)
   } else {
-    parts.push("there before {@local.format("%F %T %Z", since.round_up(1s))}")
+    parts.push("there before {@local.format("%F %T %Z", run[0].used.read_at.round_up(1s))}")
     before.clear()
   }
 
@@ -123,9 +130,9 @@ fn SlowReport.parts(self, name: Str, story: [Chapter], first: Int, now: Moment) 
     at = rows.find_where(is_move) else panic("something emptied it")
     during.extend(rows[..at])
     parts.push(@move_text(rows[at], "vanished"))
-    stayed = "stayed at least {length_text(since, rows[at].span.from)}"
+    stayed = "stayed at least {length_text(since, run[last].used.truly_written_at)}"
   } else {
-    parts.push("no pickup logged for {length_text(since, now)}")
+    parts.push("no pickup logged for {length_text(since, true_now)}")
   }
 
   if run[1..last + 1].any(
