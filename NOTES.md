@@ -25,6 +25,7 @@ None.
 11. Reading the same version again adds no more to the history with `--lag` than without it.
 12. However long the controller was down, a reset's ranges hold the true times as well with `--lag` as
     without it.
+13. No step of the clock that a watcher noticed makes a stay look longer than it was.
 
 ## Other rules
 - A time range starts when the previous version was written, and ends when the new one was read. It's
@@ -73,6 +74,9 @@ None.
   the lines about the whole cabinet.
 - A stay's lengths use the history's exact times, and not the whole seconds that are shown.
   `--waiting` compares the length before it's rounded to minutes.
+- A step forward that's noticed just as a version is read is taken off a length that runs until that
+  version's date, unless the version would then be older than the one before it. With `--lag`, one is
+  taken off if it may have come before the last good read, but the length is never less than without.
 - `--waiting` keeps only unfinished stays and the last line about the watcher or the file. So it drops
   a parcel that vanished, the resets and the "several explanations" lines.
 - A stay that's unlisted at a reset "may have been swapped" only once it's listed as occupied again.

@@ -100,6 +100,10 @@ A stay's line has these parts:
 6. `no longer listed`, if it hasn't ended and the latest version lacks the compartment.
 
 Lengths count from the latest time that its start gives. They're rounded down, and never negative.
+They count the time that really passed, by allowing for each step of the clock that a watcher noticed,
+forward or back, even while the stay's boot was away. Where the history can't tell whether a step falls
+within a length, that's the shorter one. The times that are shown stay as they were logged, so they
+needn't differ by the length.
 
 The resets and "back to boot" lines come first. Then come the compartments, in the order that the
 history first names them, each with its stays and its "several explanations" lines, apart from those
@@ -161,14 +165,16 @@ earlier boot adds about 150 bytes for each compartment.
   all, and the next ranges may miss the true times.
 - A killed watcher leaves no "watcher stopped" line, so `parcels` can't warn that nobody is watching.
   "no pickup logged" is still counted until now.
-- A stay's length is the difference between two logged times, or one and now. If the clock was set
-  during the stay, the length is off by that much.
+- A clock that's set while no watcher runs isn't noticed, so a stay's length is off by that much, even
+  if a watcher then sees the clock put right. A running watcher notices a step at its next read, and
+  measures it to about a millisecond. A suspend looks like a step forward, so a stay lacks that time.
 - Unread output or a hung mount pauses the watching, so redirect the output if it isn't wanted.
 - Damage at the end of the history is taken for a crash and dropped, unless another entry begins in it
   or after it.
 - A history from before boots could come back lacks the versions that changed nothing. If it shows
   that a boot was left during those, that boot too needs other readings to come back. It doesn't show
-  those of a killed watcher, or how the clock was set while a boot was away.
+  those of a killed watcher, or how far the clock was set, so neither a boot that was away nor a
+  stay's length allows for that.
 
 ## What's proved, and what's tested
 The proofs take each version of the status file, its date and the clock at their word. So a stray
@@ -227,7 +233,8 @@ That `parcels` does give it those is only tested.
 - **Swaps.** A stay "may have been swapped" exactly if it was occupied both before and after a reset,
   a stretch with several explanations, or a change with no legal explanation.
 - **Lengths.** A length is never negative, and is never overstated if the stay's ranges hold the true
-  times. That it isn't too short, and so that `--waiting` misses no parcel, is only tested.
+  times and it's given the steps of the clock that fall within it. Finding those steps is only tested.
+  So is that it isn't too short, and so that `--waiting` misses no parcel.
 
 Proved of the watcher:
 - Each event and each change to a compartment is passed to the history, or else the watcher stops.
@@ -252,6 +259,8 @@ Also only tested:
   and a return.
 - That a stay without "may have been swapped" is one parcel, and that its ranges hold the true times,
   against the model cabinet.
+- That no step of the clock lengthens a stay, and that one between two good reads of a version leaves
+  its length as it is, against watchers whose clock is never set, with `--lag` and without.
 - The whole report of `parcels`, with its wording, order, door reports and boots that come back,
   against a slow model on drawn histories. Its filters are tested by examples.
 - That three reads are enough never to mix two versions, with a writer and a reader that interleave

@@ -1184,6 +1184,67 @@ test "setting the clock back doesn't shorten a stay" with scenarios {
   })
 }
 
+// The length in the line of A1's last stay.
+fn last_length() -> Text {
+  line = parcel_lines().last_where(line => line.starts_with("A1")) else panic("there's a stay")
+  rest = line.cut_text("logged for ").1 else line.cut_text("at least ").1 else panic("it has one")
+  rest.cut(';').0
+}
+
+test "a step counts for a stay while its boot is away, and in the next run" with scenarios {
+  (step, signal) = (each(-5h, 5h), each<unix.SignalKind>(:term, :kill))
+  on_machine(() => {
+    var watcher = watch_deposit_on_monday()
+    publish_at("09:20:30", 5, "open occupied 7", monday)
+    publish(700, "Z9 closed empty 0")
+    move_clock(step)
+    wait(10m)
+    watcher = restart(watcher, signal)
+    is_picked_up = each(false, true)
+    for version in [6, 7] {
+      publish(version, if is_picked_up { "A1 closed empty 7" } else { "A1 closed occupied 7" }, "b")
+    }
+
+    stop(watcher)
+    expect last_length() == if is_picked_up { "0h 20m" } else { "0h 30m" }
+  })
+}
+
+test "a version's date shows if it was written before a step that was noticed as it was read"
+    with scenarios {
+  // A small step could have come first, so it's taken off.
+  (step, length) = each((5h, "0h 20m"), (10m, "0h 10m"))
+  on_machine(() => {
+    main_host().edit_disk(disk => { disk.max_watches = 0 })
+    watcher = watch_deposit_on_monday()
+    wait_until("09:20:30.5", monday)
+    publish(5, "A1 open occupied 7", boot: "b", pause: 100ms)
+    move_clock(step)
+    wait(10s)
+    publish(6, "A1 open empty 7", boot: "b")
+    expect last_length() == length
+    stop(watcher)
+  })
+}
+
+test "a clock that's corrected from 1970 after a restart leaves later stays as they were"
+    with scenarios {
+  on_machine(() => {
+    stop(watch_deposit_on_monday())
+    error = machine_time() - Moment.epoch() - 1m
+    move_clock(-error)
+    watcher = start_watcher()
+    move_clock(error)
+    publish_a1(["b7 closed empty 7", "b10 closed occupied 8"])
+    wait(5m)
+    move_clock(5h)
+    wait(5m)
+    publish_a1(["b11 open occupied 9", "b12 open empty 9"])
+    expect last_length() == "0h 10m"
+    stop(watcher)
+  })
+}
+
 // A drawn day in the life of a cabinet and its watchers. Time passes in ticks, and after each one
 // the history's new entries are audited against the model.
 const tick = 2s

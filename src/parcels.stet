@@ -1,6 +1,8 @@
 // Gathers a history's stays, and the lines that cast doubt on them, in the order of their report.
 import zone { Zone }
 import ./cabinet { Change, Update }
+import ./clock_steps { ClockSteps }
+import ./dating { Dating }
 import ./history { Entry }
 import ./report { Filter, Row }
 import ./stays { Occupancy, Stay }
@@ -10,18 +12,29 @@ pub type Line = row(Row) | stay(compartment: Text, Stay)
 // A position is the number of a history's entry. A stay has that of its start.
 data Placed { position: Int, line: Line }
 
-data Compartment { occupancy: Occupancy, stay_position: Int }
+data Compartment {
+  occupancy: Occupancy,
+  stay_position: Int,
+  steps_before_stay: ClockSteps,
+  // While it's unlisted, how far the clock had been set forward when it was last listed.
+  forward_when_listed: Int? = none,
+}
 
 // A finished line, and the index of the one before it in its boot's report. A boot shares the lines
 // from before its reset, so they needn't be copied.
 data Link { placed: Placed, previous: Size? }
 
 // How the report stands in one boot.
-data Branch { compartments: Map<Text, Compartment> = Map(), last_link: Size? = none }
+data Branch {
+  compartments: Map<Text, Compartment> = Map(),
+  last_link: Size? = none,
+  dating: Dating = Dating.new(),
+}
 
 pub type Parcels {
   position: Int = 0,
   ranks: Map<Text, Int> = Map(),  // the order in which the history first names the compartments
+  clock_steps: ClockSteps = ClockSteps {},
   boot: Text? = none,
   current: Branch = Branch {},
   earlier_boots: Map<Text, Branch> = Map(),
@@ -54,6 +67,9 @@ fn Parcels.apply(edit self, update: Update) {
     if not @ranks.has(name) { @ranks[name] = @ranks.size }
     if change.track is not none { @follow(name, change, update) }
   }
+
+  @current.dating.follow(update, @clock_steps)
+  if update.clock_step is some(step) { @clock_steps = @clock_steps.after(step) }
 
   span = update.reset else return
   @keep(@position, :row(report.reset_row(span)))
@@ -101,13 +117,46 @@ fn Parcels.follow(edit self, name: Str, change: Change, update: Update) {
 
   edit compartment = @current.compartments.get(name) else {
     occupancy = Occupancy.new(change, end_of_first_read(change, update))
-    @current.compartments[name] = Compartment { occupancy, stay_position: @position }
+    @current.compartments[name] = Compartment {
+      occupancy,
+      stay_position: @position,
+      steps_before_stay: @clock_steps,
+    }
+
     return
   }
 
-  if compartment.occupancy.stay is none { compartment.stay_position = @position }
-  ended = compartment.occupancy.follow(change, is_reset: update.reset is not none) else return
+  if compartment.occupancy.stay is none {
+    (compartment.stay_position, compartment.steps_before_stay) = (@position, @clock_steps)
+  }
+
+  ended = compartment.follow(change, update, @current.dating, @clock_steps) else return
   @keep(compartment.stay_position, :stay(name, ended))
+}
+
+// Moves on by one version's change, and returns the stay that it ends.
+fn Compartment.follow(
+  edit self,
+  change: Change,
+  update: Update,
+  dating: Dating,
+  steps: ClockSteps,
+) -> Stay? {
+  // The steps of a compartment that was unlisted are dated from the last version that listed it.
+  while_unlisted = @forward_when_listed.take()
+  if change.track?.absence is some(absence) {
+    @forward_when_listed = while_unlisted else dating.forward_in(absence.since, steps)
+  }
+
+  ended = try @occupancy.follow(change, is_reset: update.reset is not none)
+  end = ended.end else panic("a stay that's over has an end")
+  forward = while_unlisted else dating.forward_in(end.span().from, steps)
+  @counted_until(ended, ClockSteps { ..steps, forward })
+}
+
+// Gives its stay the steps of the clock that fall within its length.
+fn Compartment.counted_until(self, stay: Stay, steps: ClockSteps) -> Stay {
+  Stay { ..stay, clock_step: steps.net_since(@steps_before_stay) }
 }
 
 // A boot that comes back doesn't list a compartment again if the boot before it did.
@@ -130,7 +179,8 @@ pub fn Parcels.lines(self, filter: Filter, waiting: Duration?, now: Moment) -> L
 
   for name, compartment in @current.compartments {
     stay = compartment.occupancy.stay else continue
-    placed.push(Placed { position: compartment.stay_position, line: :stay(name, stay) })
+    line: Line = :stay(name, compartment.counted_until(stay, @clock_steps))
+    placed.push(Placed { position: compartment.stay_position, line })
   }
 
   placed.retain(each => each.line.passes(filter, waiting, now))

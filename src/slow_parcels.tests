@@ -4,8 +4,8 @@ import zone { Zone }
 import ./report { Row }
 import ./snapshot { Snapshot }
 
-// A version that the watcher used, and the lines that it logged. The true times are by a clock that's
-// never set.
+// A version that the watcher used, and the lines that it logged. The true times are by a clock
+// that's never set.
 pub data Used {
   snapshot: Snapshot,
   read_at: Moment,

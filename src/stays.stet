@@ -20,7 +20,8 @@ pub data Stay {
   may_be_swapped: Bool = false,
   door_use: DoorUse = :unopened,
   door_report: DoorReport? = none,
-  absence: Absence? = none,  // while the file doesn't list its compartment
+  absence: Absence? = none,   // while the file doesn't list its compartment
+  clock_step: Duration = 0s,  // how far the clock was set within its length, all told
 }
 
 // What's remembered about one compartment.
@@ -55,11 +56,12 @@ pub fn Stay.length(self, now: Moment) -> Duration {
 
   // Nobody is told that a parcel stayed for longer than it did.
   claim every went_in: Moment, came_out: Moment {
-    if @allows(went_in, came_out, now) { result <= came_out - went_in }
+    lasted = came_out - went_in - @clock_step
+    if @allows(went_in, came_out, now) and lasted >= 0s { result <= lasted }
   }
 
   until = @end?.span().from else now
-  max(until - @start.latest(), 0s)
+  max(until - @start.latest() - @clock_step, 0s)
 }
 
 pub fn Stay.has_waited(self, least: Duration, now: Moment) -> Bool {

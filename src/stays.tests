@@ -93,4 +93,6 @@ test "a length runs from the latest start to the earliest end, and is never nega
   expect waiting.length(now: at(15)) == 0s
   expect Stay { ..waiting, end: :vanished(span(27, 40)) }.length(now: at(50)) == 7s
   expect Stay { ..waiting, end: :vanished(span(19, 40)) }.length(now: at(50)) == 0s
+  expect Stay { ..waiting, clock_step: -60s }.length(now: at(15)) == 55s
+  expect Stay { ..waiting, clock_step: 60s }.length(now: at(50)) == 0s
 }

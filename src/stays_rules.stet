@@ -2,6 +2,7 @@
 part of stays
 
 // Says that a parcel may have gone in and come out at these times, going by the stay's line.
+// Each is by the clock that its own range goes by.
 spec fn Stay.allows(self, went_in: Moment, came_out: Moment, now: Moment) -> Bool {
   fits_start = match @start {
     :deposit(span, _) | :appeared(span) => span.from <= went_in <= span.to
@@ -13,7 +14,7 @@ spec fn Stay.allows(self, went_in: Moment, came_out: Moment, now: Moment) -> Boo
     none => now <= came_out
   }
 
-  fits_start and fits_end and went_in <= came_out
+  fits_start and fits_end
 }
 
 spec fn Occupancy.contents(self) -> Contents {
