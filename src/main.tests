@@ -1245,6 +1245,24 @@ test "a clock that's corrected from 1970 after a restart leaves later stays as t
   })
 }
 
+test "a stay has its true length, at whichever point of its first read the clock is set"
+    with scenarios {
+  // The watcher has to save an earlier step before it reads.
+  (delay, step, earlier_step) = (Duration.from_ms(each(0..16)), each(-1h, 1h), each(0s, 1m))
+  on_machine(() => {
+    publish(1, "A1 open empty 5")
+    watcher = start_watcher("--poll 1h --left-open 9h")
+    wait(30m)
+    move_clock(earlier_step)
+    write_file("status", "begin 2 boot a\nA1 open occupied 5\nend 2 boot a\n")
+    wait(delay)
+    move_clock(step)
+    wait(10m + 30s)
+    stop(watcher)
+    expect last_length() == "0h 10m"
+  })
+}
+
 // A drawn day in the life of a cabinet and its watchers. Time passes in ticks, and after each one
 // the history's new entries are audited against the model.
 const tick = 2s
