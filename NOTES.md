@@ -41,6 +41,7 @@ None.
 - If the clock is set while a watcher runs, doors keep the time that they've been open, and a range
   that spans a step back is given by the clock as it's now set. Earlier events keep their times. Steps
   of up to 0.1 seconds are ignored until they add up, and time in a suspend doesn't count for a door.
+- If the clock is set during a read, the file is read again.
 - A compartment's first reading is only a starting point, and its earlier openings aren't logged.
 - A door that's open after a reset may be in a new opening, and so is reported again. That a door was
   left open is `seen` if no version was missed while it was timed.

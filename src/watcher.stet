@@ -2,7 +2,7 @@
 import io
 import tasks
 import zone { Zone }
-import ./cabinet { Cabinet, Mark, Refusal, Update }
+import ./cabinet { Cabinet, Look, Mark, Update }
 import ./history { Entry, Notice }
 import ./outage { Outage }
 import ./report
@@ -94,18 +94,10 @@ fn Watcher.check(edit self, status: Path) {
     }
   }
 
-  @follow_clock()
+  look = @look(status) else return
   previous = @cabinet.current.mark
-  update = @cabinet.advance(status_file.look(status), @options.max_open, @options.lag) catch e {
-    reason = match e {
-      io.Error(problem) => "{problem.reason}"
-      status_file.Unsteady(problem) => "{problem}"
-      snapshot.Defect(problem) => "{problem}"
-      Refusal(problem) => "{problem}"
-    }
-
-    if @outage.note_bad_read(Clock.monotonic()) { @announce(:unusable(reason)) }
-    return
+  update = @cabinet.advance(look, @options.max_open, @options.lag) catch refusal {
+    return @note_bad_read("{refusal}")
   }
 
   if @outage.note_good_read() { @announce(:usable) }
@@ -113,7 +105,31 @@ fn Watcher.check(edit self, status: Path) {
   if update.is_news() { @record(:update(update)) } else { @save_first_mark(update.mark) }
 }
 
-fn Watcher.follow_clock(edit self) {
+// Returns none if the file is unusable. It's read again if the clock was set meanwhile, since
+// nobody could tell whether the read's times came before that step or after it.
+fn Watcher.look(edit self, status: Path) -> Look? {
+  _ = @follow_clock()
+  loop {
+    look = status_file.look(status) catch e {
+      @note_bad_read(match e {
+        io.Error(problem) => "{problem.reason}"
+        status_file.Unsteady(problem) => "{problem}"
+        snapshot.Defect(problem) => "{problem}"
+      })
+
+      return none
+    }
+
+    if not @follow_clock() { return look }
+  }
+}
+
+fn Watcher.note_bad_read(edit self, reason: Text) {
+  if @outage.note_bad_read(Clock.monotonic()) { @announce(:unusable(reason)) }
+}
+
+// Returns whether the clock has been set since the last call.
+fn Watcher.follow_clock(edit self) -> Bool {
   claim if succeeds {
     after Cabinet.follow_clock returned some(update) {
       any history.Writer.add(_, entry) returned _ {
@@ -122,8 +138,9 @@ fn Watcher.follow_clock(edit self) {
     }
   }
 
-  step = @clock.take_step() else return
+  step = @clock.take_step() else return false
   if @cabinet.follow_clock(step) is some(update) { @record(:update(update)) }
+  true
 }
 
 fn Watcher.announce(edit self, notice: Notice) { @record(:notice(Clock.now(), notice)) }
