@@ -934,6 +934,54 @@ test "parcels only reads, skips a torn entry, and prints nothing from a damaged 
   })
 }
 
+fn no_such(name: Str) -> Text {
+  "door-history: the history has no such compartment: {name}\n"
+}
+
+test "a compartment that the history doesn't have is a mistake, and not an unused one"
+    with scenarios {
+  on_machine(() => {
+    publish(1, "A1 closed occupied 5")
+    watcher = start_watcher()
+    expect run_command("parcels history -c a1")
+      == CommandResult { exit_code: 2, stderr: no_such("a1") }
+    started = shown_line("watcher started") + "\n"
+    expect run_command("show history -c A01")
+      == CommandResult { exit_code: 2, stdout: started, stderr: no_such("A01") }
+    stop(watcher)
+  })
+}
+
+test "the history has a compartment even if all of its lines are left out" with scenarios {
+  on_machine(() => {
+    watcher = start_watcher()
+    lines = "A1 closed empty 0\nA2 closed empty 0"
+    publish(1, lines, boot: "b")
+    publish(1, "Z9 closed occupied 3", boot: "s")
+    for version in [2, 3] { publish(version, lines, boot: "b") }
+    for name in ["A2", "Z9"] {
+      expect parcel_lines("-c {name}") == [shown_line("back to boot b")]
+    }
+
+    expect run_command("show history -c A1 --since 9000-01-01T00:00:00Z") == CommandResult {}
+    stop(watcher)
+  })
+}
+
+test "a history that can't be used isn't said to lack a compartment" with scenarios {
+  command = each("show", "parcels")
+  on_machine(() => {
+    write_file("damaged", concat([locked_out, "garbage\n", `{"crc":"12`]))
+    for file in ["gone", "notes", "damaged"] {
+      result = run_command("{command} {file} -c B7")
+      expect result.exit_code == 1 and result.stderr == run_command("{command} {file}").stderr
+    }
+
+    expect run_command("{command} new -c B7")
+      == CommandResult { exit_code: 2, stderr: no_such("B7") }
+  })
+}
+
 // The tests of --lag give times of day. Each is taken a tenth of a second late, since a kernel's
 // file dates are coarse, and would else be shown in the second before.
 fn moment(time_of_day: Str, day: Int = 7) -> Moment {
