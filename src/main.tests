@@ -982,6 +982,49 @@ test "a history that can't be used isn't said to lack a compartment" with scenar
   })
 }
 
+table Label  | word: Str {
+  plain      | "A1"
+  lower_case | "a1"
+  padded     | "A01"
+  longer     | "A10"
+}
+
+// A version, by its boot and the compartments that it lists.
+type Listing { is_stray: Bool, labels: List<Label> }
+type Listings = List<Listing> where it.size <= 5
+
+test "-c succeeds just if some line of the whole history is about that compartment" (
+  listings: Listings,
+  chosen: Label,
+) with scenarios {
+  on_machine(() => {
+    watcher = start_watcher()
+    for version, listing in listings {
+      lines = Set.of(listing.labels).map(label => "{label.word} closed occupied 0\n").join("")
+      stamp = "{version} boot {if listing.is_stray { "s" } else { "b" }}"
+      write_file("status", "begin {stamp}\n{lines}end {stamp}\n")
+      wait(1s)
+    }
+
+    stop(watcher)
+    outcome = if shown(chosen.word).is_empty() {
+      (u8(2), no_such(chosen.word))
+    } else {
+      (u8(0), "")
+    }
+
+    late = "--since 9000-01-01T00:00:00Z"
+    for command in ["show", "show {late}", "parcels", "parcels {late}", "parcels --waiting 1h"] {
+      result = run_command("{command} history -c {chosen.word}")
+      expect (result.exit_code, result.stderr) == outcome
+      expect result.stdout.lines()
+        == run_command("{command} history").stdout
+          .lines()
+          .filter(line => { line.contains("  *  ") or line.words().has(chosen.word) })
+    }
+  })
+}
+
 // The tests of --lag give times of day. Each is taken a tenth of a second late, since a kernel's
 // file dates are coarse, and would else be shown in the second before.
 fn moment(time_of_day: Str, day: Int = 7) -> Moment {
