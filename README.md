@@ -16,7 +16,8 @@ and at least every `--poll`. It saves each event in HISTORY and then prints it, 
 or SIGHUP. Started again, it infers what it missed. `show` prints a history in local time, even while
 it's being written, and `parcels` likewise prints a line for each parcel's stay. A TIME looks like
 `2027-01-07T09:00:00+01:00`. All three exit with 1 if the history can't be used, and with 2 for a
-wrong command line or time zone.
+wrong command line or time zone. `show` and `parcels` also exit with 2, after their usual lines, if no
+line of the whole history is about the compartment that `-c` names. Names have to match exactly.
 
 To try it, play the cabinet yourself:
 
@@ -263,6 +264,7 @@ Also only tested:
   its length as it is, against watchers whose clock is never set, with `--lag` and without.
 - The whole report of `parcels`, with its wording, order, door reports and boots that come back,
   against a slow model on drawn histories. Its filters are tested by examples.
+- That `-c` is refused just for a name that no line is about, on drawn histories.
 - That three reads are enough never to mix two versions, with a writer and a reader that interleave
   byte by byte.
 - That all three commands read a history of years within seconds, whichever kinds of entry it has.

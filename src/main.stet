@@ -113,37 +113,57 @@ fn watch(status: Path, history_path: Path, options: watcher.Options) -> u8 {
   })
 }
 
-// Passes on each entry, and returns the exit code.
-fn read_history(path: Path, visit: fn(Entry)) -> u8 {
-  history.read(path, visit) catch e {
-    return match e {
-      io.Error(problem) => complain(1, "{problem.unquoted()}")
-      history.Unreadable(problem) => complain(1, "{path.display()}: {problem}")
-    }
+// Why a history doesn't answer what was asked of it.
+type Problem = unusable(message: Text) | no_such_compartment(name: Text)
+
+// Passes on each entry.
+fn read_history(path: Path, compartment: Text?, visit: fn(Entry)) -> Problem? {
+  var unknown = compartment
+  history.read(path, entry => {
+    if unknown is some(name) and report.has_row_about(entry, name) { unknown = none }
+    visit(entry)
+  }) catch e {
+    return Problem.unusable(match e {
+      io.Error(problem) => "{problem.unquoted()}"
+      history.Unreadable(problem) => "{path.display()}: {problem}"
+    })
   }
 
-  0
+  Problem.no_such_compartment(try unknown)
+}
+
+// Returns the exit code.
+fn end_report(problem: Problem?) -> u8 {
+  match problem {
+    none => 0
+    some(:unusable(message)) => complain(1, message)
+    some(:no_such_compartment(name)) => complain(2, "the history has no such compartment: {name}")
+  }
 }
 
 fn show(path: Path, filter: Filter, local: Zone) -> u8 {
-  read_history(
+  problem = read_history(
     path,
+    filter.compartment,
     entry => for row in report.rows(entry) {
       if filter.keeps(row) { Console.print(row.line(local)) }
     },
   )
+
+  end_report(problem)
 }
 
 fn show_parcels(path: Path, filter: Filter, waiting: Duration?, local: Zone) -> u8 {
   var found = Parcels.new()
-  exit_code = read_history(path, entry => found.add(entry))
+  problem = read_history(path, filter.compartment, entry => found.add(entry))
 
   // What couldn't be read might have ended any stay.
-  if exit_code != 0 { return exit_code }
+  if problem is not some(:unusable(_)) {
+    now = Clock.now()
+    for line in found.lines(filter, waiting, now) { Console.print(line.text(now, local)) }
+  }
 
-  now = Clock.now()
-  for line in found.lines(filter, waiting, now) { Console.print(line.text(now, local)) }
-  0
+  end_report(problem)
 }
 
 fn main() -> u8 {

@@ -51,6 +51,10 @@ pub fn rows(entry: Entry) -> List<Row> {
   found
 }
 
+pub fn has_row_about(entry: Entry, name: Str) -> Bool {
+  entry is :update(update) and not update.events_of(name).is_empty()
+}
+
 pub fn notice_row(at: Moment, notice: Notice) -> Row {
   text = describe_notice(notice)
   Row { span: Span.between(at, at), compartment: none, evidence: :seen, text }

@@ -48,6 +48,12 @@ wait_for 1 'watcher stopped'
 wait $watcher
 "$PROGRAM" show history | diff printed -
 
+# The word on a mistyped compartment comes after the report, even in one stream.
+code=0
+"$PROGRAM" show history -c a1 > both 2>&1 || code=$?
+[ $code = 2 ]
+tail -1 both | grep -q 'no such compartment: a1$'
+
 # A watcher whose output nobody reads is held up, but a signal still ends it.
 snapshot 10 "$(seq -f 'C%g closed empty 0' 5000)" > status
 mkfifo unread
