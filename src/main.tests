@@ -1025,6 +1025,30 @@ test "-c succeeds just if some line of the whole history is about that compartme
   })
 }
 
+test "a compartment named * doesn't pass for the whole cabinet" with scenarios {
+  on_machine(() => {
+    watcher = start_watcher()
+    for version, reading in ["closed empty 5", "open empty 6", "open occupied 6"] {
+      publish(version + 1, "* {reading}\nA1 closed empty 0", boot: "b")
+    }
+
+    expect shown_line("door opened").ends_with("  compartment *  seen      door opened")
+    expect shown_line("watcher started").ends_with("  *     seen      watcher started")
+    expect watcher.stdout() == run_command("show history").stdout
+    expect parcel_lines()[0].starts_with("compartment *  deposit ")
+
+    chosen = run_command("show history -c *")
+    expect chosen.exit_code == 0
+    expect chosen.stdout.lines()
+      == watcher.stdout().lines().filter(line => not line.contains("  A1  "))
+    stop(watcher)
+
+    // The cabinet's own lines aren't about it.
+    write_file("history", locked_out)
+    expect run_command("show history -c *").stderr == no_such("compartment *")
+  })
+}
+
 // The tests of --lag give times of day. Each is taken a tenth of a second late, since a kernel's
 // file dates are coarse, and would else be shown in the second before.
 fn moment(time_of_day: Str, day: Int = 7) -> Moment {
