@@ -105,3 +105,28 @@ test "a period keeps each stay that it touches, and a side with no range has no 
   // The clock was set back during this one.
   expect filter.keeps_stay("A1", Stay { start: :appeared(late), end: :vanished(early) })
 }
+
+// Any word may name a compartment, so these are drawn from the pieces of a report's own names.
+table Piece | text: Str {
+  star      | "*"
+  word      | "compartment"
+  letter    | "A"
+}
+
+type Pieces = List<Piece> where 1 <= it.size <= 2
+
+fn subject(pieces: Pieces?) -> Text? { (try pieces).map(piece => piece.text).join("") }
+
+test "lines about different things never look alike, and a stay is named as its rows are" (
+  one: Pieces?,
+  other: Pieces?,
+) {
+  line = row("01-07T09:00:00", "01-07T09:00:00", subject(one)).line(warsaw())
+  other_line = row("01-07T09:00:00", "01-07T09:00:00", subject(other)).line(warsaw())
+  expect (line == other_line) == (one == other)
+
+  name = subject(one) else return
+  stay = Stay { start: :there_before(Moment.epoch()) }
+  expect stay_line(name, stay, Moment.epoch(), warsaw()).split_text("  ").first()
+    == line.split_text("  ").get(1)
+}
