@@ -43,7 +43,8 @@ out/door-history show history
 ```
 A step is `seen` if it's the compartment's only one between two consecutive versions. Any other step
 is `inferred`. A deposit or pickup that follows "several explanations" is part of that stretch, and
-certainly happened. A `*` stands for the whole cabinet.
+certainly happened. A `*` stands for the whole cabinet. A compartment with that name is printed as
+`compartment *`, and is chosen by `-c '*'`.
 
 "door left open" means that reads showed a door in one opening for `--left-open`. If a version shows
 first that the opening may be over, by a closed door, a moved counter or a reset, and is dated

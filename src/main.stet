@@ -137,7 +137,8 @@ fn end_report(problem: Problem?) -> u8 {
   match problem {
     none => 0
     some(:unusable(message)) => complain(1, message)
-    some(:no_such_compartment(name)) => complain(2, "the history has no such compartment: {name}")
+    some(:no_such_compartment(name)) =>
+      complain(2, "the history has no such compartment: {report.describe_compartment(name)}")
   }
 }
 

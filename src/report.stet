@@ -130,9 +130,20 @@ fn describe_span(span: Span, local: Zone) -> Text {
 }
 
 const name_width = 4
+const whole_cabinet = "*"
+
+// No name has a space in it, so the longer form can't be another compartment's.
+pub fn describe_compartment(name: Str) -> Str {
+  if name == whole_cabinet { "compartment *" } else { name }
+}
 
 pub fn Row.line(self, local: Zone) -> Text {
-  name = (@compartment else "*").pad_end(name_width)
+  name = (if @compartment is some(own) {
+    describe_compartment(own)
+  } else {
+    whole_cabinet
+  }).pad_end(name_width)
+
   "{describe_span(@span, local)}  {name}  {@evidence.name.pad_end(8)}  {@text}"
 }
 
@@ -174,5 +185,5 @@ pub fn stay_line(name: Str, stay: Stay, now: Moment, local: Zone) -> Text {
   }
 
   if stay.absence is not none { parts.push(describe(:unlisted)) }
-  "{name.pad_end(name_width)}  {parts.join("; ")}"
+  "{describe_compartment(name).pad_end(name_width)}  {parts.join("; ")}"
 }
