@@ -516,6 +516,17 @@ fn Cabinet.update_for(self, look: Look, max_open: Duration) -> Update {
 
 // What to go on from if this earlier boot comes back now.
 fn Cabinet.resumed(self, id: Str) -> Boot? {
+  spec steps = @current.clock_steps
+  claim match @earlier_boots.get(id) {
+    some(was) => result is some(boot)
+      and boot.follows_clock(
+        was,
+        steps.net_since(was.clock_steps),
+        steps.back_since(was.clock_steps),
+      )
+    none => result is none
+  }
+
   (try @earlier_boots.get(id)).caught_up(@current.clock_steps)
 }
 
