@@ -138,12 +138,8 @@ pub fn describe_compartment(name: Str) -> Str {
 }
 
 pub fn Row.line(self, local: Zone) -> Text {
-  name = (if @compartment is some(own) {
-    describe_compartment(own)
-  } else {
-    whole_cabinet
-  }).pad_end(name_width)
-
+  subject = if @compartment is some(own) { describe_compartment(own) } else { whole_cabinet }
+  name = subject.pad_end(name_width)
   "{describe_span(@span, local)}  {name}  {@evidence.name.pad_end(8)}  {@text}"
 }
 
