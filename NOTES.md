@@ -1,7 +1,10 @@
 # Notes
 
 ## Open questions
-None.
+- Should a step count if it only undoes one that nobody noticed? A machine may start with its clock in
+  1970, and have it put right once the watcher runs. Only that step forward is noticed, so each parcel
+  that was already in shows "0h 00m" from then on, and `--waiting` misses it. The step does count today,
+  since every noticed one has to. Starting the watcher after the clock is set avoids this.
 
 ## Rules that must always hold
 1. For each boot, the openings that are logged for a compartment equal its counter's increase

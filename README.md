@@ -136,9 +136,9 @@ of openings, which wraps from 65535 to 0 and is 0 after a reset. Every line ends
 The history is in JSON Lines, with a checksum on each entry. It's also the watcher's only saved
 state, so don't edit or rotate it. It grows by about 500 bytes for each version that changes
 something, and by about 180 for a run of versions that don't. A watcher takes under 3 seconds and 3 MB
-to start on a million entries, however often the clock was set. Each earlier boot adds about 110 bytes of memory for each compartment.
-`parcels` takes under 2 seconds and about 60 MB for a million entries with 170,000 stays, and each
-earlier boot adds about 150 bytes for each compartment.
+to start on a million entries, however often the clock was set. Each earlier boot adds about 110 bytes
+of memory for each compartment. `parcels` takes under 2 seconds and about 65 MB for a million entries
+with 170,000 stays, and each earlier boot adds about 210 bytes for each compartment.
 
 ## Limits
 - Two unread old copies in rising order look like a live boot. They bring their boot back, until the
@@ -163,13 +163,13 @@ earlier boot adds about 150 bytes for each compartment.
   reset that was logged by an older watcher, which let `--lag` narrow them.
 - A door is timed from the first read that shows it open, and afresh after a reset. An opening that
   was never read as open gets no report, and one that stands through frequent resets may get none.
-- A clock that's set between two runs isn't noticed. A door may then be reported too soon or not at
-  all, and the next ranges may miss the true times.
+- A clock that's set while no watcher runs isn't noticed. A door may then be reported too soon or not
+  at all, and the next ranges may miss the true times. A stay's length is off by that much, even if a
+  watcher then sees the clock put right.
+- A running watcher notices a step at its next read, and measures it to about a millisecond. A suspend
+  looks like a step forward, so a stay's length lacks that time.
 - A killed watcher leaves no "watcher stopped" line, so `parcels` can't warn that nobody is watching.
   "no pickup logged" is still counted until now.
-- A clock that's set while no watcher runs isn't noticed, so a stay's length is off by that much, even
-  if a watcher then sees the clock put right. A running watcher notices a step at its next read, and
-  measures it to about a millisecond. A suspend looks like a step forward, so a stay lacks that time.
 - Unread output or a hung mount pauses the watching, so redirect the output if it isn't wanted.
 - Damage at the end of the history is taken for a crash and dropped, unless another entry begins in it
   or after it.
@@ -225,7 +225,7 @@ Proved of the events that each version brings:
 - **Setting the clock.** When the watcher adjusts to a clock that was set, it logs no event and changes
   no count, each door keeps the time that it has been open, and no range starts later for it. An earlier
   boot is adjusted as it comes back, by the sum of the steps that it missed. Noticing that the clock was
-  set, and by how much, is only tested.
+  set, and by how much, is only tested, and so is adding up several steps.
 
 Proved of one compartment's stays, if it's given its own events, from the right boot and in order.
 That `parcels` does give it those is only tested.
