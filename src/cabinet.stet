@@ -101,6 +101,8 @@ pub fn Update.is_news(self) -> Bool {
 pub fn Cabinet.new() -> Cabinet { Cabinet {} }
 
 pub fn Cabinet.apply(edit self, update: Update) {
+  claim @current.clock_steps == (old @current.clock_steps).after(update.clock_step else 0s)
+
   id = update.mark.stamp.boot
 
   // A history may lack the marks of a first boot that listed nothing.
@@ -139,6 +141,10 @@ fn Boot.apply(edit self, update: Update) {
 fn Boot.left_by(self, update: Update) -> Boot {
   claim result.mark?.stamp == @mark?.stamp and result.remembers(self, update)
   claim result.quiet_until == @quiet_until and result.clock_steps == @clock_steps
+  claim result.mark == @mark
+    or (update.reset is some(span)
+      and @mark is some(latest)
+      and (update.reset_narrowed_from else span.from) > latest.written_at)
 
   var kept = self
   reset = update.reset else return kept
@@ -246,18 +252,19 @@ pub fn Cabinet.advance(edit self, look: Look, max_open: Duration, lag: Duration?
     }
   }
 
-  // So those have to be kept while it's away, with the means to tell how the clock is set
-  // meanwhile.
+  // So those have to be kept while it's away, with the steps of the clock that they've followed.
   claim @current.clock_steps == old @current.clock_steps
+  claim if succeeds and old @current.mark is some(latest) and latest.stamp.boot != stamp.boot {
+    @earlier_boots.get(latest.stamp.boot) is some(kept)
+      and kept.mark == latest
+      and kept.quiet_until == old @current.quiet_until
+      and kept.clock_steps == old @current.clock_steps
+      and kept.remembers(old @current, result)
+  }
+
   claim if succeeds {
     every id: Text {
-      if id != stamp.boot and (old @current.mark)?.stamp.boot == id {
-        @earlier_boots.get(id) is some(kept)
-          and kept.mark == old @current.mark
-          and kept.quiet_until == old @current.quiet_until
-          and kept.clock_steps == old @current.clock_steps
-          and kept.remembers(old @current, result)
-      } else if id != stamp.boot {
+      if id != stamp.boot and (old @current.mark)?.stamp.boot != id {
         identical(@earlier_boots.get(id), (old @earlier_boots).get(id))
       }
     }
@@ -451,7 +458,7 @@ fn Boot.agrees_with(self, snapshot: Snapshot) -> Bool {
 fn Cabinet.update_for(self, look: Look, max_open: Duration) -> Update {
   proved require @refusal(look.snapshot) is none and max_open > 0s
 
-  claim result.mark == @current.next_mark(look)
+  claim result.mark == @current.next_mark(look) and result.clock_step is none
   claim @logs_change_of_boot(look, result)
 
   // A reset can't pass for a sign of versions that weren't saved.
