@@ -1378,6 +1378,190 @@ test "a stay has its true length, at whichever point of its first read the clock
   })
 }
 
+const thursday = 14
+
+fn publish_pair(version: Int, a1: Str, a2: Str = "closed empty 0", boot: Str = "b") {
+  publish(version, "A1 {a1}\nA2 {a2}", boot, pause: 100ms)
+}
+
+// Like `watch_deposit_on_monday`, but the cabinet also has an empty A2.
+fn watch_pair_on_monday() -> HostProcess {
+  sim.set_max_delay(0ms)
+  move_clock(moment("08:55:00", monday) - machine_time())
+  publish_pair(1, "closed empty 5")
+  watcher = start_watcher("--poll 1m")
+  wait_until("09:00:01", monday)
+  publish_pair(2, "open empty 6")
+  wait_until("09:00:03.5", monday)
+  publish_pair(3, "open occupied 6")
+  publish_pair(4, "closed occupied 6")
+  watcher
+}
+
+// Starts a watcher with the clock at 00:01:00 in 1970, and returns it with how far behind that is.
+fn start_in_1970(options: Str = "") -> (HostProcess, Duration) {
+  error = machine_time() - Moment.epoch() - 1m
+  move_clock(-error)
+  (start_watcher("--poll 1m {options}"), error)
+}
+
+// Leaves Monday's parcel unwatched from 10:00:04 on Wednesday until 10:10:04.
+fn stop_on_wednesday() {
+  watcher = watch_pair_on_monday()
+  wait_until("10:00:04", wednesday)
+  stop(watcher)
+  wait_until("10:10:04", wednesday)
+}
+
+fn waiting_for(length: Str) -> Text { "{monday_deposit()}; no pickup logged for {length}" }
+
+test "a clock that starts in 1970 costs a stay only the time from the last line until that start"
+    with scenarios {
+  (excess, day) = each((0s, wednesday), (24h, thursday))
+  on_machine(() => {
+    stop_on_wednesday()
+    (watcher, error) = start_in_1970()
+    wait(5m)
+    move_clock(error + excess)
+    wait_until("12:10:34", day)
+    expect parcel_lines() == [waiting_for("51h 00m")]
+    expect parcel_lines("--waiting 48h") == [waiting_for("51h 00m")]
+
+    wait_until("12:20:34", day)
+    publish_pair(5, "open occupied 7")
+    publish_pair(6, "open empty 7")
+    pickup = "pickup {range("12:20:34", "12:20:35", day)} (seen)"
+    expect parcel_lines() == ["{monday_deposit()}; {pickup}; stayed at least 51h 10m"]
+    stop(watcher)
+  })
+}
+
+test "after a clock from 1970 is put right, a stay counts until its end's range begins"
+    with scenarios {
+  (excess, day) = each((0s, wednesday), (24h, thursday))
+  (options, has_idle_version, length) =
+    each(("", false, "0h 00m"), ("", true, "50h 10m"), ("--lag 2s", false, "51h 10m"))
+  on_machine(() => {
+    stop_on_wednesday()
+    (watcher, error) = start_in_1970(options)
+    wait(5m)
+    move_clock(error + excess)
+    wait_until("11:20:34", day)
+    if has_idle_version { publish_pair(5, "closed occupied 6") }
+    wait_until("12:21:02", day)
+    publish_pair(8, "closed empty 7")
+    expect last_length() == length
+    stop(watcher)
+  })
+}
+
+test "a power cut that resets both the clock and the controller leaves a parcel waiting"
+    with scenarios {
+  on_machine(() => {
+    _first = watch_pair_on_monday()
+    wait_until("08:00:01", wednesday)
+    publish_pair(5, "closed occupied 6", "open empty 1")
+    wait_until("08:00:03.5", wednesday)
+    publish_pair(6, "closed occupied 6", "closed empty 1")
+    power_loss()
+    wait_until("10:10:04", wednesday)
+    publish_pair(1, "closed occupied 0", boot: "c")
+    (watcher, error) = start_in_1970()
+    wait(5m)
+    move_clock(error)
+    wait_until("12:10:34", wednesday)
+    expect parcel_lines("--waiting 48h") == [waiting_for("49h 00m; may have been swapped")]
+    stop(watcher)
+  })
+}
+
+// Returns a watcher that started in 1970, and read a deposit in A2 at 10:12:04, three minutes ago.
+fn watch_deposit_in_1970() -> (HostProcess, Duration) {
+  stop_on_wednesday()
+  started = start_in_1970()
+  wait(2m)
+  publish_pair(7, "closed occupied 6", "closed occupied 1")
+  wait(3m)
+  started
+}
+
+fn a2_waiting_for(length: Str) -> Text {
+  "A2    deposit {range_of("A2    inferred  deposit")} (inferred); no pickup logged for {length}"
+}
+
+test "a stay that's first read while the clock is behind counts from that read" with scenarios {
+  is_restarted = each(false, true)
+  on_machine(() => {
+    (first, error) = watch_deposit_in_1970()
+
+    // The last line's range ends on Monday, but it was logged in 1970, so this start isn't behind.
+    watcher = if is_restarted { restart(first) } else { first }
+    move_clock(error)
+    wait(1h + 55m + 30s, jumps: 8000)
+    expect parcel_lines() == [waiting_for("51h 00m"), a2_waiting_for("1h 58m")]
+    expect parcel_lines("--waiting 48h") == [waiting_for("51h 00m")]
+    stop(watcher)
+  })
+}
+
+test "such a stay gets only the difference of a later start" with scenarios {
+  on_machine(() => {
+    (first, error) = watch_deposit_in_1970()
+    stop(first)
+    wait(10m)
+    (second, further_error) = start_in_1970()
+    move_clock(error + further_error)
+    wait_until("12:10:34", wednesday)
+    expect parcel_lines() == [waiting_for("50h 50m"), a2_waiting_for("1h 48m")]
+    stop(second)
+  })
+}
+
+test "the differences of several starts that are behind add up" with scenarios {
+  on_machine(() => {
+    stop_on_wednesday()
+    (first, error) = start_in_1970()
+    wait(5m)
+    stop(first)
+    wait(10m)
+    (second, further_error) = start_in_1970()
+    wait(5m)
+    move_clock(error + further_error)
+    wait_until("12:10:34", wednesday)
+    expect parcel_lines() == [waiting_for("50h 50m")]
+    stop(second)
+  })
+}
+
+test "a start isn't behind for a step back that was noticed after the last line" with scenarios {
+  on_machine(() => {
+    first = watch_pair_on_monday()
+    wait_until("10:00:04", monday)
+    move_clock(-24h)
+    wait(1m)
+    first.signal(:kill)
+    wait(1m)
+    second = start_watcher("--poll 1m")
+    move_clock(24h)
+    wait_until("10:03:30", wednesday)
+    expect parcel_lines() == [waiting_for("49h 03m")]
+    stop(second)
+  })
+}
+
+test "a start that's after the last line isn't behind, even if its clock is" with scenarios {
+  on_machine(() => {
+    stop_on_wednesday()
+    move_clock(-(9m + 59s))
+    watcher = start_watcher("--poll 1m")
+    wait(5m)
+    move_clock(9m + 59s)
+    wait_until("12:10:34", wednesday)
+    expect parcel_lines() == [waiting_for("51h 00m")]
+    stop(watcher)
+  })
+}
+
 // A drawn day in the life of a cabinet and its watchers. Time passes in ticks, and after each one
 // the history's new entries are audited against the model.
 const tick = 2s
