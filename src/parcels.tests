@@ -68,6 +68,7 @@ type Count = Int where 0 <= it <= 60
 test "the report agrees with a slow model, whatever boots and readings turn up" (
   seed: u64,
   fewer: Count,
+  has_restarts: Bool,
 ) {
   var rng = random.new(seed), now = Moment.from_seconds(1_000_000)
   var controllers: List<Controller> = [Controller.new(0, edit rng)], live = 0
@@ -84,20 +85,33 @@ test "the report agrees with a slow model, whatever boots and readings turn up" 
       5 => {
         notice = notices[rng.below(notices.size)]
         found.add(:notice(now, notice))
-        slow.add_notice(report.notice_row(now, notice))
+        slow.add_notice(report.notice_row(now, notice), now - clock_error)
       }
       6 => {
         step = Duration.from_seconds(rng.below(20_000) - 10_000)
         now += step
         clock_error += step
+        slow.add_step(step)
         if cabinet.follow_clock(step) is some(update) { found.add(:update(update)) }
+      }
+      7..=9 => if has_restarts {
+        // The clock is set between two runs, and back more often than not.
+        change = Duration.from_seconds(rng.below(6000) - 5000)
+        for (notice, time) in [(Notice.stopped, now), (Notice.started, now + change)] {
+          found.add(:notice(time, notice))
+          slow.add_notice(report.notice_row(time, notice), time - clock_error)
+        }
+
+        now += change
       }
       else => {}
     }
 
     look = look_at(controllers[live].next_file(edit rng), written_at: now)
     update = cabinet.advance(look, max_open: 30m) catch _ { continue }
-    if update.is_news() { found.add(:update(update)) }
+
+    // Where the clock also changes between runs, a version that isn't saved can't be placed.
+    if update.is_news() or has_restarts { found.add(:update(update)) }
     slow.add(Used {
       snapshot: look.snapshot,
       read_at: look.read.to,
@@ -195,22 +209,44 @@ test "a stay that wasn't swapped is one parcel, and its ranges hold the true tim
 }
 
 // A watcher, and the report on what it has saved.
-type Site { lag: Duration?, cabinet: Cabinet = Cabinet.new(), found: Parcels = Parcels.new() }
+type Site {
+  lag: Duration?,
+  cabinet: Cabinet = Cabinet.new(),
+  found: Parcels = Parcels.new(),
+  saved: List<Update> = [],
+}
+
+fn Site.save(edit self, update: Update) {
+  @saved.push(update)
+  @found.add(:update(update))
+}
+
+fn Site.save_last_mark(edit self) {
+  if @cabinet.current.mark is some(mark) { @save(Update { mark }) }
+}
+
+fn Site.start_again(edit self, now: Moment) {
+  @cabinet = Cabinet.new()
+  for update in @saved { @cabinet.apply(update) }
+  @found.add(:notice(now, :started))
+}
 
 // Returns false if it's refused. Only some of the versions that change nothing are saved.
 fn Site.read(edit self, file: Str, date: Moment, now: Moment, is_always_saved: Bool) -> Bool {
   read = Span.between(now, now)
   look = Look { snapshot: snapshot.parse(file), written_at: min(date, now), read }
   update = @cabinet.advance(look, max_open: 30m, @lag) catch _ { return false }
-  if update.is_news() or is_always_saved { @found.add(:update(update)) }
+  if update.is_news() or is_always_saved { @save(update) }
   true
 }
 
-fn Site.lengths(self, now: Moment) -> List<Duration> {
+fn Site.stays(self, now: Moment) -> List<Stay> {
   @found.lines(Filter {}, waiting: none, now).filter_map(line => {
-    if line is :stay(_, stay) { stay.length(now) } else { none }
+    if line is :stay(_, stay) { stay } else { none }
   })
 }
+
+fn Site.lengths(self, now: Moment) -> List<Duration> { @stays(now).map(stay => stay.length(now)) }
 
 // One cabinet's file, with a watcher whose clock is set, and three whose clock never is.
 type Sites {
@@ -224,7 +260,13 @@ type Sites {
   // It counts until the last version with the parcel was written,
   least: Site = Site { lag: none },
   most: Site = Site { lag: 0s },  // and this one until that was read.
+  last_line_at: Moment = Moment.epoch(),
+  restarts: List<Restart> = [],
+  lost: Duration = 0s,  // by the clock between runs, since it was last put right
 }
+
+// Its times are true ones.
+data Restart { last_line_at: Moment, started_at: Moment, put_right_at: Moment? = none }
 
 fn Sites.write(edit self, file: Str) {
   (@file, @true_date, @date) = (file, @now, @now + @clock_error)
@@ -232,14 +274,20 @@ fn Sites.write(edit self, file: Str) {
 
 fn Sites.set_clock(edit self, step: Duration) {
   @clock_error += step
-  if @stepped.cabinet.follow_clock(step) is some(update) { @stepped.found.add(:update(update)) }
+  if @stepped.cabinet.follow_clock(step) is some(update) { @stepped.save(update) }
 }
 
 fn Sites.read(edit self, is_always_saved: Bool) -> Bool {
   _ = @twin.read(@file, @true_date, @now, is_always_saved)
   _ = @least.read(@file, @true_date, @now, is_always_saved)
   _ = @most.read(@file, @now, @now, is_always_saved)
-  @stepped.read(@file, @date, @now + @clock_error, is_always_saved)
+  count = @stepped.saved.size
+  is_good = @stepped.read(@file, @date, @now + @clock_error, is_always_saved)
+  if @stepped.saved[count..].any(update => not report.rows(:update(update)).is_empty()) {
+    @last_line_at = @now
+  }
+
+  is_good
 }
 
 // How close to a version the clock may be set.
@@ -297,6 +345,114 @@ test "no step of the clock lengthens a stay, and one that the history can place 
         :after_any_read => expect least[index] <= length <= twin[index]
         :any_time => expect length <= most[index]
       }
+    }
+  }
+}
+
+fn Sites.stop(edit self) {
+  @stepped.save_last_mark()
+  @stepped.found.add(:notice(@now + @clock_error, :stopped))
+  @last_line_at = @now
+}
+
+fn Sites.start_again(edit self, lost: Duration) {
+  (@clock_error, @lost) = (@clock_error - lost, @lost + lost)
+  @stepped.start_again(@now + @clock_error)
+  @restarts.push(Restart { last_line_at: replace(edit @last_line_at, @now), started_at: @now })
+}
+
+fn Sites.put_right(edit self, excess: Duration) {
+  @set_clock(replace(edit @lost, 0s) + excess)
+  for edit restart in @restarts { restart.put_right_at = restart.put_right_at else @now }
+}
+
+// What the restarts may cost a stay that has true times. There's no limit unless the clock was put
+// right after each, and before the end of its length.
+fn Sites.allowed_cost(self, stay: Stay) -> Duration? {
+  first_read = match stay.start {
+    :deposit(span, _) | :appeared(span) => span.to
+    :there_before(time) => time
+  }
+
+  end = stay.end?.span() else Span.between(@now, @now)
+  var cost = 0s
+  for restart in @restarts {
+    if not (first_read < restart.started_at <= end.to) { continue }
+    if (try restart.put_right_at) > end.from { return none }
+    cost += restart.started_at - restart.last_line_at
+  }
+
+  cost
+}
+
+// How far the clock falls back between two runs: not at all, a little, or by decades.
+fn draw_loss(edit rng: Rng) -> Duration {
+  match rng.below(4) {
+    0 => 0s
+    1 => 500_000h + draw_duration(edit rng)
+    else => draw_duration(edit rng)
+  }
+}
+
+test "a clock that's put right costs a stay only the time before its start, and lengthens none" (
+  seed: u64,
+  has_unread_versions: Bool,  // as the clock is set
+  has_lag: Bool,
+) {
+  var rng = random.new(seed)
+  lag = if has_lag { some(draw_duration(edit rng)) } else { none }
+  var sites = Sites { stepped: Site { lag }, twin: Site { lag } }
+  var controllers: List<Controller> = [Controller.new(0, edit rng)], live = 0
+  sites.write(controllers[0].next_file(edit rng))
+  var was_good = sites.read(is_always_saved: true)
+  for _ in 0..100 {
+    sites.now += draw_duration(edit rng) + 1ms
+    var must_write = false
+
+    // The other watchers never stop, so they'd remember a version that this one has just refused.
+    if was_good and rng.below(6) == 0 {
+      match rng.below(3) {
+        0 => sites.stop()
+        1 => sites.stepped.save_last_mark()
+        else => must_write = true  // It's killed, and forgets the versions that it didn't save.
+      }
+
+      sites.now += draw_duration(edit rng)
+      if must_write { sites.write(controllers[live].next_file(edit rng)) }
+      sites.start_again(lost: draw_loss(edit rng))
+      was_good = sites.read(is_always_saved: rng.below(2) == 0)
+      continue
+    }
+
+    if rng.below(7) == 0 {
+      sites.stepped.save_last_mark()
+      live = rng.below(controllers.size + 1)
+      if live == controllers.size { controllers.push(Controller.new(live, edit rng)) }
+      must_write = true
+    }
+
+    is_written = must_write or rng.below(2) == 0
+    if is_written { sites.write(controllers[live].next_file(edit rng)) }
+    while (has_unread_versions or not is_written) and rng.below(2) == 0 {
+      sites.now += draw_duration(edit rng)
+      match rng.below(4) {
+        0 => sites.put_right(excess: 0s)
+        1 => sites.put_right(excess: draw_duration(edit rng))
+        else => sites.set_clock(draw_duration(edit rng) * (rng.below(2) * 2 - 1))
+      }
+    }
+
+    was_good = sites.read(is_always_saved: rng.below(2) == 0)
+    (least, most) = (sites.least.stays(sites.now), sites.most.lengths(sites.now))
+    lengths = sites.stepped.lengths(sites.now + sites.clock_error)
+    expect lengths.size == most.size
+    for index, length in lengths {
+      expect length <= most[index]
+
+      // A step that may have come before the last version with the parcel is taken off.
+      stay = least[index]
+      if has_unread_versions and stay.end is not none { continue }
+      if sites.allowed_cost(stay) is some(cost) { expect length >= stay.length(sites.now) - cost }
     }
   }
 }

@@ -5,7 +5,7 @@ import ./report { Row }
 import ./snapshot { Snapshot }
 
 // A version that the watcher used, and the lines that it logged. The true times are by a clock
-// that's never set.
+// that's never set while a watcher runs.
 pub data Used {
   snapshot: Snapshot,
   read_at: Moment,
@@ -21,16 +21,32 @@ pub type SlowReport {
   stories: Map<Text, List<Chapter>> = Map(),  // for each boot, all that its report is made from
   logged: List<(Int, Row)> = [],
   notices: List<Row> = [],
+  last_line_at: Moment? = none,  // a true time
+  clock_events: List<ClockEvent> = [],
 }
 
-data Chapter { number: Int, used: Used }
+type ClockEvent = started_behind(Duration) | set_forward(Duration)
+
+data Chapter { number: Int, used: Used, clock_events_before: Int }
 
 pub fn SlowReport.new(local: Zone) -> SlowReport { SlowReport { local } }
 
-pub fn SlowReport.add_notice(edit self, row: Row) { @notices.push(row) }
+pub fn SlowReport.add_notice(edit self, row: Row, true_time: Moment) {
+  if row.text == "watcher started" and @last_line_at is some(before) and true_time < before {
+    @clock_events.push(:started_behind(before - true_time))
+  }
+
+  @notices.push(row)
+  @last_line_at = true_time
+}
+
+pub fn SlowReport.add_step(edit self, step: Duration) {
+  if step > 0s { @clock_events.push(:set_forward(step)) }
+}
 
 pub fn SlowReport.add(edit self, used: Used) {
   @count += 1
+  if not used.rows.is_empty() { @last_line_at = used.truly_read_at }
   for row in used.rows { @logged.push((@count, row)) }
   left = replace(edit @boot, used.snapshot.stamp.boot)
   if used.rows.any(is_reset) {
@@ -39,7 +55,8 @@ pub fn SlowReport.add(edit self, used: Used) {
     story[story.size - 1].used.rows += used.rows.filter(row => row.text.ends_with("left open"))
   }
 
-  @stories.get_or_insert(@boot, []).push(Chapter { number: @count, used })
+  chapter = Chapter { number: @count, used, clock_events_before: @clock_events.size }
+  @stories.get_or_insert(@boot, []).push(chapter)
 }
 
 fn is_reset(row: Row) -> Bool { row.text.starts_with("controller reset") }
@@ -98,8 +115,17 @@ fn SlowReport.move_text(self, row: Row, if_illegal: Str) -> Text {
   "{word} {row.line(@local).cut_text("  ").0} ({row.evidence.name})"
 }
 
-fn length_text(from: Moment, to: Moment) -> Text {
-  seconds = max((to - from).seconds(), 0)
+// `during` has what happened to the clock between the two times.
+fn length_text(from: Moment, to: Moment, during: [ClockEvent]) -> Text {
+  var behind = 0s, made_up = 0s
+  for event in during {
+    match event {
+      :started_behind(difference) => behind += difference
+      :set_forward(step) => made_up = min(made_up + step, behind)
+    }
+  }
+
+  seconds = max((to - from + made_up).seconds(), 0)
   "{seconds / 3600}h {(seconds % 3600 / 60).zero_pad(2)}m"
 }
 
@@ -113,14 +139,16 @@ fn SlowReport.parts(self, name: Str, story: [Chapter], first: Int, true_now: Mom
   var before = story[..first].flat_map(chapter => chapter.rows_of(name))
   var during = run.flat_map(chapter => chapter.rows_of(name))
   var parts = List<Text>()
-  since = run[0].used.truly_read_at
+  (since, first_event) = (run[0].used.truly_read_at, run[0].clock_events_before)
   if run[0].rows_of(name).find_where(is_move) is some(at) {
     parts.push(@move_text(during[at], "appeared"))
     before.extend(during[..at])
     if during[at].text != "deposit" { before.clear() }
     during.remove_range(0, at + 1)
   } else {
-    parts.push("there before {@local.format("%F %T %Z", run[0].used.read_at.round_up(1s))}")
+    // That's the end of its listing's range, or else of its boot's return.
+    listing = run[0].rows_of(name).first() else run[0].used.rows[0]
+    parts.push("there before {@local.format("%F %T %Z", listing.span.to.round_up(1s))}")
     before.clear()
   }
 
@@ -130,9 +158,15 @@ fn SlowReport.parts(self, name: Str, story: [Chapter], first: Int, true_now: Mom
     at = rows.find_where(is_move) else panic("something emptied it")
     during.extend(rows[..at])
     parts.push(@move_text(rows[at], "vanished"))
-    stayed = "stayed at least {length_text(since, run[last].used.truly_written_at)}"
+
+    // A range begins at its read, if the clock was then before the date of the last version.
+    span = rows[at].span
+    early = if span.to == rest[index].used.read_at { 0s } else { span.to - span.from }
+    events = @clock_events[first_event..run[last].clock_events_before]
+    until = run[last].used.truly_written_at - early
+    stayed = "stayed at least {length_text(since, until, events)}"
   } else {
-    parts.push("no pickup logged for {length_text(since, true_now)}")
+    parts.push("no pickup logged for {length_text(since, true_now, @clock_events[first_event..])}")
   }
 
   if run[1..last + 1].any(
