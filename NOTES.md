@@ -1,10 +1,10 @@
 # Notes
 
 ## Open questions
-- Should a step count if it only undoes one that nobody noticed? A machine may start with its clock in
-  1970, and have it put right once the watcher runs. Only that step forward is noticed, so each parcel
-  that was already in shows "0h 00m" from then on, and `--waiting` misses it. The step does count today,
-  since every noticed one has to. Starting the watcher after the clock is set avoids this.
+- Can a noticed step be kept from lengthening a stay, if the clock was also set forward between two
+  runs? That change looks like time that passed, so the difference of a start that's behind stays open
+  though the clock is right, and a later step forward makes it up. The stay is then too long, by no more
+  than the change that went unnoticed.
 
 ## Rules that must always hold
 1. For each boot, the openings that are logged for a compartment equal its counter's increase
@@ -29,6 +29,8 @@
 12. However long the controller was down, a reset's ranges hold the true times as well with `--lag` as
     without it.
 13. No step of the clock that a watcher noticed makes a stay look longer than it was.
+14. Putting right a clock that started behind costs a stay no more than the time from the last line
+    until that start, if its length is counted until after that.
 
 ## Other rules
 - A time range starts when the previous version was written, and ends when the new one was read. It's
@@ -79,8 +81,11 @@
 - A stay's lengths use the history's exact times, and not the whole seconds that are shown.
   `--waiting` compares the length before it's rounded to minutes.
 - A step forward that's noticed just as a version is read is taken off a length that runs until that
-  version's date, unless the version would then be older than the one before it. With `--lag`, one is
-  taken off if it may have come before the last good read, but the length is never less than without.
+  version's date, unless the version would then be older than the one before it, allowing for any start
+  between them that was behind. With `--lag`, one is taken off if it may have come before the last good
+  read, but the length is never less than without.
+- "The line before" a start is the last that `show` prints, whichever its boot, and it was logged as its
+  read ended. A start's difference is rounded down to a millisecond.
 - `--waiting` keeps only unfinished stays and the last line about the watcher or the file. So it drops
   a parcel that vanished, the resets and the "several explanations" lines.
 - A stay that's unlisted at a reset "may have been swapped" only once it's listed as occupied again.

@@ -101,11 +101,17 @@ A stay's line has these parts:
    was the compartment's last line before its deposit.
 6. `no longer listed`, if it hasn't ended and the latest version lacks the compartment.
 
-Lengths count from the latest time that its start gives. They're rounded down, and never negative.
-They count the time that really passed, by allowing for each step of the clock that a watcher noticed,
-forward or back, even while the stay's boot was away. Where the history can't tell whether a step falls
-within a length, that's the shorter one. The times that are shown stay as they were logged, so they
-needn't differ by the length.
+Lengths count from the end of the read that first found the stay. They're rounded down, and never
+negative. They count the time that really passed, by allowing for each step of the clock that a watcher
+noticed, forward or back, even while the stay's boot was away. Where the history can't tell whether a
+step falls within a length, that's the shorter one. The times that are shown stay as they were logged,
+so they needn't differ by the length.
+
+A watcher starts behind if "watcher started" is earlier than the time at which the line before it was
+logged, allowing for the steps between them, as when a machine's clock starts in 1970. For a stay that
+began before, later steps forward first make up that difference, and only the rest is taken off its
+length. The differences of several starts add up. A stay gets nothing from a start before its first
+read.
 
 The resets and "back to boot" lines come first. Then come the compartments, in the order that the
 history first names them, each with its stays and its "several explanations" lines, apart from those
@@ -164,10 +170,16 @@ with 170,000 stays, and each earlier boot adds about 210 bytes for each compartm
 - A door is timed from the first read that shows it open, and afresh after a reset. An opening that
   was never read as open gets no report, and one that stands through frequent resets may get none.
 - A clock that's set while no watcher runs isn't noticed. A door may then be reported too soon or not
-  at all, and the next ranges may miss the true times. A stay's length is off by that much, even if a
-  watcher then sees the clock put right.
+  at all, and the next ranges may miss the true times. A stay's length is off by that much, unless the
+  watcher starts behind and the clock is then put right while one runs.
+- Such a length still lacks the time from the last line until that start, since the history can't tell
+  how long the machine was down. After a power cut, the last line may be hours old. A length that's
+  counted until before the clock was put right lacks the whole difference, as does that of a pickup
+  whose range begins in 1970. To avoid both, start the watcher after the clock is set.
 - A running watcher notices a step at its next read, and measures it to about a millisecond. A suspend
   looks like a step forward, so a stay's length lacks that time.
+- A version's date follows each step back, but by 18,000 years at most. If the clock is set to 1970 and
+  back over 300 times before the next version, a stay that ends then may get far too long a length.
 - A killed watcher leaves no "watcher stopped" line, so `parcels` can't warn that nobody is watching.
   "no pickup logged" is still counted until now.
 - Unread output or a hung mount pauses the watching, so redirect the output if it isn't wanted.
@@ -235,8 +247,9 @@ That `parcels` does give it those is only tested.
 - **Swaps.** A stay "may have been swapped" exactly if it was occupied both before and after a reset,
   a stretch with several explanations, or a change with no legal explanation.
 - **Lengths.** A length is never negative, and is never overstated if the stay's ranges hold the true
-  times and it's given the steps of the clock that fall within it. Finding those steps is only tested.
-  So is that it isn't too short, and so that `--waiting` misses no parcel.
+  times and it's given the steps of the clock that fall within it. Finding those steps, and the starts
+  that were behind, is only tested. So is that it isn't too short, and so that `--waiting` misses no
+  parcel.
 
 Proved of the watcher:
 - Each event and each change to a compartment is passed to the history, or else the watcher stops.
@@ -262,9 +275,11 @@ Also only tested:
 - That a stay without "may have been swapped" is one parcel, and that its ranges hold the true times,
   against the model cabinet.
 - That no step of the clock lengthens a stay, and that one between two good reads of a version leaves
-  its length as it is, against watchers whose clock is never set, with `--lag` and without.
-- The whole report of `parcels`, with its wording, order, door reports and boots that come back,
-  against a slow model on drawn histories. Its filters are tested by examples.
+  its length as it is, against watchers whose clock is never set, with `--lag` and without. Likewise
+  that a clock that falls back between runs and is put right lengthens no stay, and costs none more
+  than the time from the last line until the start.
+- The whole report of `parcels`, with its wording, order, door reports, boots that come back and
+  starts that are behind, against a slow model on drawn histories. Its filters are tested by examples.
 - That `-c` is refused just for a name that no line is about, on drawn histories.
 - That three reads are enough never to mix two versions, with a writer and a reader that interleave
   byte by byte.

@@ -1,7 +1,9 @@
 // Works out which steps of the clock are in the time at which a range begins. That time follows
 // each step back, but a step forward leaves it behind.
-import ./cabinet { Update }
+import ./cabinet { Change, Update }
+import ./clock_log { ClockLog, Point }
 import ./clock_steps { ClockSteps }
+import ./events { Span }
 import ./snapshot { Stamp }
 
 // How a boot's latest version is dated, as of the boot's latest entry.
@@ -10,43 +12,73 @@ pub type Dating {
   date: Moment = Moment.epoch(),
   steps: ClockSteps = ClockSteps {},
   forward_in_date: Int = 0,  // how much of `steps.forward` came before the version
+  first_saved: Point = Point {},
 }
 
 pub fn Dating.new() -> Dating { Dating {} }
 
-// How far the clock had been set forward by the beginning of a range that follows this version.
+fn Dating.date_now(self, clock: ClockLog) -> Moment { @date + clock.steps.back_since(@steps) }
+
+// How much of the steps forward is taken off a length that runs from `start` to the beginning of a
+// range that follows this version.
 //
 // One that begins after its date goes by a version that wasn't saved, or by the last good read.
 // Either may have come after all of the boot's steps, but not before this version.
-pub fn Dating.forward_in(self, from: Moment, steps: ClockSteps) -> Int {
-  date = @date + steps.back_since(@steps)
-  min(@forward_in_date + max(from - date, 0s).round_up(1ms).ms(), @steps.forward)
+pub fn Dating.taken_off(self, start: Point, from: Moment, clock: ClockLog) -> Int {
+  after_date = max(from - @date_now(clock), 0s).round_up(1ms).ms()
+  min(clock.taken_off(start, @forward_in_date) + after_date, clock.taken_off(start, @steps.forward))
 }
 
-// Moves on by one of the boot's updates. `steps` are those that were noticed before it.
-pub fn Dating.follow(edit self, update: Update, steps: ClockSteps) {
-  if update.mark.stamp != @stamp { @forward_in_date = @forward_in_next(update, steps) }
+// When the read that brought the boot's next update ended, if it logged a line.
+pub fn Dating.read_end(self, update: Update, clock: ClockLog) -> Moment? {
+  // A range joins the date of the version before and the end of the read. The read comes first if
+  // the clock was set back past that date between two runs.
+  date = @date_now(clock)
+
+  // An older watcher may not have saved the version that a return is dated from.
+  if update.comeback is some(span) {
+    return if span.from < date { span.from } else { span.to }
+  }
+
+  var end = update.reset.map(span => read_end_in(span, date, update))
+  for _, change in update.changes {
+    own = read_end_in(boot_span(change) else continue, date, update)
+
+    // The range of a door that was left open ends as the read begins.
+    end = max(end else own, own)
+  }
+
+  end
+}
+
+fn read_end_in(span: Span, previous_date: Moment, update: Update) -> Moment {
+  if span.to == previous_date and update.mark.written_at <= span.from { span.from } else { span.to }
+}
+
+// The steps of a compartment that's listed again are dated from an older version than that line.
+fn boot_span(change: Change) -> Span? {
+  (change.events.first_where(event => event.what is :listed(_)) else change.events.first())?.span
+}
+
+// Moves on by one of the boot's updates. `clock` has yet to follow it.
+pub fn Dating.follow(edit self, update: Update, clock: ClockLog) {
+  if update.mark.stamp != @stamp {
+    (@forward_in_date, @first_saved) = (@forward_in_next(update, clock), clock.now())
+  }
+
   (@stamp, @date) = (update.mark.stamp, update.mark.written_at)
-  @steps = steps.after(update.clock_step else 0s)
+  @steps = clock.steps.after(update.clock_step else 0s)
 }
 
 // A version may have been written just before a step that was noticed as it was read. It's taken to
 // be later, unless it would then be older than the version before.
-fn Dating.forward_in_next(self, update: Update, steps: ClockSteps) -> Int {
+fn Dating.forward_in_next(self, update: Update, clock: ClockLog) -> Int {
   date = update.mark.written_at - min(update.clock_step else 0s, 0s)
-  missed = steps.forward - @forward_in_date
-  previous_date = @date + steps.back_since(@steps) + Duration.from_ms(missed)
-  if date >= previous_date { return steps.forward }
+  missed = clock.steps.forward - @forward_in_date
+  previous_date = @date_now(clock) + Duration.from_ms(missed - clock.behind_since(@first_saved))
+  if date >= previous_date { return clock.steps.forward }
 
   // It's never moved to after a time at which it may have been replaced.
-  still_there_at = read_end(update) else previous_date
-  steps.forward - min(missed, max(still_there_at - date, 0s).ms())
-}
-
-fn read_end(update: Update) -> Moment? {
-  for _, change in update.changes {
-    if change.events.first() is some(event) { return event.span.to }
-  }
-
-  (update.reset else update.comeback)?.to
+  still_there_at = @read_end(update, clock) else previous_date
+  clock.steps.forward - min(missed, max(still_there_at - date, 0s).ms())
 }

@@ -1439,8 +1439,10 @@ test "a clock that starts in 1970 costs a stay only the time from the last line 
 test "after a clock from 1970 is put right, a stay counts until its end's range begins"
     with scenarios {
   (excess, day) = each((0s, wednesday), (24h, thursday))
+
+  // The range begins on Monday, at the idle version, or 2 seconds before the poll at 12:20:04.
   (options, has_idle_version, length) =
-    each(("", false, "0h 00m"), ("", true, "50h 10m"), ("--lag 2s", false, "51h 10m"))
+    each(("", false, "0h 00m"), ("", true, "50h 10m"), ("--lag 2s", false, "51h 09m"))
   on_machine(() => {
     stop_on_wednesday()
     (watcher, error) = start_in_1970(options)
@@ -1513,6 +1515,24 @@ test "such a stay gets only the difference of a later start" with scenarios {
     move_clock(error + further_error)
     wait_until("12:10:34", wednesday)
     expect parcel_lines() == [waiting_for("50h 50m"), a2_waiting_for("1h 48m")]
+    stop(second)
+  })
+}
+
+test "a stay counts from its read if the clock is behind the last version but not the last line"
+    with scenarios {
+  on_machine(() => {
+    first = watch_pair_on_monday()
+    wait_until("10:00:04", wednesday)
+    publish_pair(5, "closed occupied 6")
+    first.signal(:kill)
+    expect first.wait_for_exit(1s) is not none
+    move_clock(-24h)
+    publish_pair(8, "closed occupied 6", "closed occupied 1")
+    second = start_watcher("--poll 1m")
+    move_clock(24h)
+    wait_until("12:10:34", wednesday)
+    expect parcel_lines() == [waiting_for("27h 10m"), a2_waiting_for("2h 10m")]
     stop(second)
   })
 }

@@ -1,7 +1,7 @@
 // Gathers a history's stays, and the lines that cast doubt on them, in the order of their report.
 import zone { Zone }
 import ./cabinet { Change, Update }
-import ./clock_steps { ClockSteps }
+import ./clock_log { ClockLog, Point }
 import ./dating { Dating }
 import ./history { Entry }
 import ./report { Filter, Row }
@@ -12,12 +12,18 @@ pub type Line = row(Row) | stay(compartment: Text, Stay)
 // A position is the number of a history's entry. A stay has that of its start.
 data Placed { position: Int, line: Line }
 
+// The read that first found a stay.
+data FirstRead {
+  position: Int,
+  point: Point,
+  ended_at: Moment?,  // It's only unknown of a read that logged nothing.
+}
+
 data Compartment {
   occupancy: Occupancy,
-  stay_position: Int,
-  steps_before_stay: ClockSteps,
-  // While it's unlisted, how far the clock had been set forward when it was last listed.
-  forward_when_listed: Int? = none,
+  first_read: FirstRead,
+  // While it's unlisted, how much of the steps forward its stay had in it when it was last listed.
+  taken_off_when_listed: Int? = none,
 }
 
 // A finished line, and the index of the one before it in its boot's report. A boot shares the lines
@@ -34,7 +40,7 @@ data Branch {
 pub type Parcels {
   position: Int = 0,
   ranks: Map<Text, Int> = Map(),  // the order in which the history first names the compartments
-  clock_steps: ClockSteps = ClockSteps {},
+  clock: ClockLog = ClockLog.new(),
   boot: Text? = none,
   current: Branch = Branch {},
   earlier_boots: Map<Text, Branch> = Map(),
@@ -48,9 +54,13 @@ pub fn Parcels.new() -> Parcels { Parcels {} }
 pub fn Parcels.add(edit self, entry: Entry) {
   @position += 1
   match entry {
-    :notice(at, notice) => @warning = match notice {
-      :stopped | :unusable(_) => report.notice_row(at, notice)
-      :started | :usable => none
+    :notice(at, notice) => {
+      if notice is :started { @clock.note_start(at) }
+      @clock.note_line(at)
+      @warning = match notice {
+        :stopped | :unusable(_) => report.notice_row(at, notice)
+        :started | :usable => none
+      }
     }
     :update(update) => @apply(update)
   }
@@ -63,13 +73,16 @@ fn Parcels.apply(edit self, update: Update) {
     @comebacks.push(Placed { position: @position, line: :row(row) })
   }
 
+  read_end = @current.dating.read_end(update, @clock)
+  this_read = FirstRead { position: @position, point: @clock.now(), ended_at: read_end }
   for name, change in update.changes {
     if not @ranks.has(name) { @ranks[name] = @ranks.size }
-    if change.track is not none { @follow(name, change, update) }
+    if change.track is not none { @follow(name, change, update, this_read) }
   }
 
-  @current.dating.follow(update, @clock_steps)
-  if update.clock_step is some(step) { @clock_steps = @clock_steps.after(step) }
+  @current.dating.follow(update, @clock)
+  if read_end is some(at) { @clock.note_line(at) }
+  if update.clock_step is some(step) { @clock.note_step(step) }
 
   span = update.reset else return
   @keep(@position, :row(report.reset_row(span)))
@@ -104,7 +117,7 @@ fn Branch.left_by(self, update: Update) -> Branch {
   kept
 }
 
-fn Parcels.follow(edit self, name: Str, change: Change, update: Update) {
+fn Parcels.follow(edit self, name: Str, change: Change, update: Update, this_read: FirstRead) {
   for event in change.events {
     is_printed = match event.what {
       :ambiguous(stretch) => stretch.hidden_parcels > 0
@@ -117,21 +130,13 @@ fn Parcels.follow(edit self, name: Str, change: Change, update: Update) {
 
   edit compartment = @current.compartments.get(name) else {
     occupancy = Occupancy.new(change, end_of_first_read(change, update))
-    @current.compartments[name] = Compartment {
-      occupancy,
-      stay_position: @position,
-      steps_before_stay: @clock_steps,
-    }
-
+    @current.compartments[name] = Compartment { occupancy, first_read: this_read }
     return
   }
 
-  if compartment.occupancy.stay is none {
-    (compartment.stay_position, compartment.steps_before_stay) = (@position, @clock_steps)
-  }
-
-  ended = compartment.follow(change, update, @current.dating, @clock_steps) else return
-  @keep(compartment.stay_position, :stay(name, ended))
+  if compartment.occupancy.stay is none { compartment.first_read = this_read }
+  ended = compartment.follow(change, update, @current.dating, @clock) else return
+  @keep(compartment.first_read.position, :stay(name, ended))
 }
 
 // Moves on by one version's change, and returns the stay that it ends.
@@ -140,23 +145,27 @@ fn Compartment.follow(
   change: Change,
   update: Update,
   dating: Dating,
-  steps: ClockSteps,
+  clock: ClockLog,
 ) -> Stay? {
   // The steps of a compartment that was unlisted are dated from the last version that listed it.
-  while_unlisted = @forward_when_listed.take()
+  while_unlisted = @taken_off_when_listed.take()
+  start = @first_read.point
   if change.track?.absence is some(absence) {
-    @forward_when_listed = while_unlisted else dating.forward_in(absence.since, steps)
+    @taken_off_when_listed = while_unlisted else dating.taken_off(start, absence.since, clock)
   }
 
   ended = try @occupancy.follow(change, is_reset: update.reset is not none)
   end = ended.end else panic("a stay that's over has an end")
-  forward = while_unlisted else dating.forward_in(end.span().from, steps)
-  @counted_until(ended, ClockSteps { ..steps, forward })
+  @counted(ended, while_unlisted else dating.taken_off(start, end.span().from, clock), clock)
 }
 
 // Gives its stay the steps of the clock that fall within its length.
-fn Compartment.counted_until(self, stay: Stay, steps: ClockSteps) -> Stay {
-  Stay { ..stay, clock_step: steps.net_since(@steps_before_stay) }
+fn Compartment.counted(self, stay: Stay, forward: Int, clock: ClockLog) -> Stay {
+  back = clock.steps.back - @first_read.point.steps.back
+
+  // If the clock was behind at the first read, the start's range may end at an earlier run's time.
+  read_end = @first_read.ended_at else panic("a stay begins with a line")
+  Stay { ..stay, clock_step: Duration.from_ms(forward - back) + (read_end - stay.start.latest()) }
 }
 
 // A boot that comes back doesn't list a compartment again if the boot before it did.
@@ -179,8 +188,9 @@ pub fn Parcels.lines(self, filter: Filter, waiting: Duration?, now: Moment) -> L
 
   for name, compartment in @current.compartments {
     stay = compartment.occupancy.stay else continue
-    line: Line = :stay(name, compartment.counted_until(stay, @clock_steps))
-    placed.push(Placed { position: compartment.stay_position, line })
+    forward = @clock.taken_off(compartment.first_read.point, @clock.steps.forward)
+    line: Line = :stay(name, compartment.counted(stay, forward, @clock))
+    placed.push(Placed { position: compartment.first_read.position, line })
   }
 
   placed.retain(each => each.line.passes(filter, waiting, now))

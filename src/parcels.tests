@@ -456,3 +456,54 @@ test "a clock that's put right costs a stay only the time before its start, and 
     }
   }
 }
+
+// Reads a version of A1 as it's written, and saves it only if it's news, as older watchers did.
+fn Site.read_a1(edit self, stamp: Str, reading: Str, now: Moment) {
+  _ = @read("begin {stamp}\nA1 {reading}\nend {stamp}\n", now, now, is_always_saved: false)
+}
+
+test "a stay counts from its boot's return, even if that's dated from a version that wasn't saved" {
+  (true_time, wrong_time) = (Moment.epoch() + 500_000h, Moment.epoch())
+  var site = Site { lag: none }
+  site.read_a1("1 boot b", "closed empty 0", true_time)
+  site.read_a1("2 boot b", "closed empty 0", true_time + 1h)
+  site.read_a1("1 boot s", "closed empty 0", true_time + 2h)
+  site.start_again(wrong_time)
+  for version in [5, 6] {
+    site.read_a1("{version} boot b", "closed occupied 1", wrong_time + 1m)
+  }
+
+  expect site.lengths(wrong_time + 11m) == [10m]
+}
+
+fn Sites.publish(edit self, version: Int, contents: Str) {
+  @write("begin {version} boot b\nA1 closed {contents} 0\nend {version} boot b\n")
+  expect @read(is_always_saved: true)
+}
+
+test "a stay outlasts more starts in 1970, or more steps to it, than a Duration could add up" {
+  is_restarted = each(false, true)
+  var sites = Sites { stepped: Site { lag: none }, twin: Site { lag: none } }
+  sites.publish(0, "occupied")
+  for version in 1..=1000 {
+    sites.now += 1m
+    if is_restarted {
+      sites.stop()
+      sites.start_again(lost: 500_000h)
+    } else {
+      // One version's date couldn't follow so many steps back (README.md).
+      sites.publish(version, "occupied")
+      sites.set_clock(-500_000h)
+    }
+
+    sites.set_clock(500_000h)
+  }
+
+  expect sites.stepped.lengths(sites.now) == [1000m]
+
+  // A step too far is still taken off a length that runs until the next version.
+  sites.set_clock(24h)
+  sites.publish(1001, "occupied")
+  sites.publish(1002, "empty")
+  expect sites.stepped.lengths(sites.now) == [1000m]
+}

@@ -21,7 +21,7 @@ pub data Stay {
   door_use: DoorUse = :unopened,
   door_report: DoorReport? = none,
   absence: Absence? = none,   // while the file doesn't list its compartment
-  clock_step: Duration = 0s,  // how far the clock was set within its length, all told
+  clock_step: Duration = 0s,  // how far the clock is known to have been set within its length
 }
 
 // What's remembered about one compartment.
@@ -37,7 +37,7 @@ pub fn Start.span(self) -> Span? {
   }
 }
 
-fn Start.latest(self) -> Moment {
+pub fn Start.latest(self) -> Moment {
   match self {
     :deposit(span, _) | :appeared(span) => span.to
     :there_before(time) => time
