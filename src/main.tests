@@ -1582,6 +1582,40 @@ test "a start that's after the last line isn't behind, even if its clock is" wit
   })
 }
 
+test "a step doesn't lengthen a stay after a clock from 1970 was put right between two runs"
+    with scenarios {
+  on_machine(() => {
+    stop_on_wednesday()
+    (first, error) = start_in_1970()
+    wait(5m)
+    stop(first)
+    move_clock(error)
+    second = start_watcher("--poll 1m")
+    wait_until("12:10:34", wednesday)
+    expect parcel_lines() == [waiting_for("51h 10m")]
+    move_clock(48h)
+    wait(1m)
+    expect parcel_lines() == [waiting_for("51h 11m")]
+    stop(second)
+  })
+}
+
+test "a difference stays open through a pause between two runs, even one that's longer than it"
+    with scenarios {
+  error = each(1h, 499_000h)
+  on_machine(() => {
+    stop_on_wednesday()
+    move_clock(-error)
+    stop(start_watcher())
+    wait(1h + 30m)
+    watcher = start_watcher("--poll 1m")
+    move_clock(error)
+    wait_until("12:10:34", wednesday)
+    expect parcel_lines() == [waiting_for("51h 00m")]
+    stop(watcher)
+  })
+}
+
 // A drawn day in the life of a cabinet and its watchers. Time passes in ticks, and after each one
 // the history's new entries are audited against the model.
 const tick = 2s
