@@ -1,10 +1,12 @@
 # Notes
 
 ## Open questions
-- Can a noticed step be kept from lengthening a stay, if the clock was also set forward between two
-  runs? That change looks like time that passed, so the difference of a start that's behind stays open
-  though the clock is right, and a later step forward makes it up. The stay is then too long, by no more
-  than the change that went unnoticed.
+- Is a year the right line between a pause and a clock that was put right between two runs? The history
+  can't tell them apart. If a start's difference stays open though the clock is right, a later step
+  forward lengthens a stay, against rule 13. If it's dropped while the clock is wrong, rule 14 breaks. So
+  it's dropped only at a start that's over a year late, as after 1970. A smaller correction between runs,
+  or a clock that started ahead and was set back between runs, still lets a later step lengthen a stay,
+  by no more than the clock was set forward unnoticed.
 
 ## Rules that must always hold
 1. For each boot, the openings that are logged for a compartment equal its counter's increase

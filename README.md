@@ -111,7 +111,8 @@ A watcher starts behind if "watcher started" is earlier than the time at which t
 logged, allowing for the steps between them, as when a machine's clock starts in 1970. For a stay that
 began before, later steps forward first make up that difference, and only the rest is taken off its
 length. The differences of several starts add up. A stay gets nothing from a start before its first
-read.
+read. What's left to make up is dropped at a start that's later than the line before it by at least that
+much, and by over 365 days, since the clock must then have been put right while no watcher ran.
 
 The resets and "back to boot" lines come first. Then come the compartments, in the order that the
 history first names them, each with its stays and its "several explanations" lines, apart from those
@@ -176,6 +177,8 @@ with 170,000 stays, and each earlier boot adds about 210 bytes for each compartm
   how long the machine was down. After a power cut, the last line may be hours old. A length that's
   counted until before the clock was put right lacks the whole difference, as does that of a pickup
   whose range begins in 1970. To avoid both, start the watcher after the clock is set.
+- After any other change forward between two runs, a difference may be left though the clock is right.
+  A later step forward then makes a stay look longer, by up to the size of that change.
 - A running watcher notices a step at its next read, and measures it to about a millisecond. A suspend
   looks like a step forward, so a stay's length lacks that time.
 - A version's date follows each step back, but by 18,000 years at most. If the clock is set to 1970 and
@@ -277,7 +280,7 @@ Also only tested:
 - That no step of the clock lengthens a stay, and that one between two good reads of a version leaves
   its length as it is, against watchers whose clock is never set, with `--lag` and without. Likewise
   that a clock that falls back between runs and is put right lengthens no stay, and costs none more
-  than the time from the last line until the start.
+  than the time from the last line until the start. Putting it right between runs is tested by examples.
 - The whole report of `parcels`, with its wording, order, door reports, boots that come back and
   starts that are behind, against a slow model on drawn histories. Its filters are tested by examples.
 - That `-c` is refused just for a name that no line is about, on drawn histories.

@@ -1,4 +1,4 @@
-type Happening = start_behind(u8) | step(i8)
+type Happening = start_behind(u8) | step(i8) | start_after_years
 
 // The rule, for a length that has all of these in it.
 fn slowly_taken_off(happenings: [Happening]) -> Duration {
@@ -6,6 +6,7 @@ fn slowly_taken_off(happenings: [Happening]) -> Duration {
   for happening in happenings {
     match happening {
       :start_behind(difference) => owed += Int(difference) * 1s
+      :start_after_years => owed = 0s
       :step(step) => if step > 0 {
         taken_off += max(Int(step) * 1s - owed, 0s)
         owed = max(owed - Int(step) * 1s, 0s)
@@ -16,6 +17,14 @@ fn slowly_taken_off(happenings: [Happening]) -> Duration {
   taken_off
 }
 
+const year = 365 * 24h
+
+fn ClockLog.start(edit self, edit now: Moment, pause: Duration) {
+  now += pause
+  @note_start(now)
+  @note_line(now)
+}
+
 test "between any two points, steps forward first make up the differences of the starts" (
   happenings: List<Happening>,
 ) {
@@ -24,11 +33,8 @@ test "between any two points, steps forward first make up the differences of the
   clock.note_line(now)
   for happening in happenings {
     match happening {
-      :start_behind(difference) => {
-        now -= Int(difference) * 1s
-        clock.note_start(now)
-        clock.note_line(now)
-      }
+      :start_behind(difference) => clock.start(edit now, -Int(difference) * 1s)
+      :start_after_years => clock.start(edit now, 2 * year)
       :step(step) => {
         now += Int(step) * 1s
         clock.note_step(Int(step) * 1s)
@@ -44,4 +50,19 @@ test "between any two points, steps forward first make up the differences of the
         == slowly_taken_off(happenings[first..last]).ms()
     }
   }
+}
+
+test "only a start that's over a year late, and by all that's owed, settles a difference" {
+  (difference, pause, is_settled) = each(
+    (57 * year, 57 * year, true),
+    (57 * year, 57 * year - 1s, false),
+    (1h, year + 1s, true),
+    (1h, year, false),
+  )
+  var clock = ClockLog.new(), now = Moment.epoch() + 57 * year
+  clock.note_line(now)
+  clock.start(edit now, -difference)
+  clock.start(edit now, pause)
+  clock.note_step(1m)
+  expect clock.taken_off(Point {}, clock.steps.forward) == if is_settled { 60_000 } else { 0 }
 }
