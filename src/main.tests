@@ -1616,6 +1616,29 @@ test "a difference stays open through a pause between two runs, even one that's 
   })
 }
 
+test "a step during a read that fails doesn't make the next start look behind" with scenarios {
+  (delay, step) = (Duration.from_ms(each(0..16)), each(-1h, 1h))
+  on_machine(() => {
+    publish(1, "A1 closed occupied 5")
+    first = start_watcher()
+
+    // Each write wakes the watcher, and the last has it log that the file is unusable.
+    for pause in [4500ms, 700ms, delay] {
+      write_file("status", "begin 2 boot a\nend 1 boot a\n")
+      wait(pause)
+    }
+
+    move_clock(step)
+    wait(2s)
+    expect shown("*").last()?.starts_with("seen status file unusable") == true
+    second = restart(first)
+    move_clock(1h)
+    wait(10m)
+    expect last_length() == "0h 10m"
+    stop(second)
+  })
+}
+
 // A drawn day in the life of a cabinet and its watchers. Time passes in ticks, and after each one
 // the history's new entries are audited against the model.
 const tick = 2s
