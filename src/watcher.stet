@@ -111,6 +111,7 @@ fn Watcher.look(edit self, status: Path) -> Look? {
   _ = @follow_clock()
   loop {
     look = status_file.look(status) catch e {
+      if @follow_clock() { continue }
       @note_bad_read(match e {
         io.Error(problem) => "{problem.reason}"
         status_file.Unsteady(problem) => "{problem}"
