@@ -145,7 +145,8 @@ state, so don't edit or rotate it. It grows by about 500 bytes for each version 
 something, and by about 180 for a run of versions that don't. A watcher takes under 3 seconds and 3 MB
 to start on a million entries, however often the clock was set. Each earlier boot adds about 110 bytes
 of memory for each compartment. `parcels` takes under 2 seconds and about 65 MB for a million entries
-with 170,000 stays, and each earlier boot adds about 210 bytes for each compartment.
+with 170,000 stays, and each earlier boot adds about 240 bytes for each compartment. Each start that's
+behind adds about 75 bytes.
 
 ## Limits
 - Two unread old copies in rising order look like a live boot. They bring their boot back, until the

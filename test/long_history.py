@@ -78,6 +78,13 @@ class History:
         for notice in ["stopped", "started"]:
             self.add({"notice": [stamped(self.now), notice]})
 
+    def start_behind(self):
+        """The clock is then put right, which leaves the 10 seconds since the stop to take off."""
+        error = timedelta(days=365 * 50)
+        self.add({"notice": [stamped(self.now), "stopped"]})
+        self.add({"notice": [stamped(self.now - error), "started"]})
+        self.update({}, clock_step=error // timedelta(milliseconds=1))
+
     def set_clock(self, milliseconds):
         self.now += timedelta(milliseconds=milliseconds)
         self.set_back += timedelta(milliseconds=max(-milliseconds, 0))
@@ -117,6 +124,17 @@ def reset_loop_and_then_steps():
     return history
 
 
+def many_parcels_and_starts_behind():
+    history = History()
+    reading = {**EMPTY, "contents": "occupied"}
+    listed = {"what": {"listed": reading}, "evidence": "seen", "span": history.next_version()}
+    change = {"track": {"reading": reading}, "events": [listed]}
+    history.update({f"P{number}": change for number in range(20000)})
+    for _ in range(50000):
+        history.start_behind()
+    return history
+
+
 def every_kind(run_length, is_shuffled):
     """No entry may cost more for those before it, so a run of each kind follows one of each other."""
     history = History()
@@ -126,6 +144,7 @@ def every_kind(run_length, is_shuffled):
         history.come_back,
         history.move_parcel_in_and_out,
         history.restart,
+        history.start_behind,
     ]
     turns = [kind for kind in kinds * 2 for _ in range(run_length)]
     if is_shuffled:
@@ -139,3 +158,4 @@ every_kind(3000, is_shuffled=False).check("runs of every kind of entry")
 every_kind(3000, is_shuffled=True).check("every kind of entry, in a drawn order")
 nightly_resets_and_hourly_steps().check("five years of nightly resets")
 reset_loop_and_then_steps().check("a day of resets, and a year of steps")
+many_parcels_and_starts_behind().check("a large cabinet whose clock often starts in 1970")
