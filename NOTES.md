@@ -1,13 +1,5 @@
 # Notes
 
-## Open questions
-- Is a year the right line between a pause and a clock that was put right between two runs? The history
-  can't tell them apart. If a start's difference stays open though the clock is right, a later step
-  forward lengthens a stay, against rule 13. If it's dropped while the clock is wrong, rule 14 breaks. So
-  it's dropped only at a start that's over a year late, as after 1970. A smaller correction between runs,
-  or a clock that started ahead and was set back between runs, still lets a later step lengthen a stay,
-  by no more than the clock was set forward unnoticed.
-
 ## Rules that must always hold
 1. For each boot, the openings that are logged for a compartment equal its counter's increase
    exactly, including wraparound, however often that boot is left and comes back.
@@ -30,72 +22,77 @@
 11. Reading the same version again adds no more to the history with `--lag` than without it.
 12. However long the controller was down, a reset's ranges hold the true times as well with `--lag` as
     without it.
-13. No step of the clock that a watcher noticed makes a stay look longer than it was.
+13. No step of the clock that a watcher noticed makes a stay look longer than it was, within README.md's
+    limits.
 14. Putting right a clock that started behind costs a stay no more than the time from the last line
-    until that start, if its length is counted until after that.
+    until that start, if its length is counted until after that. This too holds within those limits.
 
 ## Other rules
-- A time range starts when the previous version was written, and ends when the new one was read. It's
-  wider after a controller hangs, a watcher is killed, or a version is written just as a read begins.
-- With `--lag`, a range starts that long before the start of this run's last good read of the previous
-  version, if that's later. Door reports, and all the lines of a reset's version, keep their ranges.
-- `--lag` doesn't narrow the steps of a compartment that was unlisted. They're still dated from the
-  last version that listed it. Its "listed" and "no longer listed" lines are narrowed, unless a reset
-  brings them.
-- When a boot comes back, `--lag` dates that line and the steps by the last good read of its own last
-  version, before it was left.
-- If the clock is set back, the last read is moved back with it. A step forward doesn't move it.
-- If the clock is set while a watcher runs, doors keep the time that they've been open, and a range
-  that spans a step back is given by the clock as it's now set. Earlier events keep their times. Steps
-  of up to 0.1 seconds are ignored until they add up, and time in a suspend doesn't count for a door.
-- If the clock is set during a read, the file is read again.
-- A compartment's first reading is only a starting point, and its earlier openings aren't logged.
-- A door that's open after a reset may be in a new opening, and so is reported again. That a door was
-  left open is `seen` if no version was missed while it was timed.
-- A reset ends a door's timing even if that version doesn't list the compartment. So that version's
-  date decides whether it "may have been left open", and the one that lists it again adds no report.
-- A change behind a door that wasn't opened is logged as "no legal explanation", and not as a deposit
-  or a pickup. Counting goes on from the new reading.
-- A reset is logged for the cabinet, and for each compartment that has changed or been opened since.
-- A compartment that the file stops listing is logged as that, and is counted from its last reading
-  when it's back.
+### Reading the status file
 - A snapshot is refused whole if it has a malformed line, repeats a compartment, is older than the
   latest, is from an earlier boot and doesn't bring it back, or has the latest's version number and
   other readings. Text after its end line is ignored.
-- Any other well-formed version that's read between an earlier boot's two, even a refused one, means
-  that they aren't in a row. A missing or malformed file doesn't, and nor does a repeat of the first.
-- When a boot comes back, a compartment that was only listed while it was away starts afresh, at its
-  next reading. It gets a "listed" line only if the version before didn't list it. That line and "no
-  longer listed" are dated from the version before, whichever its boot.
-- A boot's coming back isn't a reset, so it reports no door of the boot that's left. Those doors are
-  timed on if their own boot comes back.
 - Refused reads are logged only if they go on for 5 seconds. Then the reason is logged once, and so
   is the recovery. The watcher waits for a status file that's missing or can't be reached. While the
   file is unusable, or inotify can't watch it, it's read at least once a second, whatever `--poll` is.
-- A history has one watcher at a time. It stops if the history can't be written, or has been moved.
-- Damage at the end of the history is taken for a crash, unless another entry begins in it or after
-  it: `show` skips it, and `watch` removes it and says so. Other damage stops both, and the file is
-  left as it is. So does garbage in place of the header, even from a power cut as that was written.
-- `watch` stops if its output is closed. If it's still held up 5 seconds after a signal to stop, the
-  signal kills it.
-- `--since` and `--until` keep each event whose range touches the period. `--compartment` also keeps
-  the lines about the whole cabinet.
-- A stay's lengths use the history's exact times, and not the whole seconds that are shown.
-  `--waiting` compares the length before it's rounded to minutes.
+
+### What's logged
+- A change behind a door that wasn't opened is logged as "no legal explanation", and not as a deposit
+  or a pickup. Counting goes on from the new reading.
+- A reset is logged for the cabinet, and for each compartment that has changed or been opened since.
+- A reset ends a door's timing even if that version doesn't list the compartment. So that version's
+  date decides whether it "may have been left open", and the one that lists it again adds no report. A
+  door that's open after a reset may be in a new opening, and so is reported again.
+
+### Boots that come back
+- Any other well-formed version that's read between an earlier boot's two, even a refused one, means
+  that they aren't in a row. A missing or malformed file doesn't, and nor does a repeat of the first.
+- A compartment that was only listed while the boot was away starts afresh, at its next reading. It
+  gets a "listed" line only if the version before didn't list it. That line and "no longer listed" are
+  dated from the version before, whichever its boot.
+- A return isn't a reset, so it reports no door of the boot that's left. Those doors are timed on if
+  their own boot comes back.
+
+### Time ranges and the clock
+- A range is wider than usual after a controller hangs, a watcher is killed, or a version is written
+  just as a read begins.
+- `--lag` narrows "listed" and "no longer listed", unless a reset brings them.
+- If the clock is set while a watcher runs, doors keep the time that they've been open. A range that
+  spans a step back is given by the clock as it's now set, and the last read that `--lag` goes by is
+  moved back with it. A step forward moves neither. If the step came during a read, the file is read
+  again. Steps of up to 0.1 seconds are ignored until they add up, and time in a suspend doesn't count
+  for a door.
+
+### The report on parcels
+- A stay that's unlisted at a reset "may have been swapped" only once it's listed as occupied again.
+- A compartment's "last line before its deposit" is any of its own in `show`, even a listing or a
+  stretch that `parcels` doesn't print, unless it was logged while the boot was away.
+- The compartments are ordered by the whole history, including what's left out. One that starts afresh
+  in a boot that comes back is "there before" its first read since.
+- `parcels` prints no report from a history that it can't read to the end, apart from a torn last
+  entry. The lost part might have ended any stay.
+
+### A stay's length
+- Lengths use the history's exact times, and not the whole seconds that are shown. `--waiting` compares
+  the length before it's rounded to minutes.
 - A step forward that's noticed just as a version is read is taken off a length that runs until that
   version's date, unless the version would then be older than the one before it, allowing for any start
   between them that was behind. With `--lag`, one is taken off if it may have come before the last good
   read, but the length is never less than without.
 - "The line before" a start is the last that `show` prints, whichever its boot, and it was logged as its
   read ended. A start's difference is rounded down to a millisecond.
-- `--waiting` keeps only unfinished stays and the last line about the watcher or the file. So it drops
-  a parcel that vanished, the resets and the "several explanations" lines.
-- A stay that's unlisted at a reset "may have been swapped" only once it's listed as occupied again.
-- A compartment's "last line before its deposit" is any of its own in `show`, even a listing or a
-  stretch that `parcels` doesn't print, unless it was logged while the boot was away.
-- `parcels` orders the compartments by the whole history, including what it leaves out. One that
-  starts afresh in a boot that comes back is "there before" its first read since.
-- If the clock was set back so far that a stay ends before it starts, `--since` and `--until` take it
-  to run between those two times.
-- `parcels` prints no report from a history that it can't read to the end, apart from a torn last
-  entry. The lost part might have ended any stay.
+
+### Filters
+- `--since` and `--until` keep each event whose range touches the period. If the clock was set back so
+  far that a stay ends before it starts, they take it to run between those two times.
+- `--compartment` also keeps the lines about the whole cabinet. `--waiting` drops all of those but the
+  last about the watcher or the file, and drops the "several explanations" lines and a parcel that
+  vanished.
+
+### The history and the watcher
+- A history has one watcher at a time. That stops if the history can't be written or has been moved, or
+  if its own output is closed. If it's still held up 5 seconds after a signal to stop, the signal kills
+  it.
+- `show` skips damage that's taken for a crash, and `watch` removes it and says so. Other damage stops
+  both, and the file is left as it is. So does garbage in place of the header, even from a power cut as
+  that was written.
