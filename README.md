@@ -70,7 +70,8 @@ in STATUS, and add a margin. Count any batching, copying or network cache on the
 that the controller may hang and then carry on. **Too long only widens the ranges, but too short
 makes them miss the true times,** and `parcels` overstate a stay. The watcher can't tell, since a hung
 controller looks like a quiet one. If you know no bound, leave the option out: it has no default. A
-controller that writes a version every few seconds anyway doesn't need it. `0s` is allowed.
+controller that writes a version every few seconds anyway doesn't need it. `0s` is allowed. No lag
+helps with a version that's already out of date when it's written (see Limits).
 
 Only good reads since the watcher was started count, and none is saved. So the option may differ from
 run to run, and what's logged stays as it is. These ranges aren't narrowed:
@@ -149,6 +150,21 @@ with 170,000 stays, and each earlier boot adds about 240 bytes for each compartm
 behind adds about 75 bytes.
 
 ## Limits
+- After a stray file, no door is watched until the live boot comes back, which takes two new versions.
+  Meanwhile `parcels` may show a false pickup, and the only warning is that the file is unusable. If the
+  controller resets first, the false lines stay. After a kill or a power cut, versions that change
+  nothing may not bring the boot back, however many there are.
+- One malformed line blinds the watcher to the whole cabinet, for as long as it's in the file. So does
+  one version number that's too high, even after a restart, until the controller passes it or resets.
+  The file is reported as unusable.
+- A version that's already out of date when it's written can make the next range begin late, whatever
+  `--lag` is, since a range never begins before the version before was written.
+- Two more open doors get no report. One is unlisted while it's open, and stays so. The other opens
+  while no watcher runs, and closes less than `--left-open` after one starts.
+- `parcels` can't warn of a watcher that's held up, or of a dead controller, which looks like a quiet one.
+- Resets cost memory for good. After 60,000 of 150 compartments, `watch` takes 1 GB and `parcels` more.
+- If the status file's folder is missing, `watch` may print "Limits: denied a read of" that folder. It's
+  harmless, and the watcher waits for the file.
 - Two unread old copies in rising order look like a live boot. They bring their boot back, until the
   live one comes back in turn.
 - Of a run of versions that change nothing, only the first and the last are saved. If a watcher is
