@@ -302,6 +302,59 @@ test "a file that stays unusable is reported once, with the reason" with scenari
   })
 }
 
+test "a version number that's too high locks the watcher out until the controller passes it"
+    with scenarios {
+  on_machine(() => {
+    watcher = start_on_b10()
+    publish(9000, "A1 closed empty 5", boot: "b")
+    publish(11, "A1 open empty 6", boot: "b", pause: 7s)
+    unusable =
+      "seen status file unusable: it's older than version 9000 of boot b, which was already read"
+    expect shown("*")[1..] == [unusable] and shown("A1") == [listed_at_5]
+    expect news_of("b9001", "A1 closed empty 6")
+      == ["A1 inferred door opened", "A1 inferred door closed"]
+    expect shown("*")[1..] == [unusable, "seen status file usable again"]
+    stop(watcher)
+  })
+}
+
+test "one malformed line hides the whole cabinet, and what was missed is then inferred"
+    with scenarios {
+  on_machine(() => {
+    watcher = start_watcher()
+    publish(1, "A1 closed empty 5\nA2 closed empty 0", boot: "b")
+    expect news_of("b2", "A1 open empty 6\nA2 jammed empty 1", pause: 7s).is_empty()
+    unusable = "seen status file unusable: line 3 is malformed"
+    expect shown("*")[1..] == [unusable]
+    expect news_of("b3", "A1 closed occupied 6\nA2 closed empty 1") == [
+      "A1 inferred door opened",
+      "A1 inferred deposit",
+      "A1 inferred door closed",
+      "A2 inferred door opened",
+      "A2 inferred door closed",
+    ]
+    expect shown("*")[1..] == [unusable, "seen status file usable again"]
+    stop(watcher)
+  })
+}
+
+test "lines may end with CR LF, and a second version after the end line is ignored" with scenarios {
+  on_machine(() => {
+    watcher = start_watcher()
+    b1 = "begin 1 boot b\nA1 closed empty 5\nend 1 boot b\n"
+    b2 = "begin 2 boot b\nA1 open empty 6\nend 2 boot b\n"
+    b3 = "begin 3 boot b\nA1 open occupied 6\nend 3 boot b\n"
+    for file in [b1, b2 + b3] {
+      write_file("status", file.replace("\n", "\r\n"))
+      wait(7s)
+    }
+
+    expect shown("A1") == [listed_at_5, "seen door opened"]
+    expect shown("*") == ["seen watcher started"]
+    stop(watcher)
+  })
+}
+
 test "the watcher waits for a file that's missing" with scenarios {
   on_machine(() => {
     watcher = start_watcher()
@@ -486,6 +539,17 @@ test "a door that was opened again while the file was torn may have been left op
     wait(200ms)
     expect shown("A1")[4..] == ["seen door left open"]
     stop(watcher)
+  })
+}
+
+test "a door that's unlisted while it's open, and stays so, gets no report" with scenarios {
+  on_machine(() => {
+    watcher = start_watcher("--left-open 2s")
+    publish(1, "A1 closed empty 5\nA2 closed empty 0", boot: "b")
+    publish(2, "A1 open empty 6\nA2 closed empty 0", boot: "b", pause: 500ms)
+    publish(3, "A2 closed empty 0", boot: "b", pause: 5s)
+    stop(watcher)
+    expect shown("A1") == [listed_at_5, "seen door opened", "seen no longer listed"]
   })
 }
 
@@ -770,6 +834,23 @@ test "a parcel may have been swapped in a stretch, and compartments keep the his
   })
 }
 
+test "a counter that slips back by one has wrapped, so its parcel may have been swapped"
+    with scenarios {
+  on_machine(() => {
+    watcher = start_watcher()
+    publish(1, "A1 closed occupied 5", boot: "b")
+    stretch =
+      "several explanations: 65,535 openings; up to 32,767 parcels may have gone in and out unseen"
+    expect news_of("b2", "A1 closed occupied 4") == ["A1 inferred {stretch}"]
+    expect parcel_lines() == [
+      "A1    there before {end_of(range_of("listed"))}; no pickup logged for 0h 00m; "
+        + "may have been swapped",
+      shown_line(stretch),
+    ]
+    stop(watcher)
+  })
+}
+
 test "a stretch that starts or ends a stay is no swap, and is printed if it may hide a parcel"
     with scenarios {
   on_machine(() => {
@@ -835,6 +916,24 @@ test "the report on parcels goes on from where a boot was left" with scenarios {
       "{deposit}; pickup {range_of("pickup")} (inferred); stayed at least 0h 00m",
       shown_line("9,000 openings since a reset, and any number before it; now closed and empty"),
       "Z9    there before {end_of(first_read)}; no pickup logged for 0h 00m",
+    ]
+    stop(watcher)
+  })
+}
+
+test "a stray file hides a waiting parcel until the live boot comes back" with scenarios {
+  on_machine(() => {
+    watcher = start_watcher()
+    publish(1, "A1 closed occupied 5", boot: "b")
+    publish(1, "A1 closed empty 40", boot: "s")
+    publish(2, "A1 open occupied 6", boot: "b", pause: 7s)
+    unusable = "status file unusable: it's older than version 1 of boot s, which was already read"
+    expect parcel_lines("--waiting 0s") == [shown_line(unusable)]
+
+    publish(3, "A1 closed occupied 6", boot: "b")
+    expect parcel_lines() == [
+      shown_line("back to boot b"),
+      "A1    there before {end_of(range_of("listed"))}; no pickup logged for 0h 00m; reopened",
     ]
     stop(watcher)
   })
@@ -1596,6 +1695,27 @@ test "a step doesn't lengthen a stay after a clock from 1970 was put right betwe
     move_clock(48h)
     wait(1m)
     expect parcel_lines() == [waiting_for("51h 11m")]
+    stop(second)
+  })
+}
+
+test "a step lengthens a stay only if the clock was put right between two runs by under a year"
+    with scenarios {
+  (wrong_time, length) =
+    each((Moment.epoch() + 1m, "51h 10m"), (moment("09:00:04", wednesday), "52h 10m"))
+  on_machine(() => {
+    stop_on_wednesday()
+    error = machine_time() - wrong_time
+    move_clock(-error)
+    first = start_watcher("--poll 1m")
+    wait(5m)
+    stop(first)
+    move_clock(error)
+    wait_until("10:20:04", wednesday)
+    second = start_watcher("--poll 1m")
+    move_clock(48h)
+    wait_until("12:10:34", wednesday + 2)
+    expect parcel_lines() == [waiting_for(length)]
     stop(second)
   })
 }
