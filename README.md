@@ -147,7 +147,7 @@ something, and by about 180 for a run of versions that don't. A watcher takes un
 to start on a million entries, however often the clock was set. Each earlier boot adds about 110 bytes
 of memory for each compartment. `parcels` takes under 2 seconds and about 65 MB for a million entries
 with 170,000 stays, and each earlier boot adds about 240 bytes for each compartment. Each start that's
-behind adds about 75 bytes.
+behind adds about 90 bytes.
 
 ## Limits
 - After a stray file, no door is watched until the live boot comes back, which takes two new versions.

@@ -3,7 +3,7 @@
 part cabinet_rules
 
 import time
-import ./clock_steps { ClockSteps }
+import ./clock_point { ClockPoint }
 import ./compartment { Gap }
 import ./events {
   Event, Evidence, Happening, Span, activity, left_open_reports, maybe_reports, openings,
@@ -58,8 +58,8 @@ pub type Boot {
   // Any change before this would have been in the file by that version's last read. It's only known
   // if the controller's lag is, and it's never saved.
   quiet_until: Moment? = none,
-  // Those that its times have followed. Only the current boot has followed them all.
-  clock_steps: ClockSteps = ClockSteps {},
+  // The steps that its times have followed. Only the current boot has followed them all.
+  clock: ClockPoint = ClockPoint.beginning(),
 }
   claim @mark is not none or (@tracks.is_empty() and @quiet_until is none)
 
@@ -101,7 +101,7 @@ pub fn Update.is_news(self) -> Bool {
 pub fn Cabinet.new() -> Cabinet { Cabinet {} }
 
 pub fn Cabinet.apply(edit self, update: Update) {
-  claim @current.clock_steps == (old @current.clock_steps).after(update.clock_step else 0s)
+  claim @current.clock == (old @current.clock).after(update.clock_step else 0s)
 
   id = update.mark.stamp.boot
 
@@ -111,7 +111,7 @@ pub fn Cabinet.apply(edit self, update: Update) {
     @earlier_boots[left] = @current.left_by(update)
     resumed = @earlier_boots.swap_remove(id)
     if update.reset is none and take resumed is some(boot) {
-      @current = boot.caught_up(@current.clock_steps)
+      @current = boot.caught_up(@current.clock)
     }
   }
 
@@ -121,14 +121,14 @@ pub fn Cabinet.apply(edit self, update: Update) {
 fn Boot.apply(edit self, update: Update) {
   claim @mark == update.mark
   claim @quiet_until == moved_by(old @quiet_until, min(update.clock_step else 0s, 0s))
-  claim @clock_steps == (old @clock_steps).after(update.clock_step else 0s)
+  claim @clock == (old @clock).after(update.clock_step else 0s)
   claim every name: Text {
     @tracks.get(name) == update.track_after(name, (old @tracks).get(name))
   }
 
   @mark = update.mark
   if update.clock_step is some(step) {
-    @clock_steps = @clock_steps.after(step)
+    @clock = @clock.after(step)
     if edit @quiet_until is some(quiet) { quiet += min(step, 0s) }
   }
 
@@ -140,7 +140,7 @@ fn Boot.apply(edit self, update: Update) {
 // What to go on from if this boot comes back. An opening that its reset reported stays reported.
 fn Boot.left_by(self, update: Update) -> Boot {
   claim result.mark?.stamp == @mark?.stamp and result.remembers(self, update)
-  claim result.quiet_until == @quiet_until and result.clock_steps == @clock_steps
+  claim result.quiet_until == @quiet_until and result.clock == @clock
   claim result.mark == @mark
     or (update.reset is some(span)
       and @mark is some(latest)
@@ -158,7 +158,7 @@ fn Boot.left_by(self, update: Update) -> Boot {
   spec start = kept
   for name, change in update.changes {
     invariant kept.mark == start.mark and kept.quiet_until == start.quiet_until
-    invariant kept.clock_steps == start.clock_steps
+    invariant kept.clock == start.clock
     invariant every other: Text {
       kept.tracks.get(other)
         == if _rest.has(other) {
@@ -253,12 +253,12 @@ pub fn Cabinet.advance(edit self, look: Look, max_open: Duration, lag: Duration?
   }
 
   // So those have to be kept while it's away, with the steps of the clock that they've followed.
-  claim @current.clock_steps == old @current.clock_steps
+  claim @current.clock == old @current.clock
   claim if succeeds and old @current.mark is some(latest) and latest.stamp.boot != stamp.boot {
     @earlier_boots.get(latest.stamp.boot) is some(kept)
       and kept.mark == latest
       and kept.quiet_until == old @current.quiet_until
-      and kept.clock_steps == old @current.clock_steps
+      and kept.clock == old @current.clock
       and kept.remembers(old @current, result)
   }
 
@@ -308,9 +308,7 @@ pub fn Cabinet.follow_clock(edit self, step: Duration) -> Update? {
   // It logs nothing. The earlier boots stay as they are, but each has one more step to catch up on.
   claim @contender == old @contender and @current.follows_clock(old @current, step, min(step, 0s))
   claim identical(@earlier_boots, old @earlier_boots)
-  claim if not @earlier_boots.is_empty() {
-    @current.clock_steps == (old @current.clock_steps).after(step)
-  }
+  claim if not @earlier_boots.is_empty() { @current.clock == (old @current.clock).after(step) }
 
   claim if result is some(update) {
     @current.mark == update.mark
@@ -330,11 +328,10 @@ pub fn Cabinet.follow_clock(edit self, step: Duration) -> Update? {
 }
 
 // An earlier boot, once it has followed the steps of the clock that it was away for.
-fn Boot.caught_up(self, steps: ClockSteps) -> Boot {
-  claim result.clock_steps == steps
-  claim result.follows_clock(self, steps.net_since(@clock_steps), steps.back_since(@clock_steps))
+fn Boot.caught_up(self, clock: ClockPoint) -> Boot {
+  claim result.clock == clock and result.has_caught_up(self, clock)
 
-  (step, step_back) = (steps.net_since(@clock_steps), steps.back_since(@clock_steps))
+  (step, step_back) = (clock.net_since(@clock).duration(), clock.back_since(@clock).duration())
   var tracks = Map<Text, Track>()
   for name, track in @tracks {
     invariant every other: Text {
@@ -352,7 +349,7 @@ fn Boot.caught_up(self, steps: ClockSteps) -> Boot {
     mark: @mark.map(mark => Mark { ..mark, written_at: mark.written_at + step_back }),
     tracks,
     quiet_until: @quiet_until.map(quiet => quiet + step_back),
-    clock_steps: steps,
+    clock,
   }
 }
 
@@ -523,18 +520,12 @@ fn Cabinet.update_for(self, look: Look, max_open: Duration) -> Update {
 
 // What to go on from if this earlier boot comes back now.
 fn Cabinet.resumed(self, id: Str) -> Boot? {
-  spec steps = @current.clock_steps
   claim match @earlier_boots.get(id) {
-    some(was) => result is some(boot)
-      and boot.follows_clock(
-        was,
-        steps.net_since(was.clock_steps),
-        steps.back_since(was.clock_steps),
-      )
+    some(was) => result is some(boot) and boot.has_caught_up(was, @current.clock)
     none => result is none
   }
 
-  (try @earlier_boots.get(id)).caught_up(@current.clock_steps)
+  (try @earlier_boots.get(id)).caught_up(@current.clock)
 }
 
 // Adds the compartments that are known, but that the snapshot doesn't list.

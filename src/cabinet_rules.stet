@@ -264,6 +264,11 @@ spec fn Boot.follows_clock(self, was: Boot, step: Duration, step_back: Duration)
     }
 }
 
+// Says that it has followed all of the steps that `was` had missed by that point.
+spec fn Boot.has_caught_up(self, was: Boot, clock: ClockPoint) -> Bool {
+  @follows_clock(was, clock.net_since(was.clock).duration(), clock.back_since(was.clock).duration())
+}
+
 spec fn is_carried_over(was: Track?, step: Duration, step_back: Duration, now: Track?) -> Bool {
   is_counted(was, none, false, 0, now)
     and now?.absence?.since == moved_by(was?.absence?.since, step_back)

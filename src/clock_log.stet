@@ -1,23 +1,17 @@
 // Follows the clock through a history: the steps that were noticed, and the starts that were
 // behind. A step forward first makes up what earlier starts were behind by, but only for the stays
 // that began before them, so each stay has its own account.
-//
-// Amounts are in milliseconds, as in ClockSteps, since a few hundred starts in 1970 fill a
-// Duration.
-import ./clock_steps { ClockSteps }
+import ./clock_point { ClockPoint, Millis, millis }
 
 // A start that's later than the line before it by more than this may show that the clock was put
 // right meanwhile. Anything less is taken for time in which no watcher ran.
 const longest_pause = 365 * 24h
 
-// A point in a history, by what had happened to the clock until then.
-pub data Point { steps: ClockSteps = ClockSteps {}, starts: Size = 0 }
-
 // What a part of a history comes to by itself.
 data Tally {
-  made_up: Int = 0,  // of its starts' differences, by its own later steps
-  owed: Int = 0,     // the rest of those differences
-  spare: Int = 0,    // the rest of its steps forward, which may make up an earlier start's
+  made_up: Millis = 0,  // of its starts' differences, by its own later steps
+  owed: Millis = 0,     // the rest of those differences
+  spare: Millis = 0,    // the rest of its steps forward, which may make up an earlier start's
   // The clock was put right between two runs in it, so nothing carries across.
   is_settled: Bool = false,
 }
@@ -43,7 +37,7 @@ spec fn Tally.is_sound(self) -> Bool { @owed >= 0 and @spare >= 0 }
 
 // One that was behind, or that settled the differences before it.
 data Start {
-  forward: Int,  // how far the clock had been set forward by then
+  point: ClockPoint,
   own: Tally,    // since the start before
   block: Tally,  // of the `block_size` starts that end with this one
 }
@@ -52,32 +46,33 @@ data Start {
 fn block_size(count: Size) -> Int { count & -count }
 
 pub type ClockLog {
-  pub readonly steps: ClockSteps = ClockSteps {},
+  pub readonly now: ClockPoint = ClockPoint.beginning(),
   last_line_at: Moment? = none,  // by the clock as it's now set
   starts: List<Start> = [],
 }
 
 pub fn ClockLog.new() -> ClockLog { ClockLog {} }
 
-pub fn ClockLog.now(self) -> Point { Point { steps: @steps, starts: @starts.size } }
-
 pub fn ClockLog.note_line(edit self, at: Moment) { @last_line_at = at }
 
 pub fn ClockLog.note_step(edit self, step: Duration) {
-  @steps = @steps.after(step)
+  @now = @now.after(step)
   if edit @last_line_at is some(at) { at += step }
 }
 
 // Comes before the start's own line.
 pub fn ClockLog.note_start(edit self, at: Moment) {
   pause = at - (@last_line_at else return)
-  owed = max(-pause, 0s).ms()
-  is_settled = pause > longest_pause and pause.ms() >= @tally_since(Point {}, @steps.forward).owed
+  owed = millis(max(-pause, 0s))
+  is_settled =
+    pause > longest_pause and millis(pause) >= @tally_between(ClockPoint.beginning(), @now).owed
   if owed == 0 and not is_settled { return }
-  own = Tally { owed, spare: @steps.forward - (@starts.last()?.forward else 0), is_settled }
+  spare = @now.forward_since(@starts.last()?.point else ClockPoint.beginning())
+  own = Tally { owed, spare, is_settled }
   count = @starts.size + 1
   block = @tally_of(count - block_size(count), count - 1).then(own)
-  @starts.push(Start { forward: @steps.forward, own, block })
+  @starts.push(Start { point: @now, own, block })
+  @now.starts = count
 }
 
 // Of the starts with the indexes `first..end`.
@@ -93,21 +88,20 @@ fn ClockLog.tally_of(self, first: Int, end: Size) -> Tally {
   tally
 }
 
-// From `point` until the clock had been set forward by `forward` in all. Its `spare` is of no use.
-fn ClockLog.tally_since(self, point: Point, forward: Int) -> Tally {
-  end = @starts.partition_point(start => start.forward <= forward)
-  if end <= point.starts { return Tally {} }
-  @tally_of(point.starts, end).then(Tally { spare: forward - @starts[end - 1].forward })
+// Its `spare` is of no use. Only the steps forward say where `to` is, since it may be within one.
+fn ClockLog.tally_between(self, from: ClockPoint, to: ClockPoint) -> Tally {
+  end = @starts.partition_point(start => to.forward_since(start.point) >= 0)
+  if end <= from.starts { return Tally {} }
+  @tally_of(from.starts, end).then(Tally { spare: to.forward_since(@starts[end - 1].point) })
 }
 
 // What the starts since `point` were behind by, apart from what was settled between two runs.
-pub fn ClockLog.behind_since(self, point: Point) -> Int {
-  tally = @tally_since(point, @steps.forward)
+pub fn ClockLog.behind_since(self, point: ClockPoint) -> Millis {
+  tally = @tally_between(point, @now)
   tally.made_up + tally.owed
 }
 
-// How much of the steps forward is taken off a length, which runs from `point` until they had come
-// to `forward` in all.
-pub fn ClockLog.taken_off(self, point: Point, forward: Int) -> Int {
-  forward - point.steps.forward - @tally_since(point, forward).made_up
+// How much of the steps forward is taken off a length that runs between these points.
+pub fn ClockLog.taken_off(self, from: ClockPoint, to: ClockPoint) -> Millis {
+  to.forward_since(from) - @tally_between(from, to).made_up
 }

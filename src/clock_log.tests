@@ -29,7 +29,7 @@ test "between any two points, steps forward first make up the differences of the
   happenings: List<Happening>,
 ) {
   var clock = ClockLog.new(), now = Moment.epoch()
-  var points: List<Point> = [clock.now()]
+  var points: List<ClockPoint> = [clock.now]
   clock.note_line(now)
   for happening in happenings {
     match happening {
@@ -41,13 +41,13 @@ test "between any two points, steps forward first make up the differences of the
       }
     }
 
-    points.push(clock.now())
+    points.push(clock.now)
   }
 
   for first, point in points {
     for last in first..points.size {
-      expect clock.taken_off(point, points[last].steps.forward)
-        == slowly_taken_off(happenings[first..last]).ms()
+      expect clock.taken_off(point, points[last])
+        == Millis(slowly_taken_off(happenings[first..last]).ms())
     }
   }
 }
@@ -64,5 +64,5 @@ test "only a start that's over a year late, and by all that's owed, settles a di
   clock.start(edit now, -difference)
   clock.start(edit now, pause)
   clock.note_step(1m)
-  expect clock.taken_off(Point {}, clock.steps.forward) == if is_settled { 60_000 } else { 0 }
+  expect clock.taken_off(ClockPoint.beginning(), clock.now) == if is_settled { 60_000 } else { 0 }
 }

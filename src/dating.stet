@@ -1,8 +1,8 @@
 // Works out which steps of the clock are in the time at which a range begins. That time follows
 // each step back, but a step forward leaves it behind.
 import ./cabinet { Change, Update }
-import ./clock_log { ClockLog, Point }
-import ./clock_steps { ClockSteps }
+import ./clock_log { ClockLog }
+import ./clock_point { ClockPoint, Millis, millis }
 import ./events { Span }
 import ./snapshot { Stamp }
 
@@ -10,23 +10,27 @@ import ./snapshot { Stamp }
 pub type Dating {
   stamp: Stamp? = none,
   date: Moment = Moment.epoch(),
-  steps: ClockSteps = ClockSteps {},
-  forward_in_date: Int = 0,  // how much of `steps.forward` came before the version
-  first_saved: Point = Point {},
+  // It has the steps forward from before the version.
+  written: ClockPoint = ClockPoint.beginning(),
+  first_saved: ClockPoint = ClockPoint.beginning(),
+  // `date` has followed the steps back until here.
+  last_saved: ClockPoint = ClockPoint.beginning(),
 }
 
 pub fn Dating.new() -> Dating { Dating {} }
 
-fn Dating.date_now(self, clock: ClockLog) -> Moment { @date + clock.steps.back_since(@steps) }
+fn Dating.date_now(self, clock: ClockLog) -> Moment {
+  @date + clock.now.back_since(@last_saved).duration()
+}
 
 // How much of the steps forward is taken off a length that runs from `start` to the beginning of a
 // range that follows this version.
 //
 // One that begins after its date goes by a version that wasn't saved, or by the last good read.
 // Either may have come after all of the boot's steps, but not before this version.
-pub fn Dating.taken_off(self, start: Point, from: Moment, clock: ClockLog) -> Int {
-  after_date = max(from - @date_now(clock), 0s).round_up(1ms).ms()
-  min(clock.taken_off(start, @forward_in_date) + after_date, clock.taken_off(start, @steps.forward))
+pub fn Dating.taken_off(self, start: ClockPoint, from: Moment, clock: ClockLog) -> Millis {
+  after_date = millis(max(from - @date_now(clock), 0s).round_up(1ms))
+  min(clock.taken_off(start, @written) + after_date, clock.taken_off(start, @last_saved))
 }
 
 // When the read that brought the boot's next update ended, if it logged a line.
@@ -63,22 +67,23 @@ fn boot_span(change: Change) -> Span? {
 // Moves on by one of the boot's updates. `clock` has yet to follow it.
 pub fn Dating.follow(edit self, update: Update, clock: ClockLog) {
   if update.mark.stamp != @stamp {
-    (@forward_in_date, @first_saved) = (@forward_in_next(update, clock), clock.now())
+    (@written, @first_saved) = (@place_next(update, clock), clock.now)
   }
 
   (@stamp, @date) = (update.mark.stamp, update.mark.written_at)
-  @steps = clock.steps.after(update.clock_step else 0s)
+  @last_saved = clock.now.after(update.clock_step else 0s)
 }
 
-// A version may have been written just before a step that was noticed as it was read. It's taken to
-// be later, unless it would then be older than the version before.
-fn Dating.forward_in_next(self, update: Update, clock: ClockLog) -> Int {
+// Finds where among the steps forward the next version was written. That may have been just before
+// one that was noticed as it was read. It's taken to be later, unless it would then be older than
+// the version before.
+fn Dating.place_next(self, update: Update, clock: ClockLog) -> ClockPoint {
   date = update.mark.written_at - min(update.clock_step else 0s, 0s)
-  missed = clock.steps.forward - @forward_in_date
-  previous_date = @date_now(clock) + Duration.from_ms(missed - clock.behind_since(@first_saved))
-  if date >= previous_date { return clock.steps.forward }
+  missed = clock.now.forward_since(@written)
+  previous_date = @date_now(clock) + (missed - clock.behind_since(@first_saved)).duration()
+  if date >= previous_date { return clock.now }
 
   // It's never moved to after a time at which it may have been replaced.
   still_there_at = @read_end(update, clock) else previous_date
-  clock.steps.forward - min(missed, max(still_there_at - date, 0s).ms())
+  clock.now.less_forward(min(missed, millis(max(still_there_at - date, 0s))))
 }

@@ -1,7 +1,8 @@
 // Gathers a history's stays, and the lines that cast doubt on them, in the order of their report.
 import zone { Zone }
 import ./cabinet { Change, Update }
-import ./clock_log { ClockLog, Point }
+import ./clock_log { ClockLog }
+import ./clock_point { ClockPoint, Millis }
 import ./dating { Dating }
 import ./history { Entry }
 import ./report { Filter, Row }
@@ -15,7 +16,7 @@ data Placed { position: Int, line: Line }
 // The read that first found a stay.
 data FirstRead {
   position: Int,
-  point: Point,
+  point: ClockPoint,
   ended_at: Moment?,  // It's only unknown of a read that logged nothing.
 }
 
@@ -23,7 +24,7 @@ data Compartment {
   occupancy: Occupancy,
   first_read: FirstRead,
   // While it's unlisted, how much of the steps forward its stay had in it when it was last listed.
-  taken_off_when_listed: Int? = none,
+  taken_off_when_listed: Millis? = none,
 }
 
 // A finished line, and the index of the one before it in its boot's report. A boot shares the lines
@@ -74,7 +75,7 @@ fn Parcels.apply(edit self, update: Update) {
   }
 
   read_end = @current.dating.read_end(update, @clock)
-  this_read = FirstRead { position: @position, point: @clock.now(), ended_at: read_end }
+  this_read = FirstRead { position: @position, point: @clock.now, ended_at: read_end }
   for name, change in update.changes {
     if not @ranks.has(name) { @ranks[name] = @ranks.size }
     if change.track is not none { @follow(name, change, update, this_read) }
@@ -160,12 +161,12 @@ fn Compartment.follow(
 }
 
 // Gives its stay the steps of the clock that fall within its length.
-fn Compartment.counted(self, stay: Stay, forward: Int, clock: ClockLog) -> Stay {
-  back = clock.steps.back - @first_read.point.steps.back
+fn Compartment.counted(self, stay: Stay, taken_off: Millis, clock: ClockLog) -> Stay {
+  back = clock.now.back_since(@first_read.point)
 
   // If the clock was behind at the first read, the start's range may end at an earlier run's time.
   read_end = @first_read.ended_at else panic("a stay begins with a line")
-  Stay { ..stay, clock_step: Duration.from_ms(forward - back) + (read_end - stay.start.latest()) }
+  Stay { ..stay, clock_step: (taken_off + back).duration() + (read_end - stay.start.latest()) }
 }
 
 // A boot that comes back doesn't list a compartment again if the boot before it did.
@@ -188,8 +189,8 @@ pub fn Parcels.lines(self, filter: Filter, waiting: Duration?, now: Moment) -> L
 
   for name, compartment in @current.compartments {
     stay = compartment.occupancy.stay else continue
-    forward = @clock.taken_off(compartment.first_read.point, @clock.steps.forward)
-    line: Line = :stay(name, compartment.counted(stay, forward, @clock))
+    taken_off = @clock.taken_off(compartment.first_read.point, @clock.now)
+    line: Line = :stay(name, compartment.counted(stay, taken_off, @clock))
     placed.push(Placed { position: compartment.first_read.position, line })
   }
 
