@@ -266,10 +266,10 @@ That `parcels` does give it those is only tested.
   for `appeared`, `vanished` and `there before` are only tested.
 - **Swaps.** A stay "may have been swapped" exactly if it was occupied both before and after a reset,
   a stretch with several explanations, or a change with no legal explanation.
-- **Lengths.** A length is never negative, and is never overstated if the stay's ranges hold the true
-  times and it's given the steps of the clock that fall within it. Finding those steps, and the starts
-  that were behind, is only tested. So is that it isn't too short, and so that `--waiting` misses no
-  parcel.
+- **Lengths.** A length is never negative. It's never overstated if its end's range holds the true
+  time, and it's given the time of the stay's first read and the steps of the clock that fall within it.
+  Finding those, and the starts that were behind, is only tested. So is that it isn't too short, and so
+  that `--waiting` misses no parcel.
 
 Proved of the watcher:
 - Each event and each change to a compartment is passed to the history, or else the watcher stops.

@@ -33,8 +33,9 @@ pub fn Dating.taken_off(self, start: ClockPoint, from: Moment, clock: ClockLog) 
   min(clock.taken_off(start, @written) + after_date, clock.taken_off(start, @last_saved))
 }
 
-// When the read that brought the boot's next update ended, if it logged a line.
-pub fn Dating.read_end(self, update: Update, clock: ClockLog) -> Moment? {
+// When the boot's next update was logged, if it has a line. That's when its read ended, by the
+// clock as it was then set.
+pub fn Dating.logged_at(self, update: Update, clock: ClockLog) -> Moment? {
   // A range joins the date of the version before and the end of the read. The read comes first if
   // the clock was set back past that date between two runs.
   date = @date_now(clock)
@@ -84,6 +85,6 @@ fn Dating.place_next(self, update: Update, clock: ClockLog) -> ClockPoint {
   if date >= previous_date { return clock.now }
 
   // It's never moved to after a time at which it may have been replaced.
-  still_there_at = @read_end(update, clock) else previous_date
+  still_there_at = @logged_at(update, clock) else previous_date
   clock.now.less_forward(min(missed, millis(max(still_there_at - date, 0s))))
 }

@@ -2,29 +2,21 @@
 import zone { Zone }
 import ./cabinet { Change, Update }
 import ./clock_log { ClockLog }
-import ./clock_point { ClockPoint, Millis }
 import ./dating { Dating }
 import ./history { Entry }
+import ./lengths { Read, Stopwatch, Timing }
 import ./report { Filter, Row }
 import ./stays { Occupancy, Stay }
 
-pub type Line = row(Row) | stay(compartment: Text, Stay)
+pub type Line = row(Row) | stay(compartment: Text, Stay, Timing)
 
 // A position is the number of a history's entry. A stay has that of its start.
 data Placed { position: Int, line: Line }
 
-// The read that first found a stay.
-data FirstRead {
-  position: Int,
-  point: ClockPoint,
-  ended_at: Moment?,  // It's only unknown of a read that logged nothing.
-}
-
 data Compartment {
   occupancy: Occupancy,
-  first_read: FirstRead,
-  // While it's unlisted, how much of the steps forward its stay had in it when it was last listed.
-  taken_off_when_listed: Millis? = none,
+  position: Int,  // of its stay
+  stopwatch: Stopwatch,
 }
 
 // A finished line, and the index of the one before it in its boot's report. A boot shares the lines
@@ -74,15 +66,14 @@ fn Parcels.apply(edit self, update: Update) {
     @comebacks.push(Placed { position: @position, line: :row(row) })
   }
 
-  read_end = @current.dating.read_end(update, @clock)
-  this_read = FirstRead { position: @position, point: @clock.now, ended_at: read_end }
+  read = Read { point: @clock.now, ended_at: @current.dating.logged_at(update, @clock) }
   for name, change in update.changes {
     if not @ranks.has(name) { @ranks[name] = @ranks.size }
-    if change.track is not none { @follow(name, change, update, this_read) }
+    if change.track is not none { @follow(name, change, update, read) }
   }
 
   @current.dating.follow(update, @clock)
-  if read_end is some(at) { @clock.note_line(at) }
+  if read.ended_at is some(at) { @clock.note_line(at) }
   if update.clock_step is some(step) { @clock.note_step(step) }
 
   span = update.reset else return
@@ -118,7 +109,7 @@ fn Branch.left_by(self, update: Update) -> Branch {
   kept
 }
 
-fn Parcels.follow(edit self, name: Str, change: Change, update: Update, this_read: FirstRead) {
+fn Parcels.follow(edit self, name: Str, change: Change, update: Update, read: Read) {
   for event in change.events {
     is_printed = match event.what {
       :ambiguous(stretch) => stretch.hidden_parcels > 0
@@ -130,47 +121,28 @@ fn Parcels.follow(edit self, name: Str, change: Change, update: Update, this_rea
   }
 
   edit compartment = @current.compartments.get(name) else {
-    occupancy = Occupancy.new(change, end_of_first_read(change, update))
-    @current.compartments[name] = Compartment { occupancy, first_read: this_read }
+    occupancy = Occupancy.new(change, there_before_time(change, update))
+    stopwatch = Stopwatch.new(read)
+    @current.compartments[name] = Compartment { occupancy, position: @position, stopwatch }
     return
   }
 
-  if compartment.occupancy.stay is none { compartment.first_read = this_read }
-  ended = compartment.follow(change, update, @current.dating, @clock) else return
-  @keep(compartment.first_read.position, :stay(name, ended))
-}
-
-// Moves on by one version's change, and returns the stay that it ends.
-fn Compartment.follow(
-  edit self,
-  change: Change,
-  update: Update,
-  dating: Dating,
-  clock: ClockLog,
-) -> Stay? {
-  // The steps of a compartment that was unlisted are dated from the last version that listed it.
-  while_unlisted = @taken_off_when_listed.take()
-  start = @first_read.point
-  if change.track?.absence is some(absence) {
-    @taken_off_when_listed = while_unlisted else dating.taken_off(start, absence.since, clock)
+  // This read is the first of any stay that it starts.
+  if compartment.occupancy.stay is none {
+    (compartment.position, compartment.stopwatch.first_read) = (@position, read)
   }
 
-  ended = try @occupancy.follow(change, is_reset: update.reset is not none)
-  end = ended.end else panic("a stay that's over has an end")
-  @counted(ended, while_unlisted else dating.taken_off(start, end.span().from, clock), clock)
+  ended = compartment.occupancy.follow(change, is_reset: update.reset is not none).map(stay => {
+    Line.stay(name, stay, compartment.stopwatch.until_end(stay, @current.dating, @clock))
+  })
+
+  compartment.stopwatch.follow(change, @current.dating, @clock)
+  if take ended is some(line) { @keep(compartment.position, line) }
 }
 
-// Gives its stay the steps of the clock that fall within its length.
-fn Compartment.counted(self, stay: Stay, taken_off: Millis, clock: ClockLog) -> Stay {
-  back = clock.now.back_since(@first_read.point)
-
-  // If the clock was behind at the first read, the start's range may end at an earlier run's time.
-  read_end = @first_read.ended_at else panic("a stay begins with a line")
-  Stay { ..stay, clock_step: (taken_off + back).duration() + (read_end - stay.start.latest()) }
-}
-
-// A boot that comes back doesn't list a compartment again if the boot before it did.
-fn end_of_first_read(change: Change, update: Update) -> Moment {
+// The time that's shown for a parcel in a compartment's first reading, which is where that line's
+// range ends. A boot that comes back doesn't list a compartment again if the boot before it did.
+fn there_before_time(change: Change, update: Update) -> Moment {
   span = change.events.first()?.span else update.comeback
   (span else panic("a first reading is listed, or comes with its boot")).to
 }
@@ -189,9 +161,8 @@ pub fn Parcels.lines(self, filter: Filter, waiting: Duration?, now: Moment) -> L
 
   for name, compartment in @current.compartments {
     stay = compartment.occupancy.stay else continue
-    taken_off = @clock.taken_off(compartment.first_read.point, @clock.now)
-    line: Line = :stay(name, compartment.counted(stay, taken_off, @clock))
-    placed.push(Placed { position: compartment.first_read.position, line })
+    line: Line = :stay(name, stay, compartment.stopwatch.until_now(@clock))
+    placed.push(Placed { position: compartment.position, line })
   }
 
   placed.retain(each => each.line.passes(filter, waiting, now))
@@ -199,7 +170,7 @@ pub fn Parcels.lines(self, filter: Filter, waiting: Duration?, now: Moment) -> L
   // The cabinet's lines have no rank, and come first. A stretch comes before the deposit in it.
   placed.sort_by(each => {
     rank = each.line.compartment().map(name => @ranks[name])
-    (rank else -1, each.position, each.line is :stay(_, _))
+    (rank else -1, each.position, each.line is :stay(_, _, _))
   })
 
   var lines = placed.map(each => each.line)
@@ -210,8 +181,11 @@ pub fn Parcels.lines(self, filter: Filter, waiting: Duration?, now: Moment) -> L
 fn Line.passes(self, filter: Filter, waiting: Duration?, now: Moment) -> Bool {
   match self {
     :row(row) => waiting is none and filter.keeps(row)
-    :stay(name, stay) => {
-      if waiting is some(least) and not stay.has_waited(least, now) { return false }
+    :stay(name, stay, timing) => {
+      if waiting is some(least) and (stay.end is not none or timing.length(stay, now) < least) {
+        return false
+      }
+
       filter.keeps_stay(name, stay)
     }
   }
@@ -220,13 +194,13 @@ fn Line.passes(self, filter: Filter, waiting: Duration?, now: Moment) -> Bool {
 fn Line.compartment(self) -> Str? {
   match self {
     :row(row) => row.compartment
-    :stay(name, _) => name
+    :stay(name, _, _) => name
   }
 }
 
 pub fn Line.text(self, now: Moment, local: Zone) -> Text {
   match self {
     :row(row) => row.line(local)
-    :stay(name, stay) => report.stay_line(name, stay, now, local)
+    :stay(name, stay, timing) => report.stay_line(name, stay, timing.length(stay, now), local)
   }
 }

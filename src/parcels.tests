@@ -126,7 +126,7 @@ test "the report agrees with a slow model, whatever boots and readings turn up" 
 
     // Just those compartments are waiting that the watcher takes to be occupied.
     waiting = found.lines(Filter {}, waiting: 0s, now).filter_map(line => {
-      if line is :stay(name, _) { name } else { none }
+      if line is :stay(name, _, _) { name } else { none }
     })
 
     occupied = cabinet.current.tracks.filter_map((name, track) => {
@@ -145,9 +145,18 @@ fn true_runs(model: Model, name: Name, reads: [Int]) -> List<(Int, Int)> {
     .filter_map(run => (try run.first(), try run.last()))
 }
 
+data TimedStay { stay: Stay, length: Duration }
+
+fn Parcels.stays(self, now: Moment, filter: Filter = Filter {}) -> List<TimedStay> {
+  @lines(filter, waiting: none, now).filter_map(line => {
+    :stay(_, stay, timing) = line else return none
+    TimedStay { stay, length: timing.length(stay, now) }
+  })
+}
+
 // A stay is judged by the parcels that were truly there at its first reading and at its last.
-fn check_stay(stay: Stay, model: Model, name: Name, first: Int, last: Int) {
-  now = model.latest().written_at + 1s
+fn check_stay(timed: TimedStay, model: Model, name: Name, first: Int, last: Int) {
+  TimedStay { stay, length } = timed
   versions = model.versions
   deposit = versions[..first + 1].last_where(version => version.step_of(name) == :deposit)
   pickup = versions[last + 1..].first_where(version => version.step_of(name) == :pickup)
@@ -166,9 +175,7 @@ fn check_stay(stay: Stay, model: Model, name: Name, first: Int, last: Int) {
 
   if stay.may_be_swapped { return }
   expect versions[first + 1..last + 1].all(version => version.step_of(name) != :pickup)
-  if stay.end is not none and pickup is some(out) {
-    expect stay.length(now) <= out.written_at - went_in
-  }
+  if stay.end is not none and pickup is some(out) { expect length <= out.written_at - went_in }
 }
 
 // README.md takes each opening to change the contents at most once between two reads.
@@ -200,8 +207,7 @@ test "a stay that wasn't swapped is one parcel, and its ranges hold the true tim
   }
 
   for name in Name.all {
-    lines = found.lines(Filter { compartment: name.name }, waiting: none, now: Moment.epoch())
-    stays = lines.filter_map(line => if line is :stay(_, stay) { stay } else { none })
+    stays = found.stays(model.latest().written_at + 1s, Filter { compartment: name.name })
     runs = true_runs(model, name, reads)
     expect stays.size == runs.size
     for index, (first, last) in runs { check_stay(stays[index], model, name, first, last) }
@@ -240,13 +246,7 @@ fn Site.read(edit self, file: Str, date: Moment, now: Moment, is_always_saved: B
   true
 }
 
-fn Site.stays(self, now: Moment) -> List<Stay> {
-  @found.lines(Filter {}, waiting: none, now).filter_map(line => {
-    if line is :stay(_, stay) { stay } else { none }
-  })
-}
-
-fn Site.lengths(self, now: Moment) -> List<Duration> { @stays(now).map(stay => stay.length(now)) }
+fn Site.lengths(self, now: Moment) -> List<Duration> { @found.stays(now).map(each => each.length) }
 
 // One cabinet's file, with a watcher whose clock is set, and three whose clock never is.
 type Sites {
@@ -443,16 +443,16 @@ test "a clock that's put right costs a stay only the time before its start, and 
     }
 
     was_good = sites.read(is_always_saved: rng.below(2) == 0)
-    (least, most) = (sites.least.stays(sites.now), sites.most.lengths(sites.now))
+    (least, most) = (sites.least.found.stays(sites.now), sites.most.lengths(sites.now))
     lengths = sites.stepped.lengths(sites.now + sites.clock_error)
     expect lengths.size == most.size
     for index, length in lengths {
       expect length <= most[index]
 
       // A step that may have come before the last version with the parcel is taken off.
-      stay = least[index]
+      stay = least[index].stay
       if has_unread_versions and stay.end is not none { continue }
-      if sites.allowed_cost(stay) is some(cost) { expect length >= stay.length(sites.now) - cost }
+      if sites.allowed_cost(stay) is some(cost) { expect length >= least[index].length - cost }
     }
   }
 }

@@ -152,8 +152,7 @@ fn describe_move(word: Str, span: Span, evidence: Evidence, local: Zone) -> Text
   "{word} {describe_span(span, local)} ({evidence.name})"
 }
 
-pub fn stay_line(name: Str, stay: Stay, now: Moment, local: Zone) -> Text {
-  length = describe_length(stay.length(now))
+pub fn stay_line(name: Str, stay: Stay, length: Duration, local: Zone) -> Text {
   var parts = List<Text>()
   parts.push(match stay.start {
     :deposit(span, evidence) => describe_move("deposit", span, evidence, local)
@@ -164,13 +163,13 @@ pub fn stay_line(name: Str, stay: Stay, now: Moment, local: Zone) -> Text {
   parts.push(match stay.end {
     some(:pickup(span, evidence)) => describe_move("pickup", span, evidence, local)
     some(:vanished(span)) => describe_move("vanished", span, :inferred, local)
-    none => "no pickup logged for {length}"
+    none => "no pickup logged for {describe_length(length)}"
   })
 
   if stay.may_be_swapped {
     parts.push("may have been swapped")
   } else if stay.end is not none {
-    parts.push("stayed at least {length}")
+    parts.push("stayed at least {describe_length(length)}")
   }
 
   if stay.door_use is :reopened { parts.push("reopened") }

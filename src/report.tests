@@ -1,6 +1,7 @@
 import time
 import ./cabinet { Update }
 import ./events { Stretch }
+import ./lengths { Timing }
 
 fn at(text: Str) -> Moment {
   time.parse("2027-{text}Z") else panic("a bad time in a test")
@@ -76,7 +77,8 @@ test "a stay's line has its parts in order, with its times as in a row" {
     door_report: :maybe_left_open,
   }
 
-  expect stay_line("A1", stay, now: at("02-01T00:00:00"), warsaw())
+  length = Timing { first_read_at: deposit.to }.length(stay, now: at("02-01T00:00:00"))
+  expect stay_line("A1", stay, length, warsaw())
     == "A1    deposit 2027-01-07 09:00:02 CET .. 09:00:04 (seen); "
       + "pickup 2027-01-08 17:12:40 CET .. 2027-01-09 00:00:01 CET (inferred); "
       + "stayed at least 32h 12m; reopened; door may have been left open"
@@ -84,7 +86,8 @@ test "a stay's line has its parts in order, with its times as in a row" {
 
 test "a first read's end is rounded up, and a length down" {
   stay = Stay { start: :there_before(at("01-07T08:00:03.200")), may_be_swapped: true }
-  expect stay_line("Left-12", stay, now: at("03-07T08:01:03"), warsaw())
+  length = Timing { first_read_at: at("01-07T08:00:03.200") }.length(stay, at("03-07T08:01:03"))
+  expect stay_line("Left-12", stay, length, warsaw())
     == "Left-12  there before 2027-01-07 09:00:04 CET; no pickup logged for 1416h 00m; "
       + "may have been swapped"
 }
@@ -127,6 +130,6 @@ test "lines about different things never look alike, and a stay is named as its 
 
   name = subject(one) else return
   stay = Stay { start: :there_before(Moment.epoch()) }
-  expect stay_line(name, stay, Moment.epoch(), warsaw()).split_text("  ").first()
+  expect stay_line(name, stay, length: 0s, warsaw()).split_text("  ").first()
     == line.split_text("  ").get(1)
 }

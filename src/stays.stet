@@ -20,8 +20,7 @@ pub data Stay {
   may_be_swapped: Bool = false,
   door_use: DoorUse = :unopened,
   door_report: DoorReport? = none,
-  absence: Absence? = none,   // while the file doesn't list its compartment
-  clock_step: Duration = 0s,  // how far the clock is known to have been set within its length
+  absence: Absence? = none,  // while the file doesn't list its compartment
 }
 
 // What's remembered about one compartment.
@@ -37,35 +36,10 @@ pub fn Start.span(self) -> Span? {
   }
 }
 
-pub fn Start.latest(self) -> Moment {
-  match self {
-    :deposit(span, _) | :appeared(span) => span.to
-    :there_before(time) => time
-  }
-}
-
 pub fn End.span(self) -> Span {
   match self {
     :pickup(span, _) | :vanished(span) => span
   }
-}
-
-// How long it certainly lasted, or else how long it has had no pickup logged.
-pub fn Stay.length(self, now: Moment) -> Duration {
-  claim result >= 0s
-
-  // Nobody is told that a parcel stayed for longer than it did.
-  claim every went_in: Moment, came_out: Moment {
-    lasted = came_out - went_in - @clock_step
-    if @allows(went_in, came_out, now) and lasted >= 0s { result <= lasted }
-  }
-
-  until = @end?.span().from else now
-  max(until - @start.latest() - @clock_step, 0s)
-}
-
-pub fn Stay.has_waited(self, least: Duration, now: Moment) -> Bool {
-  @end is none and @length(now) >= least
 }
 
 // Starts from a compartment's first change, which came of a read that ended at `read_at`.

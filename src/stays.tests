@@ -86,13 +86,3 @@ test "a door report counts during a stay, or as the last line before its deposit
   expect stay_after(:empty, [:left_open, deposit, :maybe_left_open])?.door_report == :left_open
   expect stay_after(:occupied, [:maybe_left_open, :left_open])?.door_report == :left_open
 }
-
-test "a length runs from the latest start to the earliest end, and is never negative" {
-  waiting = Stay { start: each<Start>(:appeared(span(10, 20)), :there_before(at(20))) }
-  expect waiting.length(now: at(50)) == 30s
-  expect waiting.length(now: at(15)) == 0s
-  expect Stay { ..waiting, end: :vanished(span(27, 40)) }.length(now: at(50)) == 7s
-  expect Stay { ..waiting, end: :vanished(span(19, 40)) }.length(now: at(50)) == 0s
-  expect Stay { ..waiting, clock_step: -60s }.length(now: at(15)) == 55s
-  expect Stay { ..waiting, clock_step: 60s }.length(now: at(50)) == 0s
-}

@@ -1,20 +1,13 @@
 // The terms in which the claims about stays state the rules of NOTES.md.
 part of stays
 
-// Says that a parcel may have gone in and come out at these times, going by the stay's line.
-// Each is by the clock that its own range goes by.
-spec fn Stay.allows(self, went_in: Moment, came_out: Moment, now: Moment) -> Bool {
-  fits_start = match @start {
-    :deposit(span, _) | :appeared(span) => span.from <= went_in <= span.to
-    :there_before(time) => went_in <= time
-  }
-
-  fits_end = match @end {
+// Says that its parcel may have come out at this time, going by the stay's line. That's by the
+// clock that its end's range goes by.
+pub spec fn Stay.may_end_at(self, came_out: Moment, now: Moment) -> Bool {
+  match @end {
     some(:pickup(span, _) | :vanished(span)) => span.from <= came_out <= span.to
     none => now <= came_out
   }
-
-  fits_start and fits_end
 }
 
 spec fn Occupancy.contents(self) -> Contents {
