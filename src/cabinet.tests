@@ -2,21 +2,19 @@ import ./audit { Audit }
 import ./events { Evidence, Happening, Stretch }
 import ./model { Action, Model, Name, Version }
 import ./report { Row }
-import ./snapshot
+import ./status_samples { look_at, status_text }
 
 fn at(second: Int) -> Moment { Moment.from_seconds(second) }
 
 // Shows the cabinet a file that was written at the given second, and is read a second later.
 fn Cabinet.see(edit self, second: Int, stamp: Str, lines: Str, lag: Duration? = none) -> Update {
-  file = "begin {stamp}\n{lines}\nend {stamp}\n"
-  read = Span.between(at(second + 1), at(second + 1))
-  look = Look { snapshot: snapshot.parse(file), written_at: at(second), read }
+  look = look_at(status_text(stamp, lines), written_at: at(second), read_at: at(second + 1))
   @advance(look, max_open: 120s, lag)
 }
 
 fn started_with(lines: Str) -> Cabinet {
   var cabinet = Cabinet.new()
-  _ = cabinet.see(0, "10 boot a", lines)
+  _ = cabinet.see(0, "a10", lines)
   cabinet
 }
 
@@ -26,68 +24,68 @@ fn events(evidence: Evidence, from: Int, to: Int, happenings: [Happening]) -> Li
 
 test "the first snapshot only sets the starting point" {
   var cabinet = Cabinet.new()
-  expect cabinet.see(5, "10 boot a", "A closed occupied 40").events_of("A")
+  expect cabinet.see(5, "a10", "A closed occupied 40").events_of("A")
     == events(:seen, 5, 6, [:listed(Reading { door: :closed, contents: :occupied, counter: 40 })])
 }
 
 test "a step between consecutive versions is seen" {
   var cabinet = started_with("A closed empty 4\nB closed empty 9")
-  update = cabinet.see(5, "11 boot a", "A open empty 5\nB closed empty 9")
+  update = cabinet.see(5, "a11", "A open empty 5\nB closed empty 9")
   expect update.changes.keys() == ["A"]
   expect update.events_of("A") == events(:seen, 0, 6, [:step(:opened)])
 }
 
 test "the same step is inferred if a version was missed" {
   var cabinet = started_with("A closed empty 4")
-  expect cabinet.see(5, "12 boot a", "A open empty 5").events_of("A")
+  expect cabinet.see(5, "a12", "A open empty 5").events_of("A")
     == events(:inferred, 0, 6, [:step(:opened)])
 }
 
 test "several steps are inferred, even in consecutive versions" {
   var cabinet = started_with("A closed empty 65535")
-  expect cabinet.see(5, each("11 boot a", "13 boot a"), "A closed occupied 0").events_of("A")
+  expect cabinet.see(5, each("a11", "a13"), "A closed occupied 0").events_of("A")
     == events(:inferred, 0, 6, [:step(:opened), :step(:deposit), :step(:closed)])
 }
 
 test "an ambiguous stretch is followed by what all of its explanations share" {
   var cabinet = started_with("A closed occupied 4")
   stretch = Stretch { openings: 3, hidden_parcels: 1 }
-  expect cabinet.see(5, "19 boot a", "A closed empty 7").events_of("A")
+  expect cabinet.see(5, "a19", "A closed empty 7").events_of("A")
     == events(:inferred, 0, 6, [:ambiguous(stretch), :step(:pickup)])
 }
 
 test "an impossible reading is logged as that, and is the new starting point" {
   var cabinet = started_with("A closed occupied 4")
   reading = Reading { door: :closed, contents: :empty, counter: 4 }
-  expect cabinet.see(5, "11 boot a", "A closed empty 4").events_of("A")
+  expect cabinet.see(5, "a11", "A closed empty 4").events_of("A")
     == events(:inferred, 0, 6, [:impossible(reading)])
-  expect cabinet.see(6, "12 boot a", "A closed empty 4").changes.is_empty()
+  expect cabinet.see(6, "a12", "A closed empty 4").changes.is_empty()
 }
 
 test "a newer version narrows the next range, and reading the same one again doesn't" {
   var cabinet = started_with("A open empty 4")
-  _ = cabinet.see(10, "11 boot a", "A open empty 4")
-  _ = cabinet.see(20, "11 boot a", "A open empty 4")
-  expect cabinet.see(30, "12 boot a", "A closed empty 4").events_of("A")
+  _ = cabinet.see(10, "a11", "A open empty 4")
+  _ = cabinet.see(20, "a11", "A open empty 4")
+  expect cabinet.see(30, "a12", "A closed empty 4").events_of("A")
     == events(:seen, 10, 31, [:step(:closed)])
 }
 
 test "a range stays in order when the clock is set back" {
   var cabinet = started_with("A open empty 4")
-  expect cabinet.see(-60, "11 boot a", "A closed empty 4").events_of("A")
+  expect cabinet.see(-60, "a11", "A closed empty 4").events_of("A")
     == events(:seen, -59, 0, [:step(:closed)])
 }
 
 test "an older version is refused, and so is a second form of the same one" {
   var cabinet = started_with("A closed empty 4")
-  expect cabinet.see(5, "9 boot a", "A closed empty 3") fails Refusal.stale(_)
+  expect cabinet.see(5, "a9", "A closed empty 3") fails Refusal.stale(_)
   lines = each("A open empty 5", "B closed empty 4", "A closed empty 4\nB closed empty 4")
-  expect cabinet.see(5, "10 boot a", lines) fails Refusal.conflicting(_)
+  expect cabinet.see(5, "a10", lines) fails Refusal.conflicting(_)
 }
 
 test "a new boot id is a reset, whatever the version number" {
   var cabinet = started_with("A closed occupied 65000\nB closed empty 9")
-  update = cabinet.see(5, "{each(1, 10, 11)} boot b", "A closed empty 2\nB closed empty 0")
+  update = cabinet.see(5, each("b1", "b10", "b11"), "A closed empty 2\nB closed empty 0")
   reading = Reading { door: :closed, contents: :empty, counter: 2 }
   expect update.reset == Span.between(at(0), at(6))
   expect update.events_of("A") == events(:inferred, 0, 6, [:across_reset(reading), :step(:pickup)])
@@ -96,36 +94,34 @@ test "a new boot id is a reset, whatever the version number" {
 
 test "counting starts again after a reset" {
   var cabinet = started_with("A closed empty 9")
-  _ = cabinet.see(5, "1 boot b", "A closed empty 0")
-  update = cabinet.see(7, "2 boot b", "A open empty 1")
+  _ = cabinet.see(5, "b1", "A closed empty 0")
+  update = cabinet.see(7, "b2", "A open empty 1")
   expect update.reset is none and update.events_of("A") == events(:seen, 5, 8, [:step(:opened)])
 }
 
 test "a copy from before the reset isn't taken for another reset" {
   var cabinet = started_with("A closed empty 9000")
-  for version in 1..=each(1, 2) { _ = cabinet.see(5, "{version} boot b", "A closed empty 0") }
-  expect cabinet.see(7, "10 boot a", "A closed empty 9000") fails Refusal.stale(_)
-  expect cabinet.see(9, "1 boot c", "A closed empty 0").reset is not none
+  for version in 1..=each(1, 2) { _ = cabinet.see(5, "b{version}", "A closed empty 0") }
+  expect cabinet.see(7, "a10", "A closed empty 9000") fails Refusal.stale(_)
+  expect cabinet.see(9, "c1", "A closed empty 0").reset is not none
 }
 
 test "nor is a copy from before several resets" {
   var cabinet = started_with("A closed empty 9000")
-  for boot in ["b", "c", "d"] { _ = cabinet.see(5, "1 boot {boot}", "A closed empty 0") }
-  expect cabinet.see(7, "10 boot {each("a", "b", "c")}", "A closed empty 9000") fails Refusal.stale(
-    _
-  )
+  for boot in ["b", "c", "d"] { _ = cabinet.see(5, "{boot}1", "A closed empty 0") }
+  expect cabinet.see(7, each("a10", "b10", "c10"), "A closed empty 9000") fails Refusal.stale(_)
 }
 
 // Boot a is left at second 5 for a stray file, which doesn't list B.
 fn left_for_stray(lines: Str, second: Int = 5) -> Cabinet {
   var cabinet = started_with(lines)
-  _ = cabinet.see(second, "700 boot s", "A closed occupied 9000\nZ closed empty 40")
+  _ = cabinet.see(second, "s700", "A closed occupied 9000\nZ closed empty 40")
   cabinet
 }
 
 fn Cabinet.bring_back(edit self, second: Int, version: Int, lines: Str) -> Update {
-  expect @see(second - 1, "{version - 1} boot a", lines) fails Refusal.stale(_)
-  update = @see(second, "{version} boot a", lines)
+  expect @see(second - 1, "a{version - 1}", lines) fails Refusal.stale(_)
+  update = @see(second, "a{version}", lines)
   expect update.reset is none and update.comeback is not none
   update
 }
@@ -142,27 +138,27 @@ test "a boot that comes back is dated from its last version, and its listings fr
 
 test "a version that was used, a repeat, a step back or another boot's doesn't make two in a row" {
   var cabinet = left_for_stray("A closed empty 4")
-  _ = cabinet.see(6, "1 boot c", "A closed empty 0")
+  _ = cabinet.see(6, "c1", "A closed empty 0")
   stamps = each<List<Text>>(
-    ["10 boot a", "11 boot a"],
-    ["11 boot a", "11 boot a"],
-    ["12 boot a", "11 boot a"],
-    ["11 boot a", "9 boot a", "12 boot a"],
-    ["11 boot a", "701 boot s", "12 boot a"],
-    ["11 boot a", "0 boot c", "12 boot a"],
+    ["a10", "a11"],
+    ["a11", "a11"],
+    ["a12", "a11"],
+    ["a11", "a9", "a12"],
+    ["a11", "s701", "a12"],
+    ["a11", "c0", "a12"],
   )
   for stamp in stamps {
     expect cabinet.see(7, stamp, "A closed empty 4") fails Refusal.stale(_)
   }
 
-  expect cabinet.see(8, "13 boot a", "A closed empty 4").comeback is not none
+  expect cabinet.see(8, "a13", "A closed empty 4").comeback is not none
 }
 
 test "a stray file's reading isn't counted from in the boot that comes back" {
   var cabinet = left_for_stray("A closed empty 4")
   _ = cabinet.bring_back(9, 12, "A closed empty 4")
   first = Reading { door: :closed, contents: :occupied, counter: 7 }
-  expect cabinet.see(10, "13 boot a", "A closed empty 4\nZ closed occupied 7").events_of("Z")
+  expect cabinet.see(10, "a13", "A closed empty 4\nZ closed occupied 7").events_of("Z")
     == events(:seen, 9, 11, [:listed(first)])
 }
 
@@ -182,19 +178,17 @@ test "a boot that's away follows the clock, in the next run too" {
   update = resumed.bring_back(step + 119, 12, "A open empty 4")
   expect update.comeback == Span.between(at(min(step, 0)), at(step + 120))
   expect update.events_of("A").is_empty()
-  expect resumed.see(step + 120, "12 boot a", "A open empty 4").events_of("A")
+  expect resumed.see(step + 120, "a12", "A open empty 4").events_of("A")
     == events(:inferred, step + 1, step + 121, [:left_open])
 }
 
 test "an old history's reset shows that versions which it lacks were used" {
   var cabinet = started_with("A closed empty 4"), restored = started_with("A closed empty 4")
-  for version in [11, 12] {
-    _ = cabinet.see(version, "{version} boot a", "A closed empty 4")
-  }
+  for version in [11, 12] { _ = cabinet.see(version, "a{version}", "A closed empty 4") }
 
-  restored.apply(cabinet.see(20, "700 boot s", "A closed empty 0"))
+  restored.apply(cabinet.see(20, "s700", "A closed empty 0"))
   for version in [11, 12] {
-    expect restored.see(30, "{version} boot a", "A closed empty 4") fails Refusal.stale(_)
+    expect restored.see(30, "a{version}", "A closed empty 4") fails Refusal.stale(_)
   }
 
   expect restored.bring_back(40, 14, "A open empty 5").comeback == Span.between(at(12), at(41))
@@ -202,70 +196,70 @@ test "an old history's reset shows that versions which it lacks were used" {
 
 test "a boot that a history only names as the previous one is still an earlier boot" {
   var cabinet = Cabinet.new()
-  cabinet.apply(started_with("B closed empty 0").see(5, "1 boot b", "A closed empty 0"))
+  cabinet.apply(started_with("B closed empty 0").see(5, "b1", "A closed empty 0"))
   _ = cabinet.bring_back(9, 12, "A closed empty 4")
 }
 
 test "openings since a reset are logged even if the counter is back where it was" {
   var cabinet = started_with("A closed empty 2")
   reading = Reading { door: :closed, contents: :empty, counter: 2 }
-  expect cabinet.see(5, "7 boot b", "A closed empty 2").events_of("A")
+  expect cabinet.see(5, "b7", "A closed empty 2").events_of("A")
     == events(:inferred, 0, 6, [:across_reset(reading)])
 }
 
 test "a compartment that drops out of the file is counted from where it left off" {
   var cabinet = started_with("A closed empty 4\nB closed empty 0")
-  expect cabinet.see(5, "11 boot a", "B closed empty 0").events_of("A")
+  expect cabinet.see(5, "a11", "B closed empty 0").events_of("A")
     == events(:seen, 0, 6, [:unlisted])
-  expect cabinet.see(7, each("11 boot a", "12 boot a"), "B closed empty 0").changes.is_empty()
+  expect cabinet.see(7, each("a11", "a12"), "B closed empty 0").changes.is_empty()
 
   back = Reading { door: :open, contents: :empty, counter: 5 }
-  found = cabinet.see(9, "13 boot a", "A open empty 5\nB closed empty 0").events_of("A")
+  found = cabinet.see(9, "a13", "A open empty 5\nB closed empty 0").events_of("A")
   expect found.map(event => event.what) == [:step(:opened), :listed(back)]
   expect found[..1] == events(:inferred, 0, 10, [:step(:opened)])
 }
 
 test "a compartment that's back after the clock was set back is dated by that read" {
   var cabinet = started_with("A closed empty 4\nB closed empty 0")
-  _ = cabinet.see(50, "11 boot a", "B closed empty 0")
-  found = cabinet.see(20, "12 boot a", "A open empty 5\nB closed empty 0").events_of("A")
+  _ = cabinet.see(50, "a11", "B closed empty 0")
+  found = cabinet.see(20, "a12", "A open empty 5\nB closed empty 0").events_of("A")
   expect found[..1] == events(:inferred, 0, 21, [:step(:opened)])
 }
 
 test "a reset while a compartment is unlisted isn't taken for a wraparound" {
   var cabinet = started_with("A closed empty 40\nB closed empty 0")
-  _ = cabinet.see(3, each("11 boot a", "1 boot b"), "B closed empty 0")
-  _ = cabinet.see(5, "2 boot b", "B closed empty 0")
+  _ = cabinet.see(3, each("a11", "b1"), "B closed empty 0")
+  _ = cabinet.see(5, "b2", "B closed empty 0")
 
   back = Reading { door: :closed, contents: :empty, counter: 1 }
-  expect cabinet.see(7, "3 boot b", "A closed empty 1\nB closed empty 0").events_of("A")
+  expect cabinet.see(7, "b3", "A closed empty 1\nB closed empty 0").events_of("A")
     == events(:inferred, 0, 8, [:across_reset(back)]) + events(:seen, 5, 8, [:listed(back)])
 }
 
 test "a door that's left open is reported once, even if the file stays the same" {
   var cabinet = started_with("A open empty 4")
-  expect cabinet.see(119, "10 boot a", "A open empty 4").changes.is_empty()
-  expect cabinet.see(120, each("10 boot a", "11 boot a"), "A open empty 4").events_of("A")
+  expect cabinet.see(119, "a10", "A open empty 4").changes.is_empty()
+  expect cabinet.see(120, each("a10", "a11"), "A open empty 4").events_of("A")
     == events(:seen, 1, 121, [:left_open])
-  expect cabinet.see(900, "60 boot a", "A open empty 4").changes.is_empty()
+  expect cabinet.see(900, "a60", "A open empty 4").changes.is_empty()
 }
 
 test "that a door stayed open is inferred if a version was missed meanwhile" {
   var cabinet = started_with("A open empty 4")
-  _ = cabinet.see(60, each("11 boot a", "49 boot a"), "A open empty 4")
-  expect cabinet.see(120, "50 boot a", "A open empty 4").events_of("A")
+  _ = cabinet.see(60, each("a11", "a49"), "A open empty 4")
+  expect cabinet.see(120, "a50", "A open empty 4").events_of("A")
     == events(:inferred, 1, 121, [:left_open])
 }
 
 test "a parcel that goes in doesn't restart the door's time" {
   var cabinet = started_with("A open empty 4")
-  _ = cabinet.see(100, "11 boot a", "A open occupied 4")
-  expect cabinet.see(120, "12 boot a", "A open occupied 4").events_of("A")
+  _ = cabinet.see(100, "a11", "A open occupied 4")
+  expect cabinet.see(120, "a12", "A open occupied 4").events_of("A")
     == events(:seen, 1, 121, [:left_open])
 }
 
 test "a door that may have closed between two reads is timed afresh" {
-  (stamp, line) = each(("20 boot a", "A open empty 5"), ("1 boot b", "A open empty 4"))
+  (stamp, line) = each(("a20", "A open empty 5"), ("b1", "A open empty 4"))
   var cabinet = started_with("A open empty 4")
   expect cabinet.see(500, stamp, line).events_of("A").all(event => event.what is not :left_open)
   expect cabinet.see(620, stamp, line).events_of("A") == events(:seen, 501, 621, [:left_open])
@@ -273,10 +267,10 @@ test "a door that may have closed between two reads is timed afresh" {
 
 test "an opening that may be over is reported first, if the version's date is late enough" {
   (stamp, line) = each(
-    ("11 boot a", "A closed empty 4"),
-    ("20 boot a", "A open empty 5"),
-    ("1 boot b", "A open empty 4"),
-    ("1 boot b", "B closed empty 0"),
+    ("a11", "A closed empty 4"),
+    ("a20", "A open empty 5"),
+    ("b1", "A open empty 4"),
+    ("b1", "B closed empty 0"),
   )
   var early = started_with("A open empty 4"), late = started_with("A open empty 4")
   others = copy early.see(120, stamp, line).events_of("A")
@@ -288,95 +282,93 @@ test "an opening that may be over is reported first, if the version's date is la
 
 test "a door that closed while it was unlisted may have been left open" {
   var cabinet = started_with("A open empty 4")
-  expect cabinet.see(200, "11 boot a", "B closed empty 0").events_of("A")
+  expect cabinet.see(200, "a11", "B closed empty 0").events_of("A")
     == events(:seen, 0, 201, [:unlisted])
-  expect cabinet.see(300, "12 boot a", "A closed empty 4").events_of("A")[..1]
+  expect cabinet.see(300, "a12", "A closed empty 4").events_of("A")[..1]
     == events(:inferred, 1, 301, [:maybe_left_open])
 }
 
 test "a reset ends the timing of an unlisted door" {
   var cabinet = started_with("A open empty 4")
-  _ = cabinet.see(each(5, 200), "1 boot b", "B closed empty 0")
-  found = cabinet.see(300, each("2 boot b", "1 boot c"), "A closed empty 0").events_of("A")
+  _ = cabinet.see(each(5, 200), "b1", "B closed empty 0")
+  found = cabinet.see(300, each("b2", "c1"), "A closed empty 0").events_of("A")
   expect found.all(event => event.what is not :maybe_left_open)
 }
 
 test "the next read is when the first listed door falls due, or at the next poll" {
   var cabinet = started_with("A open empty 4\nB closed empty 0")
-  _ = cabinet.see(30, "11 boot a", "A open empty 4\nB open empty 1")
+  _ = cabinet.see(30, "a11", "A open empty 4\nB open empty 1")
   expect cabinet.time_to_next_read(at(31), max_open: 120s, poll: 1h) == 90s
   expect cabinet.time_to_next_read(at(31), max_open: 120s, poll: 7s) == 7s
   expect cabinet.time_to_next_read(at(140), max_open: 120s, poll: 1h) == 0s
 
   // No read could report an unlisted door, so waking for it would spin.
-  _ = cabinet.see(40, "12 boot a", "B open empty 1")
+  _ = cabinet.see(40, "a12", "B open empty 1")
   expect cabinet.time_to_next_read(at(140), max_open: 120s, poll: 1h) == 11s
-  _ = cabinet.see(150, "12 boot a", "B open empty 1")
+  _ = cabinet.see(150, "a12", "B open empty 1")
   expect cabinet.time_to_next_read(at(151), max_open: 120s, poll: 1h) == 1h
 }
 
 test "setting the clock back doesn't put off the report" {
   var cabinet = started_with("A open empty 4")
-  _ = cabinet.see(-3600, "10 boot a", "A open empty 4")
-  expect cabinet.see(-3480, "10 boot a", "A open empty 4").events_of("A")
+  _ = cabinet.see(-3600, "a10", "A open empty 4")
+  expect cabinet.see(-3480, "a10", "A open empty 4").events_of("A")
     == events(:seen, -3599, -3479, [:left_open])
 }
 
 // The first version is written at second 0, and its last read is at second 100.
 fn quiet_with(lines: Str, lag: Duration = 2s) -> Cabinet {
   var cabinet = started_with(lines)
-  expect not cabinet.see(99, "10 boot a", lines, lag).is_news()
+  expect not cabinet.see(99, "a10", lines, lag).is_news()
   cabinet
 }
 
 test "a range begins a lag before the last read of the version before, but not before its date" {
   (lag, from) = each((0s, 100), (2s, 98), (100s, 0), (101s, 0), (forever, 0))
   var cabinet = quiet_with("A closed empty 4", lag)
-  expect cabinet.see(104, "11 boot a", "A open empty 5", lag).events_of("A")
+  expect cabinet.see(104, "a11", "A open empty 5", lag).events_of("A")
     == events(:seen, from, 105, [:step(:opened)])
 }
 
 test "the lag counts from the start of a slow read" {
   var cabinet = started_with("A closed empty 4")
-  same = snapshot.parse("begin 10 boot a\nA closed empty 4\nend 10 boot a\n")
-  slow = Look { snapshot: same, written_at: at(0), read: Span.between(at(90), at(100)) }
+  same = status_text("a10", "A closed empty 4")
+  slow = look_at(same, written_at: at(0), read_at: at(90), lasting: 10s)
   _ = cabinet.advance(slow, max_open: 120s, lag: 2s)
-  expect cabinet.see(104, "11 boot a", "A open empty 5", 2s).events_of("A")
+  expect cabinet.see(104, "a11", "A open empty 5", 2s).events_of("A")
     == events(:seen, 88, 105, [:step(:opened)])
 }
 
 test "a refused read doesn't narrow a range" {
   var cabinet = quiet_with("A closed empty 4")
-  (stamp, line) = each(("9 boot a", "A closed empty 4"), ("10 boot a", "A open empty 5"))
+  (stamp, line) = each(("a9", "A closed empty 4"), ("a10", "A open empty 5"))
   expect cabinet.see(200, stamp, line, 2s) fails Refusal
-  expect cabinet.see(204, "11 boot a", "A open empty 5", 2s).events_of("A")
+  expect cabinet.see(204, "a11", "A open empty 5", 2s).events_of("A")
     == events(:seen, 98, 205, [:step(:opened)])
 }
 
 test "a door report keeps its timing and its range, whatever the lag" {
   var open = quiet_with("A open empty 4"), closed = quiet_with("A open empty 4")
-  expect open.see(120, "11 boot a", "A open occupied 4", 2s).events_of("A")
+  expect open.see(120, "a11", "A open occupied 4", 2s).events_of("A")
     == events(:seen, 98, 121, [:step(:deposit)]) + events(:seen, 1, 121, [:left_open])
-  expect closed.see(121, "11 boot a", "A closed empty 4", 2s).events_of("A")
+  expect closed.see(121, "a11", "A closed empty 4", 2s).events_of("A")
     == events(:inferred, 1, 122, [:maybe_left_open]) + events(:seen, 98, 122, [:step(:closed)])
 }
 
 test "reads that lack a compartment narrow its listing, but not its steps" {
   var cabinet = quiet_with("A closed empty 4\nB closed empty 0")
-  expect cabinet.see(104, "11 boot a", "B closed empty 0", 2s).events_of("A")
+  expect cabinet.see(104, "a11", "B closed empty 0", 2s).events_of("A")
     == events(:seen, 98, 105, [:unlisted])
-  _ = cabinet.see(199, "11 boot a", "B closed empty 0", 2s)
+  _ = cabinet.see(199, "a11", "B closed empty 0", 2s)
 
   back = Reading { door: :open, contents: :empty, counter: 5 }
-  expect cabinet.see(204, "12 boot a", "A open empty 5\nB closed empty 0", 2s).events_of("A")
+  expect cabinet.see(204, "a12", "A open empty 5\nB closed empty 0", 2s).events_of("A")
     == events(:inferred, 0, 205, [:step(:opened)]) + events(:seen, 198, 205, [:listed(back)])
 }
 
 test "a stray file's reads narrow the listings, but not the steps of the boot that comes back" {
   var cabinet = quiet_with("A closed empty 4")
-  for second in [104, 199] {
-    _ = cabinet.see(second, "700 boot s", "Z closed empty 40", 2s)
-  }
+  for second in [104, 199] { _ = cabinet.see(second, "s700", "Z closed empty 40", 2s) }
 
   update = cabinet.bring_back(204, 12, "A open empty 5")
   back = Reading { door: :open, contents: :empty, counter: 5 }
@@ -388,7 +380,7 @@ test "a stray file's reads narrow the listings, but not the steps of the boot th
 
 test "a reset isn't narrowed, though the return of the boot that it left is" {
   var cabinet = quiet_with("A closed empty 4"), restored = started_with("A closed empty 4")
-  update = cabinet.see(104, "700 boot s", "A closed empty 1", 2s)
+  update = cabinet.see(104, "s700", "A closed empty 1", 2s)
   reading = Reading { door: :closed, contents: :empty, counter: 1 }
   expect update.reset == Span.between(at(0), at(105))
   expect update.events_of("A") == events(:inferred, 0, 105, [:across_reset(reading)])
@@ -402,19 +394,19 @@ test "a reset isn't narrowed, though the return of the boot that it left is" {
 test "the last read follows a clock that's set back, even while its boot is away" {
   (step, is_away) = (each(-3600, -10, 3600), each(false, true))
   var cabinet = quiet_with("A closed empty 4")
-  if is_away { _ = cabinet.see(104, "700 boot s", "A closed empty 0", 2s) }
+  if is_away { _ = cabinet.see(104, "s700", "A closed empty 0", 2s) }
   _ = cabinet.follow_clock(Duration.from_seconds(step))
   if is_away {
-    expect cabinet.see(step + 203, "11 boot a", "A open empty 5", 2s) fails Refusal
+    expect cabinet.see(step + 203, "a11", "A open empty 5", 2s) fails Refusal
   }
 
-  expect cabinet.see(step + 204, "12 boot a", "A open empty 5", 2s).events_of("A")
+  expect cabinet.see(step + 204, "a12", "A open empty 5", 2s).events_of("A")
     == events(:inferred, min(step, 0) + 98, step + 205, [:step(:opened)])
 }
 
 test "a lag narrows nothing if the clock has gone back unnoticed since the last read" {
   var cabinet = quiet_with("A closed empty 4")
-  expect cabinet.see(50, "11 boot a", "A open empty 5", 2s).events_of("A")
+  expect cabinet.see(50, "a11", "A open empty 5", 2s).events_of("A")
     == events(:seen, 0, 51, [:step(:opened)])
 }
 
@@ -423,9 +415,7 @@ fn Model.act_all(edit self, burst: [Action]) {
   for action in burst { @act(action, @latest().written_at + 1s) }
 }
 
-fn Version.read_at(self, now: Moment) -> Look {
-  Look { snapshot: snapshot.parse(@file()), written_at: @file_date, read: Span.between(now, now) }
-}
+fn Version.read_at(self, now: Moment) -> Look { look_at(@file(), @file_date, read_at: now) }
 
 // What the file gains before each read, and how old its version then is. A controller that goes
 // down writes nothing of a burst until its reset, so reads go on finding the version before.
@@ -590,11 +580,6 @@ test "a lag only has ranges begin later, whatever turns up, and only in its own 
 // The steps of the clock before a boot is left, and while it's away.
 type Spell { before: List<i8>, away: List<i8>, is_restarted: Bool }
 
-fn Run.see(edit self, now: Moment, stamp: Str, lines: Str) -> List<Row>? {
-  found = snapshot.parse("begin {stamp}\n{lines}\nend {stamp}\n")
-  @read(Look { snapshot: found, written_at: now - 1s, read: Span.between(now, now) })
-}
-
 test "a boot that comes back has followed the clock as if it had never been left" (
   spells: List<Spell>,
 ) {
@@ -604,12 +589,15 @@ test "a boot that comes back has followed the clock as if it had never been left
     version = index * 10
     open = "A open empty {index + 1}"
     for number, lines in ["A closed empty {index}\nB closed empty 0", open] {
-      stamp = "{version + number} boot a"
-      expect roaming.see(now, stamp, lines) == home.see(now, stamp, lines)
+      look = look_at(status_text("a{version + number}", lines), now - 1s, now)
+      expect roaming.read(look) == home.read(look)
     }
 
     for is_away in [false, true] {
-      if is_away { _ = roaming.see(now, "1 boot s{index}", open) }
+      if is_away {
+        _ = roaming.read(look_at(status_text("s{index}-1", open), now - 1s, now))
+      }
+
       for seconds in if is_away { spell.away } else { spell.before } {
         now += Int(seconds) * 1s
         home.follow_clock(Int(seconds) * 1s)
@@ -623,10 +611,11 @@ test "a boot that comes back has followed the clock as if it had never been left
     }
 
     now += 1s
-    expect roaming.see(now, "{version + 2} boot a", open) is none
-    var rows = roaming.see(now, "{version + 3} boot a", "A open occupied {index + 1}") else []
+    expect roaming.read(look_at(status_text("a{version + 2}", open), now - 1s, now)) is none
+    second = look_at(status_text("a{version + 3}", "A open occupied {index + 1}"), now - 1s, now)
+    var rows = roaming.read(second) else []
     expect rows.remove(0).text.starts_with("back to boot a")
-    expect rows == home.see(now, "{version + 3} boot a", "A open occupied {index + 1}")
+    expect rows == home.read(second)
     expect roaming.cabinet.current.tracks == home.cabinet.current.tracks
   }
 }

@@ -1,17 +1,13 @@
 import random { Rng }
-import ./cabinet { Cabinet, Look }
+import ./cabinet { Cabinet }
 import ./events { Span }
 import ./history { Notice }
 import ./model { Action, Model, Name }
 import ./slow_parcels { SlowReport, Used }
 import ./snapshot { Reading }
+import ./status_samples { look_at, status_text }
 
 fn utc() -> Zone { zone.parse_posix("UTC0") else panic("a bad rule") }
-
-fn look_at(file: Str, written_at: Moment) -> Look {
-  read = Span.between(written_at + 300ms, written_at + 400ms)
-  Look { snapshot: snapshot.parse(file), written_at, read }
-}
 
 // A controller that may do anything, legal or not.
 type Slot { name: Text, reading: Reading, is_listed: Bool }
@@ -107,7 +103,8 @@ test "the report agrees with a slow model, whatever boots and readings turn up" 
       else => {}
     }
 
-    look = look_at(controllers[live].next_file(edit rng), written_at: now)
+    file = controllers[live].next_file(edit rng)
+    look = look_at(file, written_at: now, read_at: now + 300ms, lasting: 100ms)
     update = cabinet.advance(look, max_open: 30m) catch _ { continue }
 
     // Where the clock also changes between runs, a version that isn't saved can't be placed.
@@ -202,7 +199,9 @@ test "a stay that wasn't swapped is one parcel, and its ranges hold the true tim
     }
 
     reads.push(model.versions.size - 1)
-    update = cabinet.advance(look_at(model.latest().file(), model.latest().file_date), 5s)
+    date = model.latest().file_date
+    look = look_at(model.latest().file(), date, read_at: date + 300ms, lasting: 100ms)
+    update = cabinet.advance(look, max_open: 5s)
     if update.is_news() { found.add(:update(update)) }
   }
 
@@ -239,8 +238,7 @@ fn Site.start_again(edit self, now: Moment) {
 
 // Returns false if it's refused. Only some of the versions that change nothing are saved.
 fn Site.read(edit self, file: Str, date: Moment, now: Moment, is_always_saved: Bool) -> Bool {
-  read = Span.between(now, now)
-  look = Look { snapshot: snapshot.parse(file), written_at: min(date, now), read }
+  look = look_at(file, written_at: min(date, now), read_at: now)
   update = @cabinet.advance(look, max_open: 30m, @lag) catch _ { return false }
   if update.is_news() or is_always_saved { @save(update) }
   true
@@ -457,34 +455,30 @@ test "a clock that's put right costs a stay only the time before its start, and 
   }
 }
 
-// Reads a version of A1 as it's written, and saves it only if it's news, as older watchers did.
-fn Site.read_a1(edit self, stamp: Str, reading: Str, now: Moment) {
-  _ = @read("begin {stamp}\nA1 {reading}\nend {stamp}\n", now, now, is_always_saved: false)
-}
-
 test "a stay counts from its boot's return, even if that's dated from a version that wasn't saved" {
   (true_time, wrong_time) = (Moment.epoch() + 500_000h, Moment.epoch())
   var site = Site { lag: none }
-  site.read_a1("1 boot b", "closed empty 0", true_time)
-  site.read_a1("2 boot b", "closed empty 0", true_time + 1h)
-  site.read_a1("1 boot s", "closed empty 0", true_time + 2h)
+
+  // Only news is saved, as by older watchers.
+  for hours, stamp in ["b1", "b2", "s1"] {
+    now = true_time + hours * 1h
+    expect site.read(status_text(stamp, "A1 closed empty 0"), now, now, is_always_saved: false)
+  }
+
   site.start_again(wrong_time)
-  for version in [5, 6] {
-    site.read_a1("{version} boot b", "closed occupied 1", wrong_time + 1m)
+  for stamp in ["b5", "b6"] {
+    now = wrong_time + 1m
+    _ = site.read(status_text(stamp, "A1 closed occupied 1"), now, now, is_always_saved: false)
   }
 
   expect site.lengths(wrong_time + 11m) == [10m]
 }
 
-fn Sites.publish(edit self, version: Int, contents: Str) {
-  @write("begin {version} boot b\nA1 closed {contents} 0\nend {version} boot b\n")
-  expect @read(is_always_saved: true)
-}
-
 test "a stay outlasts more starts in 1970, or more steps to it, than a Duration could add up" {
   is_restarted = each(false, true)
   var sites = Sites { stepped: Site { lag: none }, twin: Site { lag: none } }
-  sites.publish(0, "occupied")
+  sites.write(status_text("b0", "A1 closed occupied 0"))
+  expect sites.read(is_always_saved: true)
   for version in 1..=1000 {
     sites.now += 1m
     if is_restarted {
@@ -492,7 +486,8 @@ test "a stay outlasts more starts in 1970, or more steps to it, than a Duration 
       sites.start_again(lost: 500_000h)
     } else {
       // One version's date couldn't follow so many steps back (README.md).
-      sites.publish(version, "occupied")
+      sites.write(status_text("b{version}", "A1 closed occupied 0"))
+      expect sites.read(is_always_saved: true)
       sites.set_clock(-500_000h)
     }
 
@@ -503,7 +498,10 @@ test "a stay outlasts more starts in 1970, or more steps to it, than a Duration 
 
   // A step too far is still taken off a length that runs until the next version.
   sites.set_clock(24h)
-  sites.publish(1001, "occupied")
-  sites.publish(1002, "empty")
+  for (stamp, contents) in [("b1001", "occupied"), ("b1002", "empty")] {
+    sites.write(status_text(stamp, "A1 closed {contents} 0"))
+    expect sites.read(is_always_saved: true)
+  }
+
   expect sites.stepped.lengths(sites.now) == [1000m]
 }
