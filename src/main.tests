@@ -10,14 +10,15 @@ import ./cabinet { Update }
 import ./events { Span }
 import ./ledger { Ledger }
 import ./model { Action, Model, Name, Version }
+import ./status_samples { status_text }
 
 fn on_machine(scene: fn()) {
   scenarios.run(main, autostart: false, files: [("notes", "a\nb\n"), ("new", "")], scene)
 }
 
-// Writes a version, and gives a watcher the time to read it.
-fn publish(version: Int, lines: Str, boot: Str = "a", pause: Duration = 2s) {
-  write_file("status", "begin {version} boot {boot}\n{lines}\nend {version} boot {boot}\n")
+// Writes a version, such as "b10", and gives a watcher the time to read it.
+fn publish(stamp: Str, lines: Str, pause: Duration = 2s) {
+  write_file("status", status_text(stamp, lines))
   wait(pause)
 }
 
@@ -32,14 +33,43 @@ fn stop(watcher: HostProcess) {
   expect watcher.wait_for_exit(1s) == 0
 }
 
-// The lines of the history about one compartment, or "*" for the cabinet, without their times.
+// The lines that a command prints, which has to succeed.
+fn printed_by(command: Str) -> List<Text> {
+  result = run_command(command)
+  expect result.exit_code == 0 and result.stderr == ""
+  result.stdout.lines().map(line => copy line)
+}
+
+fn parcel_lines(options: Str = "") -> List<Text> { printed_by("parcels history {options}") }
+
+// Also leaves out the padding, as in "A1 seen door opened".
+fn without_times(line: Str) -> Text {
+  (line.cut_text("  ").1 else panic("a line begins with its range")).words().list().join(" ")
+}
+
+// What the history says of one compartment, or of "*" for the cabinet, as in "seen door opened".
 fn shown(name: Str) -> List<Text> {
-  result = run_command("show history")
-  expect result.exit_code == 0
-  result.stdout.lines().filter_map(line => {
-    rest = try line.cut_text("  {name} ").1
-    rest.words().list().join(" ")
-  })
+  printed_by("show history")
+    .filter_map(line => copy try without_times(line).strip_prefix("{name} "))
+}
+
+// The one line of the history that has these words in it, in full.
+fn shown_line(words: Str) -> Text {
+  [line] = printed_by("show history").filter(each => each.contains(words))
+    else panic("one line should say {words}")
+  line
+}
+
+// The lines without their times, apart from those about the watcher or its file.
+fn events_in(printed: Str) -> List<Text> {
+  printed.lines().map(without_times).filter(line => not line.starts_with("* seen"))
+}
+
+// Publishes a version, and returns the events that it adds to the history.
+fn news_of(stamp: Str, lines: Str, pause: Duration = 2s) -> List<Text> {
+  before = run_command("show history").stdout
+  publish(stamp, lines, pause)
+  events_in(run_command("show history").stdout[before.size..])
 }
 
 const listed = "seen listed as closed and empty, with its counter at 65534"
@@ -47,13 +77,13 @@ const listed = "seen listed as closed and empty, with its counter at 65534"
 test "what was seen is kept apart from what must have happened" with scenarios {
   on_machine(() => {
     watcher = start_watcher()
-    publish(1, "A closed empty 65534")
-    publish(2, "A open empty 65535")
-    publish(3, "A open occupied 65535")
-    publish(4, "A closed occupied 65535")
-    publish(7, "A closed empty 0")
-    publish(13, "A closed empty 2")
-    publish(1, "A closed empty 0", boot: "b")
+    publish("a1", "A closed empty 65534")
+    publish("a2", "A open empty 65535")
+    publish("a3", "A open occupied 65535")
+    publish("a4", "A closed occupied 65535")
+    publish("a7", "A closed empty 0")
+    publish("a13", "A closed empty 2")
+    publish("b1", "A closed empty 0")
     stop(watcher)
 
     expect shown("A") == [
@@ -73,10 +103,10 @@ test "what was seen is kept apart from what must have happened" with scenarios {
 
 test "a write is noticed at once, without waiting for the next poll" with scenarios {
   on_machine(() => {
-    publish(1, "A closed empty 65534")
+    publish("a1", "A closed empty 65534")
     watcher = start_watcher("--poll 1h")
-    publish(2, "A open empty 65535")
-    publish(3, "A closed empty 65535")
+    publish("a2", "A open empty 65535")
+    publish("a3", "A closed empty 65535")
     expect shown("A") == [listed, "seen door opened", "seen door closed"]
     stop(watcher)
   })
@@ -85,11 +115,11 @@ test "a write is noticed at once, without waiting for the next poll" with scenar
 test "a torn file and an old copy add no events" with scenarios {
   on_machine(() => {
     watcher = start_watcher()
-    publish(5, "A closed empty 65534")
+    publish("a5", "A closed empty 65534")
     write_file("status", "begin 6 boot a\nA open occupied 9\nend 5 boot a\n")
     wait(2s)
-    publish(4, "A closed empty 65533")
-    publish(6, "A open empty 65535")
+    publish("a4", "A closed empty 65533")
+    publish("a6", "A open empty 65535")
     stop(watcher)
     expect shown("A") == [listed, "seen door opened"]
     expect shown("*") == ["seen watcher started", "seen watcher stopped"]
@@ -99,33 +129,17 @@ test "a torn file and an old copy add no events" with scenarios {
 test "a new run refuses a copy from two resets ago" with scenarios {
   on_machine(() => {
     first = start_watcher()
-    publish(5, "A closed empty 65534")
-    for boot in ["b", "c"] { publish(1, "A closed empty 0", boot) }
+    publish("a5", "A closed empty 65534")
+    for boot in ["b", "c"] { publish("{boot}1", "A closed empty 0") }
     first.signal(each(:term, :kill))
     expect first.wait_for_exit(1s) is not none
 
     second = start_watcher()
-    publish(5, "A closed empty 65534")
-    publish(2, "A open empty 1", boot: "c")
+    publish("a5", "A closed empty 65534")
+    publish("c2", "A open empty 1")
     stop(second)
     expect shown("A") == [listed, "seen door opened"]
   })
-}
-
-// The lines in a report without their times, apart from those about the watcher or its file.
-fn cabinet_lines(printed: Str) -> List<Text> {
-  printed.lines().filter_map(line => {
-    rest = (try line.cut_text("  ").1).words().list().join(" ")
-    if rest.starts_with("* seen") { none } else { rest }
-  })
-}
-
-// Publishes a version, such as "b10", and returns the lines that it adds to the history.
-fn news_of(stamp: Str, lines: Str, pause: Duration = 2s) -> List<Text> {
-  count = cabinet_lines(run_command("show history").stdout).size
-  version = stamp[1..].to_int() else panic("a bad stamp in a test")
-  publish(version, lines, boot: stamp[..1], pause)
-  copy cabinet_lines(run_command("show history").stdout)[count..]
 }
 
 fn restart(watcher: HostProcess, signal: unix.SignalKind = :kill) -> HostProcess {
@@ -141,7 +155,7 @@ fn back_to(boot: Str) -> Text {
 }
 
 fn start_on_b10() -> HostProcess {
-  publish(10, "A1 closed empty 5", boot: "b")
+  publish("b10", "A1 closed empty 5")
   start_watcher()
 }
 
@@ -206,7 +220,7 @@ const unchanged = "A1 closed empty 5"
 
 fn start_on_quiet_b12() -> HostProcess {
   watcher = start_on_b10()
-  for version in [11, 12] { publish(version, unchanged, boot: "b") }
+  for version in [11, 12] { publish("b{version}", unchanged) }
   watcher
 }
 
@@ -214,7 +228,7 @@ test "versions that changed nothing were still used, in the next run too" with s
   signal = each<unix.SignalKind>(:term, :kill)
   on_machine(() => {
     first = start_on_quiet_b12()
-    publish(700, "A1 closed empty 0")
+    publish("a700", "A1 closed empty 0")
     second = restart(first, signal)
     for stamp in ["b11", "b12", "b13"] { expect news_of(stamp, unchanged).is_empty() }
     expect news_of("b14", unchanged) == [back_to("b")]
@@ -225,11 +239,11 @@ test "versions that changed nothing were still used, in the next run too" with s
 test "versions that a killed watcher forgot don't bring their boot back" with scenarios {
   on_machine(() => {
     first = start_on_quiet_b12()
-    publish(13, unchanged, boot: "b")
+    publish("b13", unchanged)
     first.signal(:kill)
-    publish(each(11, 13), unchanged, boot: "b")
+    publish(each("b11", "b13"), unchanged)
     if each(false, true) { stop(start_watcher()) }
-    publish(700, "A1 closed empty 0")
+    publish("a700", "A1 closed empty 0")
     second = start_watcher()
     for stamp in ["b11", "b12", "b13"] { expect news_of(stamp, unchanged).is_empty() }
     expect news_of("b14", "A1 open empty 6").is_empty()
@@ -241,7 +255,7 @@ test "versions that a killed watcher forgot don't bring their boot back" with sc
 test "a kill that forgot nothing doesn't keep a quiet boot from coming back" with scenarios {
   on_machine(() => {
     watcher = restart(start_on_b10())
-    publish(700, "A1 closed empty 0")
+    publish("a700", "A1 closed empty 0")
     expect news_of("b11", unchanged).is_empty()
     expect news_of("b12", unchanged) == [back_to("b")]
     stop(watcher)
@@ -252,7 +266,7 @@ test "a run of versions that change nothing doesn't swell the history" with scen
   on_machine(() => {
     watcher = start_on_quiet_b12()
     history = read_file("history")
-    for version in 13..40 { publish(version, unchanged, boot: "b") }
+    for version in 13..40 { publish("b{version}", unchanged) }
     expect read_file("history") == history
     stop(watcher)
   })
@@ -261,7 +275,7 @@ test "a run of versions that change nothing doesn't swell the history" with scen
 test "what's listed follows the file when a boot comes back" with scenarios {
   on_machine(() => {
     watcher = start_on_b10()
-    publish(700, "Z9 closed empty 40")
+    publish("a700", "Z9 closed empty 40")
     expect news_of("b15", "A1 closed empty 7").is_empty()
     expect news_of("b16", "A1 closed empty 7") == [
       back_to("b"),
@@ -288,10 +302,10 @@ test "a file that stays unusable is reported once, with the reason" with scenari
   )
   on_machine(() => {
     watcher = start_watcher()
-    publish(5, "A closed empty 65534")
+    publish("a5", "A closed empty 65534")
     write_file("status", contents)
     wait(20s)
-    publish(7, "A closed empty 65534")
+    publish("a7", "A closed empty 65534")
     stop(watcher)
     expect shown("*") == [
       "seen watcher started",
@@ -306,8 +320,8 @@ test "a version number that's too high locks the watcher out until the controlle
     with scenarios {
   on_machine(() => {
     watcher = start_on_b10()
-    publish(9000, "A1 closed empty 5", boot: "b")
-    publish(11, "A1 open empty 6", boot: "b", pause: 7s)
+    publish("b9000", "A1 closed empty 5")
+    publish("b11", "A1 open empty 6", pause: 7s)
     unusable =
       "seen status file unusable: it's older than version 9000 of boot b, which was already read"
     expect shown("*")[1..] == [unusable] and shown("A1") == [listed_at_5]
@@ -322,7 +336,7 @@ test "one malformed line hides the whole cabinet, and what was missed is then in
     with scenarios {
   on_machine(() => {
     watcher = start_watcher()
-    publish(1, "A1 closed empty 5\nA2 closed empty 0", boot: "b")
+    publish("b1", "A1 closed empty 5\nA2 closed empty 0")
     expect news_of("b2", "A1 open empty 6\nA2 jammed empty 1", pause: 7s).is_empty()
     unusable = "seen status file unusable: line 3 is malformed"
     expect shown("*")[1..] == [unusable]
@@ -341,9 +355,9 @@ test "one malformed line hides the whole cabinet, and what was missed is then in
 test "lines may end with CR LF, and a second version after the end line is ignored" with scenarios {
   on_machine(() => {
     watcher = start_watcher()
-    b1 = "begin 1 boot b\nA1 closed empty 5\nend 1 boot b\n"
-    b2 = "begin 2 boot b\nA1 open empty 6\nend 2 boot b\n"
-    b3 = "begin 3 boot b\nA1 open occupied 6\nend 3 boot b\n"
+    b1 = status_text("b1", "A1 closed empty 5")
+    b2 = status_text("b2", "A1 open empty 6")
+    b3 = status_text("b3", "A1 open occupied 6")
     for file in [b1, b2 + b3] {
       write_file("status", file.replace("\n", "\r\n"))
       wait(7s)
@@ -359,7 +373,7 @@ test "the watcher waits for a file that's missing" with scenarios {
   on_machine(() => {
     watcher = start_watcher()
     wait(10s)
-    publish(1, "A closed empty 65534")
+    publish("a1", "A closed empty 65534")
     stop(watcher)
     expect shown("*").has("seen status file unusable: no such file or folder")
     expect shown("A") == [listed]
@@ -368,13 +382,13 @@ test "the watcher waits for a file that's missing" with scenarios {
 
 test "the watcher waits for a file that it can't reach at first" with scenarios {
   on_machine(() => {
-    publish(1, "A closed empty 65534")
+    publish("a1", "A closed empty 65534")
     stop(start_watcher())
     main_host().edit_disk(disk => { disk.denied = ["status"] })
     watcher = start_watcher()
     wait(10s)
     main_host().edit_disk(disk => { disk.denied = [] })
-    publish(2, "A open empty 65535")
+    publish("a2", "A open empty 65535")
     stop(watcher)
     expect shown("*").any(line => line.starts_with("seen status file unusable"))
     expect shown("A") == [listed, "seen door opened"]
@@ -384,10 +398,10 @@ test "the watcher waits for a file that it can't reach at first" with scenarios 
 test "a new run catches up from where the last one ended" with scenarios {
   on_machine(() => {
     first = start_watcher()
-    publish(1, "A closed empty 65534")
+    publish("a1", "A closed empty 65534")
     first.signal(each(:term, :kill))
     expect first.wait_for_exit(1s) is not none
-    publish(4, "A closed occupied 65535")
+    publish("a4", "A closed occupied 65535")
     stop(start_watcher())
     stop(start_watcher())
     expect shown("A")
@@ -406,21 +420,21 @@ fn shown_openings(name: Str) -> Int {
 
 test "whatever fails, no opening is lost or logged twice" with scenarios {
   on_machine(() => {
-    publish(1, "A closed empty 65534")
+    publish("a1", "A closed empty 65534")
     first = start_watcher()
     stop(first)
 
     var printed = ""
     simulate(() => {
       watcher = start_watcher()
-      publish(2, "A open empty 65535")
-      publish(9, "A closed occupied 1")
+      publish("a2", "A open empty 65535")
+      publish("a9", "A closed occupied 1")
       watcher.signal(:term)
       expect watcher.wait_for_exit(1h) is not none
       printed = watcher.stdout()
     })
 
-    publish(12, "A closed empty 2")
+    publish("a12", "A closed empty 2")
     stop(start_watcher())
     power_loss()
     expect shown_openings("A") == 4
@@ -430,14 +444,14 @@ test "whatever fails, no opening is lost or logged twice" with scenarios {
 
 test "whatever fails as a history is created, the next run can use it" with scenarios {
   on_machine(() => {
-    publish(1, "A closed empty 65534")
+    publish("a1", "A closed empty 65534")
     simulate(() => {
       watcher = start_watcher()
       watcher.signal(:term)
       expect watcher.wait_for_exit(1h) is not none
     })
 
-    publish(1, "A closed empty 65534")
+    publish("a1", "A closed empty 65534")
     stop(start_watcher())
     expect shown("A") == [listed]
   })
@@ -446,7 +460,7 @@ test "whatever fails as a history is created, the next run can use it" with scen
 test "a full disk stops the watcher, and the next run catches up" with scenarios {
   on_machine(() => {
     watcher = start_watcher("--left-open 5s")
-    publish(1, "A open empty 3")
+    publish("a1", "A open empty 3")
     set_disk_fault(:full)
     expect watcher.wait_for_exit(10s) == 1 and watcher.stderr().starts_with("door-history: history")
     expect not watcher.stdout().contains("left open")
@@ -468,7 +482,7 @@ test "a disk that fills as the watcher stops is still its exit code" with scenar
 
 test "a door that's left open is reported once, across restarts" with scenarios {
   on_machine(() => {
-    publish(1, "A open empty 3")
+    publish("a1", "A open empty 3")
     for reports in [0, 1, 1] {
       watcher = start_watcher("--left-open 30s")
       wait(20s)
@@ -480,7 +494,7 @@ test "a door that's left open is reported once, across restarts" with scenarios 
 
 test "a door is left open after two minutes, unless an option says otherwise" with scenarios {
   on_machine(() => {
-    publish(1, "A open empty 3")
+    publish("a1", "A open empty 3")
     watcher = start_watcher()
     wait(119s)
     expect not watcher.stdout().contains("left open")
@@ -495,9 +509,9 @@ const maybe_left_open = "inferred door may have been left open"
 
 // Returns a watcher that has just read A1's door as open.
 fn watch_door_open() -> HostProcess {
-  publish(1, "A1 closed empty 5")
+  publish("a1", "A1 closed empty 5")
   watcher = start_watcher("--left-open 2s")
-  publish(2, "A1 open empty 6", pause: 100ms)
+  publish("a2", "A1 open empty 6", pause: 100ms)
   watcher
 }
 
@@ -507,7 +521,7 @@ test "a door that closed late while the watcher was stopped may have been left o
   on_machine(() => {
     stop(watch_door_open())
     wait(delay)
-    publish(3, "A1 closed empty 6", pause: each(0s, 1h))
+    publish("a3", "A1 closed empty 6", pause: each(0s, 1h))
     stop(start_watcher("--left-open 2s"))
     expect shown("A1") == [listed_at_5, "seen door opened"] + reports + ["seen door closed"]
   })
@@ -519,7 +533,7 @@ test "a door that was reported before the watcher stopped isn't reported again" 
     wait(3s)
     stop(watcher)
     wait(4s)
-    publish(3, "A1 closed empty 6")
+    publish("a3", "A1 closed empty 6")
     stop(start_watcher("--left-open 2s"))
     expect shown("A1")
       == [listed_at_5, "seen door opened", "seen door left open", "seen door closed"]
@@ -531,7 +545,7 @@ test "a door that was opened again while the file was torn may have been left op
     watcher = watch_door_open()
     write_file("status", "begin 3 boot a\nA1 open empty 6\nend 2 boot a\n")
     wait(4s)
-    publish(6, "A1 open empty 7", pause: 1900ms)
+    publish("a6", "A1 open empty 7", pause: 1900ms)
     expect shown("A1")[2..] == [
       maybe_left_open,
       "inferred several explanations: 1 opening; up to 1 parcel may have gone in and out unseen",
@@ -545,9 +559,9 @@ test "a door that was opened again while the file was torn may have been left op
 test "a door that's unlisted while it's open, and stays so, gets no report" with scenarios {
   on_machine(() => {
     watcher = start_watcher("--left-open 2s")
-    publish(1, "A1 closed empty 5\nA2 closed empty 0", boot: "b")
-    publish(2, "A1 open empty 6\nA2 closed empty 0", boot: "b", pause: 500ms)
-    publish(3, "A2 closed empty 0", boot: "b", pause: 5s)
+    publish("b1", "A1 closed empty 5\nA2 closed empty 0")
+    publish("b2", "A1 open empty 6\nA2 closed empty 0", pause: 500ms)
+    publish("b3", "A2 closed empty 0", pause: 5s)
     stop(watcher)
     expect shown("A1") == [listed_at_5, "seen door opened", "seen no longer listed"]
   })
@@ -556,9 +570,9 @@ test "a door that's unlisted while it's open, and stays so, gets no report" with
 test "a watcher reads once more as it stops" with scenarios {
   on_machine(() => {
     main_host().edit_disk(disk => { disk.max_watches = 0 })
-    publish(1, "A closed empty 65534")
+    publish("a1", "A closed empty 65534")
     watcher = start_watcher()
-    write_file("status", "begin 2 boot a\nA open empty 65535\nend 2 boot a\n")
+    write_file("status", status_text("a2", "A open empty 65535"))
     stop(watcher)
     expect shown("A") == [listed, "seen door opened"]
   })
@@ -569,7 +583,7 @@ test "a signal or a closed output stops the watcher in good order" with scenario
   on_machine(() => {
     watcher = start_watcher()
     if signal is some(kind) { watcher.signal(kind) } else { watcher.close_output() }
-    publish(1, "A closed empty 65534")
+    publish("a1", "A closed empty 65534")
     expect watcher.exit_code() == if signal is none { 141 } else { 0 }
     expect shown("*") == ["seen watcher started", "seen watcher stopped"]
   })
@@ -577,11 +591,11 @@ test "a signal or a closed output stops the watcher in good order" with scenario
 
 test "a door that's left open between two polls is reported" with scenarios {
   on_machine(() => {
-    publish(1, "A closed empty 65534")
+    publish("a1", "A closed empty 65534")
     watcher = start_watcher("--poll 1h --left-open 30s")
-    publish(2, "A open empty 65535")
+    publish("a2", "A open empty 65535")
     wait(29s)
-    publish(3, "A closed empty 65535")
+    publish("a3", "A closed empty 65535")
     stop(watcher)
     expect shown("A") == [listed, "seen door opened", "seen door left open", "seen door closed"]
   })
@@ -589,12 +603,12 @@ test "a door that's left open between two polls is reported" with scenarios {
 
 test "setting the clock forward doesn't make a door look left open" with scenarios {
   on_machine(() => {
-    publish(1, "A closed empty 65534")
+    publish("a1", "A closed empty 65534")
     watcher = start_watcher()
-    publish(2, "A open empty 65535")
+    publish("a2", "A open empty 65535")
     move_clock(1h)
     wait(5s)
-    publish(3, "A closed empty 65535")
+    publish("a3", "A closed empty 65535")
     stop(watcher)
     expect shown("A") == [listed, "seen door opened", "seen door closed"]
   })
@@ -602,13 +616,13 @@ test "setting the clock forward doesn't make a door look left open" with scenari
 
 test "setting the clock back doesn't hide a door that was left open" with scenarios {
   on_machine(() => {
-    publish(1, "A closed empty 65534")
+    publish("a1", "A closed empty 65534")
     watcher = start_watcher("--left-open 30s")
-    publish(2, "A open empty 65535")
+    publish("a2", "A open empty 65535")
     wait(20s)
     move_clock(-15s)
     wait(15s)
-    publish(3, "A closed empty 65535")
+    publish("a3", "A closed empty 65535")
     stop(watcher)
     expect shown("A") == [listed, "seen door opened", "seen door left open", "seen door closed"]
   })
@@ -616,7 +630,7 @@ test "setting the clock back doesn't hide a door that was left open" with scenar
 
 test "a pickup is found by its time after the clock was set back" with scenarios {
   on_machine(() => {
-    publish(1, "A closed occupied 1")
+    publish("a1", "A closed occupied 1")
     first = start_watcher()
     move_clock(-1h)
     wait(2s)
@@ -624,7 +638,7 @@ test "a pickup is found by its time after the clock was set back" with scenarios
     expect first.wait_for_exit(1s) is not none
 
     picked_up_at = machine_time()
-    publish(4, "A closed empty 2")
+    publish("a4", "A closed empty 2")
     stop(start_watcher())
     found = run_command("show history --since {picked_up_at} --until {picked_up_at}")
     expect found.stdout.contains("pickup")
@@ -634,9 +648,9 @@ test "a pickup is found by its time after the clock was set back" with scenarios
 test "a door isn't left open because the clock was set while it was being read" with scenarios {
   (delay, step) = (Duration.from_ms(each(0..12)), each(-1h, 1h))
   on_machine(() => {
-    publish(1, "A closed empty 65534")
+    publish("a1", "A closed empty 65534")
     watcher = start_watcher()
-    write_file("status", "begin 2 boot a\nA open empty 65535\nend 2 boot a\n")
+    write_file("status", status_text("a2", "A open empty 65535"))
     wait(delay)
     move_clock(step)
     wait(5s)
@@ -656,8 +670,8 @@ test "a long poll doesn't leave the watcher blind without its file, or without i
     watcher = start_watcher("--poll 1h")
     wait(7s)
     expect shown("*").has("seen status file unusable: no such file or folder")
-    publish(1, "A closed empty 65534")
-    publish(2, "A open empty 65535")
+    publish("a1", "A closed empty 65534")
+    publish("a2", "A open empty 65535")
     expect shown("A") == [listed, "seen door opened"]
     stop(watcher)
   })
@@ -666,7 +680,7 @@ test "a long poll doesn't leave the watcher blind without its file, or without i
 test "a second watcher of one history is turned away" with scenarios {
   on_machine(() => {
     watchers = [start_command("watch status history"), start_command("watch status history")]
-    publish(1, "A closed empty 65534")
+    publish("a1", "A closed empty 65534")
     expect watchers.filter_map(watcher => watcher.exit_code()) == [1]
     expect watchers.any(watcher => watcher.stderr().contains("another watcher is writing to it"))
     expect shown("A") == [listed]
@@ -692,7 +706,7 @@ test "watch doesn't put its history where the status file is yet to be written" 
 
 test "show picks by compartment and by time" with scenarios {
   on_machine(() => {
-    publish(1, "A closed empty 0\nB closed empty 0")
+    publish("a1", "A closed empty 0\nB closed empty 0")
     stop(start_watcher())
     only_b = run_command("show history -c B").stdout
     expect only_b.contains("  B ") and only_b.contains("  * ") and not only_b.contains("  A ")
@@ -716,18 +730,6 @@ test "show says what's wrong with its file or its options" with scenarios {
   })
 }
 
-// The lines that `show` prints with these words in them.
-fn shown_lines(words: Str) -> List<Text> {
-  run_command("show history").stdout.lines().filter_map(line => {
-    if line.contains(words) { copy line } else { none }
-  })
-}
-
-fn shown_line(words: Str) -> Text {
-  [line] = shown_lines(words) else panic("one line should say {words}")
-  line
-}
-
 fn range_in(line: Str) -> Text { line.cut_text("  ").0 }
 
 fn range_of(words: Str) -> Text { range_in(shown_line(words)) }
@@ -738,24 +740,13 @@ fn end_of(range: Str) -> Text {
   "{date} {end} {zone}"
 }
 
-fn parcel_lines(options: Str = "") -> List<Text> {
-  result = run_command("parcels history {options}")
-  expect result.exit_code == 0 and result.stderr == ""
-  result.stdout.lines().map(line => copy line)
-}
-
-// Publishes each version of A1, such as "b4 closed empty 5".
-fn publish_a1(versions: [Str]) {
-  for version in versions {
-    (stamp, some(reading)) = version.cut(' ') else panic("a bad version in a test")
-    _ = news_of(stamp, "A1 {reading}")
-  }
-}
-
 // Returns a watcher that saw a parcel go in four seconds ago.
 fn watch_deposit() -> HostProcess {
   watcher = start_watcher("--poll 1h")
-  publish_a1(["b1 closed empty 5", "b2 open empty 6", "b3 open occupied 6", "b4 closed occupied 6"])
+  publish("b1", "A1 closed empty 5")
+  publish("b2", "A1 open empty 6")
+  publish("b3", "A1 open occupied 6")
+  publish("b4", "A1 closed occupied 6")
   watcher
 }
 
@@ -765,7 +756,9 @@ test "a stay has its deposit and its pickup, and a filter keeps it whole or not 
     watcher = watch_deposit()
     noon = machine_time() + 3h
     wait(32h + 12m + 30s)
-    publish_a1(["b5 open occupied 7", "b6 open empty 7", "b7 closed empty 7"])
+    publish("b5", "A1 open occupied 7")
+    publish("b6", "A1 open empty 7")
+    publish("b7", "A1 closed empty 7")
     stay = "A1    deposit {range_of("deposit")} (seen); pickup {range_of("pickup")} (seen); "
       + "stayed at least 32h 12m"
     expect parcel_lines() == [stay]
@@ -791,8 +784,8 @@ test "filters choose among the lines about parcels, and always keep the last not
     with scenarios {
   on_machine(() => {
     watcher = start_watcher()
-    publish(1, "A1 closed occupied 5\nA2 closed occupied 5", boot: "b")
-    publish(1, "A1 closed occupied 2\nA2 closed empty 1", boot: "c")
+    publish("b1", "A1 closed occupied 5\nA2 closed occupied 5")
+    publish("c1", "A1 closed occupied 2\nA2 closed empty 1")
     stop(watcher)
     [controller, a1, a1_stretch, a2, a2_stretch, stopped] = parcel_lines() else panic("six lines")
     expect parcel_lines("-c A2") == [controller, a2, a2_stretch, stopped]
@@ -820,9 +813,9 @@ test "a parcel may have been swapped in a stretch, and compartments keep the his
     with scenarios {
   on_machine(() => {
     watcher = start_watcher()
-    publish(1, "A2 closed occupied 5\nA1 closed empty 0", boot: "b")
-    publish(20, "A2 closed occupied 7\nA1 closed empty 2", boot: "b")
-    publish(23, "A2 closed empty 8\nA1 closed empty 2", boot: "b")
+    publish("b1", "A2 closed occupied 5\nA1 closed empty 0")
+    publish("b20", "A2 closed occupied 7\nA1 closed empty 2")
+    publish("b23", "A2 closed empty 8\nA1 closed empty 2")
     stretch = "inferred  several explanations: 2 openings; up to 1 parcel may have gone in and out"
     expect parcel_lines() == [
       "A2    there before {end_of(range_of("listed as closed and occupied"))}; "
@@ -838,7 +831,7 @@ test "a counter that slips back by one has wrapped, so its parcel may have been 
     with scenarios {
   on_machine(() => {
     watcher = start_watcher()
-    publish(1, "A1 closed occupied 5", boot: "b")
+    publish("b1", "A1 closed occupied 5")
     stretch =
       "several explanations: 65,535 openings; up to 32,767 parcels may have gone in and out unseen"
     expect news_of("b2", "A1 closed occupied 4") == ["A1 inferred {stretch}"]
@@ -855,8 +848,11 @@ test "a stretch that starts or ends a stay is no swap, and is printed if it may 
     with scenarios {
   on_machine(() => {
     watcher = start_watcher()
-    publish_a1(["b1 closed empty 5", "b9 closed occupied 7", "b10 open occupied 8"])
-    publish_a1(["b11 closed occupied 8", "b30 closed empty 11"])
+    publish("b1", "A1 closed empty 5")
+    publish("b9", "A1 closed occupied 7")
+    publish("b10", "A1 open occupied 8")
+    publish("b11", "A1 closed occupied 8")
+    publish("b30", "A1 closed empty 11")
     expect parcel_lines() == [
       "A1    deposit {range_of("deposit")} (inferred); pickup {range_of("pickup")} (inferred); "
         + "stayed at least 0h 00m; reopened",
@@ -871,8 +867,8 @@ test "a stretch that starts or ends a stay is no swap, and is printed if it may 
 test "a parcel that's there on both sides of a reset may have been swapped" with scenarios {
   on_machine(() => {
     watcher = start_watcher()
-    publish(1, "A1 closed occupied {each(5, 0)}\nA2 closed occupied 5", boot: "b")
-    publish(1, "A1 closed occupied 0\nA2 closed empty 1", boot: "c")
+    publish("b1", "A1 closed occupied {each(5, 0)}\nA2 closed occupied 5")
+    publish("c1", "A1 closed occupied 0\nA2 closed empty 1")
     start = "there before {end_of(range_of("A1    seen      listed"))}"
     expect parcel_lines() == [
       shown_line("controller reset"),
@@ -887,7 +883,9 @@ test "a parcel that's there on both sides of a reset may have been swapped" with
 test "a parcel appears and vanishes behind a door that wasn't opened" with scenarios {
   on_machine(() => {
     watcher = start_watcher()
-    publish_a1(["b1 closed empty 5", "b2 closed occupied 5", "b3 closed empty 5"])
+    publish("b1", "A1 closed empty 5")
+    publish("b2", "A1 closed occupied 5")
+    publish("b3", "A1 closed empty 5")
     expect parcel_lines() == [
       "A1    appeared {range_of("now closed and occupied")} (inferred); "
         + "vanished {range_of("now closed and empty")} (inferred); stayed at least 0h 00m",
@@ -899,16 +897,20 @@ test "a parcel appears and vanishes behind a door that wasn't opened" with scena
 test "the report on parcels goes on from where a boot was left" with scenarios {
   on_machine(() => {
     watcher = start_watcher()
-    publish_a1(["b1 closed empty 5", "b4 closed occupied 6"])
+    publish("b1", "A1 closed empty 5")
+    publish("b4", "A1 closed occupied 6")
     stray = "A1 closed empty 9000\nZ9 closed occupied 40"
-    publish(700, stray)
-    publish_a1(["b5 closed occupied 6", "b6 closed occupied 6"])
+    publish("a700", stray)
+    publish("b5", "A1 closed occupied 6")
+    publish("b6", "A1 closed occupied 6")
     deposit = "A1    deposit {range_of("deposit")} (inferred)"
     expect parcel_lines()
       == [shown_line("back to boot b"), "{deposit}; no pickup logged for 0h 00m"]
 
-    for version in [701, 702] { publish(version, stray) }
-    first_read = range_in(shown_lines("Z9    seen      listed")[0])
+    for version in [701, 702] { publish("a{version}", stray) }
+    first_read = range_in(
+      printed_by("show history").filter(line => line.contains("Z9    seen      listed"))[0]
+    )
     expect parcel_lines() == [
       shown_line("controller reset"),
       shown_line("back to boot b"),
@@ -924,13 +926,13 @@ test "the report on parcels goes on from where a boot was left" with scenarios {
 test "a stray file hides a waiting parcel until the live boot comes back" with scenarios {
   on_machine(() => {
     watcher = start_watcher()
-    publish(1, "A1 closed occupied 5", boot: "b")
-    publish(1, "A1 closed empty 40", boot: "s")
-    publish(2, "A1 open occupied 6", boot: "b", pause: 7s)
+    publish("b1", "A1 closed occupied 5")
+    publish("s1", "A1 closed empty 40")
+    publish("b2", "A1 open occupied 6", pause: 7s)
     unusable = "status file unusable: it's older than version 1 of boot s, which was already read"
     expect parcel_lines("--waiting 0s") == [shown_line(unusable)]
 
-    publish(3, "A1 closed occupied 6", boot: "b")
+    publish("b3", "A1 closed occupied 6")
     expect parcel_lines() == [
       shown_line("back to boot b"),
       "A1    there before {end_of(range_of("listed"))}; no pickup logged for 0h 00m; reopened",
@@ -942,12 +944,13 @@ test "a stray file hides a waiting parcel until the live boot comes back" with s
 test "a door report that a reset logged counts for the boot that it left" with scenarios {
   contents = each("empty", "occupied")
   on_machine(() => {
-    publish(1, "A1 open {contents} 6", boot: "b")
+    publish("b1", "A1 open {contents} 6")
     stop(start_watcher("--left-open 2s"))
     wait(5s)
-    publish(700, "A1 closed empty 9000")
+    publish("a700", "A1 closed empty 9000")
     watcher = start_watcher("--left-open 2s")
-    publish_a1(["b2 closed occupied 6", "b3 closed occupied 6"])
+    publish("b2", "A1 closed occupied 6")
+    publish("b3", "A1 closed occupied 6")
     [_, stay] = parcel_lines() else panic("a return and a stay")
     expect stay.ends_with("; no pickup logged for 0h 00m; door may have been left open")
     stop(watcher)
@@ -958,9 +961,9 @@ test "a compartment that a stray file listed first is there before its boot's re
     with scenarios {
   on_machine(() => {
     watcher = start_on_b10()
-    publish(700, "Z9 closed occupied 40")
+    publish("a700", "Z9 closed occupied 40")
     for version in [11, 12] {
-      publish(version, "Y1 closed occupied 1\nZ9 closed occupied 2", "b")
+      publish("b{version}", "Y1 closed occupied 1\nZ9 closed occupied 2")
     }
 
     stay = "there before {end_of(range_of("back to boot b"))}; no pickup logged for 0h 00m"
@@ -977,7 +980,8 @@ test "an older watcher's history has its stays too" with scenarios {
     expect stay.starts_with("A1    deposit {range_of("deposit")} (inferred); no pickup logged for ")
 
     watcher = start_watcher()
-    publish_a1(["b11 closed empty 5", "b12 closed empty 5"])
+    publish("b11", "A1 closed empty 5")
+    publish("b12", "A1 closed empty 5")
     expect parcel_lines() == [shown_line("back to boot b")]
     stop(watcher)
   })
@@ -988,9 +992,9 @@ test "a stay tells of its door and its listing, and the report of a stopped watc
   on_machine(() => {
     watcher = watch_door_open()
     wait(3s)
-    publish(3, "A1 open occupied 6")
-    publish(4, "A1 closed occupied 6")
-    publish(5, "A2 closed empty 0")
+    publish("a3", "A1 open occupied 6")
+    publish("a4", "A1 closed occupied 6")
+    publish("a5", "A2 closed empty 0")
     stop(watcher)
     expect parcel_lines() == [
       "A1    deposit {range_of("deposit")} (seen); no pickup logged for 0h 00m; door left open; "
@@ -1006,7 +1010,7 @@ test "the report on parcels ends with a notice only while the cabinet isn't seen
     watcher = start_watcher()
     wait(10s)
     expect parcel_lines() == [shown_line("status file unusable")]
-    publish(1, "A1 closed empty 5")
+    publish("a1", "A1 closed empty 5")
     expect parcel_lines().is_empty()
     restart(watcher, :term).signal(:kill)
     expect parcel_lines().is_empty()
@@ -1020,7 +1024,7 @@ test "parcels only reads, skips a torn entry, and prints nothing from a damaged 
       expect run_command("parcels {file}") == run_command("show {file}")
     }
 
-    publish(1, "A1 closed occupied 5")
+    publish("a1", "A1 closed occupied 5")
     stop(start_watcher())
     whole = read_file("history") else panic("a watcher has run")
     lines = parcel_lines()
@@ -1040,7 +1044,7 @@ fn no_such(name: Str) -> Text {
 test "a compartment that the history doesn't have is a mistake, and not an unused one"
     with scenarios {
   on_machine(() => {
-    publish(1, "A1 closed occupied 5")
+    publish("a1", "A1 closed occupied 5")
     watcher = start_watcher()
     expect run_command("parcels history -c a1")
       == CommandResult { exit_code: 2, stderr: no_such("a1") }
@@ -1055,9 +1059,9 @@ test "the history has a compartment even if all of its lines are left out" with 
   on_machine(() => {
     watcher = start_watcher()
     lines = "A1 closed empty 0\nA2 closed empty 0"
-    publish(1, lines, boot: "b")
-    publish(1, "Z9 closed occupied 3", boot: "s")
-    for version in [2, 3] { publish(version, lines, boot: "b") }
+    publish("b1", lines)
+    publish("s1", "Z9 closed occupied 3")
+    for version in [2, 3] { publish("b{version}", lines) }
     for name in ["A2", "Z9"] {
       expect parcel_lines("-c {name}") == [shown_line("back to boot b")]
     }
@@ -1099,10 +1103,9 @@ test "-c succeeds just if some line of the whole history is about that compartme
   on_machine(() => {
     watcher = start_watcher()
     for version, listing in listings {
-      lines = Set.of(listing.labels).map(label => "{label.word} closed occupied 0\n").join("")
-      stamp = "{version} boot {if listing.is_stray { "s" } else { "b" }}"
-      write_file("status", "begin {stamp}\n{lines}end {stamp}\n")
-      wait(1s)
+      lines = Set.of(listing.labels).map(label => "{label.word} closed occupied 0").join("\n")
+      boot = if listing.is_stray { "s" } else { "b" }
+      publish("{boot}{version}", lines, pause: 1s)
     }
 
     stop(watcher)
@@ -1128,7 +1131,7 @@ test "a compartment named * doesn't pass for the whole cabinet" with scenarios {
   on_machine(() => {
     watcher = start_watcher()
     for version, reading in ["closed empty 5", "open empty 6", "open occupied 6"] {
-      publish(version + 1, "* {reading}\nA1 closed empty 0", boot: "b")
+      publish("b{version + 1}", "* {reading}\nA1 closed empty 0")
     }
 
     expect shown_line("door opened").ends_with("  compartment *  seen      door opened")
@@ -1159,16 +1162,11 @@ fn wait_until(time_of_day: Str, day: Int = 7) {
   wait(moment(time_of_day, day) - machine_time(), jumps: 4000)
 }
 
-fn publish_at(time_of_day: Str, version: Int, reading: Str, day: Int = 7) {
-  wait_until(time_of_day, day)
-  publish(version, "A1 {reading}", boot: "b", pause: 100ms)
-}
-
 // Writes b1 at 03:00:00, and returns a watcher that first reads it then. Its polls don't drift.
 fn watch_from_three(options: Str, reading: Str = "closed empty 5") -> HostProcess {
   sim.set_max_delay(0ms)
   move_clock(moment("03:00:00") - machine_time())
-  publish(1, "A1 {reading}", boot: "b", pause: 0s)
+  publish("b1", "A1 {reading}", pause: 0s)
   start_watcher(options)
 }
 
@@ -1185,7 +1183,8 @@ test "--lag has a range begin that long before the last read of the version befo
   )
   on_machine(() => {
     watcher = watch_from_three("--poll 1h {lag}")
-    publish_at("09:00:00.5", 2, "open empty 6")
+    wait_until("09:00:00.5")
+    publish("b2", "A1 open empty 6", pause: 100ms)
     expect shown_line("door opened") == "{range(from, "09:00:01")}  A1    seen      door opened"
     stop(watcher)
   })
@@ -1196,8 +1195,10 @@ test "--lag doesn't make a range begin before the version before was written" wi
     stop(watch_from_three("--lag 2s"))
     wait_until("08:59:50")
     watcher = start_watcher("--lag 2s")
-    publish_at("09:00:00", 2, "open empty 6")
-    publish_at("09:00:01.5", 3, "open occupied 6")
+    wait_until("09:00:00")
+    publish("b2", "A1 open empty 6", pause: 100ms)
+    wait_until("09:00:01.5")
+    publish("b3", "A1 open occupied 6", pause: 100ms)
     expect shown_line("deposit") == "{range("09:00:00", "09:00:02")}  A1    seen      deposit"
     stop(watcher)
   })
@@ -1207,12 +1208,16 @@ test "with --lag, a pickup that's inferred after a quiet day shows how long its 
     with scenarios {
   on_machine(() => {
     watcher = watch_from_three("--poll 1m --lag 2s")
-    publish_at("09:00:01", 2, "open empty 6")
-    publish_at("09:00:03.5", 3, "open occupied 6")
-    publish_at("09:00:42", 4, "closed occupied 6")
-    publish_at("17:12:42.5", 7, "closed empty 7", day: 8)
+    wait_until("09:00:01")
+    publish("b2", "A1 open empty 6", pause: 100ms)
+    wait_until("09:00:03.5")
+    publish("b3", "A1 open occupied 6", pause: 100ms)
+    wait_until("09:00:42")
+    publish("b4", "A1 closed occupied 6", pause: 100ms)
+    wait_until("17:12:42.5", day: 8)
+    publish("b7", "A1 closed empty 7", pause: 100ms)
     pickup = range("17:12:40", "17:12:43", day: 8)
-    expect shown_lines("inferred")
+    expect printed_by("show history").filter(line => line.contains("inferred"))
       == ["door opened", "pickup", "door closed"].map(step => "{pickup}  A1    inferred  {step}")
     expect parcel_lines() == [
       "A1    deposit {range("09:00:01", "09:00:04")} (seen); pickup {pickup} (inferred); "
@@ -1233,7 +1238,8 @@ test "a read that's refused or finds no file doesn't count for --lag" with scena
     watcher = watch_from_three("--poll 1h --lag 2s")
     wait_until("10:00:00.5")
     if spoiled is some(file) { write_file("status", file) } else { remove_file("status") }
-    publish_at("10:30:00", 2, "open empty 6")
+    wait_until("10:30:00")
+    publish("b2", "A1 open empty 6", pause: 100ms)
     stop(watcher)
     expect range_of("door opened") == range("09:59:58", "10:30:01")
   })
@@ -1247,7 +1253,8 @@ test "only the reads since the watcher was last started count for --lag" with sc
     first.signal(signal)
     wait_until("09:30:00")
     var second = if is_back_in_time { some(start_watcher("--poll 30m --lag 2s")) } else { none }
-    publish_at("10:00:00.5", 2, "open empty 6")
+    wait_until("10:00:00.5")
+    publish("b2", "A1 open empty 6", pause: 100ms)
     wait_until("11:00:00")
     stop(second.take() else start_watcher("--lag 2s"))
     expect range_of("door opened")
@@ -1258,8 +1265,10 @@ test "only the reads since the watcher was last started count for --lag" with sc
 test "--lag leaves the report of a door that's left open as it is" with scenarios {
   on_machine(() => {
     watcher = watch_from_three("--poll 1m --left-open 2m --lag 2s")
-    publish_at("09:00:00", 2, "open empty 6")
-    publish_at("09:10:00.5", 3, "closed empty 6")
+    wait_until("09:00:00")
+    publish("b2", "A1 open empty 6", pause: 100ms)
+    wait_until("09:10:00.5")
+    publish("b3", "A1 closed empty 6", pause: 100ms)
     expect range_of("left open") == range("09:00:00", "09:02:01")
     expect range_of("door closed") == range("09:09:58", "09:10:01")
     stop(watcher)
@@ -1281,13 +1290,18 @@ test "a run without --lag keeps what one with it logged, and doesn't go by its r
     with scenarios {
   on_machine(() => {
     first = watch_from_three("--poll 1h --lag 2s")
-    publish_at("09:00:00.5", 2, "closed occupied 6")
+    wait_until("09:00:00.5")
+    publish("b2", "A1 closed occupied 6", pause: 100ms)
     wait_until("10:00:00.7")
-    publish(700, "A1 closed empty 0")
+    publish("a700", "A1 closed empty 0")
     stop(first)
 
     second = start_watcher()
-    for version in [3, 4] { publish_at("10:01:0{version}", version, "closed occupied 6") }
+    for version in [3, 4] {
+      wait_until("10:01:0{version}")
+      publish("b{version}", "A1 closed occupied 6", pause: 100ms)
+    }
+
     stop(second)
     expect range_of("deposit") == range("08:59:58", "09:00:01")
     expect range_of("back to boot b") == range("09:00:00", "10:01:05")
@@ -1298,7 +1312,7 @@ test "--lag narrows no line of a reset, but does narrow the versions after it" w
   on_machine(() => {
     watcher = watch_from_three("--poll 1h --lag 2s", "closed occupied 5")
     wait_until("09:00:00.5")
-    publish(1, "A1 closed empty 0\nA2 closed empty 0", boot: "c", pause: 100ms)
+    publish("c1", "A1 closed empty 0\nA2 closed empty 0", pause: 100ms)
     whole = range("03:00:00", "09:00:01")
     for words in ["controller reset", "several explanations", "pickup", "A2    seen      listed"] {
       expect range_of(words) == whole
@@ -1308,7 +1322,7 @@ test "--lag narrows no line of a reset, but does narrow the versions after it" w
 
     // The poll at 10:00:00.5 is the last to find c1.
     wait_until("10:00:00.7")
-    publish(2, "A1 open empty 1\nA2 closed empty 0", boot: "c")
+    publish("c2", "A1 open empty 1\nA2 closed empty 0")
     expect range_of("door opened") == range("09:59:58", "10:00:01")
     stop(watcher)
   })
@@ -1343,17 +1357,20 @@ const monday = 11
 const tuesday = 12
 const wednesday = 13
 
-// Returns a watcher that saw a deposit whose range ends at 09:00:04 on Monday. Five minutes before,
-// the clock was set by `step`.
-fn watch_deposit_on_monday(step: Duration = 0s) -> HostProcess {
+// Returns a watcher that saw a deposit in A1 whose range ends at 09:00:04 on Monday. Five minutes
+// before, the clock was set by `step`. Each version has the lines in `others` too.
+fn watch_deposit_on_monday(step: Duration = 0s, others: Str = "") -> HostProcess {
   sim.set_max_delay(0ms)
   move_clock(moment("08:55:00", monday) - step - machine_time())
-  publish(1, "A1 closed empty 5", boot: "b", pause: 0s)
+  publish("b1", "A1 closed empty 5{others}", pause: 0s)
   watcher = start_watcher("--poll 1m")
   move_clock(step)
-  publish_at("09:00:01", 2, "open empty 6", monday)
-  publish_at("09:00:03.5", 3, "open occupied 6", monday)
-  publish_at("09:00:06", 4, "closed occupied 6", monday)
+  wait_until("09:00:01", monday)
+  publish("b2", "A1 open empty 6{others}", pause: 100ms)
+  wait_until("09:00:03.5", monday)
+  publish("b3", "A1 open occupied 6{others}", pause: 100ms)
+  wait_until("09:00:06", monday)
+  publish("b4", "A1 closed occupied 6{others}", pause: 100ms)
   watcher
 }
 
@@ -1371,8 +1388,10 @@ test "setting the clock forward doesn't lengthen a stay" with scenarios {
     expect parcel_lines() == ["{monday_deposit()}; no pickup logged for 0h 09m"]
     expect parcel_lines("--waiting 48h").is_empty()
 
-    publish_at("09:10:10", 5, "open occupied 7", wednesday)
-    publish_at("09:10:12", 6, "open empty 7", wednesday)
+    wait_until("09:10:10", wednesday)
+    publish("b5", "A1 open occupied 7", pause: 100ms)
+    wait_until("09:10:12", wednesday)
+    publish("b6", "A1 open empty 7", pause: 100ms)
     move_clock(further_step)
     wait(2m)
     pickup = "pickup {range("09:10:10", "09:10:13", wednesday)} (seen)"
@@ -1392,7 +1411,7 @@ test "setting the clock back doesn't shorten a stay" with scenarios {
 
     // Writing the file has the watcher look at the clock.
     move_clock(24h)
-    publish(4, "A1 closed occupied 6", boot: "b")
+    publish("b4", "A1 closed occupied 6")
     expect parcel_lines() == [stay]
     stop(watcher)
   })
@@ -1409,14 +1428,15 @@ test "a step counts for a stay while its boot is away, and in the next run" with
   (step, signal) = (each(-5h, 5h), each<unix.SignalKind>(:term, :kill))
   on_machine(() => {
     var watcher = watch_deposit_on_monday()
-    publish_at("09:20:30", 5, "open occupied 7", monday)
-    publish(700, "Z9 closed empty 0")
+    wait_until("09:20:30", monday)
+    publish("b5", "A1 open occupied 7", pause: 100ms)
+    publish("a700", "Z9 closed empty 0")
     move_clock(step)
     wait(10m)
     watcher = restart(watcher, signal)
     is_picked_up = each(false, true)
     for version in [6, 7] {
-      publish(version, if is_picked_up { "A1 closed empty 7" } else { "A1 closed occupied 7" }, "b")
+      publish("b{version}", if is_picked_up { "A1 closed empty 7" } else { "A1 closed occupied 7" })
     }
 
     stop(watcher)
@@ -1432,10 +1452,10 @@ test "a version's date shows if it was written before a step that was noticed as
     main_host().edit_disk(disk => { disk.max_watches = 0 })
     watcher = watch_deposit_on_monday()
     wait_until("09:20:30.5", monday)
-    publish(5, "A1 open occupied 7", boot: "b", pause: 100ms)
+    publish("b5", "A1 open occupied 7", pause: 100ms)
     move_clock(step)
     wait(10s)
-    publish(6, "A1 open empty 7", boot: "b")
+    publish("b6", "A1 open empty 7")
     expect last_length() == length
     stop(watcher)
   })
@@ -1449,11 +1469,13 @@ test "a clock that's corrected from 1970 after a restart leaves later stays as t
     move_clock(-error)
     watcher = start_watcher()
     move_clock(error)
-    publish_a1(["b7 closed empty 7", "b10 closed occupied 8"])
+    publish("b7", "A1 closed empty 7")
+    publish("b10", "A1 closed occupied 8")
     wait(5m)
     move_clock(5h)
     wait(5m)
-    publish_a1(["b11 open occupied 9", "b12 open empty 9"])
+    publish("b11", "A1 open occupied 9")
+    publish("b12", "A1 open empty 9")
     expect last_length() == "0h 10m"
     stop(watcher)
   })
@@ -1464,11 +1486,11 @@ test "a stay has its true length, at whichever point of its first read the clock
   // The watcher has to save an earlier step before it reads.
   (delay, step, earlier_step) = (Duration.from_ms(each(0..16)), each(-1h, 1h), each(0s, 1m))
   on_machine(() => {
-    publish(1, "A1 open empty 5")
+    publish("a1", "A1 open empty 5")
     watcher = start_watcher("--poll 1h --left-open 9h")
     wait(30m)
     move_clock(earlier_step)
-    write_file("status", "begin 2 boot a\nA1 open occupied 5\nend 2 boot a\n")
+    write_file("status", status_text("a2", "A1 open occupied 5"))
     wait(delay)
     move_clock(step)
     wait(10m + 30s)
@@ -1478,24 +1500,7 @@ test "a stay has its true length, at whichever point of its first read the clock
 }
 
 const thursday = 14
-
-fn publish_pair(version: Int, a1: Str, a2: Str = "closed empty 0", boot: Str = "b") {
-  publish(version, "A1 {a1}\nA2 {a2}", boot, pause: 100ms)
-}
-
-// Like `watch_deposit_on_monday`, but the cabinet also has an empty A2.
-fn watch_pair_on_monday() -> HostProcess {
-  sim.set_max_delay(0ms)
-  move_clock(moment("08:55:00", monday) - machine_time())
-  publish_pair(1, "closed empty 5")
-  watcher = start_watcher("--poll 1m")
-  wait_until("09:00:01", monday)
-  publish_pair(2, "open empty 6")
-  wait_until("09:00:03.5", monday)
-  publish_pair(3, "open occupied 6")
-  publish_pair(4, "closed occupied 6")
-  watcher
-}
+const empty_a2 = "\nA2 closed empty 0"
 
 // Starts a watcher with the clock at 00:01:00 in 1970, and returns it with how far behind that is.
 fn start_in_1970(options: Str = "") -> (HostProcess, Duration) {
@@ -1506,7 +1511,7 @@ fn start_in_1970(options: Str = "") -> (HostProcess, Duration) {
 
 // Leaves Monday's parcel unwatched from 10:00:04 on Wednesday until 10:10:04.
 fn stop_on_wednesday() {
-  watcher = watch_pair_on_monday()
+  watcher = watch_deposit_on_monday(others: empty_a2)
   wait_until("10:00:04", wednesday)
   stop(watcher)
   wait_until("10:10:04", wednesday)
@@ -1527,8 +1532,8 @@ test "a clock that starts in 1970 costs a stay only the time from the last line 
     expect parcel_lines("--waiting 48h") == [waiting_for("51h 00m")]
 
     wait_until("12:20:34", day)
-    publish_pair(5, "open occupied 7")
-    publish_pair(6, "open empty 7")
+    publish("b5", "A1 open occupied 7{empty_a2}", pause: 100ms)
+    publish("b6", "A1 open empty 7{empty_a2}", pause: 100ms)
     pickup = "pickup {range("12:20:34", "12:20:35", day)} (seen)"
     expect parcel_lines() == ["{monday_deposit()}; {pickup}; stayed at least 51h 10m"]
     stop(watcher)
@@ -1548,9 +1553,12 @@ test "after a clock from 1970 is put right, a stay counts until its end's range 
     wait(5m)
     move_clock(error + excess)
     wait_until("11:20:34", day)
-    if has_idle_version { publish_pair(5, "closed occupied 6") }
+    if has_idle_version {
+      publish("b5", "A1 closed occupied 6{empty_a2}", pause: 100ms)
+    }
+
     wait_until("12:21:02", day)
-    publish_pair(8, "closed empty 7")
+    publish("b8", "A1 closed empty 7{empty_a2}", pause: 100ms)
     expect last_length() == length
     stop(watcher)
   })
@@ -1559,14 +1567,14 @@ test "after a clock from 1970 is put right, a stay counts until its end's range 
 test "a power cut that resets both the clock and the controller leaves a parcel waiting"
     with scenarios {
   on_machine(() => {
-    _first = watch_pair_on_monday()
+    _first = watch_deposit_on_monday(others: empty_a2)
     wait_until("08:00:01", wednesday)
-    publish_pair(5, "closed occupied 6", "open empty 1")
+    publish("b5", "A1 closed occupied 6\nA2 open empty 1", pause: 100ms)
     wait_until("08:00:03.5", wednesday)
-    publish_pair(6, "closed occupied 6", "closed empty 1")
+    publish("b6", "A1 closed occupied 6\nA2 closed empty 1", pause: 100ms)
     power_loss()
     wait_until("10:10:04", wednesday)
-    publish_pair(1, "closed occupied 0", boot: "c")
+    publish("c1", "A1 closed occupied 0{empty_a2}", pause: 100ms)
     (watcher, error) = start_in_1970()
     wait(5m)
     move_clock(error)
@@ -1581,7 +1589,7 @@ fn watch_deposit_in_1970() -> (HostProcess, Duration) {
   stop_on_wednesday()
   started = start_in_1970()
   wait(2m)
-  publish_pair(7, "closed occupied 6", "closed occupied 1")
+  publish("b7", "A1 closed occupied 6\nA2 closed occupied 1", pause: 100ms)
   wait(3m)
   started
 }
@@ -1621,13 +1629,13 @@ test "such a stay gets only the difference of a later start" with scenarios {
 test "a stay counts from its read if the clock is behind the last version but not the last line"
     with scenarios {
   on_machine(() => {
-    first = watch_pair_on_monday()
+    first = watch_deposit_on_monday(others: empty_a2)
     wait_until("10:00:04", wednesday)
-    publish_pair(5, "closed occupied 6")
+    publish("b5", "A1 closed occupied 6{empty_a2}", pause: 100ms)
     first.signal(:kill)
     expect first.wait_for_exit(1s) is not none
     move_clock(-24h)
-    publish_pair(8, "closed occupied 6", "closed occupied 1")
+    publish("b8", "A1 closed occupied 6\nA2 closed occupied 1", pause: 100ms)
     second = start_watcher("--poll 1m")
     move_clock(24h)
     wait_until("12:10:34", wednesday)
@@ -1654,7 +1662,7 @@ test "the differences of several starts that are behind add up" with scenarios {
 
 test "a start isn't behind for a step back that was noticed after the last line" with scenarios {
   on_machine(() => {
-    first = watch_pair_on_monday()
+    first = watch_deposit_on_monday(others: empty_a2)
     wait_until("10:00:04", monday)
     move_clock(-24h)
     wait(1m)
@@ -1739,7 +1747,7 @@ test "a difference stays open through a pause between two runs, even one that's 
 test "a step during a read that fails doesn't make the next start look behind" with scenarios {
   (delay, step) = (Duration.from_ms(each(0..16)), each(-1h, 1h))
   on_machine(() => {
-    publish(1, "A1 closed occupied 5")
+    publish("a1", "A1 closed occupied 5")
     first = start_watcher()
 
     // Each write wakes the watcher, and the last has it log that the file is unusable.
@@ -2039,7 +2047,7 @@ fn MixUp.pass_tick(edit self) {
   began_at = machine_time()
   wait(tick)
   watcher = @watcher else return
-  lines = cabinet_lines(watcher.stdout())
+  lines = events_in(watcher.stdout())
   news = lines[replace(edit @lines_checked, lines.size)..]
   if @file is some(version) {
     @ledger.check(version, began_at, machine_time(), news)
