@@ -1,78 +1,25 @@
-// These tests run the real main on a simulated machine.
-import server/scenarios {
-  CommandResult, HostProcess, power_loss, read_file, set_disk_fault, run_command, start_command,
-  wait, write_file, main_host, move_clock, remove_file,
-}
+// The tests that run the real main are in scenes/, a file for each subject. Only this module can
+// see main, so they start it from here.
 import sim
-import time
+import server/scenarios {
+  CommandResult, HostProcess, main_host, move_clock, power_loss, read_file, remove_file,
+  run_command, set_disk_fault, start_command, wait, write_file,
+}
 import ./audit { Audit }
 import ./cabinet { Update }
 import ./events { Span }
 import ./ledger { Ledger }
 import ./model { Action, Model, Name, Version }
+import ./scenes/machine {
+  back_to, end_of, events_in, listed, listed_at_5, machine_time, moment, news_of, parcel_lines,
+  printed_by, publish, range, range_in, range_of, reset, restart, shown, shown_line, start_on_b10,
+  start_watcher, stop, wait_until,
+}
 import ./status_samples { status_text }
 
 fn on_machine(scene: fn()) {
   scenarios.run(main, autostart: false, files: [("notes", "a\nb\n"), ("new", "")], scene)
 }
-
-// Writes a version, such as "b10", and gives a watcher the time to read it.
-fn publish(stamp: Str, lines: Str, pause: Duration = 2s) {
-  write_file("status", status_text(stamp, lines))
-  wait(pause)
-}
-
-fn start_watcher(options: Str = "") -> HostProcess {
-  watcher = start_command("watch status history {options}")
-  wait(100ms)
-  watcher
-}
-
-fn stop(watcher: HostProcess) {
-  watcher.signal(:term)
-  expect watcher.wait_for_exit(1s) == 0
-}
-
-// The lines that a command prints, which has to succeed.
-fn printed_by(command: Str) -> List<Text> {
-  result = run_command(command)
-  expect result.exit_code == 0 and result.stderr == ""
-  result.stdout.lines().map(line => copy line)
-}
-
-fn parcel_lines(options: Str = "") -> List<Text> { printed_by("parcels history {options}") }
-
-// Also leaves out the padding, as in "A1 seen door opened".
-fn without_times(line: Str) -> Text {
-  (line.cut_text("  ").1 else panic("a line begins with its range")).words().list().join(" ")
-}
-
-// What the history says of one compartment, or of "*" for the cabinet, as in "seen door opened".
-fn shown(name: Str) -> List<Text> {
-  printed_by("show history")
-    .filter_map(line => copy try without_times(line).strip_prefix("{name} "))
-}
-
-// The one line of the history that has these words in it, in full.
-fn shown_line(words: Str) -> Text {
-  [line] = printed_by("show history").filter(each => each.contains(words))
-    else panic("one line should say {words}")
-  line
-}
-
-// The lines without their times, apart from those about the watcher or its file.
-fn events_in(printed: Str) -> List<Text> {
-  printed.lines().map(without_times).filter(line => not line.starts_with("* seen"))
-}
-
-// Publishes a version, and returns the events that it adds to the history.
-fn news_of(stamp: Str, lines: Str, pause: Duration = 2s) -> List<Text> {
-  before = run_command("show history").stdout
-  publish(stamp, lines, pause)
-  events_in(run_command("show history").stdout[before.size..])
-}
-
-const listed = "seen listed as closed and empty, with its counter at 65534"
 
 test "what was seen is kept apart from what must have happened" with scenarios {
   on_machine(() => {
@@ -140,23 +87,6 @@ test "a new run refuses a copy from two resets ago" with scenarios {
     stop(second)
     expect shown("A") == [listed, "seen door opened"]
   })
-}
-
-fn restart(watcher: HostProcess, signal: unix.SignalKind = :kill) -> HostProcess {
-  watcher.signal(signal)
-  expect watcher.wait_for_exit(1s) is not none
-  start_watcher()
-}
-
-const reset = "* inferred controller reset: openings just before it may be missing"
-
-fn back_to(boot: Str) -> Text {
-  "* inferred back to boot {boot}: the lines logged since it was left are in doubt"
-}
-
-fn start_on_b10() -> HostProcess {
-  publish("b10", "A1 closed empty 5")
-  start_watcher()
 }
 
 fn expect_return_to_b() {
@@ -504,7 +434,6 @@ test "a door is left open after two minutes, unless an option says otherwise" wi
   })
 }
 
-const listed_at_5 = "seen listed as closed and empty, with its counter at 5"
 const maybe_left_open = "inferred door may have been left open"
 
 // Returns a watcher that has just read A1's door as open.
@@ -728,16 +657,6 @@ test "show says what's wrong with its file or its options" with scenarios {
     backward = run_command("show new --since 2027-01-02T00:00:00Z --until 2027-01-01T00:00:00Z")
     expect backward.exit_code == 2 and backward.stderr.contains("--since is after --until")
   })
-}
-
-fn range_in(line: Str) -> Text { line.cut_text("  ").0 }
-
-fn range_of(words: Str) -> Text { range_in(shown_line(words)) }
-
-// The end of a range that's within one day, in full.
-fn end_of(range: Str) -> Text {
-  [date, _, zone, "..", end] = range.words().list() else panic("a range within a day")
-  "{date} {end} {zone}"
 }
 
 // Returns a watcher that saw a parcel go in four seconds ago.
@@ -1151,27 +1070,12 @@ test "a compartment named * doesn't pass for the whole cabinet" with scenarios {
   })
 }
 
-// The tests of --lag give times of day. Each is taken a tenth of a second late, since a kernel's
-// file dates are coarse, and would else be shown in the second before.
-fn moment(time_of_day: Str, day: Int = 7) -> Moment {
-  exact = time.parse("2027-01-{day.zero_pad(2)}T{time_of_day}Z") else panic("a bad time in a test")
-  exact + 100ms
-}
-
-fn wait_until(time_of_day: Str, day: Int = 7) {
-  wait(moment(time_of_day, day) - machine_time(), jumps: 4000)
-}
-
 // Writes b1 at 03:00:00, and returns a watcher that first reads it then. Its polls don't drift.
 fn watch_from_three(options: Str, reading: Str = "closed empty 5") -> HostProcess {
   sim.set_max_delay(0ms)
   move_clock(moment("03:00:00") - machine_time())
   publish("b1", "A1 {reading}", pause: 0s)
   start_watcher(options)
-}
-
-fn range(from: Str, to: Str, day: Int = 7) -> Text {
-  "2027-01-{day.zero_pad(2)} {from} UTC .. {to}"
 }
 
 test "--lag has a range begin that long before the last read of the version before" with scenarios {
@@ -1798,8 +1702,6 @@ type Day {
   is_spoiled: Bool = false,
   updates: List<Update> = [],  // those that have been audited
 }
-
-fn machine_time() -> Moment { main_host().run_function(() => Clock.now()) }
 
 fn saved_updates() -> List<Update> {
   main_host().run_function(() => {
