@@ -5,11 +5,13 @@ import server/scenarios {
   CommandResult, HostProcess, main_host, move_clock, power_loss, read_file, remove_file,
   run_command, set_disk_fault, start_command, wait, write_file,
 }
+import ./scenes/doors { watch_door_open }
 import ./scenes/machine {
-  back_to, end_of, listed, listed_at_5, machine_time, moment, news_of, parcel_lines, printed_by,
-  publish, range, range_in, range_of, reset, restart, shown, shown_line, start_on_b10,
-  start_watcher, stop, wait_until,
+  end_of, listed, listed_at_5, machine_time, moment, news_of, parcel_lines, printed_by, publish,
+  range, range_in, range_of, restart, shown, shown_line, start_on_b10, start_watcher, stop,
+  wait_until,
 }
+import ./scenes/old_histories { locked_out }
 import ./status_samples { status_text }
 
 pub fn on_machine(scene: fn()) {
@@ -65,150 +67,6 @@ test "a torn file and an old copy add no events" with scenarios {
     stop(watcher)
     expect shown("A") == [listed, "seen door opened"]
     expect shown("*") == ["seen watcher started", "seen watcher stopped"]
-  })
-}
-
-test "a new run refuses a copy from two resets ago" with scenarios {
-  on_machine(() => {
-    first = start_watcher()
-    publish("a5", "A closed empty 65534")
-    for boot in ["b", "c"] { publish("{boot}1", "A closed empty 0") }
-    first.signal(each(:term, :kill))
-    expect first.wait_for_exit(1s) is not none
-
-    second = start_watcher()
-    publish("a5", "A closed empty 65534")
-    publish("c2", "A open empty 1")
-    stop(second)
-    expect shown("A") == [listed, "seen door opened"]
-  })
-}
-
-fn expect_return_to_b() {
-  expect news_of("b11", "A1 open empty 6").is_empty()
-  expect news_of("b12", "A1 open occupied 6")
-    == [back_to("b"), "A1 inferred door opened", "A1 inferred deposit"]
-}
-
-test "the live boot comes back after a stray file, which can then come back too" with scenarios {
-  is_killed = each(false, true)
-  on_machine(() => {
-    var watcher = start_on_b10()
-    expect news_of("a700", "A1 closed occupied 9000") == [
-      reset,
-      "A1 inferred several explanations: 9,000 openings since a reset, and any number before it; "
-        + "now closed and occupied",
-      "A1 inferred deposit",
-    ]
-    if is_killed { watcher = restart(watcher) }
-    expect_return_to_b()
-    if is_killed { watcher = restart(watcher) }
-    expect news_of("b13", "A1 closed occupied 6") == ["A1 seen door closed"]
-
-    expect news_of("a700", "A1 closed occupied 9000").is_empty()
-    expect news_of("a701", "A1 open occupied 9001").is_empty()
-    expect news_of("a702", "A1 closed occupied 9001")
-      == [back_to("a"), "A1 inferred door opened", "A1 inferred door closed"]
-    stop(watcher)
-  })
-}
-
-// A watcher that let no boot come back wrote this, from b10 and a700 above.
-const locked_out: [u8] = embed "samples/locked_out.history"
-
-test "a history that a stray file had locked out recovers" with scenarios {
-  on_machine(() => {
-    write_file("history", locked_out)
-    watcher = start_watcher()
-    expect_return_to_b()
-    expect news_of("b13", "A1 closed occupied 6") == ["A1 seen door closed"]
-    stop(watcher)
-  })
-}
-
-test "old copies don't bring a boot back, and nor do new versions that aren't in a row"
-    with scenarios {
-  on_machine(() => {
-    watcher = start_on_b10()
-    expect news_of("c1", "A1 closed empty 0") == [reset]
-    expect news_of("b9", "A1 closed empty 5").is_empty()
-    expect news_of("b10", "A1 closed empty 5").is_empty()
-    expect news_of("b11", "A1 open empty 6", pause: 5m).is_empty()
-    expect news_of("c2", "A1 open empty 1") == ["A1 seen door opened"]
-    expect news_of("b12", "A1 open occupied 6").is_empty()
-    expect news_of("c3", "A1 closed empty 1") == ["A1 seen door closed"]
-    stop(watcher)
-  })
-}
-
-const unchanged = "A1 closed empty 5"
-
-fn start_on_quiet_b12() -> HostProcess {
-  watcher = start_on_b10()
-  for version in [11, 12] { publish("b{version}", unchanged) }
-  watcher
-}
-
-test "versions that changed nothing were still used, in the next run too" with scenarios {
-  signal = each<unix.SignalKind>(:term, :kill)
-  on_machine(() => {
-    first = start_on_quiet_b12()
-    publish("a700", "A1 closed empty 0")
-    second = restart(first, signal)
-    for stamp in ["b11", "b12", "b13"] { expect news_of(stamp, unchanged).is_empty() }
-    expect news_of("b14", unchanged) == [back_to("b")]
-    stop(second)
-  })
-}
-
-test "versions that a killed watcher forgot don't bring their boot back" with scenarios {
-  on_machine(() => {
-    first = start_on_quiet_b12()
-    publish("b13", unchanged)
-    first.signal(:kill)
-    publish(each("b11", "b13"), unchanged)
-    if each(false, true) { stop(start_watcher()) }
-    publish("a700", "A1 closed empty 0")
-    second = start_watcher()
-    for stamp in ["b11", "b12", "b13"] { expect news_of(stamp, unchanged).is_empty() }
-    expect news_of("b14", "A1 open empty 6").is_empty()
-    expect news_of("b15", "A1 open empty 6") == [back_to("b"), "A1 inferred door opened"]
-    stop(second)
-  })
-}
-
-test "a kill that forgot nothing doesn't keep a quiet boot from coming back" with scenarios {
-  on_machine(() => {
-    watcher = restart(start_on_b10())
-    publish("a700", "A1 closed empty 0")
-    expect news_of("b11", unchanged).is_empty()
-    expect news_of("b12", unchanged) == [back_to("b")]
-    stop(watcher)
-  })
-}
-
-test "a run of versions that change nothing doesn't swell the history" with scenarios {
-  on_machine(() => {
-    watcher = start_on_quiet_b12()
-    history = read_file("history")
-    for version in 13..40 { publish("b{version}", unchanged) }
-    expect read_file("history") == history
-    stop(watcher)
-  })
-}
-
-test "what's listed follows the file when a boot comes back" with scenarios {
-  on_machine(() => {
-    watcher = start_on_b10()
-    publish("a700", "Z9 closed empty 40")
-    expect news_of("b15", "A1 closed empty 7").is_empty()
-    expect news_of("b16", "A1 closed empty 7") == [
-      back_to("b"),
-      "A1 inferred several explanations: 2 openings; up to 1 parcel may have gone in and out unseen",
-      "A1 seen listed as closed and empty, with its counter at 7",
-      "Z9 seen no longer listed",
-    ]
-    stop(watcher)
   })
 }
 
@@ -405,92 +263,6 @@ test "a disk that fills as the watcher stops is still its exit code" with scenar
   })
 }
 
-test "a door that's left open is reported once, across restarts" with scenarios {
-  on_machine(() => {
-    publish("a1", "A open empty 3")
-    for reports in [0, 1, 1] {
-      watcher = start_watcher("--left-open 30s")
-      wait(20s)
-      stop(watcher)
-      expect shown("A").count(line => line == "seen door left open") == reports
-    }
-  })
-}
-
-test "a door is left open after two minutes, unless an option says otherwise" with scenarios {
-  on_machine(() => {
-    publish("a1", "A open empty 3")
-    watcher = start_watcher()
-    wait(119s)
-    expect not watcher.stdout().contains("left open")
-    wait(2s)
-    expect watcher.stdout().contains("left open")
-    stop(watcher)
-  })
-}
-
-const maybe_left_open = "inferred door may have been left open"
-
-// Returns a watcher that has just read A1's door as open.
-fn watch_door_open() -> HostProcess {
-  publish("a1", "A1 closed empty 5")
-  watcher = start_watcher("--left-open 2s")
-  publish("a2", "A1 open empty 6", pause: 100ms)
-  watcher
-}
-
-test "a door that closed late while the watcher was stopped may have been left open"
-    with scenarios {
-  (delay, reports) = each<(Duration, List<Text>)>((4s, [maybe_left_open]), (1s, []))
-  on_machine(() => {
-    stop(watch_door_open())
-    wait(delay)
-    publish("a3", "A1 closed empty 6", pause: each(0s, 1h))
-    stop(start_watcher("--left-open 2s"))
-    expect shown("A1") == [listed_at_5, "seen door opened"] + reports + ["seen door closed"]
-  })
-}
-
-test "a door that was reported before the watcher stopped isn't reported again" with scenarios {
-  on_machine(() => {
-    watcher = watch_door_open()
-    wait(3s)
-    stop(watcher)
-    wait(4s)
-    publish("a3", "A1 closed empty 6")
-    stop(start_watcher("--left-open 2s"))
-    expect shown("A1")
-      == [listed_at_5, "seen door opened", "seen door left open", "seen door closed"]
-  })
-}
-
-test "a door that was opened again while the file was torn may have been left open" with scenarios {
-  on_machine(() => {
-    watcher = watch_door_open()
-    write_file("status", "begin 3 boot a\nA1 open empty 6\nend 2 boot a\n")
-    wait(4s)
-    publish("a6", "A1 open empty 7", pause: 1900ms)
-    expect shown("A1")[2..] == [
-      maybe_left_open,
-      "inferred several explanations: 1 opening; up to 1 parcel may have gone in and out unseen",
-    ]
-    wait(200ms)
-    expect shown("A1")[4..] == ["seen door left open"]
-    stop(watcher)
-  })
-}
-
-test "a door that's unlisted while it's open, and stays so, gets no report" with scenarios {
-  on_machine(() => {
-    watcher = start_watcher("--left-open 2s")
-    publish("b1", "A1 closed empty 5\nA2 closed empty 0")
-    publish("b2", "A1 open empty 6\nA2 closed empty 0", pause: 500ms)
-    publish("b3", "A2 closed empty 0", pause: 5s)
-    stop(watcher)
-    expect shown("A1") == [listed_at_5, "seen door opened", "seen no longer listed"]
-  })
-}
-
 test "a watcher reads once more as it stops" with scenarios {
   on_machine(() => {
     main_host().edit_disk(disk => { disk.max_watches = 0 })
@@ -513,45 +285,6 @@ test "a signal or a closed output stops the watcher in good order" with scenario
   })
 }
 
-test "a door that's left open between two polls is reported" with scenarios {
-  on_machine(() => {
-    publish("a1", "A closed empty 65534")
-    watcher = start_watcher("--poll 1h --left-open 30s")
-    publish("a2", "A open empty 65535")
-    wait(29s)
-    publish("a3", "A closed empty 65535")
-    stop(watcher)
-    expect shown("A") == [listed, "seen door opened", "seen door left open", "seen door closed"]
-  })
-}
-
-test "setting the clock forward doesn't make a door look left open" with scenarios {
-  on_machine(() => {
-    publish("a1", "A closed empty 65534")
-    watcher = start_watcher()
-    publish("a2", "A open empty 65535")
-    move_clock(1h)
-    wait(5s)
-    publish("a3", "A closed empty 65535")
-    stop(watcher)
-    expect shown("A") == [listed, "seen door opened", "seen door closed"]
-  })
-}
-
-test "setting the clock back doesn't hide a door that was left open" with scenarios {
-  on_machine(() => {
-    publish("a1", "A closed empty 65534")
-    watcher = start_watcher("--left-open 30s")
-    publish("a2", "A open empty 65535")
-    wait(20s)
-    move_clock(-15s)
-    wait(15s)
-    publish("a3", "A closed empty 65535")
-    stop(watcher)
-    expect shown("A") == [listed, "seen door opened", "seen door left open", "seen door closed"]
-  })
-}
-
 test "a pickup is found by its time after the clock was set back" with scenarios {
   on_machine(() => {
     publish("a1", "A closed occupied 1")
@@ -566,20 +299,6 @@ test "a pickup is found by its time after the clock was set back" with scenarios
     stop(start_watcher())
     found = run_command("show history --since {picked_up_at} --until {picked_up_at}")
     expect found.stdout.contains("pickup")
-  })
-}
-
-test "a door isn't left open because the clock was set while it was being read" with scenarios {
-  (delay, step) = (Duration.from_ms(each(0..12)), each(-1h, 1h))
-  on_machine(() => {
-    publish("a1", "A closed empty 65534")
-    watcher = start_watcher()
-    write_file("status", status_text("a2", "A open empty 65535"))
-    wait(delay)
-    move_clock(step)
-    wait(5s)
-    stop(watcher)
-    expect shown("A") == [listed, "seen door opened"]
   })
 }
 
@@ -882,21 +601,6 @@ test "a compartment that a stray file listed first is there before its boot's re
 
     stay = "there before {end_of(range_of("back to boot b"))}; no pickup logged for 0h 00m"
     expect parcel_lines() == [shown_line("back to boot b"), "Z9    {stay}", "Y1    {stay}"]
-    stop(watcher)
-  })
-}
-
-test "an older watcher's history has its stays too" with scenarios {
-  on_machine(() => {
-    write_file("history", locked_out)
-    [first, stretch, stay] = parcel_lines() else panic("a reset, a stretch and a stay")
-    expect first == shown_line("controller reset") and stretch == shown_line("9,000 openings")
-    expect stay.starts_with("A1    deposit {range_of("deposit")} (inferred); no pickup logged for ")
-
-    watcher = start_watcher()
-    publish("b11", "A1 closed empty 5")
-    publish("b12", "A1 closed empty 5")
-    expect parcel_lines() == [shown_line("back to boot b")]
     stop(watcher)
   })
 }
@@ -1223,23 +927,6 @@ test "--lag narrows no line of a reset, but does narrow the versions after it" w
     wait_until("10:00:00.7")
     publish("c2", "A1 open empty 1\nA2 closed empty 0")
     expect range_of("door opened") == range("09:59:58", "10:00:01")
-    stop(watcher)
-  })
-}
-
-// A watcher that let --lag narrow a reset wrote this, from b1 and c1 above.
-const narrowed_reset: [u8] = embed "samples/narrowed_reset.history"
-
-test "a history keeps a reset that was narrowed, and the boot that it left can come back"
-    with scenarios {
-  on_machine(() => {
-    move_clock(moment("10:00:00") - machine_time())
-    write_file("history", narrowed_reset)
-    watcher = start_watcher()
-    expect news_of("b2", "A1 closed occupied 5").is_empty()
-    expect news_of("b3", "A1 closed occupied 5") == [back_to("b"), "A2 seen no longer listed"]
-    expect range_of("controller reset") == range("08:59:58", "09:00:01")
-    expect range_of("back to boot b").starts_with(range("03:00:00", "10:00"))
     stop(watcher)
   })
 }
