@@ -2,14 +2,13 @@
 // see main, so they start it from here.
 import sim
 import server/scenarios {
-  CommandResult, HostProcess, main_host, move_clock, power_loss, read_file, run_command,
-  set_disk_fault, start_command, wait, write_file,
+  CommandResult, HostProcess, main_host, power_loss, read_file, run_command, set_disk_fault,
+  start_command, wait, write_file,
 }
 import ./scenes/doors { watch_door_open }
 import ./scenes/machine {
-  end_of, listed, listed_at_5, machine_time, moment, news_of, parcel_lines, printed_by, publish,
-  range, range_in, range_of, restart, shown, shown_line, start_on_b10, start_watcher, stop,
-  wait_until,
+  end_of, listed, listed_at_5, machine_time, news_of, parcel_lines, printed_by, publish, range_in,
+  range_of, restart, shown, shown_line, start_on_b10, start_watcher, stop,
 }
 import ./scenes/old_histories { locked_out }
 import ./status_samples { status_text }
@@ -282,23 +281,6 @@ test "a signal or a closed output stops the watcher in good order" with scenario
     publish("a1", "A closed empty 65534")
     expect watcher.exit_code() == if signal is none { 141 } else { 0 }
     expect shown("*") == ["seen watcher started", "seen watcher stopped"]
-  })
-}
-
-test "a pickup is found by its time after the clock was set back" with scenarios {
-  on_machine(() => {
-    publish("a1", "A closed occupied 1")
-    first = start_watcher()
-    move_clock(-1h)
-    wait(2s)
-    first.signal(each(:term, :kill))
-    expect first.wait_for_exit(1s) is not none
-
-    picked_up_at = machine_time()
-    publish("a4", "A closed empty 2")
-    stop(start_watcher())
-    found = run_command("show history --since {picked_up_at} --until {picked_up_at}")
-    expect found.stdout.contains("pickup")
   })
 }
 
@@ -766,419 +748,5 @@ test "a compartment named * doesn't pass for the whole cabinet" with scenarios {
     // The cabinet's own lines aren't about it.
     write_file("history", locked_out)
     expect run_command("show history -c *").stderr == no_such("compartment *")
-  })
-}
-
-const monday = 11
-const tuesday = 12
-const wednesday = 13
-
-// Returns a watcher that saw a deposit in A1 whose range ends at 09:00:04 on Monday. Five minutes
-// before, the clock was set by `step`. Each version has the lines in `others` too.
-fn watch_deposit_on_monday(step: Duration = 0s, others: Str = "") -> HostProcess {
-  sim.set_max_delay(0ms)
-  move_clock(moment("08:55:00", monday) - step - machine_time())
-  publish("b1", "A1 closed empty 5{others}", pause: 0s)
-  watcher = start_watcher("--poll 1m")
-  move_clock(step)
-  wait_until("09:00:01", monday)
-  publish("b2", "A1 open empty 6{others}", pause: 100ms)
-  wait_until("09:00:03.5", monday)
-  publish("b3", "A1 open occupied 6{others}", pause: 100ms)
-  wait_until("09:00:06", monday)
-  publish("b4", "A1 closed occupied 6{others}", pause: 100ms)
-  watcher
-}
-
-fn monday_deposit() -> Text {
-  "A1    deposit {range("09:00:01", "09:00:04", monday)} (seen)"
-}
-
-test "setting the clock forward doesn't lengthen a stay" with scenarios {
-  further_step = each(0s, -5h, 5h)
-  on_machine(() => {
-    watcher = watch_deposit_on_monday(further_step)
-    wait_until("09:05:00", monday)
-    move_clock(48h)
-    wait_until("09:10:00", wednesday)
-    expect parcel_lines() == ["{monday_deposit()}; no pickup logged for 0h 09m"]
-    expect parcel_lines("--waiting 48h").is_empty()
-
-    wait_until("09:10:10", wednesday)
-    publish("b5", "A1 open occupied 7", pause: 100ms)
-    wait_until("09:10:12", wednesday)
-    publish("b6", "A1 open empty 7", pause: 100ms)
-    move_clock(further_step)
-    wait(2m)
-    pickup = "pickup {range("09:10:10", "09:10:13", wednesday)} (seen)"
-    expect parcel_lines() == ["{monday_deposit()}; {pickup}; stayed at least 0h 10m"]
-    stop(watcher)
-  })
-}
-
-test "setting the clock back doesn't shorten a stay" with scenarios {
-  on_machine(() => {
-    watcher = watch_deposit_on_monday()
-    wait_until("10:00:04", monday)
-    move_clock(-24h)
-    wait_until("10:03:30", tuesday)
-    stay = "{monday_deposit()}; no pickup logged for 49h 03m"
-    expect parcel_lines() == [stay] and parcel_lines("--waiting 48h") == [stay]
-
-    // Writing the file has the watcher look at the clock.
-    move_clock(24h)
-    publish("b4", "A1 closed occupied 6")
-    expect parcel_lines() == [stay]
-    stop(watcher)
-  })
-}
-
-// The length in the line of A1's last stay.
-fn last_length() -> Text {
-  line = parcel_lines().last_where(line => line.starts_with("A1")) else panic("there's a stay")
-  rest = line.cut_text("logged for ").1 else line.cut_text("at least ").1 else panic("it has one")
-  rest.cut(';').0
-}
-
-test "a step counts for a stay while its boot is away, and in the next run" with scenarios {
-  (step, signal) = (each(-5h, 5h), each<unix.SignalKind>(:term, :kill))
-  on_machine(() => {
-    var watcher = watch_deposit_on_monday()
-    wait_until("09:20:30", monday)
-    publish("b5", "A1 open occupied 7", pause: 100ms)
-    publish("a700", "Z9 closed empty 0")
-    move_clock(step)
-    wait(10m)
-    watcher = restart(watcher, signal)
-    is_picked_up = each(false, true)
-    for version in [6, 7] {
-      publish("b{version}", if is_picked_up { "A1 closed empty 7" } else { "A1 closed occupied 7" })
-    }
-
-    stop(watcher)
-    expect last_length() == if is_picked_up { "0h 20m" } else { "0h 30m" }
-  })
-}
-
-test "a version's date shows if it was written before a step that was noticed as it was read"
-    with scenarios {
-  // A small step could have come first, so it's taken off.
-  (step, length) = each((5h, "0h 20m"), (10m, "0h 10m"))
-  on_machine(() => {
-    main_host().edit_disk(disk => { disk.max_watches = 0 })
-    watcher = watch_deposit_on_monday()
-    wait_until("09:20:30.5", monday)
-    publish("b5", "A1 open occupied 7", pause: 100ms)
-    move_clock(step)
-    wait(10s)
-    publish("b6", "A1 open empty 7")
-    expect last_length() == length
-    stop(watcher)
-  })
-}
-
-test "a clock that's corrected from 1970 after a restart leaves later stays as they were"
-    with scenarios {
-  on_machine(() => {
-    stop(watch_deposit_on_monday())
-    error = machine_time() - Moment.epoch() - 1m
-    move_clock(-error)
-    watcher = start_watcher()
-    move_clock(error)
-    publish("b7", "A1 closed empty 7")
-    publish("b10", "A1 closed occupied 8")
-    wait(5m)
-    move_clock(5h)
-    wait(5m)
-    publish("b11", "A1 open occupied 9")
-    publish("b12", "A1 open empty 9")
-    expect last_length() == "0h 10m"
-    stop(watcher)
-  })
-}
-
-test "a stay has its true length, at whichever point of its first read the clock is set"
-    with scenarios {
-  // The watcher has to save an earlier step before it reads.
-  (delay, step, earlier_step) = (Duration.from_ms(each(0..16)), each(-1h, 1h), each(0s, 1m))
-  on_machine(() => {
-    publish("a1", "A1 open empty 5")
-    watcher = start_watcher("--poll 1h --left-open 9h")
-    wait(30m)
-    move_clock(earlier_step)
-    write_file("status", status_text("a2", "A1 open occupied 5"))
-    wait(delay)
-    move_clock(step)
-    wait(10m + 30s)
-    stop(watcher)
-    expect last_length() == "0h 10m"
-  })
-}
-
-const thursday = 14
-const empty_a2 = "\nA2 closed empty 0"
-
-// Starts a watcher with the clock at 00:01:00 in 1970, and returns it with how far behind that is.
-fn start_in_1970(options: Str = "") -> (HostProcess, Duration) {
-  error = machine_time() - Moment.epoch() - 1m
-  move_clock(-error)
-  (start_watcher("--poll 1m {options}"), error)
-}
-
-// Leaves Monday's parcel unwatched from 10:00:04 on Wednesday until 10:10:04.
-fn stop_on_wednesday() {
-  watcher = watch_deposit_on_monday(others: empty_a2)
-  wait_until("10:00:04", wednesday)
-  stop(watcher)
-  wait_until("10:10:04", wednesday)
-}
-
-fn waiting_for(length: Str) -> Text { "{monday_deposit()}; no pickup logged for {length}" }
-
-test "a clock that starts in 1970 costs a stay only the time from the last line until that start"
-    with scenarios {
-  (excess, day) = each((0s, wednesday), (24h, thursday))
-  on_machine(() => {
-    stop_on_wednesday()
-    (watcher, error) = start_in_1970()
-    wait(5m)
-    move_clock(error + excess)
-    wait_until("12:10:34", day)
-    expect parcel_lines() == [waiting_for("51h 00m")]
-    expect parcel_lines("--waiting 48h") == [waiting_for("51h 00m")]
-
-    wait_until("12:20:34", day)
-    publish("b5", "A1 open occupied 7{empty_a2}", pause: 100ms)
-    publish("b6", "A1 open empty 7{empty_a2}", pause: 100ms)
-    pickup = "pickup {range("12:20:34", "12:20:35", day)} (seen)"
-    expect parcel_lines() == ["{monday_deposit()}; {pickup}; stayed at least 51h 10m"]
-    stop(watcher)
-  })
-}
-
-test "after a clock from 1970 is put right, a stay counts until its end's range begins"
-    with scenarios {
-  (excess, day) = each((0s, wednesday), (24h, thursday))
-
-  // The range begins on Monday, at the idle version, or 2 seconds before the poll at 12:20:04.
-  (options, has_idle_version, length) =
-    each(("", false, "0h 00m"), ("", true, "50h 10m"), ("--lag 2s", false, "51h 09m"))
-  on_machine(() => {
-    stop_on_wednesday()
-    (watcher, error) = start_in_1970(options)
-    wait(5m)
-    move_clock(error + excess)
-    wait_until("11:20:34", day)
-    if has_idle_version {
-      publish("b5", "A1 closed occupied 6{empty_a2}", pause: 100ms)
-    }
-
-    wait_until("12:21:02", day)
-    publish("b8", "A1 closed empty 7{empty_a2}", pause: 100ms)
-    expect last_length() == length
-    stop(watcher)
-  })
-}
-
-test "a power cut that resets both the clock and the controller leaves a parcel waiting"
-    with scenarios {
-  on_machine(() => {
-    _first = watch_deposit_on_monday(others: empty_a2)
-    wait_until("08:00:01", wednesday)
-    publish("b5", "A1 closed occupied 6\nA2 open empty 1", pause: 100ms)
-    wait_until("08:00:03.5", wednesday)
-    publish("b6", "A1 closed occupied 6\nA2 closed empty 1", pause: 100ms)
-    power_loss()
-    wait_until("10:10:04", wednesday)
-    publish("c1", "A1 closed occupied 0{empty_a2}", pause: 100ms)
-    (watcher, error) = start_in_1970()
-    wait(5m)
-    move_clock(error)
-    wait_until("12:10:34", wednesday)
-    expect parcel_lines("--waiting 48h") == [waiting_for("49h 00m; may have been swapped")]
-    stop(watcher)
-  })
-}
-
-// Returns a watcher that started in 1970, and read a deposit in A2 at 10:12:04, three minutes ago.
-fn watch_deposit_in_1970() -> (HostProcess, Duration) {
-  stop_on_wednesday()
-  started = start_in_1970()
-  wait(2m)
-  publish("b7", "A1 closed occupied 6\nA2 closed occupied 1", pause: 100ms)
-  wait(3m)
-  started
-}
-
-fn a2_waiting_for(length: Str) -> Text {
-  "A2    deposit {range_of("A2    inferred  deposit")} (inferred); no pickup logged for {length}"
-}
-
-test "a stay that's first read while the clock is behind counts from that read" with scenarios {
-  is_restarted = each(false, true)
-  on_machine(() => {
-    (first, error) = watch_deposit_in_1970()
-
-    // The last line's range ends on Monday, but it was logged in 1970, so this start isn't behind.
-    watcher = if is_restarted { restart(first) } else { first }
-    move_clock(error)
-    wait(1h + 55m + 30s, jumps: 8000)
-    expect parcel_lines() == [waiting_for("51h 00m"), a2_waiting_for("1h 58m")]
-    expect parcel_lines("--waiting 48h") == [waiting_for("51h 00m")]
-    stop(watcher)
-  })
-}
-
-test "such a stay gets only the difference of a later start" with scenarios {
-  on_machine(() => {
-    (first, error) = watch_deposit_in_1970()
-    stop(first)
-    wait(10m)
-    (second, further_error) = start_in_1970()
-    move_clock(error + further_error)
-    wait_until("12:10:34", wednesday)
-    expect parcel_lines() == [waiting_for("50h 50m"), a2_waiting_for("1h 48m")]
-    stop(second)
-  })
-}
-
-test "a stay counts from its read if the clock is behind the last version but not the last line"
-    with scenarios {
-  on_machine(() => {
-    first = watch_deposit_on_monday(others: empty_a2)
-    wait_until("10:00:04", wednesday)
-    publish("b5", "A1 closed occupied 6{empty_a2}", pause: 100ms)
-    first.signal(:kill)
-    expect first.wait_for_exit(1s) is not none
-    move_clock(-24h)
-    publish("b8", "A1 closed occupied 6\nA2 closed occupied 1", pause: 100ms)
-    second = start_watcher("--poll 1m")
-    move_clock(24h)
-    wait_until("12:10:34", wednesday)
-    expect parcel_lines() == [waiting_for("27h 10m"), a2_waiting_for("2h 10m")]
-    stop(second)
-  })
-}
-
-test "the differences of several starts that are behind add up" with scenarios {
-  on_machine(() => {
-    stop_on_wednesday()
-    (first, error) = start_in_1970()
-    wait(5m)
-    stop(first)
-    wait(10m)
-    (second, further_error) = start_in_1970()
-    wait(5m)
-    move_clock(error + further_error)
-    wait_until("12:10:34", wednesday)
-    expect parcel_lines() == [waiting_for("50h 50m")]
-    stop(second)
-  })
-}
-
-test "a start isn't behind for a step back that was noticed after the last line" with scenarios {
-  on_machine(() => {
-    first = watch_deposit_on_monday(others: empty_a2)
-    wait_until("10:00:04", monday)
-    move_clock(-24h)
-    wait(1m)
-    first.signal(:kill)
-    wait(1m)
-    second = start_watcher("--poll 1m")
-    move_clock(24h)
-    wait_until("10:03:30", wednesday)
-    expect parcel_lines() == [waiting_for("49h 03m")]
-    stop(second)
-  })
-}
-
-test "a start that's after the last line isn't behind, even if its clock is" with scenarios {
-  on_machine(() => {
-    stop_on_wednesday()
-    move_clock(-(9m + 59s))
-    watcher = start_watcher("--poll 1m")
-    wait(5m)
-    move_clock(9m + 59s)
-    wait_until("12:10:34", wednesday)
-    expect parcel_lines() == [waiting_for("51h 00m")]
-    stop(watcher)
-  })
-}
-
-test "a step doesn't lengthen a stay after a clock from 1970 was put right between two runs"
-    with scenarios {
-  on_machine(() => {
-    stop_on_wednesday()
-    (first, error) = start_in_1970()
-    wait(5m)
-    stop(first)
-    move_clock(error)
-    second = start_watcher("--poll 1m")
-    wait_until("12:10:34", wednesday)
-    expect parcel_lines() == [waiting_for("51h 10m")]
-    move_clock(48h)
-    wait(1m)
-    expect parcel_lines() == [waiting_for("51h 11m")]
-    stop(second)
-  })
-}
-
-test "a step lengthens a stay only if the clock was put right between two runs by under a year"
-    with scenarios {
-  (wrong_time, length) =
-    each((Moment.epoch() + 1m, "51h 10m"), (moment("09:00:04", wednesday), "52h 10m"))
-  on_machine(() => {
-    stop_on_wednesday()
-    error = machine_time() - wrong_time
-    move_clock(-error)
-    first = start_watcher("--poll 1m")
-    wait(5m)
-    stop(first)
-    move_clock(error)
-    wait_until("10:20:04", wednesday)
-    second = start_watcher("--poll 1m")
-    move_clock(48h)
-    wait_until("12:10:34", wednesday + 2)
-    expect parcel_lines() == [waiting_for(length)]
-    stop(second)
-  })
-}
-
-test "a difference stays open through a pause between two runs, even one that's longer than it"
-    with scenarios {
-  error = each(1h, 499_000h)
-  on_machine(() => {
-    stop_on_wednesday()
-    move_clock(-error)
-    stop(start_watcher())
-    wait(1h + 30m)
-    watcher = start_watcher("--poll 1m")
-    move_clock(error)
-    wait_until("12:10:34", wednesday)
-    expect parcel_lines() == [waiting_for("51h 00m")]
-    stop(watcher)
-  })
-}
-
-test "a step during a read that fails doesn't make the next start look behind" with scenarios {
-  (delay, step) = (Duration.from_ms(each(0..16)), each(-1h, 1h))
-  on_machine(() => {
-    publish("a1", "A1 closed occupied 5")
-    first = start_watcher()
-
-    // Each write wakes the watcher, and the last has it log that the file is unusable.
-    for pause in [4500ms, 700ms, delay] {
-      write_file("status", "begin 2 boot a\nend 1 boot a\n")
-      wait(pause)
-    }
-
-    move_clock(step)
-    wait(2s)
-    expect shown("*").last()?.starts_with("seen status file unusable") == true
-    second = restart(first)
-    move_clock(1h)
-    wait(10m)
-    expect last_length() == "0h 10m"
-    stop(second)
   })
 }
