@@ -459,7 +459,7 @@ test "all that's logged really happened, within its time range" (
 }
 
 // A copy from a boot that was never read looks like a reset, and two unread ones in rising order
-// look like a live boot. So the newest come first here, and main.tests draws those.
+// look like a live boot. So the newest come first here, and scenes/mix_up.tests draws those.
 test "no earlier version adds a false opening, from whichever boot" (bursts: List<List<Action>>) {
   var model = Model.new(at(0)), cabinet = Cabinet.new(), restored = Cabinet.new()
   var boots_read = Set<Int>(), saved_count = 0

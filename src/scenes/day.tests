@@ -11,11 +11,8 @@ import ../events { Span }
 import ../main { on_machine }
 import ../model { Action, Model, Name }
 import ../report
-import ./drawn { ClockStep, Lag, lag_option, saved_updates, tick }
+import ./drawn { ClockStep, Lag, lag_option, move_time, saved_updates, tick }
 import ./machine { machine_time, stop }
-
-// A move reaches the file this soon after a tick, and a watcher may still poll meanwhile.
-pub const move_time = 20ms
 
 type Ticks = Int where 1 <= it <= 8
 type Ending = terminate | kill | cut_power

@@ -2,10 +2,12 @@
 import server/scenarios { main_host }
 import ../cabinet { Update }
 import ../history
-import ./day { move_time }
 
 // Time passes in these, and the watcher is checked after each.
 pub const tick = 2s
+
+// A move reaches the file this soon after a tick, and a watcher may still poll meanwhile.
+pub const move_time = 20ms
 
 pub type ClockStep = Int where -30 <= it <= 30  // in seconds
 

@@ -99,7 +99,6 @@ pub fn range(from: Str, to: Str, day: Int = 7) -> Text {
 }
 
 pub const listed = "seen listed as closed and empty, with its counter at 65534"
-
 pub const listed_at_5 = "seen listed as closed and empty, with its counter at 5"
 pub const reset = "* inferred controller reset: openings just before it may be missing"
 

@@ -4,7 +4,7 @@ import ../ledger { Ledger }
 import ../main { on_machine }
 import ../model { Action, Model, Version }
 import ./drawn { ClockStep, Lag, lag_option, saved_updates, tick }
-import ./machine { events_in, machine_time, restart, stop }
+import ./machine { events_in, machine_time, stop }
 
 type Source = first | second | third
 

@@ -6,7 +6,6 @@ import ./machine { machine_time, moment, parcel_lines, publish, range, start_wat
 pub const monday = 11
 pub const tuesday = 12
 pub const wednesday = 13
-
 pub const thursday = 14
 
 // Returns a watcher that saw a deposit in A1 whose range ends at 09:00:04 on Monday. Five minutes

@@ -7,7 +7,7 @@ import ./machine {
   start_watcher, stop,
 }
 
-// A watcher that let no boot come back wrote this, from b10 and a700 above.
+// A watcher that let no boot come back wrote this, from b10 with `A1 closed empty 5` and then a700.
 pub const locked_out: [u8] = embed "../samples/locked_out.history"
 
 test "a history that a stray file had locked out recovers" with scenarios {
@@ -35,7 +35,7 @@ test "an older watcher's history has its stays too" with scenarios {
   })
 }
 
-// A watcher that let --lag narrow a reset wrote this, from b1 and c1 above.
+// A watcher that let --lag narrow a reset wrote this, from b1 at 03:00 and c1 at 09:00.
 const narrowed_reset: [u8] = embed "../samples/narrowed_reset.history"
 
 test "a history keeps a reset that was narrowed, and the boot that it left can come back"
