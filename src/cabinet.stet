@@ -2,54 +2,14 @@
 // only by an Update, so replaying the saved updates restores it.
 part cabinet_rules
 
-import time
 import ./clock_point { ClockPoint }
 import ./compartment { Gap }
 import ./events {
   Event, Evidence, Happening, Span, activity, left_open_reports, maybe_reports, openings,
 }
 import ./snapshot { Reading, Snapshot, Stamp }
-
-// The latest snapshot that was used, and the id of the boot that was left last.
-pub data Mark {
-  stamp: Stamp,
-  written_at: Moment,
-  previous_boot: Text? = none,
-  // Later versions with the same readings may have been used too, and never saved.
-  may_be_behind: Bool = false,
-}
-
-// What's remembered about one compartment.
-pub data Track {
-  reading: Reading,
-  // It's none if the door is closed or has been reported, and void if `absence` spans a reset.
-  timer: DoorTimer? = none,
-  absence: Absence? = none,
-}
-
-// How long a door has been open. Once a version is missed, only the counter shows that it stayed
-// so.
-pub data DoorTimer { since: Moment, evidence: Evidence }
-
-// The file has stopped listing a compartment. Its last reading is kept, so that its openings can be
-// counted when it's back.
-pub data Absence { since: Moment, spans_reset: Bool }
-
-// There's no track for a compartment that was only listed while a boot was away.
-pub data Change { track: Track?, events: List<Event> }
-
-// All that one snapshot adds to the history. It leaves out the compartments that didn't change.
-pub data Update {
-  mark: Mark,
-  reset: Span? = none,
-  // Where the reset's range would have begun, if an older watcher let a lag narrow it.
-  reset_narrowed_from: Moment? = none,
-  // An earlier boot is back, and the changes are to what was known when it was left.
-  comeback: Span? = none,
-  // The clock was set. The changes cover the current boot. An earlier one follows if it comes back.
-  clock_step: time.Milliseconds? = none,
-  changes: Map<Text, Change> = Map(),
-}
+import ./tracks { DoorTimer, Track, follow, follow_absent, is_counted }
+import ./updates { Change, Mark, Update }
 
 // What's known of the cabinet as of the latest version that was used of one boot.
 pub type Boot {
@@ -87,15 +47,6 @@ Refusal is Shown {
       :conflicting(stamp) => "it says something else than {stamp} said before"
     }
   }
-}
-
-pub fn Update.events_of(self, name: Str) -> [Event] {
-  if @changes.get(name) is some(change) { change.events } else { [] }
-}
-
-// Is false for a version that only shows that time has passed.
-pub fn Update.is_news(self) -> Bool {
-  @reset is not none or @comeback is not none or not @changes.is_empty()
 }
 
 pub fn Cabinet.new() -> Cabinet { Cabinet {} }
@@ -353,13 +304,6 @@ fn Boot.caught_up(self, clock: ClockPoint) -> Boot {
   }
 }
 
-fn Track.after_step(self, step: Duration, step_back: Duration) -> Track {
-  var moved = self
-  if edit moved.timer is some(timer) { timer.since += step }
-  if edit moved.absence is some(absence) { absence.since += step_back }
-  moved
-}
-
 fn Boot.update_for_clock(self, step: Duration) -> Update? {
   // Waking from a suspend looks like a step forward, so that mustn't narrow a range.
   step_back = min(step, 0s)
@@ -402,13 +346,6 @@ pub fn Cabinet.time_to_next_read(
   }
 
   wait
-}
-
-// How long it is until a read could report this door as left open.
-fn Track.time_left(self, now: Moment, max_open: Duration) -> Duration? {
-  if @absence is not none { return none }
-  timer = try @timer
-  max(max_open - (now - timer.since), 0s)
 }
 
 // An old copy of the file would make the counters seem to go almost all the way round. One that was
@@ -562,7 +499,7 @@ fn Boot.change_for(
   known = @tracks.get(name)
   gap = @gap_to(look.snapshot.stamp)
   doubts = if known is some(track) {
-    track.own_up(reading, gap, look, max_open)
+    track.own_up(reading, gap, look.written_at, look.read.to, max_open)
   } else {
     List<Event>()
   }
@@ -645,73 +582,4 @@ fn Boot.gap_to(self, later: Stamp) -> Gap {
   earlier = @mark else return :no_version
   if later.boot != earlier.stamp.boot { return :reset }
   if later.version - earlier.stamp.version <= 1 { :no_version } else { :missed_versions }
-}
-
-fn follow(
-  known: Track?,
-  reading: Reading,
-  gap: Gap,
-  span: Span,
-  read_at: Moment,
-) -> (Track, List<Event>) {
-  claim is_counted(known, reading, gap is :reset, openings(result.1), result.0)
-  claim every event in result.1 { event.is_activity() }
-
-  // A door that's newly open is timed from the end of the read, the latest that it can have opened.
-  started = DoorTimer { since: read_at, evidence: :seen }
-  fresh = Track { reading, timer: if reading.door is :open { started } else { none } }
-  track = known else return (fresh, [])
-
-  (own_gap, own_span) = match track.absence {
-    none => (gap, span)
-    some(absence) => (absence.gap(gap), Span.between(absence.since, read_at))
-  }
-
-  events = compartment.events_between(track.reading, reading, own_gap, own_span)
-  if track.may_have_closed(reading, gap) { return (fresh, events) }
-
-  var timer = track.timer
-  if own_gap is :missed_versions and edit timer is some(running) { running.evidence = :inferred }
-  (Track { reading, timer }, events)
-}
-
-fn Absence.gap(self, latest: Gap) -> Gap {
-  if @spans_reset or latest is :reset { :reset } else { :missed_versions }
-}
-
-// Says that a version shows that the opening in which the door was last read may be over.
-fn Track.may_have_closed(self, reading: Reading?, gap: Gap) -> Bool {
-  gap is :reset
-    or @absence?.spans_reset == true
-    or (reading is some(listed) and not compartment.is_same_opening(@reading, listed))
-}
-
-// Reports an opening that may be over, if it may have lasted too long without a report.
-fn Track.own_up(self, reading: Reading?, gap: Gap, look: Look, max_open: Duration) -> List<Event> {
-  // A reset has already ended its timing.
-  if @absence?.spans_reset == true { return [] }
-  DoorTimer { since, .. } = @timer else return []
-  if not @may_have_closed(reading, gap) or look.written_at - since < max_open { return [] }
-  [Event { what: :maybe_left_open, evidence: :inferred, span: Span.between(since, look.read.to) }]
-}
-
-// Reports a door that's been open for too long, and then stops timing it.
-fn Track.time_door(edit self, read: Span, max_open: Duration) -> List<Event> {
-  DoorTimer { since, evidence } = @timer else return []
-  if read.from - since >= max_open {
-    @timer = none
-    return [Event { what: :left_open, evidence, span: Span.between(since, read.from) }]
-  }
-
-  // The clock was set back between two runs, which mustn't put off the report.
-  if since > read.to { @timer = DoorTimer { since: read.to, evidence } }
-  []
-}
-
-fn follow_absent(track: Track, gap: Gap, last_listed_at: Moment) -> Track {
-  claim is_counted(track, none, gap is :reset, 0, result)
-
-  var absence = track.absence else Absence { since: last_listed_at, spans_reset: false }
-  if gap is :reset { absence.spans_reset = true }
-  Track { ..track, absence }
 }

@@ -66,13 +66,6 @@ spec fn Boot.remembers(self, was: Boot, update: Update) -> Bool {
   }
 }
 
-// A track of the boot that this leaves. It's no longer timed if the reset reported its opening.
-spec fn Update.track_left(self, name: Str, was: Track?) -> Track? {
-  track = try was
-  is_reported = @reset is not none and not maybe_reports(@events_of(name)).is_empty()
-  if is_reported { Track { ..track, timer: none } } else { track }
-}
-
 // Says that the next version is this one, so that none was missed.
 spec fn Boot.is_followed_by(self, stamp: Stamp) -> Bool {
   @mark is some(latest)
@@ -225,33 +218,6 @@ spec fn Boot.records(self, name: Str, look: Look, max_open: Duration, update: Up
   @accounts_for(name, look, max_open, update.events_of(name), now)
 }
 
-// Says that the logged openings are the counter's increase since it was last read, and that the
-// next snapshot will be counted from the right place.
-spec fn is_counted(
-  was: Track?,
-  reading: Reading?,
-  is_reset: Bool,
-  logged: Int,
-  now: Track?,
-) -> Bool {
-  match (was, reading) {
-    (none, none) => logged == 0 and now is none
-    (none, some(first)) => logged == 0 and counts_from(now, first, is_reset: false)
-    (some(track), none) =>
-      logged == 0 and counts_from(now, track.reading, is_reset or track.missed_reset())
-    (some(track), some(next)) => compartment.counts_up(
-      track.reading,
-      logged,
-      next,
-      is_reset or track.missed_reset(),
-    ) and counts_from(now, next, is_reset: false)
-  }
-}
-
-spec fn counts_from(known: Track?, reading: Reading, is_reset: Bool) -> Bool {
-  known is some(track) and track.reading == reading and track.missed_reset() == is_reset
-}
-
 // Says that neither what's counted from nor what's an old copy has changed since `was`, that each
 // door has been open for as long as it had, and that ranges have only followed the steps back.
 spec fn Boot.follows_clock(self, was: Boot, step: Duration, step_back: Duration) -> Bool {
@@ -279,12 +245,6 @@ spec fn is_carried_over(was: Track?, step: Duration, step_back: Duration, now: T
 }
 
 spec fn moved_by(time: Moment?, step: Duration) -> Moment? { (try time) + step }
-
-spec fn Track.missed_reset(self) -> Bool { @absence is some(absence) and absence.spans_reset }
-
-spec fn Update.track_after(self, name: Str, was: Track?) -> Track? {
-  @changes.get(name)?.track else was
-}
 
 // A compartment's events are joined from four kinds, and each rule looks at one of them.
 proof fn kinds_stay_apart(doubts: [Event], steps: [Event], listing: [Event], reports: [Event]) {

@@ -1,10 +1,10 @@
 // Works out which steps of the clock are in the time at which a range begins. That time follows
 // each step back, but a step forward leaves it behind.
-import ./cabinet { Change, Update }
 import ./clock_log { ClockLog }
 import ./clock_point { ClockPoint, Millis, millis }
 import ./events { Span }
 import ./snapshot { Stamp }
+import ./updates { Change, Update }
 
 // How a boot's latest version is dated, as of the boot's latest entry.
 pub type Dating {

@@ -5,7 +5,7 @@
 import crc
 import io
 import json { Json }
-import ./cabinet { Update }
+import ./updates { Update }
 
 const header = `{"format":"door-history","version":1}` + "\n"
 

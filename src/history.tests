@@ -1,6 +1,7 @@
 import system { FakeDisk, FakeLog }
-import ./cabinet { Change, Mark, Track }
 import ./snapshot { Reading, Stamp }
+import ./tracks { Track }
+import ./updates { Change, Mark }
 
 with Fs, Disk, FileInfo, FileControl = FakeDisk.new(), Log = FakeLog.new()
 

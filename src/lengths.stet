@@ -8,11 +8,11 @@
 // - `clock_step` has every step back since that read, because the time at which a range begins
 //   follows those. It has a step forward only if that may have come before `until` (dating.stet),
 //   and only so far as it didn't make up for a watcher that started behind (clock_log.stet).
-import ./cabinet { Change }
 import ./clock_log { ClockLog }
 import ./clock_point { ClockPoint, Millis }
 import ./dating { Dating }
 import ./stays { Stay }
+import ./updates { Change }
 
 // What a length is worked out from, besides the stay.
 pub data Timing { first_read_at: Moment, clock_step: Duration = 0s }

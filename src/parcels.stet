@@ -1,12 +1,12 @@
 // Gathers a history's stays, and the lines that cast doubt on them, in the order of their report.
 import zone { Zone }
-import ./cabinet { Change, Update }
 import ./clock_log { ClockLog }
 import ./dating { Dating }
 import ./history { Entry }
 import ./lengths { Read, Stopwatch, Timing }
 import ./report { Filter, Row }
 import ./stays { Occupancy, Stay }
+import ./updates { Change, Update }
 
 pub type Line = row(Row) | stay(compartment: Text, Stay, Timing)
 

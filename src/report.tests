@@ -1,7 +1,7 @@
 import time
-import ./cabinet { Update }
 import ./events { Stretch }
 import ./lengths { Timing }
+import ./updates { Update }
 
 fn at(text: Str) -> Moment {
   time.parse("2027-{text}Z") else panic("a bad time in a test")

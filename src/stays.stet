@@ -1,10 +1,11 @@
 // Pairs one compartment's deposits and pickups. A stay is a run of readings that are all occupied.
 part stays_rules
 
-import ./cabinet { Absence, Change }
 import ./compartment { Gap }
 import ./events { Event, Evidence, Span }
 import ./snapshot { Contents, Reading }
+import ./tracks { Absence }
+import ./updates { Change }
 
 pub type Start = deposit(Span, Evidence) | appeared(Span) | there_before(Moment)
 pub type End = pickup(Span, Evidence) | vanished(Span)

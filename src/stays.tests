@@ -1,6 +1,6 @@
-import ./cabinet { Track }
 import ./events { Happening, Stretch }
 import ./snapshot { Contents, Reading }
+import ./tracks { Track }
 
 fn at(second: Int) -> Moment { Moment.from_seconds(second) }
 

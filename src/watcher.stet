@@ -2,12 +2,13 @@
 import io
 import tasks
 import zone { Zone }
-import ./cabinet { Cabinet, Look, Mark, Update }
+import ./cabinet { Cabinet, Look }
 import ./history { Entry, Notice }
 import ./outage { Outage }
 import ./report
 import ./snapshot
 import ./status_file
+import ./updates { Mark, Update }
 import ./wakeups { Wakeups }
 import ./wall_clock { WallClock }
 

@@ -6,11 +6,11 @@ import server/scenarios {
   HostProcess, main_host, move_clock, power_loss, remove_file, start_command, wait, write_file,
 }
 import ../audit { Audit }
-import ../cabinet { Update }
 import ../events { Span }
 import ../main { on_machine }
 import ../model { Action, Model, Name }
 import ../report
+import ../updates { Update }
 import ./drawn { ClockStep, Lag, lag_option, move_time, saved_updates, tick }
 import ./machine { machine_time, stop }
 

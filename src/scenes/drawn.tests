@@ -1,7 +1,7 @@
 // What day.tests and mix_up.tests share.
 import server/scenarios { main_host }
-import ../cabinet { Update }
 import ../history
+import ../updates { Update }
 
 // Time passes in these, and the watcher is checked after each.
 pub const tick = 2s
