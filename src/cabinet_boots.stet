@@ -1,0 +1,103 @@
+// Which boot a version goes on from, and which versions are refused as old copies.
+part of cabinet
+
+// Why a whole snapshot can't follow the latest one.
+pub type Refusal = stale(latest: Stamp) | conflicting(Stamp)
+
+Refusal is Shown {
+  fn text(self) -> Text {
+    match self {
+      :stale(latest) => "it's older than {latest}, which was already read"
+      :conflicting(stamp) => "it says something else than {stamp} said before"
+    }
+  }
+}
+
+// An old copy of the file would make the counters seem to go almost all the way round. One that was
+// never read looks new, so it takes two versions in a row to show that an earlier boot is live.
+fn Cabinet.refusal(self, snapshot: Snapshot) -> Refusal? {
+  latest = try @current.mark?.stamp
+  stamp = snapshot.stamp
+  if stamp.boot != latest.boot {
+    if not @earlier_boots.has(stamp.boot) { return none }
+    is_second =
+      @contender is some(first) and first.boot == stamp.boot and first.version < stamp.version
+    return if is_second and @may_bring_back(snapshot) { none } else { :stale(latest) }
+  }
+
+  if stamp.version < latest.version { return :stale(latest) }
+  if stamp == latest and not @current.agrees_with(snapshot) { return :conflicting(latest) }
+  none
+}
+
+fn Cabinet.may_bring_back(self, snapshot: Snapshot) -> Bool {
+  boot = @earlier_boots.get(snapshot.stamp.boot) else return false
+  last_used = boot.mark else return true
+  snapshot.stamp.version > last_used.stamp.version and not boot.may_have_forgotten(snapshot)
+}
+
+fn Boot.may_have_forgotten(self, snapshot: Snapshot) -> Bool {
+  @mark is some(mark)
+    and mark.may_be_behind
+    and mark.stamp.boot == snapshot.stamp.boot
+    and @agrees_with(snapshot)
+}
+
+fn Boot.agrees_with(self, snapshot: Snapshot) -> Bool {
+  claim result == every name: Text { @listed_reading(name) == snapshot.readings.get(name) }
+
+  for name, track in @tracks {
+    listed = if track.absence is none { some(track.reading) } else { none }
+    if snapshot.readings.get(name) != listed { return false }
+  }
+
+  snapshot.readings.all((name, _) => @tracks.has(name))
+}
+
+// What to go on from if this earlier boot comes back now.
+fn Cabinet.resumed(self, id: Str) -> Boot? {
+  claim match @earlier_boots.get(id) {
+    some(was) => result is some(boot) and boot.has_caught_up(was, @current.clock)
+    none => result is none
+  }
+
+  (try @earlier_boots.get(id)).caught_up(@current.clock)
+}
+
+// What to go on from if this boot comes back. An opening that its reset reported stays reported.
+fn Boot.left_by(self, update: Update) -> Boot {
+  claim result.mark?.stamp == @mark?.stamp and result.remembers(self, update)
+  claim result.quiet_until == @quiet_until and result.clock == @clock
+  claim result.mark == @mark
+    or (update.reset is some(span)
+      and @mark is some(latest)
+      and (update.reset_narrowed_from else span.from) > latest.written_at)
+
+  var kept = self
+  reset = update.reset else return kept
+
+  // Older watchers didn't save a boot's last mark, but its date is in the reset's range.
+  last_date = update.reset_narrowed_from else reset.from
+  if edit kept.mark is some(mark) and last_date > mark.written_at {
+    (mark.written_at, mark.may_be_behind) = (last_date, true)
+  }
+
+  spec start = kept
+  for name, change in update.changes {
+    invariant kept.mark == start.mark and kept.quiet_until == start.quiet_until
+    invariant kept.clock == start.clock
+    invariant every other: Text {
+      kept.tracks.get(other)
+        == if _rest.has(other) {
+          @tracks.get(other)
+        } else {
+          update.track_left(other, @tracks.get(other))
+        }
+    }
+
+    is_reported = change.events.any(event => event.what is :maybe_left_open)
+    if is_reported and edit kept.tracks.get(name) is some(track) { track.timer = none }
+  }
+
+  kept
+}
