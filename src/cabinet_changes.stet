@@ -31,13 +31,12 @@ fn Cabinet.update_for(self, look: Look, max_open: Duration) -> Update {
   }
 
   spec start = update
-  for name, reading in snapshot.readings {
+  readings = @readings_to_follow(snapshot, resumed)
+  for index, (name, reading) in readings {
     invariant identical(update, Update { ..start, changes: update.changes })
     invariant every other: Text {
-      if snapshot.readings.has(other) and not _rest.has(other) {
+      if update.changes.has(other) or has_name(readings[..index], other) {
         basis.records(other, look, max_open, update)
-      } else {
-        not update.changes.has(other)
       }
     }
 
@@ -46,37 +45,37 @@ fn Cabinet.update_for(self, look: Look, max_open: Duration) -> Update {
     if take change is some(news) { update.changes[name] = news }
   }
 
-  var missing = Set<Text>()
-  @current.add_missing(snapshot, edit missing)
-  if update.comeback is not none { basis.add_missing(snapshot, edit missing) }
-  for name in missing {
-    invariant identical(update, Update { ..start, changes: update.changes })
-    invariant every other: Text {
-      if snapshot.readings.has(other) or (missing.has(other) and not _rest.has(other)) {
-        basis.records(other, look, max_open, update)
-      } else {
-        not update.changes.has(other)
-      }
-    }
-
-    listing = @current.listing(name, none, listing_span)
-    change = basis.change_for(name, none, listing, look, max_open)
-    if take change is some(news) { update.changes[name] = news }
-  }
-
   update
 }
 
-// Adds the compartments that are known, but that the snapshot doesn't list.
-fn Boot.add_missing(self, snapshot: Snapshot, edit names: Set<Text>) {
+// The compartments that the snapshot lists, in its order, and then the known ones that it doesn't.
+fn Cabinet.readings_to_follow(self, snapshot: Snapshot, resumed: Boot?) -> List<(Str, Reading?)> {
+  claim every (name, reading) in result { reading == snapshot.readings.get(name) }
   claim every name: Text {
-    names.has(name)
-      == ((old names).has(name) or (@tracks.has(name) and not snapshot.readings.has(name)))
+    if snapshot.readings.has(name) or (resumed else @current).tracks.has(name) {
+      has_name(result, name)
+    }
   }
 
-  for name, _ in @tracks {
-    if not snapshot.readings.has(name) { names.add(name) }
+  var readings = List<(Str, Reading?)>()
+  readings.reserve(snapshot.readings.size)
+  for name, reading in snapshot.readings { readings.push((name, reading)) }
+  for name, _ in @current.tracks {
+    if not snapshot.readings.has(name) { readings.push((name, none)) }
   }
+
+  boot = resumed else return readings
+  for name, _ in boot.tracks {
+    if not snapshot.readings.has(name) and not @current.tracks.has(name) {
+      readings.push((name, none))
+    }
+  }
+
+  readings
+}
+
+spec fn has_name(readings: [(Str, Reading?)], name: Str) -> Bool {
+  readings.any(each => each.0 == name)
 }
 
 // Moves a compartment on, with `listing` among its events. Returns none if nothing is new.
