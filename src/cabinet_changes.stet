@@ -22,14 +22,14 @@ fn Cabinet.update_for(self, look: Look, max_open: Duration) -> Update {
   resumed = @resumed(snapshot.stamp.boot)
   basis = resumed else @current
   var update = Update { mark: @current.next_mark(look) }
-  var listing_span = basis.span_to(look)
+  is_reset = basis.gap_to(snapshot.stamp) is :reset
   if resumed is not none {
-    update.comeback = basis.span_to(look)
-    listing_span = @current.narrowed_span_to(look)
-  } else if basis.gap_to(snapshot.stamp) is :reset {
-    update.reset = basis.span_to(look)
+    update.comeback = basis.span_to(look, is_reset)
+  } else if is_reset {
+    update.reset = basis.span_to(look, is_reset)
   }
 
+  listing_span = @current.span_to(look, is_reset: update.reset is not none)
   spec start = update
   readings = @readings_to_follow(snapshot, resumed)
   for index, (name, reading) in readings {
@@ -107,7 +107,8 @@ fn Boot.change_for(
 
   var now = known, steps = List<Event>(), reports = List<Event>()
   if reading is some(listed) {
-    (now, steps) = follow(known, listed, gap, @span_to(look), read_at: look.read.to)
+    span = @span_to(look, is_reset: gap is :reset)
+    (now, steps) = follow(known, listed, gap, span, read_at: look.read.to)
     prove @keeps_rules(name, look, steps, now)
     if edit now is some(track) { reports = track.time_door(look.read, max_open) }
   } else if known is some(track) {

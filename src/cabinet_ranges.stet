@@ -1,13 +1,9 @@
 // Where the time range of what a version brings begins and ends.
 part of cabinet
 
-// A controller that's down looks like a quiet one, so no read narrows the ranges of a reset.
-fn Boot.span_to(self, look: Look) -> Span {
-  if @gap_to(look.snapshot.stamp) is not :reset { return @narrowed_span_to(look) }
-  Span.between(@last_written_at(look), look.read.to)
-}
-
-fn Boot.narrowed_span_to(self, look: Look) -> Span {
+// The range of what happened between the latest version and this read. A lag narrows it unless
+// there was a reset, since a controller that's down looks like a quiet one.
+fn Boot.span_to(self, look: Look, is_reset: Bool) -> Span {
   spec date = @mark?.written_at else look.written_at
 
   // A lag never makes a range wider, or moves its end.
@@ -15,7 +11,7 @@ fn Boot.narrowed_span_to(self, look: Look) -> Span {
 
   // Nor does it leave out any time at which a change could have gone unwritten at the last read.
   claim every time: Moment {
-    if date <= time <= look.read.to and time >= (@quiet_until else date) {
+    if date <= time <= look.read.to and (is_reset or time >= (@quiet_until else date)) {
       result.from <= time <= result.to
     }
   }
@@ -23,7 +19,10 @@ fn Boot.narrowed_span_to(self, look: Look) -> Span {
   var from = @last_written_at(look)
 
   // It's only after this read if the clock has just been set back.
-  if @quiet_until is some(quiet) and quiet <= look.read.from { from = max(from, quiet) }
+  if not is_reset and @quiet_until is some(quiet) and quiet <= look.read.from {
+    from = max(from, quiet)
+  }
+
   Span.between(from, look.read.to)
 }
 
