@@ -50,7 +50,9 @@ pub fn Cabinet.apply(edit self, update: Update) {
     @earlier_boots[left] = @current.left_by(update)
     resumed = @earlier_boots.swap_remove(id)
     if update.reset is none and take resumed is some(boot) {
-      @current = boot.caught_up(@current.clock)
+      clock = @current.clock
+      @current = boot
+      @current.catch_up(clock)
     }
   }
 
@@ -66,11 +68,7 @@ fn Boot.apply(edit self, update: Update) {
   }
 
   @mark = update.mark
-  if update.clock_step is some(step) {
-    @clock = @clock.after(step)
-    if edit @quiet_until is some(quiet) { quiet += min(step, 0s) }
-  }
-
+  if update.clock_step is some(step) { @note_steps(@clock.after(step), step_back: min(step, 0s)) }
   for name, change in update.changes {
     if change.track is some(track) { @tracks[name] = track }
   }

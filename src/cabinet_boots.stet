@@ -61,7 +61,9 @@ fn Cabinet.resumed(self, id: Str) -> Boot? {
     none => result is none
   }
 
-  (try @earlier_boots.get(id)).caught_up(@current.clock)
+  var boot = try @earlier_boots.get(id)
+  boot.catch_up(@current.clock)
+  boot
 }
 
 // What to go on from if this boot comes back. An opening that its reset reported stays reported.

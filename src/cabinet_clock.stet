@@ -21,50 +21,37 @@ pub fn Cabinet.follow_clock(edit self, step: Duration) -> Update? {
     identical(self, old self)
   }
 
-  update = try @current.update_for_clock(step)
+  // Waking from a suspend looks like a step forward, so that mustn't narrow a range.
+  var update = try @current.moved_times(step, step_back: min(step, 0s))
+  update.clock_step = step
   @apply(update)
   update
 }
 
-// An earlier boot, once it has followed the steps of the clock that it was away for.
-fn Boot.caught_up(self, clock: ClockPoint) -> Boot {
-  claim result.clock == clock and result.has_caught_up(self, clock)
+// Has an earlier boot follow the steps of the clock that it was away for.
+fn Boot.catch_up(edit self, clock: ClockPoint) {
+  claim @clock == clock and @has_caught_up(old self, clock)
 
   (step, step_back) = (clock.net_since(@clock).duration(), clock.back_since(@clock).duration())
-  var tracks = Map<Text, Track>()
-  for name, track in @tracks {
-    invariant every other: Text {
-      if _rest.has(other) {
-        not tracks.has(other)
-      } else {
-        is_carried_over(@tracks.get(other), step, step_back, tracks.get(other))
-      }
-    }
-
-    tracks[name] = track.after_step(step, step_back)
-  }
-
-  Boot {
-    mark: @mark.map(mark => Mark { ..mark, written_at: mark.written_at + step_back }),
-    tracks,
-    quiet_until: @quiet_until.map(quiet => quiet + step_back),
-    clock,
-  }
+  if @moved_times(step, step_back) is some(update) { @apply(update) }
+  @note_steps(clock, step_back)
 }
 
-fn Boot.update_for_clock(self, step: Duration) -> Update? {
-  // Waking from a suspend looks like a step forward, so that mustn't narrow a range.
-  step_back = min(step, 0s)
+// Moves the times that are saved by steps that come to `step`. A door's timer follows all of that,
+// and a time at which a range may begin follows only the steps back.
+fn Boot.moved_times(self, step: Duration, step_back: Duration) -> Update? {
   mark = try @mark
-  var update = Update {
-    mark: Mark { ..mark, written_at: mark.written_at + step_back },
-    clock_step: step,
-  }
-
+  var update = Update { mark: Mark { ..mark, written_at: mark.written_at + step_back } }
   for name, track in @tracks {
     moved = track.after_step(step, step_back)
     if moved != track { update.changes[name] = Change { track: moved, events: [] } }
   }
 
   update
+}
+
+// Brings what isn't saved up to `clock`.
+fn Boot.note_steps(edit self, clock: ClockPoint, step_back: Duration) {
+  @clock = clock
+  if edit @quiet_until is some(quiet) { quiet += step_back }
 }
