@@ -7,6 +7,7 @@ import ./compartment { Gap }
 import ./events {
   Event, Evidence, Happening, Span, activity, left_open_reports, maybe_reports, openings,
 }
+import ./old_histories
 import ./snapshot { Reading, Snapshot, Stamp }
 import ./tracks { DoorTimer, Track, follow, follow_absent, is_counted }
 import ./updates { Change, Mark, Update }
@@ -42,10 +43,12 @@ pub fn Cabinet.new() -> Cabinet { Cabinet {} }
 pub fn Cabinet.apply(edit self, update: Update) {
   claim @current.clock == (old @current.clock).after(update.clock_step else 0s)
 
-  id = update.mark.stamp.boot
+  if edit @current.mark is some(mark) {
+    old_histories.allow_for_unsaved_versions(edit mark, update)
+  }
 
-  // A history may lack the marks of a first boot that listed nothing.
-  previous_id = @current.mark?.stamp.boot else update.mark.previous_boot
+  id = update.mark.stamp.boot
+  previous_id = @current.mark?.stamp.boot else old_histories.unsaved_first_boot(update)
   if previous_id is some(left) and left != id {
     @earlier_boots[left] = @current.left_by(update)
     resumed = @earlier_boots.swap_remove(id)

@@ -68,21 +68,11 @@ fn Cabinet.resumed(self, id: Str) -> Boot? {
 
 // What to go on from if this boot comes back. An opening that its reset reported stays reported.
 fn Boot.left_by(self, update: Update) -> Boot {
-  claim result.mark?.stamp == @mark?.stamp and result.remembers(self, update)
+  claim result.mark == @mark and result.remembers(self, update)
   claim result.quiet_until == @quiet_until and result.clock == @clock
-  claim result.mark == @mark
-    or (update.reset is some(span)
-      and @mark is some(latest)
-      and (update.reset_narrowed_from else span.from) > latest.written_at)
 
   var kept = self
-  reset = update.reset else return kept
-
-  // Older watchers didn't save a boot's last mark, but its date is in the reset's range.
-  last_date = update.reset_narrowed_from else reset.from
-  if edit kept.mark is some(mark) and last_date > mark.written_at {
-    (mark.written_at, mark.may_be_behind) = (last_date, true)
-  }
+  if update.reset is none { return kept }
 
   spec start = kept
   for name, change in update.changes {

@@ -4,13 +4,18 @@ part of cabinet
 fn Cabinet.update_for(self, look: Look, max_open: Duration) -> Update {
   proved require @refusal(look.snapshot) is none and max_open > 0s
 
-  claim result.mark == @current.next_mark(look) and result.clock_step is none
+  // It has nothing else in it, such as a step of the clock.
+  claim identical(result, Update {
+    mark: @current.next_mark(look),
+    reset: result.reset,
+    comeback: result.comeback,
+    changes: result.changes,
+  })
+
   claim @logs_change_of_boot(look, result)
 
   // A reset can't pass for a sign of versions that weren't saved.
-  claim if result.reset is some(span) {
-    (result.reset_narrowed_from else span.from) <= @current.last_written_at(look)
-  }
+  claim if result.reset is some(span) { span.from <= @current.last_written_at(look) }
 
   claim every name: Text {
     @basis_for(look.snapshot.stamp).records(name, look, max_open, result)

@@ -3,6 +3,7 @@
 import ./clock_log { ClockLog }
 import ./clock_point { ClockPoint, Millis, millis }
 import ./events { Span }
+import ./old_histories
 import ./snapshot { Stamp }
 import ./updates { Change, Update }
 
@@ -36,14 +37,8 @@ pub fn Dating.taken_off(self, start: ClockPoint, from: Moment, clock: ClockLog) 
 // When the boot's next update was logged, if it has a line. That's when its read ended, by the
 // clock as it was then set.
 pub fn Dating.logged_at(self, update: Update, clock: ClockLog) -> Moment? {
-  // A range joins the date of the version before and the end of the read. The read comes first if
-  // the clock was set back past that date between two runs.
   date = @date_now(clock)
-
-  // An older watcher may not have saved the version that a return is dated from.
-  if update.comeback is some(span) {
-    return if span.from < date { span.from } else { span.to }
-  }
+  if update.comeback is some(span) { return old_histories.read_end_of_return(span, date) }
 
   var end = update.reset.map(span => read_end_in(span, date, update))
   for _, change in update.changes {
@@ -56,6 +51,8 @@ pub fn Dating.logged_at(self, update: Update, clock: ClockLog) -> Moment? {
   end
 }
 
+// A range joins the date of the version before and the end of the read. The read comes first if the
+// clock was set back past that date between two runs.
 fn read_end_in(span: Span, previous_date: Moment, update: Update) -> Moment {
   if span.to == previous_date and update.mark.written_at <= span.from { span.from } else { span.to }
 }

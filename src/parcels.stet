@@ -4,6 +4,7 @@ import ./clock_log { ClockLog }
 import ./dating { Dating }
 import ./history { Entry }
 import ./lengths { Read, Stopwatch, Timing }
+import ./old_histories
 import ./report { Filter, Row }
 import ./stays { Occupancy, Stay }
 import ./updates { Change, Update }
@@ -89,7 +90,7 @@ fn Parcels.apply(edit self, update: Update) {
 fn Parcels.enter_boot(edit self, update: Update) {
   id = update.mark.stamp.boot
   if @boot == id { return }
-  left = replace(edit @boot, id) else update.mark.previous_boot else return
+  left = replace(edit @boot, id) else old_histories.unsaved_first_boot(update) else return
   @earlier_boots[left] = @current.left_by(update)
   resumed = @earlier_boots.swap_remove(id)
   if update.reset is none and take resumed is some(branch) { @current = branch }

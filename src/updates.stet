@@ -4,10 +4,11 @@ import ./events { Event, Span, maybe_reports }
 import ./snapshot { Stamp }
 import ./tracks { Track }
 
-// The latest snapshot that was used, and the id of the boot that was left last.
+// The latest snapshot that was used.
 pub data Mark {
   stamp: Stamp,
   written_at: Moment,
+  // The boot that was left last. It's still written, but only old_histories.stet goes by it.
   previous_boot: Text? = none,
   // Later versions with the same readings may have been used too, and never saved.
   may_be_behind: Bool = false,
@@ -20,7 +21,8 @@ pub data Change { track: Track?, events: List<Event> }
 pub data Update {
   mark: Mark,
   reset: Span? = none,
-  // Where the reset's range would have begun, if an older watcher let a lag narrow it.
+  // It's no longer written, and only old_histories.stet reads it. It's where the reset's range
+  // would have begun, if a lag hadn't narrowed it.
   reset_narrowed_from: Moment? = none,
   // An earlier boot is back, and the changes are to what was known when it was left.
   comeback: Span? = none,
