@@ -2,6 +2,7 @@
 // only by an Update, so replaying the saved updates restores it.
 part cabinet_boots, cabinet_changes, cabinet_clock, cabinet_ranges, cabinet_rules
 
+import ./boots { BootState }
 import ./clock_point { ClockPoint }
 import ./compartment { Gap }
 import ./events {
@@ -26,7 +27,6 @@ pub type Boot {
 
 pub type Cabinet {
   pub readonly current: Boot = Boot {},
-  // One stray file looks like a reset, so a boot that was left may still be the live one.
   earlier_boots: Map<Text, Boot> = Map(),
   // The last version read, if it was an unused one of an earlier boot. It's never saved.
   contender: Stamp? = none,
@@ -47,18 +47,8 @@ pub fn Cabinet.apply(edit self, update: Update) {
     old_histories.allow_for_unsaved_versions(edit mark, update)
   }
 
-  id = update.mark.stamp.boot
-  previous_id = @current.mark?.stamp.boot else old_histories.unsaved_first_boot(update)
-  if previous_id is some(left) and left != id {
-    @earlier_boots[left] = @current.left_by(update)
-    resumed = @earlier_boots.swap_remove(id)
-    if update.reset is none and take resumed is some(boot) {
-      clock = @current.clock
-      @current = boot
-      @current.catch_up(clock)
-    }
-  }
-
+  clock = @current.clock
+  if boots.enter(edit @current, edit @earlier_boots, update) { @current.catch_up(clock) }
   @current.apply(update)
 }
 

@@ -66,30 +66,24 @@ fn Cabinet.resumed(self, id: Str) -> Boot? {
   boot
 }
 
-// What to go on from if this boot comes back. An opening that its reset reported stays reported.
-fn Boot.left_by(self, update: Update) -> Boot {
-  claim result.mark == @mark and result.remembers(self, update)
-  claim result.quiet_until == @quiet_until and result.clock == @clock
+Boot is BootState {
+  fn boot_id(self) -> Str? { @mark?.stamp.boot }
 
-  var kept = self
-  if update.reset is none { return kept }
-
-  spec start = kept
-  for name, change in update.changes {
-    invariant kept.mark == start.mark and kept.quiet_until == start.quiet_until
-    invariant kept.clock == start.clock
-    invariant every other: Text {
-      kept.tracks.get(other)
-        == if _rest.has(other) {
-          @tracks.get(other)
-        } else {
-          update.track_left(other, @tracks.get(other))
-        }
+  // An opening that was reported is no longer timed.
+  fn left_with(self, reported: Set<Text>) -> Boot {
+    claim result.mark == @mark and result.quiet_until == @quiet_until and result.clock == @clock
+    claim every name: Text {
+      result.tracks.get(name)
+        == if reported.has(name) { untimed(@tracks.get(name)) } else { @tracks.get(name) }
     }
 
-    is_reported = change.events.any(event => event.what is :maybe_left_open)
-    if is_reported and edit kept.tracks.get(name) is some(track) { track.timer = none }
-  }
+    var kept = self
+    for name in reported {
+      if edit kept.tracks.get(name) is some(track) { track.timer = none }
+    }
 
-  kept
+    kept
+  }
 }
+
+spec fn untimed(track: Track?) -> Track? { Track { ..try track, timer: none } }

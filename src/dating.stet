@@ -9,7 +9,7 @@ import ./updates { Change, Update }
 
 // How a boot's latest version is dated, as of the boot's latest entry.
 pub type Dating {
-  stamp: Stamp? = none,
+  pub readonly stamp: Stamp? = none,
   date: Moment = Moment.epoch(),
   // It has the steps forward from before the version.
   written: ClockPoint = ClockPoint.beginning(),

@@ -1,10 +1,10 @@
 // Gathers a history's stays, and the lines that cast doubt on them, in the order of their report.
 import zone { Zone }
+import ./boots { BootState }
 import ./clock_log { ClockLog }
 import ./dating { Dating }
 import ./history { Entry }
 import ./lengths { Read, Stopwatch, Timing }
-import ./old_histories
 import ./report { Filter, Row }
 import ./stays { Occupancy, Stay }
 import ./updates { Change, Update }
@@ -31,11 +31,24 @@ data Branch {
   dating: Dating = Dating.new(),
 }
 
+Branch is BootState {
+  fn boot_id(self) -> Str? { @dating.stamp?.boot }
+
+  fn left_with(self, reported: Set<Text>) -> Branch {
+    var kept = self
+    for name in reported {
+      edit compartment = kept.compartments.get(name) else continue
+      compartment.occupancy.note_door_report(:maybe_left_open)
+    }
+
+    kept
+  }
+}
+
 pub type Parcels {
   position: Int = 0,
   ranks: Map<Text, Int> = Map(),  // the order in which the history first names the compartments
   clock: ClockLog = ClockLog.new(),
-  boot: Text? = none,
   current: Branch = Branch {},
   earlier_boots: Map<Text, Branch> = Map(),
   links: List<Link> = [],
@@ -61,7 +74,7 @@ pub fn Parcels.add(edit self, entry: Entry) {
 }
 
 fn Parcels.apply(edit self, update: Update) {
-  @enter_boot(update)
+  _ = boots.enter(edit @current, edit @earlier_boots, update)
   if update.comeback is some(span) {
     row = report.comeback_row(update.mark.stamp.boot, span)
     @comebacks.push(Placed { position: @position, line: :row(row) })
@@ -84,30 +97,6 @@ fn Parcels.apply(edit self, update: Update) {
       _ = compartment.occupancy.follow(Change { track: none, events: [] }, is_reset: true)
     }
   }
-}
-
-// This has to go on from the same boot as `Cabinet.apply` does.
-fn Parcels.enter_boot(edit self, update: Update) {
-  id = update.mark.stamp.boot
-  if @boot == id { return }
-  left = replace(edit @boot, id) else old_histories.unsaved_first_boot(update) else return
-  @earlier_boots[left] = @current.left_by(update)
-  resumed = @earlier_boots.swap_remove(id)
-  if update.reset is none and take resumed is some(branch) { @current = branch }
-}
-
-// What to go on from if this boot comes back. The door reports of its reset are about its openings.
-fn Branch.left_by(self, update: Update) -> Branch {
-  var kept = self
-  if update.reset is none { return kept }
-  for name, change in update.changes {
-    is_reported = change.events.any(event => event.what is :maybe_left_open)
-    if is_reported and edit kept.compartments.get(name) is some(compartment) {
-      compartment.occupancy.note_door_report(:maybe_left_open)
-    }
-  }
-
-  kept
 }
 
 fn Parcels.follow(edit self, name: Str, change: Change, update: Update, read: Read) {
