@@ -93,9 +93,7 @@ fn Parcels.apply(edit self, update: Update) {
   span = update.reset else return
   @keep(@position, :row(report.reset_row(span)))
   for name, edit compartment in @current.compartments {
-    if not update.changes.has(name) {
-      _ = compartment.occupancy.follow(Change { track: none, events: [] }, is_reset: true)
-    }
+    if not update.changes.has(name) { compartment.occupancy.note_reset() }
   }
 }
 

@@ -96,6 +96,16 @@ pub fn Occupancy.follow(edit self, change: Change, is_reset: Bool) -> Stay? {
   ended
 }
 
+// Takes in a reset that brought no change for this compartment. A parcel that's unlisted is put in
+// doubt only once it's back.
+pub fn Occupancy.note_reset(edit self) {
+  claim @stay == (old @stay).map(was => {
+    Stay { ..was, may_be_swapped: was.may_be_swapped or was.absence is none }
+  })
+
+  if edit @stay is some(stay) and stay.absence is none { stay.may_be_swapped = true }
+}
+
 // A reset logs nothing for a compartment that looks unused, so the events alone wouldn't show all
 // of the doubt.
 fn Stay.follow_reading(edit self, change: Change, is_reset: Bool) {

@@ -59,6 +59,13 @@ test "a parcel may have been swapped in a stretch, an impossible change or a sil
   expect occupancy.stay == Stay { start: :there_before(at(5)), may_be_swapped: true }
 }
 
+test "a reset that brings a compartment no change puts only a listed parcel in doubt" {
+  absence = each<Absence?>(none, Absence { since: at(10), spans_reset: true })
+  var occupancy = Occupancy { stay: Stay { start: :there_before(at(5)), absence } }
+  occupancy.note_reset()
+  expect occupancy.stay?.may_be_swapped == (absence is none)
+}
+
 test "a parcel that's unlisted at a reset may have been swapped once it's back" {
   absence = Absence { since: at(10), spans_reset: each(false, true) }
   var occupancy = starting(:occupied)
