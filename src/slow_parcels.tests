@@ -1,5 +1,6 @@
-// The report on parcels, written slowly from the ticket's words. It finds the stays in the readings
-// that were used, and the rest in the text of the lines that `show` prints.
+// A slow model of the report on parcels, written from the rules in README.md and NOTES.md. It finds
+// the stays in the readings that were used, and the rest in the text of the lines that `show`
+// prints.
 import zone { Zone }
 import ./report { Row }
 import ./snapshot { Snapshot }
