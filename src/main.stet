@@ -20,9 +20,9 @@ const time_to_stop = 5s
 
 // Keeps a history of a parcel locker cabinet, from the status file that it keeps overwriting.
 type Command =
-  | watch(status: cli.File, history: cli.File, WatchOptions)  // add to a history until stopped
-  | show(history: cli.File, ShowOptions)                      // print a history
-  | parcels(history: cli.File, ParcelsOptions)                // print each parcel's stay
+  | watch(status: cli.File, history: cli.File, WatchOptions)   // add to a history until stopped
+  | show(history: cli.File, FilterOptions)                     // print a history
+  | parcels(history: cli.File, FilterOptions, ParcelsOptions)  // print each parcel's stay
 
 data WatchOptions {
   left_open: Interval = 2m,  // report a door that's been open for this long
@@ -32,21 +32,22 @@ data WatchOptions {
 
 type Interval = Duration where it > 0s, "must be longer than 0s"
 
-data ShowOptions {
+data FilterOptions {
   compartment: Text?,  // leave out the other compartments
   since: Moment?,      // leave out what was over before this, such as 2027-01-07T09:00:00+01:00
   until: Moment?,      // leave out what began after this
-} where is_period(since, until), "--since is after --until"
+}
 
 data ParcelsOptions {
-  compartment: Text?,  // leave out the other compartments
-  since: Moment?,      // leave out what was over before this, such as 2027-01-07T09:00:00+01:00
-  until: Moment?,      // leave out what began after this
   waiting: Duration?,  // print only the stays that have had no pickup logged for this long
-} where is_period(since, until), "--since is after --until"
+}
 
-fn is_period(since: Moment?, until: Moment?) -> Bool {
-  not (since is some(from) and until is some(to) and from > to)
+fn FilterOptions.is_backward(self) -> Bool {
+  @since is some(from) and @until is some(to) and from > to
+}
+
+fn FilterOptions.filter(self) -> Filter {
+  Filter { compartment: @compartment, since: @since, until: @until }
 }
 
 Command is cli.Cli
@@ -57,17 +58,22 @@ WatchOptions is cli.Cli {
   lag as "--lag DURATION"
 }
 
-ShowOptions is cli.Cli {
+FilterOptions is cli.Cli {
   compartment as "-c --compartment NAME"
   since as "--since TIME"
   until as "--until TIME"
 }
 
-ParcelsOptions is cli.Cli {
-  compartment as "-c --compartment NAME"
-  since as "--since TIME"
-  until as "--until TIME"
-  waiting as "--waiting DURATION"
+ParcelsOptions is cli.Cli { waiting as "--waiting DURATION" }
+
+// The period is checked last, so that an option that can't be read is reported first.
+fn read_command() -> Command {
+  command = cli.read<Command>("door-history")
+  if command is :show(_, chosen) | :parcels(_, chosen, _) and chosen.is_backward() {
+    fail cli.invalid("door-history", "--since is after --until")
+  }
+
+  command
 }
 
 fn complain(exit_code: u8, message: Str) -> u8 {
@@ -168,14 +174,13 @@ fn show_parcels(path: Path, filter: Filter, waiting: Duration?, local: Zone) -> 
 }
 
 fn main() -> u8 {
-  command = cli.read<Command>("door-history") catch e { return cli.report(e) }
+  command = read_command() catch e { return cli.report(e) }
   local = zone.local(system.time_zone()) catch e { return complain(2, "{e}") }
   match command {
     :watch(status, file, WatchOptions { left_open, poll, lag }) =>
       watch(status.path(), file.path(), watcher.Options { max_open: left_open, poll, lag, local })
-    :show(file, ShowOptions { compartment, since, until }) =>
-      show(file.path(), Filter { compartment, since, until }, local)
-    :parcels(file, ParcelsOptions { compartment, since, until, waiting }) =>
-      show_parcels(file.path(), Filter { compartment, since, until }, waiting, local)
+    :show(file, chosen) => show(file.path(), chosen.filter(), local)
+    :parcels(file, chosen, ParcelsOptions { waiting }) =>
+      show_parcels(file.path(), chosen.filter(), waiting, local)
   }
 }

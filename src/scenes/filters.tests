@@ -59,6 +59,16 @@ test "parcels refuses a wrong filter" with scenarios {
   })
 }
 
+test "an option that can't be read is reported before a period that runs backward" with scenarios {
+  on_machine(() => {
+    period = "--since 2027-01-02T00:00:00Z --until 2027-01-01T00:00:00Z"
+    expect run_command("parcels new {period}").stderr
+      == "door-history: --since is after --until (see --help)\n"
+    expect run_command("parcels new {period} --waiting soon")
+      == run_command("parcels new --waiting soon")
+  })
+}
+
 fn no_such(name: Str) -> Text {
   "door-history: the history has no such compartment: {name}\n"
 }
