@@ -40,6 +40,15 @@ fn Boot.catch_up(edit self, clock: ClockPoint) {
 // Moves the times that are saved by steps that come to `step`. A door's timer follows all of that,
 // and a time at which a range may begin follows only the steps back.
 fn Boot.moved_times(self, step: Duration, step_back: Duration) -> Update? {
+  claim result?.mark == @mark.map(mark => Mark { ..mark, written_at: mark.written_at + step_back })
+  claim if result is some(update) {
+    identical(update, Update { mark: update.mark, changes: update.changes }) and every name: Text {
+      was = @tracks.get(name)
+      update.events_of(name).is_empty()
+        and is_carried_over(was, step, step_back, update.track_after(name, was))
+    }
+  }
+
   mark = try @mark
   var update = Update { mark: Mark { ..mark, written_at: mark.written_at + step_back } }
   for name, track in @tracks {
