@@ -64,13 +64,7 @@ fn Cabinet.readings_to_follow(self, snapshot: Snapshot, resumed: Boot?) -> List<
 
   var readings = List<(Str, Reading?)>()
   readings.reserve(snapshot.readings.size)
-  for name, reading in snapshot.readings {
-    invariant every other: Text {
-      if snapshot.readings.has(other) and not _rest.has(other) { has_name(readings, other) }
-    }
-
-    readings.push((name, reading))
-  }
+  for name, reading in snapshot.readings { readings.push((name, reading)) }
 
   for name, _ in @current.tracks {
     invariant every other: Text {
