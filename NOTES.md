@@ -35,59 +35,85 @@
 - Refused reads are logged only if they go on for 5 seconds. Then the reason is logged once, and so
   is the recovery. The watcher waits for a status file that's missing or can't be reached. While the
   file is unusable, or inotify can't watch it, it's read at least once a second, whatever `--poll` is.
+- The file is also read when a door falls due for its report.
 
 ### What's logged
-- A change behind a door that wasn't opened is logged as "no legal explanation", and not as a deposit
-  or a pickup. Counting goes on from the new reading.
+- A change with "no legal explanation" isn't logged as a deposit or a pickup, and counting goes on from
+  the new reading.
 - A reset is logged for the cabinet, and for each compartment that has changed or been opened since.
+- "door left open" is `inferred` if a version was missed while it was timed. "door may have been left
+  open" always is, and comes before the compartment's other lines from that read. It's a closed door, a
+  moved counter or a reset that shows that an opening may be over.
 - A reset ends a door's timing even if that version doesn't list the compartment. So that version's
-  date decides whether it "may have been left open", and the one that lists it again adds no report. A
-  door that's open after a reset may be in a new opening, and so is reported again.
+  date decides whether it "may have been left open", and the one that lists it again adds no report.
+- A compartment that's named `*` is printed as `compartment *`, and is chosen by `-c '*'`.
 
 ### Boots that come back
-- Any other well-formed version that's read between an earlier boot's two, even a refused one, means
-  that they aren't in a row. A missing or malformed file doesn't, and nor does a repeat of the first.
-- A compartment that was only listed while the boot was away starts afresh, at its next reading. It
-  gets a "listed" line only if the version before didn't list it. That line and "no longer listed" are
-  dated from the version before, whichever its boot.
+- The first of a boot's two versions is refused, and a restart between them may cost one more. Any other
+  well-formed version that's read between them, even a refused one, means that they aren't in a row. A
+  missing or malformed file doesn't, and nor does a repeat of the first.
+- Each compartment goes on from what was known of it in that boot, as after missed versions. One that was
+  only listed while the boot was away starts afresh, at its next reading. It gets a "listed" line only if
+  the version before didn't list it. That line and "no longer listed" are dated from the version before,
+  whichever its boot.
 - A return isn't a reset, so it reports no door of the boot that's left. Those doors are timed on if
   their own boot comes back.
 
 ### Time ranges and the clock
 - A range is wider than usual after a controller hangs, a watcher is killed, or a version is written
   just as a read begins.
-- `--lag` narrows "listed" and "no longer listed", unless a reset brings them.
-- If the clock is set while a watcher runs, doors keep the time that they've been open. A range that
-  spans a step back is given by the clock as it's now set, and the last read that `--lag` goes by is
-  moved back with it. A step forward moves neither. If the step came during a read, the file is read
-  again. Steps of up to 0.1 seconds are ignored until they add up, and time in a suspend doesn't count
-  for a door.
+- `--lag` counts back from the start of a version's last good read since the watcher was started, unless
+  that would be after the new read began. A boot that comes back goes by the last read of its own last
+  version. It narrows "listed" and "no longer listed" too, but no line of a reset's version, no door
+  report and no step of a compartment that was unlisted.
+- If the clock is set while a watcher runs, a range that spans a step back is given by the clock as it's
+  now set, and the last read that `--lag` goes by is moved back with it. A step forward moves neither. If
+  the step came during a read, the file is read again. Steps of up to 0.1 seconds are ignored until they
+  add up, and time in a suspend doesn't count for a door.
 
 ### The report on parcels
-- A stay that's unlisted at a reset "may have been swapped" only once it's listed as occupied again.
-- A compartment's "last line before its deposit" is any of its own in `show`, even a listing or a
-  stretch that `parcels` doesn't print, unless it was logged while the boot was away.
-- The compartments are ordered by the whole history, including what's left out. One that starts afresh
-  in a boot that comes back is "there before" its first read since.
-- `parcels` prints no report from a history that it can't read to the end, apart from a torn last
-  entry. The lost part might have ended any stay.
+- The resets and "back to boot" lines come first. Then come the compartments, in the order that the whole
+  history first names them, each with its stays and its "several explanations" lines, apart from those in
+  which "the contents changed once". Last comes the latest line about the watcher or the status file, if
+  it says stopped or unusable.
+- After "back to boot b", the report goes on from how it stood when b was left. What was logged in
+  between, even the reset, is left out, unless its own boot comes back in turn. But every "back to boot"
+  line is printed, and a door report that a reset logged still counts for the boot that it left. A
+  compartment that starts afresh is "there before" its first read since.
+- Being unlisted doesn't end a stay. An unfinished one says "no longer listed" while the latest version
+  lacks its compartment. If it's unlisted at a reset, it "may have been swapped" only once it's listed as
+  occupied again.
+- A stay is "reopened" if "door opened" and then "door closed" were both logged during it.
+- A stay says "door left open", or failing that "door may have been left open", if that was logged during
+  it or was the compartment's last line before its deposit. That's any of its own lines in `show`, even a
+  listing or a stretch that `parcels` doesn't print, unless it was logged while the boot was away.
+- There's no report from a history that can't be read to the end, apart from a torn last entry. The lost
+  part might have ended any stay.
 
 ### A stay's length
-- Lengths use the history's exact times, and not the whole seconds that are shown. `--waiting` compares
-  the length before it's rounded to minutes.
-- A step forward that's noticed just as a version is read is taken off a length that runs until that
-  version's date, unless the version would then be older than the one before it, allowing for any start
-  between them that was behind. With `--lag`, one is taken off if it may have come before the last good
-  read, but the length is never less than without.
-- "The line before" a start is the last that `show` prints, whichever its boot, and it was logged as its
-  read ended. A start's difference is rounded down to a millisecond.
+- It runs from the end of the read that first found the stay, until its end's range begins or until now.
+  It uses the history's exact times, and is rounded down to minutes only after `--waiting` has compared it.
+- It allows for each step of the clock that a watcher noticed, forward or back, even while the stay's boot
+  was away. The times that are shown stay as they were logged, so they needn't differ by the length.
+- Where the history can't tell whether a step falls within a length, that's the shorter one. With `--lag`,
+  a step forward is taken off if it may have come before the last good read, but the length is never
+  less than without. One that's noticed just as a version is read is taken off a length that runs until
+  that version's date, unless the version would then be older than the one before it, allowing for any
+  start between them that was behind.
+- A watcher starts behind if "watcher started" is earlier than the line before it, allowing for the steps
+  between them. That's the last line that `show` prints, whichever its boot, and it was logged as its read
+  ended. The difference is rounded down to a millisecond.
+- For a stay that was first read before such a start, later steps forward first make up the difference,
+  and only the rest is taken off. The differences of several starts add up. What's left to make up is
+  dropped at a start that's later than the line before it by at least that much, and by over 365 days.
 
 ### Filters
-- `--since` and `--until` keep each event whose range touches the period. If the clock was set back so
-  far that a stay ends before it starts, they take it to run between those two times.
-- `--compartment` also keeps the lines about the whole cabinet. `--waiting` drops all of those but the
-  last about the watcher or the file, and drops the "several explanations" lines and a parcel that
-  vanished.
+- Filters choose lines and never change one. `parcels` always keeps its last line about the watcher or the
+  file. `-c` also keeps the other lines about the whole cabinet, but `--waiting` keeps nothing else besides
+  unfinished stays.
+- `--since` and `--until` keep each event whose range touches the period. A stay runs from the beginning of
+  its start's range to the end of its end's range, without limit on a side that has no range. If the clock
+  was set back so far that those two times are out of order, it still runs between them.
 
 ### The history and the watcher
 - A history has one watcher at a time. That stops if the history can't be written or has been moved, or
