@@ -57,20 +57,17 @@ fn Cabinet.update_for(self, look: Look, max_open: Duration) -> Update {
 fn Cabinet.readings_to_follow(self, snapshot: Snapshot, resumed: Boot?) -> List<(Str, Reading?)> {
   claim every (name, reading) in result { reading == snapshot.readings.get(name) }
   claim every name: Text {
-    if snapshot.readings.has(name) or (resumed else @current).tracks.has(name) {
-      has_name(result, name)
-    }
+    is_known = @current.tracks.has(name) or (resumed is some(boot) and boot.tracks.has(name))
+    has_name(result, name) == (snapshot.readings.has(name) or is_known)
   }
 
   var readings = List<(Str, Reading?)>()
   readings.reserve(snapshot.readings.size)
   for name, reading in snapshot.readings { readings.push((name, reading)) }
-
   for name, _ in @current.tracks {
     invariant every other: Text {
-      if snapshot.readings.has(other) or (@current.tracks.has(other) and not _rest.has(other)) {
-        has_name(readings, other)
-      }
+      has_name(readings, other)
+        == (snapshot.readings.has(other) or (@current.tracks.has(other) and not _rest.has(other)))
     }
 
     if not snapshot.readings.has(name) { readings.push((name, none)) }
@@ -79,11 +76,8 @@ fn Cabinet.readings_to_follow(self, snapshot: Snapshot, resumed: Boot?) -> List<
   boot = resumed else return readings
   for name, _ in boot.tracks {
     invariant every other: Text {
-      if snapshot.readings.has(other)
-          or @current.tracks.has(other)
-          or (boot.tracks.has(other) and not _rest.has(other)) {
-        has_name(readings, other)
-      }
+      is_known = @current.tracks.has(other) or (boot.tracks.has(other) and not _rest.has(other))
+      has_name(readings, other) == (snapshot.readings.has(other) or is_known)
     }
 
     if not snapshot.readings.has(name) and not @current.tracks.has(name) {
